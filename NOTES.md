@@ -1,0 +1,14 @@
+# Notes
+SPEC.md's claims about the heap are called assertions here, since `claim` is a word of Stet's.
+
+## Open questions
+- **Does an assertion outlast the next collection?** The spec only says that the next one checks it. Here it stands, and every collection checks it, until it's withdrawn or its object is freed.
+- **Is an object shared if one referrer holds it twice?** The spec says both "a single referrer" and "two different references". Here references are counted, so it is shared. A root is a reference, and so is an object's reference to itself.
+
+## Rules that must always hold
+1. A collection frees exactly the objects that I can't reach from a root, and leaves the others as they were. Making an assertion never changes which those are.
+2. An ownership assertion fails exactly when the object can be reached without passing through its owner, however owners nest or overlap.
+3. Any other assertion fails exactly when it's false of the objects that survive. Garbage never counts against me.
+4. Every path that I'm shown is real: I can follow its names from the root to the object. An ownership failure's path avoids the owner, and a sharing failure's two paths end in different references.
+5. A freed object is never mistaken for the one that takes its place.
+6. Checking takes little extra tracing: however many assertions I make, no object is scanned more than twice in a collection.

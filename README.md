@@ -1,0 +1,2 @@
+# heapcheck
+A garbage collector for a simulated heap, which checks your assertions about that heap as it marks.
