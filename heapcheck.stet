@@ -2,12 +2,16 @@
 
 pub module
 
+import ./src/marking
 import ./src/store { Store }
 
 pub type Object = store.Object
 pub type Type = store.Type
 pub type Field = store.Field
 pub type Misuse = store.Misuse
+
+// What a collection did.
+pub data Report { live_count: Size, freed_count: Size }
 
 pub type ObjectHeap { memory: Store }
 
@@ -61,4 +65,12 @@ pub fn ObjectHeap.root(self, name: Str) -> Object? { @memory.root(name) }
 // Points a named root at an object, as a global or a local variable would. none removes the root.
 pub fn ObjectHeap.set_root(edit self, name: Str, target: Object?) fails Misuse {
   @memory.set_root(name, target)
+}
+
+// Frees every object that can't be reached from a root.
+pub fn ObjectHeap.collect(edit self) -> Report {
+  count_before = @object_count()
+  marks = marking.mark(@memory)
+  @memory.sweep(slot => marks.is_reached(slot))
+  Report { live_count: @object_count(), freed_count: count_before - @object_count() }
 }

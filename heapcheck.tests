@@ -58,3 +58,25 @@ test "a handle from another heap can't reach outside this one" {
   expect heap.get(leaf, other.field(pair_type, "right")) fails :field_of_another_type
   expect heap.set_root("main", other.allocate(pair_type)) fails :freed_object
 }
+
+test "a cycle is freed once its root is removed, and its handles go stale" {
+  var heap = ObjectHeap.new()
+  node_type = heap.define_type("Node", ["next"])
+  next = heap.field(node_type, "next")
+  a = heap.allocate(node_type)
+  b = heap.allocate(node_type)
+  heap.set(a, next, b)
+  heap.set(b, next, a)
+  heap.set_root("ring", a)
+  expect heap.collect().live_count == 2
+
+  heap.set_root("ring", none)
+  expect heap.collect().freed_count == 2
+
+  successor = heap.allocate(node_type)
+  expect heap.has(successor) and not heap.has(a) and not heap.has(b)
+  expect heap.get(b, next) fails :freed_object
+  expect heap.set(successor, next, b) fails :freed_object
+  expect heap.set_root("ring", b) fails :freed_object
+  expect heap.get(successor, next) is none and heap.root("ring") is none
+}

@@ -15,6 +15,10 @@ const capacity = 0xffff_fffe
 // The type of a slot that holds no object.
 const vacant: u32 = 0xffff_ffff
 
+// A slot that reaches this generation is never used again, since starting over at 0 would revive
+// its old handles.
+const last_generation: u32 = 0xffff_ffff
+
 // Refers to an object, and doesn't keep it alive. Use it only with the heap that it came from.
 pub type Object { slot: Slot, generation: u32 }
 
@@ -64,6 +68,7 @@ pub type Store {
   pub readonly occupied: List<Slot> = [],
   headers: List<Header> = [empty_header],
   cells: List<Slot> = [],
+  free_slots: List<Slot> = [],
 }
 
 pub fn Store.new() -> Store { Store {} }
@@ -98,7 +103,7 @@ pub fn Store.allocate(edit self, of: Type, item_count: Size) -> Object fails Mis
   cell_count = @field_count(of.number) + item_count
   if cell_count > capacity - @cells.size { fail :heap_full }
 
-  slot = @add_slot()
+  slot = @free_slots.pop() else { @add_slot() }
   edit header = @headers[slot]
   header.type_number = of.number
   header.first_cell = u32(@cells.size)
@@ -167,4 +172,39 @@ pub fn Store.root(self, name: Str) -> Object? { @object_in(try @roots.get(name))
 
 pub fn Store.set_root(edit self, name: Str, target: Object?) fails Misuse {
   if target is some(object) { @roots[name] = @slot_of(object) } else { @roots.swap_remove(name) }
+}
+
+// The size of a table that has an entry for every slot.
+pub fn Store.slot_count(self) -> Size { @headers.size }
+
+// What each of an object's fields and items refers to.
+pub fn Store.cells_in(self, slot: Slot) -> [Slot] {
+  header = @headers[slot]
+  @cells[header.first_cell..Int(header.first_cell) + header.cell_count]
+}
+
+// Frees the objects that aren't to be kept, and slides the others' cells down over the gaps. Only
+// a header knows where its object's cells are, so no reference has to be rewritten.
+pub fn Store.sweep(edit self, should_keep: fn(Slot) -> Bool) {
+  var kept = 0, cells_kept: u32 = 0
+  for at in 0..@occupied.size {
+    slot = @occupied[at]
+    edit header = @headers[slot]
+    if should_keep(slot) {
+      if header.first_cell != cells_kept {
+        @cells.copy_items(header.first_cell, cells_kept, header.cell_count)
+        header.first_cell = cells_kept
+      }
+
+      cells_kept += header.cell_count
+      @occupied[kept] = slot
+      kept += 1
+    } else {
+      header = Header { ..empty_header, generation: header.generation + 1 }
+      if header.generation < last_generation { @free_slots.push(slot) }
+    }
+  }
+
+  @occupied.truncate(kept)
+  @cells.truncate(cells_kept)
 }

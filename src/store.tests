@@ -1,0 +1,19 @@
+test "a steady turnover of objects of every size needs no more memory" {
+  var memory = Store.new()
+  array_type = memory.define_type("Array", [])
+  for size in 0..500 {
+    newest = memory.allocate(array_type, size)
+    memory.sweep(slot => slot == newest.slot)
+    expect memory.cells.size == size and memory.slot_count() <= 3
+  }
+}
+
+// No generated test would get this far, so it starts just short of the limit.
+test "a slot is retired before its generation can wrap around" {
+  var memory = Store.new()
+  leaf_type = memory.define_type("Leaf", [])
+  slot = memory.allocate(leaf_type, 0).slot
+  memory.headers[slot].generation = last_generation - 1
+  memory.sweep(_ => false)
+  expect memory.allocate(leaf_type, 0).slot != slot
+}

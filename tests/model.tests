@@ -1,0 +1,35 @@
+// A slow, plain heap, written from the spec's words. It calls nothing of the package's. Objects are
+// numbered in the order that they were made, and a number is never used again.
+
+pub table Kind | fields: Int {
+  leaf         | 0
+  link         | 1
+  pair         | 2
+}
+
+// A kind has the first few of these.
+pub const field_names: List<Text> = ["left", "right"]
+
+pub data Node { kind: Kind, cells: List<Int?>, is_freed: Bool = false }
+
+pub data Model { nodes: List<Node> = [], roots: Map<Text, Int> = Map() }
+
+pub fn Model.unfreed(self) -> List<Int> {
+  List.filled_by(@nodes.size, n => n).filter(n => not @nodes[n].is_freed)
+}
+
+pub fn Model.reachable(self) -> Set<Int> {
+  var found = Set<Int>(), pending = @roots.values()
+  while pending.pop() is some(n) {
+    if found.has(n) { continue }
+    found.add(n)
+    pending.append(@nodes[n].cells.filter_map(cell => cell))
+  }
+
+  found
+}
+
+pub fn Model.collect(edit self) {
+  live = @reachable()
+  for n in 0..@nodes.size { @nodes[n].is_freed = not live.has(n) }
+}
