@@ -2,20 +2,30 @@
 
 pub module
 
+import ./src/assertions { Assertions }
+import ./src/checking
 import ./src/marking
+import ./src/paths
+import ./src/report
 import ./src/store { Store }
 
 pub type Object = store.Object
 pub type Type = store.Type
 pub type Field = store.Field
 pub type Misuse = store.Misuse
+pub type Assertion = assertions.Assertion
+pub type AssertionId = assertions.AssertionId
+pub type Report = report.Report
+pub type Failure = report.Failure
+pub type Path = paths.Path
+pub type Step = paths.Step
+pub type Label = paths.Label
 
-// What a collection did.
-pub data Report { live_count: Size, freed_count: Size }
+pub type ObjectHeap { memory: Store, asserted: Assertions }
 
-pub type ObjectHeap { memory: Store }
-
-pub fn ObjectHeap.new() -> ObjectHeap { ObjectHeap { memory: Store.new() } }
+pub fn ObjectHeap.new() -> ObjectHeap {
+  ObjectHeap { memory: Store.new(), asserted: Assertions.new() }
+}
 
 // Declares a type of object, with a name for each field. Every field holds a reference or none.
 pub fn ObjectHeap.define_type(edit self, name: Str, field_names: [Str]) -> Type fails Misuse {
@@ -67,10 +77,24 @@ pub fn ObjectHeap.set_root(edit self, name: Str, target: Object?) fails Misuse {
   @memory.set_root(name, target)
 }
 
-// Frees every object that can't be reached from a root.
+// Asserts that the object can't be reached from any root. Like every assertion, it's checked at
+// each collection until it's withdrawn or its object is freed, and it keeps nothing alive.
+pub fn ObjectHeap.assert_dead(edit self, object: Object) -> ignorable AssertionId {
+  @asserted.add(:dead(object))
+}
+
+// Stops checking an assertion. If it's already gone, this does nothing.
+pub fn ObjectHeap.withdraw(edit self, id: AssertionId) { @asserted.withdraw(id) }
+
+// Frees every object that can't be reached from a root, and checks every assertion.
 pub fn ObjectHeap.collect(edit self) -> Report {
   count_before = @object_count()
   marks = marking.mark(@memory)
   @memory.sweep(slot => marks.is_reached(slot))
-  Report { live_count: @object_count(), freed_count: count_before - @object_count() }
+  @asserted.prune(@memory)
+  Report {
+    failures: checking.find_failures(@memory, marks, @asserted.entries),
+    live_count: @object_count(),
+    freed_count: count_before - @object_count(),
+  }
 }

@@ -12,6 +12,9 @@ pub type Marks { by_slot: List<Mark> }
 
 pub fn Marks.is_reached(self, slot: Slot) -> Bool { @by_slot[slot].is_reached }
 
+// The reference that first led to an object.
+pub fn Marks.via(self, slot: Slot) -> Reference { @by_slot[slot].via }
+
 pub fn mark(memory: Store) -> Marks {
   var marks = Marks { by_slot: List.filled(memory.slot_count(), Mark {}) }
 

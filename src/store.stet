@@ -20,7 +20,7 @@ const vacant: u32 = 0xffff_ffff
 const last_generation: u32 = 0xffff_ffff
 
 // Refers to an object, and doesn't keep it alive. Use it only with the heap that it came from.
-pub type Object { slot: Slot, generation: u32 }
+pub type Object { pub readonly slot: Slot, generation: u32 }
 
 pub type Type { number: u32 }
 
@@ -136,6 +136,13 @@ pub fn Store.object_in(self, slot: Slot) -> Object {
 }
 
 pub fn Store.type_in(self, slot: Slot) -> Type { Type { number: @headers[slot].type_number } }
+
+pub fn Store.type_number_in(self, slot: Slot) -> u32 { @headers[slot].type_number }
+
+// A live object's name in a message, such as Node#7.
+pub fn Store.describe(self, object: Object) -> Text {
+  "{@types.key_at(@type_number_in(object.slot))}#{object.slot}"
+}
 
 pub fn Store.item_count(self, object: Object) -> Size fails Misuse {
   header = @headers[@slot_of(object)]

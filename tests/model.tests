@@ -12,6 +12,10 @@ pub const field_names: List<Text> = ["left", "right"]
 
 pub data Node { kind: Kind, cells: List<Int?>, is_freed: Bool = false }
 
+pub fn Node.field(self, name: Str) -> Int? { @cells[try field_names[..@kind.fields].find(name)] }
+
+pub type Statement = dead(Int)
+
 pub data Model { nodes: List<Node> = [], roots: Map<Text, Int> = Map() }
 
 pub fn Model.unfreed(self) -> List<Int> {
@@ -27,6 +31,12 @@ pub fn Model.reachable(self) -> Set<Int> {
   }
 
   found
+}
+
+pub fn Model.is_true(self, statement: Statement) -> Bool {
+  match statement {
+    :dead(n) => not @reachable().has(n)
+  }
 }
 
 pub fn Model.collect(edit self) {

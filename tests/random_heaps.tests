@@ -32,11 +32,17 @@ fn disturb(edit twins: Twins, edit rng: Rng) {
   }
 }
 
+fn assert_something(edit twins: Twins, edit rng: Rng) {
+  twins.assert(:dead(pick(edit rng, twins.model.unfreed())))
+  if rng.chance(0.2) { twins.withdraw(rng.below(twins.standing.size)) }
+}
+
 test "a heap that grows, is rewired and is collected agrees with the model" (seed: u64) {
   var rng = random.new(seed), twins = Twins.new()
   for _ in 0..6 {
     for _ in 0..rng.between(1, 20) { grow(edit twins, edit rng) }
     for _ in 0..rng.below(10) { disturb(edit twins, edit rng) }
+    for _ in 0..rng.below(10) { assert_something(edit twins, edit rng) }
     twins.collect()
   }
 }

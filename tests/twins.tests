@@ -1,7 +1,7 @@
 // Makes each call on both the real heap and the model, and compares them at every collection.
 
-import heapcheck { Field, Object, ObjectHeap, Type }
-import ./model { Kind, Model, Node, field_names }
+import heapcheck { AssertionId, Failure, Field, Object, ObjectHeap, Path, Type }
+import ./model { Kind, Model, Node, Statement, field_names }
 
 pub type Twins {
   pub readonly model: Model = Model {},
@@ -9,6 +9,7 @@ pub type Twins {
   types: List<Type>,
   // The real object for each of the model's numbers.
   objects: List<Object> = [],
+  pub readonly standing: List<(AssertionId, Statement)> = [],
 }
 
 pub fn Twins.new() -> Twins {
@@ -41,6 +42,16 @@ pub fn Twins.set_root(edit self, name: Str, target: Int?) {
   @heap.set_root(name, @object(target))
 }
 
+pub fn Twins.assert(edit self, statement: Statement) {
+  id = match statement {
+    :dead(n) => @heap.assert_dead(@objects[n])
+  }
+
+  @standing.push((id, statement))
+}
+
+pub fn Twins.withdraw(edit self, position: Int) { @heap.withdraw(@standing.remove(position).0) }
+
 pub fn Twins.collect(edit self) {
   count_before = @model.unfreed().size
   @model.collect()
@@ -48,6 +59,40 @@ pub fn Twins.collect(edit self) {
   expect report.live_count == @model.unfreed().size
   expect report.freed_count == count_before - report.live_count
   @expect_same_objects()
+
+  untrue = @standing.filter(((_, statement)) => not @model.is_true(statement))
+  expect report.failures.map(failure => failure.id) == untrue.map(((id, _)) => id)
+  for at, failure in report.failures { @expect_shown(untrue[at].1, failure) }
+}
+
+// Expects that a failure's paths are enough to show that the statement is false.
+fn Twins.expect_shown(self, statement: Statement, failure: Failure) {
+  walks = failure.paths.map(path => @walk(path))
+  ends = walks.map(walk => walk[walk.size - 1])
+  match statement {
+    :dead(n) => expect failure.assertion == :dead(@objects[n]) and ends == [n]
+  }
+}
+
+// Follows a path's labels through the model, and returns the objects that it comes to.
+fn Twins.walk(self, path: Path) -> List<Int> {
+  var walk = List<Int>()
+  for step in path.steps() {
+    holder = walk.last().map(n => @model.nodes[n])
+    next: Int? = match (holder, step.label) {
+      (none, :root(name)) => @model.roots.get(name)
+      (some(node), :field(name)) => node.field(name)
+      (some(node), :item(index)) => node.cells[node.kind.fields + index]
+      else => none
+    }
+
+    n = next else panic("the path follows a reference that isn't there")
+    expect step.object == @objects[n] and step.type_name == @model.nodes[n].kind.name
+    walk.push(n)
+  }
+
+  expect path.object() == @object(walk.last())
+  walk
 }
 
 fn Twins.expect_same_objects(self) {

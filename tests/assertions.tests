@@ -1,0 +1,71 @@
+import heapcheck { Failure, Field, Label, Object, ObjectHeap, Type }
+
+// A heap whose objects all have a left and a right.
+data Pairs { heap: ObjectHeap, pair: Type, left: Field, right: Field }
+
+fn Pairs.new() -> Pairs {
+  var heap = ObjectHeap.new()
+  pair = heap.define_type("Pair", ["left", "right"])
+  Pairs { pair, left: heap.field(pair, "left"), right: heap.field(pair, "right"), heap }
+}
+
+fn Pairs.add(edit self, left: Object? = none, right: Object? = none, root: Str? = none) -> Object {
+  object = @heap.allocate(@pair)
+  @heap.set(object, @left, left)
+  @heap.set(object, @right, right)
+  if root is some(name) { @heap.set_root(name, object) }
+  object
+}
+
+fn labels(failure: Failure) -> List<List<Label>> {
+  failure.paths.map(path => path.steps().map(step => step.label))
+}
+
+test "an object that should be dead is reported at each collection, until it's let go" {
+  var pairs = Pairs.new()
+  leak = pairs.add()
+  holder = pairs.add(right: leak, root: "main")
+  id = pairs.heap.assert_dead(leak)
+  for _ in 0..2 {
+    [failure] = pairs.heap.collect().failures else panic("expected one failure")
+    expect failure.id == id and labels(failure) == [[:root("main"), :field("right")]]
+  }
+
+  pairs.heap.set(holder, pairs.right, none)
+  expect pairs.heap.collect().failures.is_empty() and not pairs.heap.has(leak)
+}
+
+test "an assertion doesn't pass to the object that takes the slot" {
+  var pairs = Pairs.new()
+  gone = pairs.add()
+  pairs.heap.assert_dead(gone)
+  _ = pairs.heap.collect()
+  expect pairs.add(root: "main").slot == gone.slot
+
+  pairs.heap.assert_dead(gone)
+  expect pairs.heap.collect().failures.is_empty()
+}
+
+test "withdrawing an assertion, even twice, leaves the others alone" {
+  var pairs = Pairs.new()
+  object = pairs.add(root: "main")
+  first = pairs.heap.assert_dead(object)
+  second = pairs.heap.assert_dead(object)
+  for _ in 0..2 {
+    pairs.heap.withdraw(first)
+    expect pairs.heap.collect().failures.map(failure => failure.id) == [second]
+  }
+}
+
+test "a report doesn't change when the heap does" {
+  var pairs = Pairs.new()
+  leak = pairs.add()
+  _ = pairs.add(left: leak, root: "main")
+  pairs.heap.assert_dead(leak)
+  report = pairs.heap.collect()
+
+  pairs.heap.set_root("main", none)
+  _ = pairs.add(root: "other")
+  expect pairs.heap.collect().freed_count == 2
+  expect labels(report.failures[0]) == [[:root("main"), :field("left")]]
+}
