@@ -4,7 +4,7 @@ pub module
 
 import ./src/assertions { Assertions }
 import ./src/checking
-import ./src/marking
+import ./src/marking { Marks }
 import ./src/paths
 import ./src/report
 import ./src/store { Store }
@@ -83,14 +83,26 @@ pub fn ObjectHeap.assert_dead(edit self, object: Object) -> ignorable AssertionI
   @asserted.add(:dead(object))
 }
 
+// Asserts that there's at most one reference to the object, from the roots and the objects that
+// survive. A failure has two paths, which end in different references.
+pub fn ObjectHeap.assert_unshared(edit self, object: Object) -> ignorable AssertionId fails Misuse {
+  @memory.check_object(object)
+  @asserted.add(:unshared(object))
+}
+
 // Stops checking an assertion. If it's already gone, this does nothing.
 pub fn ObjectHeap.withdraw(edit self, id: AssertionId) { @asserted.withdraw(id) }
 
 // Frees every object that can't be reached from a root, and checks every assertion.
 pub fn ObjectHeap.collect(edit self) -> Report {
   count_before = @object_count()
-  marks = marking.mark(@memory)
+  var marks = Marks.new(@memory)
+  @asserted.prune(@memory)
+  checking.prepare(edit marks, @asserted.entries)
+  marks.mark(@memory)
   @memory.sweep(slot => marks.is_reached(slot))
+
+  // The assertions about what has just been freed are settled.
   @asserted.prune(@memory)
   Report {
     failures: checking.find_failures(@memory, marks, @asserted.entries),

@@ -2,7 +2,7 @@
 
 import ./store { Object, Store }
 
-pub type Assertion = dead(Object)
+pub type Assertion = dead(Object) | unshared(Object)
 
 pub type AssertionId { number: Size }
 
@@ -35,6 +35,6 @@ pub fn Assertions.prune(edit self, memory: Store) {
 
 fn can_fail(assertion: Assertion, memory: Store) -> Bool {
   match assertion {
-    :dead(object) => memory.has(object)
+    :dead(object) | :unshared(object) => memory.has(object)
   }
 }

@@ -16,6 +16,16 @@ type Checker {
   marked_trails: KnownTrails = KnownTrails.new(),
 }
 
+// Tells marking what to look out for. The entries have to have been pruned.
+pub fn prepare(edit marks: Marks, entries: [Entry]) {
+  for entry in entries {
+    match entry.assertion {
+      :unshared(object) => marks.watch_for_sharing(object.slot)
+      :dead(_) => {}
+    }
+  }
+}
+
 // The heap has to have been swept, and the entries pruned, so that each is about a live object.
 pub fn find_failures(memory: Store, marks: Marks, entries: [Entry]) -> List<Failure> {
   var checker = Checker { memory, marks }, refuted = List<(Entry, Evidence)>()
@@ -40,6 +50,7 @@ pub fn find_failures(memory: Store, marks: Marks, entries: [Entry]) -> List<Fail
 fn Checker.refute(edit self, assertion: Assertion) -> Evidence? {
   match assertion {
     :dead(object) => @refute_dead(object)
+    :unshared(object) => @refute_unshared(object)
   }
 }
 
@@ -47,6 +58,18 @@ fn Checker.refute_dead(edit self, object: Object) -> Evidence {
   Evidence {
     message: "{@memory.describe(object)} should be dead, but is still reachable",
     trails: [@marked_trail(object.slot)],
+  }
+}
+
+fn Checker.refute_unshared(edit self, object: Object) -> Evidence? {
+  second = try @marks.second_reference(object.slot)
+  to_holder = @marked_trail(second.holder)
+  Evidence {
+    message: "{@memory.describe(object)} should have one reference to it, but has at least two",
+    trails: [
+      @marked_trail(object.slot),
+      @trails.extend(@memory, to_holder, second.index, object.slot),
+    ],
   }
 }
 

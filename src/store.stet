@@ -126,8 +126,12 @@ pub fn Store.has(self, object: Object) -> Bool {
   header.generation == object.generation and header.type_number != vacant
 }
 
-pub fn Store.slot_of(self, object: Object) -> Slot fails Misuse {
+pub fn Store.check_object(self, object: Object) fails Misuse {
   if not @has(object) { fail :freed_object }
+}
+
+pub fn Store.slot_of(self, object: Object) -> Slot fails Misuse {
+  @check_object(object)
   object.slot
 }
 

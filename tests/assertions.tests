@@ -69,3 +69,33 @@ test "a report doesn't change when the heap does" {
   expect pairs.heap.collect().freed_count == 2
   expect labels(report.failures[0]) == [[:root("main"), :field("left")]]
 }
+
+test "two fields of one holder are two references" {
+  var pairs = Pairs.new()
+  twice = pairs.add()
+  _ = pairs.add(left: twice, right: twice, root: "main")
+  pairs.heap.assert_unshared(twice)
+  expect pairs.heap.collect().failures.map(labels)
+    == [[[:root("main"), :field("left")], [:root("main"), :field("right")]]]
+}
+
+test "a root is a reference, and so is an object's own field" {
+  var pairs = Pairs.new()
+  rooted = pairs.add(root: "one")
+  pairs.heap.set_root("two", rooted)
+  looped = pairs.add(root: "ring")
+  pairs.heap.set(looped, pairs.left, looped)
+  pairs.heap.assert_unshared(rooted)
+  pairs.heap.assert_unshared(looped)
+  expect pairs.heap.collect().failures.map(labels)
+    == [[[:root("one")], [:root("two")]], [[:root("ring")], [:root("ring"), :field("left")]]]
+}
+
+test "a reference from garbage isn't sharing" {
+  var pairs = Pairs.new()
+  object = pairs.add(root: "main")
+  garbage = pairs.add(left: object)
+  pairs.heap.assert_unshared(object)
+  expect pairs.heap.collect().failures.is_empty()
+  expect pairs.heap.assert_unshared(garbage) fails :freed_object
+}

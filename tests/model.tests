@@ -14,7 +14,7 @@ pub data Node { kind: Kind, cells: List<Int?>, is_freed: Bool = false }
 
 pub fn Node.field(self, name: Str) -> Int? { @cells[try field_names[..@kind.fields].find(name)] }
 
-pub type Statement = dead(Int)
+pub type Statement = dead(Int) | unshared(Int)
 
 pub data Model { nodes: List<Node> = [], roots: Map<Text, Int> = Map() }
 
@@ -33,9 +33,15 @@ pub fn Model.reachable(self) -> Set<Int> {
   found
 }
 
+fn Model.reference_count(self, target: Int) -> Int {
+  from_objects = @reachable().keys().sum(n => @nodes[n].cells.count(cell => cell == target))
+  from_objects + @roots.count((_, n) => n == target)
+}
+
 pub fn Model.is_true(self, statement: Statement) -> Bool {
   match statement {
     :dead(n) => not @reachable().has(n)
+    :unshared(n) => @reference_count(n) <= 1
   }
 }
 

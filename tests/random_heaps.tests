@@ -33,7 +33,8 @@ fn disturb(edit twins: Twins, edit rng: Rng) {
 }
 
 fn assert_something(edit twins: Twins, edit rng: Rng) {
-  twins.assert(:dead(pick(edit rng, twins.model.unfreed())))
+  n = pick(edit rng, twins.model.unfreed())
+  twins.assert(if rng.chance(0.3) { :dead(n) } else { :unshared(n) })
   if rng.chance(0.2) { twins.withdraw(rng.below(twins.standing.size)) }
 }
 

@@ -1,6 +1,6 @@
 // Makes each call on both the real heap and the model, and compares them at every collection.
 
-import heapcheck { AssertionId, Failure, Field, Object, ObjectHeap, Path, Type }
+import heapcheck { AssertionId, Failure, Field, Label, Object, ObjectHeap, Path, Type }
 import ./model { Kind, Model, Node, Statement, field_names }
 
 pub type Twins {
@@ -45,6 +45,7 @@ pub fn Twins.set_root(edit self, name: Str, target: Int?) {
 pub fn Twins.assert(edit self, statement: Statement) {
   id = match statement {
     :dead(n) => @heap.assert_dead(@objects[n])
+    :unshared(n) => @heap.assert_unshared(@objects[n])
   }
 
   @standing.push((id, statement))
@@ -71,7 +72,17 @@ fn Twins.expect_shown(self, statement: Statement, failure: Failure) {
   ends = walks.map(walk => walk[walk.size - 1])
   match statement {
     :dead(n) => expect failure.assertion == :dead(@objects[n]) and ends == [n]
+    :unshared(n) => {
+      expect failure.assertion == :unshared(@objects[n]) and ends == [n, n]
+      expect last_reference(failure.paths[0]) != last_reference(failure.paths[1])
+    }
   }
+}
+
+// The holder of the reference that a path ends in, unless that's a root, and its label.
+fn last_reference(path: Path) -> (Object?, Label) {
+  steps = path.steps()
+  (steps.get(steps.size - 2)?.object, steps[steps.size - 1].label)
 }
 
 // Follows a path's labels through the model, and returns the objects that it comes to.
