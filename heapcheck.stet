@@ -90,6 +90,14 @@ pub fn ObjectHeap.assert_unshared(edit self, object: Object) -> ignorable Assert
   @asserted.add(:unshared(object))
 }
 
+// Asserts that no more than this many objects of the type survive a collection. A failure has a
+// path to each of them, oldest first.
+pub fn ObjectHeap.assert_at_most(edit self, limit: Size, of: Type) -> ignorable AssertionId
+    fails Misuse {
+  @memory.check_type(of)
+  @asserted.add(:at_most(of, limit))
+}
+
 // Stops checking an assertion. If it's already gone, this does nothing.
 pub fn ObjectHeap.withdraw(edit self, id: AssertionId) { @asserted.withdraw(id) }
 

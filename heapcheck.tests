@@ -55,6 +55,7 @@ test "a handle from another heap can't reach outside this one" {
   _ = other.allocate(pair_type)
 
   expect heap.allocate(extra_type) fails :unknown_type
+  expect heap.assert_at_most(1, of: extra_type) fails :unknown_type
   expect heap.get(leaf, other.field(pair_type, "right")) fails :field_of_another_type
   expect heap.set_root("main", other.allocate(pair_type)) fails :freed_object
 }

@@ -1,8 +1,8 @@
 // The assertions that have been made about a heap, and haven't been withdrawn or settled.
 
-import ./store { Object, Store }
+import ./store { Object, Store, Type }
 
-pub type Assertion = dead(Object) | unshared(Object)
+pub type Assertion = dead(Object) | unshared(Object) | at_most(Type, Size)
 
 pub type AssertionId { number: Size }
 
@@ -36,5 +36,6 @@ pub fn Assertions.prune(edit self, memory: Store) {
 fn can_fail(assertion: Assertion, memory: Store) -> Bool {
   match assertion {
     :dead(object) | :unshared(object) => memory.has(object)
+    :at_most(_, _) => true
   }
 }

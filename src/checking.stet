@@ -4,7 +4,7 @@ import ./assertions { Assertion, Entry }
 import ./marking { Marks }
 import ./paths { KnownTrails, Trail, Trails }
 import ./report { Failure }
-import ./store { Object, Slot, Store }
+import ./store { Object, Slot, Store, Type }
 
 // Why an assertion is false.
 data Evidence { message: Text, trails: List<Trail> }
@@ -14,6 +14,8 @@ type Checker {
   marks: read Marks,
   trails: Trails = Trails.new(),
   marked_trails: KnownTrails = KnownTrails.new(),
+  // Each type's objects, by its number. It's empty until a limit is broken.
+  instances: List<List<Slot>> = [],
 }
 
 // Tells marking what to look out for. The entries have to have been pruned.
@@ -21,7 +23,7 @@ pub fn prepare(edit marks: Marks, entries: [Entry]) {
   for entry in entries {
     match entry.assertion {
       :unshared(object) => marks.watch_for_sharing(object.slot)
-      :dead(_) => {}
+      :dead(_) | :at_most(_, _) => {}
     }
   }
 }
@@ -51,6 +53,7 @@ fn Checker.refute(edit self, assertion: Assertion) -> Evidence? {
   match assertion {
     :dead(object) => @refute_dead(object)
     :unshared(object) => @refute_unshared(object)
+    :at_most(of, limit) => @refute_at_most(of, limit)
   }
 }
 
@@ -71,6 +74,27 @@ fn Checker.refute_unshared(edit self, object: Object) -> Evidence? {
       @trails.extend(@memory, to_holder, second.index, object.slot),
     ],
   }
+}
+
+fn Checker.refute_at_most(edit self, of: Type, limit: Size) -> Evidence? {
+  count = @memory.instance_count(of)
+  if count <= limit { return none }
+  if @instances.is_empty() { @instances = instances_by_type(@memory) }
+
+  var trails = List<Trail>()
+  for slot in copy @instances[of.number] { trails.push(@marked_trail(slot)) }
+  allowed = limit.with_noun("instance", "instances")
+  Evidence {
+    message: "{@memory.type_name(of)} should have at most {allowed}, but has {count}",
+    trails,
+  }
+}
+
+// One pass serves every limit that's broken.
+fn instances_by_type(memory: Store) -> List<List<Slot>> {
+  var instances = List.filled(memory.types.size, List<Slot>())
+  for slot in memory.occupied { instances[memory.type_in(slot).number].push(slot) }
+  instances
 }
 
 // The way that marking first came to an object.

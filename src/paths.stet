@@ -30,7 +30,7 @@ pub fn Trails.extend(edit self, memory: Store, previous: Trail, index: u32, targ
   // A collection that finds nothing wrong never pays for these copies.
   if @links.is_empty() { (@types, @root_names) = (memory.types, memory.roots.keys()) }
 
-  type_number = memory.type_number_in(target)
+  type_number = memory.type_in(target).number
   @links.push(Link { previous, index, type_number, object: memory.object_in(target) })
   @links.size
 }

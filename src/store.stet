@@ -22,7 +22,7 @@ const last_generation: u32 = 0xffff_ffff
 // Refers to an object, and doesn't keep it alive. Use it only with the heap that it came from.
 pub type Object { pub readonly slot: Slot, generation: u32 }
 
-pub type Type { number: u32 }
+pub type Type { pub readonly number: u32 }
 
 // A named field of one type.
 pub type Field { type_number: u32, index: u32 }
@@ -66,6 +66,8 @@ pub type Store {
   pub readonly roots: Map<Text, Slot> = Map(),
   // The slots that hold objects, oldest first, which is also the order of their cells.
   pub readonly occupied: List<Slot> = [],
+  // How many objects each type has, by its number.
+  instance_counts: List<Size> = [],
   headers: List<Header> = [empty_header],
   cells: List<Slot> = [],
   free_slots: List<Slot> = [],
@@ -85,6 +87,7 @@ pub fn Store.define_type(edit self, name: Str, field_names: [Str]) -> Type fails
 
   number = u32(@types.size)
   @types[name] = names.keys()
+  @instance_counts.push(0)
   Type { number }
 }
 
@@ -110,6 +113,7 @@ pub fn Store.allocate(edit self, of: Type, item_count: Size) -> Object fails Mis
   header.cell_count = u32(cell_count)
   @cells.grow_by(cell_count, null)
   @occupied.push(slot)
+  @instance_counts[of.number] += 1
   Object { slot, generation: header.generation }
 }
 
@@ -141,11 +145,13 @@ pub fn Store.object_in(self, slot: Slot) -> Object {
 
 pub fn Store.type_in(self, slot: Slot) -> Type { Type { number: @headers[slot].type_number } }
 
-pub fn Store.type_number_in(self, slot: Slot) -> u32 { @headers[slot].type_number }
+pub fn Store.type_name(self, of: Type) -> Str { @types.key_at(of.number) }
+
+pub fn Store.instance_count(self, of: Type) -> Size { @instance_counts[of.number] }
 
 // A live object's name in a message, such as Node#7.
 pub fn Store.describe(self, object: Object) -> Text {
-  "{@types.key_at(@type_number_in(object.slot))}#{object.slot}"
+  "{@type_name(@type_in(object.slot))}#{object.slot}"
 }
 
 pub fn Store.item_count(self, object: Object) -> Size fails Misuse {
@@ -211,6 +217,7 @@ pub fn Store.sweep(edit self, should_keep: fn(Slot) -> Bool) {
       @occupied[kept] = slot
       kept += 1
     } else {
+      @instance_counts[header.type_number] -= 1
       header = Header { ..empty_header, generation: header.generation + 1 }
       if header.generation < last_generation { @free_slots.push(slot) }
     }

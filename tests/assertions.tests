@@ -99,3 +99,16 @@ test "a reference from garbage isn't sharing" {
   expect pairs.heap.collect().failures.is_empty()
   expect pairs.heap.assert_unshared(garbage) fails :freed_object
 }
+
+test "a limit counts only survivors, and stands for later collections" {
+  var pairs = Pairs.new()
+  pairs.heap.assert_at_most(10, of: pairs.pair)
+  for n in 0..10 { _ = pairs.add(root: "pair{n}") }
+  _ = pairs.add()
+  expect pairs.heap.collect().failures.is_empty()
+
+  eleventh = pairs.add(root: "extra")
+  [failure] = pairs.heap.collect().failures else panic("expected one failure")
+  expect failure.message == "Pair should have at most 10 instances, but has 11"
+  expect failure.paths.size == 11 and failure.paths[10].object() == eleventh
+}

@@ -14,7 +14,7 @@ pub data Node { kind: Kind, cells: List<Int?>, is_freed: Bool = false }
 
 pub fn Node.field(self, name: Str) -> Int? { @cells[try field_names[..@kind.fields].find(name)] }
 
-pub type Statement = dead(Int) | unshared(Int)
+pub type Statement = dead(Int) | unshared(Int) | at_most(Kind, Size)
 
 pub data Model { nodes: List<Node> = [], roots: Map<Text, Int> = Map() }
 
@@ -38,10 +38,15 @@ fn Model.reference_count(self, target: Int) -> Int {
   from_objects + @roots.count((_, n) => n == target)
 }
 
+pub fn Model.instances(self, kind: Kind) -> List<Int> {
+  @reachable().keys().filter(n => @nodes[n].kind == kind).sorted()
+}
+
 pub fn Model.is_true(self, statement: Statement) -> Bool {
   match statement {
     :dead(n) => not @reachable().has(n)
     :unshared(n) => @reference_count(n) <= 1
+    :at_most(kind, limit) => @instances(kind).size <= limit
   }
 }
 

@@ -34,7 +34,12 @@ fn disturb(edit twins: Twins, edit rng: Rng) {
 
 fn assert_something(edit twins: Twins, edit rng: Rng) {
   n = pick(edit rng, twins.model.unfreed())
-  twins.assert(if rng.chance(0.3) { :dead(n) } else { :unshared(n) })
+  twins.assert(match rng.below(5) {
+    0 => :dead(n)
+    1 => :at_most(pick(edit rng, Kind.all), rng.below(12))
+    else => :unshared(n)
+  })
+
   if rng.chance(0.2) { twins.withdraw(rng.below(twins.standing.size)) }
 }
 

@@ -46,6 +46,7 @@ pub fn Twins.assert(edit self, statement: Statement) {
   id = match statement {
     :dead(n) => @heap.assert_dead(@objects[n])
     :unshared(n) => @heap.assert_unshared(@objects[n])
+    :at_most(kind, limit) => @heap.assert_at_most(limit, @types[Int(kind)])
   }
 
   @standing.push((id, statement))
@@ -75,6 +76,10 @@ fn Twins.expect_shown(self, statement: Statement, failure: Failure) {
     :unshared(n) => {
       expect failure.assertion == :unshared(@objects[n]) and ends == [n, n]
       expect last_reference(failure.paths[0]) != last_reference(failure.paths[1])
+    }
+    :at_most(kind, limit) => {
+      expect failure.assertion == :at_most(@types[Int(kind)], limit)
+      expect ends == @model.instances(kind)
     }
   }
 }
