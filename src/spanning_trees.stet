@@ -1,0 +1,160 @@
+// Finds two spanning trees of a graph that are independent: the two paths to any node have nothing
+// in common but the nodes that every path to it goes through. So if there's any way to a node that
+// avoids another, one of the two trees has such a way.
+//
+// This is Georgiadis and Tarjan's construction, from "Dominator Tree Certification and Independent
+// Spanning Trees". It takes O(edges × log nodes) time at worst. The graph library's dominators
+// would say whether a node can be avoided, but not how.
+
+import ./ancestry { Ancestry }
+
+pub data Edge { from: u32, to: u32 }
+
+// For each node but 0, entered_by has the position of the edge that leads to it in this tree.
+pub data Tree { entered_by: List<u32>, ancestry: Ancestry }
+
+// Ends a linked list, or stands for a number that hasn't been given yet.
+const nothing: u32 = 0xffff_ffff
+
+// Every node has to be reachable from node 0.
+pub fn independent_trees(node_count: Size, edges: [Edge]) -> [Tree; 2] {
+  require node_count > 0
+
+  var walk = depth_first(node_count, edges)
+  walk.find_semidominators(edges)
+
+  // One tree enters a node as the walk did, and the other comes from its semidominator. Which does
+  // which is chosen so that the second path stays clear of the first above the semidominator too.
+  var blue = List.filled(node_count, nothing), red = List.filled(node_count, nothing)
+  var is_blue = List.filled(node_count, false)
+  for rank in 1..node_count {
+    visit = walk.visits[rank]
+    is_blue[rank] = visit.semi == walk.visits[visit.relative].semi or not is_blue[visit.relative]
+    blue[visit.node] = if is_blue[rank] { visit.semi_edge } else { visit.tree_edge }
+    red[visit.node] = if is_blue[rank] { visit.tree_edge } else { visit.semi_edge }
+  }
+
+  [tree_of(blue, edges), tree_of(red, edges)]
+}
+
+fn tree_of(take entered_by: List<u32>, edges: [Edge]) -> Tree {
+  parents = List.filled_by(entered_by.size, node => {
+    if node == 0 { u32(0) } else { edges[entered_by[node]].from }
+  })
+
+  Tree { entered_by, ancestry: Ancestry.of(parents) }
+}
+
+// A node's rank is its place in a depth-first walk. parent, semi and relative are all ranks.
+data Visit {
+  node: u32,
+  parent: u32,
+  tree_edge: u32,
+  // The semidominator is the first node that has a path to this one through only later nodes.
+  // semi_edge is the last edge of that path.
+  semi: u32,
+  semi_edge: u32 = nothing,
+  // Of the nodes on the walk's path from below the semidominator down to this one, the one whose
+  // own semidominator comes first.
+  relative: u32 = nothing,
+}
+
+type Walk { visits: List<Visit>, ranks: List<u32> }
+
+fn depth_first(node_count: Size, edges: [Edge]) -> Walk {
+  var outgoing = Buckets.new(node_count, edges.size)
+  for at, edge in reverse edges { outgoing.push(edge.from, u32(at)) }
+
+  var visits: List<Visit> = [Visit { node: 0, parent: 0, tree_edge: nothing, semi: 0 }]
+  var ranks = List.filled(node_count, nothing), rank: u32 = 0
+  ranks[0] = 0
+  loop {
+    if outgoing.pop(visits[rank].node) is some(edge) {
+      node = edges[edge].to
+      if ranks[node] != nothing { continue }
+      ranks[node] = u32(visits.size)
+      visits.push(Visit { node, parent: rank, tree_edge: edge, semi: ranks[node] })
+      rank = ranks[node]
+    } else if rank == 0 {
+      return Walk { visits, ranks }
+    } else {
+      rank = visits[rank].parent
+    }
+  }
+}
+
+// The main pass of Lengauer and Tarjan's algorithm for dominators.
+fn Walk.find_semidominators(edit self, edges: [Edge]) {
+  count = @visits.size
+  var incoming = Buckets.new(count, edges.size)
+  for at, edge in edges { incoming.push(@ranks[edge.to], u32(at)) }
+
+  var forest = Forest.new(count), by_semi = Buckets.new(count, count)
+  for rank in reverse 1..u32(count) {
+    edit visit = @visits[rank]
+    while incoming.pop(rank) is some(edge) {
+      semi = forest.best_above(@ranks[edges[edge].from]).semi
+      if semi < visit.semi { (visit.semi, visit.semi_edge) = (semi, edge) }
+    }
+
+    parent = visit.parent
+    by_semi.push(visit.semi, rank)
+    forest.links[rank] = Link { above: parent, best: Best { rank, semi: visit.semi } }
+    while by_semi.pop(parent) is some(below) {
+      @visits[below].relative = forest.best_above(below).rank
+    }
+  }
+}
+
+// The part of the walk's tree that has been dealt with. A link skips to an ancestor, and has the
+// node with the first semidominator among those that it skips, counting the one that it's from.
+type Forest { links: List<Link>, climbed: List<u32> = [] }
+
+data Link { above: u32, best: Best }
+data Best { rank: u32, semi: u32 }
+
+fn Forest.new(count: Size) -> Forest {
+  Forest {
+    links: List.filled_by(count, n => Link {
+      above: nothing,
+      best: Best { rank: u32(n), semi: u32(n) },
+    }),
+  }
+}
+
+// The best node from this one up to, but not including, the top of its tree. A tie goes to the
+// higher node. Each link on the way is shortened to lead straight to the top.
+fn Forest.best_above(edit self, rank: u32) -> Best {
+  var at = rank
+  while @links[at].above != nothing and @links[@links[at].above].above != nothing {
+    @climbed.push(at)
+    at = @links[at].above
+  }
+
+  while @climbed.pop() is some(below) {
+    upper = @links[@links[below].above]
+    edit link = @links[below]
+    link.above = upper.above
+    if upper.best.semi <= link.best.semi { link.best = upper.best }
+  }
+
+  @links[rank].best
+}
+
+// Many stacks of numbers in two flat lists. A number can be in only one stack.
+type Buckets { top: List<u32>, under: List<u32> }
+
+fn Buckets.new(bucket_count: Size, number_count: Size) -> Buckets {
+  Buckets { top: List.filled(bucket_count, nothing), under: List.filled(number_count, nothing) }
+}
+
+fn Buckets.push(edit self, bucket: u32, number: u32) {
+  @under[number] = replace(edit @top[bucket], number)
+}
+
+fn Buckets.pop(edit self, bucket: u32) -> u32? {
+  number = @top[bucket]
+  if number == nothing { return none }
+  @top[bucket] = @under[number]
+  number
+}
