@@ -5,6 +5,7 @@ pub module
 import ./src/assertions { Assertions }
 import ./src/checking
 import ./src/marking { Marks }
+import ./src/ownership { Ownership }
 import ./src/paths
 import ./src/report
 import ./src/store { Store }
@@ -90,6 +91,16 @@ pub fn ObjectHeap.assert_unshared(edit self, object: Object) -> ignorable Assert
   @asserted.add(:unshared(object))
 }
 
+// Asserts that every path from a root to the object passes through the owner. A failure has one
+// that doesn't. An owner can itself be owned, and an object can have several owners.
+pub fn ObjectHeap.assert_owned(edit self, object: Object, owner: Object) -> ignorable AssertionId
+    fails Misuse {
+  @memory.check_object(object)
+  @memory.check_object(owner)
+  if object == owner { fail :owns_itself }
+  @asserted.add(:owned(object, owner))
+}
+
 // Asserts that no more than this many objects of the type survive a collection. A failure has a
 // path to each of them, oldest first.
 pub fn ObjectHeap.assert_at_most(edit self, limit: Size, of: Type) -> ignorable AssertionId
@@ -106,15 +117,17 @@ pub fn ObjectHeap.collect(edit self) -> Report {
   count_before = @object_count()
   var marks = Marks.new(@memory)
   @asserted.prune(@memory)
-  checking.prepare(edit marks, @asserted.entries)
+  checking.prepare(edit marks, @memory, @asserted.entries)
   marks.mark(@memory)
   @memory.sweep(slot => marks.is_reached(slot))
 
   // The assertions about what has just been freed are settled.
   @asserted.prune(@memory)
+  owners = Ownership.of(@memory, marks)
   Report {
-    failures: checking.find_failures(@memory, marks, @asserted.entries),
+    failures: checking.find_failures(@memory, marks, owners, @asserted.entries),
     live_count: @object_count(),
     freed_count: count_before - @object_count(),
+    rescanned_count: owners.rescanned_count(),
   }
 }

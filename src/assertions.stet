@@ -2,7 +2,8 @@
 
 import ./store { Object, Store, Type }
 
-pub type Assertion = dead(Object) | unshared(Object) | at_most(Type, Size)
+// In `owned`, the object comes first and its owner second.
+pub type Assertion = dead(Object) | unshared(Object) | owned(Object, Object) | at_most(Type, Size)
 
 pub type AssertionId { number: Size }
 
@@ -35,7 +36,7 @@ pub fn Assertions.prune(edit self, memory: Store) {
 
 fn can_fail(assertion: Assertion, memory: Store) -> Bool {
   match assertion {
-    :dead(object) | :unshared(object) => memory.has(object)
+    :dead(object) | :unshared(object) | :owned(object, _) => memory.has(object)
     :at_most(_, _) => true
   }
 }

@@ -6,5 +6,11 @@ import ./paths { Path }
 // An assertion that was false, with the paths that show it.
 pub data Failure { id: AssertionId, assertion: Assertion, message: Text, paths: List<Path> }
 
-// The failures are in the order that their assertions were made.
-pub data Report { failures: List<Failure>, live_count: Size, freed_count: Size }
+pub data Report {
+  // In the order that their assertions were made.
+  failures: List<Failure>,
+  live_count: Size,
+  freed_count: Size,
+  // Marking scans each live object once. This many were scanned again, to check ownership.
+  rescanned_count: Size,
+}

@@ -39,6 +39,7 @@ pub type Misuse =
   | no_such_field(Text)
   | field_of_another_type
   | no_such_item(Int)
+  | owns_itself
   | heap_full
 
 Misuse is Shown {
@@ -50,6 +51,7 @@ Misuse is Shown {
       :no_such_field(name) => "the type has no field named {name}"
       :field_of_another_type => "the field belongs to a type other than the object's"
       :no_such_item(index) => "the object has no item {index}"
+      :owns_itself => "an object can't be its own owner"
       :heap_full => "a heap holds at most {capacity} objects, and as many references"
     }
   }

@@ -112,3 +112,65 @@ test "a limit counts only survivors, and stands for later collections" {
   expect failure.message == "Pair should have at most 10 instances, but has 11"
   expect failure.paths.size == 11 and failure.paths[10].object() == eleventh
 }
+
+test "an object in its container can be shared there, and can point back at it" {
+  var pairs = Pairs.new()
+  entry = pairs.add()
+  container = pairs.add(left: entry, right: pairs.add(left: entry), root: "main")
+  pairs.heap.set(entry, pairs.left, container)
+  pairs.heap.assert_owned(entry, owner: container)
+  report = pairs.heap.collect()
+  expect report.failures.is_empty() and report.rescanned_count == 0
+}
+
+test "a leak through another owner is found, whichever of them is marked first" {
+  var pairs = Pairs.new()
+  inner = pairs.add()
+  entry = pairs.add(left: inner)
+  trinket = pairs.add()
+  container = pairs.add(left: entry)
+  thief = pairs.add(left: trinket, right: entry)
+  for name, object in each(
+    Map.of_pairs([("container", container), ("thief", thief)]),
+    Map.of_pairs([("thief", thief), ("container", container)]),
+  ) {
+    pairs.heap.set_root(name, object)
+  }
+
+  pairs.heap.assert_owned(trinket, owner: thief)
+  pairs.heap.assert_owned(inner, owner: container)
+  expect pairs.heap.collect().failures.map(labels)
+    == [[[:root("thief"), :field("right"), :field("left")]]]
+}
+
+test "an owner still owns what two of its own parts share" {
+  var pairs = Pairs.new()
+  common = pairs.add()
+  first = pairs.add(left: common)
+  second = pairs.add(left: common)
+  whole = pairs.add(left: first, right: second, root: "main")
+  ids = [whole, first, second].map(owner => pairs.heap.assert_owned(common, owner))
+  expect pairs.heap.collect().failures.map(failure => failure.id) == ids[1..]
+}
+
+test "an owner isn't kept alive, and its successor in the slot owns nothing" {
+  var pairs = Pairs.new()
+  entry = pairs.add(root: "main")
+  container = pairs.add(left: entry)
+  pairs.heap.assert_owned(entry, owner: container)
+  expect pairs.heap.collect().failures.map(labels) == [[[:root("main")]]]
+  expect not pairs.heap.has(container)
+
+  expect pairs.add(left: entry, root: "main").slot == container.slot
+  expect pairs.heap.collect().failures.map(labels) == [[[:root("main"), :field("left")]]]
+}
+
+test "ownership needs two different objects, neither of them freed" {
+  var pairs = Pairs.new()
+  live = pairs.add(root: "main")
+  gone = pairs.add()
+  _ = pairs.heap.collect()
+  expect pairs.heap.assert_owned(live, owner: live) fails :owns_itself
+  expect pairs.heap.assert_owned(live, owner: gone) fails :freed_object
+  expect pairs.heap.assert_owned(gone, owner: live) fails :freed_object
+}

@@ -14,7 +14,7 @@ pub data Node { kind: Kind, cells: List<Int?>, is_freed: Bool = false }
 
 pub fn Node.field(self, name: Str) -> Int? { @cells[try field_names[..@kind.fields].find(name)] }
 
-pub type Statement = dead(Int) | unshared(Int) | at_most(Kind, Size)
+pub type Statement = dead(Int) | unshared(Int) | owned(Int, Int) | at_most(Kind, Size)
 
 pub data Model { nodes: List<Node> = [], roots: Map<Text, Int> = Map() }
 
@@ -22,10 +22,10 @@ pub fn Model.unfreed(self) -> List<Int> {
   List.filled_by(@nodes.size, n => n).filter(n => not @nodes[n].is_freed)
 }
 
-pub fn Model.reachable(self) -> Set<Int> {
+pub fn Model.reachable(self, avoided: Int? = none) -> Set<Int> {
   var found = Set<Int>(), pending = @roots.values()
   while pending.pop() is some(n) {
-    if found.has(n) { continue }
+    if found.has(n) or n == avoided { continue }
     found.add(n)
     pending.append(@nodes[n].cells.filter_map(cell => cell))
   }
@@ -46,6 +46,7 @@ pub fn Model.is_true(self, statement: Statement) -> Bool {
   match statement {
     :dead(n) => not @reachable().has(n)
     :unshared(n) => @reference_count(n) <= 1
+    :owned(n, owner) => not @reachable(avoided: owner).has(n)
     :at_most(kind, limit) => @instances(kind).size <= limit
   }
 }

@@ -32,11 +32,21 @@ fn disturb(edit twins: Twins, edit rng: Rng) {
   }
 }
 
+// Fills an empty cell, so that nothing is cut off.
+fn add_reference(edit twins: Twins, edit rng: Rng) {
+  objects = twins.model.unfreed()
+  holder = pick(edit rng, objects)
+  cell = twins.model.nodes[holder].cells.find(none) else return
+  twins.set(holder, cell, pick(edit rng, objects))
+}
+
 fn assert_something(edit twins: Twins, edit rng: Rng) {
   n = pick(edit rng, twins.model.unfreed())
-  twins.assert(match rng.below(5) {
+  other = pick(edit rng, twins.model.unfreed())
+  twins.assert(match rng.below(8) {
     0 => :dead(n)
     1 => :at_most(pick(edit rng, Kind.all), rng.below(12))
+    2..=5 if n != other => :owned(max(n, other), min(n, other))
     else => :unshared(n)
   })
 
@@ -51,4 +61,21 @@ test "a heap that grows, is rewired and is collected agrees with the model" (see
     for _ in 0..rng.below(10) { assert_something(edit twins, edit rng) }
     twins.collect()
   }
+}
+
+test "a few objects or many are each said to own all the others" (seed: u64) {
+  var rng = random.new(seed), twins = Twins.new()
+  count = rng.between(2, 24)
+  for _ in 0..count { grow(edit twins, edit rng) }
+  for _ in 0..rng.below(count) { add_reference(edit twins, edit rng) }
+
+  share = pick(edit rng, [0.15, 0.3, 0.6, 1.0])
+  for owner in 0..count {
+    if not rng.chance(share) { continue }
+    for n in 0..count {
+      if n != owner { twins.assert(:owned(n, owner)) }
+    }
+  }
+
+  twins.collect()
 }

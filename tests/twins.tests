@@ -46,6 +46,7 @@ pub fn Twins.assert(edit self, statement: Statement) {
   id = match statement {
     :dead(n) => @heap.assert_dead(@objects[n])
     :unshared(n) => @heap.assert_unshared(@objects[n])
+    :owned(n, owner) => @heap.assert_owned(@objects[n], @objects[owner])
     :at_most(kind, limit) => @heap.assert_at_most(limit, @types[Int(kind)])
   }
 
@@ -60,6 +61,7 @@ pub fn Twins.collect(edit self) {
   report = @heap.collect()
   expect report.live_count == @model.unfreed().size
   expect report.freed_count == count_before - report.live_count
+  expect report.rescanned_count <= report.live_count
   @expect_same_objects()
 
   untrue = @standing.filter(((_, statement)) => not @model.is_true(statement))
@@ -76,6 +78,10 @@ fn Twins.expect_shown(self, statement: Statement, failure: Failure) {
     :unshared(n) => {
       expect failure.assertion == :unshared(@objects[n]) and ends == [n, n]
       expect last_reference(failure.paths[0]) != last_reference(failure.paths[1])
+    }
+    :owned(n, owner) => {
+      expect failure.assertion == :owned(@objects[n], @objects[owner])
+      expect ends == [n] and not walks[0].has(owner)
     }
     :at_most(kind, limit) => {
       expect failure.assertion == :at_most(@types[Int(kind)], limit)
