@@ -25,6 +25,7 @@ test "names that would make a path ambiguous are refused" {
   expect heap.define_type("Node", ["next", "next"]) fails :duplicate_name("next")
   _ = heap.define_type("Node", ["next"])
   expect heap.define_type("Node", []) fails :duplicate_name("Node")
+  expect "{Misuse.duplicate_name("Node")}" == "the name Node is used twice"
 }
 
 test "a field or an item that the object doesn't have is refused" {

@@ -98,3 +98,30 @@ fn Trails.label(self, link: Link) -> Label {
     :item(link.index - fields.size)
   }
 }
+
+// A label that's repeated this often is written once, with a count.
+const shortest_run = 4
+
+// Reads as an expression would, such as cache.buckets[3](.next x40).value.
+pub Path is Shown {
+  fn text(self) -> Text {
+    steps = @steps()
+    var text = ""
+    for run in steps.chunks_by(step => step.label) {
+      label = label_text(run[0].label)
+      text.add(
+        if run.size >= shortest_run { "({label} x{run.size})" } else { label.repeat(run.size) }
+      )
+    }
+
+    text
+  }
+}
+
+fn label_text(label: Label) -> Text {
+  match label {
+    :root(name) => name
+    :field(name) => ".{name}"
+    :item(index) => "[{index}]"
+  }
+}

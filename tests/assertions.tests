@@ -174,3 +174,23 @@ test "ownership needs two different objects, neither of them freed" {
   expect pairs.heap.assert_owned(live, owner: gone) fails :freed_object
   expect pairs.heap.assert_owned(gone, owner: live) fails :freed_object
 }
+
+test "a long run of one field is written with a count" {
+  var pairs = Pairs.new()
+  leak = pairs.add()
+  var head = pairs.add(right: leak)
+  (length, expected) = each((3, "list.left.left.left.right"), (4, "list(.left x4).right"))
+  for _ in 0..length { head = pairs.add(left: head, root: "list") }
+  pairs.heap.assert_dead(leak)
+  expect "{pairs.heap.collect().failures[0].paths[0]}" == expected
+}
+
+test "text counts the failures and the paths that it leaves out" {
+  var pairs = Pairs.new()
+  pairs.heap.assert_at_most(0, of: pairs.pair)
+  for n in 0..23 { pairs.heap.assert_dead(pairs.add(root: "pair{n}")) }
+  text = "{pairs.heap.collect()}"
+  expect text.starts_with("23 live, 0 freed, 24 assertions failed\n")
+  expect text.contains("\n  pair19\n  and 3 more\nPair#1 should be dead")
+  expect text.ends_with("\n  pair18\nand 4 more")
+}
