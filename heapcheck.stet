@@ -81,7 +81,8 @@ pub fn ObjectHeap.set_root(edit self, name: Str, target: Object?) fails Misuse {
 // Asserts that the object can't be reached from any root. Like every assertion, it's checked at
 // each collection until it's withdrawn or its object is freed, and it keeps nothing alive.
 pub fn ObjectHeap.assert_dead(edit self, object: Object) -> ignorable AssertionId {
-  @asserted.add(:dead(object))
+  // If it has been freed, that's settled already.
+  if @has(object) { @asserted.add(:dead(object)) } else { @asserted.new_id() }
 }
 
 // Asserts that there's at most one reference to the object, from the roots and the objects that
@@ -116,13 +117,11 @@ pub fn ObjectHeap.withdraw(edit self, id: AssertionId) { @asserted.withdraw(id) 
 pub fn ObjectHeap.collect(edit self) -> Report {
   count_before = @object_count()
   var marks = Marks.new(@memory)
-  @asserted.prune(@memory)
   checking.prepare(edit marks, @memory, @asserted.entries)
   marks.mark(@memory)
   @memory.sweep(slot => marks.is_reached(slot))
+  @asserted.prune(slot => marks.is_reached(slot))
 
-  // The assertions about what has just been freed are settled.
-  @asserted.prune(@memory)
   owners = Ownership.of(@memory, marks)
   Report {
     failures: checking.find_failures(@memory, marks, owners, @asserted.entries),

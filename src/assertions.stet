@@ -1,9 +1,17 @@
 // The assertions that have been made about a heap, and haven't been withdrawn or settled.
 
-import ./store { Object, Store, Type }
+import ./store { Object, Slot, Type }
 
 // In `owned`, the object comes first and its owner second.
 pub type Assertion = dead(Object) | unshared(Object) | owned(Object, Object) | at_most(Type, Size)
+
+// The slot of the object that an assertion is about. Once that's freed, the assertion is settled.
+pub fn Assertion.subject(self) -> Slot? {
+  match self {
+    :dead(object) | :unshared(object) | :owned(object, _) => object.slot
+    :at_most(_, _) => none
+  }
+}
 
 pub type AssertionId { number: Size }
 
@@ -11,16 +19,21 @@ AssertionId is Equal
 
 pub data Entry { id: AssertionId, assertion: Assertion, is_withdrawn: Bool = false }
 
-// The entries are in the order that they were made, so their ids are rising.
+// The entries are in the order that they were made, so their ids are rising. No entry's subject has
+// been freed, so its slot can be used without a look at its generation.
 pub type Assertions { pub readonly entries: List<Entry> = [], made_count: Size = 0 }
 
 pub fn Assertions.new() -> Assertions { Assertions {} }
 
 pub fn Assertions.add(edit self, assertion: Assertion) -> AssertionId {
-  id = AssertionId { number: @made_count }
-  @made_count += 1
+  id = @new_id()
   @entries.push(Entry { id, assertion })
   id
+}
+
+pub fn Assertions.new_id(edit self) -> AssertionId {
+  @made_count += 1
+  AssertionId { number: @made_count - 1 }
 }
 
 // Only flags the entry, since removing it would move all the later ones.
@@ -29,14 +42,9 @@ pub fn Assertions.withdraw(edit self, id: AssertionId) {
   if edit @entries.get(at) is some(entry) and entry.id == id { entry.is_withdrawn = true }
 }
 
-// Forgets the assertions that were withdrawn, and those that can never fail again.
-pub fn Assertions.prune(edit self, memory: Store) {
-  @entries.retain(entry => not entry.is_withdrawn and can_fail(entry.assertion, memory))
-}
-
-fn can_fail(assertion: Assertion, memory: Store) -> Bool {
-  match assertion {
-    :dead(object) | :unshared(object) | :owned(object, _) => memory.has(object)
-    :at_most(_, _) => true
-  }
+// Forgets the assertions that were withdrawn, and those about an object that doesn't survive.
+pub fn Assertions.prune(edit self, survives: fn(Slot) -> Bool) {
+  @entries.retain(entry => {
+    not entry.is_withdrawn and (entry.assertion.subject() is not some(slot) or survives(slot))
+  })
 }

@@ -20,9 +20,10 @@ type Checker {
   instances: List<List<Slot>> = [],
 }
 
-// Tells marking what to look out for. The entries have to have been pruned.
+// Tells marking what to look out for.
 pub fn prepare(edit marks: Marks, memory: Store, entries: [Entry]) {
   for entry in entries {
+    if entry.is_withdrawn { continue }
     match entry.assertion {
       :unshared(object) => marks.watch_for_sharing(object.slot)
       // A freed owner's slot may belong to another object by now.
@@ -40,7 +41,8 @@ pub fn find_failures(
   entries: [Entry],
 ) -> List<Failure> {
   var checker = Checker { memory, marks, owners }, refuted = List<(Entry, Evidence)>()
-  for entry in entries {
+  for at, entry in entries {
+    if entries.get(at + 16)?.assertion.subject() is some(slot) { marks.prefetch_mark(slot) }
     if checker.refute(entry.assertion) is some(evidence) { refuted.push((entry, evidence)) }
   }
 

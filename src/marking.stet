@@ -19,7 +19,7 @@ const unreached: u32 = 0xffff_ffff
 pub data Region { owner: Slot, parent: u32 }
 
 // A reference into a region from outside it, which may be a way around some owner.
-pub data Crossing { reference: Reference, target: Slot }
+pub data Crossing { from: u32, reference: Reference, target: Slot }
 
 // What's asked about an object sits beside its mark, so that marking reads both in one cache line.
 data Mark {
@@ -53,6 +53,8 @@ pub fn Marks.watch_for_sharing(edit self, slot: Slot) {
 // Asks marking to give this object a region of its own.
 pub fn Marks.watch_as_owner(edit self, slot: Slot) { @by_slot[slot].is_owner = true }
 
+pub inline fn Marks.prefetch_mark(self, slot: Slot) { @by_slot.prefetch(slot) }
+
 pub fn Marks.is_reached(self, slot: Slot) -> Bool { @by_slot[slot].region != unreached }
 
 pub fn Marks.is_owner(self, slot: Slot) -> Bool { @by_slot[slot].is_owner }
@@ -71,6 +73,7 @@ pub fn Marks.mark(edit self, memory: Store) {
     // A queue finds shorter paths than a stack would.
     var next = 0
     while next < queue.size {
+      @prefetch(memory, ahead => queue.get(next + ahead))
       holder = queue[next]
       @scan(holder, memory.cells_in(holder), region, edit queue)
       next += 1
@@ -78,13 +81,25 @@ pub fn Marks.mark(edit self, memory: Store) {
 
     region += 1
     if region == @regions.size { return }
+    @prefetch(memory, ahead => @regions.get(region + ahead)?.owner)
     queue.clear()
     queue.push(@regions[region].owner)
   }
 }
 
+// Scanning an object waits for its header, then its cells, and then its targets' marks. So this
+// asks for each of those some objects ahead, when the one before it should have arrived.
+pub inline fn Marks.prefetch(self, memory: Store, upcoming: fn(Int) -> Slot?) {
+  if upcoming(24) is some(slot) { memory.prefetch_header(slot) }
+  if upcoming(16) is some(slot) { memory.prefetch_cells(slot) }
+  if upcoming(8) is some(slot) {
+    for target in memory.cells_in(slot).first_items(4) { @prefetch_mark(target) }
+  }
+}
+
 inline fn Marks.scan(edit self, holder: Slot, cells: [Slot], region: u32, edit queue: List<Slot>) {
   for index, target in cells {
+    if cells.get(index + 16) is some(later) { @prefetch_mark(later) }
     reference = Reference { holder, index: u32(index) }
     edit found = @by_slot[target]
     if found.region == unreached {
@@ -106,7 +121,7 @@ inline fn Marks.scan(edit self, holder: Slot, cells: [Slot], region: u32, edit q
     }
 
     if region != open_region and is_crossing(region, found, @regions) {
-      @crossings.push(Crossing { reference, target })
+      @crossings.push(Crossing { from: region, reference, target })
     }
   }
 }

@@ -91,15 +91,15 @@ fn Graph.of(memory: Store, marks: Marks) -> Graph {
   // One crossing stands for all those from its region to its target, since any of their holders
   // can be reached from that region's owner. A holder that's contested is scanned below anyway.
   for crossing in marks.crossings {
-    from = marks.region_of(crossing.reference.holder)
     node = graph.include(marks, crossing.target)
-    if replace(edit graph.nodes[node].last_crossed_from, from) != from {
+    if replace(edit graph.nodes[node].last_crossed_from, crossing.from) != crossing.from {
       graph.contest(marks, crossing.reference, crossing.target)
     }
   }
 
   var next = 0
   while next < graph.contested.size {
+    marks.prefetch(memory, ahead => graph.contested.get(next + ahead))
     holder = graph.contested[next]
     for index, target in memory.cells_in(holder) {
       if marks.region_of(target) != open_region {

@@ -202,6 +202,10 @@ pub fn Store.cells_in(self, slot: Slot) -> [Slot] {
   @cells[header.first_cell..Int(header.first_cell) + header.cell_count]
 }
 
+pub inline fn Store.prefetch_header(self, slot: Slot) { @headers.prefetch(slot) }
+
+pub inline fn Store.prefetch_cells(self, slot: Slot) { @cells.prefetch(@headers[slot].first_cell) }
+
 // Frees the objects that aren't to be kept, and slides the others' cells down over the gaps. Only
 // a header knows where its object's cells are, so no reference has to be rewritten.
 pub fn Store.sweep(edit self, should_keep: fn(Slot) -> Bool) {
