@@ -9,6 +9,16 @@ import ./store { Object, Slot, Store, null }
 // Which reference a step follows.
 pub type Label = root(Text) | field(Text) | item(Size)
 
+pub Label is Shown {
+  fn text(self) -> Text {
+    match self {
+      :root(name) => name
+      :field(name) => ".{name}"
+      :item(index) => "[{index}]"
+    }
+  }
+}
+
 // A reference, and the object that it leads to.
 pub data Step { label: Label, object: Object, type_name: Text }
 
@@ -108,20 +118,12 @@ pub Path is Shown {
     steps = @steps()
     var text = ""
     for run in steps.chunks_by(step => step.label) {
-      label = label_text(run[0].label)
+      label = "{run[0].label}"
       text.add(
         if run.size >= shortest_run { "({label} x{run.size})" } else { label.repeat(run.size) }
       )
     }
 
     text
-  }
-}
-
-fn label_text(label: Label) -> Text {
-  match label {
-    :root(name) => name
-    :field(name) => ".{name}"
-    :item(index) => "[{index}]"
   }
 }
