@@ -12,3 +12,12 @@ SPEC.md's claims about the heap are called assertions here, since `claim` is a w
 4. Every path that I'm shown is real: I can follow its names from the root to the object. An ownership failure's path avoids the owner, and a sharing failure's two paths end in different references.
 5. A freed object is never mistaken for the one that takes its place.
 6. Checking takes little extra tracing: however many assertions I make, no object is scanned more than twice in a collection.
+
+## Other rules
+- An object that outlives its owner breaks its ownership assertion, at each collection until that's withdrawn.
+- Asserting that an object owns itself is refused, and so is asserting sharing or ownership of a freed object or owner. Asserting that a freed object is dead is accepted, and holds.
+- Two types can't have the same name, and nor can two fields of one type.
+- Failures come in the order that their assertions were made. An assertion that's made twice fails twice.
+- A path is one real way to the object, and may not be the shortest.
+- A report's text shows the first 20 failures, and the first 20 paths of each, and counts the rest. Its lists are whole.
+- The number in `Node#7` tells live objects apart, and may be given to another object once that one is freed.
