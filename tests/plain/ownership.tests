@@ -1,0 +1,151 @@
+// Decides whether an object can be reached without passing through its owner, and finds the way.
+//
+// If no reference crosses into a region, then the only way into each is through its owner, and the
+// paths that marking took settle every question. Otherwise the objects that a crossing leads to are
+// contested. Those are scanned once more, and are put in a graph with the crossings and the paths
+// that marking took to them. Any way around an owner shows in that graph's independent trees.
+
+import /src/ancestry { Ancestry }
+import ./marking { Marks, Reference, open_region }
+import /src/spanning_trees { Edge, Tree }
+import ./store { Slot, Store }
+
+// A spanning tree of the live objects. Blue and red are marking's tree, with its references into
+// the graph's nodes replaced by those of an independent tree.
+pub type Route = marked | blue | red
+
+// The graph's first node stands for the roots and the whole open region.
+const open_node: u32 = 0
+
+data Node { slot: Slot, is_contested: Bool = false, last_crossed_from: u32 = open_region }
+
+type Graph {
+  nodes: List<Node> = [Node { slot: store.null }],
+  edges: List<Edge> = [],
+  // The reference that each edge stands for.
+  references: List<Reference> = [],
+  // It's open_node for an object that has no node, and is empty if none of them has one.
+  node_by_slot: List<u32> = [],
+  // The contested objects, in the order that they're scanned.
+  contested: List<Slot> = [],
+}
+
+pub type Ownership {
+  regions: Ancestry,
+  graph: Graph,
+  blue: Tree,
+  red: Tree,
+  // For each region, the node of the last owner on marking's path to it that has a node.
+  entrances: List<u32>,
+}
+
+pub fn Ownership.of(memory: Store, marks: Marks) -> Ownership {
+  graph = Graph.of(memory, marks)
+  [blue, red] = spanning_trees.independent_trees(graph.nodes.size, graph.edges)
+
+  var entrances = List.filled(marks.regions.size, open_node)
+  for at, region in marks.regions {
+    node = graph.node_of(region.owner)
+    entrances[at] = if node != open_node { node } else { entrances[region.parent] }
+  }
+
+  regions = Ancestry.of(marks.regions.map(region => region.parent))
+  Ownership { regions, graph, blue, red, entrances }
+}
+
+pub fn Ownership.rescanned_count(self) -> Size { @graph.contested.size }
+
+// A route whose path to the object avoids the owner, or none if every path goes through the owner.
+// Both have to be live, and the owner has to have been watched as one.
+pub fn Ownership.route_around(self, marks: Marks, owner: Slot, object: Slot) -> Route? {
+  region = marks.region_of(object)
+  if not @regions.is_on_path(marks.region_of(owner), to: region) { return :marked }
+
+  // The path to anything contested is in the graph, so nothing below this owner is contested.
+  owner_node = @graph.node_of(owner)
+  if owner_node == open_node { return none }
+
+  own_node = @graph.node_of(object)
+  node = if own_node != open_node { own_node } else { @entrances[region] }
+  if not @blue.ancestry.is_on_path(owner_node, to: node) { return :blue }
+  if not @red.ancestry.is_on_path(owner_node, to: node) { return :red }
+  none
+}
+
+// The reference by which a route comes to an object.
+pub fn Ownership.via(self, marks: Marks, route: Route, slot: Slot) -> Reference {
+  node = @graph.node_of(slot)
+  if node == open_node { return marks.via(slot) }
+  match route {
+    :marked => marks.via(slot)
+    :blue => @graph.references[@blue.entered_by[node]]
+    :red => @graph.references[@red.entered_by[node]]
+  }
+}
+
+fn Graph.of(memory: Store, marks: Marks) -> Graph {
+  var graph = Graph {}
+  if marks.crossings.is_empty() { return graph }
+  graph.node_by_slot = List.filled(memory.slot_count(), open_node)
+
+  // One crossing stands for all those from its region to its target, since any of their holders
+  // can be reached from that region's owner. A holder that's contested is scanned below anyway.
+  for crossing in marks.crossings {
+    node = graph.include(marks, crossing.target)
+    if replace(edit graph.nodes[node].last_crossed_from, crossing.from) != crossing.from {
+      graph.contest(marks, crossing.reference, crossing.target)
+    }
+  }
+
+  var next = 0
+  while next < graph.contested.size {
+    holder = graph.contested[next]
+    for index, target in memory.cells_in(holder) {
+      if marks.region_of(target) != open_region {
+        graph.contest(marks, Reference { holder, index: u32(index) }, target)
+      }
+    }
+
+    next += 1
+  }
+
+  graph
+}
+
+fn Graph.node_of(self, slot: Slot) -> u32 {
+  if @node_by_slot.is_empty() { open_node } else { @node_by_slot[slot] }
+}
+
+// Adds a reference by which the target can be reached from outside its region. That makes the
+// target contested, unless it's an owner, which is where its region is meant to be entered.
+fn Graph.contest(edit self, marks: Marks, reference: Reference, target: Slot) {
+  from = @include(marks, reference.holder)
+  to = @include(marks, target)
+  if reference != marks.via(target) {
+    @edges.push(Edge { from, to })
+    @references.push(reference)
+  }
+
+  if not marks.is_owner(target) and not replace(edit @nodes[to].is_contested, true) {
+    @contested.push(target)
+  }
+}
+
+// Returns an object's node. If it has none, this adds the path that marking took to it.
+fn Graph.include(edit self, marks: Marks, target: Slot) -> u32 {
+  first_new = @nodes.size
+  var slot = target
+  while @node_by_slot[slot] == open_node and marks.region_of(slot) != open_region {
+    @node_by_slot[slot] = u32(@nodes.size)
+    @nodes.push(Node { slot })
+    slot = marks.via(slot).holder
+  }
+
+  for node in first_new..@nodes.size {
+    via = marks.via(@nodes[node].slot)
+    @edges.push(Edge { from: @node_by_slot[via.holder], to: u32(node) })
+    @references.push(via)
+  }
+
+  @node_by_slot[target]
+}
