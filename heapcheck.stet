@@ -52,15 +52,19 @@ pub fn ObjectHeap.type_of(self, object: Object) -> Type fails Misuse {
 }
 
 pub fn ObjectHeap.get(self, object: Object, field: Field) -> Object? fails Misuse {
-  claim if not @has(object) { fails }
+  tested claim if not @has(object) { fails }
 
-  @memory.read_cell(@memory.field_cell(object, field))
+  @memory.read_cell(object.slot, @memory.field_cell(object, field))
 }
 
 pub fn ObjectHeap.set(edit self, object: Object, field: Field, target: Object?) fails Misuse {
-  claim if succeeds { @has(object) and @is_storable(target) } else { identical(self, old self) }
+  tested claim if succeeds {
+    @has(object) and @is_storable(target)
+  } else {
+    identical(self, old self)
+  }
 
-  @memory.write_cell(@memory.field_cell(object, field), target)
+  @memory.write_cell(object.slot, @memory.field_cell(object, field), target)
 }
 
 pub fn ObjectHeap.item_count(self, object: Object) -> Size fails Misuse {
@@ -68,23 +72,27 @@ pub fn ObjectHeap.item_count(self, object: Object) -> Size fails Misuse {
 }
 
 pub fn ObjectHeap.item(self, object: Object, index: Int) -> Object? fails Misuse {
-  claim if not @has(object) { fails }
+  tested claim if not @has(object) { fails }
 
-  @memory.read_cell(@memory.item_cell(object, index))
+  @memory.read_cell(object.slot, @memory.item_cell(object, index))
 }
 
 pub fn ObjectHeap.set_item(edit self, object: Object, index: Int, target: Object?) fails Misuse {
-  claim if succeeds { @has(object) and @is_storable(target) } else { identical(self, old self) }
+  tested claim if succeeds {
+    @has(object) and @is_storable(target)
+  } else {
+    identical(self, old self)
+  }
 
-  @memory.write_cell(@memory.item_cell(object, index), target)
+  @memory.write_cell(object.slot, @memory.item_cell(object, index), target)
 }
 
 pub fn ObjectHeap.root(self, name: Str) -> Object? { @memory.root(name) }
 
 // Points a named root at an object, as a global or a local variable would. none removes the root.
 pub fn ObjectHeap.set_root(edit self, name: Str, target: Object?) fails Misuse {
-  claim succeeds == @is_storable(target)
-  claim if succeeds { @root(name) == target } else { identical(self, old self) }
+  tested claim succeeds == @is_storable(target)
+  tested claim if succeeds { @root(name) == target } else { identical(self, old self) }
 
   @memory.set_root(name, target)
 }
@@ -92,7 +100,7 @@ pub fn ObjectHeap.set_root(edit self, name: Str, target: Object?) fails Misuse {
 // Asserts that the object can't be reached from any root. Like every assertion, it's checked at
 // each collection until it's withdrawn or its object is freed, and it keeps nothing alive.
 pub fn ObjectHeap.assert_dead(edit self, object: Object) -> ignorable AssertionId {
-  claim identical(@memory, old @memory)
+  tested claim identical(@memory, old @memory)
 
   // If it has been freed, that's settled already.
   if @has(object) { @asserted.add(:dead(object)) } else { @asserted.new_id() }
@@ -101,8 +109,8 @@ pub fn ObjectHeap.assert_dead(edit self, object: Object) -> ignorable AssertionI
 // Asserts that there's at most one reference to the object, from the roots and the objects that
 // survive. A failure has two paths, which end in different references.
 pub fn ObjectHeap.assert_unshared(edit self, object: Object) -> ignorable AssertionId fails Misuse {
-  claim identical(@memory, old @memory)
-  claim succeeds == @has(object)
+  tested claim identical(@memory, old @memory)
+  tested claim succeeds == @has(object)
 
   @memory.check_object(object)
   @asserted.add(:unshared(object))
@@ -112,8 +120,8 @@ pub fn ObjectHeap.assert_unshared(edit self, object: Object) -> ignorable Assert
 // that doesn't. An owner can itself be owned, and an object can have several owners.
 pub fn ObjectHeap.assert_owned(edit self, object: Object, owner: Object) -> ignorable AssertionId
     fails Misuse {
-  claim identical(@memory, old @memory)
-  claim succeeds == (@has(object) and @has(owner) and object != owner)
+  tested claim identical(@memory, old @memory)
+  tested claim succeeds == (@has(object) and @has(owner) and object != owner)
 
   @memory.check_object(object)
   @memory.check_object(owner)
@@ -125,7 +133,7 @@ pub fn ObjectHeap.assert_owned(edit self, object: Object, owner: Object) -> igno
 // path to each of them, oldest first.
 pub fn ObjectHeap.assert_at_most(edit self, limit: Size, of: Type) -> ignorable AssertionId
     fails Misuse {
-  claim identical(@memory, old @memory)
+  tested claim identical(@memory, old @memory)
 
   @memory.check_type(of)
   @asserted.add(:at_most(of, limit))
@@ -133,7 +141,7 @@ pub fn ObjectHeap.assert_at_most(edit self, limit: Size, of: Type) -> ignorable 
 
 // Stops checking an assertion. If it's already gone, this does nothing.
 pub fn ObjectHeap.withdraw(edit self, id: AssertionId) {
-  claim identical(@memory, old @memory)
+  tested claim identical(@memory, old @memory)
 
   @asserted.withdraw(id)
 }
@@ -144,7 +152,7 @@ pub fn ObjectHeap.collect(edit self) -> Report {
   var marks = Marks.new(@memory)
   checking.prepare(edit marks, @memory, @asserted.entries)
   marks.mark(@memory)
-  @memory.sweep(slot => marks.is_reached(slot))
+  @memory.sweep(marks.live())
   @asserted.prune(slot => marks.is_reached(slot))
 
   owners = Ownership.of(@memory, marks)

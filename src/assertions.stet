@@ -1,6 +1,7 @@
 // The assertions that have been made about a heap, and haven't been withdrawn or settled.
 
-import ./store { Object, Slot, Type }
+import ./slots { Slot }
+import ./store { Object, Type }
 
 // In `owned`, the object comes first and its owner second.
 pub type Assertion = dead(Object) | unshared(Object) | owned(Object, Object) | at_most(Type, Size)

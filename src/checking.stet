@@ -5,7 +5,8 @@ import ./marking { Marks }
 import ./ownership { Ownership, Route }
 import ./paths { KnownTrails, Trail, Trails }
 import ./report { Failure }
-import ./store { Object, Slot, Store, Type }
+import ./slots { Slot }
+import ./store { Object, Store, Type }
 
 // Why an assertion is false.
 data Evidence { message: Text, trails: List<Trail> }

@@ -5,7 +5,8 @@
 // owner. Each owner that's met then gets a region: itself, and the unmarked objects that it leads
 // to without entering another owner. Owners change the order of marking, but not what's marked.
 
-import ./store { Slot, Store, null }
+import ./slots { Slot, SlotSet, null }
+import ./store { Store }
 
 // One cell of the holder, or one of the roots if the holder is null.
 pub data Reference { holder: Slot, index: u32 }
@@ -57,6 +58,15 @@ pub inline fn Marks.prefetch_mark(self, slot: Slot) { @by_slot.prefetch(slot) }
 
 pub fn Marks.is_reached(self, slot: Slot) -> Bool { @by_slot[slot].region != unreached }
 
+pub fn Marks.live(self) -> SlotSet {
+  var live = SlotSet.new(@by_slot.size)
+  for slot, mark in @by_slot {
+    if mark.region != unreached { live.add(Slot(slot)) }
+  }
+
+  live
+}
+
 pub fn Marks.is_owner(self, slot: Slot) -> Bool { @by_slot[slot].is_owner }
 
 pub fn Marks.region_of(self, slot: Slot) -> u32 { @by_slot[slot].region }
@@ -75,7 +85,7 @@ pub fn Marks.mark(edit self, memory: Store) {
     while next < queue.size {
       @prefetch(memory, ahead => queue.get(next + ahead))
       holder = queue[next]
-      @scan(holder, memory.cells_in(holder), region, edit queue)
+      @scan(holder, memory.cells.of(holder), region, edit queue)
       next += 1
     }
 
@@ -90,10 +100,10 @@ pub fn Marks.mark(edit self, memory: Store) {
 // Scanning an object waits for its header, then its cells, and then its targets' marks. So this
 // asks for each of those some objects ahead, when the one before it should have arrived.
 pub inline fn Marks.prefetch(self, memory: Store, upcoming: fn(Int) -> Slot?) {
-  if upcoming(24) is some(slot) { memory.prefetch_header(slot) }
-  if upcoming(16) is some(slot) { memory.prefetch_cells(slot) }
+  if upcoming(24) is some(slot) { memory.cells.prefetch_slot(slot) }
+  if upcoming(16) is some(slot) { memory.cells.prefetch_run(slot) }
   if upcoming(8) is some(slot) {
-    for target in memory.cells_in(slot).first_items(4) { @prefetch_mark(target) }
+    for target in memory.cells.of(slot).first_items(4) { @prefetch_mark(target) }
   }
 }
 

@@ -8,7 +8,8 @@
 import ./ancestry { Ancestry }
 import ./marking { Marks, Reference, open_region }
 import ./spanning_trees { Edge, Tree }
-import ./store { Slot, Store }
+import ./slots { Slot }
+import ./store { Store }
 
 // A spanning tree of the live objects. Blue and red are marking's tree, with its references into
 // the graph's nodes replaced by those of an independent tree.
@@ -20,7 +21,7 @@ const open_node: u32 = 0
 data Node { slot: Slot, is_contested: Bool = false, last_crossed_from: u32 = open_region }
 
 type Graph {
-  nodes: List<Node> = [Node { slot: store.null }],
+  nodes: List<Node> = [Node { slot: slots.null }],
   edges: List<Edge> = [],
   // The reference that each edge stands for.
   references: List<Reference> = [],
@@ -101,7 +102,7 @@ fn Graph.of(memory: Store, marks: Marks) -> Graph {
   while next < graph.contested.size {
     marks.prefetch(memory, ahead => graph.contested.get(next + ahead))
     holder = graph.contested[next]
-    for index, target in memory.cells_in(holder) {
+    for index, target in memory.cells.of(holder) {
       if marks.region_of(target) != open_region {
         graph.contest(marks, Reference { holder, index: u32(index) }, target)
       }

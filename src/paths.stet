@@ -4,7 +4,8 @@
 // one collection share their beginnings, and each is only spelled out when it's asked for.
 
 import ./marking { Reference }
-import ./store { Object, Slot, Store, null }
+import ./slots { Slot, null }
+import ./store { Object, Store }
 
 // Which reference a step follows.
 pub type Label = root(Text) | field(Text) | item(Size)

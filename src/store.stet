@@ -1,16 +1,7 @@
 // The heap's memory: its types, objects and roots. It knows nothing of assertions.
-//
-// Each object has a slot in a table of headers, which never moves. Its references are a run of
-// cells in one flat list, with its named fields first and its numbered items after them.
 
-// An object's position in the table of headers.
-pub type Slot = u32
-
-// No object has this slot, so a cell that holds it refers to nothing.
-pub const null: Slot = 0
-
-// Slots and cells are numbered in 32 bits. This is the most of each.
-const capacity = 0xffff_fffe
+import ./cells { Cells }
+import ./slots { Slot, SlotSet, capacity, null }
 
 // The type of a slot that holds no object.
 const vacant: u32 = 0xffff_ffff
@@ -58,20 +49,21 @@ Misuse is Shown {
 }
 
 // The generation counts the objects that have been freed from this slot.
-data Header { generation: u32, type_number: u32, first_cell: u32, cell_count: u32 }
+data Header { generation: u32, type_number: u32 }
 
-const empty_header = Header { generation: 0, type_number: vacant, first_cell: 0, cell_count: 0 }
+const empty_header = Header { generation: 0, type_number: vacant }
+
+data Counts { fields: Size, instances: Size = 0 }
 
 pub type Store {
   // Each type's name and the names of its fields. A type's number is its position here.
   pub readonly types: Map<Text, List<Text>> = Map(),
   pub readonly roots: Map<Text, Slot> = Map(),
-  // The slots that hold objects, oldest first, which is also the order of their cells.
+  // The slots that hold objects, oldest first.
   pub readonly occupied: List<Slot> = [],
-  // How many objects each type has, by its number.
-  instance_counts: List<Size> = [],
+  pub readonly cells: Cells = Cells.new(),
+  counts_by_type: List<Counts> = [],
   headers: List<Header> = [empty_header],
-  cells: List<Slot> = [],
   free_slots: List<Slot> = [],
 }
 
@@ -89,7 +81,7 @@ pub fn Store.define_type(edit self, name: Str, field_names: [Str]) -> Type fails
 
   number = u32(@types.size)
   @types[name] = names.keys()
-  @instance_counts.push(0)
+  @counts_by_type.push(Counts { fields: field_names.size })
   Type { number }
 }
 
@@ -99,33 +91,37 @@ pub fn Store.field(self, of: Type, name: Str) -> Field fails Misuse {
   Field { type_number: of.number, index: u32(index) }
 }
 
-pub fn Store.check_type(self, of: Type) fails Misuse {
-  if of.number >= @types.size { fail :unknown_type }
+pub inline fn Store.check_type(self, of: Type) fails Misuse {
+  if of.number >= @counts_by_type.size { fail :unknown_type }
 }
 
-pub fn Store.allocate(edit self, of: Type, item_count: Size) -> Object fails Misuse {
+pub inline fn Store.allocate(edit self, of: Type, item_count: Size) -> Object fails Misuse {
   @check_type(of)
   cell_count = @field_count(of.number) + item_count
-  if cell_count > capacity - @cells.size { fail :heap_full }
+  if not @cells.has_room(cell_count) { fail :heap_full }
 
   slot = @free_slots.pop() else { @add_slot() }
-  edit header = @headers[slot]
-  header.type_number = of.number
-  header.first_cell = u32(@cells.size)
-  header.cell_count = u32(cell_count)
-  @cells.grow_by(cell_count, null)
+  if @free_slots.get(@free_slots.size - 32) is some(later) { @prefetch(later) }
+  @counts_by_type[of.number].instances += 1
+  @cells.allocate(slot, cell_count)
   @occupied.push(slot)
-  @instance_counts[of.number] += 1
-  Object { slot, generation: header.generation }
+  @headers[slot].type_number = of.number
+  @object_in(slot)
 }
 
 fn Store.add_slot(edit self) -> Slot fails Misuse {
   if @headers.size > capacity { fail :heap_full }
   @headers.push(empty_header)
+  @cells.add_slot()
   Slot(@headers.size - 1)
 }
 
-fn Store.field_count(self, type_number: u32) -> Size { @types.value_at(type_number).size }
+inline fn Store.prefetch(self, slot: Slot) {
+  @headers.prefetch(slot)
+  @cells.prefetch_slot(slot)
+}
+
+fn Store.field_count(self, type_number: u32) -> Size { @counts_by_type[type_number].fields }
 
 pub fn Store.has(self, object: Object) -> Bool {
   header = @headers.get(object.slot) else return false
@@ -149,42 +145,44 @@ pub fn Store.type_in(self, slot: Slot) -> Type { Type { number: @headers[slot].t
 
 pub fn Store.type_name(self, of: Type) -> Str { @types.key_at(of.number) }
 
-pub fn Store.instance_count(self, of: Type) -> Size { @instance_counts[of.number] }
+pub fn Store.instance_count(self, of: Type) -> Size { @counts_by_type[of.number].instances }
 
 // A live object's name in a message, such as Node#7.
 pub fn Store.describe(self, object: Object) -> Text {
   "{@type_name(@type_in(object.slot))}#{object.slot}"
 }
 
-pub fn Store.item_count(self, object: Object) -> Size fails Misuse {
-  header = @headers[@slot_of(object)]
-  header.cell_count - @field_count(header.type_number)
+pub inline fn Store.item_count(self, object: Object) -> Size fails Misuse {
+  slot = @slot_of(object)
+  @cells.of(slot).size - @field_count(@headers[slot].type_number)
 }
 
-pub fn Store.field_cell(self, object: Object, field: Field) -> Size fails Misuse {
-  header = @headers[@slot_of(object)]
+// Which of the object's cells is this field.
+pub inline fn Store.field_cell(self, object: Object, field: Field) -> Size fails Misuse {
+  type_number = @headers[@slot_of(object)].type_number
 
   // A field from another heap may have the right type number, and still be out of range.
-  if header.type_number != field.type_number or field.index >= @field_count(header.type_number) {
+  if type_number != field.type_number or field.index >= @field_count(type_number) {
     fail :field_of_another_type
   }
 
-  Int(header.first_cell) + field.index
+  field.index
 }
 
-pub fn Store.item_cell(self, object: Object, index: Int) -> Size fails Misuse {
+// Which of the object's cells is this item.
+pub inline fn Store.item_cell(self, object: Object, index: Int) -> Size fails Misuse {
   if not 0 <= index < @item_count(object) { fail :no_such_item(index) }
-  header = @headers[object.slot]
-  header.first_cell + @field_count(header.type_number) + index
+  @field_count(@headers[object.slot].type_number) + index
 }
 
-pub fn Store.read_cell(self, cell: Size) -> Object? {
-  slot = @cells[cell]
+pub inline fn Store.read_cell(self, holder: Slot, cell: Size) -> Object? {
+  slot = @cells.of(holder)[cell]
   if slot == null { none } else { @object_in(slot) }
 }
 
-pub fn Store.write_cell(edit self, cell: Size, target: Object?) fails Misuse {
-  @cells[cell] = if target is some(object) { @slot_of(object) } else { null }
+pub inline fn Store.write_cell(edit self, holder: Slot, cell: Size, target: Object?) fails Misuse {
+  slot = if target is some(object) { @slot_of(object) } else { null }
+  @cells.write(holder, cell, slot)
 }
 
 pub fn Store.root(self, name: Str) -> Object? { @object_in(try @roots.get(name)) }
@@ -196,39 +194,22 @@ pub fn Store.set_root(edit self, name: Str, target: Object?) fails Misuse {
 // The size of a table that has an entry for every slot.
 pub fn Store.slot_count(self) -> Size { @headers.size }
 
-// What each of an object's fields and items refers to.
-pub fn Store.cells_in(self, slot: Slot) -> [Slot] {
-  header = @headers[slot]
-  @cells[header.first_cell..Int(header.first_cell) + header.cell_count]
-}
+// Frees the objects that aren't live.
+pub fn Store.sweep(edit self, live: SlotSet) {
+  var freed = List<Slot>()
+  @occupied.retain(slot => {
+    if not live.has(slot) { freed.push(slot) }
+    live.has(slot)
+  })
 
-pub inline fn Store.prefetch_header(self, slot: Slot) { @headers.prefetch(slot) }
-
-pub inline fn Store.prefetch_cells(self, slot: Slot) { @cells.prefetch(@headers[slot].first_cell) }
-
-// Frees the objects that aren't to be kept, and slides the others' cells down over the gaps. Only
-// a header knows where its object's cells are, so no reference has to be rewritten.
-pub fn Store.sweep(edit self, should_keep: fn(Slot) -> Bool) {
-  var kept = 0, cells_kept: u32 = 0
-  for at in 0..@occupied.size {
-    slot = @occupied[at]
-    edit header = @headers[slot]
-    if should_keep(slot) {
-      if header.first_cell != cells_kept {
-        @cells.copy_items(header.first_cell, cells_kept, header.cell_count)
-        header.first_cell = cells_kept
-      }
-
-      cells_kept += header.cell_count
-      @occupied[kept] = slot
-      kept += 1
-    } else {
-      @instance_counts[header.type_number] -= 1
-      header = Header { ..empty_header, generation: header.generation + 1 }
-      if header.generation < last_generation { @free_slots.push(slot) }
-    }
+  for at, slot in freed {
+    if freed.get(at + 32) is some(later) { @prefetch(later) }
+    header = @headers[slot]
+    @counts_by_type[header.type_number].instances -= 1
+    @headers[slot] = Header { generation: header.generation + 1, type_number: vacant }
+    @cells.free(slot)
+    if header.generation + 1 < last_generation { @free_slots.push(slot) }
   }
 
-  @occupied.truncate(kept)
-  @cells.truncate(cells_kept)
+  @cells.tidy()
 }

@@ -1,10 +1,12 @@
-test "a steady turnover of objects of every size needs no more memory" {
+test "a steady turnover of objects of every size needs no more slots" {
   var memory = Store.new()
   array_type = memory.define_type("Array", [])
   for size in 0..500 {
     newest = memory.allocate(array_type, size)
-    memory.sweep(slot => slot == newest.slot)
-    expect memory.cells.size == size and memory.slot_count() <= 3
+    var live = SlotSet.new(memory.slot_count())
+    live.add(newest.slot)
+    memory.sweep(live)
+    expect memory.item_count(newest) == size and memory.slot_count() <= 3
   }
 }
 
@@ -14,6 +16,6 @@ test "a slot is retired before its generation can wrap around" {
   leaf_type = memory.define_type("Leaf", [])
   slot = memory.allocate(leaf_type, 0).slot
   memory.headers[slot].generation = last_generation - 1
-  memory.sweep(_ => false)
+  memory.sweep(SlotSet.new(memory.slot_count()))
   expect memory.allocate(leaf_type, 0).slot != slot
 }

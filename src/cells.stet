@@ -1,0 +1,117 @@
+// The references that objects hold. An object's cells are its named fields, and then its items.
+//
+// Each slot has room for two cells, so most objects need no other memory. A larger object's cells
+// are spilled to a run in one flat list, and its slot says where.
+
+import ./slots { Slot, capacity, null }
+
+const pair_size = 2
+
+// An object's form is its number of cells, or this if they're spilled.
+const spilled_form: u8 = 3
+
+// A run shorter than this is kept for the next object of its size. Longer ones wait for compaction.
+const reused_sizes = 32
+
+pub type Cells {
+  forms: List<u8> = [0],
+  // An object's cells, or the start and the size of its run.
+  pairs: List<[u32; pair_size]> = [[null, null]],
+  spilled: List<Slot> = [],
+  // How many of the spilled cells belong to no object.
+  unused_count: Size = 0,
+  // The starts of the unused runs of each size.
+  free_runs: List<List<u32>> = [],
+}
+
+pub fn Cells.new() -> Cells { Cells {} }
+
+pub inline fn Cells.add_slot(edit self) {
+  @forms.push(0)
+  @pairs.push([null, null])
+}
+
+pub inline fn Cells.has_room(self, count: Int) -> Bool {
+  count <= pair_size or count <= capacity - (@spilled.size - @unused_count)
+}
+
+// Gives a vacant slot this many cells, which are all null.
+pub inline fn Cells.allocate(edit self, slot: Slot, count: Size) {
+  if count <= pair_size {
+    @pairs[slot] = [null, null]
+    @forms[slot] = u8(count)
+  } else {
+    start = @take_run(count)
+    @pairs[slot] = [start, u32(count)]
+    @forms[slot] = spilled_form
+  }
+}
+
+fn Cells.take_run(edit self, count: Size) -> u32 {
+  if edit @free_runs.get(count) is some(starts) and starts.pop() is some(start) {
+    @unused_count -= count
+    @spilled[start..start + count].fill(null)
+    return start
+  }
+
+  if count > capacity - @spilled.size { @compact() }
+  @spilled.grow_by(count, null)
+  u32(@spilled.size - count)
+}
+
+pub inline fn Cells.free(edit self, slot: Slot) {
+  if replace(edit @forms[slot], 0) != spilled_form { return }
+  [start, count] = @pairs[slot]
+  @unused_count += count
+  if count < reused_sizes {
+    @free_runs.grow_to(count + 1, [])
+    @free_runs[count].push(start)
+  }
+}
+
+// Closes the gaps between runs, if they're over a quarter of the list.
+pub fn Cells.tidy(edit self) {
+  if @unused_count > @spilled.size / 4 { @compact() }
+}
+
+// Only a slot knows where its object's cells are, so no reference has to be rewritten.
+fn Cells.compact(edit self) {
+  var kept = List<Slot>()
+  kept.reserve(@spilled.size - @unused_count)
+  for slot, form in @forms {
+    if form != spilled_form { continue }
+    [start, count] = @pairs[slot]
+    @pairs[slot][0] = u32(kept.size)
+    kept.extend(@spilled[start..Int(start) + count])
+  }
+
+  @spilled = kept
+  @unused_count = 0
+  @free_runs.clear()
+}
+
+// What each of an object's fields and items refers to.
+pub inline fn Cells.of(self, slot: Slot) -> [Slot] {
+  form = @forms[slot]
+  if form != spilled_form { return @pairs[slot][..form] }
+  [start, count] = @pairs[slot]
+  @spilled[start..Int(start) + count]
+}
+
+pub inline fn Cells.write(edit self, slot: Slot, index: Int, target: Slot) {
+  if @forms[slot] == spilled_form {
+    @spilled[@pairs[slot][0] + index] = target
+  } else {
+    @pairs[slot][index] = target
+  }
+}
+
+pub inline fn Cells.prefetch_slot(self, slot: Slot) {
+  @forms.prefetch(slot)
+  @pairs.prefetch(slot)
+}
+
+// This reads what prefetch_slot asks for, so it should come some time later.
+pub inline fn Cells.prefetch_run(self, slot: Slot) {
+  if @forms[slot] == spilled_form { @spilled.prefetch(@pairs[slot][0]) }
+}
