@@ -149,18 +149,19 @@ pub fn ObjectHeap.withdraw(edit self, id: AssertionId) {
 // Frees every object that can't be reached from a root, and checks every assertion.
 pub fn ObjectHeap.collect(edit self) -> Report {
   count_before = @object_count()
-  var marks = Marks.new(@memory)
-  checking.prepare(edit marks, @memory, @asserted.entries)
-  marks.mark(@memory)
-  @memory.sweep(marks.live())
-  @asserted.prune(slot => marks.is_reached(slot))
+  var marks = Marks.of(@memory, checking.watched(@memory, @asserted.entries))
+  live = marks.live()
+  @memory.sweep(live)
+  @asserted.prune(slot => live.has(slot))
 
+  marks.index_visits()
   owners = Ownership.of(@memory, marks)
+  rescanned_count = owners.rescanned_count()
   Report {
     failures: checking.find_failures(@memory, marks, owners, @asserted.entries),
     live_count: @object_count(),
     freed_count: count_before - @object_count(),
-    rescanned_count: owners.rescanned_count(),
+    rescanned_count,
   }
 }
 

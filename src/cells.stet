@@ -90,6 +90,8 @@ fn Cells.compact(edit self) {
   @free_runs.clear()
 }
 
+pub inline fn Cells.has_any(self, slot: Slot) -> Bool { @forms[slot] != 0 }
+
 // What each of an object's fields and items refers to.
 pub inline fn Cells.of(self, slot: Slot) -> [Slot] {
   form = @forms[slot]

@@ -1,7 +1,8 @@
 // Judges each assertion by what marking found, and gathers the paths for those that are false.
 
 import ./assertions { Assertion, Entry }
-import ./marking { Marks }
+import ./flags
+import ./marking { Marks, VisitId }
 import ./ownership { Ownership, Route }
 import ./paths { KnownTrails, Trail, Trails }
 import ./report { Failure }
@@ -14,36 +15,39 @@ data Evidence { message: Text, trails: List<Trail> }
 type Checker {
   memory: read Store,
   marks: read Marks,
-  owners: read Ownership,
+  owners: Ownership,
   trails: Trails = Trails.new(),
   known_by_route: List<KnownTrails> = List.filled(Route.all.size, KnownTrails.new()),
   // Each type's objects, by its number. It's empty until a limit is broken.
   instances: List<List<Slot>> = [],
 }
 
-// Tells marking what to look out for.
-pub fn prepare(edit marks: Marks, memory: Store, entries: [Entry]) {
+// The flags that tell marking what to look out for.
+pub fn watched(memory: Store, entries: [Entry]) -> List<u8> {
+  var by_slot = flags.blank(memory.slot_count())
   for entry in entries {
     if entry.is_withdrawn { continue }
     match entry.assertion {
-      :unshared(object) => marks.watch_for_sharing(object.slot)
+      :unshared(object) => by_slot[object.slot] |= flags.wants_second_reference
       // A freed owner's slot may belong to another object by now.
-      :owned(_, owner) => if memory.has(owner) { marks.watch_as_owner(owner.slot) }
+      :owned(_, owner) => if memory.has(owner) { by_slot[owner.slot] |= flags.owner }
       :dead(_) | :at_most(_, _) => {}
     }
   }
+
+  by_slot
 }
 
 // The heap has to have been swept, and the entries pruned, so that each is about a live object.
 pub fn find_failures(
   memory: Store,
   marks: Marks,
-  owners: Ownership,
+  take owners: Ownership,
   entries: [Entry],
 ) -> List<Failure> {
   var checker = Checker { memory, marks, owners }, refuted = List<(Entry, Evidence)>()
   for at, entry in entries {
-    if entries.get(at + 16)?.assertion.subject() is some(slot) { marks.prefetch_mark(slot) }
+    if entries.get(at + 16)?.assertion.subject() is some(slot) { marks.prefetch_visit_to(slot) }
     if checker.refute(entry.assertion) is some(evidence) { refuted.push((entry, evidence)) }
   }
 
@@ -73,7 +77,7 @@ fn Checker.refute(edit self, assertion: Assertion) -> Evidence? {
 fn Checker.refute_dead(edit self, object: Object) -> Evidence {
   Evidence {
     message: "{@memory.describe(object)} should be dead, but is still reachable",
-    trails: [@trail(:marked, object.slot)],
+    trails: [@trail_to(object.slot)],
   }
 }
 
@@ -82,10 +86,7 @@ fn Checker.refute_unshared(edit self, object: Object) -> Evidence? {
   to_holder = @trail(:marked, second.holder)
   Evidence {
     message: "{@memory.describe(object)} should have one reference to it, but has at least two",
-    trails: [
-      @trail(:marked, object.slot),
-      @trails.extend(@memory, to_holder, second.index, object.slot),
-    ],
+    trails: [@trail_to(object.slot), @trails.extend(@memory, to_holder, second.index, object.slot)],
   }
 }
 
@@ -93,15 +94,16 @@ fn Checker.refute_owned(edit self, object: Object, owner: Object) -> Evidence? {
   if not @memory.has(owner) {
     return Evidence {
       message: "{@memory.describe(object)} has outlived its owner",
-      trails: [@trail(:marked, object.slot)],
+      trails: [@trail_to(object.slot)],
     }
   }
 
-  route = try @owners.route_around(@marks, owner.slot, object.slot)
+  visit = @marks.visit_to(object.slot)
+  route = try @owners.route_around(@marks, @marks.visit_to(owner.slot), visit)
   owner_name = @memory.describe(owner)
   Evidence {
     message: "{@memory.describe(object)} can be reached without passing its owner, {owner_name}",
-    trails: [@trail(route, object.slot)],
+    trails: [@trail(route, visit)],
   }
 }
 
@@ -111,7 +113,7 @@ fn Checker.refute_at_most(edit self, of: Type, limit: Size) -> Evidence? {
   if @instances.is_empty() { @instances = instances_by_type(@memory) }
 
   var trails = List<Trail>()
-  for slot in copy @instances[of.number] { trails.push(@trail(:marked, slot)) }
+  for slot in copy @instances[of.number] { trails.push(@trail_to(slot)) }
   allowed = limit.with_noun("instance", "instances")
   Evidence {
     message: "{@memory.type_name(of)} should have at most {allowed}, but has {count}",
@@ -126,7 +128,12 @@ fn instances_by_type(memory: Store) -> List<List<Slot>> {
   instances
 }
 
-fn Checker.trail(edit self, route: Route, target: Slot) -> Trail {
+// The path that marking took.
+fn Checker.trail_to(edit self, slot: Slot) -> Trail { @trail(:marked, @marks.visit_to(slot)) }
+
+fn Checker.trail(edit self, route: Route, target: VisitId) -> Trail {
   edit known = @known_by_route[Int(route)]
-  @trails.add_tree_path(@memory, edit known, target, slot => @owners.via(@marks, route, slot))
+  @trails.add_tree_path(@memory, @marks, edit known, target, visit => {
+    @owners.via(@marks, route, visit)
+  })
 }

@@ -1,146 +1,160 @@
-// The mark phase. It finds every object that the roots lead to, and remembers the reference that
-// first led to each, so that a path can be read backward from any of them.
+// The mark phase. It finds every object that the roots lead to, and logs the reference that first
+// led to each, so that a path can be read backward from any of them.
 //
 // It marks one region at a time. The open region is all that the roots lead to without entering an
 // owner. Each owner that's met then gets a region: itself, and the unmarked objects that it leads
 // to without entering another owner. Owners change the order of marking, but not what's marked.
 
+import ./cells { Cells }
+import ./flags
 import ./slots { Slot, SlotSet, null }
 import ./store { Store }
 
-// One cell of the holder, or one of the roots if the holder is null.
-pub data Reference { holder: Slot, index: u32 }
+// A position in Marks.visits.
+pub type VisitId = u32
+
+// The first visit stands for the roots.
+pub const roots_visit: VisitId = 0
+
+// One cell of the holder, or one of the roots.
+pub data Reference { holder: VisitId, index: u32 }
 
 // A region's number is its position in Marks.regions.
 pub const open_region: u32 = 0
 
-const unreached: u32 = 0xffff_ffff
-
-// The parent is the region from which the owner was first reached, which has a lower number.
-pub data Region { owner: Slot, parent: u32 }
+// An object that was reached, the reference that first led to it, and the region that it's in.
+pub data Visit { slot: Slot, via: Reference, region: u32 }
 
 // A reference into a region from outside it, which may be a way around some owner.
-pub data Crossing { from: u32, reference: Reference, target: Slot }
-
-// What's asked about an object sits beside its mark, so that marking reads both in one cache line.
-data Mark {
-  region: u32 = unreached,
-  via: Reference = Reference { holder: null, index: 0 },
-  is_owner: Bool = false,
-  wants_second_reference: Bool = false,
-}
+pub data Crossing { from: u32, reference: Reference, target: VisitId }
 
 pub type Marks {
-  pub readonly regions: List<Region> = [Region { owner: null, parent: open_region }],
+  // A byte for each slot is all that following a reference has to read.
+  pub readonly flags: List<u8>,
+  pub readonly visits: List<Visit> = [
+    Visit { slot: null, via: Reference { holder: roots_visit, index: 0 }, region: open_region },
+  ],
+  // The visit to each region's owner.
+  pub readonly regions: List<VisitId> = [roots_visit],
   // Those that leave the same region are next to each other.
   pub readonly crossings: List<Crossing> = [],
-  by_slot: List<Mark>,
   second_references: Map<Slot, Reference> = Map(),
+  // The objects of the current region that have cells, in the order that they're scanned.
+  queue: List<VisitId> = [],
+  // It's only filled in when it's needed, and has the first indexed_count visits.
+  visit_by_slot: List<VisitId> = [],
+  indexed_count: Size = 0,
 }
 
-pub fn Marks.new(memory: Store) -> Marks {
-  var by_slot = List.filled(memory.slot_count(), Mark {})
+// Marks from the roots. Each slot's flags say what to look out for.
+pub fn Marks.of(memory: Store, take watched: List<u8>) -> Marks {
+  var marks = Marks { flags: watched }
 
   // With null marked, an empty cell needs no test of its own.
-  by_slot[null].region = open_region
-  Marks { by_slot }
-}
+  marks.flags[null] = flags.reached | flags.open
+  marks.scan(memory.cells, roots_visit, memory.roots.values(), open_region)
+  marks.scan_queue(memory.cells, open_region)
 
-// Asks marking to remember a second reference to this object, if it meets one.
-pub fn Marks.watch_for_sharing(edit self, slot: Slot) {
-  @by_slot[slot].wants_second_reference = true
-}
-
-// Asks marking to give this object a region of its own.
-pub fn Marks.watch_as_owner(edit self, slot: Slot) { @by_slot[slot].is_owner = true }
-
-pub inline fn Marks.prefetch_mark(self, slot: Slot) { @by_slot.prefetch(slot) }
-
-pub fn Marks.is_reached(self, slot: Slot) -> Bool { @by_slot[slot].region != unreached }
-
-pub fn Marks.live(self) -> SlotSet {
-  var live = SlotSet.new(@by_slot.size)
-  for slot, mark in @by_slot {
-    if mark.region != unreached { live.add(Slot(slot)) }
-  }
-
-  live
-}
-
-pub fn Marks.is_owner(self, slot: Slot) -> Bool { @by_slot[slot].is_owner }
-
-pub fn Marks.region_of(self, slot: Slot) -> u32 { @by_slot[slot].region }
-
-// The reference that first led to an object.
-pub fn Marks.via(self, slot: Slot) -> Reference { @by_slot[slot].via }
-
-pub fn Marks.second_reference(self, slot: Slot) -> Reference? { @second_references.get(slot) }
-
-pub fn Marks.mark(edit self, memory: Store) {
-  var queue = List<Slot>(), region = open_region
-  @scan(null, memory.roots.values(), region, edit queue)
-  loop {
-    // A queue finds shorter paths than a stack would.
-    var next = 0
-    while next < queue.size {
-      @prefetch(memory, ahead => queue.get(next + ahead))
-      holder = queue[next]
-      @scan(holder, memory.cells.of(holder), region, edit queue)
-      next += 1
-    }
-
+  var region = 1
+  while region < marks.regions.size {
+    marks.prefetch(memory.cells, ahead => marks.regions.get(region + ahead))
+    marks.queue.push(marks.regions[region])
+    marks.scan_queue(memory.cells, u32(region))
     region += 1
-    if region == @regions.size { return }
-    @prefetch(memory, ahead => @regions.get(region + ahead)?.owner)
-    queue.clear()
-    queue.push(@regions[region].owner)
   }
+
+  marks
 }
 
-// Scanning an object waits for its header, then its cells, and then its targets' marks. So this
-// asks for each of those some objects ahead, when the one before it should have arrived.
-pub inline fn Marks.prefetch(self, memory: Store, upcoming: fn(Int) -> Slot?) {
-  if upcoming(24) is some(slot) { memory.cells.prefetch_slot(slot) }
-  if upcoming(16) is some(slot) { memory.cells.prefetch_run(slot) }
-  if upcoming(8) is some(slot) {
-    for target in memory.cells.of(slot).first_items(4) { @prefetch_mark(target) }
+// A queue finds shorter paths than a stack would.
+inline fn Marks.scan_queue(edit self, cells: Cells, region: u32) {
+  var next = 0
+  while next < @queue.size {
+    @prefetch(cells, ahead => @queue.get(next + ahead))
+    holder = @queue[next]
+    @scan(cells, holder, cells.of(@visits[holder].slot), region)
+    next += 1
   }
+
+  @queue.clear()
 }
 
-inline fn Marks.scan(edit self, holder: Slot, cells: [Slot], region: u32, edit queue: List<Slot>) {
-  for index, target in cells {
-    if cells.get(index + 16) is some(later) { @prefetch_mark(later) }
-    reference = Reference { holder, index: u32(index) }
-    edit found = @by_slot[target]
-    if found.region == unreached {
-      found.via = reference
-      if found.is_owner {
-        found.region = u32(@regions.size)
-        @regions.push(Region { owner: target, parent: region })
-      } else {
-        found.region = region
-        queue.push(target)
-      }
+// Scanning an object waits for its slot, then any spilled cells, and then its targets' flags. So
+// this asks for each of those some objects ahead, when the one before it should have arrived.
+pub inline fn Marks.prefetch(self, cells: Cells, upcoming: fn(Int) -> VisitId?) {
+  soon = upcoming(8) else return
+  for target in cells.of(@visits[soon].slot).first_items(4) { @flags.prefetch(target) }
+  if upcoming(16) is some(visit) { cells.prefetch_run(@visits[visit].slot) }
+  if upcoming(32) is some(visit) { cells.prefetch_slot(@visits[visit].slot) }
+}
 
+inline fn Marks.scan(edit self, cells: Cells, holder: VisitId, targets: [Slot], region: u32) {
+  for index, target in targets {
+    if targets.get(index + 16) is some(later) { @flags.prefetch(later) }
+    found = @flags[target]
+    if flags.is_settled(found) { continue }
+
+    via = Reference { holder, index: u32(index) }
+    if found & flags.reached != 0 {
+      @revisit(via, target, region)
       continue
     }
 
-    if found.wants_second_reference {
-      found.wants_second_reference = false
-      @second_references[target] = reference
-    }
-
-    if region != open_region and is_crossing(region, found, @regions) {
-      @crossings.push(Crossing { from: region, reference, target })
+    @flags[target] = found | flags.reached | (if region == open_region { flags.open } else { 0 })
+    visit = VisitId(@visits.size)
+    if found & flags.owner != 0 {
+      @visits.push(Visit { slot: target, via, region: u32(@regions.size) })
+      @regions.push(visit)
+    } else {
+      @visits.push(Visit { slot: target, via, region })
+      if cells.has_any(target) { @queue.push(visit) }
     }
   }
 }
 
-// Whether a reference to a marked object may avoid an owner that the first way to it went through.
-// It can't if the first way came from the same region, or from the open one.
-inline fn is_crossing(from: u32, target: Mark, regions: [Region]) -> Bool {
-  if target.region == from or target.region == open_region { return false }
-  if not target.is_owner { return true }
-  parent = regions[target.region].parent
-  parent != from and parent != open_region
+// Follows a reference to an object that's marked already. That can't avoid an owner that the first
+// way went through, if the first way came from the same region or from the open one.
+fn Marks.revisit(edit self, reference: Reference, slot: Slot, from: u32) {
+  found = @flags[slot]
+  if found & flags.wants_second_reference != 0 {
+    @flags[slot] &= ~flags.wants_second_reference
+    @second_references[slot] = reference
+  }
+
+  if found & flags.open != 0 or slot == @owner_of(from) { return }
+  @index_visits()
+  target = @visit_to(slot)
+
+  if @region_of(@via(target).holder) != from {
+    @crossings.push(Crossing { from, reference, target })
+  }
 }
+
+// This has to be called before visit_to.
+pub fn Marks.index_visits(edit self) {
+  @visit_by_slot.grow_to(@flags.size, roots_visit)
+  for visit in @indexed_count..@visits.size { @visit_by_slot[@visits[visit].slot] = VisitId(visit) }
+  @indexed_count = @visits.size
+}
+
+pub fn Marks.visit_to(self, slot: Slot) -> VisitId { @visit_by_slot[slot] }
+
+pub inline fn Marks.prefetch_visit_to(self, slot: Slot) { @visit_by_slot.prefetch(slot) }
+
+pub fn Marks.slot_of(self, visit: VisitId) -> Slot { @visits[visit].slot }
+
+pub fn Marks.via(self, visit: VisitId) -> Reference { @visits[visit].via }
+
+pub fn Marks.region_of(self, visit: VisitId) -> u32 { @visits[visit].region }
+
+pub fn Marks.is_owner(self, visit: VisitId) -> Bool { @flags[@slot_of(visit)] & flags.owner != 0 }
+
+// It's null for the open region.
+pub fn Marks.owner_of(self, region: u32) -> Slot { @slot_of(@regions[region]) }
+
+// The region from which this one's owner was first reached, which has a lower number.
+pub fn Marks.parent_of(self, region: u32) -> u32 { @region_of(@via(@regions[region]).holder) }
+
+pub fn Marks.second_reference(self, slot: Slot) -> Reference? { @second_references.get(slot) }
+
+pub fn Marks.live(self) -> SlotSet { flags.slots_with(@flags, flags.reached) }

@@ -6,9 +6,8 @@
 // that marking took to them. Any way around an owner shows in that graph's independent trees.
 
 import ./ancestry { Ancestry }
-import ./marking { Marks, Reference, open_region }
+import ./marking { Marks, Reference, VisitId, open_region, roots_visit }
 import ./spanning_trees { Edge, Tree }
-import ./slots { Slot }
 import ./store { Store }
 
 // A spanning tree of the live objects. Blue and red are marking's tree, with its references into
@@ -18,76 +17,87 @@ pub type Route = marked | blue | red
 // The graph's first node stands for the roots and the whole open region.
 const open_node: u32 = 0
 
-data Node { slot: Slot, is_contested: Bool = false, last_crossed_from: u32 = open_region }
+data Node { visit: VisitId, is_contested: Bool = false, last_crossed_from: u32 = open_region }
 
 type Graph {
-  nodes: List<Node> = [Node { slot: slots.null }],
+  nodes: List<Node> = [Node { visit: roots_visit }],
   edges: List<Edge> = [],
   // The reference that each edge stands for.
   references: List<Reference> = [],
   // It's open_node for an object that has no node, and is empty if none of them has one.
-  node_by_slot: List<u32> = [],
+  node_by_visit: List<u32> = [],
   // The contested objects, in the order that they're scanned.
-  contested: List<Slot> = [],
+  contested: List<VisitId> = [],
 }
 
 pub type Ownership {
-  regions: Ancestry,
+  // The tree of regions. It's only built for a question that needs it.
+  regions: Ancestry? = none,
   graph: Graph,
   blue: Tree,
   red: Tree,
-  // For each region, the node of the last owner on marking's path to it that has a node.
-  entrances: List<u32>,
+  // For each region, the node of the last owner on marking's path to it that has a node. It's empty
+  // if there are no crossings.
+  entrances: List<u32> = [],
 }
 
 pub fn Ownership.of(memory: Store, marks: Marks) -> Ownership {
   graph = Graph.of(memory, marks)
   [blue, red] = spanning_trees.independent_trees(graph.nodes.size, graph.edges)
+  if marks.crossings.is_empty() { return Ownership { graph, blue, red } }
 
   var entrances = List.filled(marks.regions.size, open_node)
-  for at, region in marks.regions {
-    node = graph.node_of(region.owner)
-    entrances[at] = if node != open_node { node } else { entrances[region.parent] }
+  for region, owner in marks.regions {
+    node = graph.node_of(owner)
+    entrances[region] = if node != open_node {
+      node
+    } else {
+      entrances[marks.parent_of(u32(region))]
+    }
   }
 
-  regions = Ancestry.of(marks.regions.map(region => region.parent))
-  Ownership { regions, graph, blue, red, entrances }
+  Ownership { graph, blue, red, entrances }
 }
 
 pub fn Ownership.rescanned_count(self) -> Size { @graph.contested.size }
 
 // A route whose path to the object avoids the owner, or none if every path goes through the owner.
-// Both have to be live, and the owner has to have been watched as one.
-pub fn Ownership.route_around(self, marks: Marks, owner: Slot, object: Slot) -> Route? {
-  region = marks.region_of(object)
-  if not @regions.is_on_path(marks.region_of(owner), to: region) { return :marked }
+// The owner has to have been watched as one.
+pub fn Ownership.route_around(edit self, marks: Marks, owner: VisitId, object: VisitId) -> Route? {
+  if not @is_on_marked_path(marks, marks.region_of(owner), object) { return :marked }
 
   // The path to anything contested is in the graph, so nothing below this owner is contested.
   owner_node = @graph.node_of(owner)
   if owner_node == open_node { return none }
 
   own_node = @graph.node_of(object)
-  node = if own_node != open_node { own_node } else { @entrances[region] }
+  node = if own_node != open_node { own_node } else { @entrances[marks.region_of(object)] }
   if not @blue.ancestry.is_on_path(owner_node, to: node) { return :blue }
   if not @red.ancestry.is_on_path(owner_node, to: node) { return :red }
   none
 }
 
+// Whether marking went through a region to get to an object, which isn't that region's owner.
+fn Ownership.is_on_marked_path(edit self, marks: Marks, region: u32, object: VisitId) -> Bool {
+  last = marks.region_of(marks.via(object).holder)
+  if last <= region { return last == region }
+  if @regions is some(tree) { return tree.is_on_path(region, to: last) }
+
+  @regions = Ancestry.of(List.filled_by(marks.regions.size, at => marks.parent_of(u32(at))))
+  @is_on_marked_path(marks, region, object)
+}
+
 // The reference by which a route comes to an object.
-pub fn Ownership.via(self, marks: Marks, route: Route, slot: Slot) -> Reference {
-  node = @graph.node_of(slot)
-  if node == open_node { return marks.via(slot) }
-  match route {
-    :marked => marks.via(slot)
-    :blue => @graph.references[@blue.entered_by[node]]
-    :red => @graph.references[@red.entered_by[node]]
-  }
+pub inline fn Ownership.via(self, marks: Marks, route: Route, visit: VisitId) -> Reference {
+  if route is :marked or @graph.node_of(visit) == open_node { return marks.via(visit) }
+  entered_by = if route is :blue { @blue.entered_by[..] } else { @red.entered_by[..] }
+  @graph.references[entered_by[@graph.node_of(visit)]]
 }
 
 fn Graph.of(memory: Store, marks: Marks) -> Graph {
   var graph = Graph {}
   if marks.crossings.is_empty() { return graph }
-  graph.node_by_slot = List.filled(memory.slot_count(), open_node)
+  graph.node_by_visit = List.filled(marks.visits.size, open_node)
 
   // One crossing stands for all those from its region to its target, since any of their holders
   // can be reached from that region's owner. A holder that's contested is scanned below anyway.
@@ -100,9 +110,16 @@ fn Graph.of(memory: Store, marks: Marks) -> Graph {
 
   var next = 0
   while next < graph.contested.size {
-    marks.prefetch(memory, ahead => graph.contested.get(next + ahead))
+    marks.prefetch(memory.cells, ahead => graph.contested.get(next + ahead))
+    if graph.contested.get(next + 4) is some(soon) {
+      for slot in memory.cells.of(marks.slot_of(soon)).first_items(4) {
+        marks.prefetch_visit_to(slot)
+      }
+    }
+
     holder = graph.contested[next]
-    for index, target in memory.cells.of(holder) {
+    for index, slot in memory.cells.of(marks.slot_of(holder)) {
+      target = marks.visit_to(slot)
       if marks.region_of(target) != open_region {
         graph.contest(marks, Reference { holder, index: u32(index) }, target)
       }
@@ -114,13 +131,13 @@ fn Graph.of(memory: Store, marks: Marks) -> Graph {
   graph
 }
 
-fn Graph.node_of(self, slot: Slot) -> u32 {
-  if @node_by_slot.is_empty() { open_node } else { @node_by_slot[slot] }
+fn Graph.node_of(self, visit: VisitId) -> u32 {
+  if @node_by_visit.is_empty() { open_node } else { @node_by_visit[visit] }
 }
 
 // Adds a reference by which the target can be reached from outside its region. That makes the
 // target contested, unless it's an owner, which is where its region is meant to be entered.
-fn Graph.contest(edit self, marks: Marks, reference: Reference, target: Slot) {
+fn Graph.contest(edit self, marks: Marks, reference: Reference, target: VisitId) {
   from = @include(marks, reference.holder)
   to = @include(marks, target)
   if reference != marks.via(target) {
@@ -134,20 +151,20 @@ fn Graph.contest(edit self, marks: Marks, reference: Reference, target: Slot) {
 }
 
 // Returns an object's node. If it has none, this adds the path that marking took to it.
-fn Graph.include(edit self, marks: Marks, target: Slot) -> u32 {
+fn Graph.include(edit self, marks: Marks, target: VisitId) -> u32 {
   first_new = @nodes.size
-  var slot = target
-  while @node_by_slot[slot] == open_node and marks.region_of(slot) != open_region {
-    @node_by_slot[slot] = u32(@nodes.size)
-    @nodes.push(Node { slot })
-    slot = marks.via(slot).holder
+  var visit = target
+  while @node_by_visit[visit] == open_node and marks.region_of(visit) != open_region {
+    @node_by_visit[visit] = u32(@nodes.size)
+    @nodes.push(Node { visit })
+    visit = marks.via(visit).holder
   }
 
   for node in first_new..@nodes.size {
-    via = marks.via(@nodes[node].slot)
-    @edges.push(Edge { from: @node_by_slot[via.holder], to: u32(node) })
+    via = marks.via(@nodes[node].visit)
+    @edges.push(Edge { from: @node_by_visit[via.holder], to: u32(node) })
     @references.push(via)
   }
 
-  @node_by_slot[target]
+  @node_by_visit[target]
 }

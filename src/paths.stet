@@ -3,8 +3,8 @@
 // A million failures in one linked list have paths of half a trillion steps in all. So the paths of
 // one collection share their beginnings, and each is only spelled out when it's asked for.
 
-import ./marking { Reference }
-import ./slots { Slot, null }
+import ./marking { Marks, Reference, VisitId, roots_visit }
+import ./slots { Slot }
 import ./store { Object, Store }
 
 // Which reference a step follows.
@@ -49,7 +49,7 @@ pub fn Trails.extend(edit self, memory: Store, previous: Trail, index: u32, targ
 fn Trails.last_link(self, trail: Trail) -> Link { @links[trail - 1] }
 
 // The trails that have been stored so far for one spanning tree of the heap.
-pub type KnownTrails { by_slot: List<Trail> = [] }
+pub type KnownTrails { by_visit: List<Trail> = [] }
 
 pub fn KnownTrails.new() -> KnownTrails { KnownTrails {} }
 
@@ -57,22 +57,23 @@ pub fn KnownTrails.new() -> KnownTrails { KnownTrails {} }
 pub fn Trails.add_tree_path(
   edit self,
   memory: Store,
+  marks: Marks,
   edit known: KnownTrails,
-  target: Slot,
-  via: fn(Slot) -> Reference,
+  target: VisitId,
+  via: fn(VisitId) -> Reference,
 ) -> Trail {
-  known.by_slot.grow_to(memory.slot_count(), start)
+  known.by_visit.grow_to(marks.visits.size, start)
 
-  var missing = List<Slot>(), slot = target
-  while slot != null and known.by_slot[slot] == start {
-    missing.push(slot)
-    slot = via(slot).holder
+  var missing = List<VisitId>(), visit = target
+  while visit != roots_visit and known.by_visit[visit] == start {
+    missing.push(visit)
+    visit = via(visit).holder
   }
 
-  var trail = known.by_slot[slot]
+  var trail = known.by_visit[visit]
   for next in reverse missing {
-    trail = @extend(memory, trail, via(next).index, next)
-    known.by_slot[next] = trail
+    trail = @extend(memory, trail, via(next).index, marks.slot_of(next))
+    known.by_visit[next] = trail
   }
 
   trail
