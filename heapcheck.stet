@@ -103,7 +103,7 @@ pub fn ObjectHeap.assert_dead(edit self, object: Object) -> ignorable AssertionI
   tested claim identical(@memory, old @memory)
 
   // If it has been freed, that's settled already.
-  if @has(object) { @asserted.add(:dead(object)) } else { @asserted.new_id() }
+  if @has(object) { @asserted.add_listed(:dead(object)) } else { @asserted.skip() }
 }
 
 // Asserts that there's at most one reference to the object, from the roots and the objects that
@@ -113,7 +113,7 @@ pub fn ObjectHeap.assert_unshared(edit self, object: Object) -> ignorable Assert
   tested claim succeeds == @has(object)
 
   @memory.check_object(object)
-  @asserted.add(:unshared(object))
+  @asserted.add_unshared(object)
 }
 
 // Asserts that every path from a root to the object passes through the owner. A failure has one
@@ -126,7 +126,7 @@ pub fn ObjectHeap.assert_owned(edit self, object: Object, owner: Object) -> igno
   @memory.check_object(object)
   @memory.check_object(owner)
   if object == owner { fail :owns_itself }
-  @asserted.add(:owned(object, owner))
+  @asserted.add_owned(object, owner)
 }
 
 // Asserts that no more than this many objects of the type survive a collection. A failure has a
@@ -136,7 +136,7 @@ pub fn ObjectHeap.assert_at_most(edit self, limit: Size, of: Type) -> ignorable 
   tested claim identical(@memory, old @memory)
 
   @memory.check_type(of)
-  @asserted.add(:at_most(of, limit))
+  @asserted.add_listed(:at_most(of, limit))
 }
 
 // Stops checking an assertion. If it's already gone, this does nothing.
@@ -149,16 +149,18 @@ pub fn ObjectHeap.withdraw(edit self, id: AssertionId) {
 // Frees every object that can't be reached from a root, and checks every assertion.
 pub fn ObjectHeap.collect(edit self) -> Report {
   count_before = @object_count()
-  var marks = Marks.of(@memory, checking.watched(@memory, @asserted.entries))
-  live = marks.live()
-  @memory.sweep(live)
-  @asserted.prune(slot => live.has(slot))
-
-  marks.index_visits()
-  owners = Ownership.of(@memory, marks)
+  var marks = Marks.of(@memory, @asserted.prepare(@memory))
+  var owners = Ownership.of(@memory, edit marks)
   rescanned_count = owners.rescanned_count()
+  broken = checking.broken_subjects(edit marks, edit owners, @asserted.owners)
+
+  // This comes before the sweep, which may free an owner that a broken assertion names.
+  live = marks.live()
+  @asserted.prune(live)
+  @asserted.move_to_list(@memory, broken)
+  @memory.sweep(live)
   Report {
-    failures: checking.find_failures(@memory, marks, owners, @asserted.entries),
+    failures: checking.find_failures(@memory, edit marks, owners, @asserted.listed),
     live_count: @object_count(),
     freed_count: count_before - @object_count(),
     rescanned_count,

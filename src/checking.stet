@@ -1,8 +1,9 @@
 // Judges each assertion by what marking found, and gathers the paths for those that are false.
 
+import parallel
 import ./assertions { Assertion, Entry }
 import ./flags
-import ./marking { Marks, VisitId }
+import ./marking { Marks, VisitId, roots_visit }
 import ./ownership { Ownership, Route }
 import ./paths { KnownTrails, Trail, Trails }
 import ./report { Failure }
@@ -22,29 +23,68 @@ type Checker {
   instances: List<List<Slot>> = [],
 }
 
-// The flags that tell marking what to look out for.
-pub fn watched(memory: Store, entries: [Entry]) -> List<u8> {
-  var by_slot = flags.blank(memory.slot_count())
-  for entry in entries {
-    if entry.is_withdrawn { continue }
-    match entry.assertion {
-      :unshared(object) => by_slot[object.slot] |= flags.wants_second_reference
-      // A freed owner's slot may belong to another object by now.
-      :owned(_, owner) => if memory.has(owner) { by_slot[owner.slot] |= flags.owner }
-      :dead(_) | :at_most(_, _) => {}
+// Every live object whose attached assertion is false, and any other that was found to be shared.
+pub fn broken_subjects(
+  edit marks: Marks,
+  edit owners: Ownership,
+  owner_by_slot: [Slot],
+) -> List<Slot> {
+  var broken = marks.second_references.keys()
+  suspects = doubtfully_owned(marks, owner_by_slot)
+  if not suspects.is_empty() { marks.index_visits() }
+  for at, suspect in suspects {
+    if suspects.get(at + 16) is some(later) { marks.prefetch_visit_to(later.owner) }
+    owner = marks.visit_to(suspect.owner)
+    if owner == roots_visit or owners.route_around(marks, owner, suspect.visit) is not none {
+      broken.push(marks.slot_of(suspect.visit))
     }
   }
 
-  by_slot
+  broken
+}
+
+data Suspect { visit: VisitId, owner: Slot }
+
+// How many visits one core looks through at a time.
+const batch_size = 16_384
+
+// With no crossings, an object that was first reached from its owner's region is plainly owned.
+fn doubtfully_owned(marks: Marks, owner_by_slot: [Slot]) -> List<Suspect> {
+  if owner_by_slot.is_empty() { return [] }
+  batches = parallel.filled_by(marks.visits.size.ceil_div(batch_size), batch => {
+    var suspects = List<Suspect>()
+    visits = marks.visits.chunk_up_to(batch, batch_size)
+    for at, visit in visits {
+      if visits.get(at + 32) is some(later) {
+        marks.flags.prefetch(later.slot)
+        owner_by_slot.prefetch(later.slot)
+      }
+
+      if marks.flags[visit.slot] & flags.owned == 0 { continue }
+      owner = owner_by_slot[visit.slot]
+      if marks.crossings.is_empty() and owner == marks.owner_of(marks.region_of(visit.via.holder)) {
+        continue
+      }
+
+      suspects.push(Suspect { visit: VisitId(batch * batch_size + at), owner })
+    }
+
+    suspects
+  })
+
+  batches.flatten()
 }
 
 // The heap has to have been swept, and the entries pruned, so that each is about a live object.
 pub fn find_failures(
   memory: Store,
-  marks: Marks,
+  edit marks: Marks,
   take owners: Ownership,
   entries: [Entry],
 ) -> List<Failure> {
+  if entries.all(entry => is_kept_limit(memory, entry.assertion)) { return [] }
+  marks.index_visits()
+
   var checker = Checker { memory, marks, owners }, refuted = List<(Entry, Evidence)>()
   for at, entry in entries {
     if entries.get(at + 16)?.assertion.subject() is some(slot) { marks.prefetch_visit_to(slot) }
@@ -55,7 +95,7 @@ pub fn find_failures(
   var failures = List<Failure>()
   for (entry, evidence) in take refuted {
     failures.push(Failure {
-      id: entry.id,
+      id: entry.id(),
       assertion: entry.assertion,
       message: evidence.message,
       paths: evidence.trails.map(trail => paths.path_of(trails, trail)),
@@ -63,6 +103,10 @@ pub fn find_failures(
   }
 
   failures
+}
+
+fn is_kept_limit(memory: Store, assertion: Assertion) -> Bool {
+  assertion is :at_most(of, limit) and memory.instance_count(of) <= limit
 }
 
 fn Checker.refute(edit self, assertion: Assertion) -> Evidence? {
@@ -82,7 +126,7 @@ fn Checker.refute_dead(edit self, object: Object) -> Evidence {
 }
 
 fn Checker.refute_unshared(edit self, object: Object) -> Evidence? {
-  second = try @marks.second_reference(object.slot)
+  second = try @marks.second_references.get(object.slot)
   to_holder = @trail(:marked, second.holder)
   Evidence {
     message: "{@memory.describe(object)} should have one reference to it, but has at least two",

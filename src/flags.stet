@@ -9,10 +9,13 @@ pub const wants_second_reference: u8 = 1
 // The object is to have a region of its own.
 pub const owner: u8 = 2
 
-pub const reached: u8 = 4
+// An assertion of ownership is attached to the object's slot.
+pub const owned: u8 = 4
+
+pub const reached: u8 = 8
 
 // It was first reached from the open region.
-pub const open: u8 = 8
+pub const open: u8 = 16
 
 // Whether there's nothing to learn from another reference to the object.
 pub inline fn is_settled(flags: u8) -> Bool { flags & (open | wants_second_reference) == open }
@@ -20,11 +23,12 @@ pub inline fn is_settled(flags: u8) -> Bool { flags & (open | wants_second_refer
 // There are flags for a whole number of a SlotSet's words.
 pub fn blank(slot_count: Size) -> List<u8> { List.filled(slot_count.round_up(64), u8(0)) }
 
-pub simd fn slots_with(flags: [u8], flag: u8) -> SlotSet {
+// The slots that have any of the wanted flags.
+pub simd fn slots_with(flags: [u8], wanted: u8) -> SlotSet {
   var words = List.filled(flags.size / 64, u64(0))
   for at, edit word in words {
     block = flags.chunk(at, 64)
-    word = masks.bitmask_x64(k => block[k] & flag != 0)
+    word = masks.bitmask_x64(k => block[k] & wanted != 0)
   }
 
   SlotSet { words }

@@ -38,7 +38,7 @@ pub type Marks {
   pub readonly regions: List<VisitId> = [roots_visit],
   // Those that leave the same region are next to each other.
   pub readonly crossings: List<Crossing> = [],
-  second_references: Map<Slot, Reference> = Map(),
+  pub readonly second_references: Map<Slot, Reference> = Map(),
   // The objects of the current region that have cells, in the order that they're scanned.
   queue: List<VisitId> = [],
   // It's only filled in when it's needed, and has the first indexed_count visits.
@@ -137,6 +137,7 @@ pub fn Marks.index_visits(edit self) {
   @indexed_count = @visits.size
 }
 
+// It's roots_visit if the object wasn't reached.
 pub fn Marks.visit_to(self, slot: Slot) -> VisitId { @visit_by_slot[slot] }
 
 pub inline fn Marks.prefetch_visit_to(self, slot: Slot) { @visit_by_slot.prefetch(slot) }
@@ -154,7 +155,5 @@ pub fn Marks.owner_of(self, region: u32) -> Slot { @slot_of(@regions[region]) }
 
 // The region from which this one's owner was first reached, which has a lower number.
 pub fn Marks.parent_of(self, region: u32) -> u32 { @region_of(@via(@regions[region]).holder) }
-
-pub fn Marks.second_reference(self, slot: Slot) -> Reference? { @second_references.get(slot) }
 
 pub fn Marks.live(self) -> SlotSet { flags.slots_with(@flags, flags.reached) }

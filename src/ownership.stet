@@ -41,7 +41,8 @@ pub type Ownership {
   entrances: List<u32> = [],
 }
 
-pub fn Ownership.of(memory: Store, marks: Marks) -> Ownership {
+pub fn Ownership.of(memory: Store, edit marks: Marks) -> Ownership {
+  if not marks.crossings.is_empty() { marks.index_visits() }
   graph = Graph.of(memory, marks)
   [blue, red] = spanning_trees.independent_trees(graph.nodes.size, graph.edges)
   if marks.crossings.is_empty() { return Ownership { graph, blue, red } }

@@ -1,5 +1,7 @@
 // Slots, and sets of them.
 
+import masks
+
 // An object's position in each of the tables that describe it. It never changes.
 pub type Slot = u32
 
@@ -19,3 +21,23 @@ pub fn SlotSet.new(slot_count: Size) -> SlotSet {
 pub inline fn SlotSet.has(self, slot: Slot) -> Bool { (@words[slot / 64] >> (slot % 64)) & 1 == 1 }
 
 pub inline fn SlotSet.add(edit self, slot: Slot) { @words[slot / 64] |= u64(1) << (slot % 64) }
+
+// The other set has to have room for every slot that this one does.
+pub fn SlotSet.remove_all(edit self, other: SlotSet) {
+  for at, edit word in @words { word &= ~other.words[at] }
+}
+
+// In rising order.
+pub fn SlotSet.list(self) -> List<Slot> {
+  var members = List<Slot>()
+  for at, word in @words { each_in_word(at, word, slot => members.push(slot)) }
+  members
+}
+
+pub inline fn each_in_word(at: Int, word: u64, visit: fn(Slot)) {
+  var left = word
+  while left != 0 {
+    visit(Slot(at * 64 + masks.first_set_bit(left)))
+    left = masks.clear_first_set_bit(left)
+  }
+}
