@@ -149,7 +149,8 @@ pub fn ObjectHeap.withdraw(edit self, id: AssertionId) {
 // Frees every object that can't be reached from a root, and checks every assertion.
 pub fn ObjectHeap.collect(edit self) -> Report {
   count_before = @object_count()
-  var marks = Marks.of(@memory, @asserted.prepare(@memory))
+  watched = @asserted.prepare(@memory)
+  var marks = Marks.of(@memory, watched, @asserted.owners)
   var owners = Ownership.of(@memory, edit marks)
   rescanned_count = owners.rescanned_count()
   broken = checking.broken_subjects(edit marks, edit owners, @asserted.owners)

@@ -153,9 +153,14 @@ pub fn Assertions.prepare(edit self, memory: Store) -> List<u8> {
     if entry.is_withdrawn { continue }
     match entry.assertion {
       :unshared(object) => by_slot[object.slot] |= flags.wants_second_reference
-      // A freed owner's slot may belong to another object by now.
-      :owned(_, owner) => if memory.has(owner) { by_slot[owner.slot] |= flags.owner }
-      :dead(_) | :at_most(_, _) => {}
+      :dead(object) => by_slot[object.slot] |= flags.listed
+      :owned(object, owner) => {
+        by_slot[object.slot] |= flags.listed
+
+        // A freed owner's slot may belong to another object by now.
+        if memory.has(owner) { by_slot[owner.slot] |= flags.owner }
+      }
+      :at_most(_, _) => {}
     }
   }
 

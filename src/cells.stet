@@ -7,14 +7,20 @@ import ./slots { Slot, capacity, null }
 
 const pair_size = 2
 
-// An object's form is its number of cells, or this if they're spilled.
+// The low two bits of an object's tag are its form: its number of cells, or 3 if they're spilled.
+const form_bits: u8 = 3
 const spilled_form: u8 = 3
+
+// The other bits count the cells that refer to it. The count may be too high, but never too low,
+// since it stays at its limit once it gets there, and isn't lowered when a holder is freed.
+const one_reference: u8 = 4
+const many_references: u8 = ~form_bits
 
 // A run shorter than this is kept for the next object of its size. Longer ones wait for compaction.
 const reused_sizes = 32
 
 pub type Cells {
-  forms: List<u8> = [0],
+  tags: List<u8> = [0],
   // An object's cells, or the start and the size of its run.
   pairs: List<[u32; pair_size]> = [[null, null]],
   spilled: List<Slot> = [],
@@ -27,7 +33,7 @@ pub type Cells {
 pub fn Cells.new() -> Cells { Cells {} }
 
 pub inline fn Cells.add_slot(edit self) {
-  @forms.push(0)
+  @tags.push(0)
   @pairs.push([null, null])
 }
 
@@ -39,11 +45,11 @@ pub inline fn Cells.has_room(self, count: Int) -> Bool {
 pub inline fn Cells.allocate(edit self, slot: Slot, count: Size) {
   if count <= pair_size {
     @pairs[slot] = [null, null]
-    @forms[slot] = u8(count)
+    @tags[slot] = u8(count)
   } else {
     start = @take_run(count)
     @pairs[slot] = [start, u32(count)]
-    @forms[slot] = spilled_form
+    @tags[slot] = spilled_form
   }
 }
 
@@ -60,7 +66,7 @@ fn Cells.take_run(edit self, count: Size) -> u32 {
 }
 
 pub inline fn Cells.free(edit self, slot: Slot) {
-  if replace(edit @forms[slot], 0) != spilled_form { return }
+  if replace(edit @tags[slot], 0) & form_bits != spilled_form { return }
   [start, count] = @pairs[slot]
   @unused_count += count
   if count < reused_sizes {
@@ -78,8 +84,8 @@ pub fn Cells.tidy(edit self) {
 fn Cells.compact(edit self) {
   var kept = List<Slot>()
   kept.reserve(@spilled.size - @unused_count)
-  for slot, form in @forms {
-    if form != spilled_form { continue }
+  for slot, tag in @tags {
+    if tag & form_bits != spilled_form { continue }
     [start, count] = @pairs[slot]
     @pairs[slot][0] = u32(kept.size)
     kept.extend(@spilled[start..Int(start) + count])
@@ -90,30 +96,38 @@ fn Cells.compact(edit self) {
   @free_runs.clear()
 }
 
-pub inline fn Cells.has_any(self, slot: Slot) -> Bool { @forms[slot] != 0 }
+inline fn Cells.form(self, slot: Slot) -> u8 { @tags[slot] & form_bits }
+
+// Given a cell that refers to the object, this is only true if no other cell does.
+pub inline fn Cells.is_held_once(self, slot: Slot) -> Bool { @tags[slot] < 2 * one_reference }
+
+pub inline fn Cells.has_any(self, slot: Slot) -> Bool { @form(slot) != 0 }
 
 // What each of an object's fields and items refers to.
 pub inline fn Cells.of(self, slot: Slot) -> [Slot] {
-  form = @forms[slot]
+  form = @form(slot)
   if form != spilled_form { return @pairs[slot][..form] }
   [start, count] = @pairs[slot]
   @spilled[start..Int(start) + count]
 }
 
 pub inline fn Cells.write(edit self, slot: Slot, index: Int, target: Slot) {
-  if @forms[slot] == spilled_form {
-    @spilled[@pairs[slot][0] + index] = target
+  previous = if @form(slot) == spilled_form {
+    replace(edit @spilled[@pairs[slot][0] + index], target)
   } else {
-    @pairs[slot][index] = target
+    replace(edit @pairs[slot][index], target)
   }
+
+  if previous != null and @tags[previous] < many_references { @tags[previous] -= one_reference }
+  @tags[target] += if @tags[target] < many_references { one_reference } else { 0 }
 }
 
 pub inline fn Cells.prefetch_slot(self, slot: Slot) {
-  @forms.prefetch(slot)
+  @tags.prefetch(slot)
   @pairs.prefetch(slot)
 }
 
 // This reads what prefetch_slot asks for, so it should come some time later.
 pub inline fn Cells.prefetch_run(self, slot: Slot) {
-  if @forms[slot] == spilled_form { @spilled.prefetch(@pairs[slot][0]) }
+  if @form(slot) == spilled_form { @spilled.prefetch(@pairs[slot][0]) }
 }

@@ -18,3 +18,19 @@ test "a run is used again by an object of its size, and starts empty" {
   cells.allocate(1, 3)
   expect cells.spilled.size == 3 and cells.of(1) == [null, null, null]
 }
+
+test "an object that's held by several cells never passes for one that's held once" {
+  var cells = Cells.new()
+  for _ in 0..2 { cells.add_slot() }
+  cells.allocate(1, 200)
+  cells.allocate(2, 1)
+  for index in 0..200 {
+    cells.write(1, index, 2)
+    expect cells.is_held_once(2) == (index == 0) and cells.of(2).size == 1
+  }
+
+  for index in 0..198 {
+    cells.write(1, index, null)
+    expect not cells.is_held_once(2) and cells.of(2).size == 1
+  }
+}

@@ -19,8 +19,8 @@ type Checker {
   owners: Ownership,
   trails: Trails = Trails.new(),
   known_by_route: List<KnownTrails> = List.filled(Route.all.size, KnownTrails.new()),
-  // Each type's objects, by its number. It's empty until a limit is broken.
-  instances: List<List<Slot>> = [],
+  // The objects of each type that's over a limit, by its number.
+  instances: read List<List<Slot>>,
 }
 
 // Every live object whose attached assertion is false, and any other that was found to be shared.
@@ -84,8 +84,12 @@ pub fn find_failures(
 ) -> List<Failure> {
   if entries.all(entry => is_kept_limit(memory, entry.assertion)) { return [] }
   marks.index_visits()
+  instances = instances_over_limits(memory, entries)
+  if instances.any(of_type => of_type.any(slot => marks.visit_to(slot) == roots_visit)) {
+    marks.log_private_trees(memory.cells)
+  }
 
-  var checker = Checker { memory, marks, owners }, refuted = List<(Entry, Evidence)>()
+  var checker = Checker { memory, marks, owners, instances }, refuted = List<(Entry, Evidence)>()
   for at, entry in entries {
     if entries.get(at + 16)?.assertion.subject() is some(slot) { marks.prefetch_visit_to(slot) }
     if checker.refute(entry.assertion) is some(evidence) { refuted.push((entry, evidence)) }
@@ -154,7 +158,6 @@ fn Checker.refute_owned(edit self, object: Object, owner: Object) -> Evidence? {
 fn Checker.refute_at_most(edit self, of: Type, limit: Size) -> Evidence? {
   count = @memory.instance_count(of)
   if count <= limit { return none }
-  if @instances.is_empty() { @instances = instances_by_type(@memory) }
 
   var trails = List<Trail>()
   for slot in copy @instances[of.number] { trails.push(@trail_to(slot)) }
@@ -166,9 +169,21 @@ fn Checker.refute_at_most(edit self, of: Type, limit: Size) -> Evidence? {
 }
 
 // One pass serves every limit that's broken.
-fn instances_by_type(memory: Store) -> List<List<Slot>> {
+fn instances_over_limits(memory: Store, entries: [Entry]) -> List<List<Slot>> {
+  var is_over = List.filled(memory.types.size, false)
+  for entry in entries {
+    if entry.assertion is :at_most(of, limit) and memory.instance_count(of) > limit {
+      is_over[of.number] = true
+    }
+  }
+
+  if not is_over.has(true) { return [] }
   var instances = List.filled(memory.types.size, List<Slot>())
-  for slot in memory.occupied { instances[memory.type_in(slot).number].push(slot) }
+  for slot in memory.occupied {
+    number = memory.type_in(slot).number
+    if is_over[number] { instances[number].push(slot) }
+  }
+
   instances
 }
 

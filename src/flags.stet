@@ -12,10 +12,13 @@ pub const owner: u8 = 2
 // An assertion of ownership is attached to the object's slot.
 pub const owned: u8 = 4
 
-pub const reached: u8 = 8
+// A listed assertion says that it's dead or owned, and judging that takes the path to it.
+pub const listed: u8 = 8
+
+pub const reached: u8 = 16
 
 // It was first reached from the open region.
-pub const open: u8 = 16
+pub const open: u8 = 32
 
 // Whether there's nothing to learn from another reference to the object.
 pub inline fn is_settled(flags: u8) -> Bool { flags & (open | wants_second_reference) == open }

@@ -4,9 +4,13 @@
 // It marks one region at a time. The open region is all that the roots lead to without entering an
 // owner. Each owner that's met then gets a region: itself, and the unmarked objects that it leads
 // to without entering another owner. Owners change the order of marking, but not what's marked.
+//
+// Regions that turn out to be private trees are marked by quicker code, and are left out of the
+// log.
 
 import ./cells { Cells }
 import ./flags
+import ./private_trees
 import ./slots { Slot, SlotSet, null }
 import ./store { Store }
 
@@ -41,13 +45,16 @@ pub type Marks {
   pub readonly second_references: Map<Slot, Reference> = Map(),
   // The objects of the current region that have cells, in the order that they're scanned.
   queue: List<VisitId> = [],
+  // The owners of private trees that aren't in the log, and the objects of those trees.
+  private_owners: SlotSet = SlotSet.new(0),
+  private_objects: SlotSet = SlotSet.new(0),
   // It's only filled in when it's needed, and has the first indexed_count visits.
   visit_by_slot: List<VisitId> = [],
   indexed_count: Size = 0,
 }
 
 // Marks from the roots. Each slot's flags say what to look out for.
-pub fn Marks.of(memory: Store, take watched: List<u8>) -> Marks {
+pub fn Marks.of(memory: Store, take watched: List<u8>, asserted_owners: [Slot]) -> Marks {
   var marks = Marks { flags: watched }
 
   // With null marked, an empty cell needs no test of its own.
@@ -55,15 +62,72 @@ pub fn Marks.of(memory: Store, take watched: List<u8>) -> Marks {
   marks.scan(memory.cells, roots_visit, memory.roots.values(), open_region)
   marks.scan_queue(memory.cells, open_region)
 
-  var region = 1
-  while region < marks.regions.size {
-    marks.prefetch(memory.cells, ahead => marks.regions.get(region + ahead))
-    marks.queue.push(marks.regions[region])
-    marks.scan_queue(memory.cells, u32(region))
-    region += 1
+  // A wave is the regions whose owners were met in the wave before.
+  var first = 1
+  while first < marks.regions.size {
+    end = marks.regions.size
+
+    // Looking for private trees takes a pass over a SlotSet, which only a large wave repays.
+    if end - first >= marks.flags.size / 64 {
+      refused = marks.mark_private_trees(memory.cells, asserted_owners, first, end)
+      marks.scan_regions_of(memory.cells, refused, first, end)
+    } else {
+      marks.scan_regions(memory.cells, end - first, at => u32(first + at))
+    }
+
+    first = end
   }
 
   marks
+}
+
+// Returns the owners of the regions in this range that aren't private trees.
+fn Marks.mark_private_trees(
+  edit self,
+  cells: Cells,
+  asserted_owners: [Slot],
+  first: Size,
+  end: Size,
+) -> SlotSet {
+  var owners = SlotSet.new(@flags.size), refused = SlotSet.new(@flags.size)
+  for owner in @regions[first..end] { owners.add(@slot_of(owner)) }
+
+  @private_objects.make_room(@flags.size)
+  heap = private_trees.Heap { cells, flags: @flags, asserted_owners }
+  for owner in private_trees.mark(heap, owners, edit @private_objects) { refused.add(owner) }
+  owners.remove_all(refused)
+  @private_owners.add_all(owners)
+  refused
+}
+
+// Scans the private trees a second time, for the paths to their objects.
+pub fn Marks.log_private_trees(edit self, cells: Cells) {
+  @scan_regions_of(cells, replace(edit @private_owners, SlotSet.new(0)), 1, @regions.size)
+  @index_visits()
+}
+
+// Scans the regions in this range that have one of these owners.
+fn Marks.scan_regions_of(edit self, cells: Cells, owners: SlotSet, first: Size, end: Size) {
+  if owners.is_empty() { return }
+  var chosen = List<u32>()
+  for region in u32(first)..u32(end) {
+    if owners.has(@owner_of(region)) { chosen.push(region) }
+  }
+
+  @scan_regions(cells, chosen.size, at => chosen[at])
+}
+
+inline fn Marks.scan_regions(edit self, cells: Cells, count: Size, region_at: fn(Int) -> u32) {
+  for at in 0..count {
+    @prefetch(cells, ahead => if at + ahead < count {
+      @regions[region_at(at + ahead)]
+    } else {
+      none
+    })
+
+    @queue.push(@regions[region_at(at)])
+    @scan_queue(cells, region_at(at))
+  }
 }
 
 // A queue finds shorter paths than a stack would.
@@ -137,7 +201,7 @@ pub fn Marks.index_visits(edit self) {
   @indexed_count = @visits.size
 }
 
-// It's roots_visit if the object wasn't reached.
+// It's roots_visit if the object isn't in the log.
 pub fn Marks.visit_to(self, slot: Slot) -> VisitId { @visit_by_slot[slot] }
 
 pub inline fn Marks.prefetch_visit_to(self, slot: Slot) { @visit_by_slot.prefetch(slot) }
@@ -156,4 +220,8 @@ pub fn Marks.owner_of(self, region: u32) -> Slot { @slot_of(@regions[region]) }
 // The region from which this one's owner was first reached, which has a lower number.
 pub fn Marks.parent_of(self, region: u32) -> u32 { @region_of(@via(@regions[region]).holder) }
 
-pub fn Marks.live(self) -> SlotSet { flags.slots_with(@flags, flags.reached) }
+pub fn Marks.live(self) -> SlotSet {
+  var live = flags.slots_with(@flags, flags.reached)
+  live.add_all(@private_objects)
+  live
+}
