@@ -38,7 +38,13 @@ pub fn ObjectHeap.field(self, of: Type, name: Str) -> Field fails Misuse { @memo
 
 // Makes an object whose references are all none. Besides its type's fields, it can have numbered
 // items, as an array does. This never starts a collection.
-pub fn ObjectHeap.allocate(edit self, of: Type, items: Size = 0) -> Object fails Misuse {
+pub inline fn ObjectHeap.allocate(edit self, of: Type, items: Size = 0) -> Object fails Misuse {
+  // Freed slots are scattered, so each would otherwise wait for memory when it's first written.
+  if @memory.upcoming_slot() is some(slot) {
+    @memory.prefetch(slot)
+    @asserted.prefetch(slot)
+  }
+
   @memory.allocate(of, items)
 }
 
@@ -51,13 +57,14 @@ pub fn ObjectHeap.type_of(self, object: Object) -> Type fails Misuse {
   @memory.type_in(@memory.slot_of(object))
 }
 
-pub fn ObjectHeap.get(self, object: Object, field: Field) -> Object? fails Misuse {
+pub inline fn ObjectHeap.get(self, object: Object, field: Field) -> Object? fails Misuse {
   tested claim if not @has(object) { fails }
 
   @memory.read_cell(object.slot, @memory.field_cell(object, field))
 }
 
-pub fn ObjectHeap.set(edit self, object: Object, field: Field, target: Object?) fails Misuse {
+pub inline fn ObjectHeap.set(edit self, object: Object, field: Field, target: Object?)
+    fails Misuse {
   tested claim if succeeds {
     @has(object) and @is_storable(target)
   } else {
@@ -71,13 +78,14 @@ pub fn ObjectHeap.item_count(self, object: Object) -> Size fails Misuse {
   @memory.item_count(object)
 }
 
-pub fn ObjectHeap.item(self, object: Object, index: Int) -> Object? fails Misuse {
+pub inline fn ObjectHeap.item(self, object: Object, index: Int) -> Object? fails Misuse {
   tested claim if not @has(object) { fails }
 
   @memory.read_cell(object.slot, @memory.item_cell(object, index))
 }
 
-pub fn ObjectHeap.set_item(edit self, object: Object, index: Int, target: Object?) fails Misuse {
+pub inline fn ObjectHeap.set_item(edit self, object: Object, index: Int, target: Object?)
+    fails Misuse {
   tested claim if succeeds {
     @has(object) and @is_storable(target)
   } else {
@@ -99,7 +107,7 @@ pub fn ObjectHeap.set_root(edit self, name: Str, target: Object?) fails Misuse {
 
 // Asserts that the object can't be reached from any root. Like every assertion, it's checked at
 // each collection until it's withdrawn or its object is freed, and it keeps nothing alive.
-pub fn ObjectHeap.assert_dead(edit self, object: Object) -> ignorable AssertionId {
+pub inline fn ObjectHeap.assert_dead(edit self, object: Object) -> ignorable AssertionId {
   tested claim identical(@memory, old @memory)
 
   // If it has been freed, that's settled already.
@@ -108,7 +116,8 @@ pub fn ObjectHeap.assert_dead(edit self, object: Object) -> ignorable AssertionI
 
 // Asserts that there's at most one reference to the object, from the roots and the objects that
 // survive. A failure has two paths, which end in different references.
-pub fn ObjectHeap.assert_unshared(edit self, object: Object) -> ignorable AssertionId fails Misuse {
+pub inline fn ObjectHeap.assert_unshared(edit self, object: Object) -> ignorable AssertionId
+    fails Misuse {
   tested claim identical(@memory, old @memory)
   tested claim succeeds == @has(object)
 
@@ -118,8 +127,11 @@ pub fn ObjectHeap.assert_unshared(edit self, object: Object) -> ignorable Assert
 
 // Asserts that every path from a root to the object passes through the owner. A failure has one
 // that doesn't. An owner can itself be owned, and an object can have several owners.
-pub fn ObjectHeap.assert_owned(edit self, object: Object, owner: Object) -> ignorable AssertionId
-    fails Misuse {
+pub inline fn ObjectHeap.assert_owned(
+  edit self,
+  object: Object,
+  owner: Object,
+) -> ignorable AssertionId fails Misuse {
   tested claim identical(@memory, old @memory)
   tested claim succeeds == (@has(object) and @has(owner) and object != owner)
 

@@ -89,6 +89,12 @@ inline fn Assertions.try_attach(edit self, slot: Slot, kind: u8) -> Bool {
   true
 }
 
+pub inline fn Assertions.prefetch(self, slot: Slot) {
+  @flags.prefetch(slot)
+  @owners.prefetch(slot)
+  @offsets.prefetch(slot)
+}
+
 fn Assertions.make_room(edit self, slot: Slot) {
   size = (Int(slot) + 1).round_up(64)
   @flags.grow_to(size, 0)

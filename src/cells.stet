@@ -55,6 +55,7 @@ pub inline fn Cells.allocate(edit self, slot: Slot, count: Size) {
 
 fn Cells.take_run(edit self, count: Size) -> u32 {
   if edit @free_runs.get(count) is some(starts) and starts.pop() is some(start) {
+    if starts.get(starts.size - 4) is some(later) { @spilled.prefetch(later) }
     @unused_count -= count
     @spilled[start..start + count].fill(null)
     return start

@@ -1,14 +1,8 @@
 // The heap's memory: its types, objects and roots. It knows nothing of assertions.
 
 import ./cells { Cells }
+import ./headers { Headers }
 import ./slots { Slot, SlotSet, capacity, null }
-
-// The type of a slot that holds no object.
-const vacant: u32 = 0xffff_ffff
-
-// A slot that reaches this generation is never used again, since starting over at 0 would revive
-// its old handles.
-const last_generation: u32 = 0xffff_ffff
 
 // Refers to an object, and doesn't keep it alive. Use it only with the heap that it came from.
 pub type Object { pub readonly slot: Slot, generation: u32 }
@@ -48,11 +42,6 @@ Misuse is Shown {
   }
 }
 
-// The generation counts the objects that have been freed from this slot.
-data Header { generation: u32, type_number: u32 }
-
-const empty_header = Header { generation: 0, type_number: vacant }
-
 data Counts { fields: Size, instances: Size = 0 }
 
 pub type Store {
@@ -63,7 +52,7 @@ pub type Store {
   pub readonly occupied: List<Slot> = [],
   pub readonly cells: Cells = Cells.new(),
   counts_by_type: List<Counts> = [],
-  headers: List<Header> = [empty_header],
+  headers: Headers = Headers.new(),
   free_slots: List<Slot> = [],
 }
 
@@ -101,47 +90,49 @@ pub inline fn Store.allocate(edit self, of: Type, item_count: Size) -> Object fa
   if not @cells.has_room(cell_count) { fail :heap_full }
 
   slot = @free_slots.pop() else { @add_slot() }
-  if @free_slots.get(@free_slots.size - 32) is some(later) { @prefetch(later) }
   @counts_by_type[of.number].instances += 1
   @cells.allocate(slot, cell_count)
   @occupied.push(slot)
-  @headers[slot].type_number = of.number
-  @object_in(slot)
+  Object { slot, generation: @headers.occupy(slot, of.number) }
 }
 
 fn Store.add_slot(edit self) -> Slot fails Misuse {
-  if @headers.size > capacity { fail :heap_full }
-  @headers.push(empty_header)
+  if @headers.slot_count() > capacity { fail :heap_full }
+  @headers.add_slot()
   @cells.add_slot()
-  Slot(@headers.size - 1)
+  Slot(@headers.slot_count() - 1)
 }
 
-inline fn Store.prefetch(self, slot: Slot) {
+// A slot that's due to be used again a few allocations from now.
+pub inline fn Store.upcoming_slot(self) -> Slot? { @free_slots.get(@free_slots.size - 16) }
+
+pub inline fn Store.prefetch(self, slot: Slot) {
   @headers.prefetch(slot)
   @cells.prefetch_slot(slot)
 }
 
 fn Store.field_count(self, type_number: u32) -> Size { @counts_by_type[type_number].fields }
 
-pub fn Store.has(self, object: Object) -> Bool {
-  header = @headers.get(object.slot) else return false
-  header.generation == object.generation and header.type_number != vacant
+pub inline fn Store.has(self, object: Object) -> Bool {
+  @headers.has(object.slot, object.generation)
 }
 
-pub fn Store.check_object(self, object: Object) fails Misuse {
+pub inline fn Store.check_object(self, object: Object) fails Misuse {
   if not @has(object) { fail :freed_object }
 }
 
-pub fn Store.slot_of(self, object: Object) -> Slot fails Misuse {
+pub inline fn Store.slot_of(self, object: Object) -> Slot fails Misuse {
   @check_object(object)
   object.slot
 }
 
-pub fn Store.object_in(self, slot: Slot) -> Object {
-  Object { slot, generation: @headers[slot].generation }
+pub inline fn Store.object_in(self, slot: Slot) -> Object {
+  Object { slot, generation: @headers.generation(slot) }
 }
 
-pub fn Store.type_in(self, slot: Slot) -> Type { Type { number: @headers[slot].type_number } }
+pub inline fn Store.type_in(self, slot: Slot) -> Type {
+  Type { number: @headers.type_number(slot) }
+}
 
 pub fn Store.type_name(self, of: Type) -> Str { @types.key_at(of.number) }
 
@@ -154,12 +145,12 @@ pub fn Store.describe(self, object: Object) -> Text {
 
 pub inline fn Store.item_count(self, object: Object) -> Size fails Misuse {
   slot = @slot_of(object)
-  @cells.of(slot).size - @field_count(@headers[slot].type_number)
+  @cells.of(slot).size - @field_count(@headers.type_number(slot))
 }
 
 // Which of the object's cells is this field.
 pub inline fn Store.field_cell(self, object: Object, field: Field) -> Size fails Misuse {
-  type_number = @headers[@slot_of(object)].type_number
+  type_number = @headers.type_number(@slot_of(object))
 
   // A field from another heap may have the right type number, and still be out of range.
   if type_number != field.type_number or field.index >= @field_count(type_number) {
@@ -172,7 +163,7 @@ pub inline fn Store.field_cell(self, object: Object, field: Field) -> Size fails
 // Which of the object's cells is this item.
 pub inline fn Store.item_cell(self, object: Object, index: Int) -> Size fails Misuse {
   if not 0 <= index < @item_count(object) { fail :no_such_item(index) }
-  @field_count(@headers[object.slot].type_number) + index
+  @field_count(@headers.type_number(object.slot)) + index
 }
 
 pub inline fn Store.read_cell(self, holder: Slot, cell: Size) -> Object? {
@@ -192,7 +183,7 @@ pub fn Store.set_root(edit self, name: Str, target: Object?) fails Misuse {
 }
 
 // The size of a table that has an entry for every slot.
-pub fn Store.slot_count(self) -> Size { @headers.size }
+pub fn Store.slot_count(self) -> Size { @headers.slot_count() }
 
 // Frees the objects that aren't live.
 pub fn Store.sweep(edit self, live: SlotSet) {
@@ -204,11 +195,9 @@ pub fn Store.sweep(edit self, live: SlotSet) {
 
   for at, slot in freed {
     if freed.get(at + 32) is some(later) { @prefetch(later) }
-    header = @headers[slot]
-    @counts_by_type[header.type_number].instances -= 1
-    @headers[slot] = Header { generation: header.generation + 1, type_number: vacant }
+    @counts_by_type[@headers.type_number(slot)].instances -= 1
     @cells.free(slot)
-    if header.generation + 1 < last_generation { @free_slots.push(slot) }
+    if @headers.vacate(slot) { @free_slots.push(slot) }
   }
 
   @cells.tidy()

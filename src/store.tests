@@ -15,7 +15,7 @@ test "a slot is retired before its generation can wrap around" {
   var memory = Store.new()
   leaf_type = memory.define_type("Leaf", [])
   slot = memory.allocate(leaf_type, 0).slot
-  memory.headers[slot].generation = last_generation - 1
+  headers.wear_out(edit memory.headers, slot)
   memory.sweep(SlotSet.new(memory.slot_count()))
   expect memory.allocate(leaf_type, 0).slot != slot
 }

@@ -127,7 +127,7 @@ fn soak(run: Run) {
   start = Clock.monotonic()
   server.fill()
 
-  var leaked = 0
+  var leaked = 0, collecting = 0s
   for round in 1..=round_count {
     for closed_count in 0..closed_per_round {
       places.swap(closed_count, server.rng.between(closed_count, session_count - 1))
@@ -138,7 +138,9 @@ fn soak(run: Run) {
       }
     }
 
+    collection_start = Clock.monotonic()
     report = server.heap.collect()
+    collecting += Clock.monotonic() - collection_start
     Console.print("Round {round}: {report}")
 
     // A leaked session is neither dead nor owned, and any leak breaks the limit.
@@ -148,7 +150,7 @@ fn soak(run: Run) {
     }
   }
 
-  Log.line("{run}: {(Clock.monotonic() - start).ms()} ms")
+  Log.line("{run}: {(Clock.monotonic() - start).ms()} ms, of which {collecting.ms()} collecting")
 }
 
 fn main() {
