@@ -173,7 +173,7 @@ pub fn ObjectHeap.collect(edit self) -> Report {
   @asserted.move_to_list(@memory, broken)
   @memory.sweep(live)
   Report {
-    failures: checking.find_failures(@memory, edit marks, owners, @asserted.listed),
+    failures: checking.find_failures(@memory, marks, owners, @asserted.listed),
     live_count: @object_count(),
     freed_count: count_before - @object_count(),
     rescanned_count,

@@ -10,17 +10,22 @@ import ./report { Failure }
 import ./slots { Slot }
 import ./store { Object, Store, Type }
 
+// How many objects one core looks through at a time.
+const batch_size = 16_384
+
 // Why an assertion is false.
 data Evidence { message: Text, trails: List<Trail> }
+
+// The visits to the objects of each type that's over a limit, oldest first, by the type's number.
+type Instances = List<List<VisitId>>
 
 type Checker {
   memory: read Store,
   marks: read Marks,
   owners: Ownership,
-  trails: Trails = Trails.new(),
+  trails: Trails,
   known_by_route: List<KnownTrails> = List.filled(Route.all.size, KnownTrails.new()),
-  // The objects of each type that's over a limit, by its number.
-  instances: read List<List<Slot>>,
+  instances: read Instances,
 }
 
 // Every live object whose attached assertion is false, and any other that was found to be shared.
@@ -44,9 +49,6 @@ pub fn broken_subjects(
 }
 
 data Suspect { visit: VisitId, owner: Slot }
-
-// How many visits one core looks through at a time.
-const batch_size = 16_384
 
 // With no crossings, an object that was first reached from its owner's region is plainly owned.
 fn doubtfully_owned(marks: Marks, owner_by_slot: [Slot]) -> List<Suspect> {
@@ -78,31 +80,37 @@ fn doubtfully_owned(marks: Marks, owner_by_slot: [Slot]) -> List<Suspect> {
 // The heap has to have been swept, and the entries pruned, so that each is about a live object.
 pub fn find_failures(
   memory: Store,
-  edit marks: Marks,
+  take marks: Marks,
   take owners: Ownership,
   entries: [Entry],
 ) -> List<Failure> {
   if entries.all(entry => is_kept_limit(memory, entry.assertion)) { return [] }
   marks.index_visits()
-  instances = instances_over_limits(memory, entries)
-  if instances.any(of_type => of_type.any(slot => marks.visit_to(slot) == roots_visit)) {
+  var instances = instances_over_limits(memory, marks, entries)
+  if instances.any(visits => visits.has(roots_visit)) {
     marks.log_private_trees(memory.cells)
+    instances = instances_over_limits(memory, marks, entries)
   }
 
-  var checker = Checker { memory, marks, owners, instances }, refuted = List<(Entry, Evidence)>()
+  has_many_paths = instances.sum(visits => visits.size) > memory.slot_count() / 8
+  trails = if has_many_paths { Trails.with_whole_log(marks) } else { Trails.new() }
+  var checker = Checker { memory, marks, owners, instances, trails }
+  var refuted = List<(Entry, Evidence)>()
   for at, entry in entries {
     if entries.get(at + 16)?.assertion.subject() is some(slot) { marks.prefetch_visit_to(slot) }
     if checker.refute(entry.assertion) is some(evidence) { refuted.push((entry, evidence)) }
   }
 
-  trails = Frozen.of(take checker.trails)
+  if refuted.is_empty() { return [] }
+  unfinished = take checker.trails
+  finished = unfinished.finish(memory, marks)
   var failures = List<Failure>()
   for (entry, evidence) in take refuted {
     failures.push(Failure {
       id: entry.id(),
       assertion: entry.assertion,
       message: evidence.message,
-      paths: evidence.trails.map(trail => paths.path_of(trails, trail)),
+      paths: evidence.trails.map(trail => paths.path_of(finished, trail)),
     })
   }
 
@@ -159,8 +167,8 @@ fn Checker.refute_at_most(edit self, of: Type, limit: Size) -> Evidence? {
   count = @memory.instance_count(of)
   if count <= limit { return none }
 
-  var trails = List<Trail>()
-  for slot in copy @instances[of.number] { trails.push(@trail_to(slot)) }
+  instances = @instances[of.number][..]
+  trails = instances.map(visit => @trail(:marked, visit))
   allowed = limit.with_noun("instance", "instances")
   Evidence {
     message: "{@memory.type_name(of)} should have at most {allowed}, but has {count}",
@@ -169,7 +177,7 @@ fn Checker.refute_at_most(edit self, of: Type, limit: Size) -> Evidence? {
 }
 
 // One pass serves every limit that's broken.
-fn instances_over_limits(memory: Store, entries: [Entry]) -> List<List<Slot>> {
+fn instances_over_limits(memory: Store, marks: Marks, entries: [Entry]) -> Instances {
   var is_over = List.filled(memory.types.size, false)
   for entry in entries {
     if entry.assertion is :at_most(of, limit) and memory.instance_count(of) > limit {
@@ -178,19 +186,43 @@ fn instances_over_limits(memory: Store, entries: [Entry]) -> List<List<Slot>> {
   }
 
   if not is_over.has(true) { return [] }
-  var instances = List.filled(memory.types.size, List<Slot>())
-  for slot in memory.occupied {
-    number = memory.type_in(slot).number
-    if is_over[number] { instances[number].push(slot) }
+  batches = parallel.map(memory.occupied.chunks(batch_size).list(), batch => {
+    instances_among(batch, memory, marks, is_over)
+  })
+
+  var instances = List.filled(memory.types.size, List<VisitId>())
+  for batch in batches {
+    for (number, visit) in batch { instances[number].push(visit) }
   }
 
   instances
 }
 
+// The type's number and the visit, for each of these objects that has a wanted type.
+fn instances_among(
+  objects: [Slot],
+  memory: Store,
+  marks: Marks,
+  is_wanted: [Bool],
+) -> List<(u32, VisitId)> {
+  var found = List<(u32, Slot)>()
+  for at, slot in objects {
+    if objects.get(at + 64) is some(later) { memory.headers.prefetch(later) }
+    number = memory.type_in(slot).number
+    if is_wanted[number] { found.push((number, slot)) }
+  }
+
+  found.map(((number, slot)) => (number, marks.visit_to(slot)))
+}
+
 // The path that marking took.
 fn Checker.trail_to(edit self, slot: Slot) -> Trail { @trail(:marked, @marks.visit_to(slot)) }
 
-fn Checker.trail(edit self, route: Route, target: VisitId) -> Trail {
+inline fn Checker.trail(edit self, route: Route, target: VisitId) -> Trail {
+  if route is :marked and @trails.has_whole_log() { target } else { @add_trail(route, target) }
+}
+
+fn Checker.add_trail(edit self, route: Route, target: VisitId) -> Trail {
   edit known = @known_by_route[Int(route)]
   @trails.add_tree_path(@memory, @marks, edit known, target, visit => {
     @owners.via(@marks, route, visit)

@@ -197,7 +197,11 @@ fn Marks.revisit(edit self, reference: Reference, slot: Slot, from: u32) {
 // This has to be called before visit_to.
 pub fn Marks.index_visits(edit self) {
   @visit_by_slot.grow_to(@flags.size, roots_visit)
-  for visit in @indexed_count..@visits.size { @visit_by_slot[@visits[visit].slot] = VisitId(visit) }
+  for visit in @indexed_count..@visits.size {
+    if @visits.get(visit + 32) is some(later) { @visit_by_slot.prefetch(later.slot) }
+    @visit_by_slot[@visits[visit].slot] = VisitId(visit)
+  }
+
   @indexed_count = @visits.size
 }
 
@@ -219,6 +223,8 @@ pub fn Marks.owner_of(self, region: u32) -> Slot { @slot_of(@regions[region]) }
 
 // The region from which this one's owner was first reached, which has a lower number.
 pub fn Marks.parent_of(self, region: u32) -> u32 { @region_of(@via(@regions[region]).holder) }
+
+pub fn Marks.into_visits(take self) -> List<Visit> { take @visits }
 
 pub fn Marks.live(self) -> SlotSet {
   var live = flags.slots_with(@flags, flags.reached)

@@ -3,7 +3,8 @@
 // A million failures in one linked list have paths of half a trillion steps in all. So the paths of
 // one collection share their beginnings, and each is only spelled out when it's asked for.
 
-import ./marking { Marks, Reference, VisitId, roots_visit }
+import ./headers { Headers }
+import ./marking { Marks, Reference, Visit, VisitId, roots_visit }
 import ./slots { Slot }
 import ./store { Object, Store }
 
@@ -27,26 +28,53 @@ pub data Step { label: Label, object: Object, type_name: Text }
 pub type Trail = Size
 
 // The trail that has no steps, from which all the others start.
-const start: Trail = 0
+const start: Trail = roots_visit
 
 data Link { previous: Trail, index: u32, type_number: u32, object: Object }
 
-// It has its own copy of every name, so that a path doesn't change when the heap does.
-pub type Trails { links: List<Link>, types: Map<Text, List<Text>>, root_names: List<Text> }
+// It has its own copy of all that it needs, so that a path doesn't change when the heap does.
+//
+// If there are many paths, it's quicker to keep marking's whole log than to copy links out of it.
+// The first trails are then the visits, and the links are numbered after them.
+pub type Trails {
+  first_link: Trail,
+  links: List<Link> = [],
+  visits: List<Visit> = [],
+  headers: Headers = Headers.new(),
+  types: Map<Text, List<Text>> = Map(),
+  root_names: List<Text> = [],
+}
 
-pub fn Trails.new() -> Trails { Trails { links: [], types: Map(), root_names: [] } }
+pub fn Trails.new() -> Trails { Trails { first_link: start + 1 } }
+
+pub fn Trails.with_whole_log(marks: Marks) -> Trails { Trails { first_link: marks.visits.size } }
+
+pub fn Trails.has_whole_log(self) -> Bool { @first_link > start + 1 }
+
+// Takes what the paths will need from the collection, once they've all been added.
+pub fn Trails.finish(take self, memory: Store, take marks: Marks) -> Frozen<Trails> {
+  (@types, @root_names) = (memory.types, memory.roots.keys())
+  if @has_whole_log() { (@visits, @headers) = (marks.into_visits(), memory.headers) }
+  Frozen.of(self)
+}
 
 // Adds a step to a trail. The index says which root it follows, or which cell of the last object.
 pub fn Trails.extend(edit self, memory: Store, previous: Trail, index: u32, target: Slot) -> Trail {
-  // A collection that finds nothing wrong never pays for these copies.
-  if @links.is_empty() { (@types, @root_names) = (memory.types, memory.roots.keys()) }
-
   type_number = memory.type_in(target).number
   @links.push(Link { previous, index, type_number, object: memory.object_in(target) })
-  @links.size
+  @first_link + @links.size - 1
 }
 
-fn Trails.last_link(self, trail: Trail) -> Link { @links[trail - 1] }
+inline fn Trails.last_link(self, trail: Trail) -> Link {
+  if trail >= @first_link { return @links[trail - @first_link] }
+  visit = @visits[trail]
+  Link {
+    previous: visit.via.holder,
+    index: visit.via.index,
+    type_number: @headers.type_number(visit.slot),
+    object: store.object_in(@headers, visit.slot),
+  }
+}
 
 // The trails that have been stored so far for one spanning tree of the heap.
 pub type KnownTrails { by_visit: List<Trail> = [] }
@@ -87,28 +115,42 @@ pub fn path_of(trails: Frozen<Trails>, trail: Trail) -> Path { Path { trails, tr
 // The object that the path ends at.
 pub fn Path.object(self) -> Object { @trails.last_link(@trail).object }
 
-// The first step follows a root, and each of the others follows a field or an item.
-pub fn Path.steps(self) -> List<Step> {
-  var steps = List<Step>(), trail = @trail
+// From the first step to the last.
+fn Path.links(self) -> List<Link> {
+  var links = List<Link>(), trail = @trail
   while trail != start {
     link = @trails.last_link(trail)
-    type_name = @trails.types.key_at(link.type_number)
-    steps.push(Step { label: @trails.label(link), object: link.object, type_name })
+    links.push(link)
     trail = link.previous
   }
 
-  steps.reverse()
-  steps
+  links.reverse()
+  links
 }
 
-fn Trails.label(self, link: Link) -> Label {
-  if link.previous == start { return :root(@root_names[link.index]) }
-  fields = @types.value_at(@last_link(link.previous).type_number)
-  if link.index < fields.size {
-    :field(fields[link.index])
-  } else {
-    :item(link.index - fields.size)
-  }
+// The first step follows a root, and each of the others follows a field or an item.
+pub fn Path.steps(self) -> List<Step> {
+  links = @links()
+  List.filled_by(links.size, at => Step {
+    label: @trails.label(links, at),
+    object: links[at].object,
+    type_name: @trails.types.key_at(links[at].type_number),
+  })
+}
+
+fn Trails.label(self, links: [Link], at: Size) -> Label {
+  index = links[at].index
+  if at == 0 { return :root(@root_names[index]) }
+  fields = @types.value_at(links[at - 1].type_number)
+  if index < fields.size { :field(fields[index]) } else { :item(index - fields.size) }
+}
+
+// Whether a step follows the same cell of the same type as the step before it, which is quicker to
+// tell than whether their labels are the same.
+fn repeats_cell(links: [Link], at: Size) -> Bool {
+  at >= 2
+    and links[at].index == links[at - 1].index
+    and links[at - 1].type_number == links[at - 2].type_number
 }
 
 // A label that's repeated this often is written once, with a count.
@@ -117,13 +159,18 @@ const shortest_run = 4
 // Reads as an expression would, such as cache.buckets[3](.next x40).value.
 pub Path is Shown {
   fn text(self) -> Text {
-    steps = @steps()
-    var text = ""
-    for run in steps.chunks_by(step => step.label) {
-      label = "{run[0].label}"
-      text.add(
-        if run.size >= shortest_run { "({label} x{run.size})" } else { label.repeat(run.size) }
-      )
+    links = @links()
+    var text = "", at = 0
+    while at < links.size {
+      label = @trails.label(links, at)
+      var end = at + 1
+      while end < links.size and (repeats_cell(links, end) or @trails.label(links, end) == label) {
+        end += 1
+      }
+
+      run = end - at
+      text.add(if run >= shortest_run { "({label} x{run})" } else { "{label}".repeat(run) })
+      at = end
     }
 
     text

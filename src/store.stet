@@ -52,7 +52,7 @@ pub type Store {
   pub readonly occupied: List<Slot> = [],
   pub readonly cells: Cells = Cells.new(),
   counts_by_type: List<Counts> = [],
-  headers: Headers = Headers.new(),
+  pub readonly headers: Headers = Headers.new(),
   free_slots: List<Slot> = [],
 }
 
@@ -126,8 +126,10 @@ pub inline fn Store.slot_of(self, object: Object) -> Slot fails Misuse {
   object.slot
 }
 
-pub inline fn Store.object_in(self, slot: Slot) -> Object {
-  Object { slot, generation: @headers.generation(slot) }
+pub inline fn Store.object_in(self, slot: Slot) -> Object { object_in(@headers, slot) }
+
+pub inline fn object_in(headers: Headers, slot: Slot) -> Object {
+  Object { slot, generation: headers.generation(slot) }
 }
 
 pub inline fn Store.type_in(self, slot: Slot) -> Type {

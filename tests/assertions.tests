@@ -194,3 +194,29 @@ test "text counts the failures and the paths that it leaves out" {
   expect text.contains("\n  pair19\n  and 3 more\nPair#1 should be dead")
   expect text.ends_with("\n  pair18\nand 4 more")
 }
+
+test "a run of one name is counted across types, and a cell's position alone doesn't make one" {
+  var pairs = Pairs.new()
+  flipped = pairs.heap.define_type("Flipped", ["right", "left"])
+  (name, expected) = each(("left", "list(.left x5)"), ("right", "list.left.left.right.left.left"))
+  leak = pairs.add()
+  middle = pairs.heap.allocate(flipped)
+  pairs.heap.set(middle, pairs.heap.field(flipped, name), pairs.add(left: pairs.add(left: leak)))
+  _ = pairs.add(left: pairs.add(left: middle), root: "list")
+  pairs.heap.assert_dead(leak)
+  expect "{pairs.heap.collect().failures[0].paths[0]}" == expected
+}
+
+test "the paths of a broken limit don't change when the heap does" {
+  var pairs = Pairs.new()
+  inner = pairs.add()
+  outer = pairs.add(right: inner, root: "main")
+  pairs.heap.assert_owned(inner, owner: outer)
+  pairs.heap.assert_at_most(1, of: pairs.pair)
+  report = pairs.heap.collect()
+
+  pairs.heap.set_root("main", none)
+  expect pairs.heap.collect().freed_count == 2
+  expect labels(report.failures[0]) == [[:root("main"), :field("right")], [:root("main")]]
+  expect report.failures[0].paths.map(path => path.object()) == [inner, outer]
+}
