@@ -153,15 +153,14 @@ pub fn Assertions.prepare(edit self, memory: Store) -> List<u8> {
   }
 
   @settle_doubts()
-  var by_slot = flags.blank(memory.slot_count())
-  by_slot[..@flags.size].copy_from(@flags)
+  var by_slot = flags.initial(memory.cells, @flags)
   for entry in @listed {
     if entry.is_withdrawn { continue }
     match entry.assertion {
       :unshared(object) => by_slot[object.slot] |= flags.wants_second_reference
-      :dead(object) => by_slot[object.slot] |= flags.listed
+      :dead(object) => by_slot[object.slot] |= flags.needs_visit
       :owned(object, owner) => {
-        by_slot[object.slot] |= flags.listed
+        by_slot[object.slot] |= flags.needs_visit
 
         // A freed owner's slot may belong to another object by now.
         if memory.has(owner) { by_slot[owner.slot] |= flags.owner }

@@ -8,7 +8,7 @@ import ./slots { Slot, capacity, null }
 const pair_size = 2
 
 // The low two bits of an object's tag are its form: its number of cells, or 3 if they're spilled.
-const form_bits: u8 = 3
+pub const form_bits: u8 = 3
 const spilled_form: u8 = 3
 
 // The other bits count the cells that refer to it. The count may be too high, but never too low,
@@ -20,7 +20,7 @@ const many_references: u8 = ~form_bits
 const reused_sizes = 32
 
 pub type Cells {
-  tags: List<u8> = [0],
+  pub readonly tags: List<u8> = [0],
   // An object's cells, or the start and the size of its run.
   pairs: List<[u32; pair_size]> = [[null, null]],
   spilled: List<Slot> = [],
@@ -87,9 +87,9 @@ fn Cells.compact(edit self) {
   kept.reserve(@spilled.size - @unused_count)
   for slot, tag in @tags {
     if tag & form_bits != spilled_form { continue }
-    [start, count] = @pairs[slot]
-    @pairs[slot][0] = u32(kept.size)
-    kept.extend(@spilled[start..Int(start) + count])
+    start = u32(kept.size)
+    kept.extend(@run_of(Slot(slot)))
+    @pairs[slot][0] = start
   }
 
   @spilled = kept
@@ -99,17 +99,29 @@ fn Cells.compact(edit self) {
 
 inline fn Cells.form(self, slot: Slot) -> u8 { @tags[slot] & form_bits }
 
-// Given a cell that refers to the object, this is only true if no other cell does.
-pub inline fn Cells.is_held_once(self, slot: Slot) -> Bool { @tags[slot] < 2 * one_reference }
-
-pub inline fn Cells.has_any(self, slot: Slot) -> Bool { @form(slot) != 0 }
+// Whether more than one cell may refer to the object with this tag.
+pub inline fn may_be_shared(tag: u8) -> Bool { tag >= 2 * one_reference }
 
 // What each of an object's fields and items refers to.
 pub inline fn Cells.of(self, slot: Slot) -> [Slot] {
   form = @form(slot)
-  if form != spilled_form { return @pairs[slot][..form] }
+  if form == spilled_form { @run_of(slot) } else { @pairs[slot][..form] }
+}
+
+inline fn Cells.run_of(self, slot: Slot) -> [Slot] {
   [start, count] = @pairs[slot]
   @spilled[start..Int(start) + count]
+}
+
+// Visits an object's cells, and perhaps some nulls, given any byte that has its form in form_bits.
+pub inline fn Cells.each_of(self, slot: Slot, form: u8, visit: fn(Slot)) {
+  if form & form_bits == spilled_form {
+    for target in @run_of(slot) { visit(target) }
+  } else {
+    [first, second] = @pairs[slot]
+    visit(first)
+    visit(second)
+  }
 }
 
 pub inline fn Cells.write(edit self, slot: Slot, index: Int, target: Slot) {
@@ -123,12 +135,11 @@ pub inline fn Cells.write(edit self, slot: Slot, index: Int, target: Slot) {
   @tags[target] += if @tags[target] < many_references { one_reference } else { 0 }
 }
 
-pub inline fn Cells.prefetch_slot(self, slot: Slot) {
-  @tags.prefetch(slot)
-  @pairs.prefetch(slot)
-}
+pub inline fn Cells.prefetch_tag(self, slot: Slot) { @tags.prefetch(slot) }
 
-// This reads what prefetch_slot asks for, so it should come some time later.
-pub inline fn Cells.prefetch_run(self, slot: Slot) {
-  if @form(slot) == spilled_form { @spilled.prefetch(@pairs[slot][0]) }
+pub inline fn Cells.prefetch_pair(self, slot: Slot) { @pairs.prefetch(slot) }
+
+// This reads the slot's pair, so it should come some time after that was asked for.
+pub inline fn Cells.prefetch_run(self, slot: Slot, form: u8) {
+  if form & form_bits == spilled_form { @spilled.prefetch(@pairs[slot][0]) }
 }

@@ -26,11 +26,11 @@ test "an object that's held by several cells never passes for one that's held on
   cells.allocate(2, 1)
   for index in 0..200 {
     cells.write(1, index, 2)
-    expect cells.is_held_once(2) == (index == 0) and cells.of(2).size == 1
+    expect may_be_shared(cells.tags[2]) == (index > 0) and cells.of(2).size == 1
   }
 
   for index in 0..198 {
     cells.write(1, index, null)
-    expect not cells.is_held_once(2) and cells.of(2).size == 1
+    expect may_be_shared(cells.tags[2]) and cells.of(2).size == 1
   }
 }

@@ -1,30 +1,48 @@
 // The bits of the byte that marking keeps for each slot.
 
 import masks
+import ./cells { Cells }
 import ./slots { SlotSet }
 
+// A copy of the object's form, which is 0 if it has no cells.
+pub const form = cells.form_bits
+
 // Marking is to remember a second reference to the object, and hasn't met one yet.
-pub const wants_second_reference: u8 = 1
+pub const wants_second_reference: u8 = 4
 
 // The object is to have a region of its own.
-pub const owner: u8 = 2
+pub const owner: u8 = 8
 
 // An assertion of ownership is attached to the object's slot.
-pub const owned: u8 = 4
+pub const owned: u8 = 16
 
-// A listed assertion says that it's dead or owned, and judging that takes the path to it.
-pub const listed: u8 = 8
+// It can't be in a private tree, since it may be shared or a listed assertion needs the path to it.
+pub const needs_visit: u8 = 32
 
-pub const reached: u8 = 16
+pub const reached: u8 = 64
 
 // It was first reached from the open region.
-pub const open: u8 = 32
+pub const open: u8 = 128
 
 // Whether there's nothing to learn from another reference to the object.
 pub inline fn is_settled(flags: u8) -> Bool { flags & (open | wants_second_reference) == open }
 
-// There are flags for a whole number of a SlotSet's words.
-pub fn blank(slot_count: Size) -> List<u8> { List.filled(slot_count.round_up(64), u8(0)) }
+// The flags that marking starts with, given those of the first slots' assertions. They're padded
+// to a whole number of a SlotSet's words.
+pub simd fn initial(memory: Cells, asserted: [u8]) -> List<u8> {
+  var by_slot = List<u8>()
+  by_slot.reserve_exact(memory.tags.size.round_up(64))
+  by_slot.extend(asserted)
+  by_slot.grow_to(memory.tags.size.round_up(64), 0)
+  for slot, edit found in by_slot[..memory.tags.size] {
+    tag = memory.tags[slot]
+    found |= (tag & form) | (if cells.may_be_shared(tag) { needs_visit } else { 0 })
+  }
+
+  // With null marked, an empty cell needs no test of its own.
+  by_slot[slots.null] = reached | open
+  by_slot
+}
 
 // The slots that have any of the wanted flags.
 pub simd fn slots_with(flags: [u8], wanted: u8) -> SlotSet {

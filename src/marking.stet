@@ -56,10 +56,7 @@ pub type Marks {
 // Marks from the roots. Each slot's flags say what to look out for.
 pub fn Marks.of(memory: Store, take watched: List<u8>, asserted_owners: [Slot]) -> Marks {
   var marks = Marks { flags: watched }
-
-  // With null marked, an empty cell needs no test of its own.
-  marks.flags[null] = flags.reached | flags.open
-  marks.scan(memory.cells, roots_visit, memory.roots.values(), open_region)
+  marks.scan(roots_visit, memory.roots.values(), open_region)
   marks.scan_queue(memory.cells, open_region)
 
   // A wave is the regions whose owners were met in the wave before.
@@ -89,12 +86,14 @@ fn Marks.mark_private_trees(
   first: Size,
   end: Size,
 ) -> SlotSet {
-  var owners = SlotSet.new(@flags.size), refused = SlotSet.new(@flags.size)
+  var owners = SlotSet.new(@flags.size)
   for owner in @regions[first..end] { owners.add(@slot_of(owner)) }
 
-  @private_objects.make_room(@flags.size)
   heap = private_trees.Heap { cells, flags: @flags, asserted_owners }
-  for owner in private_trees.mark(heap, owners, edit @private_objects) { refused.add(owner) }
+  marked = private_trees.mark(heap, owners)
+  @private_objects.add_all(marked.objects)
+  var refused = SlotSet.new(@flags.size)
+  for owner in marked.refused { refused.add(owner) }
   owners.remove_all(refused)
   @private_owners.add_all(owners)
   refused
@@ -136,7 +135,7 @@ inline fn Marks.scan_queue(edit self, cells: Cells, region: u32) {
   while next < @queue.size {
     @prefetch(cells, ahead => @queue.get(next + ahead))
     holder = @queue[next]
-    @scan(cells, holder, cells.of(@visits[holder].slot), region)
+    @scan(holder, cells.of(@visits[holder].slot), region)
     next += 1
   }
 
@@ -148,11 +147,17 @@ inline fn Marks.scan_queue(edit self, cells: Cells, region: u32) {
 pub inline fn Marks.prefetch(self, cells: Cells, upcoming: fn(Int) -> VisitId?) {
   soon = upcoming(8) else return
   for target in cells.of(@visits[soon].slot).first_items(4) { @flags.prefetch(target) }
-  if upcoming(16) is some(visit) { cells.prefetch_run(@visits[visit].slot) }
-  if upcoming(32) is some(visit) { cells.prefetch_slot(@visits[visit].slot) }
+  if upcoming(16).map(visit => @slot_of(visit)) is some(slot) {
+    cells.prefetch_run(slot, cells.tags[slot])
+  }
+
+  if upcoming(32).map(visit => @slot_of(visit)) is some(slot) {
+    cells.prefetch_tag(slot)
+    cells.prefetch_pair(slot)
+  }
 }
 
-inline fn Marks.scan(edit self, cells: Cells, holder: VisitId, targets: [Slot], region: u32) {
+inline fn Marks.scan(edit self, holder: VisitId, targets: [Slot], region: u32) {
   for index, target in targets {
     if targets.get(index + 16) is some(later) { @flags.prefetch(later) }
     found = @flags[target]
@@ -171,7 +176,7 @@ inline fn Marks.scan(edit self, cells: Cells, holder: VisitId, targets: [Slot], 
       @regions.push(visit)
     } else {
       @visits.push(Visit { slot: target, via, region })
-      if cells.has_any(target) { @queue.push(visit) }
+      if found & flags.form != 0 { @queue.push(visit) }
     }
   }
 }

@@ -82,10 +82,11 @@ pub fn Ownership.route_around(edit self, marks: Marks, owner: VisitId, object: V
 fn Ownership.is_on_marked_path(edit self, marks: Marks, region: u32, object: VisitId) -> Bool {
   last = marks.region_of(marks.via(object).holder)
   if last <= region { return last == region }
-  if @regions is some(tree) { return tree.is_on_path(region, to: last) }
+  if @regions is none {
+    @regions = Ancestry.of(List.filled_by(marks.regions.size, at => marks.parent_of(u32(at))))
+  }
 
-  @regions = Ancestry.of(List.filled_by(marks.regions.size, at => marks.parent_of(u32(at))))
-  @is_on_marked_path(marks, region, object)
+  @regions is some(tree) and tree.is_on_path(region, to: last)
 }
 
 // The reference by which a route comes to an object.

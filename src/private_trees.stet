@@ -10,87 +10,98 @@ import ./cells { Cells }
 import ./flags
 import ./slots { Slot, SlotSet }
 
-// A tree with more holders than this is left to the main marker, which prefetches.
-const most_holders = 256
+// Each part has its own set of marks, so there are only a few, and a small heap is one part.
+const most_parts = 8
+const fewest_words_in_part = 512
 
-// Marking has to log these objects, so they can't be in a private tree.
-const needs_visit = flags.reached | flags.owner | flags.listed
+// This many trees are marked together, a level at a time, so that their waits for memory overlap.
+const batch_size = 64
 
-// What tracing reads. The last two are by slot.
+const not_private = flags.reached | flags.owner | flags.needs_visit
+
+// What marking reads. The last two are by slot.
 pub data Heap { cells: read Cells, flags: [u8], asserted_owners: [Slot] }
 
-// What one core found that it couldn't record in its own part of the marks.
-data Leftovers { marked: List<Slot> = [], refused: List<Slot> = [] }
+// The refused owners are those whose regions aren't private trees, and one may be there twice.
+pub data Marked { objects: SlotSet, refused: List<Slot> = [] }
 
-// Marks what's below each of these owners, and returns those whose regions aren't private trees.
-// Those may have been marked in part. A core takes part_size words of the sets at a time, and goes
-// through them in order, since objects that were made together are usually in nearby slots.
-pub fn mark(
-  heap: Heap,
-  owners: SlotSet,
-  edit marked: SlotSet,
-  part_size: Size = 256,
-) -> List<Slot> {
+data Member { slot: Slot, owner: Slot }
+
+// Marks what's below each of these owners. A region that's refused may have been marked in part,
+// but only where no other region can reach, so no such object is scanned again for ownership.
+pub fn mark(heap: Heap, owners: SlotSet, part_size: Size = fewest_words_in_part) -> Marked {
   require part_size > 0
 
-  word_count = marked.words.size
-  bounds = List.filled_by(word_count.ceil_div(part_size) + 1, at => min(at * part_size, word_count))
-  leftovers = parallel.map_parts(edit marked.words, bounds, (part, edit words) => {
-    mark_part(heap, owners, bounds[part], edit words)
+  word_count = owners.words.size
+  size = max(part_size, word_count.ceil_div(most_parts))
+  parts = parallel.filled_by(word_count.ceil_div(size), part => {
+    mark_part(heap, owners, part * size, min((part + 1) * size, word_count))
   })
 
-  for part in leftovers {
-    for slot in part.marked { marked.add(slot) }
+  var marked = Marked { objects: SlotSet.new(0) }
+  for part in parts {
+    marked.objects.add_all(part.objects)
+    marked.refused.extend(part.refused)
   }
 
-  leftovers.flat_map(part => part.refused)
+  marked
 }
 
-fn mark_part(heap: Heap, owners: SlotSet, first_word: Size, edit words: [u64]) -> Leftovers {
-  var leftovers = Leftovers {}, holders = [slots.null; most_holders]
-  for at in first_word..first_word + words.size {
+// Takes the owners in this range of words in order, since that's the order of their cells.
+fn mark_part(heap: Heap, owners: SlotSet, first_word: Size, end_word: Size) -> Marked {
+  var marked = Marked { objects: SlotSet.new(heap.flags.size) }
+  var batch = List<Slot>(), queue = List<Member>()
+  for at in first_word..end_word {
     slots.each_in_word(at, owners.words[at], owner => {
-      is_private = mark_tree(heap, owner, edit holders, slot => {
-        if edit words.get(slot / 64 - first_word) is some(word) {
-          word |= slots.bit_of(slot)
-        } else {
-          leftovers.marked.push(slot)
-        }
-      })
-
-      if not is_private { leftovers.refused.push(owner) }
+      heap.cells.prefetch_run(owner, heap.flags[owner])
+      batch.push(owner)
     })
+
+    if batch.size >= batch_size or at == end_word - 1 {
+      mark_batch(heap, batch, edit queue, edit marked)
+      batch.clear()
+    }
   }
 
-  leftovers
+  marked
 }
 
-// Stops as soon as it finds that the region isn't a private tree. Until then it has only scanned
-// objects that no other region can reach, so none of them is ever scanned again for ownership.
-inline fn mark_tree(
-  heap: Heap,
-  owner: Slot,
-  edit holders: [Slot; most_holders],
-  mark: fn(Slot),
-) -> Bool {
-  var holder = owner, scanned = 0, found_count = 0
-  loop {
-    for target in heap.cells.of(holder) {
-      found = heap.flags[target]
-      if flags.is_settled(found) { continue }
-      if target == owner and found & flags.wants_second_reference == 0 { continue }
-      if found & needs_visit != 0 or not heap.cells.is_held_once(target) { return false }
-      if found & flags.owned != 0 and heap.asserted_owners[target] != owner { return false }
+inline fn mark_batch(heap: Heap, owners: [Slot], edit queue: List<Member>, edit marked: Marked) {
+  queue.clear()
+  for owner in owners {
+    scan(heap, Member { slot: owner, owner }, edit queue, edit marked)
+  }
 
-      mark(target)
-      if not heap.cells.has_any(target) { continue }
-      if found_count == most_holders { return false }
-      holders[found_count] = target
-      found_count += 1
+  var next = 0
+  while next < queue.size {
+    member = queue[next]
+    next += 1
+    if heap.flags[member.slot] & flags.owned != 0
+        and heap.asserted_owners[member.slot] != member.owner {
+      marked.refused.push(member.owner)
     }
 
-    if scanned == found_count { return true }
-    holder = holders[scanned]
-    scanned += 1
+    scan(heap, member, edit queue, edit marked)
   }
+}
+
+inline fn scan(heap: Heap, holder: Member, edit queue: List<Member>, edit marked: Marked) {
+  heap.cells.each_of(holder.slot, heap.flags[holder.slot], target => {
+    found = heap.flags[target]
+    if flags.is_settled(found) { return }
+    if found & not_private != 0 {
+      if target != holder.owner or found & flags.wants_second_reference != 0 {
+        marked.refused.push(holder.owner)
+      }
+
+      return
+    }
+
+    marked.objects.add(target)
+    if found & (flags.form | flags.owned) != 0 {
+      heap.cells.prefetch_pair(target)
+      heap.asserted_owners.prefetch(target)
+      queue.push(Member { slot: target, owner: holder.owner })
+    }
+  })
 }

@@ -17,12 +17,11 @@ fn lists(owner_count: Size, length: Size) -> (Cells, SlotSet) {
 
 // Returns the objects that were marked, and the owners that were refused.
 fn mark_lists(memory: Cells, owners: SlotSet, part_size: Size) -> (List<Slot>, List<Slot>) {
-  var by_slot = flags.blank(owners.words.size * 64), marked = SlotSet.new(by_slot.size)
-  by_slot[slots.null] = flags.reached | flags.open
-  for owner in owners.list() { by_slot[owner] = flags.reached | flags.owner }
+  var by_slot = flags.initial(memory, [])
+  for owner in owners.list() { by_slot[owner] |= flags.reached | flags.owner }
   heap = Heap { cells: memory, flags: by_slot, asserted_owners: [] }
-  refused = mark(heap, owners, edit marked, part_size)
-  (marked.list(), refused)
+  marked = mark(heap, owners, part_size)
+  (marked.objects.list(), marked.refused)
 }
 
 test "a tree is marked whole, whichever parts its objects are in" {
@@ -39,8 +38,7 @@ test "trees that share an object are refused, until one lets go of it" {
   expect mark_lists(memory, owners, 1) == ([4, 5, 6], [])
 }
 
-test "a tree that's too large is refused" {
-  (length, refused_count) = each((most_holders + 1, 0), (most_holders + 2, 1))
-  (memory, owners) = lists(1, length)
-  expect mark_lists(memory, owners, 1).1.size == refused_count
+test "a deep tree is marked whole" {
+  (memory, owners) = lists(1, length: 1000)
+  expect mark_lists(memory, owners, 1) == (List.filled_by(999, n => Slot(2 + n)), [])
 }

@@ -18,18 +18,14 @@ pub fn SlotSet.new(slot_count: Size) -> SlotSet {
   SlotSet { words: List.filled(slot_count.ceil_div(64), u64(0)) }
 }
 
-pub fn SlotSet.make_room(edit self, slot_count: Size) { @words.grow_to(slot_count.ceil_div(64), 0) }
-
 pub fn SlotSet.is_empty(self) -> Bool { @words.all(word => word == 0) }
 
 pub inline fn SlotSet.has(self, slot: Slot) -> Bool { (@words[slot / 64] >> (slot % 64)) & 1 == 1 }
 
-pub inline fn SlotSet.add(edit self, slot: Slot) { @words[slot / 64] |= bit_of(slot) }
-
-pub inline fn bit_of(slot: Slot) -> u64 { u64(1) << (slot % 64) }
+pub inline fn SlotSet.add(edit self, slot: Slot) { @words[slot / 64] |= u64(1) << (slot % 64) }
 
 pub fn SlotSet.add_all(edit self, other: SlotSet) {
-  @make_room(other.words.size * 64)
+  @words.grow_to(other.words.size, 0)
   for at, word in other.words { @words[at] |= word }
 }
 

@@ -108,7 +108,8 @@ pub inline fn Store.upcoming_slot(self) -> Slot? { @free_slots.get(@free_slots.s
 
 pub inline fn Store.prefetch(self, slot: Slot) {
   @headers.prefetch(slot)
-  @cells.prefetch_slot(slot)
+  @cells.prefetch_tag(slot)
+  @cells.prefetch_pair(slot)
 }
 
 fn Store.field_count(self, type_number: u32) -> Size { @counts_by_type[type_number].fields }
