@@ -2,12 +2,14 @@
 
 pub module
 
+import parallel
 import ./src/assertions { Assertions }
 import ./src/checking
 import ./src/marking { Marks }
 import ./src/ownership { Ownership }
 import ./src/paths
 import ./src/report
+import ./src/slots { Slot, SlotSet }
 import ./src/store { Store }
 
 pub type Object = store.Object
@@ -165,19 +167,37 @@ pub fn ObjectHeap.collect(edit self) -> Report {
   var marks = Marks.of(@memory, watched, @asserted.owners)
   var owners = Ownership.of(@memory, edit marks)
   rescanned_count = owners.rescanned_count()
-  broken = checking.broken_subjects(edit marks, edit owners, @asserted.owners)
-
-  // This comes before the sweep, which may free an owner that a broken assertion names.
   live = marks.live()
-  @asserted.prune(live)
+
+  // Starting another core would cost a small heap more than it saves.
+  broken = if count_before > slots.batch_size {
+    parallel.both_complete(
+      () => @memory.sweep(live),
+      () => settle(edit @asserted, edit marks, edit owners, live),
+    ).1
+  } else {
+    @memory.sweep(live)
+    settle(edit @asserted, edit marks, edit owners, live)
+  }
+
   @asserted.move_to_list(@memory, broken)
-  @memory.sweep(live)
   Report {
     failures: checking.find_failures(@memory, marks, owners, @asserted.listed),
     live_count: @object_count(),
     freed_count: count_before - @object_count(),
     rescanned_count,
   }
+}
+
+// Forgets the assertions about dead objects, and returns the objects whose attached ones are false.
+fn settle(
+  edit asserted: Assertions,
+  edit marks: Marks,
+  edit owners: Ownership,
+  live: SlotSet,
+) -> List<Slot> {
+  asserted.prune(live)
+  checking.broken_subjects(edit marks, edit owners, asserted.owners)
 }
 
 // A reference can be set to none, or to an object that hasn't been freed.

@@ -132,7 +132,7 @@ pub fn Assertions.move_to_list(edit self, memory: Store, subjects: [Slot]) {
     number = @attached_number(slot) else continue
     object = memory.object_in(slot)
     assertion: Assertion = if @flags[slot] & flags.owned != 0 {
-      :owned(object, memory.object_in(@owners[slot]))
+      :owned(object, memory.last_object_in(@owners[slot]))
     } else {
       :unshared(object)
     }

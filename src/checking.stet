@@ -7,17 +7,14 @@ import ./marking { Marks, VisitId, roots_visit }
 import ./ownership { Ownership, Route }
 import ./paths { KnownTrails, Trail, Trails }
 import ./report { Failure }
-import ./slots { Slot }
+import ./slots { Slot, batch_size }
 import ./store { Object, Store, Type }
-
-// How many objects one core looks through at a time.
-const batch_size = 16_384
 
 // Why an assertion is false.
 data Evidence { message: Text, trails: List<Trail> }
 
 // The visits to the objects of each type that's over a limit, oldest first, by the type's number.
-type Instances = List<List<VisitId>>
+type Instances = Map<u32, List<VisitId>>
 
 type Checker {
   memory: read Store,
@@ -87,12 +84,12 @@ pub fn find_failures(
   if entries.all(entry => is_kept_limit(memory, entry.assertion)) { return [] }
   marks.index_visits()
   var instances = instances_over_limits(memory, marks, entries)
-  if instances.any(visits => visits.has(roots_visit)) {
+  if instances.any((_, visits) => visits.has(roots_visit)) {
     marks.log_private_trees(memory.cells)
     instances = instances_over_limits(memory, marks, entries)
   }
 
-  has_many_paths = instances.sum(visits => visits.size) > memory.slot_count() / 8
+  has_many_paths = instances.map((_, visits) => visits.size).sum() > memory.slot_count() / 8
   trails = if has_many_paths { Trails.with_whole_log(marks) } else { Trails.new() }
   var checker = Checker { memory, marks, owners, instances, trails }
   var refuted = List<(Entry, Evidence)>()
@@ -167,7 +164,7 @@ fn Checker.refute_at_most(edit self, of: Type, limit: Size) -> Evidence? {
   count = @memory.instance_count(of)
   if count <= limit { return none }
 
-  instances = @instances[of.number][..]
+  instances = @instances.get(of.number) else panic("each broken limit's instances were found")
   trails = instances.map(visit => @trail(:marked, visit))
   allowed = limit.with_noun("instance", "instances")
   Evidence {
@@ -178,41 +175,36 @@ fn Checker.refute_at_most(edit self, of: Type, limit: Size) -> Evidence? {
 
 // One pass serves every limit that's broken.
 fn instances_over_limits(memory: Store, marks: Marks, entries: [Entry]) -> Instances {
-  var is_over = List.filled(memory.types.size, false)
+  var numbers = Set<u32>()
   for entry in entries {
     if entry.assertion is :at_most(of, limit) and memory.instance_count(of) > limit {
-      is_over[of.number] = true
+      numbers.add(of.number)
     }
   }
 
-  if not is_over.has(true) { return [] }
+  var instances = Instances()
+  if numbers.is_empty() { return instances }
+  var places = List<u32?>.filled(memory.types.size, none)
+  for number in numbers {
+    places[number] = u32(instances.size)
+    instances[number] = []
+  }
+
   batches = parallel.map(memory.occupied.chunks(batch_size).list(), batch => {
-    instances_among(batch, memory, marks, is_over)
+    var found = List.filled(numbers.size, List<Slot>())
+    for at, slot in batch {
+      if batch.get(at + 64) is some(later) { memory.headers.prefetch(later) }
+      if places[memory.type_in(slot).number] is some(place) { found[place].push(slot) }
+    }
+
+    found.map(of_type => of_type.map(slot => marks.visit_to(slot)))
   })
 
-  var instances = List.filled(memory.types.size, List<VisitId>())
   for batch in batches {
-    for (number, visit) in batch { instances[number].push(visit) }
+    for place, visits in batch { instances.value_at(place).extend(visits) }
   }
 
   instances
-}
-
-// The type's number and the visit, for each of these objects that has a wanted type.
-fn instances_among(
-  objects: [Slot],
-  memory: Store,
-  marks: Marks,
-  is_wanted: [Bool],
-) -> List<(u32, VisitId)> {
-  var found = List<(u32, Slot)>()
-  for at, slot in objects {
-    if objects.get(at + 64) is some(later) { memory.headers.prefetch(later) }
-    number = memory.type_in(slot).number
-    if is_wanted[number] { found.push((number, slot)) }
-  }
-
-  found.map(((number, slot)) => (number, marks.visit_to(slot)))
 }
 
 // The path that marking took.

@@ -45,6 +45,8 @@ pub type Marks {
   pub readonly second_references: Map<Slot, Reference> = Map(),
   // The objects of the current region that have cells, in the order that they're scanned.
   queue: List<VisitId> = [],
+  // The owners that have been met, and whose regions haven't been started.
+  waiting_owners: SlotSet,
   // The owners of private trees that aren't in the log, and the objects of those trees.
   private_owners: SlotSet = SlotSet.new(0),
   private_objects: SlotSet = SlotSet.new(0),
@@ -55,7 +57,7 @@ pub type Marks {
 
 // Marks from the roots. Each slot's flags say what to look out for.
 pub fn Marks.of(memory: Store, take watched: List<u8>, asserted_owners: [Slot]) -> Marks {
-  var marks = Marks { flags: watched }
+  var marks = Marks { waiting_owners: SlotSet.new(watched.size), flags: watched }
   marks.scan(roots_visit, memory.roots.values(), open_region)
   marks.scan_queue(memory.cells, open_region)
 
@@ -66,7 +68,7 @@ pub fn Marks.of(memory: Store, take watched: List<u8>, asserted_owners: [Slot]) 
 
     // Looking for private trees takes a pass over a SlotSet, which only a large wave repays.
     if end - first >= marks.flags.size / 64 {
-      refused = marks.mark_private_trees(memory.cells, asserted_owners, first, end)
+      refused = marks.mark_private_trees(memory.cells, asserted_owners)
       marks.scan_regions_of(memory.cells, refused, first, end)
     } else {
       marks.scan_regions(memory.cells, end - first, at => u32(first + at))
@@ -78,17 +80,9 @@ pub fn Marks.of(memory: Store, take watched: List<u8>, asserted_owners: [Slot]) 
   marks
 }
 
-// Returns the owners of the regions in this range that aren't private trees.
-fn Marks.mark_private_trees(
-  edit self,
-  cells: Cells,
-  asserted_owners: [Slot],
-  first: Size,
-  end: Size,
-) -> SlotSet {
-  var owners = SlotSet.new(@flags.size)
-  for owner in @regions[first..end] { owners.add(@slot_of(owner)) }
-
+// Takes all the waiting owners, and returns those whose regions aren't private trees.
+fn Marks.mark_private_trees(edit self, cells: Cells, asserted_owners: [Slot]) -> SlotSet {
+  var owners = replace(edit @waiting_owners, SlotSet.new(@flags.size))
   heap = private_trees.Heap { cells, flags: @flags, asserted_owners }
   marked = private_trees.mark(heap, owners)
   @private_objects.add_all(marked.objects)
@@ -124,6 +118,7 @@ inline fn Marks.scan_regions(edit self, cells: Cells, count: Size, region_at: fn
       none
     })
 
+    @waiting_owners.remove(@owner_of(region_at(at)))
     @queue.push(@regions[region_at(at)])
     @scan_queue(cells, region_at(at))
   }
@@ -174,6 +169,7 @@ inline fn Marks.scan(edit self, holder: VisitId, targets: [Slot], region: u32) {
     if found & flags.owner != 0 {
       @visits.push(Visit { slot: target, via, region: u32(@regions.size) })
       @regions.push(visit)
+      @waiting_owners.add(target)
     } else {
       @visits.push(Visit { slot: target, via, region })
       if found & flags.form != 0 { @queue.push(visit) }

@@ -11,6 +11,9 @@ pub const null: Slot = 0
 // Slots and cells are numbered in 32 bits. This is the most of each.
 pub const capacity = 0xffff_fffe
 
+// How many objects one core looks through at a time.
+pub const batch_size = 16_384
+
 // Slot n is bit n % 64 of word n / 64. A million slots fit in a core's own cache.
 pub data SlotSet { words: List<u64> }
 
@@ -23,6 +26,10 @@ pub fn SlotSet.is_empty(self) -> Bool { @words.all(word => word == 0) }
 pub inline fn SlotSet.has(self, slot: Slot) -> Bool { (@words[slot / 64] >> (slot % 64)) & 1 == 1 }
 
 pub inline fn SlotSet.add(edit self, slot: Slot) { @words[slot / 64] |= u64(1) << (slot % 64) }
+
+pub inline fn SlotSet.remove(edit self, slot: Slot) {
+  @words[slot / 64] &= ~(u64(1) << (slot % 64))
+}
 
 pub fn SlotSet.add_all(edit self, other: SlotSet) {
   @words.grow_to(other.words.size, 0)

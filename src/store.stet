@@ -1,8 +1,9 @@
 // The heap's memory: its types, objects and roots. It knows nothing of assertions.
 
+import parallel
 import ./cells { Cells }
 import ./headers { Headers }
-import ./slots { Slot, SlotSet, capacity, null }
+import ./slots { Slot, SlotSet, batch_size, capacity, null }
 
 // Refers to an object, and doesn't keep it alive. Use it only with the heap that it came from.
 pub type Object { pub readonly slot: Slot, generation: u32 }
@@ -133,6 +134,12 @@ pub inline fn object_in(headers: Headers, slot: Slot) -> Object {
   Object { slot, generation: headers.generation(slot) }
 }
 
+// The object that's in a slot, or that was the last to be freed from it.
+pub fn Store.last_object_in(self, slot: Slot) -> Object {
+  object = @object_in(slot)
+  if @has(object) { object } else { Object { slot, generation: object.generation - 1 } }
+}
+
 pub inline fn Store.type_in(self, slot: Slot) -> Type {
   Type { number: @headers.type_number(slot) }
 }
@@ -190,14 +197,41 @@ pub fn Store.slot_count(self) -> Size { @headers.slot_count() }
 
 // Frees the objects that aren't live.
 pub fn Store.sweep(edit self, live: SlotSet) {
-  var freed = List<Slot>()
-  @occupied.retain(slot => {
-    if not live.has(slot) { freed.push(slot) }
-    live.has(slot)
+  bounds = List.filled_by(@occupied.size.ceil_div(batch_size) + 1, at => {
+    min(at * batch_size, @occupied.size)
   })
 
+  freed = parallel.map_parts(edit @occupied, bounds, (_, edit batch) => take_dead(edit batch, live))
+  var kept = 0
+  for at, batch in freed {
+    survivors = bounds[at + 1] - bounds[at] - batch.size
+    if kept < bounds[at] { @occupied.copy_items(bounds[at], kept, survivors) }
+    kept += survivors
+  }
+
+  @occupied.truncate(kept)
+  @free(freed.flatten())
+}
+
+// Moves the live objects to the front, and returns the others.
+fn take_dead(edit objects: [Slot], live: SlotSet) -> List<Slot> {
+  var dead = List<Slot>(), kept = 0
+  for at in 0..objects.size {
+    slot = objects[at]
+    if live.has(slot) {
+      objects[kept] = slot
+      kept += 1
+    } else {
+      dead.push(slot)
+    }
+  }
+
+  dead
+}
+
+fn Store.free(edit self, freed: [Slot]) {
   for at, slot in freed {
-    if freed.get(at + 32) is some(later) { @prefetch(later) }
+    if freed.get(at + 48) is some(later) { @prefetch(later) }
     @counts_by_type[@headers.type_number(slot)].instances -= 1
     @cells.free(slot)
     if @headers.vacate(slot) { @free_slots.push(slot) }
