@@ -2,6 +2,7 @@
 
 pub module
 
+import hint
 import parallel
 import ./src/assertions { Assertions }
 import ./src/checking
@@ -162,6 +163,7 @@ pub fn ObjectHeap.withdraw(edit self, id: AssertionId) {
 
 // Frees every object that can't be reached from a root, and checks every assertion.
 pub fn ObjectHeap.collect(edit self) -> Report {
+  hint.no_inline()
   count_before = @object_count()
   watched = @asserted.prepare(@memory)
   var marks = Marks.of(@memory, watched, @asserted.owners)

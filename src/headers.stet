@@ -29,7 +29,11 @@ pub inline fn Headers.add_slot(edit self) { @short.push(Short {}) }
 
 inline fn Headers.get(self, slot: Slot) -> Header {
   short = @short[slot]
-  if short.kind == see_long { return @long[slot] }
+  if short.kind == see_long {
+    hint.cold_path()
+    return @long[slot]
+  }
+
   Header { generation: short.generation, kind: short.kind }
 }
 
@@ -37,6 +41,7 @@ inline fn Headers.put(edit self, slot: Slot, header: Header) {
   if header.generation <= 0xff and header.kind < see_long {
     @short[slot] = Short { generation: u8(header.generation), kind: u8(header.kind) }
   } else {
+    hint.cold_path()
     @put_long(slot, header)
   }
 }
@@ -51,6 +56,10 @@ fn Headers.put_long(edit self, slot: Slot, header: Header) {
 // The slot may be any number, since a handle may come from another heap.
 pub inline fn Headers.has(self, slot: Slot, generation: u32) -> Bool {
   if slot >= @short.size { return false }
+  short = @short[slot]
+  if vacant < short.kind < see_long { return short.generation == generation }
+
+  hint.cold_path()
   header = @get(slot)
   header.generation == generation and header.kind != vacant
 }
