@@ -9,6 +9,7 @@ import ./src/checking
 import ./src/marking { Marks }
 import ./src/ownership { Ownership }
 import ./src/paths
+import ./src/private_trees { Source }
 import ./src/report
 import ./src/slots { Slot, SlotSet }
 import ./src/store { Store }
@@ -166,8 +167,9 @@ pub fn ObjectHeap.collect(edit self) -> Report {
   hint.no_inline()
   count_before = @object_count()
   watched = @asserted.prepare(@memory)
-  var marks = Marks.of(@memory, watched, @asserted.owners)
-  var owners = Ownership.of(@memory, edit marks)
+  source = Source { cells: @memory.cells, asserted_owners: @asserted.owners }
+  var marks = Marks.of(source, @memory.roots.values(), watched)
+  var owners = Ownership.of(source, edit marks)
   rescanned_count = owners.rescanned_count()
   live = marks.live()
 
@@ -184,14 +186,15 @@ pub fn ObjectHeap.collect(edit self) -> Report {
 
   @asserted.move_to_list(@memory, broken)
   Report {
-    failures: checking.find_failures(@memory, marks, owners, @asserted.listed),
+    failures: checking.find_failures(@memory, marks, owners, @asserted),
     live_count: @object_count(),
     freed_count: count_before - @object_count(),
     rescanned_count,
   }
 }
 
-// Forgets the assertions about dead objects, and returns the objects whose attached ones are false.
+// Forgets the assertions about dead objects, and returns the objects whose attached ones may be
+// false.
 fn settle(
   edit asserted: Assertions,
   edit marks: Marks,
@@ -199,7 +202,7 @@ fn settle(
   live: SlotSet,
 ) -> List<Slot> {
   asserted.prune(live)
-  checking.broken_subjects(edit marks, edit owners, asserted.owners)
+  owners.broken_subjects(edit marks, asserted.owners) + marks.second_references.keys()
 }
 
 // A reference can be set to none, or to an object that hasn't been freed.

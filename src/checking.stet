@@ -1,11 +1,11 @@
 // Judges each assertion by what marking found, and gathers the paths for those that are false.
 
 import parallel
-import ./assertions { Assertion, Entry }
-import ./flags
+import ./assertions { Assertion, Assertions, Entry }
 import ./marking { Marks, VisitId, roots_visit }
 import ./ownership { Ownership, Route }
 import ./paths { KnownTrails, Trail, Trails }
+import ./private_trees { Source }
 import ./report { Failure }
 import ./slots { Slot, batch_size }
 import ./store { Object, Store, Type }
@@ -25,67 +25,20 @@ type Checker {
   instances: read Instances,
 }
 
-// Every live object whose attached assertion is false, and any other that was found to be shared.
-pub fn broken_subjects(
-  edit marks: Marks,
-  edit owners: Ownership,
-  owner_by_slot: [Slot],
-) -> List<Slot> {
-  var broken = marks.second_references.keys()
-  suspects = doubtfully_owned(marks, owner_by_slot)
-  if not suspects.is_empty() { marks.index_visits() }
-  for at, suspect in suspects {
-    if suspects.get(at + 16) is some(later) { marks.prefetch_visit_to(later.owner) }
-    owner = marks.visit_to(suspect.owner)
-    if owner == roots_visit or owners.route_around(marks, owner, suspect.visit) is not none {
-      broken.push(marks.slot_of(suspect.visit))
-    }
-  }
-
-  broken
-}
-
-data Suspect { visit: VisitId, owner: Slot }
-
-// With no crossings, an object that was first reached from its owner's region is plainly owned.
-fn doubtfully_owned(marks: Marks, owner_by_slot: [Slot]) -> List<Suspect> {
-  if owner_by_slot.is_empty() { return [] }
-  batches = parallel.filled_by(marks.visits.size.ceil_div(batch_size), batch => {
-    var suspects = List<Suspect>()
-    visits = marks.visits.chunk_up_to(batch, batch_size)
-    for at, visit in visits {
-      if visits.get(at + 32) is some(later) {
-        marks.flags.prefetch(later.slot)
-        owner_by_slot.prefetch(later.slot)
-      }
-
-      if marks.flags[visit.slot] & flags.owned == 0 { continue }
-      owner = owner_by_slot[visit.slot]
-      if marks.crossings.is_empty() and owner == marks.owner_of(marks.region_of(visit.via.holder)) {
-        continue
-      }
-
-      suspects.push(Suspect { visit: VisitId(batch * batch_size + at), owner })
-    }
-
-    suspects
-  })
-
-  batches.flatten()
-}
-
-// The heap has to have been swept, and the entries pruned, so that each is about a live object.
+// The heap has to have been swept, and the assertions pruned, so that each is about a live object.
+// Any that's false has to be listed.
 pub fn find_failures(
   memory: Store,
   take marks: Marks,
   take owners: Ownership,
-  entries: [Entry],
+  asserted: Assertions,
 ) -> List<Failure> {
+  entries = asserted.listed[..]
   if entries.all(entry => is_kept_limit(memory, entry.assertion)) { return [] }
   marks.index_visits()
   var instances = instances_over_limits(memory, marks, entries)
   if instances.any((_, visits) => visits.has(roots_visit)) {
-    marks.log_private_trees(memory.cells)
+    marks.log_private_trees(Source { cells: memory.cells, asserted_owners: asserted.owners })
     instances = instances_over_limits(memory, marks, entries)
   }
 

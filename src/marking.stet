@@ -8,11 +8,9 @@
 // Regions that turn out to be private trees are marked by quicker code, and are left out of the
 // log.
 
-import ./cells { Cells }
 import ./flags
-import ./private_trees
+import ./private_trees { Source }
 import ./slots { Slot, SlotSet, null }
-import ./store { Store }
 
 // A position in Marks.visits.
 pub type VisitId = u32
@@ -43,6 +41,8 @@ pub type Marks {
   // Those that leave the same region are next to each other.
   pub readonly crossings: List<Crossing> = [],
   pub readonly second_references: Map<Slot, Reference> = Map(),
+  // The objects with an attached owner that were first reached from some other region than its.
+  strays: List<VisitId> = [],
   // The objects of the current region that have cells, in the order that they're scanned.
   queue: List<VisitId> = [],
   // The owners that have been met, and whose regions haven't been started.
@@ -56,10 +56,10 @@ pub type Marks {
 }
 
 // Marks from the roots. Each slot's flags say what to look out for.
-pub fn Marks.of(memory: Store, take watched: List<u8>, asserted_owners: [Slot]) -> Marks {
+pub fn Marks.of(source: Source, roots: [Slot], take watched: List<u8>) -> Marks {
   var marks = Marks { waiting_owners: SlotSet.new(watched.size), flags: watched }
-  marks.scan(roots_visit, memory.roots.values(), open_region)
-  marks.scan_queue(memory.cells, open_region)
+  marks.scan(source, roots_visit, roots, open_region)
+  marks.scan_queue(source, open_region)
 
   // A wave is the regions whose owners were met in the wave before.
   var first = 1
@@ -68,10 +68,10 @@ pub fn Marks.of(memory: Store, take watched: List<u8>, asserted_owners: [Slot]) 
 
     // Looking for private trees takes a pass over a SlotSet, which only a large wave repays.
     if end - first >= marks.flags.size / 64 {
-      refused = marks.mark_private_trees(memory.cells, asserted_owners)
-      marks.scan_regions_of(memory.cells, refused, first, end)
+      refused = marks.mark_private_trees(source)
+      marks.scan_regions_of(source, refused, first, end)
     } else {
-      marks.scan_regions(memory.cells, end - first, at => u32(first + at))
+      marks.scan_regions(source, end - first, at => u32(first + at))
     }
 
     first = end
@@ -81,10 +81,9 @@ pub fn Marks.of(memory: Store, take watched: List<u8>, asserted_owners: [Slot]) 
 }
 
 // Takes all the waiting owners, and returns those whose regions aren't private trees.
-fn Marks.mark_private_trees(edit self, cells: Cells, asserted_owners: [Slot]) -> SlotSet {
+fn Marks.mark_private_trees(edit self, source: Source) -> SlotSet {
   var owners = replace(edit @waiting_owners, SlotSet.new(@flags.size))
-  heap = private_trees.Heap { cells, flags: @flags, asserted_owners }
-  marked = private_trees.mark(heap, owners)
+  marked = private_trees.mark(source, @flags, owners)
   @private_objects.add_all(marked.objects)
   var refused = SlotSet.new(@flags.size)
   for owner in marked.refused { refused.add(owner) }
@@ -94,25 +93,25 @@ fn Marks.mark_private_trees(edit self, cells: Cells, asserted_owners: [Slot]) ->
 }
 
 // Scans the private trees a second time, for the paths to their objects.
-pub fn Marks.log_private_trees(edit self, cells: Cells) {
-  @scan_regions_of(cells, replace(edit @private_owners, SlotSet.new(0)), 1, @regions.size)
+pub fn Marks.log_private_trees(edit self, source: Source) {
+  @scan_regions_of(source, replace(edit @private_owners, SlotSet.new(0)), 1, @regions.size)
   @index_visits()
 }
 
 // Scans the regions in this range that have one of these owners.
-fn Marks.scan_regions_of(edit self, cells: Cells, owners: SlotSet, first: Size, end: Size) {
+fn Marks.scan_regions_of(edit self, source: Source, owners: SlotSet, first: Size, end: Size) {
   if owners.is_empty() { return }
   var chosen = List<u32>()
   for region in u32(first)..u32(end) {
     if owners.has(@owner_of(region)) { chosen.push(region) }
   }
 
-  @scan_regions(cells, chosen.size, at => chosen[at])
+  @scan_regions(source, chosen.size, at => chosen[at])
 }
 
-inline fn Marks.scan_regions(edit self, cells: Cells, count: Size, region_at: fn(Int) -> u32) {
+inline fn Marks.scan_regions(edit self, source: Source, count: Size, region_at: fn(Int) -> u32) {
   for at in 0..count {
-    @prefetch(cells, ahead => if at + ahead < count {
+    @prefetch(source, ahead => if at + ahead < count {
       @regions[region_at(at + ahead)]
     } else {
       none
@@ -120,17 +119,17 @@ inline fn Marks.scan_regions(edit self, cells: Cells, count: Size, region_at: fn
 
     @waiting_owners.remove(@owner_of(region_at(at)))
     @queue.push(@regions[region_at(at)])
-    @scan_queue(cells, region_at(at))
+    @scan_queue(source, region_at(at))
   }
 }
 
 // A queue finds shorter paths than a stack would.
-inline fn Marks.scan_queue(edit self, cells: Cells, region: u32) {
+inline fn Marks.scan_queue(edit self, source: Source, region: u32) {
   var next = 0
   while next < @queue.size {
-    @prefetch(cells, ahead => @queue.get(next + ahead))
+    @prefetch(source, ahead => @queue.get(next + ahead))
     holder = @queue[next]
-    @scan(holder, cells.of(@visits[holder].slot), region)
+    @scan(source, holder, source.cells.of(@visits[holder].slot), region)
     next += 1
   }
 
@@ -139,9 +138,10 @@ inline fn Marks.scan_queue(edit self, cells: Cells, region: u32) {
 
 // Scanning an object waits for its slot, then any spilled cells, and then its targets' flags. So
 // this asks for each of those some objects ahead, when the one before it should have arrived.
-pub inline fn Marks.prefetch(self, cells: Cells, upcoming: fn(Int) -> VisitId?) {
+pub inline fn Marks.prefetch(self, source: Source, upcoming: fn(Int) -> VisitId?) {
   soon = upcoming(8) else return
-  for target in cells.of(@visits[soon].slot).first_items(4) { @flags.prefetch(target) }
+  cells = source.cells
+  for target in cells.of(@slot_of(soon)).first_items(4) { @prefetch_target(source, target) }
   if upcoming(16).map(visit => @slot_of(visit)) is some(slot) {
     cells.prefetch_run(slot, cells.tags[slot])
   }
@@ -152,9 +152,15 @@ pub inline fn Marks.prefetch(self, cells: Cells, upcoming: fn(Int) -> VisitId?) 
   }
 }
 
-inline fn Marks.scan(edit self, holder: VisitId, targets: [Slot], region: u32) {
+inline fn Marks.prefetch_target(self, source: Source, target: Slot) {
+  @flags.prefetch(target)
+  if target < source.asserted_owners.size { source.asserted_owners.prefetch(target) }
+}
+
+inline fn Marks.scan(edit self, source: Source, holder: VisitId, targets: [Slot], region: u32) {
+  owner = @owner_of(region)
   for index, target in targets {
-    if targets.get(index + 16) is some(later) { @flags.prefetch(later) }
+    if targets.get(index + 32) is some(later) { @prefetch_target(source, later) }
     found = @flags[target]
     if flags.is_settled(found) { continue }
 
@@ -166,6 +172,7 @@ inline fn Marks.scan(edit self, holder: VisitId, targets: [Slot], region: u32) {
 
     @flags[target] = found | flags.reached | (if region == open_region { flags.open } else { 0 })
     visit = VisitId(@visits.size)
+    if found & flags.owned != 0 and source.asserted_owners[target] != owner { @strays.push(visit) }
     if found & flags.owner != 0 {
       @visits.push(Visit { slot: target, via, region: u32(@regions.size) })
       @regions.push(visit)
@@ -224,6 +231,18 @@ pub fn Marks.owner_of(self, region: u32) -> Slot { @slot_of(@regions[region]) }
 
 // The region from which this one's owner was first reached, which has a lower number.
 pub fn Marks.parent_of(self, region: u32) -> u32 { @region_of(@via(@regions[region]).holder) }
+
+// The objects whose attached assertions of ownership may be false. Without a crossing, the only way
+// into a region is through its owner.
+pub fn Marks.doubtfully_owned(self) -> List<VisitId> {
+  if @crossings.is_empty() { return @strays }
+  var owned = List<VisitId>()
+  for at, visit in @visits {
+    if @flags[visit.slot] & flags.owned != 0 { owned.push(VisitId(at)) }
+  }
+
+  owned
+}
 
 pub fn Marks.into_visits(take self) -> List<Visit> { take @visits }
 

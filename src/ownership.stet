@@ -7,8 +7,9 @@
 
 import ./ancestry { Ancestry }
 import ./marking { Marks, Reference, VisitId, open_region, roots_visit }
+import ./private_trees { Source }
+import ./slots { Slot }
 import ./spanning_trees { Edge, Tree }
-import ./store { Store }
 
 // A spanning tree of the live objects. Blue and red are marking's tree, with its references into
 // the graph's nodes replaced by those of an independent tree.
@@ -41,9 +42,9 @@ pub type Ownership {
   entrances: List<u32> = [],
 }
 
-pub fn Ownership.of(memory: Store, edit marks: Marks) -> Ownership {
+pub fn Ownership.of(source: Source, edit marks: Marks) -> Ownership {
   if not marks.crossings.is_empty() { marks.index_visits() }
-  graph = Graph.of(memory, marks)
+  graph = Graph.of(source, marks)
   [blue, red] = spanning_trees.independent_trees(graph.nodes.size, graph.edges)
   if marks.crossings.is_empty() { return Ownership { graph, blue, red } }
 
@@ -89,6 +90,28 @@ fn Ownership.is_on_marked_path(edit self, marks: Marks, region: u32, object: Vis
   @regions is some(tree) and tree.is_on_path(region, to: last)
 }
 
+// The objects whose attached assertions of ownership are false.
+pub fn Ownership.broken_subjects(
+  edit self,
+  edit marks: Marks,
+  asserted_owners: [Slot],
+) -> List<Slot> {
+  suspects = marks.doubtfully_owned()
+  if not suspects.is_empty() { marks.index_visits() }
+
+  // Each step is a loop of its own, so that its waits for memory overlap.
+  owner_slots = suspects.map(visit => asserted_owners[marks.slot_of(visit)])
+  owners = owner_slots.map(slot => marks.visit_to(slot))
+  var broken = List<Slot>()
+  for at, suspect in suspects {
+    if owners[at] == roots_visit or @route_around(marks, owners[at], suspect) is not none {
+      broken.push(marks.slot_of(suspect))
+    }
+  }
+
+  broken
+}
+
 // The reference by which a route comes to an object.
 pub inline fn Ownership.via(self, marks: Marks, route: Route, visit: VisitId) -> Reference {
   if route is :marked or @graph.node_of(visit) == open_node { return marks.via(visit) }
@@ -96,7 +119,7 @@ pub inline fn Ownership.via(self, marks: Marks, route: Route, visit: VisitId) ->
   @graph.references[entered_by[@graph.node_of(visit)]]
 }
 
-fn Graph.of(memory: Store, marks: Marks) -> Graph {
+fn Graph.of(source: Source, marks: Marks) -> Graph {
   var graph = Graph {}
   if marks.crossings.is_empty() { return graph }
   graph.node_by_visit = List.filled(marks.visits.size, open_node)
@@ -112,15 +135,15 @@ fn Graph.of(memory: Store, marks: Marks) -> Graph {
 
   var next = 0
   while next < graph.contested.size {
-    marks.prefetch(memory.cells, ahead => graph.contested.get(next + ahead))
+    marks.prefetch(source, ahead => graph.contested.get(next + ahead))
     if graph.contested.get(next + 4) is some(soon) {
-      for slot in memory.cells.of(marks.slot_of(soon)).first_items(4) {
+      for slot in source.cells.of(marks.slot_of(soon)).first_items(4) {
         marks.prefetch_visit_to(slot)
       }
     }
 
     holder = graph.contested[next]
-    for index, slot in memory.cells.of(marks.slot_of(holder)) {
+    for index, slot in source.cells.of(marks.slot_of(holder)) {
       target = marks.visit_to(slot)
       if marks.region_of(target) != open_region {
         graph.contest(marks, Reference { holder, index: u32(index) }, target)

@@ -19,8 +19,11 @@ const batch_size = 64
 
 const not_private = flags.reached | flags.owner | flags.needs_visit
 
-// What marking reads. The last two are by slot.
-pub data Heap { cells: read Cells, flags: [u8], asserted_owners: [Slot] }
+// What marking reads besides its flags. An asserted owner only counts if its slot is flagged as
+// owned.
+pub data Source { cells: read Cells, asserted_owners: [Slot] }
+
+data Heap { cells: read Cells, asserted_owners: [Slot], flags: [u8] }
 
 // The refused owners are those whose regions aren't private trees, and one may be there twice.
 pub data Marked { objects: SlotSet, refused: List<Slot> = [] }
@@ -29,9 +32,15 @@ data Member { slot: Slot, owner: Slot }
 
 // Marks what's below each of these owners. A region that's refused may have been marked in part,
 // but only where no other region can reach, so no such object is scanned again for ownership.
-pub fn mark(heap: Heap, owners: SlotSet, part_size: Size = fewest_words_in_part) -> Marked {
+pub fn mark(
+  source: Source,
+  by_slot: [u8],
+  owners: SlotSet,
+  part_size: Size = fewest_words_in_part,
+) -> Marked {
   require part_size > 0
 
+  heap = Heap { cells: source.cells, asserted_owners: source.asserted_owners, flags: by_slot }
   word_count = owners.words.size
   size = max(part_size, word_count.ceil_div(most_parts))
   parts = parallel.filled_by(word_count.ceil_div(size), part => {
