@@ -192,6 +192,7 @@ pub fn Assertions.prune(edit self, live: SlotSet) {
     not entry.is_withdrawn and (entry.assertion.subject() is not some(slot) or live.has(slot))
   })
 
+  if @flags.is_empty() { return }
   var dead = flags.slots_with(@flags, attached | flags.owner)
   dead.remove_all(live)
   dead_slots = dead.list()

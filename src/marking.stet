@@ -196,7 +196,6 @@ fn Marks.revisit(edit self, reference: Reference, slot: Slot, from: u32) {
   if found & flags.open != 0 or slot == @owner_of(from) { return }
   @index_visits()
   target = @visit_to(slot)
-
   if @region_of(@via(target).holder) != from {
     @crossings.push(Crossing { from, reference, target })
   }

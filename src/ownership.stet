@@ -25,49 +25,56 @@ type Graph {
   edges: List<Edge> = [],
   // The reference that each edge stands for.
   references: List<Reference> = [],
-  // It's open_node for an object that has no node, and is empty if none of them has one.
-  node_by_visit: List<u32> = [],
+  // It's open_node for an object that has no node.
+  node_by_visit: List<u32>,
   // The contested objects, in the order that they're scanned.
   contested: List<VisitId> = [],
+}
+
+// The ways that the crossings offer around owners.
+type Detours {
+  graph: Graph,
+  blue: Tree,
+  red: Tree,
+  // For each region, the node of the last owner on marking's path to it that has a node.
+  entrances: List<u32>,
 }
 
 pub type Ownership {
   // The tree of regions. It's only built for a question that needs it.
   regions: Ancestry? = none,
-  graph: Graph,
-  blue: Tree,
-  red: Tree,
-  // For each region, the node of the last owner on marking's path to it that has a node. It's empty
-  // if there are no crossings.
-  entrances: List<u32> = [],
+  // It's none if there are no crossings.
+  detours: Detours? = none,
 }
 
 pub fn Ownership.of(source: Source, edit marks: Marks) -> Ownership {
-  if not marks.crossings.is_empty() { marks.index_visits() }
+  if marks.crossings.is_empty() { return Ownership {} }
+  marks.index_visits()
   graph = Graph.of(source, marks)
   [blue, red] = spanning_trees.independent_trees(graph.nodes.size, graph.edges)
-  if marks.crossings.is_empty() { return Ownership { graph, blue, red } }
 
   var entrances = List.filled(marks.regions.size, open_node)
   for region, owner in marks.regions {
     node = graph.node_of(owner)
-    entrances[region] = if node != open_node {
-      node
-    } else {
-      entrances[marks.parent_of(u32(region))]
-    }
+    parent = marks.parent_of(u32(region))
+    entrances[region] = if node != open_node { node } else { entrances[parent] }
   }
 
-  Ownership { graph, blue, red, entrances }
+  Ownership { detours: Detours { graph, blue, red, entrances } }
 }
 
-pub fn Ownership.rescanned_count(self) -> Size { @graph.contested.size }
+pub fn Ownership.rescanned_count(self) -> Size {
+  if @detours is some(detours) { detours.graph.contested.size } else { 0 }
+}
 
 // A route whose path to the object avoids the owner, or none if every path goes through the owner.
 // The owner has to have been watched as one.
 pub fn Ownership.route_around(edit self, marks: Marks, owner: VisitId, object: VisitId) -> Route? {
   if not @is_on_marked_path(marks, marks.region_of(owner), object) { return :marked }
+  if @detours is some(detours) { detours.route_around(marks, owner, object) } else { none }
+}
 
+fn Detours.route_around(self, marks: Marks, owner: VisitId, object: VisitId) -> Route? {
   // The path to anything contested is in the graph, so nothing below this owner is contested.
   owner_node = @graph.node_of(owner)
   if owner_node == open_node { return none }
@@ -114,15 +121,16 @@ pub fn Ownership.broken_subjects(
 
 // The reference by which a route comes to an object.
 pub inline fn Ownership.via(self, marks: Marks, route: Route, visit: VisitId) -> Reference {
-  if route is :marked or @graph.node_of(visit) == open_node { return marks.via(visit) }
-  entered_by = if route is :blue { @blue.entered_by[..] } else { @red.entered_by[..] }
-  @graph.references[entered_by[@graph.node_of(visit)]]
+  if route is :marked { return marks.via(visit) }
+  some(detours) = @detours else panic("only a crossing leads to another route")
+  node = detours.graph.node_of(visit)
+  if node == open_node { return marks.via(visit) }
+  edge = if route is :blue { detours.blue.entered_by[node] } else { detours.red.entered_by[node] }
+  detours.graph.references[edge]
 }
 
 fn Graph.of(source: Source, marks: Marks) -> Graph {
-  var graph = Graph {}
-  if marks.crossings.is_empty() { return graph }
-  graph.node_by_visit = List.filled(marks.visits.size, open_node)
+  var graph = Graph { node_by_visit: List.filled(marks.visits.size, open_node) }
 
   // One crossing stands for all those from its region to its target, since any of their holders
   // can be reached from that region's owner. A holder that's contested is scanned below anyway.
@@ -156,9 +164,7 @@ fn Graph.of(source: Source, marks: Marks) -> Graph {
   graph
 }
 
-fn Graph.node_of(self, visit: VisitId) -> u32 {
-  if @node_by_visit.is_empty() { open_node } else { @node_by_visit[visit] }
-}
+fn Graph.node_of(self, visit: VisitId) -> u32 { @node_by_visit[visit] }
 
 // Adds a reference by which the target can be reached from outside its region. That makes the
 // target contested, unless it's an owner, which is where its region is meant to be entered.
