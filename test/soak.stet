@@ -1,6 +1,7 @@
 // Soaks a server's heap of about a million live objects, as TICKET.md describes, and prints each
 // report. It runs once with every assertion holding and once with a leak, or just the run that's
 // named by an argument. The times go to standard error.
+import crc
 import heapcheck { Field, Object, ObjectHeap, Type }
 import random { Rng }
 
@@ -118,8 +119,13 @@ fn Server.add_listener(edit self, session: Object) {
   @heap.set_root("listeners", listener)
 }
 
-type Run = holding | leaking
+// The checksum is of all that the package printed for the run before it was tuned.
+table Run | checksum: u32 {
+  holding | 0x0400_b98d
+  leaking | 0x3f99_7a0c
+}
 
+data DifferentReports { run: Run }
 data WrongAnswer { round: Int }
 
 fn soak(run: Run) {
@@ -127,7 +133,7 @@ fn soak(run: Run) {
   start = Clock.monotonic()
   server.fill()
 
-  var leaked = 0, collecting = 0s
+  var leaked = 0, collecting = 0s, checksum: u32 = 0
   for round in 1..=round_count {
     for closed_count in 0..closed_per_round {
       places.swap(closed_count, server.rng.between(closed_count, session_count - 1))
@@ -141,7 +147,9 @@ fn soak(run: Run) {
     collection_start = Clock.monotonic()
     report = server.heap.collect()
     collecting += Clock.monotonic() - collection_start
-    Console.print("Round {round}: {report}")
+    text = "Round {round}: {report}"
+    Console.print(text)
+    checksum = crc.crc32(checksum, "{text}\n")
 
     // A leaked session is neither dead nor owned, and any leak breaks the limit.
     live = 1 + string_count + pool_count + (session_count + leaked) * (2 + history_size) + leaked
@@ -151,6 +159,7 @@ fn soak(run: Run) {
   }
 
   Log.line("{run}: {(Clock.monotonic() - start).ms()} ms, of which {collecting.ms()} collecting")
+  if checksum != run.checksum { fail DifferentReports { run } }
 }
 
 fn main() {

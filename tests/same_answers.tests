@@ -2,6 +2,7 @@
 
 import heapcheck { AssertionId, Misuse, Object, ObjectHeap, Type }
 import random { Rng }
+import /src/slots
 import ./plain/plain
 
 // The type with number n has the first n of these.
@@ -203,6 +204,27 @@ test "a small, tangled heap gets the plain answers" (seed: u64) {
     }
 
     for _ in 0..both.rng.below(16) { both.disturb() }
+    both.collect()
+  }
+}
+
+test "a heap that's large enough to be split among cores gets the plain answers" {
+  set_time_limit(120s)
+  var both = Both.new(1)
+  common = both.allocate(0)
+  pool = both.allocate(0, items: 8000)
+  both.set_root("common", common)
+  both.set_root("pool", pool)
+  for round in 0..2 {
+    for index in 0..8000 {
+      if round == 0 or both.rng.chance(0.3) {
+        both.set(pool, index, both.add_tree(pool, [common], 0))
+      }
+    }
+
+    for _ in 0..20 { both.disturb() }
+    both.assert_at_most(0, fields: round)
+    expect both.unfreed.size > 2 * slots.batch_size
     both.collect()
   }
 }
