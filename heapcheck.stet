@@ -62,18 +62,14 @@ pub fn ObjectHeap.type_of(self, object: Object) -> Type fails Misuse {
 }
 
 pub inline fn ObjectHeap.get(self, object: Object, field: Field) -> Object? fails Misuse {
-  tested claim if not @has(object) { fails }
+  claim if not @has(object) { fails }
 
   @memory.read_cell(object.slot, @memory.field_cell(object, field))
 }
 
 pub inline fn ObjectHeap.set(edit self, object: Object, field: Field, target: Object?)
     fails Misuse {
-  tested claim if succeeds {
-    @has(object) and @is_storable(target)
-  } else {
-    identical(self, old self)
-  }
+  claim if succeeds { @has(object) and @is_storable(target) } else { identical(self, old self) }
 
   @memory.write_cell(object.slot, @memory.field_cell(object, field), target)
 }
@@ -83,18 +79,14 @@ pub fn ObjectHeap.item_count(self, object: Object) -> Size fails Misuse {
 }
 
 pub inline fn ObjectHeap.item(self, object: Object, index: Int) -> Object? fails Misuse {
-  tested claim if not @has(object) { fails }
+  claim if not @has(object) { fails }
 
   @memory.read_cell(object.slot, @memory.item_cell(object, index))
 }
 
 pub inline fn ObjectHeap.set_item(edit self, object: Object, index: Int, target: Object?)
     fails Misuse {
-  tested claim if succeeds {
-    @has(object) and @is_storable(target)
-  } else {
-    identical(self, old self)
-  }
+  claim if succeeds { @has(object) and @is_storable(target) } else { identical(self, old self) }
 
   @memory.write_cell(object.slot, @memory.item_cell(object, index), target)
 }
@@ -103,8 +95,8 @@ pub fn ObjectHeap.root(self, name: Str) -> Object? { @memory.root(name) }
 
 // Points a named root at an object, as a global or a local variable would. none removes the root.
 pub fn ObjectHeap.set_root(edit self, name: Str, target: Object?) fails Misuse {
-  tested claim succeeds == @is_storable(target)
-  tested claim if succeeds { @root(name) == target } else { identical(self, old self) }
+  claim succeeds == @is_storable(target)
+  claim if succeeds { @root(name) == target } else { identical(self, old self) }
 
   @memory.set_root(name, target)
 }
@@ -112,7 +104,7 @@ pub fn ObjectHeap.set_root(edit self, name: Str, target: Object?) fails Misuse {
 // Asserts that the object can't be reached from any root. Like every assertion, it's checked at
 // each collection until it's withdrawn or its object is freed, and it keeps nothing alive.
 pub inline fn ObjectHeap.assert_dead(edit self, object: Object) -> ignorable AssertionId {
-  tested claim identical(@memory, old @memory)
+  claim identical(@memory, old @memory)
 
   // If it has been freed, that's settled already.
   if @has(object) { @asserted.add_listed(:dead(object)) } else { @asserted.skip() }
@@ -122,8 +114,8 @@ pub inline fn ObjectHeap.assert_dead(edit self, object: Object) -> ignorable Ass
 // survive. A failure has two paths, which end in different references.
 pub inline fn ObjectHeap.assert_unshared(edit self, object: Object) -> ignorable AssertionId
     fails Misuse {
-  tested claim identical(@memory, old @memory)
-  tested claim succeeds == @has(object)
+  claim identical(@memory, old @memory)
+  claim succeeds == @has(object)
 
   @memory.check_object(object)
   @asserted.add_unshared(object)
@@ -136,8 +128,8 @@ pub inline fn ObjectHeap.assert_owned(
   object: Object,
   owner: Object,
 ) -> ignorable AssertionId fails Misuse {
-  tested claim identical(@memory, old @memory)
-  tested claim succeeds == (@has(object) and @has(owner) and object != owner)
+  claim identical(@memory, old @memory)
+  claim succeeds == (@has(object) and @has(owner) and object != owner)
 
   @memory.check_object(object)
   @memory.check_object(owner)
@@ -149,7 +141,7 @@ pub inline fn ObjectHeap.assert_owned(
 // path to each of them, oldest first.
 pub fn ObjectHeap.assert_at_most(edit self, limit: Size, of: Type) -> ignorable AssertionId
     fails Misuse {
-  tested claim identical(@memory, old @memory)
+  claim identical(@memory, old @memory)
 
   @memory.check_type(of)
   @asserted.add_listed(:at_most(of, limit))
@@ -157,7 +149,7 @@ pub fn ObjectHeap.assert_at_most(edit self, limit: Size, of: Type) -> ignorable 
 
 // Stops checking an assertion. If it's already gone, this does nothing.
 pub fn ObjectHeap.withdraw(edit self, id: AssertionId) {
-  tested claim identical(@memory, old @memory)
+  claim identical(@memory, old @memory)
 
   @asserted.withdraw(id)
 }
