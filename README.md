@@ -42,7 +42,7 @@ demo/main.stet is a longer example, with all four kinds of assertion.
 | `has(object)`, `type_of(object)`, `object_count()` | Say what's in the heap. |
 | `collect()` | Frees what the roots don't lead to, checks the assertions, and returns a `Report`. Nothing else frees an object. |
 
-An `Object` is a handle that keeps nothing alive, and can be a Map's key if you want to attach data to it. Once its object is freed, a call that needs that object fails with `Misuse`. Use a handle only with the heap that it came from. A heap holds about 2^32 objects, and as many references.
+An `Object` is a handle that keeps nothing alive, and can be a Map's key if you want to attach data to it. Once its object is freed, a call that needs that object fails with `Misuse`. Use a handle only with the heap that it came from. A heap holds about 2^32 objects, and at least as many references.
 
 ## Assertions
 | Call | It fails if | The failure's paths |
@@ -59,19 +59,30 @@ A report's `failures` each have that `id`, the `assertion`, a `message` and the 
 ## What it costs
 Marking scans each live object once, and takes one owner's part of the heap at a time. An object that one part shares with another, and that can't be reached without some owner, is scanned once more, along with what it leads to. The report's `rescanned_count` counts those. Paths share their beginnings, so a million failures in one linked list take linear time and memory.
 
+A part is quickest to mark if it's a tree that nothing else points into. Where there are many of those, they're marked on several cores. They may be scanned a second time, if one turns out not to be such a tree, or a broken limit needs paths into them. `rescanned_count` leaves that out, and no object is scanned a third time. The answers are the same on any number of cores.
+
+test/soak.stet keeps a million objects and as many assertions alive, and replaces a tenth of them before each of 50 collections. These are its times and peak memory, on a shared machine whose times drift by a third:
+
+| Run | Before tuning | Four cores | One core |
+|-|-:|-:|-:|
+| Every assertion holds | 12.4 s, 99 MB | 1.7 s, 49 MB | 2.1 s, 44 MB |
+| Sessions leak, and each report has 200,000 paths | 17.1 s, 127 MB | 2.1 s, 62 MB | 2.7 s, 58 MB |
+
 These are one collection's times for a million objects that are scattered in memory, from test/scale.stet:
 
 | Heap | No assertions | With them |
 |-|-:|-:|
-| A tree, with each node asserted to be unshared | 25 ms | 55 ms |
-| A thousand containers, each owning a thousand objects | 35 ms | 80 ms |
-| A tree in which each node owns its children | 25 ms | 110 ms |
-| Two owners that share the whole heap, so that it's all scanned again | 25 ms | 135 ms |
-| A linked list in which a million ownership assertions fail | 140 ms | 900 ms |
+| A tree, with each node asserted to be unshared | 35 ms | 35 ms |
+| A thousand containers, each owning a thousand objects | 50 ms | 110 ms |
+| A tree in which each node owns its children | 50 ms | 30 ms |
+| Two owners that share the whole heap, so that it's all scanned again | 50 ms | 290 ms |
+| A linked list in which a million ownership assertions fail | 130 ms | 1,100 ms |
+
+An object's first assertion of sharing or ownership is the cheap one. Any others, and any that has failed, are judged one at a time. A report whose broken limits name over an eighth of the heap keeps a record of the whole collection, of about 20 bytes an object at most, for as long as you keep one of its paths.
 
 ## What's proved, and what's tested
 These are proved:
 - The calls that make or withdraw an assertion change no object, reference or root.
 - If `has` says that an object is gone, then reading or writing its fields and items is refused, and so is storing a reference to it. A write that's refused changes nothing.
 
-The collector itself is only tested. On random heaps it's compared with a plain model, which checks which objects survive and what they hold, that a freed one's handle stays stale, and exactly which assertions fail. The model also follows every reported path by its labels. The search for a way around an owner is tried on every graph of up to five nodes, and on larger random ones. test/scale.stet checks how many objects are scanned again in large heaps. Indexes and sums are checked at run time.
+The collector itself is only tested. On random heaps it's compared with a plain model, which checks which objects survive and what they hold, that a freed one's handle stays stale, and exactly which assertions fail. The model also follows every reported path by its labels. It's also compared with the package as it was before tuning, in tests/plain, and has to give the same numbers, messages and paths. test/soak.stet checks its reports against a checksum of that version's. The search for a way around an owner is tried on every graph of up to five nodes, and on larger random ones. test/scale.stet checks `rescanned_count` in large heaps, but no test counts the second scans of trees. Indexes and sums are checked at run time.

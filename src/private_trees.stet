@@ -3,7 +3,8 @@
 // A region is a private tree if each object below its owner is held by just one cell in the whole
 // heap, and its other references lead only to its owner and to settled objects. No other region
 // can reach into one. So such trees can be marked in any order, and their objects are all unshared
-// and owned by the tree's owner. As none can be on the path to a failure, they needn't be logged.
+// and owned by the tree's owner. They needn't be logged, unless a broken limit asks for their
+// paths.
 
 import parallel
 import ./cells { Cells }

@@ -8,7 +8,7 @@ pub type Slot = u32
 // No object has this slot, so a cell that holds it refers to nothing.
 pub const null: Slot = 0
 
-// Slots and cells are numbered in 32 bits. This is the most of each.
+// Slots and spilled cells are numbered in 32 bits. This is the most of each.
 pub const capacity = 0xffff_fffe
 
 // How many objects one core looks through at a time.
