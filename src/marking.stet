@@ -9,7 +9,7 @@
 // log.
 
 import ./flags
-import ./private_trees { Source }
+import ./private_trees { View, Source }
 import ./slots { Slot, SlotSet, null }
 
 // A position in Marks.visits.
@@ -83,7 +83,8 @@ pub fn Marks.of(source: Source, roots: [Slot], take watched: List<u8>) -> Marks 
 // Takes all the waiting owners, and returns those whose regions aren't private trees.
 fn Marks.mark_private_trees(edit self, source: Source) -> SlotSet {
   var owners = replace(edit @waiting_owners, SlotSet.new(@flags.size))
-  marked = private_trees.mark(source, @flags, owners)
+  view = View { cells: source.cells, asserted_owners: source.asserted_owners, flags: @flags }
+  marked = private_trees.mark(view, owners)
   @private_objects.add_all(marked.objects)
   var refused = SlotSet.new(@flags.size)
   for owner in marked.refused { refused.add(owner) }

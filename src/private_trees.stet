@@ -24,7 +24,8 @@ const not_private = flags.reached | flags.owner | flags.needs_visit
 // owned.
 pub data Source { cells: read Cells, asserted_owners: [Slot] }
 
-data Heap { cells: read Cells, asserted_owners: [Slot], flags: [u8] }
+// The flags have to be the ones that this collection made for these cells and owners.
+pub data View { cells: read Cells, asserted_owners: [Slot], flags: [u8] }
 
 // The refused owners are those whose regions aren't private trees, and one may be there twice.
 pub data Marked { objects: SlotSet, refused: List<Slot> = [] }
@@ -33,19 +34,13 @@ data Member { slot: Slot, owner: Slot }
 
 // Marks what's below each of these owners. A region that's refused may have been marked in part,
 // but only where no other region can reach, so no such object is scanned again for ownership.
-pub fn mark(
-  source: Source,
-  by_slot: [u8],
-  owners: SlotSet,
-  part_size: Size = fewest_words_in_part,
-) -> Marked {
-  require part_size > 0
+pub fn mark(view: View, owners: SlotSet, part_size: Size = fewest_words_in_part) -> Marked {
+  require part_size > 0, view.flags.size == owners.words.size * 64
 
-  heap = Heap { cells: source.cells, asserted_owners: source.asserted_owners, flags: by_slot }
   word_count = owners.words.size
   size = max(part_size, word_count.ceil_div(most_parts))
   parts = parallel.filled_by(word_count.ceil_div(size), part => {
-    mark_part(heap, owners, part * size, min((part + 1) * size, word_count))
+    mark_part(view, owners, part * size, min((part + 1) * size, word_count))
   })
 
   var marked = Marked { objects: SlotSet.new(0) }
@@ -58,17 +53,17 @@ pub fn mark(
 }
 
 // Takes the owners in this range of words in order, since that's the order of their cells.
-fn mark_part(heap: Heap, owners: SlotSet, first_word: Size, end_word: Size) -> Marked {
-  var marked = Marked { objects: SlotSet.new(heap.flags.size) }
+fn mark_part(view: View, owners: SlotSet, first_word: Size, end_word: Size) -> Marked {
+  var marked = Marked { objects: SlotSet.new(view.flags.size) }
   var batch = List<Slot>(), queue = List<Member>()
   for at in first_word..end_word {
     slots.each_in_word(at, owners.words[at], owner => {
-      heap.cells.prefetch_run(owner, heap.flags[owner])
+      view.cells.prefetch_run(owner, view.flags[owner])
       batch.push(owner)
     })
 
     if batch.size >= batch_size or at == end_word - 1 {
-      mark_batch(heap, batch, edit queue, edit marked)
+      mark_batch(view, batch, edit queue, edit marked)
       batch.clear()
     }
   }
@@ -76,28 +71,28 @@ fn mark_part(heap: Heap, owners: SlotSet, first_word: Size, end_word: Size) -> M
   marked
 }
 
-inline fn mark_batch(heap: Heap, owners: [Slot], edit queue: List<Member>, edit marked: Marked) {
+inline fn mark_batch(view: View, owners: [Slot], edit queue: List<Member>, edit marked: Marked) {
   queue.clear()
   for owner in owners {
-    scan(heap, Member { slot: owner, owner }, edit queue, edit marked)
+    scan(view, Member { slot: owner, owner }, edit queue, edit marked)
   }
 
   var next = 0
   while next < queue.size {
     member = queue[next]
     next += 1
-    if heap.flags[member.slot] & flags.owned != 0
-        and heap.asserted_owners[member.slot] != member.owner {
+    if view.flags[member.slot] & flags.owned != 0
+        and view.asserted_owners[member.slot] != member.owner {
       marked.refused.push(member.owner)
     }
 
-    scan(heap, member, edit queue, edit marked)
+    scan(view, member, edit queue, edit marked)
   }
 }
 
-inline fn scan(heap: Heap, holder: Member, edit queue: List<Member>, edit marked: Marked) {
-  heap.cells.each_of(holder.slot, heap.flags[holder.slot], target => {
-    found = heap.flags[target]
+inline fn scan(view: View, holder: Member, edit queue: List<Member>, edit marked: Marked) {
+  view.cells.each_of(holder.slot, view.flags[holder.slot], target => {
+    found = view.flags[target]
     if flags.is_settled(found) { return }
     if found & not_private != 0 {
       if target != holder.owner or found & flags.wants_second_reference != 0 {
@@ -109,8 +104,8 @@ inline fn scan(heap: Heap, holder: Member, edit queue: List<Member>, edit marked
 
     marked.objects.add(target)
     if found & (flags.form | flags.owned) != 0 {
-      heap.cells.prefetch_pair(target)
-      heap.asserted_owners.prefetch(target)
+      view.cells.prefetch_pair(target)
+      view.asserted_owners.prefetch(target)
       queue.push(Member { slot: target, owner: holder.owner })
     }
   })

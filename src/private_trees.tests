@@ -19,7 +19,7 @@ fn lists(owner_count: Size, length: Size) -> (Cells, SlotSet) {
 fn mark_lists(memory: Cells, owners: SlotSet, part_size: Size) -> (List<Slot>, List<Slot>) {
   var by_slot = flags.initial(memory, [])
   for owner in owners.list() { by_slot[owner] |= flags.reached | flags.owner }
-  marked = mark(Source { cells: memory, asserted_owners: [] }, by_slot, owners, part_size)
+  marked = mark(View { cells: memory, asserted_owners: [], flags: by_slot }, owners, part_size)
   (marked.objects.list(), marked.refused)
 }
 
