@@ -2,7 +2,6 @@
 
 pub module
 
-import hint
 import parallel
 import ./src/assertions { Assertions }
 import ./src/checking
@@ -156,7 +155,6 @@ pub fn ObjectHeap.withdraw(edit self, id: AssertionId) {
 
 // Frees every object that can't be reached from a root, and checks every assertion.
 pub fn ObjectHeap.collect(edit self) -> Report {
-  hint.no_inline()
   count_before = @object_count()
   watched = @asserted.prepare(@memory)
   source = Source { cells: @memory.cells, asserted_owners: @asserted.owners }

@@ -4,7 +4,6 @@
 // bytes and is checked as the object is marked. The others are listed, and are judged one by one
 // after marking. An attached assertion is moved to the list once it's found to be false.
 
-import hint
 import ./flags
 import ./slots { Slot, SlotSet, null }
 import ./store { Object, Store, Type }
@@ -61,7 +60,6 @@ inline fn Assertions.new_id(edit self, slot: Slot) -> AssertionId {
 pub fn Assertions.skip(edit self) -> AssertionId { @new_id(null) }
 
 pub fn Assertions.add_listed(edit self, assertion: Assertion) -> AssertionId {
-  hint.no_inline()
   @listed.push(Entry { number: @made_count, assertion })
   @new_id(assertion.subject() else null)
 }
@@ -98,7 +96,6 @@ pub inline fn Assertions.prefetch(self, slot: Slot) {
 }
 
 fn Assertions.make_room(edit self, slot: Slot) {
-  hint.no_inline()
   size = (Int(slot) + 1).round_up(64)
   @flags.grow_to(size, 0)
   @owners.grow_to(size, null)

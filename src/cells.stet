@@ -3,7 +3,6 @@
 // Each slot has room for two cells, so most objects need no other memory. A larger object's cells
 // are spilled to a run in one flat list, and its slot says where.
 
-import hint
 import ./slots { Slot, capacity, null }
 
 const pair_size = 2
@@ -55,7 +54,6 @@ pub inline fn Cells.allocate(edit self, slot: Slot, count: Size) {
 }
 
 fn Cells.take_run(edit self, count: Size) -> u32 {
-  hint.no_inline()
   if edit @free_runs.get(count) is some(starts) and starts.pop() is some(start) {
     if starts.get(starts.size - 4) is some(later) { @spilled.prefetch(later) }
     @unused_count -= count

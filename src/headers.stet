@@ -2,7 +2,6 @@
 //
 // Every use of a handle reads a header, so one takes just two bytes while its numbers fit in them.
 
-import hint
 import ./slots { Slot }
 
 // A slot that reaches this generation is never used again, since starting over at 0 would revive
@@ -29,11 +28,7 @@ pub inline fn Headers.add_slot(edit self) { @short.push(Short {}) }
 
 inline fn Headers.get(self, slot: Slot) -> Header {
   short = @short[slot]
-  if short.kind == see_long {
-    hint.cold_path()
-    return @long[slot]
-  }
-
+  if short.kind == see_long { return @long[slot] }
   Header { generation: short.generation, kind: short.kind }
 }
 
@@ -41,13 +36,11 @@ inline fn Headers.put(edit self, slot: Slot, header: Header) {
   if header.generation <= 0xff and header.kind < see_long {
     @short[slot] = Short { generation: u8(header.generation), kind: u8(header.kind) }
   } else {
-    hint.cold_path()
     @put_long(slot, header)
   }
 }
 
 fn Headers.put_long(edit self, slot: Slot, header: Header) {
-  hint.no_inline()
   @short[slot].kind = see_long
   @long.grow_to(Int(slot) + 1, Header {})
   @long[slot] = header
@@ -59,7 +52,6 @@ pub inline fn Headers.has(self, slot: Slot, generation: u32) -> Bool {
   short = @short[slot]
   if vacant < short.kind < see_long { return short.generation == generation }
 
-  hint.cold_path()
   header = @get(slot)
   header.generation == generation and header.kind != vacant
 }
