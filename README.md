@@ -65,8 +65,8 @@ test/soak.stet keeps a million objects and as many assertions alive, and replace
 
 | Run | Before tuning | Four cores | One core |
 |-|-:|-:|-:|
-| Every assertion holds | 12.4 s, 99 MB | 1.7 s, 49 MB | 2.1 s, 44 MB |
-| Sessions leak, and each report has 200,000 paths | 17.1 s, 127 MB | 2.1 s, 62 MB | 2.7 s, 58 MB |
+| Every assertion holds | 12.4 s, 99 MB | 1.9 s, 49 MB | 2.4 s, 44 MB |
+| Sessions leak, and each report has 200,000 paths | 17.1 s, 127 MB | 2.4 s, 62 MB | 2.7 s, 58 MB |
 
 These are one collection's times for a million objects that are scattered in memory, from test/scale.stet:
 
@@ -78,7 +78,7 @@ These are one collection's times for a million objects that are scattered in mem
 | Two owners that share the whole heap, so that it's all scanned again | 50 ms | 290 ms |
 | A linked list in which a million ownership assertions fail | 130 ms | 1,100 ms |
 
-An object's first assertion of sharing or ownership is the cheap one. Any others, and any that has failed, are judged one at a time. A report whose broken limits name over an eighth of the heap keeps a record of the whole collection, of about 20 bytes an object at most, for as long as you keep one of its paths.
+An object's first assertion of sharing or ownership is the cheap one. Any others, and any that has failed, are judged one at a time. A report whose broken limits name over an eighth of the heap keeps a record of the whole collection, roughly 20 bytes an object, for as long as you keep one of its paths.
 
 ## What's proved, and what's tested
 These are proved:
