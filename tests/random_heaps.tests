@@ -13,8 +13,7 @@ fn link(edit twins: Twins, edit rng: Rng, holder: Int, target: Int?) {
 // Adds an object, and hangs it from one of the newest few, so that the heap gets deep.
 fn grow(edit twins: Twins, edit rng: Rng) {
   holders = twins.model.unfreed().filter(n => twins.model.nodes[n].cells.has(none))
-  twins.allocate(pick(edit rng, Kind.all), items: rng.below(4))
-  newest = twins.model.nodes.size - 1
+  newest = twins.allocate(pick(edit rng, Kind.all), items: rng.below(4))
   if holders.is_empty() { return twins.set_root("main", newest) }
 
   holder = pick(edit rng, holders.last_items(4))

@@ -12,8 +12,10 @@ pub type Twins {
   pub readonly standing: List<(AssertionId, Statement)> = [],
 }
 
-pub fn Twins.new() -> Twins {
+// The model's kinds get the type numbers from this one up.
+pub fn Twins.new(first_type_number: Size = 0) -> Twins {
   var heap = ObjectHeap.new(), types = List<Type>()
+  for number in 0..first_type_number { _ = heap.define_type("Unused{number}", ["unused"]) }
   names: List<Str> = field_names.map(name => name[..])
   for kind in Kind.all {
     types.push(heap.define_type(kind.name, names[..kind.fields]))
@@ -22,9 +24,11 @@ pub fn Twins.new() -> Twins {
   Twins { heap, types }
 }
 
-pub fn Twins.allocate(edit self, kind: Kind, items: Size) {
+// Returns the new object's number.
+pub fn Twins.allocate(edit self, kind: Kind, items: Size = 0) -> ignorable Int {
   @objects.push(@heap.allocate(@types[Int(kind)], items))
   @model.nodes.push(Node { kind, cells: List<Int?>.filled(kind.fields + items, none) })
+  @objects.size - 1
 }
 
 pub fn Twins.set(edit self, holder: Int, cell: Int, target: Int?) {
@@ -140,5 +144,7 @@ fn Twins.get(self, holder: Int, cell: Int) -> Object? {
 fn Twins.field(self, kind: Kind, index: Int) -> Field {
   @heap.field(@types[Int(kind)], field_names[index])
 }
+
+pub fn Twins.slot_of(self, number: Int) -> Int { @objects[number].slot }
 
 fn Twins.object(self, number: Int?) -> Object? { @objects[try number] }
