@@ -51,6 +51,41 @@ pub fn Model.is_true(self, statement: Statement) -> Bool {
   }
 }
 
+// Who refers to each object, so that a statement can be judged without a search of the whole heap.
+// Only roots and reachable objects count, and a root is none.
+pub type Census { model: read Model, referrers: List<List<Int?>> }
+
+pub fn Census.of(model: Model) -> Census {
+  var referrers = List.filled(model.nodes.size, List<Int?>())
+  for _, n in model.roots { referrers[n].push(none) }
+  for holder in model.reachable() {
+    for n in model.nodes[holder].cells.filter_map(cell => cell) { referrers[n].push(holder) }
+  }
+
+  Census { model, referrers }
+}
+
+// The same as Model.is_true, and quick enough for a large heap.
+pub fn Census.is_true(self, statement: Statement) -> Bool {
+  match statement {
+    :dead(n) => @referrers[n].is_empty()
+    :unshared(n) => @referrers[n].size <= 1
+    :owned(n, owner) => not @leads_back_to_root(n, avoided: owner)
+    :at_most(_, _) => @model.is_true(statement)
+  }
+}
+
+fn Census.leads_back_to_root(self, start: Int, avoided: Int) -> Bool {
+  var found = Set<Int>(), pending: List<Int> = [start]
+  while pending.pop() is some(n) {
+    if found.has(n) or n == avoided { continue }
+    found.add(n)
+    for referrer in @referrers[n] { pending.push(referrer else return true) }
+  }
+
+  false
+}
+
 pub fn Model.collect(edit self) {
   live = @reachable()
   for n in 0..@nodes.size { @nodes[n].is_freed = not live.has(n) }

@@ -1,4 +1,5 @@
 import random { Rng }
+import /src/slots
 import ./model { Kind }
 import ./twins { Twins }
 
@@ -77,4 +78,83 @@ test "a few objects or many are each said to own all the others" (seed: u64) {
   }
 
   twins.collect()
+}
+
+// Pools of trees, as in a server. An object's assertions hold when it's made.
+type Forest { twins: Twins, rng: Rng, common: List<Int> = [], pools: List<Int> = [] }
+
+fn Forest.new(seed: u64, pool_count: Size, pool_size: Size) -> Forest {
+  var forest = Forest { twins: Twins.new(), rng: random.new(seed) }
+  for number in 0..pool_count {
+    forest.common.push(forest.twins.allocate(:link))
+    forest.twins.set_root("common{number}", forest.common[number])
+    forest.pools.push(forest.twins.allocate(:leaf, items: pool_size))
+    forest.twins.set_root("pool{number}", forest.pools[number])
+  }
+
+  forest
+}
+
+// Builds a tree that may have owners within it, and may point back at its owner or at what's
+// common.
+fn Forest.add_tree(edit self, owner: Int, depth: Int) -> Int {
+  kind = pick(edit @rng, [Kind.leaf, :link, :pair, :pair])
+  top = @twins.allocate(kind, items: if @rng.chance(0.7) { 0 } else { @rng.below(4) })
+  inner_owner = if @rng.chance(if depth == 0 { 0.9 } else { 0.1 }) { top } else { owner }
+
+  // Only an object's first assertion is attached to it, so each kind gets to be first.
+  if inner_owner != top and @rng.chance(0.15) { @twins.assert(:unshared(top)) }
+  if @rng.chance(0.6) { @twins.assert(:owned(top, owner)) }
+  for cell in 0..@twins.model.nodes[top].cells.size {
+    match @rng.below(8) {
+      0..=4 if depth < 3 => @twins.set(top, cell, @add_tree(inner_owner, depth + 1))
+      5 => @twins.set(top, cell, pick(edit @rng, @common))
+      6 => @twins.set(top, cell, inner_owner)
+      else => {}
+    }
+  }
+
+  top
+}
+
+// Puts new trees in about this share of the pools' items.
+fn Forest.replant(edit self, share: F64) {
+  for pool in copy @pools {
+    for index in 0..@twins.model.nodes[pool].cells.size {
+      if @rng.chance(share) { @twins.set(pool, index, @add_tree(pool, 0)) }
+    }
+  }
+}
+
+// Does one thing at random, which may well break an assertion.
+fn Forest.meddle(edit self) {
+  match @rng.below(6) {
+    0 | 1 => assert_something(edit @twins, edit @rng)
+    2 => disturb(edit @twins, edit @rng)
+    3 | 4 => add_reference(edit @twins, edit @rng)
+    else => if not @twins.standing.is_empty() { @twins.withdraw(@rng.below(@twins.standing.size)) }
+  }
+}
+
+test "pools of trees that are replaced and disturbed agree with the model" (seed: u64) {
+  var forest = Forest.new(seed, pool_count: 3, pool_size: 8)
+  for round in 0..6 {
+    forest.replant(if round == 0 { 1.0 } else { 0.25 })
+    for _ in 0..forest.rng.below(8) { forest.meddle() }
+    forest.twins.collect()
+  }
+}
+
+test "a heap that's large enough to be split among cores agrees with the model" {
+  set_time_limit(120s)
+  var forest = Forest.new(1, pool_count: 40, pool_size: 400)
+  for round in 0..4 {
+    forest.replant(if round == 0 { 1.0 } else { 0.3 })
+
+    // The first round has nothing wrong, and the last needs a path to every leaf.
+    for _ in 0..round * 20 { forest.meddle() }
+    if round == 3 { forest.twins.assert(:at_most(:leaf, 0)) }
+    forest.twins.collect()
+    expect forest.twins.model.unfreed().size > 4 * slots.batch_size
+  }
 }

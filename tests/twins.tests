@@ -1,7 +1,10 @@
 // Makes each call on both the real heap and the model, and compares them at every collection.
 
 import heapcheck { AssertionId, Failure, Field, Label, Object, ObjectHeap, Path, Type }
-import ./model { Kind, Model, Node, Statement, field_names }
+import ./model { Census, Kind, Model, Node, Statement, field_names }
+
+// Up to this many live objects, each statement is also judged by the model's plainest search.
+const small_heap = 150
 
 pub type Twins {
   pub readonly model: Model = Model {},
@@ -68,7 +71,14 @@ pub fn Twins.collect(edit self) {
   expect report.rescanned_count <= report.live_count
   @expect_same_objects()
 
-  untrue = @standing.filter(((_, statement)) => not @model.is_true(statement))
+  census = Census.of(@model)
+  if report.live_count <= small_heap {
+    for (_, statement) in @standing {
+      expect census.is_true(statement) == @model.is_true(statement)
+    }
+  }
+
+  untrue = @standing.filter(((_, statement)) => not census.is_true(statement))
   expect report.failures.map(failure => failure.id) == untrue.map(((id, _)) => id)
   for at, failure in report.failures { @expect_shown(untrue[at].1, failure) }
 }
