@@ -4,12 +4,14 @@ pub module
 
 import parallel
 import ./src/assertions { Assertions }
+import ./src/cells { Cells }
 import ./src/checking
 import ./src/marking { Marks }
 import ./src/ownership { Ownership }
 import ./src/paths
 import ./src/private_trees { Source }
 import ./src/report
+import ./src/scans { Scans, Uncounted }
 import ./src/slots { Slot, SlotSet }
 import ./src/store { Store }
 
@@ -155,6 +157,13 @@ pub fn ObjectHeap.withdraw(edit self, id: AssertionId) {
 
 // Frees every object that can't be reached from a root, and checks every assertion.
 pub fn ObjectHeap.collect(edit self) -> Report {
+  // Tests count the calls of `scan` and `each_of`, so there's to be no other way to scan an object.
+  claim never uses Cells.of except [Cells.scan, Cells.peek]
+
+  with Scans = Uncounted {} { @collect_noting_scans() }
+}
+
+fn ObjectHeap.collect_noting_scans(edit self) -> Report {
   count_before = @object_count()
   watched = @asserted.prepare(@memory)
   source = Source { cells: @memory.cells, asserted_owners: @asserted.owners }

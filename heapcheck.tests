@@ -1,3 +1,12 @@
+// Collects, and says how often the object in each slot was scanned.
+pub fn collect_and_count_scans(edit heap: ObjectHeap) -> (Report, Map<Slot, Int>) {
+  noted_before = Scans.note.calls.size
+  report = with Scans = Uncounted {} { heap.collect_noting_scans() }
+  var counts = Map<Slot, Int>()
+  for call in Scans.note.calls[noted_before..] { counts.increment(call.args.slot) }
+  (report, counts)
+}
+
 test "fields, items and roots start empty, and hold what they're given" {
   var heap = ObjectHeap.new()
   table_type = heap.define_type("Table", ["parent", "spare"])

@@ -3,6 +3,7 @@
 // Each slot has room for two cells, so most objects need no other memory. A larger object's cells
 // are spilled to a run in one flat list, and its slot says where.
 
+import ./scans { Scans }
 import ./slots { Slot, capacity, null }
 
 const pair_size = 2
@@ -108,13 +109,23 @@ pub inline fn Cells.of(self, slot: Slot) -> [Slot] {
   if form == spilled_form { @run_of(slot) } else { @pairs[slot][..form] }
 }
 
+// The same, for a collection that's going to follow them.
+pub inline fn Cells.scan(self, slot: Slot) -> [Slot] {
+  Scans.note(slot)
+  @of(slot)
+}
+
+// The first few, to prefetch what they refer to. Following them would be a scan.
+pub inline fn Cells.peek(self, slot: Slot) -> [Slot] { @of(slot).first_items(4) }
+
 inline fn Cells.run_of(self, slot: Slot) -> [Slot] {
   [start, count] = @pairs[slot]
   @spilled[start..Int(start) + count]
 }
 
-// Visits an object's cells, and perhaps some nulls, given any byte that has its form in form_bits.
+// Scans an object's cells, and perhaps some nulls, given any byte that has its form in form_bits.
 pub inline fn Cells.each_of(self, slot: Slot, form: u8, visit: fn(Slot)) {
+  Scans.note(slot)
   if form & form_bits == spilled_form {
     for target in @run_of(slot) { visit(target) }
   } else {

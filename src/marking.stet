@@ -130,7 +130,7 @@ inline fn Marks.scan_queue(edit self, source: Source, region: u32) {
   while next < @queue.size {
     @prefetch(source, ahead => @queue.get(next + ahead))
     holder = @queue[next]
-    @scan(source, holder, source.cells.of(@visits[holder].slot), region)
+    @scan(source, holder, source.cells.scan(@visits[holder].slot), region)
     next += 1
   }
 
@@ -142,7 +142,7 @@ inline fn Marks.scan_queue(edit self, source: Source, region: u32) {
 pub inline fn Marks.prefetch(self, source: Source, upcoming: fn(Int) -> VisitId?) {
   soon = upcoming(8) else return
   cells = source.cells
-  for target in cells.of(@slot_of(soon)).first_items(4) { @prefetch_target(source, target) }
+  for target in cells.peek(@slot_of(soon)) { @prefetch_target(source, target) }
   if upcoming(16).map(visit => @slot_of(visit)) is some(slot) {
     cells.prefetch_run(slot, cells.tags[slot])
   }

@@ -145,13 +145,11 @@ fn Graph.of(source: Source, marks: Marks) -> Graph {
   while next < graph.contested.size {
     marks.prefetch(source, ahead => graph.contested.get(next + ahead))
     if graph.contested.get(next + 4) is some(soon) {
-      for slot in source.cells.of(marks.slot_of(soon)).first_items(4) {
-        marks.prefetch_visit_to(slot)
-      }
+      for slot in source.cells.peek(marks.slot_of(soon)) { marks.prefetch_visit_to(slot) }
     }
 
     holder = graph.contested[next]
-    for index, slot in source.cells.of(marks.slot_of(holder)) {
+    for index, slot in source.cells.scan(marks.slot_of(holder)) {
       target = marks.visit_to(slot)
       if marks.region_of(target) != open_region {
         graph.contest(marks, Reference { holder, index: u32(index) }, target)

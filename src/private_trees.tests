@@ -1,3 +1,7 @@
+import ./scans { Scans, Uncounted }
+
+with Scans = Uncounted {}
+
 // Each owner is the head of a list, and the lists' nodes are dealt out in turn over the slots.
 fn lists(owner_count: Size, length: Size) -> (Cells, SlotSet) {
   last = owner_count * length

@@ -19,12 +19,12 @@ fn replace_all(edit twins: Twins, has_limit: Bool) {
 
   // A broken limit has a small heap's paths read from a copy of the headers, which is other code.
   if has_limit { twins.assert(:at_most(:leaf, 0)) }
-  twins.collect()
+  twins.collect(counts_scans: false)
 
   // This owner is freed, and its handle has to be worked out again from its slot.
   lost_owner = twins.allocate(:leaf)
   twins.assert(:owned(owner, lost_owner))
-  twins.collect()
+  twins.collect(counts_scans: false)
 }
 
 test "handles stay apart as each slot is used over 256 times" {

@@ -1,6 +1,6 @@
 // Makes each call on both the real heap and the model, and compares them at every collection.
 
-import heapcheck { AssertionId, Failure, Field, Label, Object, ObjectHeap, Path, Type }
+import heapcheck { AssertionId, Failure, Field, Label, Object, ObjectHeap, Path, Report, Type }
 import ./model { Census, Kind, Model, Node, Statement, field_names }
 
 // Up to this many live objects, each statement is also judged by the model's plainest search.
@@ -62,10 +62,11 @@ pub fn Twins.assert(edit self, statement: Statement) {
 
 pub fn Twins.withdraw(edit self, position: Int) { @heap.withdraw(@standing.remove(position).0) }
 
-pub fn Twins.collect(edit self) {
+// Counting scans copies the list of all the test's scans so far, so a long test can't afford it.
+pub fn Twins.collect(edit self, counts_scans: Bool = true) {
   count_before = @model.unfreed().size
   @model.collect()
-  report = @heap.collect()
+  report = if counts_scans { @collect_with_few_scans() } else { @heap.collect() }
   expect report.live_count == @model.unfreed().size
   expect report.freed_count == count_before - report.live_count
   expect report.rescanned_count <= report.live_count
@@ -81,6 +82,17 @@ pub fn Twins.collect(edit self) {
   untrue = @standing.filter(((_, statement)) => not census.is_true(statement))
   expect report.failures.map(failure => failure.id) == untrue.map(((id, _)) => id)
   for at, failure in report.failures { @expect_shown(untrue[at].1, failure) }
+}
+
+// No object is scanned more than twice, and garbage isn't scanned at all. Each live object that has
+// cells has to be counted, or else the counting has missed some code.
+fn Twins.collect_with_few_scans(edit self) -> Report {
+  (report, scans) = heapcheck.collect_and_count_scans(edit @heap)
+  live = @model.unfreed()
+  counts = live.map(n => scans.get(@objects[n].slot) else 0)
+  expect counts.sum() == scans.values().sum()
+  for at, n in live { expect min(@model.nodes[n].cells.size, 1) <= counts[at] <= 2 }
+  report
 }
 
 // Expects that a failure's paths are enough to show that the statement is false.
