@@ -57,11 +57,9 @@ fn mark_part(view: View, owners: SlotSet, first_word: Size, end_word: Size) -> M
   var marked = Marked { objects: SlotSet.new(view.flags.size) }
   var batch = List<Slot>(), queue = List<Member>()
   for at in first_word..end_word {
-    slots.each_in_word(at, owners.words[at], owner => {
-      view.cells.prefetch_run(owner, view.flags[owner])
-      batch.push(owner)
-    })
-
+    first_new = batch.size
+    owners.list_word(at, edit batch)
+    for owner in batch[first_new..] { view.cells.prefetch_run(owner, view.flags[owner]) }
     if batch.size >= batch_size or at == end_word - 1 {
       mark_batch(view, batch, edit queue, edit marked)
       batch.clear()

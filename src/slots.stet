@@ -17,41 +17,90 @@ pub const batch_size = 16_384
 // Slot n is bit n % 64 of word n / 64. A million slots fit in a core's own cache.
 pub data SlotSet { words: List<u64> }
 
+// The same as `has`, and false for a slot that the set has no room for.
+pub spec fn SlotSet.holds(self, slot: Slot) -> Bool {
+  opaque
+  slot / 64 < @words.size and has_bit(@words[slot / 64], slot % 64)
+}
+
 pub fn SlotSet.new(slot_count: Size) -> SlotSet {
+  claim every slot: Slot { not result.holds(slot) }
+
   SlotSet { words: List.filled(slot_count.ceil_div(64), u64(0)) }
 }
 
-pub fn SlotSet.is_empty(self) -> Bool { @words.all(word => word == 0) }
+pub fn SlotSet.is_empty(self) -> Bool {
+  claim if result {
+    every slot: Slot { not @holds(slot) }
+  }
 
-pub inline fn SlotSet.has(self, slot: Slot) -> Bool { (@words[slot / 64] >> (slot % 64)) & 1 == 1 }
+  @words.all(word => word == 0)
+}
 
-pub inline fn SlotSet.add(edit self, slot: Slot) { @words[slot / 64] |= u64(1) << (slot % 64) }
+pub inline fn SlotSet.has(self, slot: Slot) -> Bool {
+  claim result == @holds(slot)
+
+  (@words[slot / 64] >> (slot % 64)) & 1 == 1
+}
+
+pub inline fn SlotSet.add(edit self, slot: Slot) {
+  claim every other: Slot { @holds(other) == (other == slot or (old self).holds(other)) }
+
+  @words[slot / 64] |= u64(1) << (slot % 64)
+}
 
 pub inline fn SlotSet.remove(edit self, slot: Slot) {
+  claim every other: Slot { @holds(other) == (other != slot and (old self).holds(other)) }
+
   @words[slot / 64] &= ~(u64(1) << (slot % 64))
 }
 
 pub fn SlotSet.add_all(edit self, other: SlotSet) {
+  claim every slot: Slot {
+    @holds(slot) == ((old self).holds(slot) or other.holds(slot))
+  }
+
   @words.grow_to(other.words.size, 0)
   for at, word in other.words { @words[at] |= word }
 }
 
 // The other set has to have room for every slot that this one does.
 pub fn SlotSet.remove_all(edit self, other: SlotSet) {
+  claim every slot: Slot {
+    @holds(slot) == ((old self).holds(slot) and not other.holds(slot))
+  }
+
   for at, edit word in @words { word &= ~other.words[at] }
 }
 
 // In rising order.
 pub fn SlotSet.list(self) -> List<Slot> {
+  claim every slot: Slot { result.has(slot) == @holds(slot) }
+
   var members = List<Slot>()
-  for at, word in @words { each_in_word(at, word, slot => members.push(slot)) }
+  for at in 0..@words.size { @list_word(at, edit members) }
   members
 }
 
-pub inline fn each_in_word(at: Int, word: u64, visit: fn(Slot)) {
-  var left = word
+// Adds the members that are in one word to a list.
+pub inline fn SlotSet.list_word(self, at: Int, edit members: List<Slot>) {
+  claim every slot: Slot {
+    members.has(slot) == ((old members).has(slot) or (slot / 64 == at and @holds(slot)))
+  }
+
+  var left = @words[at]
   while left != 0 {
-    visit(Slot(at * 64 + masks.first_set_bit(left)))
+    invariant every k in 0..64 {
+      if has_bit(left, k) { has_bit(@words[at], k) }
+    }
+
+    invariant every slot: Slot {
+      members.has(slot)
+        == ((old members).has(slot)
+          or (slot / 64 == at and @holds(slot) and not has_bit(left, slot % 64)))
+    }
+
+    members.push(Slot(at * 64 + masks.first_set_bit(left)))
     left = masks.clear_first_set_bit(left)
   }
 }
