@@ -28,6 +28,18 @@ pub type Step = paths.Step
 pub type Label = paths.Label
 
 pub type ObjectHeap { memory: Store, asserted: Assertions }
+  // A freed object never comes back, whatever takes its place.
+  claim every pub method {
+    every object: Object {
+      if (old self).has_freed(object) { @has_freed(object) and not @has(object) }
+    }
+  }
+  // Only a collection frees an object.
+  claim every pub method except [collect] {
+    every object: Object {
+      if (old self).has(object) { @has(object) }
+    }
+  }
 
 pub fn ObjectHeap.new() -> ObjectHeap {
   ObjectHeap { memory: Store.new(), asserted: Assertions.new() }
@@ -44,6 +56,11 @@ pub fn ObjectHeap.field(self, of: Type, name: Str) -> Field fails Misuse { @memo
 // Makes an object whose references are all none. Besides its type's fields, it can have numbered
 // items, as an array does. This never starts a collection.
 pub inline fn ObjectHeap.allocate(edit self, of: Type, items: Size = 0) -> Object fails Misuse {
+  // The handle isn't that of any object that's here, or that ever was.
+  claim if succeeds {
+    @has(result) and not (old self).has(result) and not (old self).has_freed(result)
+  }
+
   // Freed slots are scattered, so each would otherwise wait for memory when it's first written.
   if @memory.upcoming_slot() is some(slot) {
     @memory.prefetch(slot)
@@ -160,6 +177,11 @@ pub fn ObjectHeap.collect(edit self) -> Report {
   // Tests count the calls of `scan` and `each_of`, so there's to be no other way to scan an object.
   claim never uses Cells.of except [Cells.scan, Cells.peek]
 
+  // Each object either stays or is freed for good, and no other appears.
+  claim every object: Object {
+    if (old self).has(object) { @has(object) != @has_freed(object) } else { not @has(object) }
+  }
+
   with Scans = Uncounted {} { @collect_noting_scans() }
 }
 
@@ -208,3 +230,6 @@ fn settle(
 pub spec fn ObjectHeap.is_storable(self, target: Object?) -> Bool {
   if target is some(object) { @has(object) } else { true }
 }
+
+// Whether the object was here once, and a collection has freed it.
+pub spec fn ObjectHeap.has_freed(self, object: Object) -> Bool { @memory.has_freed(object) }

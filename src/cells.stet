@@ -29,11 +29,105 @@ pub type Cells {
   unused_count: Size = 0,
   // The starts of the unused runs of each size.
   free_runs: List<List<u32>> = [],
+  // The slots that have been allocated, and not freed since.
+  allocated: ProofOnly<SpecSet<Slot>> = proof_only(SpecSet<Slot>()),
+}
+  claim @pairs.size == @tags.size
+  claim not @allocated.has(null)
+  claim every slot: Slot { @is_laid_out(slot) }
+  claim @runs_are_apart()
+  claim @free_runs_are_unused()
+
+pub spec fn Cells.has(self, slot: Slot) -> Bool { @allocated.has(slot) }
+
+pub spec fn Cells.form_of(self, slot: Slot) -> Int { (@tags.get(slot) else 0) % 4 }
+
+// How many cells the object in a slot has.
+pub spec fn Cells.size_of(self, slot: Slot) -> Int {
+  opaque
+  if @form_of(slot) == spilled_form { @word(slot, 1) } else { @form_of(slot) }
 }
 
-pub fn Cells.new() -> Cells { Cells {} }
+// What one of them refers to. It's null if there's no such cell.
+pub spec fn Cells.target(self, slot: Slot, index: Int) -> Slot {
+  opaque
+  if not 0 <= index < @size_of(slot) { return null }
+  if @form_of(slot) != spilled_form { return @word(slot, index) }
+  @spilled.get(@word(slot, 0) + index) else null
+}
+
+pub spec fn Cells.is_same_at(self, other: Cells, slot: Slot) -> Bool {
+  @has(slot) == other.has(slot)
+    and @size_of(slot) == other.size_of(slot)
+    and every index: Int { @target(slot, index) == other.target(slot, index) }
+}
+
+pub spec fn Cells.differs_only_at(self, before: Cells, slot: Slot) -> Bool {
+  @tags.size == before.tags.size
+    and every other: Slot { other == slot or @is_same_at(before, other) }
+}
+
+spec fn Cells.word(self, slot: Slot, index: Int) -> u32 {
+  if slot >= @pairs.size { null } else if index == 0 { @pairs[slot][0] } else { @pairs[slot][1] }
+}
+
+// A run is inside the list, and the rest of a pair is null.
+spec fn Cells.is_laid_out(self, slot: Slot) -> Bool {
+  form = @form_of(slot)
+  if not @has(slot) { return form == 0 }
+  slot < @tags.size
+    and if form == spilled_form {
+      @word(slot, 1) > pair_size and @word(slot, 0) + @word(slot, 1) <= @spilled.size
+    } else {
+      (form > 0 or @word(slot, 0) == null) and (form > 1 or @word(slot, 1) == null)
+    }
+}
+
+// Whether a run has no cell in common with a slot's own run, if it has one.
+spec fn Cells.is_clear_of(self, slot: Slot, start: Int, size: Int) -> Bool {
+  @form_of(slot) != spilled_form or are_apart(@word(slot, 0), @word(slot, 1), start, size)
+}
+
+spec fn are_apart(start: Int, size: Int, other_start: Int, other_size: Int) -> Bool {
+  start + size <= other_start or other_start + other_size <= start
+}
+
+spec fn Cells.runs_are_apart(self) -> Bool {
+  every slot: Slot {
+    every other: Slot {
+      if other != slot and @form_of(other) == spilled_form {
+        @is_clear_of(slot, @word(other, 0), @word(other, 1))
+      }
+    }
+  }
+}
+
+spec fn Cells.is_unused(self, start: Int, size: Int) -> Bool {
+  start + size <= @spilled.size and every slot: Slot { @is_clear_of(slot, start, size) }
+}
+
+spec fn Cells.free_runs_are_unused(self) -> Bool {
+  every size, starts in @free_runs {
+    every at, start in starts {
+      @is_unused(start, size) and every other_size, others in @free_runs {
+        every other_at, other in others {
+          (other_size == size and other_at == at) or are_apart(start, size, other, other_size)
+        }
+      }
+    }
+  }
+}
+
+pub fn Cells.new() -> Cells {
+  claim result.tags.size == 1 and every slot: Slot { not result.has(slot) }
+
+  Cells {}
+}
 
 pub inline fn Cells.add_slot(edit self) {
+  claim @tags.size == old @tags.size + 1
+  claim every slot: Slot { @is_same_at(old self, slot) }
+
   @tags.push(0)
   @pairs.push([null, null])
 }
@@ -44,6 +138,10 @@ pub inline fn Cells.has_room(self, count: Int) -> Bool {
 
 // Gives a vacant slot this many cells, which are all null.
 pub inline fn Cells.allocate(edit self, slot: Slot, count: Size) {
+  proved require slot != null and not @has(slot)
+  claim @has(slot) and @size_of(slot) == count and @differs_only_at(old self, slot)
+  claim every index: Int { @target(slot, index) == null }
+
   if count <= pair_size {
     @pairs[slot] = [null, null]
     @tags[slot] = u8(count)
@@ -52,9 +150,18 @@ pub inline fn Cells.allocate(edit self, slot: Slot, count: Size) {
     @pairs[slot] = [start, u32(count)]
     @tags[slot] = spilled_form
   }
+
+  @allocated = proof_only(@allocated.with_key(slot))
 }
 
 fn Cells.take_run(edit self, count: Size) -> u32 {
+  proved require count > pair_size
+  claim @tags == old @tags and every slot: Slot { @is_same_at(old self, slot) }
+  claim @is_unused(result, count) and every at in result..result + count { @spilled[at] == null }
+  claim every size, starts in @free_runs {
+    every start in starts { are_apart(start, size, result, count) }
+  }
+
   if edit @free_runs.get(count) is some(starts) and starts.pop() is some(start) {
     if starts.get(starts.size - 4) is some(later) { @spilled.prefetch(later) }
     @unused_count -= count
@@ -68,6 +175,9 @@ fn Cells.take_run(edit self, count: Size) -> u32 {
 }
 
 pub inline fn Cells.free(edit self, slot: Slot) {
+  claim not @has(slot) and @differs_only_at(old self, slot)
+
+  @allocated = proof_only(@allocated.without(slot))
   if replace(edit @tags[slot], 0) & form_bits != spilled_form { return }
   [start, count] = @pairs[slot]
   @unused_count += count
@@ -79,18 +189,50 @@ pub inline fn Cells.free(edit self, slot: Slot) {
 
 // Closes the gaps between runs, if they're over a quarter of the list.
 pub fn Cells.tidy(edit self) {
+  claim @tags == old @tags and every slot: Slot { @is_same_at(old self, slot) }
+
   if @unused_count > @spilled.size / 4 { @compact() }
 }
 
 // Only a slot knows where its object's cells are, so no reference has to be rewritten.
 fn Cells.compact(edit self) {
+  claim @tags == old @tags and every slot: Slot { @is_same_at(old self, slot) }
+
   var kept = List<Slot>()
   kept.reserve(@spilled.size - @unused_count)
   for slot, tag in @tags {
+    invariant @pairs.size == @tags.size
+    invariant every other: Slot {
+      @word(other, 1) == (old self).word(other, 1)
+        and if other < slot and @form_of(other) == spilled_form {
+          @word(other, 0) + @word(other, 1) <= kept.size
+        } else {
+          @word(other, 0) == (old self).word(other, 0)
+        }
+    }
+
+    invariant every other: Slot {
+      if other < slot and @form_of(other) == spilled_form {
+        every index in 0..@word(other, 1) {
+          kept[@word(other, 0) + index] == @spilled[(old self).word(other, 0) + index]
+        }
+      }
+    }
+
+    invariant every later: Slot {
+      every other: Slot {
+        if other < later < slot
+            and @form_of(other) == spilled_form
+            and @form_of(later) == spilled_form {
+          @word(other, 0) + @word(other, 1) <= @word(later, 0)
+        }
+      }
+    }
+
     if tag & form_bits != spilled_form { continue }
-    start = u32(kept.size)
-    kept.extend(@run_of(Slot(slot)))
-    @pairs[slot][0] = start
+    [start, count] = @pairs[slot]
+    @pairs[slot][0] = u32(kept.size)
+    kept.extend(@spilled[start..Int(start) + count])
   }
 
   @spilled = kept
@@ -105,12 +247,18 @@ pub inline fn may_be_shared(tag: u8) -> Bool { tag >= 2 * one_reference }
 
 // What each of an object's fields and items refers to.
 pub inline fn Cells.of(self, slot: Slot) -> [Slot] {
+  claim result.size == @size_of(slot)
+  claim every index, target in result { target == @target(slot, index) }
+
   form = @form(slot)
   if form == spilled_form { @run_of(slot) } else { @pairs[slot][..form] }
 }
 
 // The same, for a collection that's going to follow them.
 pub inline fn Cells.scan(self, slot: Slot) -> [Slot] {
+  claim result.size == @size_of(slot)
+  claim every index, target in result { target == @target(slot, index) }
+
   Scans.note(slot)
   @of(slot)
 }
@@ -136,6 +284,14 @@ pub inline fn Cells.each_of(self, slot: Slot, form: u8, visit: fn(Slot)) {
 }
 
 pub inline fn Cells.write(edit self, slot: Slot, index: Int, target: Slot) {
+  proved require 0 <= index < @size_of(slot)
+  claim @differs_only_at(old self, slot)
+    and @has(slot)
+    and @size_of(slot) == (old self).size_of(slot)
+  claim every at: Int {
+    @target(slot, at) == if at == index { target } else { (old self).target(slot, at) }
+  }
+
   previous = if @form(slot) == spilled_form {
     replace(edit @spilled[@pairs[slot][0] + index], target)
   } else {

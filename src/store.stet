@@ -1,5 +1,7 @@
 // The heap's memory: its types, objects and roots. It knows nothing of assertions.
 
+part proofs/store
+
 import parallel
 import ./cells { Cells }
 import ./headers { Headers }
@@ -56,6 +58,49 @@ pub type Store {
   pub readonly headers: Headers = Headers.new(),
   free_slots: List<Slot> = [],
 }
+  claim @cells.tags.size == @headers.slot_count() > 0
+  claim @counts_by_type.size == @types.size
+  claim every slot: Slot { @cells.has(slot) == @headers.is_occupied(slot) }
+  claim every slot: Slot { @occupied.count_of(slot) == Int(@headers.is_occupied(slot)) }
+  claim are_vacant(@free_slots, @headers)
+  // Each object has a cell for each of its type's fields.
+  claim every slot: Slot {
+    if @headers.is_occupied(slot) {
+      @counts_by_type.get(@headers.type_at(slot)) is some(counts)
+        and counts.fields <= @cells.size_of(slot)
+    }
+  }
+  claim every number, counts in @counts_by_type {
+    counts.instances == @occupied.count(slot => @headers.type_at(slot) == number)
+  }
+
+// Each of these slots can take an object, and none is there twice.
+spec fn are_vacant(free_slots: [Slot], headers: Headers) -> Bool {
+  every slot: Slot {
+    free_slots.count_of(slot)
+      <= Int(null < slot < headers.slot_count() and not headers.is_occupied(slot))
+  }
+}
+
+// The same as `has`.
+pub spec fn Store.holds(self, object: Object) -> Bool {
+  @headers.is_occupied(object.slot) and @headers.generation_at(object.slot) == object.generation
+}
+
+// Whether the object was here once. Its slot's generation has moved past its own.
+pub spec fn Store.has_freed(self, object: Object) -> Bool {
+  object.generation < @headers.generation_at(object.slot)
+}
+
+// The object that a cell or a root stands for, if it holds this slot.
+pub spec fn Store.referent(self, slot: Slot) -> Object? {
+  if slot == null { none } else { Object { slot, generation: @headers.generation_at(slot) } }
+}
+
+// Whether a slot has the same object, with the same type and cells, or is vacant in both.
+pub spec fn Store.is_same_at(self, other: Store, slot: Slot) -> Bool {
+  @headers.is_same_at(other.headers, slot) and @cells.is_same_at(other.cells, slot)
+}
 
 pub fn Store.new() -> Store { Store {} }
 
@@ -86,6 +131,17 @@ pub inline fn Store.check_type(self, of: Type) fails Misuse {
 }
 
 pub inline fn Store.allocate(edit self, of: Type, item_count: Size) -> Object fails Misuse {
+  claim if succeeds {
+    @holds(result)
+      and @headers.type_at(result.slot) == of.number
+      and not (old @headers).is_occupied(result.slot)
+      and result.generation == (old @headers).generation_at(result.slot)
+      and (every index: Int { @cells.target(result.slot, index) == null })
+      and every slot: Slot { slot == result.slot or @is_same_at(old self, slot) }
+  } else {
+    identical(self, old self)
+  }
+
   @check_type(of)
   cell_count = @field_count(of.number) + item_count
   if not @cells.has_room(cell_count) { fail :heap_full }
@@ -94,7 +150,13 @@ pub inline fn Store.allocate(edit self, of: Type, item_count: Size) -> Object fa
   @counts_by_type[of.number].instances += 1
   @cells.allocate(slot, cell_count)
   @occupied.push(slot)
-  Object { slot, generation: @headers.occupy(slot, of.number) }
+  object = Object { slot, generation: @headers.occupy(slot, of.number) }
+  prove every number in 0..@counts_by_type.size {
+    (old @occupied).count(other => @headers.type_at(other) == number)
+      == (old @occupied).count(other => (old @headers).type_at(other) == number)
+  }
+
+  object
 }
 
 fn Store.add_slot(edit self) -> Slot fails Misuse {
@@ -107,15 +169,19 @@ fn Store.add_slot(edit self) -> Slot fails Misuse {
 // A slot that's due to be used again a few allocations from now.
 pub inline fn Store.upcoming_slot(self) -> Slot? { @free_slots.get(@free_slots.size - 16) }
 
-pub inline fn Store.prefetch(self, slot: Slot) {
-  @headers.prefetch(slot)
-  @cells.prefetch_tag(slot)
-  @cells.prefetch_pair(slot)
+pub inline fn Store.prefetch(self, slot: Slot) { prefetch_slot(@headers, @cells, slot) }
+
+inline fn prefetch_slot(headers: Headers, memory: Cells, slot: Slot) {
+  headers.prefetch(slot)
+  memory.prefetch_tag(slot)
+  memory.prefetch_pair(slot)
 }
 
 fn Store.field_count(self, type_number: u32) -> Size { @counts_by_type[type_number].fields }
 
 pub inline fn Store.has(self, object: Object) -> Bool {
+  claim result == @holds(object)
+
   @headers.has(object.slot, object.generation)
 }
 
@@ -182,6 +248,8 @@ pub inline fn Store.read_cell(self, holder: Slot, cell: Size) -> Object? {
 }
 
 pub inline fn Store.write_cell(edit self, holder: Slot, cell: Size, target: Object?) fails Misuse {
+  proved require cell < @cells.size_of(holder)
+
   slot = if target is some(object) { @slot_of(object) } else { null }
   @cells.write(holder, cell, slot)
 }
@@ -197,45 +265,114 @@ pub fn Store.slot_count(self) -> Size { @headers.slot_count() }
 
 // Frees the objects that aren't live.
 pub fn Store.sweep(edit self, live: SlotSet) {
-  bounds = List.filled_by(@occupied.size.ceil_div(batch_size) + 1, at => {
-    min(at * batch_size, @occupied.size)
-  })
-
-  freed = parallel.map_parts(edit @occupied, bounds, (_, edit batch) => take_dead(edit batch, live))
-  var kept = 0
-  for at, batch in freed {
-    survivors = bounds[at + 1] - bounds[at] - batch.size
-    if kept < bounds[at] { @occupied.copy_items(bounds[at], kept, survivors) }
-    kept += survivors
-  }
-
-  @occupied.truncate(kept)
-  @free(freed.flatten())
-}
-
-// Moves the live objects to the front, and returns the others.
-fn take_dead(edit objects: [Slot], live: SlotSet) -> List<Slot> {
-  var dead = List<Slot>(), kept = 0
-  for at in 0..objects.size {
-    slot = objects[at]
-    if live.has(slot) {
-      objects[kept] = slot
-      kept += 1
+  claim @occupied == (old @occupied).filter(slot => live.holds(slot))
+  claim @cells.tags.size == old @cells.tags.size
+  claim every slot: Slot {
+    if (old @headers).is_occupied(slot) and not live.holds(slot) {
+      is_vacated(@headers, old @headers, slot)
     } else {
-      dead.push(slot)
+      @is_same_at(old self, slot)
     }
   }
 
-  dead
-}
-
-fn Store.free(edit self, freed: [Slot]) {
+  freed = remove_dead(edit @occupied, live)
   for at, slot in freed {
-    if freed.get(at + 48) is some(later) { @prefetch(later) }
+    invariant @cells.tags.size == @headers.slot_count() == (old @headers).slot_count()
+    invariant every other: Slot {
+      if freed[..at].has(other) {
+        is_vacated(@headers, old @headers, other) and not @cells.has(other)
+      } else {
+        @headers.is_same_at(old @headers, other) and @cells.is_same_at(old @cells, other)
+      }
+    }
+
+    invariant are_vacant(@free_slots, @headers)
+    invariant @counts_by_type.size == old @counts_by_type.size
+    invariant every number, counts in @counts_by_type {
+      counts.fields == (old @counts_by_type)[number].fields
+        and counts.instances
+          == (old @counts_by_type)[number].instances
+            - freed[..at].count(other => (old @headers).type_at(other) == number)
+    }
+
+    if freed.get(at + 48) is some(later) { prefetch_slot(@headers, @cells, later) }
     @counts_by_type[@headers.type_number(slot)].instances -= 1
     @cells.free(slot)
     if @headers.vacate(slot) { @free_slots.push(slot) }
   }
 
   @cells.tidy()
+  prove every number, counts in @counts_by_type {
+    counts.instances == @occupied.count(slot => @headers.type_at(slot) == number)
+  } by {
+    count_survivors(old @occupied, live, old @headers, @headers, number)
+  }
+}
+
+pub spec fn is_vacated(headers: Headers, before: Headers, slot: Slot) -> Bool {
+  not headers.is_occupied(slot) and headers.generation_at(slot) == before.generation_at(slot) + 1
+}
+
+// Takes the objects that aren't live out of a list, on all cores, and returns them.
+fn remove_dead(edit objects: List<Slot>, live: SlotSet) -> List<Slot> {
+  claim objects == survivors(old objects, live) and result == dead(old objects, live)
+
+  bounds = List.filled_by(objects.size.ceil_div(batch_size) + 1, at => {
+    min(at * batch_size, objects.size)
+  })
+
+  spec all = objects
+  freed = parallel.map_parts(edit objects, bounds, (_, edit batch) => take_dead(edit batch, live))
+  prove every at, batch in freed { batch == dead(all[bounds[at]..bounds[at + 1]], live) }
+  prove every at, batch in freed {
+    objects[bounds[at]..bounds[at + 1] - batch.size]
+      == survivors(all[bounds[at]..bounds[at + 1]], live)
+  }
+
+  spec parted = objects
+  var kept = 0
+  for at, batch in freed {
+    invariant objects.size == all.size and 0 <= kept <= bounds[at]
+    invariant objects[..kept] == survivors(all[..bounds[at]], live)
+    invariant objects[bounds[at]..] == parted[bounds[at]..]
+    invariant freed[..at].flat_map(part => part) == dead(all[..bounds[at]], live)
+
+    count = bounds[at + 1] - bounds[at] - batch.size
+    if kept < bounds[at] { objects.copy_items(bounds[at], kept, count) }
+    kept += count
+  }
+
+  objects.truncate(kept)
+  freed.flatten()
+}
+
+spec fn survivors(objects: [Slot], live: SlotSet) -> [Slot] {
+  objects.filter(slot => live.holds(slot))
+}
+
+spec fn dead(objects: [Slot], live: SlotSet) -> [Slot] {
+  objects.filter(slot => not live.holds(slot))
+}
+
+// Moves the live objects to the front, and returns the others.
+fn take_dead(edit objects: [Slot], live: SlotSet) -> List<Slot> {
+  claim result == dead(old objects, live) and result.size <= objects.size
+  claim objects[..objects.size - result.size] == survivors(old objects, live)
+
+  var taken = List<Slot>(), kept = 0
+  for at in 0..objects.size {
+    invariant kept >= 0 and kept + taken.size == at and objects[at..] == (old objects)[at..]
+    invariant objects[..kept] == survivors((old objects)[..at], live)
+    invariant taken == dead((old objects)[..at], live)
+
+    slot = objects[at]
+    if live.has(slot) {
+      objects[kept] = slot
+      kept += 1
+    } else {
+      taken.push(slot)
+    }
+  }
+
+  taken
 }
