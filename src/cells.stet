@@ -3,6 +3,8 @@
 // Each slot has room for two cells, so most objects need no other memory. A larger object's cells
 // are spilled to a run in one flat list, and its slot says where.
 
+part proofs/cells
+
 import ./scans { Scans }
 import ./slots { Slot, capacity, null }
 
@@ -20,6 +22,9 @@ const many_references: u8 = ~form_bits
 // A run shorter than this is kept for the next object of its size. Longer ones wait for compaction.
 const reused_sizes = 32
 
+// One cell of an object.
+pub data Place { holder: Slot, index: Int }
+
 pub type Cells {
   pub readonly tags: List<u8> = [0],
   // An object's cells, or the start and the size of its run.
@@ -31,12 +36,24 @@ pub type Cells {
   free_runs: List<List<u32>> = [],
   // The slots that have been allocated, and not freed since.
   allocated: ProofOnly<SpecSet<Slot>> = proof_only(SpecSet<Slot>()),
+  // The cells that each slot's count stands for.
+  holders: ProofOnly<List<SpecSet<Place>>> = proof_only([SpecSet<Place>()]),
 }
-  claim @pairs.size == @tags.size
+  claim @pairs.size == @tags.size == @holders.size
   claim not @allocated.has(null)
   claim every slot: Slot { @is_laid_out(slot) }
   claim @runs_are_apart()
   claim @free_runs_are_unused()
+  // An object's count is never too low.
+  claim every place: Place {
+    slot = @target(place.holder, place.index)
+    if @has(slot) { @holders.get(slot) is some(counted) and counted.has(place) }
+  }
+  claim every slot: Slot {
+    if @has(slot) and @tags.get(slot) is some(tag) and tag < many_references {
+      @holders[slot].size() <= tag / one_reference
+    }
+  }
 
 pub spec fn Cells.has(self, slot: Slot) -> Bool { @allocated.has(slot) }
 
@@ -54,6 +71,28 @@ pub spec fn Cells.target(self, slot: Slot, index: Int) -> Slot {
   if not 0 <= index < @size_of(slot) { return null }
   if @form_of(slot) != spilled_form { return @word(slot, index) }
   @spilled.get(@word(slot, 0) + index) else null
+}
+
+// At most one cell in the whole heap refers to it, even counting those of garbage.
+pub spec fn Cells.is_held_once(self, slot: Slot) -> Bool {
+  opaque
+  every first: Place {
+    every second: Place {
+      if @target(first.holder, first.index) == slot
+          and @target(second.holder, second.index) == slot {
+        first == second
+      }
+    }
+  }
+}
+
+// Every cell is null or refers to an object.
+pub spec fn Cells.has_no_dangling(self) -> Bool {
+  every holder: Slot {
+    every index: Int {
+      @target(holder, index) == null or @has(@target(holder, index))
+    }
+  }
 }
 
 pub spec fn Cells.is_same_at(self, other: Cells, slot: Slot) -> Bool {
@@ -130,6 +169,7 @@ pub inline fn Cells.add_slot(edit self) {
 
   @tags.push(0)
   @pairs.push([null, null])
+  @holders = proof_only(@holders + [SpecSet<Place>()])
 }
 
 pub inline fn Cells.has_room(self, count: Int) -> Bool {
@@ -138,7 +178,7 @@ pub inline fn Cells.has_room(self, count: Int) -> Bool {
 
 // Gives a vacant slot this many cells, which are all null.
 pub inline fn Cells.allocate(edit self, slot: Slot, count: Size) {
-  proved require slot != null and not @has(slot)
+  proved require slot != null and not @has(slot) and @has_no_dangling()
   claim @has(slot) and @size_of(slot) == count and @differs_only_at(old self, slot)
   claim every index: Int { @target(slot, index) == null }
 
@@ -152,6 +192,7 @@ pub inline fn Cells.allocate(edit self, slot: Slot, count: Size) {
   }
 
   @allocated = proof_only(@allocated.with_key(slot))
+  @holders = proof_only(@holders.with_item_at(slot, SpecSet<Place>()))
 }
 
 fn Cells.take_run(edit self, count: Size) -> u32 {
@@ -300,6 +341,9 @@ pub inline fn Cells.write(edit self, slot: Slot, index: Int, target: Slot) {
 
   if previous != null and @tags[previous] < many_references { @tags[previous] -= one_reference }
   @tags[target] += if @tags[target] < many_references { one_reference } else { 0 }
+  spec place = Place { holder: slot, index }
+  @holders = proof_only(@holders.with_item_at(previous, @holders[previous].without(place)))
+  @holders = proof_only(@holders.with_item_at(target, @holders[target].with_key(place)))
 }
 
 pub inline fn Cells.prefetch_tag(self, slot: Slot) { @tags.prefetch(slot) }

@@ -63,6 +63,9 @@ pub type Store {
   claim every slot: Slot { @cells.has(slot) == @headers.is_occupied(slot) }
   claim every slot: Slot { @occupied.count_of(slot) == Int(@headers.is_occupied(slot)) }
   claim are_vacant(@free_slots, @headers)
+  // No cell or root refers to a freed object.
+  claim @cells.has_no_dangling()
+  claim every _, slot in @roots { @headers.is_occupied(slot) }
   // Each object has a cell for each of its type's fields.
   claim every slot: Slot {
     if @headers.is_occupied(slot) {
@@ -71,8 +74,12 @@ pub type Store {
     }
   }
   claim every number, counts in @counts_by_type {
-    counts.instances == @occupied.count(slot => @headers.type_at(slot) == number)
+    counts.instances == instances_in(@occupied, @headers, number)
   }
+
+pub spec fn instances_in(objects: [Slot], headers: Headers, type_number: Int) -> Int {
+  objects.count(slot => headers.type_at(slot) == type_number)
+}
 
 // Each of these slots can take an object, and none is there twice.
 spec fn are_vacant(free_slots: [Slot], headers: Headers) -> Bool {
@@ -152,8 +159,8 @@ pub inline fn Store.allocate(edit self, of: Type, item_count: Size) -> Object fa
   @occupied.push(slot)
   object = Object { slot, generation: @headers.occupy(slot, of.number) }
   prove every number in 0..@counts_by_type.size {
-    (old @occupied).count(other => @headers.type_at(other) == number)
-      == (old @occupied).count(other => (old @headers).type_at(other) == number)
+    instances_in(old @occupied, @headers, number)
+      == instances_in(old @occupied, old @headers, number)
   }
 
   object
@@ -265,6 +272,14 @@ pub fn Store.slot_count(self) -> Size { @headers.slot_count() }
 
 // Frees the objects that aren't live.
 pub fn Store.sweep(edit self, live: SlotSet) {
+  proved require every _, slot in @roots { live.holds(slot) }
+  proved require every holder: Slot {
+    every index: Int {
+      target = @cells.target(holder, index)
+      if live.holds(holder) and target != null { live.holds(target) }
+    }
+  }
+
   claim @occupied == (old @occupied).filter(slot => live.holds(slot))
   claim @cells.tags.size == old @cells.tags.size
   claim every slot: Slot {
@@ -276,37 +291,44 @@ pub fn Store.sweep(edit self, live: SlotSet) {
   }
 
   freed = remove_dead(edit @occupied, live)
+  prove every slot: Slot {
+    freed.count_of(slot) == Int(@headers.is_occupied(slot) and not live.holds(slot))
+  }
+
+  prove every slot: Slot {
+    freed.has(slot) == (@headers.is_occupied(slot) and not live.holds(slot))
+  }
+
+  free(freed, edit @headers, edit @cells, edit @counts_by_type, edit @free_slots)
+  proof counts_after_sweep(old @occupied, live, old @headers, @headers)
+}
+
+// It takes the store's parts, since the store as a whole isn't in order until it's done.
+inline fn free(
+  freed: [Slot],
+  edit headers: Headers,
+  edit memory: Cells,
+  edit counts_by_type: List<Counts>,
+  edit free_slots: List<Slot>,
+) {
+  proved require are_vacant(free_slots, headers) and not headers.is_occupied(null)
+  proved require every slot: Slot { freed.count_of(slot) <= Int(headers.is_occupied(slot)) }
+  claim are_vacant(free_slots, headers)
+  claim are_freed(freed, headers, old headers, memory, old memory)
+  claim are_discounted(freed, old headers, counts_by_type, old counts_by_type)
+
   for at, slot in freed {
-    invariant @cells.tags.size == @headers.slot_count() == (old @headers).slot_count()
-    invariant every other: Slot {
-      if freed[..at].has(other) {
-        is_vacated(@headers, old @headers, other) and not @cells.has(other)
-      } else {
-        @headers.is_same_at(old @headers, other) and @cells.is_same_at(old @cells, other)
-      }
-    }
+    invariant are_vacant(free_slots, headers)
+    invariant are_freed(freed[..at], headers, old headers, memory, old memory)
+    invariant are_discounted(freed[..at], old headers, counts_by_type, old counts_by_type)
 
-    invariant are_vacant(@free_slots, @headers)
-    invariant @counts_by_type.size == old @counts_by_type.size
-    invariant every number, counts in @counts_by_type {
-      counts.fields == (old @counts_by_type)[number].fields
-        and counts.instances
-          == (old @counts_by_type)[number].instances
-            - freed[..at].count(other => (old @headers).type_at(other) == number)
-    }
-
-    if freed.get(at + 48) is some(later) { prefetch_slot(@headers, @cells, later) }
-    @counts_by_type[@headers.type_number(slot)].instances -= 1
-    @cells.free(slot)
-    if @headers.vacate(slot) { @free_slots.push(slot) }
+    if freed.get(at + 48) is some(later) { prefetch_slot(headers, memory, later) }
+    counts_by_type[headers.type_number(slot)].instances -= 1
+    memory.free(slot)
+    if headers.vacate(slot) { free_slots.push(slot) }
   }
 
-  @cells.tidy()
-  prove every number, counts in @counts_by_type {
-    counts.instances == @occupied.count(slot => @headers.type_at(slot) == number)
-  } by {
-    count_survivors(old @occupied, live, old @headers, @headers, number)
-  }
+  memory.tidy()
 }
 
 pub spec fn is_vacated(headers: Headers, before: Headers, slot: Slot) -> Bool {
