@@ -308,6 +308,10 @@ pub inline fn Cells.scan(self, slot: Slot) -> [Slot] {
 pub inline fn Cells.peek(self, slot: Slot) -> [Slot] { @of(slot).first_items(4) }
 
 inline fn Cells.run_of(self, slot: Slot) -> [Slot] {
+  proved require @form_of(slot) == spilled_form
+  claim result.size == @size_of(slot)
+  claim every index, target in result { target == @target(slot, index) }
+
   [start, count] = @pairs[slot]
   @spilled[start..Int(start) + count]
 }

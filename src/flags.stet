@@ -2,7 +2,7 @@
 
 import masks
 import ./cells { Cells }
-import ./slots { SlotSet }
+import ./slots { Slot, SlotSet }
 
 // A copy of the object's form, which is 0 if it has no cells.
 pub const form = cells.form_bits
@@ -26,6 +26,17 @@ pub const open: u8 = 128
 
 // Whether there's nothing to learn from another reference to the object.
 pub inline fn is_settled(flags: u8) -> Bool { flags & (open | wants_second_reference) == open }
+
+// Each object's flags have its form, and say that it needs a visit if two cells refer to it.
+pub spec fn describe(by_slot: [u8], memory: Cells) -> Bool {
+  every slot: Slot {
+    if memory.has(slot) {
+      by_slot.get(slot) is some(found)
+        and found & form == memory.form_of(slot)
+        and (found & needs_visit != 0 or memory.is_held_once(slot))
+    }
+  }
+}
 
 // The flags that marking starts with, given those of the first slots' assertions. They're padded
 // to a whole number of a SlotSet's words.

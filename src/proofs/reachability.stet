@@ -1,0 +1,70 @@
+part of reachability
+
+pub proof fn roots_are_reached(heap: Snapshot) {
+  claim heap.reaches(null)
+
+  prove heap.can_follow(Walk { slots: [null] })
+}
+
+pub proof fn reference_leads_on(heap: Snapshot, holder: Slot, slot: Slot) {
+  require heap.reaches(holder), heap.refers_to(holder, slot)
+  claim heap.reaches(slot)
+
+  prove every walk: Walk {
+    if heap.can_follow(walk) and walk.slots.last() == holder { heap.reaches(slot) }
+  } by {
+    prove heap.can_follow(Walk { slots: walk.slots + [slot] })
+  }
+}
+
+// A set that has the roots, and that no reference leads out of, has all that's reachable.
+pub proof fn closed_set_has_all(heap: Snapshot, is_member: fn(Slot) -> Bool) {
+  require is_member(null)
+  require every holder: Slot {
+    every index: Int {
+      if is_member(holder) { is_member(heap.target(holder, index)) }
+    }
+  }
+
+  claim every slot: Slot {
+    if heap.reaches(slot) { is_member(slot) }
+  }
+
+  prove every walk: Walk {
+    if heap.can_follow(walk) {
+      every at in 0..walk.slots.size { is_member(walk.slots[at]) }
+    }
+  }
+}
+
+pub proof fn reachable_objects_exist(heap: Snapshot) {
+  require heap.is_whole()
+  claim every slot: Slot {
+    if heap.reaches(slot) { slot == null or heap.cells.has(slot) }
+  }
+
+  closed_set_has_all(heap, slot => slot == null or heap.cells.has(slot))
+}
+
+pub proof fn no_way_around_itself(heap: Snapshot, owner: Slot) {
+  claim not heap.reaches_around(owner, owner)
+}
+
+// An object that only one cell refers to is unshared, and is owned by whatever owns its holder.
+pub proof fn only_holder_owns(heap: Snapshot, holder: Slot, slot: Slot, owner: Slot) {
+  require heap.refers_to(holder, slot), heap.cells.is_held_once(slot), not heap.roots.has(slot)
+  require not heap.reaches_around(holder, owner)
+  claim not heap.is_shared(slot) and not heap.reaches_around(slot, owner)
+
+  prove every other: Place {
+    if heap.target(other.holder, other.index) == slot { other.holder == holder }
+  }
+
+  prove every walk: Walk {
+    if heap.can_follow(walk) and walk.slots.last() == slot { walk.slots.has(owner) }
+  } by {
+    shorter = Walk { slots: walk.slots[..walk.slots.size - 1] }
+    prove heap.refers_to(walk.slots[walk.slots.size - 2], slot)
+    prove heap.can_follow(shorter) and shorter.slots.last() == holder
+  }
+}
