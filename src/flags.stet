@@ -25,7 +25,27 @@ pub const reached: u8 = 64
 pub const open: u8 = 128
 
 // Whether there's nothing to learn from another reference to the object.
-pub inline fn is_settled(flags: u8) -> Bool { flags & (open | wants_second_reference) == open }
+pub inline fn is_settled(flags: u8) -> Bool {
+  claim result == (flags & open != 0 and flags & wants_second_reference == 0)
+
+  flags & (open | wants_second_reference) == open
+}
+
+// Whether two bytes agree on the flags that marking never changes.
+pub spec fn have_same_nature(a: u8, b: u8) -> Bool {
+  a & form == b & form
+    and a & owner == b & owner
+    and a & owned == b & owned
+    and a & needs_visit == b & needs_visit
+}
+
+// Marking can start from these flags.
+pub spec fn are_fresh(by_slot: [u8], memory: Cells) -> Bool {
+  by_slot.size % 64 == 0
+    and describe(by_slot, memory)
+    and by_slot.get(slots.null) == reached | open
+    and every slot in 1..by_slot.size { by_slot[slot] & reached == 0 and by_slot[slot] & open == 0 }
+}
 
 // Each object's flags have its form, and say that it needs a visit if two cells refer to it.
 pub spec fn describe(by_slot: [u8], memory: Cells) -> Bool {
@@ -57,8 +77,16 @@ pub simd fn initial(memory: Cells, asserted: [u8]) -> List<u8> {
 
 // The slots that have any of the wanted flags.
 pub simd fn slots_with(flags: [u8], wanted: u8) -> SlotSet {
+  claim every slot: Slot {
+    result.holds(slot) == (slot / 64 < flags.size / 64 and flags[slot] & wanted != 0)
+  }
+
   var words = List.filled(flags.size / 64, u64(0))
   for at, edit word in words {
+    invariant every slot in 0..at * 64 {
+      has_bit(words[slot / 64], slot % 64) == (flags[slot] & wanted != 0)
+    }
+
     block = flags.chunk(at, 64)
     word = masks.bitmask_x64(k => block[k] & wanted != 0)
   }

@@ -75,7 +75,8 @@ pub spec fn Marked.is_right(self, view: View) -> Bool {
           and not heap.reaches_around(slot, member.owner)
           and if slot != member.owner {
             @objects.holds(slot)
-              and view.flags_of(slot) & not_private == 0
+              and view.flags_of(slot) & flags.owner == 0
+              and view.flags_of(slot) & flags.needs_visit == 0
               and not heap.is_shared(slot)
           }
       }
@@ -100,7 +101,7 @@ spec fn Marked.has_scanned(self, view: View, member: Member) -> Bool {
 }
 
 // A reference from an owner's tree has had it refused, or stays in it, or tells nothing new.
-spec fn Marked.has_followed(self, view: View, owner: Slot, target: Slot) -> Bool {
+pub spec fn Marked.has_followed(self, view: View, owner: Slot, target: Slot) -> Bool {
   found = view.flags_of(target)
   @refused.has(owner)
     or flags.is_settled(found)
