@@ -99,6 +99,12 @@ pub spec fn Store.has_freed(self, object: Object) -> Bool {
   object.generation < @headers.generation_at(object.slot)
 }
 
+// It's here, or no other object has had its slot since.
+pub spec fn Store.is_last_in_slot(self, object: Object) -> Bool {
+  @headers.generation_at(object.slot)
+    == object.generation + Int(not @headers.is_occupied(object.slot))
+}
+
 // The object that a cell or a root stands for, if it holds this slot.
 pub spec fn Store.referent(self, slot: Slot) -> Object? {
   if slot == null { none } else { Object { slot, generation: @headers.generation_at(slot) } }
@@ -209,6 +215,10 @@ pub inline fn object_in(headers: Headers, slot: Slot) -> Object {
 
 // The object that's in a slot, or that was the last to be freed from it.
 pub fn Store.last_object_in(self, slot: Slot) -> Object {
+  claim every object: Object {
+    if object.slot == slot and @is_last_in_slot(object) { result == object }
+  }
+
   object = @object_in(slot)
   if @has(object) { object } else { Object { slot, generation: object.generation - 1 } }
 }
