@@ -2,14 +2,18 @@
 
 pub module
 
+part src/proofs/heapcheck
+
 import parallel
 import ./src/assertions { Assertions }
 import ./src/cells { Cells }
 import ./src/checking
+import ./src/flags
 import ./src/marking { Marks }
 import ./src/ownership { Ownership }
 import ./src/paths
 import ./src/private_trees { Source }
+import ./src/reachability
 import ./src/report
 import ./src/scans { Scans, Uncounted }
 import ./src/slots { Slot, SlotSet }
@@ -28,6 +32,9 @@ pub type Step = paths.Step
 pub type Label = paths.Label
 
 pub type ObjectHeap { memory: Store, asserted: Assertions }
+  claim @asserted.is_in_order()
+  // No assertion passes to the next object in its subject's slot, or in an attached owner's.
+  claim @asserted.are_about(@memory) and @asserted.have_owners_in(@memory)
   // A freed object never comes back, whatever takes its place.
   claim every pub method {
     every object: Object {
@@ -81,6 +88,7 @@ pub fn ObjectHeap.type_of(self, object: Object) -> Type fails Misuse {
 
 pub inline fn ObjectHeap.get(self, object: Object, field: Field) -> Object? fails Misuse {
   claim if not @has(object) { fails }
+  claim if succeeds and result is some(target) { @has(target) }
 
   @memory.read_cell(object.slot, @memory.field_cell(object, field))
 }
@@ -88,6 +96,7 @@ pub inline fn ObjectHeap.get(self, object: Object, field: Field) -> Object? fail
 pub inline fn ObjectHeap.set(edit self, object: Object, field: Field, target: Object?)
     fails Misuse {
   claim if succeeds { @has(object) and @is_storable(target) } else { identical(self, old self) }
+  claim if succeeds { @get(object, field) == target }
 
   @memory.write_cell(object.slot, @memory.field_cell(object, field), target)
 }
@@ -98,6 +107,7 @@ pub fn ObjectHeap.item_count(self, object: Object) -> Size fails Misuse {
 
 pub inline fn ObjectHeap.item(self, object: Object, index: Int) -> Object? fails Misuse {
   claim if not @has(object) { fails }
+  claim if succeeds and result is some(target) { @has(target) }
 
   @memory.read_cell(object.slot, @memory.item_cell(object, index))
 }
@@ -105,11 +115,16 @@ pub inline fn ObjectHeap.item(self, object: Object, index: Int) -> Object? fails
 pub inline fn ObjectHeap.set_item(edit self, object: Object, index: Int, target: Object?)
     fails Misuse {
   claim if succeeds { @has(object) and @is_storable(target) } else { identical(self, old self) }
+  claim if succeeds { @item(object, index) == target }
 
   @memory.write_cell(object.slot, @memory.item_cell(object, index), target)
 }
 
-pub fn ObjectHeap.root(self, name: Str) -> Object? { @memory.root(name) }
+pub fn ObjectHeap.root(self, name: Str) -> Object? {
+  claim if result is some(target) { @has(target) }
+
+  @memory.root(name)
+}
 
 // Points a named root at an object, as a global or a local variable would. none removes the root.
 pub fn ObjectHeap.set_root(edit self, name: Str, target: Object?) fails Misuse {
@@ -177,22 +192,39 @@ pub fn ObjectHeap.collect(edit self) -> Report {
   // Tests count the calls of `scan` and `each_of`, so there's to be no other way to scan an object.
   claim never uses Cells.of except [Cells.scan, Cells.peek]
 
-  // Each object either stays or is freed for good, and no other appears.
+  // It keeps exactly the objects that a root leads to, and frees the others for good.
+  claim every object: Object { @has(object) == (old self).can_reach(object) }
   claim every object: Object {
-    if (old self).has(object) { @has(object) != @has_freed(object) } else { not @has(object) }
+    if (old self).has(object) { @has(object) or @has_freed(object) }
   }
 
+  // It leaves the survivors and the roots as they were.
+  claim every object: Object {
+    if @has(object) { @reads_the_same_as(old self, object) }
+  }
+
+  claim every name: Text { @root(name) == (old self).root(name) }
+  claim result.live_count == @object_count() == (old self).object_count() - result.freed_count
+
+  proof reachability.reachable_set_is_closed(@memory.snapshot())
   with Scans = Uncounted {} { @collect_noting_scans() }
 }
 
 fn ObjectHeap.collect_noting_scans(edit self) -> Report {
+  claim result.live_count == @object_count() == (old self).object_count() - result.freed_count
+  claim @memory.is_swept_from(old @memory)
+
+  spec heap = @memory.snapshot()
   count_before = @object_count()
   watched = @asserted.prepare(@memory)
+  spec prepared = @asserted
   source = Source { cells: @memory.cells, asserted_owners: @asserted.owners }
   var marks = Marks.of(source, @memory.roots.values(), watched)
   var owners = Ownership.of(source, edit marks)
   rescanned_count = owners.rescanned_count()
   live = marks.live()
+  proof reachability.reachable_set_is_closed(heap)
+  proof reachability.reachable_objects_exist(heap)
 
   // Starting another core would cost a small heap more than it saves.
   broken = if count_before > slots.batch_size {
@@ -205,7 +237,19 @@ fn ObjectHeap.collect_noting_scans(edit self) -> Report {
     settle(edit @asserted, edit marks, edit owners, live)
   }
 
+  spec pruned = @asserted
+  proof pruned_fit_the_swept_heap(prepared, pruned, old @memory, @memory, live)
   @asserted.move_to_list(@memory, broken)
+  proof attached_owners_survive(
+    prepared,
+    pruned,
+    @asserted,
+    old @memory,
+    @memory,
+    marks,
+    live,
+    broken,
+  )
   Report {
     failures: checking.find_failures(@memory, marks, owners, @asserted),
     live_count: @object_count(),
@@ -222,6 +266,11 @@ fn settle(
   edit owners: Ownership,
   live: SlotSet,
 ) -> List<Slot> {
+  proved require live.holds(slots.null) and asserted.is_in_order()
+  proved require marks.is_complete() and asserted.owners == marks.asserted_owners
+  claim asserted.is_pruned_from(old asserted, live) and asserted.is_in_order()
+  claim marks.is_complete() and has_all_broken(marks, result)
+
   asserted.prune(live)
   owners.broken_subjects(edit marks, asserted.owners) + marks.second_references.keys()
 }
@@ -233,3 +282,16 @@ pub spec fn ObjectHeap.is_storable(self, target: Object?) -> Bool {
 
 // Whether the object was here once, and a collection has freed it.
 pub spec fn ObjectHeap.has_freed(self, object: Object) -> Bool { @memory.has_freed(object) }
+
+// Whether some chain of fields and items leads to the object from a root.
+pub spec fn ObjectHeap.can_reach(self, object: Object) -> Bool {
+  @memory.holds(object) and @memory.snapshot().reaches(object.slot)
+}
+
+// An object has the same type in both heaps, and as many cells, which hold the same handles.
+pub spec fn ObjectHeap.reads_the_same_as(self, other: ObjectHeap, object: Object) -> Bool {
+  slot = object.slot
+  @memory.headers.type_at(slot) == other.memory.headers.type_at(slot)
+    and @memory.cells.size_of(slot) == other.memory.cells.size_of(slot)
+    and every cell: Int { @memory.cell(slot, cell) == other.memory.cell(slot, cell) }
+}

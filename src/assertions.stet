@@ -241,10 +241,7 @@ inline fn Assertions.doubt(edit self, owner: Slot) {
 // Moves the assertions that are attached to these slots, if any, to the list.
 pub fn Assertions.move_to_list(edit self, memory: Store, subjects: [Slot]) {
   proved require @are_about(memory)
-  proved require every slot: Slot {
-    if @attached_owner(slot) is some(owner) { memory.is_last_in_slot(owner) }
-  }
-
+  proved require @can_name_owners_in(memory)
   claim @has_moved(old self, subjects)
 
   count_before = @listed.size
@@ -361,14 +358,7 @@ fn Assertions.settle_doubts(edit self) {
 // Forgets the assertions that were withdrawn, and those about an object that doesn't survive.
 pub fn Assertions.prune(edit self, live: SlotSet) {
   proved require live.holds(null)
-  claim every number: Int {
-    @standing.get(number) == if_live((old @standing).get(number), live)
-  }
-
-  claim every entry in @listed { not entry.is_withdrawn and (old @listed).has(entry) }
-  claim every slot: Slot {
-    if live.holds(slot) { @keeps_all_at(old self, slot) } else { not @is_attached(slot) }
-  }
+  claim @is_pruned_from(old self, live)
 
   @prune_listed(live)
   spec listing = self

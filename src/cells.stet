@@ -318,6 +318,8 @@ inline fn Cells.run_of(self, slot: Slot) -> [Slot] {
 
 // Scans an object's cells, and perhaps some nulls, given any byte that has its form in form_bits.
 pub inline fn Cells.each_of(self, slot: Slot, form: u8, visit: fn(Slot)) {
+  proved require form & form_bits == @form_of(slot)
+
   Scans.note(slot)
   if form & form_bits == spilled_form {
     for target in @run_of(slot) { visit(target) }

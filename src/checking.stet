@@ -24,6 +24,7 @@ type Checker {
   known_by_route: List<KnownTrails> = List.filled(Route.all.size, KnownTrails.new()),
   instances: read Instances,
 }
+  claim @marks.is_indexed()
 
 // The heap has to have been swept, and the assertions pruned, so that each is about a live object.
 // Any that's false has to be listed.
@@ -33,6 +34,9 @@ pub fn find_failures(
   take owners: Ownership,
   asserted: Assertions,
 ) -> List<Failure> {
+  proved require marks.is_complete()
+    and marks.is_of(Source { cells: memory.cells, asserted_owners: asserted.owners })
+
   entries = asserted.listed[..]
   if entries.all(entry => is_kept_limit(memory, entry.assertion)) { return [] }
   marks.index_visits()
@@ -128,6 +132,8 @@ fn Checker.refute_at_most(edit self, of: Type, limit: Size) -> Evidence? {
 
 // One pass serves every limit that's broken.
 fn instances_over_limits(memory: Store, marks: Marks, entries: [Entry]) -> Instances {
+  proved require marks.is_indexed()
+
   var numbers = Set<u32>()
   for entry in entries {
     if entry.assertion is :at_most(of, limit) and memory.instance_count(of) > limit {

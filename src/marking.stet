@@ -197,7 +197,19 @@ fn Marks.mark_private_trees(edit self, source: Source) -> SlotSet {
 
 // Scans the private trees a second time, for the paths to their objects.
 pub fn Marks.log_private_trees(edit self, source: Source) {
+  proved require @is_complete() and @is_of(source)
+  claim @is_complete() and @is_indexed() and (old @visits).is_prefix_of(@visits)
+  claim every slot: Slot { @is_reached(slot) == @heap.reaches(slot) }
+
+  prove @is_done_up_to(@regions.size)
+  proof complete_marks_are_exact(self)
   @scan_regions_of(source, replace(edit @private_owners, SlotSet.new(0)), 1, @regions.size)
+  prove @regions.size == old @regions.size by {
+    if @regions.size > old @regions.size { new_owner_is_new(self, old self, old @regions.size) }
+  }
+
+  prove @is_done_up_to(@regions.size)
+  proof no_trees_means_all_logged(self)
   @index_visits()
 }
 
@@ -402,7 +414,7 @@ fn Marks.revisit(edit self, reference: Reference, slot: Slot, from: u32) {
 
 // This has to be called before visit_to.
 pub fn Marks.index_visits(edit self) {
-  claim @is_indexed()
+  claim @is_indexed() and @is_complete() == (old self).is_complete()
 
   @visit_by_slot.grow_to(@flags.size, roots_visit)
   for visit in @indexed_count..@visits.size {
@@ -445,9 +457,23 @@ pub fn Marks.parent_of(self, region: u32) -> u32 { @region_of(@via(@regions[regi
 // The objects whose attached assertions of ownership may be false. Without a crossing, the only way
 // into a region is through its owner.
 pub fn Marks.doubtfully_owned(self) -> List<VisitId> {
+  proved require @is_complete()
+  claim every visit in result { 0 < visit < @visits.size }
+  claim every slot: Slot {
+    if @heap.reaches(slot) and @watches(slot, flags.owned) {
+      result.has(VisitId(@visit_of(slot))) or @has_live_owner(slot)
+    }
+  }
+
+  proof owned_objects_are_accounted_for(self)
   if @crossings.is_empty() { return @strays }
   var owned = List<VisitId>()
   for at, visit in @visits {
+    invariant every earlier in owned { 0 < earlier < at }
+    invariant every earlier in 1..at {
+      not @watches(@slot_at(earlier), flags.owned) or owned.has(VisitId(earlier))
+    }
+
     if @flags[visit.slot] & flags.owned != 0 { owned.push(VisitId(at)) }
   }
 

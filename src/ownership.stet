@@ -6,9 +6,10 @@
 // that marking took to them. Any way around an owner shows in that graph's independent trees.
 
 import ./ancestry { Ancestry }
+import ./flags
 import ./marking { Marks, Reference, VisitId, open_region, roots_visit }
 import ./private_trees { Source }
-import ./slots { Slot }
+import ./slots { Slot, null }
 import ./spanning_trees { Edge, Tree }
 
 // A spanning tree of the live objects. Blue and red are marking's tree, with its references into
@@ -48,6 +49,8 @@ pub type Ownership {
 }
 
 pub fn Ownership.of(source: Source, edit marks: Marks) -> Ownership {
+  claim marks.is_complete() == (old marks).is_complete()
+
   if marks.crossings.is_empty() { return Ownership {} }
   marks.index_visits()
   graph = Graph.of(source, marks)
@@ -103,14 +106,32 @@ pub fn Ownership.broken_subjects(
   edit marks: Marks,
   asserted_owners: [Slot],
 ) -> List<Slot> {
+  proved require marks.is_complete() and asserted_owners == marks.asserted_owners
+  claim marks.is_complete() and every slot in result { slot != null and marks.is_reached(slot) }
+
+  // It has each that has outlived its owner.
+  claim every slot: Slot {
+    if marks.heap.reaches(slot) and marks.watches(slot, flags.owned) and not result.has(slot) {
+      marks.has_live_owner(slot)
+    }
+  }
+
   suspects = marks.doubtfully_owned()
-  if not suspects.is_empty() { marks.index_visits() }
+  if suspects.is_empty() { return [] }
+  marks.index_visits()
 
   // Each step is a loop of its own, so that its waits for memory overlap.
   owner_slots = suspects.map(visit => asserted_owners[marks.slot_of(visit)])
   owners = owner_slots.map(slot => marks.visit_to(slot))
   var broken = List<Slot>()
   for at, suspect in suspects {
+    invariant every slot in broken { slot != null and marks.is_reached(slot) }
+    invariant every earlier in 0..at {
+      marks.has_live_owner(marks.slot_at(suspects[earlier]))
+        or broken.has(marks.slot_at(suspects[earlier]))
+    }
+
+    prove owners[at] == marks.visit_of(asserted_owners[marks.slot_at(suspect)])
     if owners[at] == roots_visit or @route_around(marks, owners[at], suspect) is not none {
       broken.push(marks.slot_of(suspect))
     }
@@ -130,6 +151,8 @@ pub inline fn Ownership.via(self, marks: Marks, route: Route, visit: VisitId) ->
 }
 
 fn Graph.of(source: Source, marks: Marks) -> Graph {
+  proved require marks.is_indexed()
+
   var graph = Graph { node_by_visit: List.filled(marks.visits.size, open_node) }
 
   // One crossing stands for all those from its region to its target, since any of their holders

@@ -5,6 +5,7 @@ part proofs/store
 import parallel
 import ./cells { Cells }
 import ./headers { Headers }
+import ./reachability { Snapshot }
 import ./slots { Slot, SlotSet, batch_size, capacity, null }
 
 // Refers to an object, and doesn't keep it alive. Use it only with the heap that it came from.
@@ -89,6 +90,10 @@ spec fn are_vacant(free_slots: [Slot], headers: Headers) -> Bool {
   }
 }
 
+pub spec fn Store.snapshot(self) -> Snapshot {
+  Snapshot { cells: @cells, roots: @roots.entry_list().map(entry => entry.value) }
+}
+
 // The same as `has`.
 pub spec fn Store.holds(self, object: Object) -> Bool {
   @headers.is_occupied(object.slot) and @headers.generation_at(object.slot) == object.generation
@@ -105,14 +110,30 @@ pub spec fn Store.is_last_in_slot(self, object: Object) -> Bool {
     == object.generation + Int(not @headers.is_occupied(object.slot))
 }
 
-// The object that a cell or a root stands for, if it holds this slot.
-pub spec fn Store.referent(self, slot: Slot) -> Object? {
+// The handle that one of an object's cells holds.
+pub spec fn Store.cell(self, holder: Slot, index: Int) -> Object? {
+  slot = @cells.target(holder, index)
   if slot == null { none } else { Object { slot, generation: @headers.generation_at(slot) } }
 }
 
 // Whether a slot has the same object, with the same type and cells, or is vacant in both.
 pub spec fn Store.is_same_at(self, other: Store, slot: Slot) -> Bool {
   @headers.is_same_at(other.headers, slot) and @cells.is_same_at(other.cells, slot)
+}
+
+// The unreachable objects have been freed, and all else is as it was.
+pub spec fn Store.is_swept_from(self, before: Store) -> Bool {
+  heap = before.snapshot()
+  identical(@roots, before.roots)
+    and identical(@types, before.types)
+    and @occupied == before.occupied.filter(slot => heap.reaches(slot))
+    and every slot: Slot {
+      if before.headers.is_occupied(slot) and not heap.reaches(slot) {
+        is_vacated(@headers, before.headers, slot)
+      } else {
+        @is_same_at(before, slot)
+      }
+    }
 }
 
 pub fn Store.new() -> Store { Store {} }
@@ -260,12 +281,22 @@ pub inline fn Store.item_cell(self, object: Object, index: Int) -> Size fails Mi
 }
 
 pub inline fn Store.read_cell(self, holder: Slot, cell: Size) -> Object? {
+  claim result == @cell(holder, cell)
+  claim if result is some(object) { @holds(object) }
+
   slot = @cells.of(holder)[cell]
   if slot == null { none } else { @object_in(slot) }
 }
 
 pub inline fn Store.write_cell(edit self, holder: Slot, cell: Size, target: Object?) fails Misuse {
   proved require cell < @cells.size_of(holder)
+  claim if succeeds {
+    @cell(holder, cell) == target
+      and @cells.differs_only_at(old @cells, holder)
+      and @cells.size_of(holder) == (old @cells).size_of(holder)
+  } else {
+    identical(self, old self)
+  }
 
   slot = if target is some(object) { @slot_of(object) } else { null }
   @cells.write(holder, cell, slot)
@@ -282,6 +313,14 @@ pub fn Store.slot_count(self) -> Size { @headers.slot_count() }
 
 // Frees the objects that aren't live.
 pub fn Store.sweep(edit self, live: SlotSet) {
+  proved require every slot: Slot { live.holds(slot) == @snapshot().reaches(slot) }
+  claim @is_swept_from(old self)
+
+  proof reachability.reachable_set_is_closed(@snapshot())
+  @keep_only(live)
+}
+
+inline fn Store.keep_only(edit self, live: SlotSet) {
   proved require every _, slot in @roots { live.holds(slot) }
   proved require every holder: Slot {
     every index: Int {

@@ -134,6 +134,17 @@ pub spec fn Assertions.has_moved(self, before: Assertions, subjects: [Slot]) -> 
     }
 }
 
+// Only the assertions about live objects are left, each where it was.
+pub spec fn Assertions.is_pruned_from(self, before: Assertions, live: SlotSet) -> Bool {
+  (every number: Int {
+    @standing.get(number) == if_live(before.standing.get(number), live)
+  })
+    and (every entry in @listed { not entry.is_withdrawn and before.listed.has(entry) })
+    and every slot: Slot {
+      if live.holds(slot) { @keeps_all_at(before, slot) } else { not @is_attached(slot) }
+    }
+}
+
 pub spec fn if_live(assertion: Assertion?, live: SlotSet) -> Assertion? {
   if assertion is some(made) and live.holds(subject_of(made)) { made } else { none }
 }
@@ -166,6 +177,13 @@ pub spec fn Assertions.attached_owner(self, slot: Slot) -> Object? {
 pub spec fn Assertions.have_owners_in(self, memory: Store) -> Bool {
   every slot: Slot {
     if @attached_owner(slot) is some(owner) { memory.holds(owner) and @knows_owner(owner.slot) }
+  }
+}
+
+// An attached owner may have been freed, but its slot hasn't been used again.
+pub spec fn Assertions.can_name_owners_in(self, memory: Store) -> Bool {
+  every slot: Slot {
+    if @attached_owner(slot) is some(owner) { memory.is_last_in_slot(owner) }
   }
 }
 

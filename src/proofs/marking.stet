@@ -32,9 +32,7 @@ spec fn Marks.wants_second(self, slot: Slot) -> Bool {
 }
 
 // Whether marking started with this flag on the slot.
-pub spec fn Marks.watches(self, slot: Slot, flag: u8) -> Bool {
-  (@watched.get(slot) else 0) & flag != 0
-}
+pub spec fn Marks.watches(self, slot: Slot, flag: u8) -> Bool { flags.is_set(@watched, slot, flag) }
 
 // Whether the reference is really there, and leads to the slot.
 pub spec fn Marks.leads_to(self, reference: Reference, slot: Slot) -> Bool {
@@ -64,6 +62,7 @@ spec fn Marks.has_right_flags(self) -> Bool {
 // The log has each marked object once.
 spec fn Marks.logs_each_once(self) -> Bool {
   @visits.size == @followed.size > 0
+    and @visits.size <= 1 << 32
     and @slot_at(roots_visit) == null
     and (every visit in 0..@visits.size { @visit_of(@slot_at(visit)) == visit })
     and every slot: Slot {
@@ -362,4 +361,44 @@ spec fn Marks.is_found(self, slot: Slot) -> Bool {
 
 spec fn Marks.is_below_private_owner(self, slot: Slot) -> Bool {
   any owner: Slot { owner != slot and @members.has(Member { slot, owner }) }
+}
+
+// The owner that's attached to the slot is reachable.
+pub spec fn Marks.has_live_owner(self, slot: Slot) -> Bool {
+  @asserted_owners.get(slot) is some(owner) and @heap.reaches(owner)
+}
+
+// An object with an attached owner is in that owner's private tree or region, or else it's a stray.
+proof fn owned_objects_are_accounted_for(marks: Marks) {
+  require marks.is_complete()
+  claim every slot: Slot {
+    if marks.heap.reaches(slot)
+        and marks.watches(slot, flags.owned)
+        and not marks.has_live_owner(slot) {
+      0 < marks.visit_of(slot) < marks.visits.size
+        and marks.slot_at(marks.visit_of(slot)) == slot
+        and marks.strays.has(VisitId(marks.visit_of(slot)))
+    }
+  }
+
+  complete_marks_are_exact(marks)
+}
+
+proof fn no_trees_means_all_logged(marks: Marks) {
+  require marks.is_complete(), every slot: Slot { not marks.private_owners.holds(slot) }
+  claim every slot: Slot { marks.is_reached(slot) == marks.heap.reaches(slot) }
+
+  complete_marks_are_exact(marks)
+  all_are_scanned(marks)
+  prove every holder: Slot {
+    every index: Int {
+      if marks.is_reached(holder) { marks.is_reached(marks.heap.target(holder, index)) }
+    }
+  } by {
+    if 0 <= index < marks.heap.size_of(holder) {
+      prove marks.has_noted(marks.visit_of(holder), index)
+    }
+  }
+
+  reachability.closed_set_has_all(marks.heap, slot => marks.is_reached(slot))
 }

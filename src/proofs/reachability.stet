@@ -68,3 +68,28 @@ pub proof fn only_holder_owns(heap: Snapshot, holder: Slot, slot: Slot, owner: S
     prove heap.can_follow(shorter) and shorter.slots.last() == holder
   }
 }
+
+pub proof fn reachable_set_is_closed(heap: Snapshot) {
+  require heap.roots.size <= Int.max_value()
+  claim heap.reaches(null) and every slot in heap.roots { heap.reaches(slot) }
+  claim every holder: Slot {
+    every index: Int {
+      if heap.reaches(holder) { heap.reaches(heap.cells.target(holder, index)) }
+    }
+  }
+
+  roots_are_reached(heap)
+  prove every holder: Slot {
+    every index: Int {
+      if heap.reaches(holder) { heap.reaches(heap.target(holder, index)) }
+    }
+  } by {
+    if heap.target(holder, index) != null {
+      reference_leads_on(heap, holder, heap.target(holder, index))
+    }
+  }
+
+  prove every at, slot in heap.roots { heap.reaches(slot) } by {
+    prove heap.target(null, at) == slot
+  }
+}
