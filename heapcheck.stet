@@ -13,7 +13,7 @@ import ./src/marking { Marks }
 import ./src/ownership { Ownership }
 import ./src/paths
 import ./src/private_trees { Source }
-import ./src/reachability
+import ./src/reachability { Snapshot }
 import ./src/report
 import ./src/scans { Scans, Uncounted }
 import ./src/slots { Slot, SlotSet }
@@ -41,6 +41,15 @@ pub type ObjectHeap { memory: Store, asserted: Assertions }
       if (old self).has_freed(object) { @has_freed(object) and not @has(object) }
     }
   }
+  // The calls that change objects leave the assertions alone.
+  claim every pub method except [
+    assert_dead,
+    assert_unshared,
+    assert_owned,
+    assert_at_most,
+    withdraw,
+    collect,
+  ] { identical(@asserted, old @asserted) }
   // Only a collection frees an object.
   claim every pub method except [collect] {
     every object: Object {
@@ -138,6 +147,7 @@ pub fn ObjectHeap.set_root(edit self, name: Str, target: Object?) fails Misuse {
 // each collection until it's withdrawn or its object is freed, and it keeps nothing alive.
 pub inline fn ObjectHeap.assert_dead(edit self, object: Object) -> ignorable AssertionId {
   claim identical(@memory, old @memory)
+  claim @has_added(old self, result, if @has(object) { :dead(object) } else { none })
 
   // If it has been freed, that's settled already.
   if @has(object) { @asserted.add_listed(:dead(object)) } else { @asserted.skip() }
@@ -149,6 +159,11 @@ pub inline fn ObjectHeap.assert_unshared(edit self, object: Object) -> ignorable
     fails Misuse {
   claim identical(@memory, old @memory)
   claim succeeds == @has(object)
+  claim if succeeds {
+    @has_added(old self, result, :unshared(object))
+  } else {
+    identical(self, old self)
+  }
 
   @memory.check_object(object)
   @asserted.add_unshared(object)
@@ -163,6 +178,11 @@ pub inline fn ObjectHeap.assert_owned(
 ) -> ignorable AssertionId fails Misuse {
   claim identical(@memory, old @memory)
   claim succeeds == (@has(object) and @has(owner) and object != owner)
+  claim if succeeds {
+    @has_added(old self, result, :owned(object, owner))
+  } else {
+    identical(self, old self)
+  }
 
   @memory.check_object(object)
   @memory.check_object(owner)
@@ -175,6 +195,11 @@ pub inline fn ObjectHeap.assert_owned(
 pub fn ObjectHeap.assert_at_most(edit self, limit: Size, of: Type) -> ignorable AssertionId
     fails Misuse {
   claim identical(@memory, old @memory)
+  claim if succeeds {
+    @has_added(old self, result, :at_most(of, limit))
+  } else {
+    identical(self, old self)
+  }
 
   @memory.check_type(of)
   @asserted.add_listed(:at_most(of, limit))
@@ -183,6 +208,9 @@ pub fn ObjectHeap.assert_at_most(edit self, limit: Size, of: Type) -> ignorable 
 // Stops checking an assertion. If it's already gone, this does nothing.
 pub fn ObjectHeap.withdraw(edit self, id: AssertionId) {
   claim identical(@memory, old @memory)
+  claim every other: AssertionId {
+    @assertion(other) == if other == id { none } else { (old self).assertion(other) }
+  }
 
   @asserted.withdraw(id)
 }
@@ -206,6 +234,30 @@ pub fn ObjectHeap.collect(edit self) -> Report {
   claim every name: Text { @root(name) == (old self).root(name) }
   claim result.live_count == @object_count() == (old self).object_count() - result.freed_count
 
+  // Each failure is of a standing assertion, and they come in the order that those were made.
+  claim every at, failure in result.failures {
+    (old self).assertion(failure.id) == failure.assertion
+      and every earlier in 0..at { result.failures[earlier].id.number < failure.id.number }
+  }
+
+  // An assertion fails exactly when it's false. For ownership, this leaves out the case in which
+  // the object and its owner both survive.
+  claim every id: AssertionId {
+    if (old self).assertion(id) is some(made) and not (old self).is_about_two_survivors(made) {
+      result.failures.any(failure => failure.id == id) == (old self).is_false(made)
+    }
+  }
+
+  // It stands until its object is freed.
+  claim every id: AssertionId {
+    @assertion(id)
+      == if (old self).assertion(id)?.object() is some(object) and not @has(object) {
+        none
+      } else {
+        (old self).assertion(id)
+      }
+  }
+
   proof reachability.reachable_set_is_closed(@memory.snapshot())
   with Scans = Uncounted {} { @collect_noting_scans() }
 }
@@ -213,6 +265,7 @@ pub fn ObjectHeap.collect(edit self) -> Report {
 fn ObjectHeap.collect_noting_scans(edit self) -> Report {
   claim result.live_count == @object_count() == (old self).object_count() - result.freed_count
   claim @memory.is_swept_from(old @memory)
+  claim is_right_report(result.failures, old self) and keeps_live_assertions(self, old self)
 
   spec heap = @memory.snapshot()
   count_before = @object_count()
@@ -250,8 +303,20 @@ fn ObjectHeap.collect_noting_scans(edit self) -> Report {
     live,
     broken,
   )
+  proof false_ones_are_listed(
+    prepared,
+    pruned,
+    @asserted,
+    old @memory,
+    @memory,
+    marks,
+    live,
+    broken,
+  )
+  failures = checking.find_failures(@memory, marks, owners, @asserted)
+  proof listed_verdicts_are_enough(old self, self, failures)
   Report {
-    failures: checking.find_failures(@memory, marks, owners, @asserted),
+    failures,
     live_count: @object_count(),
     freed_count: count_before - @object_count(),
     rescanned_count,
@@ -294,4 +359,39 @@ pub spec fn ObjectHeap.reads_the_same_as(self, other: ObjectHeap, object: Object
   @memory.headers.type_at(slot) == other.memory.headers.type_at(slot)
     and @memory.cells.size_of(slot) == other.memory.cells.size_of(slot)
     and every cell: Int { @memory.cell(slot, cell) == other.memory.cell(slot, cell) }
+}
+
+// The assertion that has this id, unless it has been withdrawn or its object has been freed.
+pub spec fn ObjectHeap.assertion(self, id: AssertionId) -> Assertion? { @asserted.get(id) }
+
+// The id is new, and stands for this assertion. The others stand as they did.
+pub spec fn ObjectHeap.has_added(
+  self,
+  before: ObjectHeap,
+  id: AssertionId,
+  added: Assertion?,
+) -> Bool {
+  before.assertion(id) is none and every other: AssertionId {
+    @assertion(other) == if other == id { added } else { before.assertion(other) }
+  }
+}
+
+// What each kind of assertion means. Only what a root leads to counts.
+pub spec fn ObjectHeap.is_false(self, assertion: Assertion) -> Bool {
+  heap = @memory.snapshot()
+  match assertion {
+    :dead(object) => @can_reach(object)
+    :unshared(object) => @can_reach(object) and heap.is_shared(object.slot)
+    :owned(object, owner) =>
+      @can_reach(object) and (not @can_reach(owner) or heap.reaches_around(object.slot, owner.slot))
+    :at_most(of, limit) => store.instances_in(
+      @memory.occupied.filter(slot => heap.reaches(slot)),
+      @memory.headers,
+      of.number,
+    ) > limit
+  }
+}
+
+pub spec fn ObjectHeap.is_about_two_survivors(self, assertion: Assertion) -> Bool {
+  assertion is :owned(object, owner) and @can_reach(object) and @can_reach(owner)
 }

@@ -29,7 +29,7 @@ pub spec fn Assertion.object(self) -> Object? {
 }
 
 // The number counts the assertions that were made earlier. The slot is where it may be attached.
-pub type AssertionId { number: Size, slot: Slot }
+pub type AssertionId { pub readonly number: Size, slot: Slot }
 
 AssertionId is Equal
 

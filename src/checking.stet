@@ -1,17 +1,23 @@
 // Judges each assertion by what marking found, and gathers the paths for those that are false.
 
+part proofs/checking
+
 import parallel
 import ./assertions { Assertion, Assertions, Entry }
+import ./flags
 import ./marking { Marks, VisitId, roots_visit }
 import ./ownership { Ownership, Route }
 import ./paths { KnownTrails, Trail, Trails }
 import ./private_trees { Source }
+import ./reachability { Snapshot }
 import ./report { Failure }
-import ./slots { Slot, batch_size }
+import ./slots { Slot, batch_size, null }
 import ./store { Object, Store, Type }
 
 // Why an assertion is false.
 data Evidence { message: Text, trails: List<Trail> }
+
+data Refuted { entry: Entry, evidence: Evidence }
 
 // The visits to the objects of each type that's over a limit, oldest first, by the type's number.
 type Instances = Map<u32, List<VisitId>>
@@ -24,7 +30,7 @@ type Checker {
   known_by_route: List<KnownTrails> = List.filled(Route.all.size, KnownTrails.new()),
   instances: read Instances,
 }
-  claim @marks.is_indexed()
+  claim @marks.is_indexed() and @marks.is_complete() and is_swept_by(@memory, @marks)
 
 // The heap has to have been swept, and the assertions pruned, so that each is about a live object.
 // Any that's false has to be listed.
@@ -34,8 +40,14 @@ pub fn find_failures(
   take owners: Ownership,
   asserted: Assertions,
 ) -> List<Failure> {
-  proved require marks.is_complete()
-    and marks.is_of(Source { cells: memory.cells, asserted_owners: asserted.owners })
+  proved require marks.is_complete() and is_swept_by(memory, marks)
+  proved require asserted.is_in_order() and asserted.owners == marks.asserted_owners
+  proved require every entry in asserted.listed {
+    not entry.is_withdrawn and can_judge(memory, marks, entry.assertion)
+  }
+
+  claim are_judged(asserted.listed, result.map(failure => entry_of(failure)), memory, marks.heap)
+  claim every failure in result { failure.id == entry_of(failure).id() }
 
   entries = asserted.listed[..]
   if entries.all(entry => is_kept_limit(memory, entry.assertion)) { return [] }
@@ -49,22 +61,45 @@ pub fn find_failures(
   has_many_paths = instances.map((_, visits) => visits.size).sum() > memory.slot_count() / 8
   trails = if has_many_paths { Trails.with_whole_log(marks) } else { Trails.new() }
   var checker = Checker { memory, marks, owners, instances, trails }
-  var refuted = List<(Entry, Evidence)>()
-  for at, entry in entries {
-    if entries.get(at + 16)?.assertion.subject() is some(slot) { marks.prefetch_visit_to(slot) }
-    if checker.refute(entry.assertion) is some(evidence) { refuted.push((entry, evidence)) }
-  }
-
+  refuted = checker.refute_all(entries)
   if refuted.is_empty() { return [] }
   unfinished = take checker.trails
-  finished = unfinished.finish(memory, marks)
+  failures_of(refuted, unfinished.finish(memory, marks))
+}
+
+inline fn Checker.refute_all(edit self, entries: [Entry]) -> List<Refuted> {
+  proved require every at, entry in entries {
+    can_judge(@memory, @marks, entry.assertion)
+      and every earlier in 0..at { entries[earlier].number < entry.number }
+  }
+
+  claim are_judged(entries, result.map(found => found.entry), @memory, @marks.heap)
+
+  var refuted = List<Refuted>()
+  for at, entry in entries {
+    invariant are_judged(entries[..at], refuted.map(found => found.entry), @memory, @marks.heap)
+
+    if entries.get(at + 16)?.assertion.subject() is some(slot) { @marks.prefetch_visit_to(slot) }
+    if @refute(entry.assertion) is some(evidence) { refuted.push(Refuted { entry, evidence }) }
+  }
+
+  refuted
+}
+
+inline fn failures_of(take refuted: List<Refuted>, trails: Frozen<Trails>) -> List<Failure> {
+  claim result.size == refuted.size
+    and every at, failure in result { reports(failure, refuted[at]) }
+
   var failures = List<Failure>()
-  for (entry, evidence) in take refuted {
+  for at, Refuted { entry, evidence } in take refuted {
+    invariant failures.size == at
+      and every earlier, failure in failures { reports(failure, (old refuted)[earlier]) }
+
     failures.push(Failure {
       id: entry.id(),
       assertion: entry.assertion,
       message: evidence.message,
-      paths: evidence.trails.map(trail => paths.path_of(finished, trail)),
+      paths: evidence.trails.map(trail => paths.path_of(trails, trail)),
     })
   }
 
@@ -76,6 +111,11 @@ fn is_kept_limit(memory: Store, assertion: Assertion) -> Bool {
 }
 
 fn Checker.refute(edit self, assertion: Assertion) -> Evidence? {
+  proved require can_judge(@memory, @marks, assertion)
+  claim if verdict(@memory, @marks.heap, assertion) is some(is_false) {
+    (result is not none) == is_false
+  }
+
   match assertion {
     :dead(object) => @refute_dead(object)
     :unshared(object) => @refute_unshared(object)
@@ -92,6 +132,10 @@ fn Checker.refute_dead(edit self, object: Object) -> Evidence {
 }
 
 fn Checker.refute_unshared(edit self, object: Object) -> Evidence? {
+  proved require can_judge(@memory, @marks, :unshared(object))
+  claim (result is not none) == @marks.heap.is_shared(object.slot)
+
+  proof marking.second_reference_means_shared(@marks, object.slot)
   second = try @marks.second_references.get(object.slot)
   to_holder = @trail(:marked, second.holder)
   Evidence {
@@ -101,6 +145,8 @@ fn Checker.refute_unshared(edit self, object: Object) -> Evidence? {
 }
 
 fn Checker.refute_owned(edit self, object: Object, owner: Object) -> Evidence? {
+  claim result is not none or @memory.holds(owner)
+
   if not @memory.has(owner) {
     return Evidence {
       message: "{@memory.describe(object)} has outlived its owner",
@@ -118,6 +164,8 @@ fn Checker.refute_owned(edit self, object: Object, owner: Object) -> Evidence? {
 }
 
 fn Checker.refute_at_most(edit self, of: Type, limit: Size) -> Evidence? {
+  claim (result is not none) == verdict(@memory, @marks.heap, :at_most(of, limit))
+
   count = @memory.instance_count(of)
   if count <= limit { return none }
 

@@ -10,6 +10,7 @@
 
 part proofs/marking
 
+import ./cells { Place }
 import ./flags
 import ./private_trees { Member, Source, View }
 import ./reachability { Snapshot }

@@ -250,7 +250,11 @@ pub inline fn Store.type_in(self, slot: Slot) -> Type {
 
 pub fn Store.type_name(self, of: Type) -> Str { @types.key_at(of.number) }
 
-pub fn Store.instance_count(self, of: Type) -> Size { @counts_by_type[of.number].instances }
+pub fn Store.instance_count(self, of: Type) -> Size {
+  claim result == instances_in(@occupied, @headers, of.number)
+
+  @counts_by_type[of.number].instances
+}
 
 // A live object's name in a message, such as Node#7.
 pub fn Store.describe(self, object: Object) -> Text {

@@ -60,3 +60,121 @@ proof fn attached_owners_survive(
     prove marks.watches(slot, flags.owned) and marks.has_live_owner(slot)
   }
 }
+
+spec fn is_right_report(failures: [Failure], before: ObjectHeap) -> Bool {
+  (every at, failure in failures {
+    before.assertion(failure.id) == failure.assertion
+      and every earlier in 0..at { failures[earlier].id.number < failure.id.number }
+  })
+    and every id: AssertionId {
+      if before.assertion(id) is some(made) and not before.is_about_two_survivors(made) {
+        failures.any(failure => failure.id == id) == before.is_false(made)
+      }
+    }
+}
+
+spec fn keeps_live_assertions(after: ObjectHeap, before: ObjectHeap) -> Bool {
+  every number: Int {
+    was = before.asserted.standing.get(number)
+    after.asserted.standing.get(number)
+      == if was?.object() is some(object) and not before.can_reach(object) { none } else { was }
+  }
+}
+
+// No assertion of sharing that's still attached is false.
+spec fn attached_are_unshared(asserted: Assertions, heap: Snapshot) -> Bool {
+  every slot: Slot {
+    not (asserted.has_unshared_at(slot) and heap.is_shared(slot))
+  }
+}
+
+proof fn false_ones_are_listed(
+  prepared: Assertions,
+  pruned: Assertions,
+  moved: Assertions,
+  before: Store,
+  swept: Store,
+  marks: Marks,
+  live: SlotSet,
+  broken: [Slot],
+) {
+  require prepared.are_about(before), moved.are_about(swept), marks.is_complete()
+  require is_live_set(live, before),
+    swept.is_swept_from(before),
+    pruned.is_pruned_from(prepared, live)
+  require identical(marks.heap, before.snapshot()), prepared.are_watched_by(marks.watched, before)
+  require has_all_broken(marks, broken), moved.has_moved(pruned, broken)
+  claim checking.is_swept_by(swept, marks) and attached_are_unshared(moved, marks.heap)
+  claim every entry in moved.listed {
+    not entry.is_withdrawn and checking.can_judge(swept, marks, entry.assertion)
+  }
+
+  reachability.roots_are_reached(marks.heap)
+  reachability.reachable_objects_exist(marks.heap)
+  marking.needed_visits_are_made(marks)
+  prove every slot: Slot {
+    if moved.has_unshared_at(slot) { not marks.heap.is_shared(slot) }
+  } by {
+    prove live.holds(slot) and not broken.has(slot) and prepared.has_unshared_at(slot)
+    marking.second_reference_means_shared(marks, slot)
+  }
+
+  prove every entry in moved.listed {
+    not entry.is_withdrawn and checking.can_judge(swept, marks, entry.assertion)
+  } by {
+    prove not entry.is_withdrawn and moved.standing.get(entry.number) == entry.assertion
+    cases pruned.listed.has(entry)
+  }
+}
+
+// A listed assertion's verdict is what the assertion means.
+proof fn verdict_is_meaning(before: ObjectHeap, swept: Store, assertion: Assertion) {
+  require swept.is_swept_from(before.memory)
+  require if assertion.object() is some(object) { swept.holds(object) }
+  claim checking.verdict(swept, before.memory.snapshot(), assertion)
+    == if before.is_about_two_survivors(assertion) { none } else { before.is_false(assertion) }
+
+  if assertion is :at_most(of, _) {
+    count_same(
+      swept.occupied,
+      slot => swept.headers.type_at(slot) == of.number,
+      slot => before.memory.headers.type_at(slot) == of.number,
+    )
+  }
+}
+
+proof fn listed_verdicts_are_enough(before: ObjectHeap, after: ObjectHeap, failures: [Failure]) {
+  spec heap = before.memory.snapshot()
+  spec failed = failures.map(failure => checking.entry_of(failure))
+
+  require after.memory.is_swept_from(before.memory), keeps_live_assertions(after, before)
+  require attached_are_unshared(after.asserted, heap),
+    every entry in after.asserted.listed { not entry.is_withdrawn }
+  require checking.are_judged(after.asserted.listed, failed, after.memory, heap)
+  require every failure in failures { failure.id == checking.entry_of(failure).id() }
+
+  claim is_right_report(failures, before)
+
+  prove every at, failure in failures { after.assertion(failure.id) == failure.assertion } by {
+    prove after.asserted.listed.has(failed[at])
+  }
+
+  prove every id: AssertionId {
+    if before.assertion(id) is some(made) and not before.is_about_two_survivors(made) {
+      failures.any(failure => failure.id == id) == before.is_false(made)
+    }
+  } by {
+    if after.assertion(id) is some(kept) {
+      verdict_is_meaning(before, after.memory, kept)
+      if after.asserted.listed.first_where(entry => entry.number == id.number) is some(entry) {
+        prove entry.id() == id and entry.assertion == kept
+        prove failures.any(failure => failure.id == id) == failed.has(entry)
+      } else {
+        prove not before.is_false(kept)
+        prove not failures.any(failure => failure.id == id)
+      }
+    } else {
+      prove not failures.any(failure => failure.id == id)
+    }
+  }
+}

@@ -402,3 +402,55 @@ proof fn no_trees_means_all_logged(marks: Marks) {
 
   reachability.closed_set_has_all(marks.heap, slot => marks.is_reached(slot))
 }
+
+// A reference from a reachable holder has been followed, or else it's from a private tree.
+proof fn reference_is_accounted_for(marks: Marks, holder: Slot, index: Int) {
+  spec slot = marks.heap.target(holder, index)
+
+  require marks.is_complete(), marks.heap.reaches(holder), slot != null
+
+  claim (marks.is_reached(holder) and marks.has_noted(marks.visit_of(holder), index))
+    or any owner: Slot {
+      marks.is_in_private_tree(holder, owner) and marks.stays_private(owner, slot)
+    }
+
+  complete_marks_are_exact(marks)
+  all_are_scanned(marks)
+  prove 0 <= index < marks.heap.size_of(holder)
+}
+
+// A watched object has a second reference in the log exactly if it's shared.
+pub proof fn second_reference_means_shared(marks: Marks, slot: Slot) {
+  require marks.is_complete(), marks.watches(slot, flags.wants_second_reference), slot != null
+  claim marks.second_references.has(slot) == marks.heap.is_shared(slot)
+
+  reachability.roots_are_reached(marks.heap)
+  first = marks.place_of(marks.via_at(marks.visit_of(slot)))
+  if marks.second_references.get(slot) is some(second) {
+    prove marks.heap.is_reference(first, slot)
+      and marks.heap.is_reference(marks.place_of(second), slot)
+    prove first != marks.place_of(second)
+  } else {
+    prove every place: Place {
+      if marks.heap.is_reference(place, slot) { place == first or not marks.heap.is_shared(slot) }
+    } by {
+      reference_is_accounted_for(marks, place.holder, place.index)
+    }
+  }
+}
+
+pub spec fn Marks.place_of(self, reference: Reference) -> Place {
+  Place { holder: @slot_at(reference.holder), index: reference.index }
+}
+
+// An object that isn't to be in a private tree is in the log, if it's reachable.
+pub proof fn needed_visits_are_made(marks: Marks) {
+  require marks.is_complete()
+  claim every slot: Slot {
+    if marks.heap.reaches(slot) and marks.watches(slot, flags.needs_visit) {
+      marks.is_reached(slot)
+    }
+  }
+
+  complete_marks_are_exact(marks)
+}
