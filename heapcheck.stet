@@ -237,7 +237,7 @@ pub fn ObjectHeap.collect(edit self) -> Report {
   // Each failure is of a standing assertion, and they come in the order that those were made.
   claim every at, failure in result.failures {
     (old self).assertion(failure.id) == failure.assertion
-      and every earlier in 0..at { result.failures[earlier].id.number < failure.id.number }
+      and every earlier in 0..at { result.failures[earlier].id.is_before(failure.id) }
   }
 
   // An assertion fails exactly when it's false. For ownership, this leaves out the case in which
@@ -246,6 +246,12 @@ pub fn ObjectHeap.collect(edit self) -> Report {
     if (old self).assertion(id) is some(made) and not (old self).is_about_two_survivors(made) {
       result.failures.any(failure => failure.id == id) == (old self).is_false(made)
     }
+  }
+
+  // Each path is real, and ends at its failure's object.
+  claim every failure in result.failures {
+    report.is_shown_in(failure, @memory)
+      and every path in failure.paths { paths.can_follow(path.steps(), @memory) }
   }
 
   // It stands until its object is freed.
@@ -266,6 +272,7 @@ fn ObjectHeap.collect_noting_scans(edit self) -> Report {
   claim result.live_count == @object_count() == (old self).object_count() - result.freed_count
   claim @memory.is_swept_from(old @memory)
   claim is_right_report(result.failures, old self) and keeps_live_assertions(self, old self)
+  claim every failure in result.failures { report.is_shown_in(failure, @memory) }
 
   spec heap = @memory.snapshot()
   count_before = @object_count()

@@ -29,9 +29,13 @@ pub spec fn Assertion.object(self) -> Object? {
 }
 
 // The number counts the assertions that were made earlier. The slot is where it may be attached.
-pub type AssertionId { pub readonly number: Size, slot: Slot }
+pub type AssertionId { number: Size, slot: Slot }
 
 AssertionId is Equal
+
+pub spec fn AssertionId.is_before(self, other: AssertionId) -> Bool { @number < other.number }
+
+pub spec fn number_of(id: AssertionId) -> Size { id.number }
 
 pub data Entry { number: Size, assertion: Assertion, is_withdrawn: Bool = false }
 

@@ -5,12 +5,12 @@ part proofs/checking
 import parallel
 import ./assertions { Assertion, Assertions, Entry }
 import ./flags
-import ./marking { Marks, VisitId, roots_visit }
+import ./marking { Marks, VisitId, is_swept_by, roots_visit }
 import ./ownership { Ownership, Route }
 import ./paths { KnownTrails, Trail, Trails }
 import ./private_trees { Source }
 import ./reachability { Snapshot }
-import ./report { Failure }
+import ./report { Failure, is_shown_in }
 import ./slots { Slot, batch_size, null }
 import ./store { Object, Store, Type }
 
@@ -31,6 +31,11 @@ type Checker {
   instances: read Instances,
 }
   claim @marks.is_indexed() and @marks.is_complete() and is_swept_by(@memory, @marks)
+  claim @owners.is_of(@marks) and @trails.are_of(@marks) and identical(@trails.memory, @memory)
+  claim every route: Route {
+    @known_by_route.get(Int(route)) is some(known) and known.are_in(@trails, @marks, route)
+  }
+  claim are_logged(@instances, @memory, @marks)
 
 // The heap has to have been swept, and the assertions pruned, so that each is about a live object.
 // Any that's false has to be listed.
@@ -40,31 +45,31 @@ pub fn find_failures(
   take owners: Ownership,
   asserted: Assertions,
 ) -> List<Failure> {
-  proved require marks.is_complete() and is_swept_by(memory, marks)
+  proved require marks.is_complete() and is_swept_by(memory, marks) and owners.is_of(marks)
   proved require asserted.is_in_order() and asserted.owners == marks.asserted_owners
   proved require every entry in asserted.listed {
     not entry.is_withdrawn and can_judge(memory, marks, entry.assertion)
   }
 
   claim are_judged(asserted.listed, result.map(failure => entry_of(failure)), memory, marks.heap)
-  claim every failure in result { failure.id == entry_of(failure).id() }
+  claim every failure in result {
+    failure.id == entry_of(failure).id() and is_shown_in(failure, memory)
+  }
 
   entries = asserted.listed[..]
   if entries.all(entry => is_kept_limit(memory, entry.assertion)) { return [] }
-  marks.index_visits()
-  var instances = instances_over_limits(memory, marks, entries)
-  if instances.any((_, visits) => visits.has(roots_visit)) {
-    marks.log_private_trees(Source { cells: memory.cells, asserted_owners: asserted.owners })
-    instances = instances_over_limits(memory, marks, entries)
-  }
-
+  instances = logged_instances(memory, edit marks, asserted.owners, entries)
+  proof ownership.outlasts_logging(owners, old marks, marks)
   has_many_paths = instances.map((_, visits) => visits.size).sum() > memory.slot_count() / 8
-  trails = if has_many_paths { Trails.with_whole_log(marks) } else { Trails.new() }
+  trails = Trails.new(memory, marks, keeps_log: has_many_paths)
   var checker = Checker { memory, marks, owners, instances, trails }
   refuted = checker.refute_all(entries)
   if refuted.is_empty() { return [] }
   unfinished = take checker.trails
-  failures_of(refuted, unfinished.finish(memory, marks))
+  spec failed = refuted.map(found => found.entry)
+  failures = failures_of(refuted, unfinished.finish(memory, marks))
+  prove failures.map(failure => entry_of(failure)) == failed
+  failures
 }
 
 inline fn Checker.refute_all(edit self, entries: [Entry]) -> List<Refuted> {
@@ -75,8 +80,14 @@ inline fn Checker.refute_all(edit self, entries: [Entry]) -> List<Refuted> {
 
   claim are_judged(entries, result.map(found => found.entry), @memory, @marks.heap)
 
+  claim every found in result { shows(found.evidence.trails, found.entry.assertion, @trails) }
+
   var refuted = List<Refuted>()
   for at, entry in entries {
+    invariant every found in refuted {
+      shows(found.evidence.trails, found.entry.assertion, @trails)
+    }
+
     invariant are_judged(entries[..at], refuted.map(found => found.entry), @memory, @marks.heap)
 
     if entries.get(at + 16)?.assertion.subject() is some(slot) { @marks.prefetch_visit_to(slot) }
@@ -87,11 +98,18 @@ inline fn Checker.refute_all(edit self, entries: [Entry]) -> List<Refuted> {
 }
 
 inline fn failures_of(take refuted: List<Refuted>, trails: Frozen<Trails>) -> List<Failure> {
+  proved require trails.is_finished()
+  proved require every found in refuted {
+    shows(found.evidence.trails, found.entry.assertion, trails)
+  }
+
+  claim every failure in result { is_shown_in(failure, trails.memory) }
   claim result.size == refuted.size
     and every at, failure in result { reports(failure, refuted[at]) }
 
   var failures = List<Failure>()
   for at, Refuted { entry, evidence } in take refuted {
+    invariant every failure in failures { is_shown_in(failure, trails.memory) }
     invariant failures.size == at
       and every earlier, failure in failures { reports(failure, (old refuted)[earlier]) }
 
@@ -116,6 +134,8 @@ fn Checker.refute(edit self, assertion: Assertion) -> Evidence? {
     (result is not none) == is_false
   }
 
+  claim @has_shown(old self, assertion, result)
+
   match assertion {
     :dead(object) => @refute_dead(object)
     :unshared(object) => @refute_unshared(object)
@@ -125,6 +145,9 @@ fn Checker.refute(edit self, assertion: Assertion) -> Evidence? {
 }
 
 fn Checker.refute_dead(edit self, object: Object) -> Evidence {
+  proved require can_judge(@memory, @marks, :dead(object))
+  claim @has_shown(old self, :dead(object), result)
+
   Evidence {
     message: "{@memory.describe(object)} should be dead, but is still reachable",
     trails: [@trail_to(object.slot)],
@@ -134,9 +157,12 @@ fn Checker.refute_dead(edit self, object: Object) -> Evidence {
 fn Checker.refute_unshared(edit self, object: Object) -> Evidence? {
   proved require can_judge(@memory, @marks, :unshared(object))
   claim (result is not none) == @marks.heap.is_shared(object.slot)
+  claim @has_shown(old self, :unshared(object), result)
 
   proof marking.second_reference_means_shared(@marks, object.slot)
+  proof reachability.roots_are_reached(@marks.heap)
   second = try @marks.second_references.get(object.slot)
+  prove @marks.place_of(second) != @marks.first_reference(@marks.visit_of(object.slot))
   to_holder = @trail(:marked, second.holder)
   Evidence {
     message: "{@memory.describe(object)} should have one reference to it, but has at least two",
@@ -145,7 +171,9 @@ fn Checker.refute_unshared(edit self, object: Object) -> Evidence? {
 }
 
 fn Checker.refute_owned(edit self, object: Object, owner: Object) -> Evidence? {
+  proved require can_judge(@memory, @marks, :owned(object, owner))
   claim result is not none or @memory.holds(owner)
+  claim @has_shown(old self, :owned(object, owner), result)
 
   if not @memory.has(owner) {
     return Evidence {
@@ -165,12 +193,23 @@ fn Checker.refute_owned(edit self, object: Object, owner: Object) -> Evidence? {
 
 fn Checker.refute_at_most(edit self, of: Type, limit: Size) -> Evidence? {
   claim (result is not none) == verdict(@memory, @marks.heap, :at_most(of, limit))
+  claim @has_shown(old self, :at_most(of, limit), result)
 
   count = @memory.instance_count(of)
   if count <= limit { return none }
 
   instances = @instances.get(of.number) else panic("each broken limit's instances were found")
-  trails = instances.map(visit => @trail(:marked, visit))
+  var trails = List<Trail>()
+  trails.reserve_exact(instances.size)
+  for at, visit in instances {
+    invariant @trails.continues(old @trails) and trails.size == at
+    invariant every earlier, trail in trails {
+      @trails.end_of(trail) == @marks.slot_at(instances[earlier]) and @trails.end_of(trail) != null
+    }
+
+    trails.push(@trail(:marked, visit))
+  }
+
   allowed = limit.with_noun("instance", "instances")
   Evidence {
     message: "{@memory.type_name(of)} should have at most {allowed}, but has {count}",
@@ -178,52 +217,139 @@ fn Checker.refute_at_most(edit self, of: Type, limit: Size) -> Evidence? {
   }
 }
 
+// Finds the instances of the types that are over their limits, and sees that they're in the log.
+inline fn logged_instances(
+  memory: Store,
+  edit marks: Marks,
+  asserted_owners: [Slot],
+  entries: [Entry],
+) -> Instances {
+  proved require marks.is_complete()
+    and is_swept_by(memory, marks)
+    and asserted_owners == marks.asserted_owners
+  claim marks.is_complete() and marks.is_indexed() and (old marks.visits).is_prefix_of(marks.visits)
+  claim every slot: Slot { marks.is_reached(slot) or not (old marks).is_reached(slot) }
+  claim are_logged(result, memory, marks)
+
+  marks.index_visits()
+  instances = instances_over_limits(memory, marks, entries)
+  if not instances.any((_, visits) => visits.has(roots_visit)) { return instances }
+  proof reachability.roots_are_reached(marks.heap)
+  marks.log_private_trees(Source { cells: memory.cells, asserted_owners })
+  instances_over_limits(memory, marks, entries)
+}
+
 // One pass serves every limit that's broken.
 fn instances_over_limits(memory: Store, marks: Marks, entries: [Entry]) -> Instances {
   proved require marks.is_indexed()
+  claim every number, visits in result {
+    are_visits_to(visits, store.of_type(memory.occupied, memory.headers, number), marks)
+  }
 
-  var numbers = Set<u32>()
+  var over_limits = Set<u32>()
   for entry in entries {
     if entry.assertion is :at_most(of, limit) and memory.instance_count(of) > limit {
-      numbers.add(of.number)
+      over_limits.add(of.number)
     }
   }
 
   var instances = Instances()
-  if numbers.is_empty() { return instances }
+  if over_limits.is_empty() { return instances }
+  numbers = over_limits.keys()
   var places = List<u32?>.filled(memory.types.size, none)
-  for number in numbers {
-    places[number] = u32(instances.size)
-    instances[number] = []
+  for place, number in numbers {
+    invariant are_places_of(places, numbers[..place])
+
+    places[number] = u32(place)
   }
 
-  batches = parallel.map(memory.occupied.chunks(batch_size).list(), batch => {
-    var found = List.filled(numbers.size, List<Slot>())
-    for at, slot in batch {
-      if batch.get(at + 64) is some(later) { memory.headers.prefetch(later) }
-      if places[memory.type_in(slot).number] is some(place) { found[place].push(slot) }
-    }
-
-    found.map(of_type => of_type.map(slot => marks.visit_to(slot)))
+  objects = memory.occupied[..]
+  batches = parallel.filled_by(objects.size.ceil_div(batch_size), at => {
+    instances_in_batch(memory, marks, batch_of(objects, at), numbers, places)
   })
 
-  for batch in batches {
-    for place, visits in batch { instances.value_at(place).extend(visits) }
+  for place, number in numbers {
+    invariant every done, visits in instances {
+      are_visits_to(visits, store.of_type(objects, memory.headers, done), marks)
+    }
+
+    var visits = List<VisitId>()
+    for at, batch in batches {
+      invariant are_visits_to(
+        visits,
+        store.of_type(objects[..min(at * batch_size, objects.size)], memory.headers, number),
+        marks,
+      )
+
+      proof joined_visits(
+        visits,
+        batch[place],
+        objects[..at * batch_size],
+        batch_of(objects, at),
+        memory,
+        marks,
+        number,
+      )
+      prove objects[..min((at + 1) * batch_size, objects.size)]
+        == objects[..at * batch_size] + batch_of(objects, at)
+      visits.extend(batch[place])
+    }
+
+    instances[number] = visits
   }
 
   instances
 }
 
+inline fn batch_of(objects: [Slot], at: Int) -> [Slot] {
+  objects[at * batch_size..min((at + 1) * batch_size, objects.size)]
+}
+
+// Has a list for each of these types. `places` gives a type's position among them.
+inline fn instances_in_batch(
+  memory: Store,
+  marks: Marks,
+  batch: [Slot],
+  numbers: [u32],
+  places: [u32?],
+) -> List<List<VisitId>> {
+  proved require marks.is_indexed() and are_places_of(places, numbers)
+  claim result.size == numbers.size and every place, visits in result {
+    are_visits_to(visits, store.of_type(batch, memory.headers, numbers[place]), marks)
+  }
+
+  var found = List.filled(numbers.size, List<Slot>())
+  for at, slot in batch {
+    invariant found.size == numbers.size
+    invariant every place, objects in found {
+      objects == store.of_type(batch[..at], memory.headers, numbers[place])
+    }
+
+    if batch.get(at + 64) is some(later) { memory.headers.prefetch(later) }
+    if places[memory.type_in(slot).number] is some(place) { found[place].push(slot) }
+  }
+
+  found.map(of_type => of_type.map(slot => marks.visit_to(slot)))
+}
+
 // The path that marking took.
-fn Checker.trail_to(edit self, slot: Slot) -> Trail { @trail(:marked, @marks.visit_to(slot)) }
+fn Checker.trail_to(edit self, slot: Slot) -> Trail {
+  claim @trails.continues(old @trails)
+    and @trails.leads_to(result, @marks, :marked, @marks.visit_of(slot))
+
+  @trail(:marked, @marks.visit_to(slot))
+}
 
 inline fn Checker.trail(edit self, route: Route, target: VisitId) -> Trail {
+  proved require target < @marks.visits.size
+  claim @trails.continues(old @trails) and @trails.leads_to(result, @marks, route, target)
+
   if route is :marked and @trails.has_whole_log() { target } else { @add_trail(route, target) }
 }
 
 fn Checker.add_trail(edit self, route: Route, target: VisitId) -> Trail {
-  edit known = @known_by_route[Int(route)]
-  @trails.add_tree_path(@memory, @marks, edit known, target, visit => {
-    @owners.via(@marks, route, visit)
-  })
+  proved require target < @marks.visits.size
+  claim @trails.continues(old @trails) and @trails.leads_to(result, @marks, route, target)
+
+  @trails.add_route(@memory, @marks, @owners, route, edit @known_by_route[Int(route)], target)
 }

@@ -15,6 +15,7 @@ import ./flags
 import ./private_trees { Member, Source, View }
 import ./reachability { Snapshot }
 import ./slots { Slot, SlotSet, null }
+import ./store { Store }
 
 // A position in Marks.visits.
 pub type VisitId = u32

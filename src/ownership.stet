@@ -5,6 +5,8 @@
 // contested. Those are scanned once more, and are put in a graph with the crossings and the paths
 // that marking took to them. Any way around an owner shows in that graph's independent trees.
 
+part proofs/ownership
+
 import ./ancestry { Ancestry }
 import ./flags
 import ./marking { Marks, Reference, VisitId, open_region, roots_visit }
@@ -49,7 +51,8 @@ pub type Ownership {
 }
 
 pub fn Ownership.of(source: Source, edit marks: Marks) -> Ownership {
-  claim marks.is_complete() == (old marks).is_complete()
+  proved require marks.is_of(source)
+  claim marks.is_complete() == (old marks).is_complete() and result.is_of(marks)
 
   if marks.crossings.is_empty() { return Ownership {} }
   marks.index_visits()
@@ -142,6 +145,9 @@ pub fn Ownership.broken_subjects(
 
 // The reference by which a route comes to an object.
 pub inline fn Ownership.via(self, marks: Marks, route: Route, visit: VisitId) -> Reference {
+  proved require @is_of(marks) and 0 < visit < marks.visits.size
+  claim marks.leads_to(result, marks.slot_at(visit))
+
   if route is :marked { return marks.via(visit) }
   some(detours) = @detours else panic("only a crossing leads to another route")
   node = detours.graph.node_of(visit)
@@ -151,13 +157,16 @@ pub inline fn Ownership.via(self, marks: Marks, route: Route, visit: VisitId) ->
 }
 
 fn Graph.of(source: Source, marks: Marks) -> Graph {
-  proved require marks.is_indexed()
+  proved require marks.is_indexed() and marks.is_of(source)
+  claim result.is_of(marks)
 
   var graph = Graph { node_by_visit: List.filled(marks.visits.size, open_node) }
 
   // One crossing stands for all those from its region to its target, since any of their holders
   // can be reached from that region's owner. A holder that's contested is scanned below anyway.
   for crossing in marks.crossings {
+    invariant graph.is_of(marks)
+
     node = graph.include(marks, crossing.target)
     if replace(edit graph.nodes[node].last_crossed_from, crossing.from) != crossing.from {
       graph.contest(marks, crossing.reference, crossing.target)
@@ -166,6 +175,8 @@ fn Graph.of(source: Source, marks: Marks) -> Graph {
 
   var next = 0
   while next < graph.contested.size {
+    invariant graph.is_of(marks)
+
     marks.prefetch(source, ahead => graph.contested.get(next + ahead))
     if graph.contested.get(next + 4) is some(soon) {
       for slot in source.cells.peek(marks.slot_of(soon)) { marks.prefetch_visit_to(slot) }
@@ -173,6 +184,8 @@ fn Graph.of(source: Source, marks: Marks) -> Graph {
 
     holder = graph.contested[next]
     for index, slot in source.cells.scan(marks.slot_of(holder)) {
+      invariant graph.is_of(marks)
+
       target = marks.visit_to(slot)
       if marks.region_of(target) != open_region {
         graph.contest(marks, Reference { holder, index: u32(index) }, target)
@@ -190,6 +203,9 @@ fn Graph.node_of(self, visit: VisitId) -> u32 { @node_by_visit[visit] }
 // Adds a reference by which the target can be reached from outside its region. That makes the
 // target contested, unless it's an owner, which is where its region is meant to be entered.
 fn Graph.contest(edit self, marks: Marks, reference: Reference, target: VisitId) {
+  proved require @is_of(marks) and marks.leads_to(reference, marks.slot_at(target))
+  claim @is_of(marks)
+
   from = @include(marks, reference.holder)
   to = @include(marks, target)
   if reference != marks.via(target) {
@@ -204,15 +220,22 @@ fn Graph.contest(edit self, marks: Marks, reference: Reference, target: VisitId)
 
 // Returns an object's node. If it has none, this adds the path that marking took to it.
 fn Graph.include(edit self, marks: Marks, target: VisitId) -> u32 {
+  proved require @is_of(marks)
+  claim @is_of(marks) and (result == open_node or @nodes.get(result)?.visit == target)
+
   first_new = @nodes.size
   var visit = target
   while @node_by_visit[visit] == open_node and marks.region_of(visit) != open_region {
+    invariant @is_of(marks) and @nodes.size >= first_new
+
     @node_by_visit[visit] = u32(@nodes.size)
     @nodes.push(Node { visit })
     visit = marks.via(visit).holder
   }
 
   for node in first_new..@nodes.size {
+    invariant @is_of(marks)
+
     via = marks.via(@nodes[node].visit)
     @edges.push(Edge { from: @node_by_visit[via.holder], to: u32(node) })
     @references.push(via)

@@ -3,9 +3,14 @@
 // A million failures in one linked list have paths of half a trillion steps in all. So the paths of
 // one collection share their beginnings, and each is only spelled out when it's asked for.
 
+part proofs/paths
+
+import ./cells { Place }
 import ./headers { Headers }
 import ./marking { Marks, Reference, Visit, VisitId, roots_visit }
-import ./slots { Slot }
+import ./ownership { Ownership, Route }
+import ./reachability
+import ./slots { Slot, null }
 import ./store { Object, Store }
 
 // Which reference a step follows.
@@ -43,16 +48,40 @@ pub type Trails {
   headers: Headers = Headers.new(),
   types: Map<Text, List<Text>> = Map(),
   root_names: List<Text> = [],
+  // The heap as it was at the collection, and the object and the reference that each trail ends in.
+  pub readonly memory: ProofOnly<Store>,
+  ends: ProofOnly<List<Slot>>,
+  last_references: ProofOnly<List<Place>>,
 }
+  claim @first_link > start and @ends.size == @last_references.size == @first_link + @links.size
+  claim every trail, slot in @ends { (slot == null) == (trail == start) }
+  claim every at, link in @links { @ends_with(@first_link + at, link) }
 
-pub fn Trails.new() -> Trails { Trails { first_link: start + 1 } }
+pub fn Trails.new(memory: Store, marks: Marks, keeps_log: Bool) -> Trails {
+  claim identical(result.memory, memory) and result.are_of(marks)
 
-pub fn Trails.with_whole_log(marks: Marks) -> Trails { Trails { first_link: marks.visits.size } }
+  first_link = if keeps_log { marks.visits.size } else { start + 1 }
+  Trails {
+    first_link,
+    memory: proof_only(memory),
+    ends: proof_only(range_list(0, first_link).map(visit => marks.slot_at(visit))),
+    last_references: proof_only(
+      range_list(0, first_link).map(visit => marks.first_reference(visit))
+    ),
+  }
+}
 
 pub fn Trails.has_whole_log(self) -> Bool { @first_link > start + 1 }
 
 // Takes what the paths will need from the collection, once they've all been added.
 pub fn Trails.finish(take self, memory: Store, take marks: Marks) -> Frozen<Trails> {
+  proved require identical(@memory, memory)
+    and @are_of(marks)
+    and marking.is_swept_by(memory, marks)
+  claim result.is_finished() and identical(result.memory, memory)
+  claim result.ends == @ends and result.last_references == @last_references
+
+  proof reachability.roots_are_reached(marks.heap)
   (@types, @root_names) = (memory.types, memory.roots.keys())
   if @has_whole_log() { (@visits, @headers) = (marks.into_visits(), memory.headers) }
   Frozen.of(self)
@@ -60,12 +89,24 @@ pub fn Trails.finish(take self, memory: Store, take marks: Marks) -> Frozen<Trai
 
 // Adds a step to a trail. The index says which root it follows, or which cell of the last object.
 pub fn Trails.extend(edit self, memory: Store, previous: Trail, index: u32, target: Slot) -> Trail {
+  spec holder = (old self).end_of(previous)
+  proved require identical(@memory, memory) and previous < @ends.size
+  proved require target != null and memory.snapshot().target(holder, index) == target
+  claim @continues(old self)
+    and @end_of(result) == target
+    and @last_reference(result) == Place { holder, index }
+
   type_number = memory.type_in(target).number
   @links.push(Link { previous, index, type_number, object: memory.object_in(target) })
+  @ends = proof_only(@ends + [target])
+  @last_references = proof_only(@last_references + [Place { holder, index }])
   @first_link + @links.size - 1
 }
 
 inline fn Trails.last_link(self, trail: Trail) -> Link {
+  proved require @is_finished() and start < trail < @ends.size
+  claim @ends_with(trail, result)
+
   if trail >= @first_link { return @links[trail - @first_link] }
   visit = @visits[trail]
   Link {
@@ -76,32 +117,52 @@ inline fn Trails.last_link(self, trail: Trail) -> Link {
   }
 }
 
-// The trails that have been stored so far for one spanning tree of the heap.
+// The trails that have been stored so far for one route.
 pub type KnownTrails { by_visit: List<Trail> = [] }
 
 pub fn KnownTrails.new() -> KnownTrails { KnownTrails {} }
 
-// Stores the path to an object in a spanning tree, given the reference that leads to each object.
-pub fn Trails.add_tree_path(
+// An object that has no trail yet, and which cell of its holder leads to it.
+data Missing { visit: VisitId, index: u32 }
+
+// Stores the path that a route takes to an object.
+pub inline fn Trails.add_route(
   edit self,
   memory: Store,
   marks: Marks,
+  owners: Ownership,
+  route: Route,
   edit known: KnownTrails,
   target: VisitId,
-  via: fn(VisitId) -> Reference,
 ) -> Trail {
+  proved require identical(@memory, memory)
+    and marking.is_swept_by(memory, marks)
+    and owners.is_of(marks)
+  proved require known.are_in(self, marks, route) and target < marks.visits.size
+  claim @continues(old self)
+    and known.are_in(self, marks, route)
+    and @leads_to(result, marks, route, target)
+
   known.by_visit.grow_to(marks.visits.size, start)
 
-  var missing = List<VisitId>(), visit = target
+  var missing = List<Missing>(), visit = target
   while visit != roots_visit and known.by_visit[visit] == start {
-    missing.push(visit)
-    visit = via(visit).holder
+    invariant visit < marks.visits.size and is_climb(missing, visit, marks, route)
+    invariant (missing.first()?.visit else visit) == target
+
+    via = owners.via(marks, route, visit)
+    missing.push(Missing { visit, index: via.index })
+    visit = via.holder
   }
 
+  proof reachability.roots_are_reached(marks.heap)
   var trail = known.by_visit[visit]
-  for next in reverse missing {
-    trail = @extend(memory, trail, via(next).index, marks.slot_of(next))
-    known.by_visit[next] = trail
+  for at, next in reverse missing {
+    invariant @continues(old self) and known.are_in(self, marks, route)
+    invariant @leads_to(trail, marks, route, missing.get(at)?.visit else visit)
+
+    trail = @extend(memory, trail, next.index, marks.slot_of(next.visit))
+    known.by_visit[next.visit] = trail
   }
 
   trail
@@ -109,16 +170,61 @@ pub fn Trails.add_tree_path(
 
 // A path from a root to an object, as it was at the collection that reported it.
 pub type Path { trails: Frozen<Trails>, trail: Trail }
+  claim @trails.is_finished() and @trails.end_of(@trail) != null
 
-pub fn path_of(trails: Frozen<Trails>, trail: Trail) -> Path { Path { trails, trail } }
+pub fn path_of(trails: Frozen<Trails>, trail: Trail) -> Path {
+  proved require trails.is_finished() and trails.end_of(trail) != null
+  claim result.is_trail(trails, trail)
+
+  Path { trails, trail }
+}
+
+internal spec fn Path.is_trail(self, trails: Trails, trail: Int) -> Bool {
+  @is_in(trails.memory)
+    and @end() == trails.end_of(trail)
+    and @last_reference() == trails.last_reference(trail)
+}
+
+// Whether it was found in this heap.
+internal spec fn Path.is_in(self, memory: Store) -> Bool { identical(@trails.memory, memory) }
+
+// The slot that it ends at, and the reference that its last step follows.
+internal spec fn Path.end(self) -> Slot { @trails.end_of(@trail) }
+
+internal spec fn Path.last_reference(self) -> Place? { @trails.last_reference(@trail) }
 
 // The object that the path ends at.
-pub fn Path.object(self) -> Object { @trails.last_link(@trail).object }
+pub fn Path.object(self) -> Object {
+  claim result.slot == @end() and @trails.memory.holds(result)
+
+  @trails.last_link(@trail).object
+}
 
 // From the first step to the last.
 fn Path.links(self) -> List<Link> {
+  claim every at, link in result { follows(link, holder_of(result, at), @trails.memory) }
+  claim holder_of(result, result.size) == @end()
+  claim if result.last() is some(link) {
+    @last_reference() == Place { holder: holder_of(result, result.size - 1), index: link.index }
+  }
+
   var links = List<Link>(), trail = @trail
   while trail != start {
+    invariant trail < @trails.ends.size
+    invariant every at, link in links {
+      follows(link, links.get(at + 1)?.object.slot else @trails.end_of(trail), @trails.memory)
+    }
+
+    invariant if links.first() is some(link) {
+      link.object.slot == @end()
+        and @last_reference() == Place {
+          holder: links.get(1)?.object.slot else @trails.end_of(trail),
+          index: link.index,
+        }
+    } else {
+      trail == @trail
+    }
+
     link = @trails.last_link(trail)
     links.push(link)
     trail = link.previous
@@ -130,15 +236,65 @@ fn Path.links(self) -> List<Link> {
 
 // The first step follows a root, and each of the others follows a field or an item.
 pub fn Path.steps(self) -> List<Step> {
+  spec memory = @trails.memory
+  claim can_follow(result, memory) and holder_before(result, result.size) == @end()
+  claim if result.last() is some(step) {
+    @last_reference() is some(place)
+      and place.holder == holder_before(result, result.size - 1)
+      and every index: Int {
+        is_label_of(step.label, memory, place.holder, index) == (index == place.index)
+      }
+  }
+
   links = @links()
-  List.filled_by(links.size, at => Step {
+  steps = List.filled_by(links.size, at => Step {
     label: @trails.label(links, at),
     object: links[at].object,
     type_name: @trails.types.key_at(links[at].type_number),
   })
+
+  prove every at in 0..=links.size { holder_before(steps, at) == holder_of(links, at) }
+  prove every at, step in steps {
+    step.label.target(memory, holder_of(links, at)) == step.object and every index: Int {
+      is_label_of(step.label, memory, holder_of(links, at), index) == (index == links[at].index)
+    }
+  } by {
+    label_is_unambiguous(step.label, memory, holder_of(links, at), links[at].index)
+  }
+
+  steps
+}
+
+// Whether each step's label leads from the object before it to its own, which has that type.
+pub spec fn can_follow(steps: [Step], memory: Store) -> Bool {
+  every at, step in steps {
+    step.label.target(memory, holder_before(steps, at)) == step.object
+      and memory.holds(step.object)
+      and memory.type_entry(step.object.slot)?.key == step.type_name
+  }
+}
+
+// It's null before the first step.
+pub spec fn holder_before(steps: [Step], at: Int) -> Slot {
+  steps.get(at - 1)?.object.slot else null
+}
+
+// What looking the label up in an object finds, or in the roots if the holder is null.
+internal spec fn Label.target(self, memory: Store, holder: Slot) -> Object? {
+  if (holder == null) != (self is :root(_)) { return none }
+  match self {
+    :root(name) => store.handle_in(memory.headers, try memory.roots.get(name))
+    :field(name) => memory.cell(holder, try memory.field_names(holder).find(name))
+    :item(index) => memory.cell(holder, memory.field_names(holder).size + index)
+  }
 }
 
 fn Trails.label(self, links: [Link], at: Size) -> Label {
+  claim if @is_finished()
+      and (every k, link in links { follows(link, holder_of(links, k), @memory) }) {
+    links.get(at) is some(link) and is_label_of(result, @memory, holder_of(links, at), link.index)
+  }
+
   index = links[at].index
   if at == 0 { return :root(@root_names[index]) }
   fields = @types.value_at(links[at - 1].type_number)

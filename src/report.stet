@@ -2,9 +2,27 @@
 
 import ./assertions { Assertion, AssertionId }
 import ./paths { Path }
+import ./store { Store }
 
 // An assertion that was false, with the paths that show it.
 pub data Failure { id: AssertionId, assertion: Assertion, message: Text, paths: List<Path> }
+
+// Its paths are in this heap, and end at its object, or at each instance of its type, oldest
+// first. Those of sharing end in different references.
+pub spec fn is_shown_in(failure: Failure, memory: Store) -> Bool {
+  (every path in failure.paths { path.is_in(memory) }) and match failure.assertion {
+    :dead(object) | :owned(object, _) => failure.paths is [only] and only.end() == object.slot
+    :unshared(object) => failure.paths is [first, second]
+      and first.end() == object.slot
+      and second.end() == object.slot
+      and first.last_reference() != second.last_reference()
+    :at_most(of, _) => {
+      instances = store.of_type(memory.occupied, memory.headers, of.number)
+      failure.paths.size == instances.size
+        and every at, path in failure.paths { path.end() == instances[at] }
+    }
+  }
+}
 
 pub data Report {
   // In the order that their assertions were made.

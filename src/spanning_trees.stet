@@ -13,12 +13,17 @@ pub data Edge { from: u32, to: u32 }
 // For each node but 0, entered_by has the position of the edge that leads to it in this tree.
 pub data Tree { entered_by: List<u32>, ancestry: Ancestry }
 
+pub spec fn Tree.enters_each_node(self, edges: [Edge]) -> Bool {
+  every node in 1..@entered_by.size { edges.get(@entered_by[node])?.to == node }
+}
+
 // Ends a linked list, or stands for a number that hasn't been given yet.
 const nothing: u32 = 0xffff_ffff
 
 // Every node has to be reachable from node 0.
 pub fn independent_trees(node_count: Size, edges: [Edge]) -> [Tree; 2] {
   require node_count > 0
+  claim every tree in result { tree.enters_each_node(edges) }
 
   var walk = depth_first(node_count, edges)
   walk.find_semidominators(edges)
@@ -38,9 +43,17 @@ pub fn independent_trees(node_count: Size, edges: [Edge]) -> [Tree; 2] {
 }
 
 fn tree_of(take entered_by: List<u32>, edges: [Edge]) -> Tree {
-  parents = List.filled_by(entered_by.size, node => {
-    if node == 0 { u32(0) } else { edges[entered_by[node]].from }
-  })
+  claim result.enters_each_node(edges)
+
+  var parents = List.filled(entered_by.size, u32(0))
+  for node in 1..entered_by.size {
+    invariant every earlier in 1..node { edges.get(entered_by[earlier])?.to == earlier }
+
+    // The search isn't proved, so this is what keeps a path from following the wrong reference.
+    edge = edges[entered_by[node]]
+    if edge.to != node { panic("a tree enters a node by an edge that leads to it") }
+    parents[node] = edge.from
+  }
 
   Tree { entered_by, ancestry: Ancestry.of(parents) }
 }

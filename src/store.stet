@@ -61,6 +61,9 @@ pub type Store {
 }
   claim @cells.tags.size == @headers.slot_count() > 0
   claim @counts_by_type.size == @types.size
+  claim every number, entry in @types.entry_list() {
+    entry.value.size == @counts_by_type[number].fields and are_distinct(entry.value)
+  }
   claim every slot: Slot { @cells.has(slot) == @headers.is_occupied(slot) }
   claim every slot: Slot { @occupied.count_of(slot) == Int(@headers.is_occupied(slot)) }
   claim are_vacant(@free_slots, @headers)
@@ -80,6 +83,23 @@ pub type Store {
 
 pub spec fn instances_in(objects: [Slot], headers: Headers, type_number: Int) -> Int {
   objects.count(slot => headers.type_at(slot) == type_number)
+}
+
+spec fn are_distinct(names: [Text]) -> Bool {
+  every later in 0..names.size {
+    every earlier in 0..later { names[earlier] != names[later] }
+  }
+}
+
+// The name of the type of the object in a slot, and the names of its fields.
+pub spec fn Store.type_entry(self, slot: Slot) -> MapEntry<Text, List<Text>>? {
+  @types.entry_list().get(@headers.type_at(slot))
+}
+
+pub spec fn Store.field_names(self, slot: Slot) -> [Text] { @type_entry(slot)?.value else [] }
+
+pub spec fn of_type(objects: [Slot], headers: Headers, type_number: Int) -> [Slot] {
+  objects.filter(slot => headers.type_at(slot) == type_number)
 }
 
 // Each of these slots can take an object, and none is there twice.
@@ -113,7 +133,11 @@ pub spec fn Store.is_last_in_slot(self, object: Object) -> Bool {
 // The handle that one of an object's cells holds.
 pub spec fn Store.cell(self, holder: Slot, index: Int) -> Object? {
   slot = @cells.target(holder, index)
-  if slot == null { none } else { Object { slot, generation: @headers.generation_at(slot) } }
+  if slot == null { none } else { handle_in(@headers, slot) }
+}
+
+pub spec fn handle_in(headers: Headers, slot: Slot) -> Object {
+  Object { slot, generation: headers.generation_at(slot) }
 }
 
 // Whether a slot has the same object, with the same type and cells, or is vacant in both.
@@ -143,7 +167,9 @@ pub fn Store.define_type(edit self, name: Str, field_names: [Str]) -> Type fails
   if @types.size >= capacity { fail :heap_full }
 
   var names = Set<Text>()
-  for field_name in field_names {
+  for at, field_name in field_names {
+    invariant names.size == at
+
     if names.has(field_name) { fail :duplicate_name(field_name) }
     names.add(field_name)
   }

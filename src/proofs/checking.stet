@@ -1,17 +1,5 @@
 part of checking
 
-// The marks are of this heap, as it was before the sweep.
-pub spec fn is_swept_by(memory: Store, marks: Marks) -> Bool {
-  memory.snapshot().roots == marks.heap.roots and every slot: Slot {
-    if marks.heap.reaches(slot) {
-      memory.cells.is_same_at(marks.heap.cells, slot)
-        and (slot == null or memory.headers.is_occupied(slot))
-    } else {
-      not memory.headers.is_occupied(slot)
-    }
-  }
-}
-
 // Its subject has survived, and marking has logged what's needed to judge it.
 pub spec fn can_judge(memory: Store, marks: Marks, assertion: Assertion) -> Bool {
   match assertion {
@@ -48,9 +36,64 @@ pub spec fn are_judged(entries: [Entry], failed: [Entry], memory: Store, heap: S
 
 // The entry that a failure is about.
 pub spec fn entry_of(failure: Failure) -> Entry {
-  Entry { number: failure.id.number, assertion: failure.assertion }
+  Entry { number: assertions.number_of(failure.id), assertion: failure.assertion }
 }
 
 spec fn reports(failure: Failure, refuted: Refuted) -> Bool {
   failure.id == refuted.entry.id() and failure.assertion == refuted.entry.assertion
+}
+
+// The trails are what a failure of this assertion should have.
+spec fn shows(evidence: [Trail], assertion: Assertion, trails: Trails) -> Bool {
+  (every trail in evidence { trails.end_of(trail) != null }) and match assertion {
+    :dead(object) | :owned(object, _) => evidence is [only] and trails.end_of(only) == object.slot
+    :unshared(object) => evidence is [first, second]
+      and trails.end_of(first) == object.slot
+      and trails.end_of(second) == object.slot
+      and trails.last_reference(first) != trails.last_reference(second)
+    :at_most(of, _) => {
+      instances = store.of_type(trails.memory.occupied, trails.memory.headers, of.number)
+      evidence.size == instances.size
+        and every at, trail in evidence { trails.end_of(trail) == instances[at] }
+    }
+  }
+}
+
+spec fn Checker.has_shown(self, before: Checker, assertion: Assertion, found: Evidence?) -> Bool {
+  @trails.continues(before.trails)
+    and if found is some(evidence) { shows(evidence.trails, assertion, @trails) } else { true }
+}
+
+spec fn are_visits_to(visits: [VisitId], objects: [Slot], marks: Marks) -> Bool {
+  visits.size == objects.size and every at, visit in visits { visit == marks.visit_of(objects[at]) }
+}
+
+// Each type has the visits to all of its objects.
+spec fn are_logged(instances: Instances, memory: Store, marks: Marks) -> Bool {
+  every number, visits in instances {
+    are_visits_to(visits, store.of_type(memory.occupied, memory.headers, number), marks)
+      and every visit in visits { 0 < visit < marks.visits.size }
+  }
+}
+
+// The places say where each of these numbers is, and have no others.
+spec fn are_places_of(places: [u32?], numbers: [u32]) -> Bool {
+  (every place, number in numbers { places.get(number) is some(some(found)) and found == place })
+    and every number, place in places {
+      if place is some(found) { numbers.get(found) == number }
+    }
+}
+
+proof fn joined_visits(
+  first: [VisitId],
+  second: [VisitId],
+  before: [Slot],
+  batch: [Slot],
+  memory: Store,
+  marks: Marks,
+  number: u32,
+) {
+  require are_visits_to(first, store.of_type(before, memory.headers, number), marks)
+  require are_visits_to(second, store.of_type(batch, memory.headers, number), marks)
+  claim are_visits_to(first + second, store.of_type(before + batch, memory.headers, number), marks)
 }

@@ -64,7 +64,7 @@ proof fn attached_owners_survive(
 spec fn is_right_report(failures: [Failure], before: ObjectHeap) -> Bool {
   (every at, failure in failures {
     before.assertion(failure.id) == failure.assertion
-      and every earlier in 0..at { failures[earlier].id.number < failure.id.number }
+      and every earlier in 0..at { failures[earlier].id.is_before(failure.id) }
   })
     and every id: AssertionId {
       if before.assertion(id) is some(made) and not before.is_about_two_survivors(made) {
@@ -104,7 +104,7 @@ proof fn false_ones_are_listed(
     pruned.is_pruned_from(prepared, live)
   require identical(marks.heap, before.snapshot()), prepared.are_watched_by(marks.watched, before)
   require has_all_broken(marks, broken), moved.has_moved(pruned, broken)
-  claim checking.is_swept_by(swept, marks) and attached_are_unshared(moved, marks.heap)
+  claim marking.is_swept_by(swept, marks) and attached_are_unshared(moved, marks.heap)
   claim every entry in moved.listed {
     not entry.is_withdrawn and checking.can_judge(swept, marks, entry.assertion)
   }
@@ -166,7 +166,8 @@ proof fn listed_verdicts_are_enough(before: ObjectHeap, after: ObjectHeap, failu
   } by {
     if after.assertion(id) is some(kept) {
       verdict_is_meaning(before, after.memory, kept)
-      if after.asserted.listed.first_where(entry => entry.number == id.number) is some(entry) {
+      if after.asserted.listed.first_where(entry => entry.number == assertions.number_of(id))
+          is some(entry) {
         prove entry.id() == id and entry.assertion == kept
         prove failures.any(failure => failure.id == id) == failed.has(entry)
       } else {

@@ -443,6 +443,8 @@ pub spec fn Marks.place_of(self, reference: Reference) -> Place {
   Place { holder: @slot_at(reference.holder), index: reference.index }
 }
 
+pub spec fn Marks.first_reference(self, visit: Int) -> Place { @place_of(@via_at(visit)) }
+
 // An object that isn't to be in a private tree is in the log, if it's reachable.
 pub proof fn needed_visits_are_made(marks: Marks) {
   require marks.is_complete()
@@ -453,4 +455,16 @@ pub proof fn needed_visits_are_made(marks: Marks) {
   }
 
   complete_marks_are_exact(marks)
+}
+
+// The marks are of this heap, as it was before the sweep.
+pub spec fn is_swept_by(memory: Store, marks: Marks) -> Bool {
+  memory.snapshot().roots == marks.heap.roots and every slot: Slot {
+    if marks.heap.reaches(slot) {
+      memory.cells.is_same_at(marks.heap.cells, slot)
+        and (slot == null or memory.headers.is_occupied(slot))
+    } else {
+      not memory.headers.is_occupied(slot)
+    }
+  }
 }

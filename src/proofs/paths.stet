@@ -1,0 +1,100 @@
+part of paths
+
+// It's null for the start, and for a trail that isn't there.
+pub spec fn Trails.end_of(self, trail: Int) -> Slot { @ends.get(trail) else null }
+
+pub spec fn Trails.last_reference(self, trail: Int) -> Place? { @last_references.get(trail) }
+
+// The first trails stand for the first visits in this log.
+pub spec fn Trails.are_of(self, marks: Marks) -> Bool {
+  (@first_link == start + 1 or @first_link == marks.visits.size) and every trail in 1..@first_link {
+    @end_of(trail) == marks.slot_at(trail)
+      and @last_reference(trail) == marks.first_reference(trail)
+  }
+}
+
+pub spec fn Trails.continues(self, before: Trails) -> Bool {
+  before.ends.is_prefix_of(@ends) and before.last_references.is_prefix_of(@last_references)
+}
+
+// The trail leads to an object in the log. On marking's route, it ends as marking's path did.
+pub spec fn Trails.leads_to(self, trail: Int, marks: Marks, route: Route, visit: Int) -> Bool {
+  0 <= trail < @ends.size
+    and @end_of(trail) == marks.slot_at(visit)
+    and (route is not :marked
+      or visit == roots_visit
+      or @last_reference(trail) == marks.first_reference(visit))
+}
+
+pub spec fn KnownTrails.are_in(self, trails: Trails, marks: Marks, route: Route) -> Bool {
+  every visit, trail in @by_visit {
+    trail == start or trails.leads_to(trail, marks, route, visit)
+  }
+}
+
+// Each of these visits is reached by a cell of the next one, and the last by a cell of the top.
+spec fn is_climb(missing: [Missing], top: VisitId, marks: Marks, route: Route) -> Bool {
+  every at, step in missing {
+    reference = Reference { holder: missing.get(at + 1)?.visit else top, index: step.index }
+    marks.leads_to(reference, marks.slot_at(step.visit))
+      and (route is not :marked or reference == marks.via_at(step.visit))
+  }
+}
+
+// The link is this trail's last.
+spec fn Trails.ends_with(self, trail: Int, link: Link) -> Bool {
+  holder = @end_of(link.previous)
+  link.previous < trail
+    and (link.previous == start) == (holder == null)
+    and follows(link, holder, @memory)
+    and link.object.slot == @end_of(trail)
+    and @last_reference(trail) == Place { holder, index: link.index }
+}
+
+// The link follows a real reference from the holder, which is null for the roots.
+spec fn follows(link: Link, holder: Slot, memory: Store) -> Bool {
+  slot = link.object.slot
+  memory.holds(link.object)
+    and link.type_number == memory.headers.type_at(slot)
+    and memory.snapshot().target(holder, link.index) == slot
+}
+
+spec fn holder_of(links: [Link], at: Int) -> Slot { links.get(at - 1)?.object.slot else null }
+
+// It has all that its paths need, whether they're in the links or in the log.
+pub spec fn Trails.is_finished(self) -> Bool {
+  identical(@types, @memory.types)
+    and @root_names == @memory.roots.keys()
+    and every trail in 1..@first_link {
+      @visits.get(trail) is some(visit)
+        and identical(@headers, @memory.headers)
+        and @headers.is_occupied(visit.slot)
+        and @ends_with(trail, Link {
+          previous: visit.via.holder,
+          index: visit.via.index,
+          type_number: u32(@headers.type_at(visit.slot)),
+          object: store.handle_in(@headers, visit.slot),
+        })
+    }
+}
+
+// The label is the name of this cell of the holder, or of this root.
+spec fn is_label_of(label: Label, memory: Store, holder: Slot, index: Int) -> Bool {
+  match label {
+    :root(name) => holder == null and memory.roots.entry_list().get(index)?.key == name
+    :field(name) => holder != null and memory.field_names(holder).get(index) == name
+    :item(item) => holder != null and index == memory.field_names(holder).size + item
+  }
+}
+
+// No name stands for two references, so following a label comes to the cell that it was made for.
+proof fn label_is_unambiguous(label: Label, memory: Store, holder: Slot, index: Int) {
+  spec slot = memory.snapshot().target(holder, index)
+
+  require is_label_of(label, memory, holder, index), slot != null
+
+  claim label.target(memory, holder) == store.handle_in(memory.headers, slot)
+  claim every other: Int {
+    if is_label_of(label, memory, holder, other) { other == index }
+  }
+}
