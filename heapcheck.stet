@@ -240,10 +240,10 @@ pub fn ObjectHeap.collect(edit self) -> Report {
       and every earlier in 0..at { result.failures[earlier].id.is_before(failure.id) }
   }
 
-  // An assertion fails exactly when it's false. For ownership, this leaves out the case in which
-  // the object and its owner both survive.
+  // An assertion fails exactly when it's false, except that a way around a live owner may be missed
+  // for all that's proved here.
   claim every id: AssertionId {
-    if (old self).assertion(id) is some(made) and not (old self).is_about_two_survivors(made) {
+    if (old self).assertion(id) is some(made) and not (old self).has_detour(made) {
       result.failures.any(failure => failure.id == id) == (old self).is_false(made)
     }
   }
@@ -280,6 +280,7 @@ fn ObjectHeap.collect_noting_scans(edit self) -> Report {
   spec prepared = @asserted
   source = Source { cells: @memory.cells, asserted_owners: @asserted.owners }
   var marks = Marks.of(source, @memory.roots.values(), watched)
+  prove marks.watches_attached_owners() by { attached_owners_are_watched(prepared, @memory, marks) }
   var owners = Ownership.of(source, edit marks)
   rescanned_count = owners.rescanned_count()
   live = marks.live()
@@ -340,8 +341,9 @@ fn settle(
 ) -> List<Slot> {
   proved require live.holds(slots.null) and asserted.is_in_order()
   proved require marks.is_complete() and asserted.owners == marks.asserted_owners
+  proved require owners.is_of(marks) and marks.watches_attached_owners()
   claim asserted.is_pruned_from(old asserted, live) and asserted.is_in_order()
-  claim marks.is_complete() and has_all_broken(marks, result)
+  claim marks.is_complete() and owners.is_of(marks) and has_all_broken(marks, result)
 
   asserted.prune(live)
   owners.broken_subjects(edit marks, asserted.owners) + marks.second_references.keys()
@@ -399,6 +401,7 @@ pub spec fn ObjectHeap.is_false(self, assertion: Assertion) -> Bool {
   }
 }
 
-pub spec fn ObjectHeap.is_about_two_survivors(self, assertion: Assertion) -> Bool {
-  assertion is :owned(object, owner) and @can_reach(object) and @can_reach(owner)
+// It's an assertion of ownership that's false, though a root leads to the owner.
+pub spec fn ObjectHeap.has_detour(self, assertion: Assertion) -> Bool {
+  assertion is :owned(_, owner) and @can_reach(owner) and @is_false(assertion)
 }

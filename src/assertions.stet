@@ -110,6 +110,7 @@ inline fn Assertions.new_id(edit self, slot: Slot) -> AssertionId {
 pub fn Assertions.skip(edit self) -> AssertionId { @new_id(null) }
 
 pub fn Assertions.add_listed(edit self, assertion: Assertion) -> AssertionId {
+  proved require not is_self_owned(assertion)
   claim @has_added(old self, result, assertion)
 
   id = @new_id(assertion.subject() else null)
@@ -131,7 +132,7 @@ pub inline fn Assertions.add_unshared(edit self, object: Object) -> AssertionId 
 }
 
 pub inline fn Assertions.add_owned(edit self, object: Object, owner: Object) -> AssertionId {
-  proved require object.slot != null
+  proved require object.slot != null and object.slot != owner.slot
   claim @has_added(old self, result, :owned(object, owner))
 
   offset = @offset_to_attach(object.slot) else return @add_listed(:owned(object, owner))

@@ -172,7 +172,10 @@ fn Checker.refute_unshared(edit self, object: Object) -> Evidence? {
 
 fn Checker.refute_owned(edit self, object: Object, owner: Object) -> Evidence? {
   proved require can_judge(@memory, @marks, :owned(object, owner))
-  claim result is not none or @memory.holds(owner)
+  claim if verdict(@memory, @marks.heap, :owned(object, owner)) is some(is_false) {
+    (result is not none) == is_false
+  }
+
   claim @has_shown(old self, :owned(object, owner), result)
 
   if not @memory.has(owner) {
@@ -229,7 +232,7 @@ inline fn logged_instances(
     and asserted_owners == marks.asserted_owners
   claim marks.is_complete() and marks.is_indexed() and (old marks.visits).is_prefix_of(marks.visits)
   claim every slot: Slot { marks.is_reached(slot) or not (old marks).is_reached(slot) }
-  claim are_logged(result, memory, marks)
+  claim marks.regions == old marks.regions and are_logged(result, memory, marks)
 
   marks.index_visits()
   instances = instances_over_limits(memory, marks, entries)

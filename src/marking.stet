@@ -8,12 +8,12 @@
 // Regions that turn out to be private trees are marked by quicker code, and are left out of the
 // log.
 
-part proofs/marking
+part proofs/marking, proofs/regions
 
 import ./cells { Place }
 import ./flags
 import ./private_trees { Member, Source, View }
-import ./reachability { Snapshot }
+import ./reachability { Snapshot, Walk }
 import ./slots { Slot, SlotSet, null }
 import ./store { Store }
 
@@ -202,6 +202,7 @@ pub fn Marks.log_private_trees(edit self, source: Source) {
   proved require @is_complete() and @is_of(source)
   claim @is_complete() and @is_indexed() and (old @visits).is_prefix_of(@visits)
   claim every slot: Slot { @is_reached(slot) == @heap.reaches(slot) }
+  claim @regions == old @regions
 
   prove @is_done_up_to(@regions.size)
   proof complete_marks_are_exact(self)
@@ -460,18 +461,26 @@ pub fn Marks.parent_of(self, region: u32) -> u32 { @region_of(@via(@regions[regi
 // into a region is through its owner.
 pub fn Marks.doubtfully_owned(self) -> List<VisitId> {
   proved require @is_complete()
-  claim every visit in result { 0 < visit < @visits.size }
+  claim every visit in result {
+    0 < visit < @visits.size and @watches(@slot_at(visit), flags.owned)
+  }
+
   claim every slot: Slot {
     if @heap.reaches(slot) and @watches(slot, flags.owned) {
-      result.has(VisitId(@visit_of(slot))) or @has_live_owner(slot)
+      result.has(VisitId(@visit_of(slot)))
+        or (@has_live_owner(slot) and @is_owned_as_asserted(slot))
     }
   }
 
   proof owned_objects_are_accounted_for(self)
+  proof unsuspected_are_owned(self)
   if @crossings.is_empty() { return @strays }
   var owned = List<VisitId>()
   for at, visit in @visits {
-    invariant every earlier in owned { 0 < earlier < at }
+    invariant every earlier in owned {
+      0 < earlier < at and @watches(@slot_at(earlier), flags.owned)
+    }
+
     invariant every earlier in 1..at {
       not @watches(@slot_at(earlier), flags.owned) or owned.has(VisitId(earlier))
     }

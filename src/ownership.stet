@@ -11,6 +11,7 @@ import ./ancestry { Ancestry }
 import ./flags
 import ./marking { Marks, Reference, VisitId, open_region, roots_visit }
 import ./private_trees { Source }
+import ./reachability
 import ./slots { Slot, null }
 import ./spanning_trees { Edge, Tree }
 
@@ -61,6 +62,9 @@ pub fn Ownership.of(source: Source, edit marks: Marks) -> Ownership {
 
   var entrances = List.filled(marks.regions.size, open_node)
   for region, owner in marks.regions {
+    invariant entrances.size == marks.regions.size and entrances[open_region] == open_node
+    invariant every earlier in 0..region { has_entrance(entrances, graph, marks, earlier) }
+
     node = graph.node_of(owner)
     parent = marks.parent_of(u32(region))
     entrances[region] = if node != open_node { node } else { entrances[parent] }
@@ -76,17 +80,40 @@ pub fn Ownership.rescanned_count(self) -> Size {
 // A route whose path to the object avoids the owner, or none if every path goes through the owner.
 // The owner has to have been watched as one.
 pub fn Ownership.route_around(edit self, marks: Marks, owner: VisitId, object: VisitId) -> Route? {
+  proved require @is_of(marks) and marks.is_complete() and can_compare(marks, owner, object)
+  claim @is_of(marks)
+
+  // It's never a false alarm. That none is missed is only proved if there are no crossings.
+  claim if result is not none { has_way_around(marks, owner, object) }
+  claim if result is none and marks.crossings.is_empty() {
+    not has_way_around(marks, owner, object)
+  }
+
+  proof {
+    region = marks.region_at(owner)
+    if not marks.passes(region, marks.entered_from(object)) {
+      marking.marked_path_goes_around(marks, region, object)
+    } else if marks.crossings.is_empty() {
+      marking.passed_owner_owns(marks, region, object)
+    }
+  }
+
   if not @is_on_marked_path(marks, marks.region_of(owner), object) { return :marked }
   if @detours is some(detours) { detours.route_around(marks, owner, object) } else { none }
 }
 
 fn Detours.route_around(self, marks: Marks, owner: VisitId, object: VisitId) -> Route? {
+  proved require @is_of(marks) and can_compare(marks, owner, object)
+  claim if result is not none { has_way_around(marks, owner, object) }
+
   // The path to anything contested is in the graph, so nothing below this owner is contested.
   owner_node = @graph.node_of(owner)
   if owner_node == open_node { return none }
 
   own_node = @graph.node_of(object)
   node = if own_node != open_node { own_node } else { @entrances[marks.region_of(object)] }
+  proof detour_is_real(self, @blue, marks, owner, object, node)
+  proof detour_is_real(self, @red, marks, owner, object, node)
   if not @blue.ancestry.is_on_path(owner_node, to: node) { return :blue }
   if not @red.ancestry.is_on_path(owner_node, to: node) { return :red }
   none
@@ -94,12 +121,17 @@ fn Detours.route_around(self, marks: Marks, owner: VisitId, object: VisitId) -> 
 
 // Whether marking went through a region to get to an object, which isn't that region's owner.
 fn Ownership.is_on_marked_path(edit self, marks: Marks, region: u32, object: VisitId) -> Bool {
+  proved require @is_of(marks) and region < marks.regions.size and 0 < object < marks.visits.size
+  claim @is_of(marks) and result == marks.passes(region, marks.entered_from(object))
+
   last = marks.region_of(marks.via(object).holder)
+  proof if last < region { later_region_is_not_passed(marks, region, last) }
   if last <= region { return last == region }
   if @regions is none {
     @regions = Ancestry.of(List.filled_by(marks.regions.size, at => marks.parent_of(u32(at))))
   }
 
+  proof if @regions is some(tree) { tree_agrees_with_marking(tree, marks, region, last) }
   @regions is some(tree) and tree.is_on_path(region, to: last)
 }
 
@@ -110,12 +142,14 @@ pub fn Ownership.broken_subjects(
   asserted_owners: [Slot],
 ) -> List<Slot> {
   proved require marks.is_complete() and asserted_owners == marks.asserted_owners
+  proved require @is_of(marks) and marks.watches_attached_owners()
+  claim @is_of(marks)
   claim marks.is_complete() and every slot in result { slot != null and marks.is_reached(slot) }
 
-  // It has each that has outlived its owner.
+  // It has each that has outlived its owner, and each that's false if there are no crossings.
   claim every slot: Slot {
     if marks.heap.reaches(slot) and marks.watches(slot, flags.owned) and not result.has(slot) {
-      marks.has_live_owner(slot)
+      is_cleared(marks, slot)
     }
   }
 
@@ -128,9 +162,10 @@ pub fn Ownership.broken_subjects(
   owners = owner_slots.map(slot => marks.visit_to(slot))
   var broken = List<Slot>()
   for at, suspect in suspects {
+    invariant @is_of(marks)
     invariant every slot in broken { slot != null and marks.is_reached(slot) }
     invariant every earlier in 0..at {
-      marks.has_live_owner(marks.slot_at(suspects[earlier]))
+      is_cleared(marks, marks.slot_at(suspects[earlier]))
         or broken.has(marks.slot_at(suspects[earlier]))
     }
 
@@ -220,13 +255,18 @@ fn Graph.contest(edit self, marks: Marks, reference: Reference, target: VisitId)
 
 // Returns an object's node. If it has none, this adds the path that marking took to it.
 fn Graph.include(edit self, marks: Marks, target: VisitId) -> u32 {
-  proved require @is_of(marks)
-  claim @is_of(marks) and (result == open_node or @nodes.get(result)?.visit == target)
+  proved require @is_of(marks) and target < marks.visits.size
+  claim @is_of(marks) and @continues(old self) and @stands_for(marks, result, target)
 
   first_new = @nodes.size
   var visit = target
   while @node_by_visit[visit] == open_node and marks.region_of(visit) != open_region {
-    invariant @is_of(marks) and @nodes.size >= first_new
+    invariant @is_of(marks) and @continues(old self) and visit < marks.visits.size
+    invariant visit == target or @includes(marks, target)
+    invariant every node in first_new..@nodes.size {
+      holder = marks.via_at(@visit_at(node)).holder
+      holder == visit or @includes(marks, holder)
+    }
 
     @node_by_visit[visit] = u32(@nodes.size)
     @nodes.push(Node { visit })

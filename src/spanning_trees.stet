@@ -14,7 +14,11 @@ pub data Edge { from: u32, to: u32 }
 pub data Tree { entered_by: List<u32>, ancestry: Ancestry }
 
 pub spec fn Tree.enters_each_node(self, edges: [Edge]) -> Bool {
-  every node in 1..@entered_by.size { edges.get(@entered_by[node])?.to == node }
+  @ancestry.parents.size == @entered_by.size and every node in 1..@entered_by.size {
+    edges.get(@entered_by[node]) is some(edge)
+      and edge.to == node
+      and edge.from == @ancestry.parents[node]
+  }
 }
 
 // Ends a linked list, or stands for a number that hasn't been given yet.
@@ -47,7 +51,11 @@ fn tree_of(take entered_by: List<u32>, edges: [Edge]) -> Tree {
 
   var parents = List.filled(entered_by.size, u32(0))
   for node in 1..entered_by.size {
-    invariant every earlier in 1..node { edges.get(entered_by[earlier])?.to == earlier }
+    invariant parents.size == entered_by.size and every earlier in 1..node {
+      edges.get(entered_by[earlier]) is some(edge)
+        and edge.to == earlier
+        and edge.from == parents[earlier]
+    }
 
     // The search isn't proved, so this is what keeps a path from following the wrong reference.
     edge = edges[entered_by[node]]

@@ -27,6 +27,10 @@ pub spec fn Assertions.is_listed(self, number: Int) -> Bool {
   any entry in @listed { entry.number == number }
 }
 
+pub spec fn is_self_owned(assertion: Assertion) -> Bool {
+  assertion is :owned(object, owner) and object.slot == owner.slot
+}
+
 // The next collection will give it a region.
 spec fn Assertions.knows_owner(self, slot: Slot) -> Bool {
   @is_flagged_owner(slot) or @doubted_owners.has(slot)
@@ -76,6 +80,7 @@ spec fn Assertions.loses_none(self) -> Bool {
     if @standing.get(number) is some(assertion) {
       slot = subject_of(assertion)
       0 <= number < @made_count
+        and not is_self_owned(assertion)
         and (@is_listed(number) or (@is_attached(slot) and @number_at(slot) == number))
     }
   }

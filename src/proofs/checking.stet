@@ -3,20 +3,31 @@ part of checking
 // Its subject has survived, and marking has logged what's needed to judge it.
 pub spec fn can_judge(memory: Store, marks: Marks, assertion: Assertion) -> Bool {
   match assertion {
-    :dead(object) | :owned(object, _) => memory.holds(object) and marks.is_reached(object.slot)
+    :dead(object) => memory.holds(object) and marks.is_reached(object.slot)
+    :owned(object, owner) => memory.holds(object)
+      and marks.is_reached(object.slot)
+      and object.slot != owner.slot
+      and (not memory.holds(owner)
+        or (marks.is_reached(owner.slot) and marks.watches(owner.slot, flags.owner)))
     :unshared(object) =>
       memory.holds(object) and marks.watches(object.slot, flags.wants_second_reference)
     :at_most(_, _) => true
   }
 }
 
-// Whether an assertion about a survivor is false. It's none for ownership by a survivor, which is
-// only tested.
+// Whether an assertion about a survivor has to fail. It's none if there's a way around a live
+// owner, since only tests show that each of those is found.
 pub spec fn verdict(memory: Store, heap: Snapshot, assertion: Assertion) -> Bool? {
   match assertion {
     :dead(_) => true
     :unshared(object) => heap.is_shared(object.slot)
-    :owned(_, owner) => if memory.holds(owner) { none } else { true }
+    :owned(object, owner) => if not memory.holds(owner) {
+      true
+    } else if heap.reaches_around(object.slot, owner.slot) {
+      none
+    } else {
+      false
+    }
     :at_most(of, limit) => store.instances_in(memory.occupied, memory.headers, of.number) > limit
   }
 }

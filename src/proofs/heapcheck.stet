@@ -67,7 +67,7 @@ spec fn is_right_report(failures: [Failure], before: ObjectHeap) -> Bool {
       and every earlier in 0..at { failures[earlier].id.is_before(failure.id) }
   })
     and every id: AssertionId {
-      if before.assertion(id) is some(made) and not before.is_about_two_survivors(made) {
+      if before.assertion(id) is some(made) and not before.has_detour(made) {
         failures.any(failure => failure.id == id) == before.is_false(made)
       }
     }
@@ -132,7 +132,7 @@ proof fn verdict_is_meaning(before: ObjectHeap, swept: Store, assertion: Asserti
   require swept.is_swept_from(before.memory)
   require if assertion.object() is some(object) { swept.holds(object) }
   claim checking.verdict(swept, before.memory.snapshot(), assertion)
-    == if before.is_about_two_survivors(assertion) { none } else { before.is_false(assertion) }
+    == if before.has_detour(assertion) { none } else { before.is_false(assertion) }
 
   if assertion is :at_most(of, _) {
     count_same(
@@ -160,7 +160,7 @@ proof fn listed_verdicts_are_enough(before: ObjectHeap, after: ObjectHeap, failu
   }
 
   prove every id: AssertionId {
-    if before.assertion(id) is some(made) and not before.is_about_two_survivors(made) {
+    if before.assertion(id) is some(made) and not before.has_detour(made) {
       failures.any(failure => failure.id == id) == before.is_false(made)
     }
   } by {
@@ -178,4 +178,9 @@ proof fn listed_verdicts_are_enough(before: ObjectHeap, after: ObjectHeap, failu
       prove not failures.any(failure => failure.id == id)
     }
   }
+}
+
+proof fn attached_owners_are_watched(prepared: Assertions, memory: Store, marks: Marks) {
+  require prepared.are_watched_by(marks.watched, memory), marks.asserted_owners == prepared.owners
+  claim marks.watches_attached_owners()
 }

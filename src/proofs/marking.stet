@@ -64,6 +64,7 @@ spec fn Marks.logs_each_once(self) -> Bool {
   @visits.size == @followed.size > 0
     and @visits.size <= 1 << 32
     and @slot_at(roots_visit) == null
+    and @via_at(roots_visit).holder == roots_visit
     and (every visit in 0..@visits.size { @visit_of(@slot_at(visit)) == visit })
     and every slot: Slot {
       if @is_reached(slot) {
@@ -100,7 +101,7 @@ spec fn Marks.has_right_regions(self) -> Bool {
       region < @regions.size
         and @is_open(@slot_at(visit)) == (@entered_from(visit) == open_region)
         and if @watches(@slot_at(visit), flags.owner) {
-          @owner_visit(region) == visit
+          @owner_visit(region) == visit and @entered_from(visit) < region
         } else {
           region == @entered_from(visit)
         }
@@ -154,12 +155,15 @@ spec fn Marks.has_real_findings(self) -> Bool {
 }
 
 spec fn Marks.has_all_strays(self) -> Bool {
-  (every visit in @strays { 0 < visit < @visits.size }) and every visit in 1..@visits.size {
-    slot = @slot_at(visit)
-    if @watches(slot, flags.owned) {
-      @strays.has(VisitId(visit)) or @asserted_owners.get(slot) == @owner_at(@entered_from(visit))
+  (every visit in @strays {
+    0 < visit < @visits.size and @watches(@slot_at(visit), flags.owned)
+  })
+    and every visit in 1..@visits.size {
+      slot = @slot_at(visit)
+      if @watches(slot, flags.owned) {
+        @strays.has(VisitId(visit)) or @asserted_owners.get(slot) == @owner_at(@entered_from(visit))
+      }
     }
-  }
 }
 
 spec fn Marks.has_right_index(self) -> Bool {
@@ -449,7 +453,8 @@ pub spec fn Marks.first_reference(self, visit: Int) -> Place { @place_of(@via_at
 pub proof fn needed_visits_are_made(marks: Marks) {
   require marks.is_complete()
   claim every slot: Slot {
-    if marks.heap.reaches(slot) and marks.watches(slot, flags.needs_visit) {
+    if marks.heap.reaches(slot)
+        and (marks.watches(slot, flags.needs_visit) or marks.watches(slot, flags.owner)) {
       marks.is_reached(slot)
     }
   }

@@ -46,6 +46,49 @@ pub proof fn reachable_objects_exist(heap: Snapshot) {
   closed_set_has_all(heap, slot => slot == null or heap.cells.has(slot))
 }
 
+pub proof fn way_around_leads_on(heap: Snapshot, holder: Slot, slot: Slot, owner: Slot) {
+  require heap.reaches_around(holder, owner), heap.refers_to(holder, slot), slot != owner
+  claim heap.reaches_around(slot, owner)
+
+  prove every walk: Walk {
+    if heap.can_follow(walk) and walk.slots.last() == holder and not walk.slots.has(owner) {
+      heap.reaches_around(slot, owner)
+    }
+  } by {
+    longer = Walk { slots: walk.slots + [slot] }
+    prove heap.can_follow(longer) and not longer.slots.has(owner)
+  }
+}
+
+pub proof fn roots_are_around(heap: Snapshot, owner: Slot) {
+  require owner != null
+  claim heap.reaches_around(null, owner)
+
+  prove heap.can_follow(Walk { slots: [null] })
+}
+
+// The start of a path is a path too.
+pub proof fn walk_shows_the_way(heap: Snapshot, walk: Walk, at: Int, owner: Slot) {
+  require heap.can_follow(walk), 0 <= at < walk.slots.size
+  claim heap.reaches(walk.slots[at])
+  claim walk.slots[..=at].has(owner) or heap.reaches_around(walk.slots[at], owner)
+
+  shorter = Walk { slots: walk.slots[..=at] }
+  prove heap.can_follow(shorter) and shorter.slots.last() == walk.slots[at]
+}
+
+// What owns an owner owns its objects.
+pub proof fn ownership_nests(heap: Snapshot, slot: Slot, inner: Slot, outer: Slot) {
+  require not heap.reaches_around(slot, inner), not heap.reaches_around(inner, outer)
+  claim not heap.reaches_around(slot, outer)
+
+  prove every walk: Walk {
+    if heap.can_follow(walk) and walk.slots.last() == slot { walk.slots.has(outer) }
+  } by {
+    if walk.slots.find(inner) is some(at) { walk_shows_the_way(heap, walk, at, outer) }
+  }
+}
+
 pub proof fn no_way_around_itself(heap: Snapshot, owner: Slot) {
   claim not heap.reaches_around(owner, owner)
 }
