@@ -158,3 +158,41 @@ test "a heap that's large enough to be split among cores agrees with the model" 
     expect forest.twins.model.unfreed().size > 4 * slots.batch_size
   }
 }
+
+// No proof says that a way around an owner is found once regions refer into each other, so this
+// makes hundreds of such references, and asks about each object and every owner above it.
+test "a large heap whose owners' parts refer into each other agrees with the model" (seed: u64) {
+  set_time_limit(120s)
+  var rng = random.new(seed), twins = Twins.new()
+  top = twins.allocate(:pair, items: 40)
+  twins.set_root("main", top)
+
+  // For each object, the owners on the way to it, and itself if it's one.
+  var owners_above: List<List<Int>> = [[top]]
+  while owners_above.size < 2000 {
+    holder = rng.below(owners_above.size)
+    cell = any_empty_cell(twins, edit rng, holder) else continue
+    n = twins.allocate(pick(edit rng, Kind.all), items: pick(edit rng, [0, 0, 1, 2, 2, 12]))
+    twins.set(holder, cell, n)
+    for owner in owners_above[holder] { twins.assert(:owned(n, owner)) }
+    owners_above.push(copy owners_above[holder])
+    if rng.chance(0.4) { owners_above[n].push(n) }
+  }
+
+  for _ in 0..2 {
+    for _ in 0..rng.between(100, 600) {
+      holder = rng.below(owners_above.size)
+      cell = any_empty_cell(twins, edit rng, holder) else continue
+      twins.set(holder, cell, rng.below(owners_above.size))
+    }
+
+    twins.collect()
+  }
+}
+
+fn any_empty_cell(twins: Twins, edit rng: Rng, holder: Int) -> Int? {
+  cells = twins.model.nodes[holder].cells
+  if cells.is_empty() { return none }
+  cell = rng.below(cells.size)
+  if cells[cell] is none { cell } else { none }
+}
