@@ -77,6 +77,10 @@ pub inline fn ObjectHeap.allocate(edit self, of: Type, items: Size = 0) -> Objec
     @has(result) and not (old self).has(result) and not (old self).has_freed(result)
   }
 
+  claim every other: Object {
+    if (old self).has(other) { @reads_the_same_as(old self, other) }
+  }
+
   // Freed slots are scattered, so each would otherwise wait for memory when it's first written.
   if @memory.upcoming_slot() is some(slot) {
     @memory.prefetch(slot)
@@ -105,7 +109,9 @@ pub inline fn ObjectHeap.get(self, object: Object, field: Field) -> Object? fail
 pub inline fn ObjectHeap.set(edit self, object: Object, field: Field, target: Object?)
     fails Misuse {
   claim if succeeds { @has(object) and @is_storable(target) } else { identical(self, old self) }
-  claim if succeeds { @get(object, field) == target }
+  claim if succeeds {
+    @get(object, field) == target and @has_written_only(old self, object, store.cell_of(field))
+  }
 
   @memory.write_cell(object.slot, @memory.field_cell(object, field), target)
 }
@@ -124,7 +130,10 @@ pub inline fn ObjectHeap.item(self, object: Object, index: Int) -> Object? fails
 pub inline fn ObjectHeap.set_item(edit self, object: Object, index: Int, target: Object?)
     fails Misuse {
   claim if succeeds { @has(object) and @is_storable(target) } else { identical(self, old self) }
-  claim if succeeds { @item(object, index) == target }
+  claim if succeeds {
+    @item(object, index) == target
+      and @has_written_only(old self, object, @memory.field_names(object.slot).size + index)
+  }
 
   @memory.write_cell(object.slot, @memory.item_cell(object, index), target)
 }
@@ -138,6 +147,7 @@ pub fn ObjectHeap.root(self, name: Str) -> Object? {
 // Points a named root at an object, as a global or a local variable would. none removes the root.
 pub fn ObjectHeap.set_root(edit self, name: Str, target: Object?) fails Misuse {
   claim succeeds == @is_storable(target)
+  claim every other: Text { other == name or @root(other) == (old self).root(other) }
   claim if succeeds { @root(name) == target } else { identical(self, old self) }
 
   @memory.set_root(name, target)
@@ -368,6 +378,37 @@ pub spec fn ObjectHeap.reads_the_same_as(self, other: ObjectHeap, object: Object
   @memory.headers.type_at(slot) == other.memory.headers.type_at(slot)
     and @memory.cells.size_of(slot) == other.memory.cells.size_of(slot)
     and every cell: Int { @memory.cell(slot, cell) == other.memory.cell(slot, cell) }
+}
+
+// No other cell of this object or of any other has changed.
+pub spec fn ObjectHeap.has_written_only(
+  self,
+  before: ObjectHeap,
+  object: Object,
+  cell: Int,
+) -> Bool {
+  (every other: Object {
+    other.slot == object.slot or @reads_the_same_as(before, other)
+  })
+    and every other: Int {
+      other == cell or @memory.cell(object.slot, other) == before.memory.cell(object.slot, other)
+    }
+}
+
+// The claims on `collect` look labels up in the heap's memory. The public calls find the same, and
+// don't refuse a field or an item that the object has.
+pub proof fn reads_follow_labels(heap: ObjectHeap, object: Object, name: Text, index: Size) {
+  spec memory = heap.memory
+  claim heap.root(name) == paths.look_up(:root(name), memory, slots.null)
+  claim if heap.has(object) and memory.field_names(object.slot).has(name) {
+    heap.get(object, heap.field(heap.type_of(object), name))
+      == paths.look_up(:field(name), memory, object.slot)
+  }
+
+  claim if heap.has(object)
+      and memory.field_names(object.slot).size + index < memory.cells.size_of(object.slot) {
+    heap.item(object, index) == paths.look_up(:item(index), memory, object.slot)
+  }
 }
 
 // The assertion that has this id, unless it has been withdrawn or its object has been freed.

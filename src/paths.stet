@@ -255,7 +255,7 @@ pub fn Path.steps(self) -> List<Step> {
 
   prove every at in 0..=links.size { holder_before(steps, at) == holder_of(links, at) }
   prove every at, step in steps {
-    step.label.target(memory, holder_of(links, at)) == step.object and every index: Int {
+    look_up(step.label, memory, holder_of(links, at)) == step.object and every index: Int {
       is_label_of(step.label, memory, holder_of(links, at), index) == (index == links[at].index)
     }
   } by {
@@ -268,7 +268,7 @@ pub fn Path.steps(self) -> List<Step> {
 // Whether each step's label leads from the object before it to its own, which has that type.
 pub spec fn can_follow(steps: [Step], memory: Store) -> Bool {
   every at, step in steps {
-    step.label.target(memory, holder_before(steps, at)) == step.object
+    look_up(step.label, memory, holder_before(steps, at)) == step.object
       and memory.holds(step.object)
       and memory.type_entry(step.object.slot)?.key == step.type_name
   }
@@ -280,9 +280,9 @@ pub spec fn holder_before(steps: [Step], at: Int) -> Slot {
 }
 
 // What looking the label up in an object finds, or in the roots if the holder is null.
-internal spec fn Label.target(self, memory: Store, holder: Slot) -> Object? {
-  if (holder == null) != (self is :root(_)) { return none }
-  match self {
+pub spec fn look_up(label: Label, memory: Store, holder: Slot) -> Object? {
+  if (holder == null) != (label is :root(_)) { return none }
+  match label {
     :root(name) => store.handle_in(memory.headers, try memory.roots.get(name))
     :field(name) => memory.cell(holder, try memory.field_names(holder).find(name))
     :item(index) => memory.cell(holder, memory.field_names(holder).size + index)

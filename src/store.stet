@@ -20,6 +20,9 @@ Object is Equal
 Type is Equal
 Field is Equal
 
+// Which of its object's cells a field is.
+pub spec fn cell_of(field: Field) -> Int { field.index }
+
 // Why a call was refused. A refused call changes nothing.
 pub type Misuse =
   | freed_object
@@ -320,6 +323,10 @@ pub inline fn Store.read_cell(self, holder: Slot, cell: Size) -> Object? {
 
 pub inline fn Store.write_cell(edit self, holder: Slot, cell: Size, target: Object?) fails Misuse {
   proved require cell < @cells.size_of(holder)
+  claim every other: Int {
+    other == cell or @cells.target(holder, other) == (old @cells).target(holder, other)
+  }
+
   claim if succeeds {
     @cell(holder, cell) == target
       and @cells.differs_only_at(old @cells, holder)

@@ -93,7 +93,7 @@ proof fn label_is_unambiguous(label: Label, memory: Store, holder: Slot, index: 
 
   require is_label_of(label, memory, holder, index), slot != null
 
-  claim label.target(memory, holder) == store.handle_in(memory.headers, slot)
+  claim look_up(label, memory, holder) == store.handle_in(memory.headers, slot)
   claim every other: Int {
     if is_label_of(label, memory, holder, other) { other == index }
   }
