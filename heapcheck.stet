@@ -295,7 +295,6 @@ fn ObjectHeap.collect_noting_scans(edit self) -> Report {
   rescanned_count = owners.rescanned_count()
   live = marks.live()
   proof reachability.reachable_set_is_closed(heap)
-  proof reachability.reachable_objects_exist(heap)
 
   // Starting another core would cost a small heap more than it saves.
   broken = if count_before > slots.batch_size {

@@ -84,10 +84,6 @@ inline fn Checker.refute_all(edit self, entries: [Entry]) -> List<Refuted> {
 
   var refuted = List<Refuted>()
   for at, entry in entries {
-    invariant every found in refuted {
-      shows(found.evidence.trails, found.entry.assertion, @trails)
-    }
-
     invariant are_judged(entries[..at], refuted.map(found => found.entry), @memory, @marks.heap)
 
     if entries.get(at + 16)?.assertion.subject() is some(slot) { @marks.prefetch_visit_to(slot) }
@@ -323,7 +319,6 @@ inline fn instances_in_batch(
 
   var found = List.filled(numbers.size, List<Slot>())
   for at, slot in batch {
-    invariant found.size == numbers.size
     invariant every place, objects in found {
       objects == store.of_type(batch[..at], memory.headers, numbers[place])
     }

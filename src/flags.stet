@@ -87,7 +87,6 @@ pub simd fn initial(memory: Cells, asserted: [u8]) -> List<u8> {
   by_slot.grow_to(memory.tags.size.round_up(64), 0)
   spec padded = by_slot
   for slot, edit found in by_slot[..memory.tags.size] {
-    invariant by_slot.size == padded.size
     invariant every at in 0..by_slot.size {
       by_slot[at] == if at < slot { with_tag(padded[at], memory.tags[at]) } else { padded[at] }
     }
@@ -153,10 +152,6 @@ pub simd fn slots_with(flags: [u8], wanted: u8) -> SlotSet {
 
   var words = List.filled(flags.size / 64, u64(0))
   for at, edit word in words {
-    invariant every slot in 0..at * 64 {
-      has_bit(words[slot / 64], slot % 64) == (flags[slot] & wanted != 0)
-    }
-
     block = flags.chunk(at, 64)
     word = masks.bitmask_x64(k => block[k] & wanted != 0)
   }

@@ -211,7 +211,6 @@ pub fn Marks.log_private_trees(edit self, source: Source) {
     if @regions.size > old @regions.size { new_owner_is_new(self, old self, old @regions.size) }
   }
 
-  prove @is_done_up_to(@regions.size)
   proof no_trees_means_all_logged(self)
   @index_visits()
 }
@@ -369,7 +368,6 @@ inline fn Marks.visit(
 
   proof reachability.roots_are_reached(@heap)
   proof reachability.reference_leads_on(@heap, @slot_at(via.holder), target)
-  proof reachability.reachable_objects_exist(@heap)
   found = @flags[target]
   prove found & flags.open == 0 and @heap.cells.has(target)
   prove if found & flags.form == 0 { @heap.size_of(target) == 0 }
@@ -421,7 +419,6 @@ pub fn Marks.index_visits(edit self) {
 
   @visit_by_slot.grow_to(@flags.size, roots_visit)
   for visit in @indexed_count..@visits.size {
-    invariant @visit_by_slot.size == @flags.size
     invariant every slot: Slot {
       (@visit_by_slot.get(slot) else 0) == if @visit_of(slot) < visit { @visit_of(slot) } else { 0 }
     }

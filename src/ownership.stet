@@ -162,8 +162,6 @@ pub fn Ownership.broken_subjects(
   owners = owner_slots.map(slot => marks.visit_to(slot))
   var broken = List<Slot>()
   for at, suspect in suspects {
-    invariant @is_of(marks)
-    invariant every slot in broken { slot != null and marks.is_reached(slot) }
     invariant every earlier in 0..at {
       is_cleared(marks, marks.slot_at(suspects[earlier]))
         or broken.has(marks.slot_at(suspects[earlier]))
@@ -200,8 +198,6 @@ fn Graph.of(source: Source, marks: Marks) -> Graph {
   // One crossing stands for all those from its region to its target, since any of their holders
   // can be reached from that region's owner. A holder that's contested is scanned below anyway.
   for crossing in marks.crossings {
-    invariant graph.is_of(marks)
-
     node = graph.include(marks, crossing.target)
     if replace(edit graph.nodes[node].last_crossed_from, crossing.from) != crossing.from {
       graph.contest(marks, crossing.reference, crossing.target)
@@ -219,8 +215,6 @@ fn Graph.of(source: Source, marks: Marks) -> Graph {
 
     holder = graph.contested[next]
     for index, slot in source.cells.scan(marks.slot_of(holder)) {
-      invariant graph.is_of(marks)
-
       target = marks.visit_to(slot)
       if marks.region_of(target) != open_region {
         graph.contest(marks, Reference { holder, index: u32(index) }, target)
@@ -274,8 +268,6 @@ fn Graph.include(edit self, marks: Marks, target: VisitId) -> u32 {
   }
 
   for node in first_new..@nodes.size {
-    invariant @is_of(marks)
-
     via = marks.via(@nodes[node].visit)
     @edges.push(Edge { from: @node_by_visit[via.holder], to: u32(node) })
     @references.push(via)

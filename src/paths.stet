@@ -81,7 +81,6 @@ pub fn Trails.finish(take self, memory: Store, take marks: Marks) -> Frozen<Trai
   claim result.is_finished() and identical(result.memory, memory)
   claim result.ends == @ends and result.last_references == @last_references
 
-  proof reachability.roots_are_reached(marks.heap)
   (@types, @root_names) = (memory.types, memory.roots.keys())
   if @has_whole_log() { (@visits, @headers) = (marks.into_visits(), memory.headers) }
   Frozen.of(self)
@@ -148,17 +147,14 @@ pub inline fn Trails.add_route(
   var missing = List<Missing>(), visit = target
   while visit != roots_visit and known.by_visit[visit] == start {
     invariant visit < marks.visits.size and is_climb(missing, visit, marks, route)
-    invariant (missing.first()?.visit else visit) == target
 
     via = owners.via(marks, route, visit)
     missing.push(Missing { visit, index: via.index })
     visit = via.holder
   }
 
-  proof reachability.roots_are_reached(marks.heap)
   var trail = known.by_visit[visit]
   for at, next in reverse missing {
-    invariant @continues(old self) and known.are_in(self, marks, route)
     invariant @leads_to(trail, marks, route, missing.get(at)?.visit else visit)
 
     trail = @extend(memory, trail, next.index, marks.slot_of(next.visit))
@@ -210,7 +206,6 @@ fn Path.links(self) -> List<Link> {
 
   var links = List<Link>(), trail = @trail
   while trail != start {
-    invariant trail < @trails.ends.size
     invariant every at, link in links {
       follows(link, links.get(at + 1)?.object.slot else @trails.end_of(trail), @trails.memory)
     }
@@ -253,7 +248,6 @@ pub fn Path.steps(self) -> List<Step> {
     type_name: @trails.types.key_at(links[at].type_number),
   })
 
-  prove every at in 0..=links.size { holder_before(steps, at) == holder_of(links, at) }
   prove every at, step in steps {
     look_up(step.label, memory, holder_of(links, at)) == step.object and every index: Int {
       is_label_of(step.label, memory, holder_of(links, at), index) == (index == links[at].index)

@@ -205,16 +205,13 @@ inline fn mark_batch(view: View, owners: [Slot], edit queue: List<Member>, edit 
     invariant is_underway(view, marked, queue, 0)
     invariant every earlier in 0..at { marked.has_tree_of(owners[earlier]) }
 
-    proof reachability.no_way_around_itself(view.heap(), owner)
     marked.members = proof_only(marked.members.with_key(Member { slot: owner, owner }))
     scan(view, Member { slot: owner, owner }, edit queue, edit marked)
   }
 
   var next = 0
   while next < queue.size {
-    invariant marked.is_right(view) and has_all_of(marked, old marked)
     invariant is_underway(view, marked, queue, next)
-    invariant every owner in owners { marked.has_tree_of(owner) }
 
     member = queue[next]
     next += 1

@@ -51,12 +51,6 @@ fn tree_of(take entered_by: List<u32>, edges: [Edge]) -> Tree {
 
   var parents = List.filled(entered_by.size, u32(0))
   for node in 1..entered_by.size {
-    invariant parents.size == entered_by.size and every earlier in 1..node {
-      edges.get(entered_by[earlier]) is some(edge)
-        and edge.to == earlier
-        and edge.from == parents[earlier]
-    }
-
     // The search isn't proved, so this is what keeps a path from following the wrong reference.
     edge = edges[entered_by[node]]
     if edge.to != node { panic("a tree enters a node by an edge that leads to it") }

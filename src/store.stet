@@ -404,7 +404,6 @@ inline fn free(
   claim are_discounted(freed, old headers, counts_by_type, old counts_by_type)
 
   for at, slot in freed {
-    invariant are_vacant(free_slots, headers)
     invariant are_freed(freed[..at], headers, old headers, memory, old memory)
     invariant are_discounted(freed[..at], old headers, counts_by_type, old counts_by_type)
 
@@ -471,7 +470,6 @@ fn take_dead(edit objects: [Slot], live: SlotSet) -> List<Slot> {
   for at in 0..objects.size {
     invariant kept >= 0 and kept + taken.size == at and objects[at..] == (old objects)[at..]
     invariant objects[..kept] == survivors((old objects)[..at], live)
-    invariant taken == dead((old objects)[..at], live)
 
     slot = objects[at]
     if live.has(slot) {

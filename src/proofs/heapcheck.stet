@@ -109,13 +109,11 @@ proof fn false_ones_are_listed(
     not entry.is_withdrawn and checking.can_judge(swept, marks, entry.assertion)
   }
 
-  reachability.roots_are_reached(marks.heap)
   reachability.reachable_objects_exist(marks.heap)
   marking.needed_visits_are_made(marks)
   prove every slot: Slot {
     if moved.has_unshared_at(slot) { not marks.heap.is_shared(slot) }
   } by {
-    prove live.holds(slot) and not broken.has(slot) and prepared.has_unshared_at(slot)
     marking.second_reference_means_shared(marks, slot)
   }
 

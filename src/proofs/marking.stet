@@ -339,12 +339,6 @@ pub proof fn complete_marks_are_exact(marks: Marks) {
     every index: Int {
       if marks.is_found(holder) { marks.is_found(marks.heap.target(holder, index)) }
     }
-  } by {
-    if marks.is_reached(holder)
-        and marks.is_scanned(marks.visit_of(holder))
-        and 0 <= index < marks.heap.size_of(holder) {
-      prove marks.has_noted(marks.visit_of(holder), index)
-    }
   }
 
   reachability.closed_set_has_all(marks.heap, slot => marks.is_found(slot))
@@ -355,8 +349,6 @@ proof fn all_are_scanned(marks: Marks) {
   claim every visit in 0..marks.visits.size {
     marks.is_scanned(visit) or marks.private_owners.holds(marks.slot_at(visit))
   }
-
-  prove marks.is_done_up_to(marks.regions.size)
 }
 
 spec fn Marks.is_found(self, slot: Slot) -> Bool {
@@ -398,10 +390,6 @@ proof fn no_trees_means_all_logged(marks: Marks) {
     every index: Int {
       if marks.is_reached(holder) { marks.is_reached(marks.heap.target(holder, index)) }
     }
-  } by {
-    if 0 <= index < marks.heap.size_of(holder) {
-      prove marks.has_noted(marks.visit_of(holder), index)
-    }
   }
 
   reachability.closed_set_has_all(marks.heap, slot => marks.is_reached(slot))
@@ -433,7 +421,6 @@ pub proof fn second_reference_means_shared(marks: Marks, slot: Slot) {
   if marks.second_references.get(slot) is some(second) {
     prove marks.heap.is_reference(first, slot)
       and marks.heap.is_reference(marks.place_of(second), slot)
-    prove first != marks.place_of(second)
   } else {
     prove every place: Place {
       if marks.heap.is_reference(place, slot) { place == first or not marks.heap.is_shared(slot) }

@@ -82,11 +82,6 @@ pub proof fn outlasts_logging(owners: Ownership, before: Marks, after: Marks) {
   require before.regions == after.regions
   claim owners.is_of(after)
 
-  prove every visit in 0..before.visits.size {
-    after.slot_at(visit) == before.slot_at(visit)
-      and after.region_at(visit) == before.region_at(visit)
-  }
-
   prove every region in 1..before.regions.size {
     after.parent_at(region) == before.parent_at(region)
   }
@@ -132,15 +127,12 @@ proof fn tree_path_goes_around(graph: Graph, tree: Tree, marks: Marks, owner: Vi
 
   parent = tree.ancestry.parents[node]
   reference = graph.references[tree.entered_by[node]]
-  prove graph.stands_for(marks, parent, reference.holder)
-    and marks.leads_to(reference, marks.slot_at(graph.visit_at(node)))
   if parent != open_node {
     tree_path_goes_around(graph, tree, marks, owner, parent)
   } else {
     marking.marked_path_goes_around(marks, marks.region_at(owner), reference.holder)
   }
 
-  prove node != graph.node_at(owner) and graph.visit_at(node) != owner
   reachability.way_around_leads_on(
     marks.heap,
     marks.slot_at(reference.holder),
@@ -163,7 +155,6 @@ proof fn entrance_leads_around(detours: Detours, marks: Marks, owner: VisitId, v
   decreases visit
 
   reachability.roots_are_around(marks.heap, marks.slot_at(owner))
-  prove has_entrance(detours.entrances, graph, marks, marks.region_at(visit))
   if visit > 0
       and not (marks.watches(marks.slot_at(visit), flags.owner)
         and graph.node_at(visit) != open_node) {

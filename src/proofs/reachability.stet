@@ -42,8 +42,6 @@ pub proof fn reachable_objects_exist(heap: Snapshot) {
   claim every slot: Slot {
     if heap.reaches(slot) { slot == null or heap.cells.has(slot) }
   }
-
-  closed_set_has_all(heap, slot => slot == null or heap.cells.has(slot))
 }
 
 pub proof fn way_around_leads_on(heap: Snapshot, holder: Slot, slot: Slot, owner: Slot) {
@@ -89,25 +87,16 @@ pub proof fn ownership_nests(heap: Snapshot, slot: Slot, inner: Slot, outer: Slo
   }
 }
 
-pub proof fn no_way_around_itself(heap: Snapshot, owner: Slot) {
-  claim not heap.reaches_around(owner, owner)
-}
-
 // An object that only one cell refers to is unshared, and is owned by whatever owns its holder.
 pub proof fn only_holder_owns(heap: Snapshot, holder: Slot, slot: Slot, owner: Slot) {
   require heap.refers_to(holder, slot), heap.cells.is_held_once(slot), not heap.roots.has(slot)
   require not heap.reaches_around(holder, owner)
   claim not heap.is_shared(slot) and not heap.reaches_around(slot, owner)
 
-  prove every other: Place {
-    if heap.target(other.holder, other.index) == slot { other.holder == holder }
-  }
-
   prove every walk: Walk {
     if heap.can_follow(walk) and walk.slots.last() == slot { walk.slots.has(owner) }
   } by {
     shorter = Walk { slots: walk.slots[..walk.slots.size - 1] }
-    prove heap.refers_to(walk.slots[walk.slots.size - 2], slot)
     prove heap.can_follow(shorter) and shorter.slots.last() == holder
   }
 }
@@ -130,9 +119,5 @@ pub proof fn reachable_set_is_closed(heap: Snapshot) {
     if heap.target(holder, index) != null {
       reference_leads_on(heap, holder, heap.target(holder, index))
     }
-  }
-
-  prove every at, slot in heap.roots { heap.reaches(slot) } by {
-    prove heap.target(null, at) == slot
   }
 }

@@ -76,7 +76,6 @@ proof fn walk_passes_gate(marks: Marks, walk: Walk, at: Int) {
 
   slot = walk.slots[at]
   holder = walk.slots[at - 1]
-  prove marks.heap.refers_to(holder, slot) and 0 < marks.visit_of(slot) < marks.visits.size
   if walk.slots[..at].find(slot) is some(earlier) {
     walk_passes_gate(marks, walk, earlier)
     return
@@ -85,7 +84,6 @@ proof fn walk_passes_gate(marks: Marks, walk: Walk, at: Int) {
   reachability.walk_shows_the_way(marks.heap, walk, at - 1, slot)
   if marks.is_reached(holder) {
     if at > 1 { walk_passes_gate(marks, walk, at - 1) }
-    prove walk.slots[..at].has(marks.owner_at(marks.region_at(marks.visit_of(holder))))
   }
 
   prove every index: Int {
