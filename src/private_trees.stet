@@ -181,9 +181,7 @@ fn mark_part(view: View, owners: SlotSet, first_word: Size, end_word: Size) -> M
       }
     }
 
-    first_new = batch.size
-    owners.list_word(at, edit batch)
-    for owner in batch[first_new..] { view.cells.prefetch_run(owner, view.flags[owner]) }
+    owners.list_word(at, edit batch, owner => view.cells.prefetch_run(owner, view.flags[owner]))
     if batch.size >= batch_size or at == end_word - 1 {
       mark_batch(view, batch, edit queue, edit marked)
       batch.clear()

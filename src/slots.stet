@@ -78,12 +78,15 @@ pub fn SlotSet.list(self) -> List<Slot> {
   claim every slot: Slot { result.has(slot) == @holds(slot) }
 
   var members = List<Slot>()
-  for at in 0..@words.size { @list_word(at, edit members) }
+  for at in 0..@words.size {
+    @list_word(at, edit members, _ => {})
+  }
+
   members
 }
 
-// Adds the members that are in one word to a list.
-pub inline fn SlotSet.list_word(self, at: Int, edit members: List<Slot>) {
+// Adds the members that are in one word to a list, and calls `prefetch` on each.
+pub inline fn SlotSet.list_word(self, at: Int, edit members: List<Slot>, prefetch: fn(Slot)) {
   claim every slot: Slot {
     members.has(slot) == ((old members).has(slot) or (slot / 64 == at and @holds(slot)))
   }
@@ -100,7 +103,9 @@ pub inline fn SlotSet.list_word(self, at: Int, edit members: List<Slot>) {
           or (slot / 64 == at and @holds(slot) and not has_bit(left, slot % 64)))
     }
 
-    members.push(Slot(at * 64 + masks.first_set_bit(left)))
+    member = Slot(at * 64 + masks.first_set_bit(left))
+    prefetch(member)
+    members.push(member)
     left = masks.clear_first_set_bit(left)
   }
 }
