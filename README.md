@@ -81,8 +81,22 @@ These are one collection's times for a million objects that are scattered in mem
 An object's first assertion of sharing or ownership is the cheap one. Any others, and any that has failed, are judged one at a time. A report whose broken limits name over an eighth of the heap keeps a record of the whole collection, roughly 20 bytes an object, for as long as you keep one of its paths.
 
 ## What's proved, and what's tested
-These are proved:
-- The calls that make or withdraw an assertion change no object, reference or root.
-- If `has` says that an object is gone, then reading or writing its fields and items is refused, and so is storing a reference to it. A write that's refused changes nothing.
+These are proved of every heap, for calls that return:
+- **Survival.** A collection keeps exactly the objects that a root leads to, and leaves their types, fields and items as they were, and the roots too. No other call frees an object. The calls that make or withdraw an assertion change no object, reference or root.
+- **Verdicts.** `assert_dead`, `assert_unshared` and `assert_at_most` fail exactly when they're false of the survivors. `assert_owned` never fails when it's true, and always fails when the object outlives its owner. Failures come in the order that their assertions were made.
+- **Standing.** An assertion stands until it's withdrawn or its object is freed, and never passes to another object.
+- **Paths.** Each step's label leads to that step's object, in the heap that the collection left. A path ends at its failure's object, a broken limit has one to each instance, and a sharing failure's two end in different references.
+- **Handles.** Once an object is freed, `has` stays false for it. Reading or writing its fields and items is refused, and so is storing a reference to it. `allocate` never repeats a handle, and `get`, `item` and `root` only give back objects that are there.
+- **Writes.** `set` and `set_item` change one field or item, which then reads back. A write that's refused changes nothing.
 
-The collector itself is only tested. On random heaps it's compared with a plain model, which checks which objects survive and what they hold, that a freed one's handle stays stale, and exactly which assertions fail. The model also follows every reported path by its labels. It's also compared with the package as it was before tuning, in tests/plain, and has to give the same numbers, messages and paths. test/soak.stet checks its reports against a checksum of that version's. The search for a way around an owner is tried on every graph of up to five nodes, and on larger random ones. test/scale.stet checks `rescanned_count` in large heaps, but no test counts the second scans of trees. Indexes and sums are checked at run time.
+Those rest on claims about what the tuning takes for granted. A count of references is never too low, an object in a private tree is unshared and owned by that tree's owner, and no attached assertion or owner's flag is lost through withdrawing, freeing or reuse.
+
+These are only tested:
+- **That every way around a live owner is found.** It's proved that an assertion is true if marking doesn't pass it on to the search, and that the search misses nothing if marking noted no reference from one owner's part into another. Neither is carried up to a claim on `collect`, and nothing is proved about what the search misses when there are such references.
+- **That an ownership failure's path avoids the owner.** The path is proved to be real, and it's proved that some path avoids the owner.
+- **That no object is scanned more than twice.** The tests count each object's scans, on all cores, through a port that a build leaves empty. `rescanned_count` isn't that count, and test/scale.stet checks it in large heaps.
+- Messages, the text of a path or a report, and that a call neither panics nor runs forever.
+
+Indexes and sums are checked at run time. So are two facts that the proofs need of the search: each of its trees enters a node by an edge that leads there, and has every node below its root.
+
+The tests compare the package with a plain model that's written from the spec. It checks which objects survive and what they hold, that a freed one's handle stays stale, and exactly which assertions fail, and it follows every reported path by its labels. It sees small tangled heaps, forests of owners' trees with over 65,000 objects, 2,000 objects with hundreds of references between owners' parts, slots that are used over 256 times, and type numbers past 65,535. The search for a way around an owner is also tried on every graph of up to five nodes, and on larger random ones. The package has to give the same numbers, messages and paths as it did before tuning, in tests/plain, and test/soak.stet checks its reports against a checksum of that version's.
