@@ -379,16 +379,18 @@ pub spec fn ObjectHeap.reads_the_same_as(self, other: ObjectHeap, object: Object
     and every cell: Int { @memory.cell(slot, cell) == other.memory.cell(slot, cell) }
 }
 
-// No other cell of this object or of any other has changed.
+// No root or header has changed, and no other cell of this object or of any other.
 pub spec fn ObjectHeap.has_written_only(
   self,
   before: ObjectHeap,
   object: Object,
   cell: Int,
 ) -> Bool {
-  (every other: Object {
-    other.slot == object.slot or @reads_the_same_as(before, other)
-  })
+  identical(@memory.roots, before.memory.roots)
+    and identical(@memory.headers, before.memory.headers)
+    and (every other: Object {
+      other.slot == object.slot or @reads_the_same_as(before, other)
+    })
     and every other: Int {
       other == cell or @memory.cell(object.slot, other) == before.memory.cell(object.slot, other)
     }
