@@ -1,7 +1,7 @@
 # heapcheck
 A garbage collector for a simulated heap, which checks your assertions about that heap as it marks. Say that an object should be dead, unshared or reachable only through its owner, or that a type has few instances. Each failure comes back with paths from the roots, labeled with field names.
 
-Add it to a program with `stet add DIR scope/heapcheck`, where DIR is this folder.
+Add it to a program with `stet add DIR scope/heapcheck`, where DIR is this folder. Your program's first `stet prove` then proves some of this package's claims again, which takes a minute or so.
 
 ```stet
 import scope/heapcheck { ObjectHeap }
