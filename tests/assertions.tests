@@ -220,3 +220,13 @@ test "the paths of a broken limit don't change when the heap does" {
   expect labels(report.failures[0]) == [[:root("main"), :field("right")], [:root("main")]]
   expect report.failures[0].paths.map(path => path.object()) == [inner, outer]
 }
+
+test "a sharing failure's text has two different paths, even if a root is named like an item" {
+  var pairs = Pairs.new()
+  entry = pairs.add(root: "stack[0]")
+  stack = pairs.heap.allocate(pairs.pair, items: 1)
+  pairs.heap.set_root("stack", stack)
+  pairs.heap.set_item(stack, 0, entry)
+  pairs.heap.assert_unshared(entry)
+  expect pairs.heap.collect().failures[0].paths.map(path => "{path}") == [`"stack[0]"`, "stack[0]"]
+}
