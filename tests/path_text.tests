@@ -1,0 +1,119 @@
+// Whatever its names are, a path's text has to say which references it follows. So this reads the
+// text back by README.md's rules, and expects the labels that the heap was built with.
+
+import heapcheck { Label, ObjectHeap }
+import json
+
+// Builds a chain of objects with these labels, and returns the text of the path to its end. A field
+// is given by its name, and none stands for an item.
+fn text_of_chain(root: Str, fields: [Text?]) -> Text {
+  var heap = ObjectHeap.new()
+  names = Set.of(fields.filter_map(field => field)).keys()
+  node = heap.define_type("Node", names.map(name => name[..]))
+  var last = heap.allocate(node, items: 1)
+  heap.set_root(root, last)
+  for field in fields {
+    next = heap.allocate(node, items: 1)
+    if field is some(name) {
+      heap.set(last, heap.field(node, name), next)
+    } else {
+      heap.set_item(last, 0, next)
+    }
+
+    last = next
+  }
+
+  heap.assert_dead(last)
+  "{heap.collect().failures[0].paths[0]}"
+}
+
+data Unreadable { text: Text }
+data Reader { text: Str, at: Size = 0 }
+
+fn Reader.accept(edit self, prefix: Str) -> Bool {
+  if not @text[@at..].starts_with(prefix) { return false }
+  @at += prefix.size
+  true
+}
+
+fn Reader.number_before(edit self, closing: Str) -> Size {
+  (digits, some(_)) = @text[@at..].cut_text(closing) else fail Unreadable { text: @text }
+  number = digits.to_int() else fail Unreadable { text: @text }
+  @at += digits.size + closing.size
+  Size.of(number) else fail Unreadable { text: @text }
+}
+
+fn Reader.name(edit self) -> Text {
+  start = @at
+  if @accept(`"`) {
+    while @text.get(@at) is some(byte) and byte != '"' {
+      @at += if byte == '\\' { 2 } else { 1 }
+    }
+
+    if @at >= @text.size { fail Unreadable { text: @text } }
+    @at += 1
+    return json.decode<Text>(@text[start..@at])
+  }
+
+  while @text.get(@at) is some(byte) and not ".[( ".has(byte) { @at += 1 }
+  if @at == start { fail Unreadable { text: @text } }
+  @text[start..@at]
+}
+
+fn Reader.cell(edit self) -> Label {
+  if @accept(".") { return :field(@name()) }
+  if not @accept("[") { fail Unreadable { text: @text } }
+  :item(@number_before("]"))
+}
+
+fn labels_in(text: Str) -> List<Label> {
+  var reader = Reader { text }
+  var labels: List<Label> = [:root(reader.name())]
+  while reader.at < text.size {
+    is_run = reader.accept("(")
+    label = reader.cell()
+    if is_run and not reader.accept(" x") { fail Unreadable { text } }
+    labels.grow_by(if is_run { reader.number_before(")") } else { 1 }, label)
+  }
+
+  labels
+}
+
+fn expect_to_read_back(root: Str, fields: [Text?]) {
+  var labels: List<Label> = [:root(root)]
+  for field in fields {
+    labels.push(if field is some(name) { :field(name) } else { :item(0) })
+  }
+
+  text = text_of_chain(root, fields)
+  expect labels_in(text) == labels and text.lines().size == 1
+}
+
+type RunLength = Int where 1 <= it <= 6
+
+test "a path's text reads back as its labels" (root: Text, runs: List<(Text?, RunLength)>) {
+  expect_to_read_back(root, runs.flat_map(((field, length)) => List.filled(length, field)))
+}
+
+const pieces: List<Text> = [
+  "",
+  "a",
+  "é",
+  ".",
+  "[0]",
+  "[",
+  "]",
+  "(",
+  ")",
+  "(.a x4)",
+  " x4",
+  `"`,
+  `"a"`,
+  `\`,
+  "\n",
+]
+
+test "no name passes for the punctuation of a path" {
+  name = each(pieces) + each(pieces)
+  expect_to_read_back(name, List<Text?>.filled(each(0, 1, 4), name))
+}
