@@ -5,6 +5,7 @@
 
 part proofs/paths
 
+import json
 import ./cells { Place }
 import ./headers { Headers }
 import ./marking { Marks, Reference, Visit, VisitId, roots_visit }
@@ -19,11 +20,20 @@ pub type Label = root(Text) | field(Text) | item(Size)
 pub Label is Shown {
   fn text(self) -> Text {
     match self {
-      :root(name) => name
-      :field(name) => ".{name}"
+      :root(name) => spelled(name)
+      :field(name) => ".{spelled(name)}"
       :item(index) => "[{index}]"
     }
   }
+}
+
+// A name is quoted if it could be overlooked, or taken for more than one step of a path.
+fn spelled(name: Str) -> Text {
+  if name.is_empty() or name.char_list().any(needs_quotes) { json.quote(name) } else { name }
+}
+
+fn needs_quotes(char: Char) -> Bool {
+  char is '.' | '[' | ']' | '(' | ')' | '"' or char.is_space() or char.is_unsafe_to_print()
 }
 
 // A reference, and the object that it leads to.

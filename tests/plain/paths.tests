@@ -3,6 +3,7 @@
 // A million failures in one linked list have paths of half a trillion steps in all. So the paths of
 // one collection share their beginnings, and each is only spelled out when it's asked for.
 
+import json
 import ./marking { Reference }
 import ./store { Object, Slot, Store, null }
 
@@ -12,11 +13,20 @@ pub type Label = root(Text) | field(Text) | item(Size)
 pub Label is Shown {
   fn text(self) -> Text {
     match self {
-      :root(name) => name
-      :field(name) => ".{name}"
+      :root(name) => spelled(name)
+      :field(name) => ".{spelled(name)}"
       :item(index) => "[{index}]"
     }
   }
+}
+
+// A name is quoted if it could be overlooked, or taken for more than one step of a path.
+fn spelled(name: Str) -> Text {
+  if name.is_empty() or name.char_list().any(needs_quotes) { json.quote(name) } else { name }
+}
+
+fn needs_quotes(char: Char) -> Bool {
+  char is '.' | '[' | ']' | '(' | ')' | '"' or char.is_space() or char.is_unsafe_to_print()
 }
 
 // A reference, and the object that it leads to.
