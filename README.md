@@ -57,7 +57,7 @@ Every collection checks an assertion until its object is freed, or you pass the 
 A report's `failures` each have that `id`, the `assertion`, a `message` and the `paths`. A path prints as `cache.buckets[3](.next x40).value`, and its `steps()` give each label, object and type name. A name that's empty, or has a space, a control character or any of `.[]()"`, prints as a JSON string, so the root `"stack[0]"` isn't taken for an item of `stack`.
 
 ## What it costs
-Marking scans each live object once, and takes one owner's part of the heap at a time. An object that one part shares with another, and that can't be reached without some owner, is scanned once more, along with what it leads to. The report's `rescanned_count` counts those. Paths share their beginnings, so a million failures in one linked list take linear time and memory.
+Marking scans each live object once, and takes one owner's part of the heap at a time. An object that one part shares with another, and that can't be reached without some owner, is scanned once more, along with what it leads to. The report's `rescanned_count` counts those. Paths share their beginnings, so a million failures in one linked list take linear time and memory. A failure's `paths` is a `Frozen` list, which all the broken limits on one type share.
 
 A part is quickest to mark if it's a tree that nothing else points into. Where there are many of those, they're marked on several cores. They may be scanned a second time, if one turns out not to be such a tree, or a broken limit needs paths into them. `rescanned_count` leaves that out, and no object is scanned a third time. The answers are the same on any number of cores.
 

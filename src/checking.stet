@@ -7,20 +7,26 @@ import ./assertions { Assertion, Assertions, Entry }
 import ./flags
 import ./marking { Marks, VisitId, is_swept_by, roots_visit }
 import ./ownership { Ownership, Route }
-import ./paths { KnownTrails, Trail, Trails }
+import ./paths { KnownTrails, Path, Trail, Trails }
 import ./private_trees { Source }
 import ./reachability { Snapshot }
 import ./report { Failure, is_shown_in }
 import ./slots { Slot, batch_size, null }
 import ./store { Object, Store, Type }
 
-// Why an assertion is false.
-data Evidence { message: Text, trails: List<Trail> }
+// Why an assertion is false. A limit has no trails here, since it shares those of its type.
+data Evidence { message: Text, trails: List<Trail> = [] }
 
 data Refuted { entry: Entry, evidence: Evidence }
 
 // The visits to the objects of each type that's over a limit, oldest first, by the type's number.
 type Instances = Map<u32, List<VisitId>>
+
+// The trails to the same objects.
+type InstanceTrails = Map<u32, List<Trail>>
+
+// One of those objects, and its type's place among the types that are over a limit.
+data Instance { place: u32, visit: VisitId }
 
 type Checker {
   memory: read Store,
@@ -28,14 +34,12 @@ type Checker {
   owners: Ownership,
   trails: Trails,
   known_by_route: List<KnownTrails> = List.filled(Route.all.size, KnownTrails.new()),
-  instances: read Instances,
 }
   claim @marks.is_indexed() and @marks.is_complete() and is_swept_by(@memory, @marks)
   claim @owners.is_of(@marks) and @trails.are_of(@marks) and identical(@trails.memory, @memory)
   claim every route: Route {
     @known_by_route.get(Int(route)) is some(known) and known.are_in(@trails, @marks, route)
   }
-  claim are_logged(@instances, @memory, @marks)
 
 // The heap has to have been swept, and the assertions pruned, so that each is about a live object.
 // Any that's false has to be listed.
@@ -62,12 +66,13 @@ pub fn find_failures(
   proof ownership.outlasts_logging(owners, old marks, marks)
   has_many_paths = instances.map((_, visits) => visits.size).sum() > memory.slot_count() / 8
   trails = Trails.new(memory, marks, keeps_log: has_many_paths)
-  var checker = Checker { memory, marks, owners, instances, trails }
+  var checker = Checker { memory, marks, owners, trails }
   refuted = checker.refute_all(entries)
   if refuted.is_empty() { return [] }
+  by_type = checker.trails_to_instances(instances)
   unfinished = take checker.trails
   spec failed = refuted.map(found => found.entry)
-  failures = failures_of(refuted, unfinished.finish(memory, marks))
+  failures = failures_of(refuted, by_type, unfinished.finish(memory, marks))
   prove failures.map(failure => entry_of(failure)) == failed
   failures
 }
@@ -93,8 +98,12 @@ inline fn Checker.refute_all(edit self, entries: [Entry]) -> List<Refuted> {
   refuted
 }
 
-inline fn failures_of(take refuted: List<Refuted>, trails: Frozen<Trails>) -> List<Failure> {
-  proved require trails.is_finished()
+inline fn failures_of(
+  take refuted: List<Refuted>,
+  by_type: InstanceTrails,
+  trails: Frozen<Trails>,
+) -> List<Failure> {
+  proved require trails.is_finished() and lead_to_instances(by_type, trails)
   proved require every found in refuted {
     shows(found.evidence.trails, found.entry.assertion, trails)
   }
@@ -103,6 +112,7 @@ inline fn failures_of(take refuted: List<Refuted>, trails: Frozen<Trails>) -> Li
   claim result.size == refuted.size
     and every at, failure in result { reports(failure, refuted[at]) }
 
+  shared = paths_to_instances(by_type, trails)
   var failures = List<Failure>()
   for at, Refuted { entry, evidence } in take refuted {
     invariant every failure in failures { is_shown_in(failure, trails.memory) }
@@ -113,11 +123,39 @@ inline fn failures_of(take refuted: List<Refuted>, trails: Frozen<Trails>) -> Li
       id: entry.id(),
       assertion: entry.assertion,
       message: evidence.message,
-      paths: evidence.trails.map(trail => paths.path_of(trails, trail)),
+      paths: if entry.assertion is :at_most(of, _) {
+        shared.get(of.number) else panic("each broken limit's instances were found")
+      } else {
+        paths_of(evidence.trails, trails)
+      },
     })
   }
 
   failures
+}
+
+fn paths_to_instances(
+  by_type: InstanceTrails,
+  trails: Frozen<Trails>,
+) -> Map<u32, Frozen<List<Path>>> {
+  proved require trails.is_finished() and lead_to_instances(by_type, trails)
+  claim are_paths_by_type(result, by_type, trails)
+
+  var shared = Map<u32, Frozen<List<Path>>>()
+  for number, found in by_type {
+    invariant are_paths_by_type(shared, by_type, trails)
+
+    shared[number] = paths_of(found, trails)
+  }
+
+  shared
+}
+
+inline fn paths_of(found: [Trail], trails: Frozen<Trails>) -> Frozen<List<Path>> {
+  proved require trails.is_finished() and every trail in found { trails.end_of(trail) != null }
+  claim are_paths_of(result, found, trails)
+
+  Frozen.of(found.map(trail => paths.path_of(trails, trail)))
 }
 
 fn is_kept_limit(memory: Store, assertion: Assertion) -> Bool {
@@ -136,7 +174,7 @@ fn Checker.refute(edit self, assertion: Assertion) -> Evidence? {
     :dead(object) => @refute_dead(object)
     :unshared(object) => @refute_unshared(object)
     :owned(object, owner) => @refute_owned(object, owner)
-    :at_most(of, limit) => @refute_at_most(of, limit)
+    :at_most(of, limit) => refute_at_most(@memory, of, limit)
   }
 }
 
@@ -190,30 +228,42 @@ fn Checker.refute_owned(edit self, object: Object, owner: Object) -> Evidence? {
   }
 }
 
-fn Checker.refute_at_most(edit self, of: Type, limit: Size) -> Evidence? {
-  claim (result is not none) == verdict(@memory, @marks.heap, :at_most(of, limit))
-  claim @has_shown(old self, :at_most(of, limit), result)
-
-  count = @memory.instance_count(of)
+fn refute_at_most(memory: Store, of: Type, limit: Size) -> Evidence? {
+  count = memory.instance_count(of)
   if count <= limit { return none }
 
-  instances = @instances.get(of.number) else panic("each broken limit's instances were found")
+  allowed = limit.with_noun("instance", "instances")
+  Evidence { message: "{memory.type_name(of)} should have at most {allowed}, but has {count}" }
+}
+
+fn Checker.trails_to_instances(edit self, instances: Instances) -> InstanceTrails {
+  proved require are_logged(instances, @memory, @marks)
+  claim @trails.continues(old @trails) and lead_to_instances(result, @trails)
+
+  var by_type = InstanceTrails()
+  for number, visits in instances {
+    invariant @trails.continues(old @trails) and lead_to_instances(by_type, @trails)
+
+    by_type[number] = @trails_to_all(visits)
+  }
+
+  by_type
+}
+
+inline fn Checker.trails_to_all(edit self, visits: [VisitId]) -> List<Trail> {
+  proved require every visit in visits { 0 < visit < @marks.visits.size }
+  claim @trails.continues(old @trails) and lead_to_visits(result, visits, @trails, @marks)
+
   var trails = List<Trail>()
-  trails.reserve_exact(instances.size)
-  for at, visit in instances {
-    invariant @trails.continues(old @trails) and trails.size == at
-    invariant every earlier, trail in trails {
-      @trails.end_of(trail) == @marks.slot_at(instances[earlier]) and @trails.end_of(trail) != null
-    }
+  trails.reserve_exact(visits.size)
+  for at, visit in visits {
+    invariant @trails.continues(old @trails)
+      and lead_to_visits(trails, visits[..at], @trails, @marks)
 
     trails.push(@trail(:marked, visit))
   }
 
-  allowed = limit.with_noun("instance", "instances")
-  Evidence {
-    message: "{@memory.type_name(of)} should have at most {allowed}, but has {count}",
-    trails,
-  }
+  trails
 }
 
 // Finds the instances of the types that are over their limits, and sees that they're in the log.
@@ -267,67 +317,84 @@ fn instances_over_limits(memory: Store, marks: Marks, entries: [Entry]) -> Insta
     instances_in_batch(memory, marks, batch_of(objects, at), numbers, places)
   })
 
-  for place, number in numbers {
-    invariant every done, visits in instances {
-      are_visits_to(visits, store.of_type(objects, memory.headers, done), marks)
+  var by_place = List.filled(numbers.size, List<VisitId>())
+  for at, batch in batches {
+    invariant are_visits_by_place(
+      by_place,
+      objects[..min(at * batch_size, objects.size)],
+      numbers,
+      memory,
+      marks,
+    )
+
+    spec done = objects[..at * batch_size]
+    spec before = by_place
+    add_instances(edit by_place, batch)
+    proof joined_visits(
+      before,
+      by_place,
+      batch,
+      done,
+      batch_of(objects, at),
+      numbers,
+      memory,
+      marks,
+    )
+    prove objects[..min((at + 1) * batch_size, objects.size)] == done + batch_of(objects, at)
+  }
+
+  for place, visits in take by_place {
+    invariant every number, kept in instances {
+      are_visits_to(kept, store.of_type(objects, memory.headers, number), marks)
     }
 
-    var visits = List<VisitId>()
-    for at, batch in batches {
-      invariant are_visits_to(
-        visits,
-        store.of_type(objects[..min(at * batch_size, objects.size)], memory.headers, number),
-        marks,
-      )
-
-      proof joined_visits(
-        visits,
-        batch[place],
-        objects[..at * batch_size],
-        batch_of(objects, at),
-        memory,
-        marks,
-        number,
-      )
-      prove objects[..min((at + 1) * batch_size, objects.size)]
-        == objects[..at * batch_size] + batch_of(objects, at)
-      visits.extend(batch[place])
-    }
-
-    instances[number] = visits
+    instances[numbers[place]] = visits
   }
 
   instances
+}
+
+inline fn add_instances(edit by_place: [List<VisitId>], batch: [Instance]) {
+  claim have_gained(by_place, old by_place, batch)
+
+  for at, instance in batch {
+    invariant have_gained(by_place, old by_place, batch[..at])
+
+    by_place[instance.place].push(instance.visit)
+  }
 }
 
 inline fn batch_of(objects: [Slot], at: Int) -> [Slot] {
   objects[at * batch_size..min((at + 1) * batch_size, objects.size)]
 }
 
-// Has a list for each of these types. `places` gives a type's position among them.
+// Finds the objects of these types. `places` gives a type's position among them.
 inline fn instances_in_batch(
   memory: Store,
   marks: Marks,
   batch: [Slot],
   numbers: [u32],
   places: [u32?],
-) -> List<List<VisitId>> {
+) -> List<Instance> {
   proved require marks.is_indexed() and are_places_of(places, numbers)
-  claim result.size == numbers.size and every place, visits in result {
-    are_visits_to(visits, store.of_type(batch, memory.headers, numbers[place]), marks)
-  }
+  claim are_instances_in(result, batch, numbers, memory, marks)
 
-  var found = List.filled(numbers.size, List<Slot>())
+  var found = List<(u32, Slot)>()
   for at, slot in batch {
-    invariant every place, objects in found {
-      objects == store.of_type(batch[..at], memory.headers, numbers[place])
-    }
+    invariant are_instances_in(
+      found.map(pair => Instance { place: pair.0, visit: VisitId(marks.visit_of(pair.1)) }),
+      batch[..at],
+      numbers,
+      memory,
+      marks,
+    )
 
     if batch.get(at + 64) is some(later) { memory.headers.prefetch(later) }
-    if places[memory.type_in(slot).number] is some(place) { found[place].push(slot) }
+    if places[memory.type_in(slot).number] is some(place) { found.push((place, slot)) }
   }
 
-  found.map(of_type => of_type.map(slot => marks.visit_to(slot)))
+  // This is a loop of its own, so that its waits for memory overlap.
+  found.map(((place, slot)) => Instance { place, visit: marks.visit_to(slot) })
 }
 
 // The path that marking took.

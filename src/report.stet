@@ -4,8 +4,9 @@ import ./assertions { Assertion, AssertionId }
 import ./paths { Path }
 import ./store { Store }
 
-// An assertion that was false, with the paths that show it.
-pub data Failure { id: AssertionId, assertion: Assertion, message: Text, paths: List<Path> }
+// An assertion that was false, with the paths that show it. The broken limits on one type share
+// their list, since it has a path to every instance.
+pub data Failure { id: AssertionId, assertion: Assertion, message: Text, paths: Frozen<List<Path>> }
 
 // Its paths are in this heap, and end at its object, or at each instance of its type, oldest
 // first. Those of sharing end in different references.

@@ -62,11 +62,37 @@ spec fn shows(evidence: [Trail], assertion: Assertion, trails: Trails) -> Bool {
       and trails.end_of(first) == object.slot
       and trails.end_of(second) == object.slot
       and trails.last_reference(first) != trails.last_reference(second)
-    :at_most(of, _) => {
-      instances = store.of_type(trails.memory.occupied, trails.memory.headers, of.number)
-      evidence.size == instances.size
-        and every at, trail in evidence { trails.end_of(trail) == instances[at] }
+    :at_most(_, _) => true
+  }
+}
+
+// Each type has a trail to each of its objects, oldest first.
+spec fn lead_to_instances(by_type: InstanceTrails, trails: Trails) -> Bool {
+  every number, found in by_type {
+    instances = store.of_type(trails.memory.occupied, trails.memory.headers, number)
+    found.size == instances.size and every at, trail in found {
+      trails.end_of(trail) == instances[at] and trails.end_of(trail) != null
     }
+  }
+}
+
+spec fn lead_to_visits(found: [Trail], visits: [VisitId], trails: Trails, marks: Marks) -> Bool {
+  found.size == visits.size and every at, trail in found {
+    trails.end_of(trail) == marks.slot_at(visits[at]) and trails.end_of(trail) != null
+  }
+}
+
+spec fn are_paths_of(made: [Path], found: [Trail], trails: Trails) -> Bool {
+  made.size == found.size and every at, path in made { path.is_trail(trails, found[at]) }
+}
+
+spec fn are_paths_by_type(
+  shared: Map<u32, Frozen<List<Path>>>,
+  by_type: InstanceTrails,
+  trails: Trails,
+) -> Bool {
+  every number, made in shared {
+    by_type.get(number) is some(found) and are_paths_of(made, found, trails)
   }
 }
 
@@ -87,6 +113,41 @@ spec fn are_logged(instances: Instances, memory: Store, marks: Marks) -> Bool {
   }
 }
 
+spec fn visits_at(found: [Instance], place: Int) -> [VisitId] {
+  found.filter(instance => instance.place == place).map(instance => instance.visit)
+}
+
+// It has the visits to each of these types' objects in the batch.
+spec fn are_instances_in(
+  found: [Instance],
+  batch: [Slot],
+  numbers: [u32],
+  memory: Store,
+  marks: Marks,
+) -> Bool {
+  every place, number in numbers {
+    are_visits_to(visits_at(found, place), store.of_type(batch, memory.headers, number), marks)
+  }
+}
+
+// Each of these types has a list of the visits to its objects.
+spec fn are_visits_by_place(
+  by_place: [List<VisitId>],
+  objects: [Slot],
+  numbers: [u32],
+  memory: Store,
+  marks: Marks,
+) -> Bool {
+  by_place.size == numbers.size and every place, visits in by_place {
+    are_visits_to(visits, store.of_type(objects, memory.headers, numbers[place]), marks)
+  }
+}
+
+spec fn have_gained(by_place: [List<VisitId>], before: [List<VisitId>], found: [Instance]) -> Bool {
+  by_place.size == before.size
+    and every place, visits in by_place { visits == before[place] + visits_at(found, place) }
+}
+
 // The places say where each of these numbers is, and have no others.
 spec fn are_places_of(places: [u32?], numbers: [u32]) -> Bool {
   (every place, number in numbers { places.get(number) is some(some(found)) and found == place })
@@ -96,15 +157,16 @@ spec fn are_places_of(places: [u32?], numbers: [u32]) -> Bool {
 }
 
 proof fn joined_visits(
-  first: [VisitId],
-  second: [VisitId],
-  before: [Slot],
+  before: [List<VisitId>],
+  after: [List<VisitId>],
+  found: [Instance],
+  done: [Slot],
   batch: [Slot],
+  numbers: [u32],
   memory: Store,
   marks: Marks,
-  number: u32,
 ) {
-  require are_visits_to(first, store.of_type(before, memory.headers, number), marks)
-  require are_visits_to(second, store.of_type(batch, memory.headers, number), marks)
-  claim are_visits_to(first + second, store.of_type(before + batch, memory.headers, number), marks)
+  require are_visits_by_place(before, done, numbers, memory, marks)
+  require are_instances_in(found, batch, numbers, memory, marks), have_gained(after, before, found)
+  claim are_visits_by_place(after, done + batch, numbers, memory, marks)
 }
