@@ -117,3 +117,9 @@ test "no name passes for the punctuation of a path" {
   name = each(pieces) + each(pieces)
   expect_to_read_back(name, List<Text?>.filled(each(0, 1, 4), name))
 }
+
+test "a name that can't be seen doesn't print as a blank line" {
+  name = each("\u{feff}", "\u{200b}", "\u{a0}")
+  expect text_of_chain(name, []) == "\"{name}\""
+  expect_to_read_back(name, [])
+}
