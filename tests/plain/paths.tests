@@ -22,12 +22,10 @@ pub Label is Shown {
 
 // A name is quoted if it could be overlooked, or taken for more than one step of a path.
 fn spelled(name: Str) -> Text {
-  if name.is_empty() or name.char_list().any(needs_quotes) { json.quote(name) } else { name }
+  if name.is_empty() or name.bytes.any(needs_quotes) { json.quote(name) } else { name }
 }
 
-fn needs_quotes(char: Char) -> Bool {
-  char is '.' | '[' | ']' | '(' | ')' | '"' or char.is_space() or char.is_unsafe_to_print()
-}
+fn needs_quotes(byte: u8) -> Bool { byte is not '!'..='~' or `.[]()"`.has(byte) }
 
 // A reference, and the object that it leads to.
 pub data Step { label: Label, object: Object, type_name: Text }
