@@ -87,7 +87,8 @@ These are proved of every heap, for calls that return:
 - **Standing.** An assertion stands until it's withdrawn or its object is freed, and never passes to another object.
 - **Paths.** Each step's label leads to that step's object, in the heap that the collection left. A path ends at its failure's object, a broken limit has one to each instance, and a sharing failure's two end in different references.
 - **Handles.** Once an object is freed, `has` stays false for it. Reading or writing its fields and items is refused, and so is storing a reference to it. `allocate` never repeats a handle, and `get`, `item` and `root` only give back objects that are there.
-- **Writes.** `set` and `set_item` change one field or item, which then reads back. A write that's refused changes nothing.
+- **Writes.** `set` and `set_item` change one field or item, which then reads back. A write that's refused changes nothing. No other call changes what an object holds, and only `set_root` changes a root. A new object has the type and the number of items that you asked for, and holds nothing.
+- **Refusals.** Reading, writing and asserting are refused only for an object, type, field or item that isn't there, or an object that would own itself.
 
 Those rest on claims about what the tuning takes for granted. A count of references is never too low, an object in a private tree is unshared and owned by that tree's owner, and no attached assertion or owner's flag is lost through withdrawing, freeing or reuse.
 
@@ -95,6 +96,7 @@ These are only tested:
 - **That every way around a live owner is found.** It's proved that an assertion is true if marking doesn't pass it on to the search, and that the search misses nothing if marking noted no reference from one owner's part into another. Neither is carried up to a claim on `collect`, and nothing is proved about what the search misses when there are such references.
 - **That an ownership failure's path avoids the owner.** The path is proved to be real, and it's proved that some path avoids the owner.
 - **That no object is scanned more than twice.** The tests count each object's scans, on all cores, through a port that a build leaves empty. `rescanned_count` isn't that count, and test/scale.stet checks it in large heaps.
+- That `define_type`, `field` and `allocate` accept all that they should, and that a type has the names that you gave it.
 - Messages, the text of a path or a report, and that a call neither panics nor runs forever.
 
 Indexes and sums are checked at run time. So are two facts that the proofs need of the search: each of its trees enters a node by an edge that leads there, and has every node below its root.

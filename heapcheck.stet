@@ -56,6 +56,14 @@ pub type ObjectHeap { memory: Store, asserted: Assertions }
       if (old self).has(object) { @has(object) }
     }
   }
+  // Only a write changes what an object holds.
+  claim every pub method except [set, set_item] {
+    every object: Object {
+      if (old self).has(object) and @has(object) { @reads_the_same_as(old self, object) }
+    }
+  }
+  claim every pub method except [set_root] { identical(@memory.roots, old @memory.roots) }
+  claim every pub method except [define_type] { identical(@memory.types, old @memory.types) }
 
 pub fn ObjectHeap.new() -> ObjectHeap {
   ObjectHeap { memory: Store.new(), asserted: Assertions.new() }
@@ -63,6 +71,12 @@ pub fn ObjectHeap.new() -> ObjectHeap {
 
 // Declares a type of object, with a name for each field. Every field holds a reference or none.
 pub fn ObjectHeap.define_type(edit self, name: Str, field_names: [Str]) -> Type fails Misuse {
+  claim if succeeds {
+    @has_type(result) and not (old self).has_type(result)
+  } else {
+    identical(self, old self)
+  }
+
   @memory.define_type(name, field_names)
 }
 
@@ -77,8 +91,12 @@ pub inline fn ObjectHeap.allocate(edit self, of: Type, items: Size = 0) -> Objec
     @has(result) and not (old self).has(result) and not (old self).has_freed(result)
   }
 
-  claim every other: Object {
-    if (old self).has(other) { @reads_the_same_as(old self, other) }
+  claim if succeeds {
+    @type_of(result) == of
+      and @items_in(result) == items
+      and every cell: Int { @memory.cell(result.slot, cell) is none }
+  } else {
+    identical(self, old self)
   }
 
   // Freed slots are scattered, so each would otherwise wait for memory when it's first written.
@@ -100,7 +118,7 @@ pub fn ObjectHeap.type_of(self, object: Object) -> Type fails Misuse {
 }
 
 pub inline fn ObjectHeap.get(self, object: Object, field: Field) -> Object? fails Misuse {
-  claim if not @has(object) { fails }
+  claim succeeds == @has_field(object, field)
   claim if succeeds and result is some(target) { @has(target) }
 
   @memory.read_cell(object.slot, @memory.field_cell(object, field))
@@ -108,7 +126,8 @@ pub inline fn ObjectHeap.get(self, object: Object, field: Field) -> Object? fail
 
 pub inline fn ObjectHeap.set(edit self, object: Object, field: Field, target: Object?)
     fails Misuse {
-  claim if succeeds { @has(object) and @is_storable(target) } else { identical(self, old self) }
+  claim succeeds == ((old self).has_field(object, field) and @is_storable(target))
+  claim succeeds or identical(self, old self)
   claim if succeeds {
     @get(object, field) == target and @has_written_only(old self, object, store.cell_of(field))
   }
@@ -117,11 +136,13 @@ pub inline fn ObjectHeap.set(edit self, object: Object, field: Field, target: Ob
 }
 
 pub fn ObjectHeap.item_count(self, object: Object) -> Size fails Misuse {
+  claim if @has(object) { succeeds and result == @items_in(object) } else { fails }
+
   @memory.item_count(object)
 }
 
 pub inline fn ObjectHeap.item(self, object: Object, index: Int) -> Object? fails Misuse {
-  claim if not @has(object) { fails }
+  claim succeeds == @has_item(object, index)
   claim if succeeds and result is some(target) { @has(target) }
 
   @memory.read_cell(object.slot, @memory.item_cell(object, index))
@@ -129,7 +150,8 @@ pub inline fn ObjectHeap.item(self, object: Object, index: Int) -> Object? fails
 
 pub inline fn ObjectHeap.set_item(edit self, object: Object, index: Int, target: Object?)
     fails Misuse {
-  claim if succeeds { @has(object) and @is_storable(target) } else { identical(self, old self) }
+  claim succeeds == ((old self).has_item(object, index) and @is_storable(target))
+  claim succeeds or identical(self, old self)
   claim if succeeds {
     @item(object, index) == target
       and @has_written_only(old self, object, @memory.field_names(object.slot).size + index)
@@ -205,6 +227,7 @@ pub inline fn ObjectHeap.assert_owned(
 pub fn ObjectHeap.assert_at_most(edit self, limit: Size, of: Type) -> ignorable AssertionId
     fails Misuse {
   claim identical(@memory, old @memory)
+  claim succeeds == @has_type(of)
   claim if succeeds {
     @has_added(old self, result, :at_most(of, limit))
   } else {
@@ -356,6 +379,24 @@ fn settle(
 
   asserted.prune(live)
   owners.broken_subjects(edit marks, asserted.owners) + marks.second_references.keys()
+}
+
+pub spec fn ObjectHeap.has_type(self, of: Type) -> Bool { of.number < @memory.types.size }
+
+// The object hasn't been freed, and this is a field of its type.
+pub spec fn ObjectHeap.has_field(self, object: Object, field: Field) -> Bool {
+  @has(object)
+    and store.type_number_of(field) == @memory.headers.type_at(object.slot)
+    and store.cell_of(field) < @memory.field_names(object.slot).size
+}
+
+pub spec fn ObjectHeap.has_item(self, object: Object, index: Int) -> Bool {
+  @has(object) and 0 <= index < @items_in(object)
+}
+
+// An object's items are the cells that follow its fields.
+pub spec fn ObjectHeap.items_in(self, object: Object) -> Int {
+  @memory.cells.size_of(object.slot) - @memory.field_names(object.slot).size
 }
 
 // A reference can be set to none, or to an object that hasn't been freed.

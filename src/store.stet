@@ -23,6 +23,8 @@ Field is Equal
 // Which of its object's cells a field is.
 pub spec fn cell_of(field: Field) -> Int { field.index }
 
+pub spec fn type_number_of(field: Field) -> Int { field.type_number }
+
 // Why a call was refused. A refused call changes nothing.
 pub type Misuse =
   | freed_object
@@ -197,6 +199,7 @@ pub inline fn Store.allocate(edit self, of: Type, item_count: Size) -> Object fa
   claim if succeeds {
     @holds(result)
       and @headers.type_at(result.slot) == of.number
+      and @cells.size_of(result.slot) == @field_names(result.slot).size + item_count
       and not (old @headers).is_occupied(result.slot)
       and result.generation == (old @headers).generation_at(result.slot)
       and (every index: Int { @cells.target(result.slot, index) == null })
