@@ -4,6 +4,7 @@ SPEC.md's claims about the heap are called assertions here, since `claim` is a w
 ## Open questions
 - **Does an assertion outlast the next collection?** The spec only says that the next one checks it. Here it stands, and every collection checks it, until it's withdrawn or its object is freed.
 - **Is an object shared if one referrer holds it twice?** The spec says both "a single referrer" and "two different references". Here references are counted, so it is shared. A root is a reference, and so is an object's reference to itself.
+- **Should a handle from another heap be refused?** The spec has only one heap. Here a handle doesn't say which heap it's from, so another heap takes it for its own object, type, field or assertion of the same number, if it has one. Refusing it would need an id for each heap, and larger handles.
 
 ## Rules that must always hold
 1. A collection frees exactly the objects that I can't reach from a root, and leaves the others as they were. Making an assertion never changes which those are.

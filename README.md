@@ -42,7 +42,7 @@ demo/main.stet is a longer example, with all four kinds of assertion.
 | `has(object)`, `type_of(object)`, `object_count()` | Say what's in the heap. |
 | `collect()` | Frees what the roots don't lead to, checks the assertions, and returns a `Report`. Nothing else frees an object. |
 
-An `Object` is a handle that keeps nothing alive, and can be a Map's key if you want to attach data to it. Once its object is freed, a call that needs that object fails with `Misuse`. Use a handle only with the heap that it came from. A heap holds about 2^32 objects, and at least as many references.
+An `Object` is a handle that keeps nothing alive, and can be a Map's key if you want to attach data to it. Once its object is freed, a call that needs that object fails with `Misuse`. Use a handle only with the heap that it came from, since another heap may take it for one of its own. A heap holds about 2^32 objects, and at least as many references.
 
 ## Assertions
 | Call | It fails if | The failure's paths |
@@ -78,6 +78,8 @@ These are one collection's times for a million objects that are scattered in mem
 | Two owners that share the whole heap, so that it's all scanned again | 50 ms | 290 ms |
 | A linked list in which a million ownership assertions fail | 130 ms | 1,100 ms |
 
+A reference from one owner's part into another's, even one back to an outer owner, sets off a search for ways around owners. With a million of those, a collection takes about a second, though every assertion holds.
+
 An object's first assertion of sharing or ownership is the cheap one. Any others, and any that has failed, are judged one at a time. A report whose broken limits name over an eighth of the heap keeps a record of the whole collection, roughly 20 bytes an object, for as long as you keep one of its paths.
 
 ## What's proved, and what's tested
@@ -97,7 +99,8 @@ These are only tested:
 - **That an ownership failure's path avoids the owner.** The path is proved to be real, and it's proved that some path avoids the owner.
 - **That no object is scanned more than twice.** The tests count each object's scans, on all cores, through a port that a build leaves empty. `rescanned_count` isn't that count, and test/scale.stet checks it in large heaps.
 - That `define_type`, `field` and `allocate` accept all that they should, and that a type has the names that you gave it.
-- Messages, the text of a path or a report, and that a call neither panics nor runs forever.
+- That a path's text reads back as its labels, and that one more failure takes about the same memory in a heap of any size.
+- Messages, a report's text, and that a call neither panics nor runs forever.
 
 Indexes and sums are checked at run time. So are two facts that the proofs need of the search: each of its trees enters a node by an edge that leads there, and has every node below its root.
 

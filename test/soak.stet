@@ -1,6 +1,6 @@
-// Soaks a server's heap of about a million live objects, as TICKET.md describes, and prints each
-// report. It runs once with every assertion holding and once with a leak, or just the run that's
-// named by an argument. The times go to standard error.
+// Soaks a server's heap of about a million live objects, and prints each report. It runs once with
+// every assertion holding and once with a leak, or just the run that's named by an argument. The
+// times go to standard error.
 import crc
 import heapcheck { Field, Object, ObjectHeap, Type }
 import random { Rng }
