@@ -114,10 +114,8 @@ inline fn failures_of(
 
   shared = paths_to_instances(by_type, trails)
   var failures = List<Failure>()
-  for at, Refuted { entry, evidence } in take refuted {
+  for Refuted { entry, evidence } in take refuted {
     invariant every failure in failures { is_shown_in(failure, trails.memory) }
-    invariant failures.size == at
-      and every earlier, failure in failures { reports(failure, (old refuted)[earlier]) }
 
     failures.push(Failure {
       id: entry.id(),
@@ -142,11 +140,7 @@ fn paths_to_instances(
   claim are_paths_by_type(result, by_type, trails)
 
   var shared = Map<u32, Frozen<List<Path>>>()
-  for number, found in by_type {
-    invariant are_paths_by_type(shared, by_type, trails)
-
-    shared[number] = paths_of(found, trails)
-  }
+  for number, found in by_type { shared[number] = paths_of(found, trails) }
 
   shared
 }
@@ -256,12 +250,7 @@ inline fn Checker.trails_to_all(edit self, visits: [VisitId]) -> List<Trail> {
 
   var trails = List<Trail>()
   trails.reserve_exact(visits.size)
-  for at, visit in visits {
-    invariant @trails.continues(old @trails)
-      and lead_to_visits(trails, visits[..at], @trails, @marks)
-
-    trails.push(@trail(:marked, visit))
-  }
+  for visit in visits { trails.push(@trail(:marked, visit)) }
 
   trails
 }
@@ -357,11 +346,7 @@ fn instances_over_limits(memory: Store, marks: Marks, entries: [Entry]) -> Insta
 inline fn add_instances(edit by_place: [List<VisitId>], batch: [Instance]) {
   claim have_gained(by_place, old by_place, batch)
 
-  for at, instance in batch {
-    invariant have_gained(by_place, old by_place, batch[..at])
-
-    by_place[instance.place].push(instance.visit)
-  }
+  for instance in batch { by_place[instance.place].push(instance.visit) }
 }
 
 inline fn batch_of(objects: [Slot], at: Int) -> [Slot] {

@@ -255,6 +255,7 @@ fn Graph.include(edit self, marks: Marks, target: VisitId) -> u32 {
   first_new = @nodes.size
   var visit = target
   while @node_by_visit[visit] == open_node and marks.region_of(visit) != open_region {
+    // Each new node's holder has a node too, unless the climb is at that holder now.
     invariant @is_of(marks) and @continues(old self) and visit < marks.visits.size
     invariant visit == target or @includes(marks, target)
     invariant every node in first_new..@nodes.size {

@@ -170,6 +170,7 @@ fn mark_part(view: View, owners: SlotSet, first_word: Size, end_word: Size) -> M
   var marked = Marked { objects: SlotSet.new(view.flags.size) }
   var batch = List<Slot>(), queue = List<Member>()
   for at in first_word..end_word {
+    // No batch is left over after the last word.
     invariant marked.is_finished(view) and (at < end_word or batch.is_empty())
     invariant every slot: Slot {
       if batch.has(slot) { owners.holds(slot) }

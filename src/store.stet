@@ -472,6 +472,8 @@ fn take_dead(edit objects: [Slot], live: SlotSet) -> List<Slot> {
   var taken = List<Slot>(), kept = 0
   for at in 0..objects.size {
     invariant kept >= 0 and kept + taken.size == at and objects[at..] == (old objects)[at..]
+
+    // The survivors so far are at the front, in their order.
     invariant objects[..kept] == survivors((old objects)[..at], live)
 
     slot = objects[at]
