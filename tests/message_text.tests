@@ -1,6 +1,7 @@
 // No name may add a line to a report or a refusal, or vanish from it.
 
-import heapcheck { ObjectHeap, Report }
+import heapcheck { Misuse, ObjectHeap, Report }
+import json
 
 // One instance of the type is rooted, though it should be dead and the type should have none.
 fn report_on_one_instance(type_name: Str) -> Report {
@@ -48,4 +49,58 @@ test "a type's name is only quoted if it could be misread" {
 test "an empty name doesn't vanish from a refusal" {
   expect refusal_of_field("") == `the type has no field named ""`
   expect refusal_of_field("next") == "the type has no field named next"
+}
+
+// Two instances of the type break every kind of assertion, and one has outlived its owner.
+fn report_of_every_failure(type_name: Str) -> Report {
+  var heap = ObjectHeap.new()
+  named = heap.define_type(type_name, [])
+  object = heap.allocate(named)
+  owner = heap.allocate(named)
+  for root in ["a", "b"] { heap.set_root(root, object) }
+  heap.set_root("c", owner)
+  heap.assert_dead(object)
+  heap.assert_unshared(object)
+  heap.assert_owned(object, owner)
+  heap.assert_owned(object, owner: heap.allocate(named))
+  heap.assert_at_most(1, of: named)
+  heap.collect()
+}
+
+// Every text that has a name in it, apart from a path's.
+fn texts_with(name: Str) -> List<Text> {
+  [
+    "{report_of_every_failure(name)}",
+    "{Misuse.duplicate_name(name)}",
+    "{Misuse.no_such_field(name)}",
+  ]
+}
+
+// The texts have to be those of an ordinary name, with this one's spelling in its place.
+fn expect_to_read_back(name: Str) {
+  spelling = "{Misuse.no_such_field(name)}".trim_prefix("the type has no field named ")
+  expect texts_with(name) == texts_with("NAME").map(text => text.replace("NAME", spelling))
+  expect not spelling.bytes.any(byte => byte < ' ')
+
+  is_plain = name.chars.all(c => c is ' ' | '!' | '#'..='~') and name.trim() == name and name != ""
+  expect if is_plain { spelling == name } else { json.decode<Text>(spelling) == name }
+}
+
+test "any name reads back from each message and refusal" (name: Text) { expect_to_read_back(name) }
+
+test "each character is noticed at either end of a name, and far inside it" {
+  code = each(0..0x82)
+  (before, after) = each((0, 0), (0, 1), (1, 0), (1, 1), (300, 300))
+  expect_to_read_back("{"a".repeat(before)}{Char(u8(code))}{"z".repeat(after)}")
+}
+
+test "a name that's invisible, or looks quoted already, reads back" {
+  expect_to_read_back(each("\u{feff}", "\u{200b}", "\u{a0}", "  ", `""`, `"A\nB"`, `A\nB`))
+}
+
+test "a refusal holds the name as it was given" (name: Text) {
+  var heap = ObjectHeap.new()
+  expect heap.define_type(name, [name, name]) fails :duplicate_name(name)
+  expect heap.field(heap.define_type(name, []), name) fails :no_such_field(name)
+  expect heap.define_type(name, []) fails :duplicate_name(name)
 }
