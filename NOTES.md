@@ -2,19 +2,22 @@
 SPEC.md's claims about the heap are called assertions here, since `claim` is a word of Stet's.
 
 ## Open questions
-- **Does an assertion outlast the next collection?** The spec only says that the next one checks it. Here it stands, and every collection checks it, until it's withdrawn or its object is freed.
-- **Is an object shared if one referrer holds it twice?** The spec says both "a single referrer" and "two different references". Here references are counted, so it is shared. A root is a reference, and so is an object's reference to itself.
-- **Should a handle from another heap be refused?** The spec has only one heap. Here a handle doesn't say which heap it's from, so another heap takes it for its own object, type, field or assertion of the same number, if it has one. Refusing it would need an id for each heap, and larger handles.
+- **Should a quoted name escape Unicode's own line breaks?** A quoted name escapes ASCII's control characters, as JSON asks. U+0085, U+2028 and U+2029 stay as they are between the quotes, in a message as in a path, and a few viewers start a new line at those. Escaping them would change the text of paths too.
 
 ## Rules that must always hold
 1. A collection frees exactly the objects that I can't reach from a root, and leaves the others as they were. Making an assertion never changes which those are.
-2. An ownership assertion fails exactly when the object can be reached without passing through its owner, however owners nest or overlap.
+2. An ownership assertion fails exactly when the object can be reached without passing through its owner, however owners nest or overlap, and however large the objects on the way.
 3. Any other assertion fails exactly when it's false of the objects that survive. Garbage never counts against me.
-4. Every path that I'm shown is real: I can follow its names from the root to the object. An ownership failure's path avoids the owner, and a sharing failure's two paths end in different references.
+4. Every path that I'm shown is real: I can follow its names from the root to the object. An ownership failure's path never passes through the owner, and a sharing failure's two paths end in different references.
 5. A freed object is never mistaken for the one that takes its place.
 6. Checking takes little extra tracing: however many assertions I make, no object is scanned more than twice in a collection.
+7. No name that I choose adds a line to a report, or vanishes from it.
+8. A good call is accepted. `allocate`, `define_type` and `field` refuse only an unknown type, a name used twice, a field that the type lacks, or a heap that really is at its limit.
 
 ## Other rules
+- An assertion stands, and every collection checks it, until it's withdrawn or its object is freed.
+- References are counted, so an object that one referrer holds twice is shared. A root is a reference, and so is an object's reference to itself.
+- A handle is only for the heap that it came from, and another heap needn't refuse it.
 - An object that outlives its owner breaks its ownership assertion, at each collection until that's withdrawn.
 - Asserting that an object owns itself is refused, and so is asserting sharing or ownership of a freed object or owner. Asserting that a freed object is dead is accepted, and holds.
 - Two types can't have the same name, and nor can two fields of one type.

@@ -227,7 +227,7 @@ fn refute_at_most(memory: Store, of: Type, limit: Size) -> Evidence? {
   if count <= limit { return none }
 
   allowed = limit.with_noun("instance", "instances")
-  Evidence { message: "{memory.type_name(of)} should have at most {allowed}, but has {count}" }
+  Evidence { message: "{memory.spelled_name(of)} should have at most {allowed}, but has {count}" }
 }
 
 fn Checker.trails_to_instances(edit self, instances: Instances) -> InstanceTrails {

@@ -2,6 +2,7 @@
 
 part proofs/store
 
+import json
 import parallel
 import ./cells { Cells }
 import ./headers { Headers }
@@ -41,14 +42,27 @@ Misuse is Shown {
     match self {
       :freed_object => "the object has been freed, or is from another heap"
       :unknown_type => "the type is from another heap"
-      :duplicate_name(name) => "the name {name} is used twice"
-      :no_such_field(name) => "the type has no field named {name}"
+      :duplicate_name(name) => "the name {spelled(name)} is used twice"
+      :no_such_field(name) => "the type has no field named {spelled(name)}"
       :field_of_another_type => "the field belongs to a type other than the object's"
       :no_such_item(index) => "the object has no item {index}"
       :owns_itself => "an object can't be its own owner"
       :heap_full => "a heap holds at most {capacity} objects, and as many references"
     }
   }
+}
+
+// A name as a message or a refusal has it.
+fn spelled(name: Str) -> Text {
+  if needs_quotes(name) { json.quote(name) } else { name }
+}
+
+// Whether a name could be overlooked, break its line, or pass for another name that's quoted.
+fn needs_quotes(name: Str) -> Bool {
+  name.is_empty()
+    or name.starts_with(" ")
+    or name.ends_with(" ")
+    or name.bytes.any(byte => byte is not ' '..='~' or byte == '"')
 }
 
 data Counts { fields: Size, instances: Size = 0 }
@@ -61,6 +75,8 @@ pub type Store {
   pub readonly occupied: List<Slot> = [],
   pub readonly cells: Cells = Cells.new(),
   counts_by_type: List<Counts> = [],
+  // The types' names that need quotes, by number, so that a million failures don't each test one.
+  quoted_names: Map<u32, Text> = Map(),
   pub readonly headers: Headers = Headers.new(),
   free_slots: List<Slot> = [],
 }
@@ -181,6 +197,7 @@ pub fn Store.define_type(edit self, name: Str, field_names: [Str]) -> Type fails
 
   number = u32(@types.size)
   @types[name] = names.keys()
+  if needs_quotes(name) { @quoted_names[number] = spelled(name) }
   @counts_by_type.push(Counts { fields: field_names.size })
   Type { number }
 }
@@ -280,7 +297,10 @@ pub inline fn Store.type_in(self, slot: Slot) -> Type {
   Type { number: @headers.type_number(slot) }
 }
 
-pub fn Store.type_name(self, of: Type) -> Str { @types.key_at(of.number) }
+// A type's name in a message.
+pub fn Store.spelled_name(self, of: Type) -> Str {
+  if @quoted_names.get(of.number) is some(quoted) { quoted } else { @types.key_at(of.number) }
+}
 
 pub fn Store.instance_count(self, of: Type) -> Size {
   claim result == instances_in(@occupied, @headers, of.number)
@@ -290,7 +310,7 @@ pub fn Store.instance_count(self, of: Type) -> Size {
 
 // A live object's name in a message, such as Node#7.
 pub fn Store.describe(self, object: Object) -> Text {
-  "{@type_name(@type_in(object.slot))}#{object.slot}"
+  "{@spelled_name(@type_in(object.slot))}#{object.slot}"
 }
 
 pub inline fn Store.item_count(self, object: Object) -> Size fails Misuse {

@@ -51,9 +51,11 @@ test "an empty name doesn't vanish from a refusal" {
   expect refusal_of_field("next") == "the type has no field named next"
 }
 
-// Two instances of the type break every kind of assertion, and one has outlived its owner.
+// Two instances of the type break every kind of assertion, and one has outlived its owner. Another
+// type comes first, whose name mustn't show.
 fn report_of_every_failure(type_name: Str) -> Report {
   var heap = ObjectHeap.new()
+  _ = heap.define_type("{type_name}\n", [])
   named = heap.define_type(type_name, [])
   object = heap.allocate(named)
   owner = heap.allocate(named)

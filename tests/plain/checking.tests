@@ -110,11 +110,9 @@ fn Checker.refute_at_most(edit self, of: Type, limit: Size) -> Evidence? {
 
   var trails = List<Trail>()
   for slot in copy @instances[of.number] { trails.push(@trail(:marked, slot)) }
+  name = store.spelled(@memory.type_name(of))
   allowed = limit.with_noun("instance", "instances")
-  Evidence {
-    message: "{@memory.type_name(of)} should have at most {allowed}, but has {count}",
-    trails,
-  }
+  Evidence { message: "{name} should have at most {allowed}, but has {count}", trails }
 }
 
 // One pass serves every limit that's broken.

@@ -3,6 +3,8 @@
 // Each object has a slot in a table of headers, which never moves. Its references are a run of
 // cells in one flat list, with its named fields first and its numbered items after them.
 
+import json
+
 // An object's position in the table of headers.
 pub type Slot = u32
 
@@ -47,14 +49,23 @@ Misuse is Shown {
     match self {
       :freed_object => "the object has been freed, or is from another heap"
       :unknown_type => "the type is from another heap"
-      :duplicate_name(name) => "the name {name} is used twice"
-      :no_such_field(name) => "the type has no field named {name}"
+      :duplicate_name(name) => "the name {spelled(name)} is used twice"
+      :no_such_field(name) => "the type has no field named {spelled(name)}"
       :field_of_another_type => "the field belongs to a type other than the object's"
       :no_such_item(index) => "the object has no item {index}"
       :owns_itself => "an object can't be its own owner"
       :heap_full => "a heap holds at most {capacity} objects, and as many references"
     }
   }
+}
+
+// A name as a message or a refusal has it.
+pub fn spelled(name: Str) -> Text {
+  is_plain = not name.is_empty()
+    and not name.starts_with(" ")
+    and not name.ends_with(" ")
+    and name.bytes.all(byte => byte is ' '..='~' and byte != '"')
+  if is_plain { name } else { json.quote(name) }
 }
 
 // The generation counts the objects that have been freed from this slot.
@@ -153,7 +164,7 @@ pub fn Store.instance_count(self, of: Type) -> Size { @instance_counts[of.number
 
 // A live object's name in a message, such as Node#7.
 pub fn Store.describe(self, object: Object) -> Text {
-  "{@type_name(@type_in(object.slot))}#{object.slot}"
+  "{spelled(@type_name(@type_in(object.slot)))}#{object.slot}"
 }
 
 pub fn Store.item_count(self, object: Object) -> Size fails Misuse {
