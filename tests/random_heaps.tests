@@ -190,6 +190,28 @@ test "a large heap whose owners' parts refer into each other agrees with the mod
   }
 }
 
+test "long arrays that refer to each other, at any index, agree with the model" (seed: u64) {
+  var rng = random.new(seed), twins = Twins.new()
+  count = rng.between(3, 24)
+  for n in 0..count {
+    twins.allocate(pick(edit rng, Kind.all), items: 1 << rng.below(12))
+    if n == 0 { twins.set_root("main", n) } else { link(edit twins, edit rng, rng.below(n), n) }
+  }
+
+  for _ in 0..rng.below(count) {
+    link(edit twins, edit rng, rng.below(count), rng.below(count))
+  }
+
+  for owner in 0..count {
+    if rng.chance(0.5) { continue }
+    for n in 0..count {
+      if n != owner { twins.assert(:owned(n, owner)) }
+    }
+  }
+
+  twins.collect()
+}
+
 fn any_empty_cell(twins: Twins, edit rng: Rng, holder: Int) -> Int? {
   cells = twins.model.nodes[holder].cells
   if cells.is_empty() { return none }
