@@ -71,8 +71,16 @@ pub fn ObjectHeap.new() -> ObjectHeap {
 
 // Declares a type of object, with a name for each field. Every field holds a reference or none.
 pub fn ObjectHeap.define_type(edit self, name: Str, field_names: [Str]) -> Type fails Misuse {
+  spec is_new = not (old self).memory.types.has(name) and store.are_distinct(field_names)
+
+  // It's only refused for a name that's used twice, or if there's no number left for a type.
+  claim succeeds == (is_new and (old self).memory.types.size < stated_limit)
   claim if succeeds {
-    @has_type(result) and not (old self).has_type(result)
+    @has_type(result)
+      and not (old self).has_type(result)
+      and @memory.types.key_at(result.number) == name
+      and @fields_of(result) == field_names
+      and (old self).memory.types.entry_list().is_prefix_of(@memory.types.entry_list())
   } else {
     identical(self, old self)
   }
@@ -81,11 +89,21 @@ pub fn ObjectHeap.define_type(edit self, name: Str, field_names: [Str]) -> Type 
 }
 
 // Looks a field up by its name, for use with get and set.
-pub fn ObjectHeap.field(self, of: Type, name: Str) -> Field fails Misuse { @memory.field(of, name) }
+pub fn ObjectHeap.field(self, of: Type, name: Str) -> Field fails Misuse {
+  claim succeeds == (@has_type(of) and @fields_of(of).has(name))
+  claim if succeeds {
+    store.type_number_of(result) == of.number and @fields_of(of).get(store.cell_of(result)) == name
+  }
+
+  @memory.field(of, name)
+}
 
 // Makes an object whose references are all none. Besides its type's fields, it can have numbered
 // items, as an array does. This never starts a collection.
 pub inline fn ObjectHeap.allocate(edit self, of: Type, items: Size = 0) -> Object fails Misuse {
+  // It's only refused for an unknown type, or if the heap is at its limit.
+  claim if not @has_type(of) { fails } else { succeeds or (old self).is_too_full_for(of, items) }
+
   // The handle isn't that of any object that's here, or that ever was.
   claim if succeeds {
     @has(result) and not (old self).has(result) and not (old self).has_freed(result)
@@ -382,6 +400,20 @@ fn settle(
 }
 
 pub spec fn ObjectHeap.has_type(self, of: Type) -> Bool { of.number < @memory.types.size }
+
+pub spec fn ObjectHeap.fields_of(self, of: Type) -> [Text] {
+  @memory.types.entry_list().get(of.number)?.value else []
+}
+
+// How many objects, references and types a heap is promised to hold. The code has its own constant.
+const stated_limit = (1 << 32) - 2
+
+// Either there would be too many fields and items, counting those of garbage, or each slot has an
+// object or has been used for too many.
+pub spec fn ObjectHeap.is_too_full_for(self, of: Type, items: Int) -> Bool {
+  @memory.cells.total_size() + @fields_of(of).size + items > stated_limit
+    or every slot in 1..=stated_limit { not @memory.headers.is_usable(Slot(slot)) }
+}
 
 // The object hasn't been freed, and this is a field of its type.
 pub spec fn ObjectHeap.has_field(self, object: Object, field: Field) -> Bool {

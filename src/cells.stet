@@ -38,12 +38,18 @@ pub type Cells {
   allocated: ProofOnly<SpecSet<Slot>> = proof_only(SpecSet<Slot>()),
   // The cells that each slot's count stands for.
   holders: ProofOnly<List<SpecSet<Place>>> = proof_only([SpecSet<Place>()]),
+  // How many cells each slot has.
+  sizes: ProofOnly<List<Size>> = proof_only([0]),
 }
-  claim @pairs.size == @tags.size == @holders.size
+  claim @pairs.size == @tags.size == @holders.size == @sizes.size and @tags.size <= 1 << 32
   claim not @allocated.has(null)
   claim every slot: Slot { @is_laid_out(slot) }
   claim @runs_are_apart()
   claim @free_runs_are_unused()
+  claim every slot, size in @sizes { size == @size_of(Slot(slot)) }
+  claim every pub method {
+    if (old self).counts_its_runs() { @counts_its_runs() }
+  }
   // An object's count is never too low.
   claim every place: Place {
     slot = @target(place.holder, place.index)
@@ -63,6 +69,18 @@ pub spec fn Cells.form_of(self, slot: Slot) -> Int { (@tags.get(slot) else 0) % 
 pub spec fn Cells.size_of(self, slot: Slot) -> Int {
   opaque
   if @form_of(slot) == spilled_form { @word(slot, 1) } else { @form_of(slot) }
+}
+
+// How many cells all the objects have.
+pub spec fn Cells.total_size(self) -> Int { @sizes.sum() }
+
+// No spilled cell counts as used unless an object has it.
+pub spec fn Cells.counts_its_runs(self) -> Bool {
+  @spilled.size - @unused_count == spilled_in(@sizes)
+}
+
+spec fn spilled_in(sizes: [Size]) -> Int {
+  sizes.sum(size => if size > pair_size { size } else { 0 })
 }
 
 // What one of them refers to. It's null if there's no such cell.
@@ -159,20 +177,25 @@ spec fn Cells.free_runs_are_unused(self) -> Bool {
 
 pub fn Cells.new() -> Cells {
   claim result.tags.size == 1 and every slot: Slot { not result.has(slot) }
+  claim result.counts_its_runs()
 
   Cells {}
 }
 
 pub inline fn Cells.add_slot(edit self) {
+  proved require @tags.size < 1 << 32
   claim @tags.size == old @tags.size + 1
   claim every slot: Slot { @is_same_at(old self, slot) }
 
   @tags.push(0)
   @pairs.push([null, null])
   @holders = proof_only(@holders + [SpecSet<Place>()])
+  @sizes = proof_only(@sizes + [0])
 }
 
 pub inline fn Cells.has_room(self, count: Int) -> Bool {
+  claim if @counts_its_runs() { result or @total_size() + count > capacity }
+
   count <= pair_size or count <= capacity - (@spilled.size - @unused_count)
 }
 
@@ -193,6 +216,7 @@ pub inline fn Cells.allocate(edit self, slot: Slot, count: Size) {
 
   @allocated = proof_only(@allocated.with_key(slot))
   @holders = proof_only(@holders.with_item_at(slot, SpecSet<Place>()))
+  @sizes = proof_only(@sizes.with_item_at(slot, count))
 }
 
 fn Cells.take_run(edit self, count: Size) -> u32 {
@@ -201,6 +225,10 @@ fn Cells.take_run(edit self, count: Size) -> u32 {
   claim @is_unused(result, count) and every at in result..result + count { @spilled[at] == null }
   claim every size, starts in @free_runs {
     every start in starts { are_apart(start, size, result, count) }
+  }
+
+  claim if (old self).counts_its_runs() {
+    @spilled.size - @unused_count == spilled_in(@sizes) + count
   }
 
   if edit @free_runs.get(count) is some(starts) and starts.pop() is some(start) {
@@ -218,8 +246,10 @@ fn Cells.take_run(edit self, count: Size) -> u32 {
 pub inline fn Cells.free(edit self, slot: Slot) {
   claim not @has(slot) and @differs_only_at(old self, slot)
 
+  tag = replace(edit @tags[slot], 0)
   @allocated = proof_only(@allocated.without(slot))
-  if replace(edit @tags[slot], 0) & form_bits != spilled_form { return }
+  @sizes = proof_only(@sizes.with_item_at(slot, 0))
+  if tag & form_bits != spilled_form { return }
   [start, count] = @pairs[slot]
   @unused_count += count
   if count < reused_sizes {
@@ -238,11 +268,12 @@ pub fn Cells.tidy(edit self) {
 // Only a slot knows where its object's cells are, so no reference has to be rewritten.
 fn Cells.compact(edit self) {
   claim @tags == old @tags and every slot: Slot { @is_same_at(old self, slot) }
+  claim @counts_its_runs()
 
   var kept = List<Slot>()
   kept.reserve(@spilled.size - @unused_count)
   for slot, tag in @tags {
-    invariant @pairs.size == @tags.size
+    invariant @pairs.size == @tags.size and kept.size == spilled_in(@sizes[..slot])
     invariant every other: Slot {
       @word(other, 1) == (old self).word(other, 1)
         and if other < slot and @form_of(other) == spilled_form {

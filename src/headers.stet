@@ -35,6 +35,11 @@ pub spec fn Headers.type_at(self, slot: Slot) -> Int { Int(@at(slot).kind) - 1 }
 
 pub spec fn Headers.is_occupied(self, slot: Slot) -> Bool { @type_at(slot) >= 0 }
 
+// It's vacant, and hasn't had 2^32 - 1 objects.
+pub spec fn Headers.is_usable(self, slot: Slot) -> Bool {
+  not @is_occupied(slot) and @generation_at(slot) < (1 << 32) - 1
+}
+
 pub spec fn Headers.is_same_at(self, other: Headers, slot: Slot) -> Bool {
   @at(slot) == other.at(slot)
 }
@@ -119,7 +124,7 @@ pub inline fn Headers.occupy(edit self, slot: Slot, type_number: u32) -> u32 {
 // Returns whether the slot can be used again.
 pub inline fn Headers.vacate(edit self, slot: Slot) -> Bool {
   claim not @is_occupied(slot) and @differs_only_at(old self, slot)
-  claim @generation_at(slot) == (old self).generation_at(slot) + 1
+  claim @generation_at(slot) == (old self).generation_at(slot) + 1 and result == @is_usable(slot)
 
   generation = @generation(slot) + 1
   @put(slot, Header { generation })

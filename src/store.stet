@@ -80,14 +80,14 @@ pub type Store {
   pub readonly headers: Headers = Headers.new(),
   free_slots: List<Slot> = [],
 }
-  claim @cells.tags.size == @headers.slot_count() > 0
+  claim @cells.tags.size == @headers.slot_count() > 0 and @cells.counts_its_runs()
   claim @counts_by_type.size == @types.size
   claim every number, entry in @types.entry_list() {
     entry.value.size == @counts_by_type[number].fields and are_distinct(entry.value)
   }
   claim every slot: Slot { @cells.has(slot) == @headers.is_occupied(slot) }
   claim every slot: Slot { @occupied.count_of(slot) == Int(@headers.is_occupied(slot)) }
-  claim are_vacant(@free_slots, @headers)
+  claim are_vacant(@free_slots, @headers) and has_all_usable(@free_slots, @headers)
   // No cell or root refers to a freed object.
   claim @cells.has_no_dangling()
   claim every _, slot in @roots { @headers.is_occupied(slot) }
@@ -106,7 +106,7 @@ pub spec fn instances_in(objects: [Slot], headers: Headers, type_number: Int) ->
   objects.count(slot => headers.type_at(slot) == type_number)
 }
 
-spec fn are_distinct(names: [Text]) -> Bool {
+pub spec fn are_distinct(names: [Text]) -> Bool {
   every later in 0..names.size {
     every earlier in 0..later { names[earlier] != names[later] }
   }
@@ -128,6 +128,13 @@ spec fn are_vacant(free_slots: [Slot], headers: Headers) -> Bool {
   every slot: Slot {
     free_slots.count_of(slot)
       <= Int(null < slot < headers.slot_count() and not headers.is_occupied(slot))
+  }
+}
+
+// No slot that could take another object has been lost.
+spec fn has_all_usable(free_slots: [Slot], headers: Headers) -> Bool {
+  every slot: Slot {
+    if null < slot < headers.slot_count() and headers.is_usable(slot) { free_slots.has(slot) }
   }
 }
 
@@ -189,7 +196,7 @@ pub fn Store.define_type(edit self, name: Str, field_names: [Str]) -> Type fails
 
   var names = Set<Text>()
   for at, field_name in field_names {
-    invariant names.size == at
+    invariant names.keys() == field_names[..at] and are_distinct(field_names[..at])
 
     if names.has(field_name) { fail :duplicate_name(field_name) }
     names.add(field_name)
@@ -213,6 +220,14 @@ pub inline fn Store.check_type(self, of: Type) fails Misuse {
 }
 
 pub inline fn Store.allocate(edit self, of: Type, item_count: Size) -> Object fails Misuse {
+  claim if @types.entry_list().get(of.number) is some(entry) {
+    succeeds or @cells.total_size() + entry.value.size + item_count > capacity or every slot: Slot {
+      slot == null or slot > capacity or not @headers.is_usable(slot)
+    }
+  } else {
+    fails
+  }
+
   claim if succeeds {
     @holds(result)
       and @headers.type_at(result.slot) == of.number
@@ -229,7 +244,7 @@ pub inline fn Store.allocate(edit self, of: Type, item_count: Size) -> Object fa
   cell_count = @field_count(of.number) + item_count
   if not @cells.has_room(cell_count) { fail :heap_full }
 
-  slot = @free_slots.pop() else { @add_slot() }
+  slot = @free_slots.pop() else { add_slot(edit @headers, edit @cells) }
   @counts_by_type[of.number].instances += 1
   @cells.allocate(slot, cell_count)
   @occupied.push(slot)
@@ -242,11 +257,14 @@ pub inline fn Store.allocate(edit self, of: Type, item_count: Size) -> Object fa
   object
 }
 
-fn Store.add_slot(edit self) -> Slot fails Misuse {
-  if @headers.slot_count() > capacity { fail :heap_full }
-  @headers.add_slot()
-  @cells.add_slot()
-  Slot(@headers.slot_count() - 1)
+// It takes the store's parts, since the store isn't in order until the new slot has its object.
+fn add_slot(edit headers: Headers, edit memory: Cells) -> Slot fails Misuse {
+  proved require memory.tags.size == headers.slot_count()
+
+  if headers.slot_count() > capacity { fail :heap_full }
+  headers.add_slot()
+  memory.add_slot()
+  Slot(headers.slot_count() - 1)
 }
 
 // A slot that's due to be used again a few allocations from now.
@@ -422,8 +440,9 @@ inline fn free(
 ) {
   proved require are_vacant(free_slots, headers) and not headers.is_occupied(null)
   proved require every slot: Slot { freed.count_of(slot) <= Int(headers.is_occupied(slot)) }
-  claim are_vacant(free_slots, headers)
-  claim are_freed(freed, headers, old headers, memory, old memory)
+  proved require has_all_usable(free_slots, headers) and memory.counts_its_runs()
+  claim are_vacant(free_slots, headers) and has_all_usable(free_slots, headers)
+  claim are_freed(freed, headers, old headers, memory, old memory) and memory.counts_its_runs()
   claim are_discounted(freed, old headers, counts_by_type, old counts_by_type)
 
   for at, slot in freed {
