@@ -6,7 +6,10 @@
 // Spanning Trees". It takes O(edges × log nodes) time at worst. The graph library's dominators
 // would say whether a node can be avoided, but not how.
 
+part proofs/spanning_trees
+
 import ./ancestry { Ancestry }
+import ./outline { Outline }
 
 pub data Edge { from: u32, to: u32 }
 
@@ -26,7 +29,7 @@ const nothing: u32 = 0xffff_ffff
 
 // Every node has to be reachable from node 0.
 pub fn independent_trees(node_count: Size, edges: [Edge]) -> [Tree; 2] {
-  require node_count > 0
+  require 0 < node_count < nothing, edges.size < nothing
   claim every tree in result { tree.enters_each_node(edges) }
 
   var walk = depth_first(node_count, edges)
@@ -74,25 +77,55 @@ data Visit {
   relative: u32 = nothing,
 }
 
-type Walk { visits: List<Visit>, ranks: List<u32> }
+type Walk { visits: List<Visit>, ranks: List<u32>, outline: ProofOnly<Outline> }
 
 fn depth_first(node_count: Size, edges: [Edge]) -> Walk {
+  proved require node_count < nothing and edges.size < nothing
+  claim result.is_depth_first(edges) and result.ranks.size == node_count
+  claim every rank, visit in result.visits { visit.semi == rank }
+
   var outgoing = Buckets.new(node_count, edges.size)
-  for at, edge in reverse edges { outgoing.push(edge.from, u32(at)) }
+  for at, edge in reverse edges {
+    invariant every node: Int {
+      every number: Int {
+        outgoing.holds(node, number) == (number >= at and edges.get(number)?.from == node)
+      }
+    }
+
+    outgoing.push(edge.from, u32(at))
+  }
 
   var visits: List<Visit> = [Visit { node: 0, parent: 0, tree_edge: nothing, semi: 0 }]
   var ranks = List.filled(node_count, nothing), rank: u32 = 0
   ranks[0] = 0
+  spec var tree = Outline { parents: [0], ends: [nothing], semis: [] }
   loop {
+    invariant is_open_at(tree, rank) and are_walked(visits, ranks, tree, edges)
+    invariant ranks.size == node_count and every at, visit in visits { visit.semi == at }
+    invariant every node: Int {
+      every number: Int {
+        if outgoing.holds(node, number) {
+          from = rank_in(ranks, node)
+          edges.get(number)?.from == node and (from == nothing or tree.is_above(from, rank))
+        }
+      }
+    }
+
+    invariant every at, edge in edges {
+      outgoing.holds(edge.from, at) or is_followed(edge, ranks, tree)
+    }
+
     if outgoing.pop(visits[rank].node) is some(edge) {
       node = edges[edge].to
       if ranks[node] != nothing { continue }
       ranks[node] = u32(visits.size)
       visits.push(Visit { node, parent: rank, tree_edge: edge, semi: ranks[node] })
+      spec tree = Outline { ..tree, parents: tree.parents + [rank], ends: tree.ends + [nothing] }
       rank = ranks[node]
     } else if rank == 0 {
-      return Walk { visits, ranks }
+      return Walk { visits, ranks, outline: proof_only(tree) }
     } else {
+      spec tree = Outline { ..tree, ends: tree.ends.with_item_at(rank, visits.size) }
       rank = visits[rank].parent
     }
   }
@@ -157,19 +190,50 @@ fn Forest.best_above(edit self, rank: u32) -> Best {
 }
 
 // Many stacks of numbers in two flat lists. A number can be in only one stack.
-type Buckets { top: List<u32>, under: List<u32> }
+type Buckets { top: List<u32>, under: List<u32>, stacks: ProofOnly<List<List<u32>>> }
+  claim @are_linked()
 
 fn Buckets.new(bucket_count: Size, number_count: Size) -> Buckets {
-  Buckets { top: List.filled(bucket_count, nothing), under: List.filled(number_count, nothing) }
+  proved require number_count <= nothing
+  claim every bucket: Int {
+    every number: Int { not result.holds(bucket, number) }
+  }
+
+  Buckets {
+    top: List.filled(bucket_count, nothing),
+    under: List.filled(number_count, nothing),
+    stacks: proof_only(range_list(0, bucket_count).map(_ => List<u32>())),
+  }
 }
 
 fn Buckets.push(edit self, bucket: u32, number: u32) {
+  proved require every other: Int { not @holds(other, number) }
+  claim every other: Int {
+    every held: Int {
+      @holds(other, held) == ((old self).holds(other, held) or (other == bucket and held == number))
+    }
+  }
+
   @under[number] = replace(edit @top[bucket], number)
+  @stacks = proof_only(@stacks.with_item_at(bucket, @stacks[bucket] + [number]))
 }
 
 fn Buckets.pop(edit self, bucket: u32) -> u32? {
+  claim if result is some(number) {
+    (old self).holds(bucket, number)
+  } else {
+    every held: Int { not @holds(bucket, held) }
+  }
+
+  claim every other: Int {
+    every held: Int {
+      @holds(other, held) == ((old self).holds(other, held) and result != held)
+    }
+  }
+
   number = @top[bucket]
   if number == nothing { return none }
   @top[bucket] = @under[number]
+  @stacks = proof_only(@stacks.with_item_at(bucket, @stacks[bucket][..@stacks[bucket].size - 1]))
   number
 }
