@@ -81,7 +81,7 @@ type Walk { visits: List<Visit>, ranks: List<u32>, outline: ProofOnly<Outline> }
 
 fn depth_first(node_count: Size, edges: [Edge]) -> Walk {
   proved require node_count < nothing and edges.size < nothing
-  claim result.is_depth_first(edges) and result.ranks.size == node_count
+  claim result.is_depth_first(edges) and result.ranks.size == result.visits.size == node_count
   claim every rank, visit in result.visits { visit.semi == rank }
 
   var outgoing = Buckets.new(node_count, edges.size)
@@ -123,6 +123,7 @@ fn depth_first(node_count: Size, edges: [Edge]) -> Walk {
       spec tree = Outline { ..tree, parents: tree.parents + [rank], ends: tree.ends + [nothing] }
       rank = ranks[node]
     } else if rank == 0 {
+      if visits.size < node_count { panic("every node can be reached from the first") }
       return Walk { visits, ranks, outline: proof_only(tree) }
     } else {
       spec tree = Outline { ..tree, ends: tree.ends.with_item_at(rank, visits.size) }
@@ -133,36 +134,155 @@ fn depth_first(node_count: Size, edges: [Edge]) -> Walk {
 
 // The main pass of Lengauer and Tarjan's algorithm for dominators.
 fn Walk.find_semidominators(edit self, edges: [Edge]) {
+  proved require @is_depth_first(edges) and edges.size < nothing
+  proved require every rank, visit in @visits { visit.semi == rank }
+  claim @is_depth_first(edges) and @outline.is_valid() and @has_semis(@outline, 1, edges)
+  claim @visits.size == old @visits.size
+  claim every rank in 1..@visits.size { has_relative(@visits[rank], rank, @outline, 1) }
+
   count = @visits.size
   var incoming = Buckets.new(count, edges.size)
-  for at, edge in edges { incoming.push(@ranks[edge.to], u32(at)) }
+  for at, edge in edges {
+    invariant has_incoming(incoming, edges[..at], @ranks, count)
 
-  var forest = Forest.new(count), by_semi = Buckets.new(count, count)
+    incoming.push(@ranks[edge.to], u32(at))
+  }
+
+  var forest = Forest.new(count, @outline), by_semi = Buckets.new(count, count)
   for rank in reverse 1..u32(count) {
-    edit visit = @visits[rank]
-    while incoming.pop(rank) is some(edge) {
-      semi = forest.best_above(@ranks[edges[edge].from]).semi
-      if semi < visit.semi { (visit.semi, visit.semi_edge) = (semi, edge) }
+    invariant forest.is_of(@outline) and forest.first_linked == rank and @visits.size == count
+    invariant @is_depth_first(edges) and @has_semis(forest.outline, rank, edges)
+    invariant every earlier in 0..rank { @visits[earlier].semi == earlier }
+    invariant has_incoming(incoming, edges, @ranks, rank)
+    invariant await_relatives(by_semi, @visits, forest.outline, rank)
+    invariant every semi: Int {
+      every below: Int {
+        if by_semi.holds(semi, below) { semi < rank - 1 }
+      }
     }
 
-    parent = visit.parent
+    find_semidominator(edit @visits[rank], rank, edit incoming, edit forest, @ranks, edges)
+    visit = @visits[rank]
     by_semi.push(visit.semi, rank)
-    forest.links[rank] = Link { above: parent, best: Best { rank, semi: visit.semi } }
-    while by_semi.pop(parent) is some(below) {
-      @visits[below].relative = forest.best_above(below).rank
+    forest.link(rank, visit)
+    prove every below: Int {
+      if by_semi.holds(rank - 1, below) { visit.parent == rank - 1 }
+    } by {
+      prove forest.outline.is_above(rank - 1, below) and forest.outline.is_above(rank - 1, rank)
     }
+
+    find_relatives(edit @visits, visit.parent, edit by_semi, edit forest)
+  }
+
+  @outline = forest.outline
+}
+
+// Takes the best of the edges that lead to a node.
+inline fn find_semidominator(
+  edit visit: Visit,
+  rank: u32,
+  edit incoming: Buckets,
+  edit forest: Forest,
+  ranks: [u32],
+  edges: [Edge],
+) {
+  spec tree = old forest.outline
+  proved require forest.climbed.is_empty()
+    and forest.first_linked == rank + 1
+    and visit.semi == rank > 0
+  proved require has_incoming(incoming, edges, ranks, rank + 1)
+  proved require every edge in edges {
+    is_followed(edge, ranks, tree) and (rank_in(ranks, edge.to) == rank) == (edge.to == visit.node)
+  }
+
+  proved require edges.get(visit.tree_edge) is some(edge)
+    and edge.to == visit.node
+    and rank_in(ranks, edge.from) < rank
+  claim forest.climbed.is_empty() and has_incoming(incoming, edges, ranks, rank)
+  claim visit == Visit { ..old visit, semi: visit.semi, semi_edge: visit.semi_edge }
+  claim visit.semi < rank
+    and tree.is_above(visit.semi, rank)
+    and has_semi_edge(visit, rank, ranks, tree, edges)
+  claim every edge in edges {
+    edge.to != visit.node or visit.semi <= tree.low(rank, rank_in(ranks, edge.from))
+  }
+
+  while incoming.pop(rank) is some(edge) {
+    invariant forest.climbed.is_empty()
+    invariant every bucket: Int {
+      every number: Int {
+        if bucket != rank or incoming.holds(bucket, number) {
+          incoming.holds(bucket, number) == (old incoming).holds(bucket, number)
+        }
+      }
+    }
+
+    invariant visit.semi == rank
+      or (visit.semi < rank and has_semi_edge(visit, rank, ranks, tree, edges))
+    invariant every at, other in edges {
+      other.to != visit.node
+        or incoming.holds(rank, at)
+        or visit.semi <= tree.low(rank, rank_in(ranks, other.from))
+    }
+
+    semi = forest.best_above(ranks[edges[edge].from]).semi
+    if semi < visit.semi { (visit.semi, visit.semi_edge) = (semi, edge) }
+  }
+}
+
+// The parent's child has just been linked, so the path is known to each node that waits for it.
+inline fn find_relatives(
+  edit visits: [Visit],
+  parent: u32,
+  edit by_semi: Buckets,
+  edit forest: Forest,
+) {
+  spec tree = old forest.outline
+  spec first = old forest.first_linked
+  proved require forest.climbed.is_empty() and tree.has(first) and parent == tree.parent(first)
+  proved require await_relatives(by_semi, visits, tree, first)
+  claim forest.climbed.is_empty() and await_relatives(by_semi, visits, tree, first)
+  claim differ_in_relatives(visits, old visits)
+  claim every semi: Int {
+    every below: Int {
+      if by_semi.holds(semi, below) { semi != parent and (old by_semi).holds(semi, below) }
+    }
+  }
+
+  while by_semi.pop(parent) is some(below) {
+    invariant forest.climbed.is_empty() and await_relatives(by_semi, visits, tree, first)
+    invariant differ_in_relatives(visits, old visits)
+    invariant every semi: Int {
+      every held: Int {
+        if by_semi.holds(semi, held) { (old by_semi).holds(semi, held) }
+      }
+    }
+
+    visits[below].relative = forest.best_above(below).rank
   }
 }
 
 // The part of the walk's tree that has been dealt with. A link skips to an ancestor, and has the
 // node with the first semidominator among those that it skips, counting the one that it's from.
-type Forest { links: List<Link>, climbed: List<u32> = [] }
+type Forest {
+  links: List<Link>,
+  climbed: List<u32> = [],
+  // The nodes from this rank on have links, and their semidominators are in the outline.
+  first_linked: ProofOnly<Size>,
+  outline: ProofOnly<Outline>,
+}
+  claim @has_right_links()
 
 data Link { above: u32, best: Best }
 data Best { rank: u32, semi: u32 }
 
-fn Forest.new(count: Size) -> Forest {
+fn Forest.new(count: Size, tree: ProofOnly<Outline>) -> Forest {
+  proved require tree.is_tree() and 0 < count < nothing and tree.parents.size == count
+  claim result.is_of(tree) and result.first_linked == count
+
   Forest {
+    first_linked: proof_only(count),
+    outline: proof_only(Outline { ..tree, semis: tree.parents }),
     links: List.filled_by(count, n => Link {
       above: nothing,
       best: Best { rank: u32(n), semi: u32(n) },
@@ -170,20 +290,50 @@ fn Forest.new(count: Size) -> Forest {
   }
 }
 
+inline fn Forest.link(edit self, rank: u32, visit: Visit) {
+  proved require 0 < rank == @first_linked - 1 and visit.parent == @outline.parent(rank)
+  proved require visit.semi < rank and @outline.is_above(visit.semi, rank)
+  claim @first_linked == rank and @outline == with_semi(old @outline, rank, visit.semi)
+  claim every limit in rank..@links.size {
+    every node in 0..@links.size { @outline.low(limit, node) == (old @outline).low(limit, node) }
+  } by {
+    later_lows_stay(old @outline, @outline, limit, node)
+  }
+
+  @links[rank] = Link { above: visit.parent, best: Best { rank, semi: visit.semi } }
+  @first_linked = proof_only(rank)
+  @outline = proof_only(with_semi(@outline, rank, visit.semi))
+}
+
 // The best node from this one up to, but not including, the top of its tree. A tie goes to the
 // higher node. Each link on the way is shortened to lead straight to the top.
 fn Forest.best_above(edit self, rank: u32) -> Best {
+  proved require @climbed.is_empty()
+  claim @climbed.is_empty() and result.semi == @outline.low(@first_linked - 1, rank)
+  claim rank < @first_linked or is_best(result, @outline, @first_linked, @first_linked - 1, rank)
+
   var at = rank
   while @links[at].above != nothing and @links[@links[at].above].above != nothing {
+    invariant @has_climbed(rank, at)
+
     @climbed.push(at)
     at = @links[at].above
   }
 
+  spec var top = at
   while @climbed.pop() is some(below) {
+    invariant @has_right_links() and @has_climbed(rank, top)
+    invariant top < @first_linked or (@links.get(top) is some(last) and last.above < @first_linked)
+
+    spec top = below
     upper = @links[@links[below].above]
     edit link = @links[below]
     link.above = upper.above
     if upper.best.semi <= link.best.semi { link.best = upper.best }
+  }
+
+  proof if rank >= @first_linked and rank < @links.size {
+    best_is_low(@links[rank].best, @outline, @first_linked, @first_linked - 1, rank)
   }
 
   @links[rank].best

@@ -44,9 +44,9 @@ spec fn is_followed(edge: Edge, ranks: [u32], tree: Outline) -> Bool {
 }
 
 spec fn Walk.is_depth_first(self, edges: [Edge]) -> Bool {
-  @outline.is_tree() and are_walked(@visits, @ranks, @outline, edges) and every edge in edges {
-    rank_in(@ranks, edge.from) == nothing or is_followed(edge, @ranks, @outline)
-  }
+  @outline.is_tree()
+    and are_walked(@visits, @ranks, @outline, edges)
+    and every edge in edges { is_followed(edge, @ranks, @outline) }
 }
 
 // A node has no end until the walk has left it, and those are the ones above the current one.
@@ -58,4 +58,145 @@ spec fn is_open_at(tree: Outline, current: Int) -> Bool {
       tree.end(rank) <= tree.parents.size
     }
   }
+}
+
+// The best node is on the walk's path below the limit, and none there has an earlier semidominator.
+// They all have their semidominators, as the nodes from `first` on do.
+spec fn is_best(best: Best, tree: Outline, first: Int, limit: Int, node: Int) -> Bool {
+  limit < best.rank
+    and tree.is_above(best.rank, node)
+    and tree.semi(best.rank) == best.semi
+    and every upper in limit + 1..=node {
+      if tree.is_above(upper, node) { upper >= first and best.semi <= tree.semi(upper) }
+    }
+}
+
+proof fn best_is_low(best: Best, tree: Outline, first: Int, limit: Int, node: Int) {
+  require tree.is_valid(), limit >= 0, is_best(best, tree, first, limit, node)
+  claim tree.low(limit, node) == best.semi
+
+  low_is_least(tree, limit, node, best.rank)
+  low_has_bound(tree, limit, node, best.semi)
+}
+
+proof fn low_is_least(tree: Outline, limit: Int, node: Int, upper: Int) {
+  require tree.is_valid(), 0 <= limit < upper, tree.is_above(upper, node)
+  claim tree.low(limit, node) <= tree.semi(upper)
+  decreases node
+
+  if upper < node { low_is_least(tree, limit, tree.parent(node), upper) }
+}
+
+proof fn low_has_bound(tree: Outline, limit: Int, node: Int, bound: Int) {
+  require tree.is_valid(), 0 <= limit < node, tree.has(node)
+  require every upper in limit + 1..=node {
+    if tree.is_above(upper, node) { bound <= tree.semi(upper) }
+  }
+
+  claim bound <= tree.low(limit, node)
+  decreases node
+
+  if limit < tree.parent(node) { low_has_bound(tree, limit, tree.parent(node), bound) }
+}
+
+spec fn Forest.has_right_links(self) -> Bool {
+  @outline.is_valid()
+    and @links.size == @outline.parents.size == @outline.semis.size
+    and 0 < @first_linked <= @links.size < nothing
+    and every rank, link in @links {
+      if rank < @first_linked {
+        link.above == nothing and link.best.rank == rank and link.best.semi == rank
+      } else {
+        @outline.is_above(link.above, rank)
+          and is_best(link.best, @outline, @first_linked, link.above, rank)
+      }
+    }
+}
+
+// The links lead from this rank through those that have been climbed, and then to the top one.
+spec fn Forest.has_climbed(self, rank: Int, top: Int) -> Bool {
+  (@climbed.first() else top) == rank and every at, below in @climbed {
+    @first_linked <= top < below
+      and @links.get(below)?.above == (@climbed.get(at + 1) else top)
+      and every earlier in 0..at { below < @climbed[earlier] }
+  }
+}
+
+// One node has been given its semidominator.
+spec fn with_semi(tree: Outline, rank: Int, semi: Int) -> Outline {
+  Outline { ..tree, semis: tree.semis.with_item_at(rank, semi) }
+}
+
+proof fn later_lows_stay(tree: Outline, after: Outline, limit: Int, node: Int) {
+  require after.parents == tree.parents,
+    every rank: Int { rank <= limit or after.semi(rank) == tree.semi(rank) }
+  claim after.low(limit, node) == tree.low(limit, node)
+  decreases node
+
+  if limit < node and 0 <= tree.parent(node) < node {
+    later_lows_stay(tree, after, limit, tree.parent(node))
+  }
+}
+
+// The visit's semi_edge leads to it, and accounts for its semidominator.
+spec fn has_semi_edge(visit: Visit, rank: Int, ranks: [u32], tree: Outline, edges: [Edge]) -> Bool {
+  edges.get(visit.semi_edge) is some(edge)
+    and edge.to == visit.node
+    and tree.low(rank, rank_in(ranks, edge.from)) == visit.semi
+}
+
+spec fn has_relative(visit: Visit, rank: Int, tree: Outline, first: Int) -> Bool {
+  0 <= tree.semi(visit.relative) < nothing
+    and is_best(
+      Best { rank: visit.relative, semi: u32(tree.semi(visit.relative)) },
+      tree,
+      first,
+      visit.semi,
+      rank,
+    )
+}
+
+// The nodes from `first` on have their semidominators, which are also those of this tree.
+spec fn Walk.has_semis(self, tree: Outline, first: Int, edges: [Edge]) -> Bool {
+  (every rank, visit in @visits {
+    if rank >= first {
+      visit.semi == tree.semi(rank) and has_semi_edge(visit, rank, @ranks, tree, edges)
+    }
+  })
+    and every edge in edges {
+      to = rank_in(@ranks, edge.to)
+      if to >= first { tree.semi(to) <= tree.low(to, rank_in(@ranks, edge.from)) }
+    }
+}
+
+spec fn Forest.is_of(self, tree: Outline) -> Bool {
+  @climbed.is_empty() and @outline.parents == tree.parents and @outline.ends == tree.ends
+}
+
+// Each rank before the end has the edges that lead to it.
+spec fn has_incoming(incoming: Buckets, edges: [Edge], ranks: [u32], end: Int) -> Bool {
+  every rank: Int {
+    every at: Int {
+      incoming.holds(rank, at)
+        == (rank < end and edges.get(at) is some(edge) and rank_in(ranks, edge.to) == rank)
+    }
+  }
+}
+
+// Each linked node has its relative, or is waiting at its semidominator.
+spec fn await_relatives(by_semi: Buckets, visits: [Visit], tree: Outline, first: Int) -> Bool {
+  (every semi: Int {
+    every rank: Int {
+      if by_semi.holds(semi, rank) { rank >= first and tree.has(rank) and semi == tree.semi(rank) }
+    }
+  })
+    and every rank in first..visits.size {
+      visits[rank].semi == tree.semi(rank)
+        and (by_semi.holds(tree.semi(rank), rank) or has_relative(visits[rank], rank, tree, first))
+    }
+}
+
+spec fn differ_in_relatives(visits: [Visit], before: [Visit]) -> Bool {
+  visits.size == before.size
+    and every rank, visit in visits { visit == Visit { ..before[rank], relative: visit.relative } }
 }
