@@ -24,13 +24,33 @@ pub spec fn Tree.enters_each_node(self, edges: [Edge]) -> Bool {
   }
 }
 
+// Whether a node is on both trees' paths to another.
+pub spec fn is_on_both(blue: Tree, red: Tree, node: Int, to: Int) -> Bool {
+  blue.ancestry.has_on_path(node, to) and red.ancestry.has_on_path(node, to)
+}
+
+// No edge is a way around a node that's on both paths.
+pub spec fn are_independent(blue: Tree, red: Tree, edges: [Edge]) -> Bool {
+  every edge in edges {
+    every node in 0..blue.entered_by.size {
+      if node != edge.to and is_on_both(blue, red, node, edge.to) {
+        is_on_both(blue, red, node, edge.from)
+      }
+    }
+  }
+}
+
 // Ends a linked list, or stands for a number that hasn't been given yet.
 const nothing: u32 = 0xffff_ffff
 
 // Every node has to be reachable from node 0.
 pub fn independent_trees(node_count: Size, edges: [Edge]) -> [Tree; 2] {
   require 0 < node_count < nothing, edges.size < nothing
-  claim every tree in result { tree.enters_each_node(edges) }
+  claim every tree in result {
+    tree.enters_each_node(edges) and tree.entered_by.size == node_count
+  }
+
+  claim are_independent(result[0], result[1], edges)
 
   var walk = depth_first(node_count, edges)
   walk.find_semidominators(edges)
@@ -40,25 +60,31 @@ pub fn independent_trees(node_count: Size, edges: [Edge]) -> [Tree; 2] {
   var blue = List.filled(node_count, nothing), red = List.filled(node_count, nothing)
   var is_blue = List.filled(node_count, false)
   for rank in 1..node_count {
+    invariant is_blue.size == blue.size == red.size == node_count
+    invariant every earlier in 1..rank {
+      is_blue[earlier] == walk.outline.is_blue(earlier)
+        and walk.has_entry(blue, earlier, edges, in_blue: true)
+        and walk.has_entry(red, earlier, edges, in_blue: false)
+    }
+
     visit = walk.visits[rank]
+    proof color_follows_relative(walk.outline, visit, rank)
     is_blue[rank] = visit.semi == walk.visits[visit.relative].semi or not is_blue[visit.relative]
     blue[visit.node] = if is_blue[rank] { visit.semi_edge } else { visit.tree_edge }
     red[visit.node] = if is_blue[rank] { visit.tree_edge } else { visit.semi_edge }
   }
 
-  [tree_of(blue, edges), tree_of(red, edges)]
+  trees = [tree_of(blue, edges), tree_of(red, edges)]
+  proof trees_are_independent(walk, trees[0], trees[1], edges)
+  trees
 }
 
 fn tree_of(take entered_by: List<u32>, edges: [Edge]) -> Tree {
-  claim result.enters_each_node(edges)
+  proved require every node in 1..entered_by.size { edges.get(entered_by[node])?.to == node }
+  claim result.enters_each_node(edges) and result.entered_by == old entered_by
 
   var parents = List.filled(entered_by.size, u32(0))
-  for node in 1..entered_by.size {
-    // The search isn't proved, so this is what keeps a path from following the wrong reference.
-    edge = edges[entered_by[node]]
-    if edge.to != node { panic("a tree enters a node by an edge that leads to it") }
-    parents[node] = edge.from
-  }
+  for node in 1..entered_by.size { parents[node] = edges[entered_by[node]].from }
 
   Tree { entered_by, ancestry: Ancestry.of(parents) }
 }

@@ -162,11 +162,6 @@ pub proof fn order_is_transitive(tree: Outline, a: Int, b: Int, c: Int) {
   }
 }
 
-pub proof fn dominator_is_above(tree: Outline, upper: Int, node: Int) {
-  require tree.is_valid(), tree.has(upper), tree.has(node), tree.dominates(upper, node)
-  claim tree.is_above(upper, node)
-}
-
 // The nodes that one dominates are next to it in the order.
 pub proof fn dominated_stay_together(tree: Outline, upper: Int, node: Int, other: Int) {
   require tree.is_valid(), tree.has(upper), tree.has(node), tree.has(other)

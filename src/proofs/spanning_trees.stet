@@ -200,3 +200,147 @@ spec fn differ_in_relatives(visits: [Visit], before: [Visit]) -> Bool {
   visits.size == before.size
     and every rank, visit in visits { visit == Visit { ..before[rank], relative: visit.relative } }
 }
+
+proof fn color_follows_relative(tree: Outline, visit: Visit, rank: Int) {
+  spec low = tree.semi(visit.relative)
+
+  require tree.is_valid(),
+    rank > 0,
+    visit.semi == tree.semi(rank),
+    has_relative(visit, rank, tree, 1)
+
+  claim visit.semi == low or 0 < visit.relative < rank
+  claim tree.is_blue(rank) == (visit.semi == low or not tree.is_blue(visit.relative))
+
+  best_is_low(Best { rank: visit.relative, semi: u32(low) }, tree, 1, visit.semi, rank)
+  outline.low_splits(tree, visit.semi, visit.relative, rank)
+  outline.jumps_split(tree, low, visit.relative, rank)
+}
+
+// The tree enters this rank's node by the edge that its color calls for.
+spec fn Walk.has_entry(self, entered_by: [u32], rank: Int, edges: [Edge], in_blue: Bool) -> Bool {
+  @visits.get(rank) is some(visit)
+    and entered_by.get(visit.node) is some(at)
+    and edges.get(at) is some(edge)
+    and edge.to == visit.node
+    and @outline.is_parent(@rank_of(edge.from), rank, in_blue)
+}
+
+spec fn Walk.rank_of(self, node: Int) -> Int { rank_in(@ranks, node) }
+
+// Each node has a rank of its own, and a parent of this color.
+spec fn Walk.has_colored(self, tree: Tree, in_blue: Bool) -> Bool {
+  parents = tree.ancestry.parents
+  @outline.is_valid()
+    and parents.size == @ranks.size
+    and @rank_of(0) == 0
+    and every node in 0..parents.size {
+      @outline.has(@rank_of(node))
+        and @visits.get(@rank_of(node))?.node == node
+        and (node == 0 or @outline.is_parent(@rank_of(parents[node]), @rank_of(node), in_blue))
+    }
+}
+
+spec fn Walk.dominates(self, node: Int, to: Int) -> Bool {
+  @outline.dominates(@rank_of(node), @rank_of(to))
+}
+
+spec fn Walk.is_before(self, first: Int, second: Int) -> Bool {
+  @outline.is_before(@rank_of(first), @rank_of(second))
+}
+
+proof fn dominator_is_on_path(walk: Walk, tree: Tree, in_blue: Bool, node: Int, to: Int) {
+  require walk.has_colored(tree, in_blue), 0 <= node < walk.ranks.size, 0 <= to < walk.ranks.size
+  require walk.dominates(node, to)
+  claim tree.ancestry.has_on_path(node, to)
+  decreases tree.ancestry.place_of(to)
+
+  if node != to and to > 0 {
+    parent = tree.ancestry.parents[to]
+    outline.edge_stays_dominated(
+      walk.outline,
+      walk.rank_of(node),
+      walk.rank_of(parent),
+      walk.rank_of(to),
+    )
+    dominator_is_on_path(walk, tree, in_blue, node, parent)
+  }
+}
+
+proof fn red_path_falls(walk: Walk, red: Tree, node: Int, to: Int) {
+  require walk.has_colored(red, false), 0 <= node < walk.ranks.size, 0 <= to < walk.ranks.size
+  require node != to, red.ancestry.has_on_path(node, to)
+  claim walk.is_before(to, node)
+  decreases red.ancestry.place_of(to)
+
+  parent = red.ancestry.parents[to]
+  outline.parents_are_in_order(walk.outline, walk.rank_of(parent), walk.rank_of(to), false)
+  if parent != node {
+    red_path_falls(walk, red, node, parent)
+    outline.order_is_transitive(
+      walk.outline,
+      walk.rank_of(to),
+      walk.rank_of(parent),
+      walk.rank_of(node),
+    )
+  }
+}
+
+proof fn blue_path_rises(walk: Walk, blue: Tree, node: Int, to: Int) {
+  require walk.has_colored(blue, true), 0 <= node < walk.ranks.size, 0 <= to < walk.ranks.size
+  require blue.ancestry.has_on_path(node, to), walk.is_before(to, node)
+  claim walk.dominates(node, to)
+  decreases blue.ancestry.place_of(to)
+
+  tree = walk.outline
+  parent = blue.ancestry.parents[to]
+  (upper, middle, lower) = (walk.rank_of(node), walk.rank_of(parent), walk.rank_of(to))
+  outline.parents_are_in_order(tree, middle, lower, true)
+  if parent == node { return }
+  if walk.dominates(parent, to) {
+    if walk.dominates(parent, node) { dominator_is_on_path(walk, blue, true, parent, node) }
+    prove not walk.dominates(parent, node)
+    outline.dominated_stay_together(tree, middle, lower, upper)
+    blue_path_rises(walk, blue, node, parent)
+    outline.low_splits(tree, upper, middle, lower)
+  } else {
+    outline.order_is_transitive(tree, middle, lower, upper)
+    blue_path_rises(walk, blue, node, parent)
+    if not walk.dominates(node, to) { outline.dominated_stay_together(tree, upper, middle, lower) }
+  }
+}
+
+proof fn trees_are_independent(walk: Walk, blue: Tree, red: Tree, edges: [Edge]) {
+  require walk.is_depth_first(edges),
+    walk.outline.is_valid(),
+    walk.has_semis(walk.outline, 1, edges)
+  require blue.enters_each_node(edges), red.enters_each_node(edges)
+  require walk.visits.size == walk.ranks.size == blue.entered_by.size == red.entered_by.size
+  require every rank in 1..walk.visits.size {
+    walk.has_entry(blue.entered_by, rank, edges, true)
+      and walk.has_entry(red.entered_by, rank, edges, false)
+  }
+
+  claim are_independent(blue, red, edges)
+
+  prove every node in 0..walk.ranks.size { walk.rank_of(node) != nothing }
+  prove walk.has_colored(blue, true) and walk.has_colored(red, false)
+  prove every edge in edges {
+    every node in 0..blue.entered_by.size {
+      if node != edge.to and is_on_both(blue, red, node, edge.to) {
+        is_on_both(blue, red, node, edge.from)
+      }
+    }
+  } by {
+    red_path_falls(walk, red, node, edge.to)
+    blue_path_rises(walk, blue, node, edge.to)
+    outline.edge_stays_dominated(
+      walk.outline,
+      walk.rank_of(node),
+      walk.rank_of(edge.from),
+      walk.rank_of(edge.to),
+    )
+    dominator_is_on_path(walk, blue, true, node, edge.from)
+    dominator_is_on_path(walk, red, false, node, edge.from)
+  }
+}
