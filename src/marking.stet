@@ -275,13 +275,13 @@ inline fn Marks.scan_region(edit self, source: Source, region: u32) {
 
 // A queue finds shorter paths than a stack would.
 inline fn Marks.scan_queue(edit self, source: Source, region: u32) {
-  proved require @is_of(source) and @is_queued_from(0, region)
+  proved require @is_of(source) and @is_queued_from(0, region) and @may_scan(region)
   claim @has_scanned_queue(old self) and @queue.is_empty()
   claim every visit in old @queue { @is_scanned(visit) }
 
   var next = 0
   while next < @queue.size {
-    invariant 0 <= next <= @queue.size and @is_queued_from(next, region)
+    invariant 0 <= next <= @queue.size and @is_queued_from(next, region) and @may_scan(region)
     invariant @has_scanned_queue(old self) and (old @queue).is_prefix_of(@queue)
     invariant every at in old @queue.size..@queue.size {
       not @watches(@slot_at(@queue[at]), flags.owner)
@@ -322,13 +322,16 @@ inline fn Marks.scan(edit self, source: Source, holder: VisitId, targets: [Slot]
   proved require holder < @visits.size
     and @followed_in(holder) == 0
     and region == @region_at(holder)
+    and @may_scan(region)
   proved require source.asserted_owners == @asserted_owners and targets.size == @heap.size_of(slot)
   proved require every index, target in targets { target == @heap.target(slot, index) }
-  claim @continues_in(old self, holder) and @is_scanned(holder)
+  claim @continues_in(old self, holder) and @is_scanned(holder) and @may_scan(region)
 
   owner = @owner_of(region)
   for index, target in targets {
-    invariant @continues_in(old self, holder) and @followed_in(holder) == index
+    invariant @continues_in(old self, holder)
+      and @followed_in(holder) == index
+      and @may_scan(region)
 
     if targets.get(index + 32) is some(later) { @prefetch_target(source, later) }
     via = Reference { holder, index: u32(index) }
@@ -365,6 +368,7 @@ inline fn Marks.visit(
   proved require region == @region_at(via.holder) and owner == @owner_at(region)
   proved require source.asserted_owners == @asserted_owners
   claim @continues_in(old self, via.holder) and @followed_in(via.holder) == via.index + 1
+  claim if (old self).may_scan(region) { @may_scan(region) }
 
   proof reachability.roots_are_reached(@heap)
   proof reachability.reference_leads_on(@heap, @slot_at(via.holder), target)
@@ -394,7 +398,7 @@ inline fn Marks.visit(
 // way went through, if the first way came from the same region or from the open one.
 fn Marks.revisit(edit self, reference: Reference, slot: Slot, from: u32) {
   proved require @is_next(reference) and @leads_to(reference, slot) and @is_reached(slot)
-  proved require from == @region_at(reference.holder)
+  proved require from == @region_at(reference.holder) and @may_scan(from)
   claim @has_noted(reference.holder, reference.index)
 
   found = @flags[slot]

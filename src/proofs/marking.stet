@@ -138,10 +138,14 @@ spec fn Marks.has_noted(self, holder: Int, index: Int) -> Bool {
   @is_reached(slot)
     and (not @wants_second(slot)
       or (@via_at(visit).holder == holder and @via_at(visit).index == index))
-    and (@crossings.size > 0
+    and (@has_crossing(region, visit)
       or @is_open(slot)
       or slot == @owner_at(region)
       or @entered_from(visit) == region)
+}
+
+pub spec fn Marks.has_crossing(self, from: Int, target: Int) -> Bool {
+  any crossing in @crossings { crossing.from == from and crossing.target == target }
 }
 
 spec fn Marks.has_real_findings(self) -> Bool {
@@ -151,7 +155,13 @@ spec fn Marks.has_real_findings(self) -> Bool {
     } else {
       @wants_second(slot) == @watches(slot, flags.wants_second_reference)
     }
-  }) and every crossing in @crossings { @leads_to(crossing.reference, @slot_at(crossing.target)) }
+  })
+    and every crossing in @crossings {
+      @leads_to(crossing.reference, @slot_at(crossing.target))
+        and crossing.from == @region_at(crossing.reference.holder)
+        and crossing.from != open_region
+        and @entered_from(crossing.target) != open_region
+    }
 }
 
 spec fn Marks.has_all_strays(self) -> Bool {
@@ -218,6 +228,11 @@ pub spec fn Marks.is_indexed(self) -> Bool { @indexed_count == @visits.size }
 // It's the first of its holder's cells that hasn't been followed.
 spec fn Marks.is_next(self, reference: Reference) -> Bool {
   reference.holder < @visits.size and @followed_in(reference.holder) == reference.index
+}
+
+// The open region is scanned before any other, so no reference from it is a crossing.
+spec fn Marks.may_scan(self, region: Int) -> Bool {
+  region != open_region or every visit in 0..@visits.size { @entered_from(visit) == open_region }
 }
 
 // The queue has objects of one region, in order. Only those before this position have been started.

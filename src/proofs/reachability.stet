@@ -75,16 +75,33 @@ pub proof fn walk_shows_the_way(heap: Snapshot, walk: Walk, at: Int, owner: Slot
   prove heap.can_follow(shorter) and shorter.slots.last() == walk.slots[at]
 }
 
-// What owns an owner owns its objects.
-pub proof fn ownership_nests(heap: Snapshot, slot: Slot, inner: Slot, outer: Slot) {
-  require not heap.reaches_around(slot, inner), not heap.reaches_around(inner, outer)
-  claim not heap.reaches_around(slot, outer)
+// If the only way into a set is through the owner, it owns all of them. A reference can be left
+// out if there's no way to its holder but through its target.
+pub proof fn guarded_set_is_owned(heap: Snapshot, owner: Slot, is_member: fn(Slot) -> Bool) {
+  require not is_member(null)
+  require every holder: Slot {
+    every slot: Slot {
+      if is_member(slot) and slot != owner and heap.is_way_in(holder, slot) { is_member(holder) }
+    }
+  }
+
+  claim every slot: Slot {
+    if is_member(slot) { not heap.reaches_around(slot, owner) }
+  }
 
   prove every walk: Walk {
-    if heap.can_follow(walk) and walk.slots.last() == slot { walk.slots.has(outer) }
+    if heap.can_follow(walk) and walk.slots.any(slot => is_member(slot)) { walk.slots.has(owner) }
   } by {
-    if walk.slots.find(inner) is some(at) { walk_shows_the_way(heap, walk, at, outer) }
+    if walk.slots.find_where(slot => is_member(slot)) is some(at) {
+      walk_shows_the_way(heap, walk, at - 1, walk.slots[at])
+      prove heap.is_way_in(walk.slots[at - 1], walk.slots[at])
+    }
   }
+}
+
+// Some path first comes to the slot from this holder.
+pub spec fn Snapshot.is_way_in(self, holder: Slot, slot: Slot) -> Bool {
+  @refers_to(holder, slot) and @reaches(holder) and @reaches_around(holder, slot)
 }
 
 // An object that only one cell refers to is unshared, and is owned by whatever owns its holder.

@@ -41,89 +41,99 @@ pub proof fn marked_step_goes_around(marks: Marks, owner: Int, visit: Int) {
   )
 }
 
-// A reference to a logged object is to an open one, or back to an owner of its holder, or from the
-// region that first reached it.
-proof fn reference_stays_in_region(marks: Marks, holder: Slot, index: Int) {
-  spec slot = marks.heap.target(holder, index)
-  spec region = marks.region_at(marks.visit_of(holder))
-
-  require marks.is_complete(),
-    marks.crossings.is_empty(),
-    marks.heap.reaches(holder),
-    slot != null,
-    marks.is_reached(slot)
-
-  claim marks.is_open(slot)
-    or not marks.heap.reaches_around(holder, slot)
-    or (marks.is_reached(holder)
-      and (slot == marks.owner_at(region) or marks.entered_from(marks.visit_of(slot)) == region))
-
-  reachability.roots_are_reached(marks.heap)
-  reference_is_accounted_for(marks, holder, index)
-  first = marks.first_reference(marks.visit_of(slot))
-  prove marks.heap.is_reference(first, slot)
-    and marks.heap.is_reference(Place { holder, index }, slot)
-  prove marks.heap.is_shared(slot) or first.holder == holder
+// The holder refers to the target, which is its region's owner or was first reached from its
+// region, or else a crossing stands for that reference.
+pub spec fn Marks.has_followed(self, holder: Int, target: Int) -> Bool {
+  region = @region_at(holder)
+  @heap.refers_to(@slot_at(holder), @slot_at(target))
+    and (target == @owner_visit(region)
+      or @entered_from(target) == region
+      or @has_crossing(region, target))
 }
 
-// Without a crossing, a path to an object goes through the owner of the region that it's reached
-// from.
-proof fn walk_passes_gate(marks: Marks, walk: Walk, at: Int) {
-  require marks.is_complete(), marks.crossings.is_empty(), marks.heap.can_follow(walk)
-  require 0 < at < walk.slots.size, marks.is_reached(walk.slots[at])
-  claim walk.slots[..at].has(marks.gate_of(marks.visit_of(walk.slots[at])))
-  decreases at
+// A private tree is never the way in to an object in the log, unless that's open or in the tree.
+proof fn way_in_is_followed(marks: Marks, holder: Slot, slot: Slot) {
+  spec target = marks.visit_of(slot)
 
-  slot = walk.slots[at]
-  holder = walk.slots[at - 1]
-  if walk.slots[..at].find(slot) is some(earlier) {
-    walk_passes_gate(marks, walk, earlier)
-    return
-  }
+  require marks.is_complete(), marks.heap.is_way_in(holder, slot), marks.is_reached(slot)
+  require marks.entered_from(target) != open_region
 
-  reachability.walk_shows_the_way(marks.heap, walk, at - 1, slot)
-  if marks.is_reached(holder) {
-    if at > 1 { walk_passes_gate(marks, walk, at - 1) }
-  }
+  claim marks.is_reached(holder) and marks.has_followed(marks.visit_of(holder), target)
 
+  reachability.roots_are_reached(marks.heap)
+  first = marks.first_reference(target)
   prove every index: Int {
     if marks.heap.target(holder, index) == slot {
-      walk.slots[..at].has(marks.gate_of(marks.visit_of(slot)))
+      marks.is_reached(holder) and marks.has_followed(marks.visit_of(holder), target)
     }
   } by {
-    reference_stays_in_region(marks, holder, index)
+    reference_is_accounted_for(marks, holder, index)
+    prove marks.heap.is_reference(first, slot)
+      and marks.heap.is_reference(Place { holder, index }, slot)
+    prove marks.heap.is_shared(slot) or first.holder == holder
   }
+}
+
+// If marking followed no reference into a set of visits but to the owner's, it owns all of them.
+pub proof fn guarded_visits_are_owned(marks: Marks, owner: Int, is_member: fn(Int) -> Bool) {
+  require marks.is_complete(), not is_member(roots_visit)
+  require every target in 1..marks.visits.size {
+    if is_member(target) and target != owner {
+      marks.entered_from(target) != open_region and every holder in 0..marks.visits.size {
+        if marks.has_followed(holder, target) { is_member(holder) }
+      }
+    }
+  }
+
+  claim every visit in 0..marks.visits.size {
+    if is_member(visit) {
+      not marks.heap.reaches_around(marks.slot_at(visit), marks.slot_at(owner))
+    }
+  }
+
+  prove every holder: Slot {
+    every slot: Slot {
+      if is_member(marks.visit_of(slot))
+          and slot != marks.slot_at(owner)
+          and marks.heap.is_way_in(holder, slot) {
+        is_member(marks.visit_of(holder))
+      }
+    }
+  } by {
+    way_in_is_followed(marks, holder, slot)
+  }
+
+  reachability.guarded_set_is_owned(
+    marks.heap,
+    marks.slot_at(owner),
+    slot => is_member(marks.visit_of(slot)),
+  )
+}
+
+// There's no way around an owner whose region marking went through, unless a crossing leads below
+// it.
+pub proof fn passed_owner_owns(marks: Marks, region: Int, visit: Int) {
+  require marks.is_complete(), 0 < region < marks.regions.size, 0 < visit < marks.visits.size
+  require marks.passes(region, marks.region_at(visit))
+  require every crossing in marks.crossings {
+    not marks.passes(region, marks.region_at(crossing.target))
+  }
+
+  claim not marks.heap.reaches_around(marks.slot_at(visit), marks.owner_at(region))
+
+  guarded_visits_are_owned(
+    marks,
+    marks.owner_visit(region),
+    other => marks.passes(region, marks.region_at(other)),
+  )
 }
 
 proof fn gate_is_owner(marks: Marks, visit: Int) {
   require marks.is_complete(), marks.crossings.is_empty(), 0 < visit < marks.visits.size
   claim not marks.heap.reaches_around(marks.slot_at(visit), marks.gate_of(visit))
 
-  prove every walk: Walk {
-    if marks.heap.can_follow(walk) and walk.slots.last() == marks.slot_at(visit) {
-      walk.slots.has(marks.gate_of(visit))
-    }
-  } by {
-    walk_passes_gate(marks, walk, walk.slots.size - 1)
-  }
-}
-
-// Without a crossing, there's no way around an owner whose region marking went through.
-pub proof fn passed_owner_owns(marks: Marks, region: Int, visit: Int) {
-  require marks.is_complete(), marks.crossings.is_empty(), 0 < visit < marks.visits.size
-  require marks.passes(region, marks.entered_from(visit))
-  claim not marks.heap.reaches_around(marks.slot_at(visit), marks.owner_at(region))
-  decreases marks.entered_from(visit)
-
-  gate_is_owner(marks, visit)
-  if marks.entered_from(visit) != region {
-    passed_owner_owns(marks, region, marks.owner_visit(marks.entered_from(visit)))
-    reachability.ownership_nests(
-      marks.heap,
-      marks.slot_at(visit),
-      marks.gate_of(visit),
-      marks.owner_at(region),
-    )
+  if marks.entered_from(visit) != open_region {
+    passed_owner_owns(marks, marks.entered_from(visit), visit)
   }
 }
 
