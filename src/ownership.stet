@@ -191,13 +191,19 @@ pub inline fn Ownership.via(self, marks: Marks, route: Route, visit: VisitId) ->
 
 fn Graph.of(source: Source, marks: Marks) -> Graph {
   proved require marks.is_indexed() and marks.is_of(source)
-  claim result.is_of(marks)
+  claim result.is_complete(marks)
 
   var graph = Graph { node_by_visit: List.filled(marks.visits.size, open_node) }
 
   // One crossing stands for all those from its region to its target, since any of their holders
   // can be reached from that region's owner. A holder that's contested is scanned below anyway.
-  for crossing in marks.crossings {
+  for at, crossing in marks.crossings {
+    invariant graph.is_whole(marks) and graph.has_crossings(marks, at)
+    invariant every node in 0..graph.nodes.size {
+      graph.crossed_from(node) == open_region
+        or graph.is_entered_from(marks, graph.crossed_from(node), node)
+    }
+
     node = graph.include(marks, crossing.target)
     if replace(edit graph.nodes[node].last_crossed_from, crossing.from) != crossing.from {
       graph.contest(marks, crossing.reference, crossing.target)
@@ -206,7 +212,8 @@ fn Graph.of(source: Source, marks: Marks) -> Graph {
 
   var next = 0
   while next < graph.contested.size {
-    invariant graph.is_of(marks)
+    invariant graph.is_whole(marks) and graph.has_crossings(marks, marks.crossings.size)
+    invariant 0 <= next <= graph.contested.size and graph.has_scanned_first(marks, next)
 
     marks.prefetch(source, ahead => graph.contested.get(next + ahead))
     if graph.contested.get(next + 4) is some(soon) {
@@ -214,7 +221,12 @@ fn Graph.of(source: Source, marks: Marks) -> Graph {
     }
 
     holder = graph.contested[next]
+    spec before = graph
     for index, slot in source.cells.scan(marks.slot_of(holder)) {
+      invariant graph.is_whole(marks)
+        and graph.continues(before)
+        and graph.has_scanned(marks, holder, index)
+
       target = marks.visit_to(slot)
       if marks.region_of(target) != open_region {
         graph.contest(marks, Reference { holder, index: u32(index) }, target)
@@ -232,8 +244,11 @@ fn Graph.node_of(self, visit: VisitId) -> u32 { @node_by_visit[visit] }
 // Adds a reference by which the target can be reached from outside its region. That makes the
 // target contested, unless it's an owner, which is where its region is meant to be entered.
 fn Graph.contest(edit self, marks: Marks, reference: Reference, target: VisitId) {
-  proved require @is_of(marks) and marks.leads_to(reference, marks.slot_at(target))
-  claim @is_of(marks)
+  proved require @is_whole(marks) and marks.leads_to(reference, marks.slot_at(target))
+  proved require marks.region_at(target) != open_region
+  claim @is_whole(marks)
+    and @continues(old self)
+    and @has_contested(marks, reference.holder, target)
 
   from = @include(marks, reference.holder)
   to = @include(marks, target)
@@ -249,14 +264,15 @@ fn Graph.contest(edit self, marks: Marks, reference: Reference, target: VisitId)
 
 // Returns an object's node. If it has none, this adds the path that marking took to it.
 fn Graph.include(edit self, marks: Marks, target: VisitId) -> u32 {
-  proved require @is_of(marks) and target < marks.visits.size
-  claim @is_of(marks) and @continues(old self) and @stands_for(marks, result, target)
+  proved require @is_whole(marks) and target < marks.visits.size
+  claim @is_whole(marks) and @continues(old self) and @stands_for(marks, result, target)
 
   first_new = @nodes.size
   var visit = target
   while @node_by_visit[visit] == open_node and marks.region_of(visit) != open_region {
     // Each new node's holder has a node too, unless the climb is at that holder now.
     invariant @is_of(marks) and @continues(old self) and visit < marks.visits.size
+    invariant @has_marked_paths(marks, first_new)
     invariant visit == target or @includes(marks, target)
     invariant every node in first_new..@nodes.size {
       holder = marks.via_at(@visit_at(node)).holder
@@ -269,6 +285,8 @@ fn Graph.include(edit self, marks: Marks, target: VisitId) -> u32 {
   }
 
   for node in first_new..@nodes.size {
+    invariant @is_of(marks) and @continues(old self) and @has_marked_paths(marks, node)
+
     via = marks.via(@nodes[node].visit)
     @edges.push(Edge { from: @node_by_visit[via.holder], to: u32(node) })
     @references.push(via)

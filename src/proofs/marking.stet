@@ -34,6 +34,8 @@ spec fn Marks.wants_second(self, slot: Slot) -> Bool {
 // Whether marking started with this flag on the slot.
 pub spec fn Marks.watches(self, slot: Slot, flag: u8) -> Bool { flags.is_set(@watched, slot, flag) }
 
+pub spec fn Marks.is_owner_at(self, visit: Int) -> Bool { @watches(@slot_at(visit), flags.owner) }
+
 // Whether the reference is really there, and leads to the slot.
 pub spec fn Marks.leads_to(self, reference: Reference, slot: Slot) -> Bool {
   reference.holder < @visits.size

@@ -14,23 +14,51 @@ spec fn Graph.stands_for(self, marks: Marks, node: Int, visit: Int) -> Bool {
     }
 }
 
+spec fn Graph.is_contested_at(self, node: Int) -> Bool { @nodes.get(node)?.is_contested else false }
+
+spec fn Graph.crossed_from(self, node: Int) -> Int {
+  @nodes.get(node)?.last_crossed_from else open_region
+}
+
+spec fn Graph.has_edge(self, from: Int, to: Int) -> Bool {
+  any edge in @edges { edge.from == from and edge.to == to }
+}
+
 // Each node is one object's, and each edge stands for a real reference between its nodes' objects.
 spec fn Graph.is_of(self, marks: Marks) -> Bool {
   @nodes.size > 0
     and @edges.size == @references.size
+    and @node_by_visit.size == marks.visits.size
     and (every node in 1..@nodes.size {
-      0 < @visit_at(node) < marks.visits.size and @node_at(@visit_at(node)) == node
+      visit = @visit_at(node)
+      0 < visit < marks.visits.size
+        and @node_at(visit) == node
+        and marks.region_at(visit) != open_region
     })
     and (every visit, node in @node_by_visit {
       node == open_node or (node < @nodes.size and @visit_at(node) == visit)
     })
     and (every at, edge in @edges {
-      edge.to == open_node
-        or (edge.to < @nodes.size
-          and marks.leads_to(@references[at], marks.slot_at(@visit_at(edge.to)))
-          and @stands_for(marks, edge.from, @references[at].holder))
+      0 < edge.to < @nodes.size
+        and marks.leads_to(@references[at], marks.slot_at(@visit_at(edge.to)))
+        and @stands_for(marks, edge.from, @references[at].holder)
+        and (@is_entry(marks, edge.to) or @references[at] == marks.via_at(@visit_at(edge.to)))
     })
-    and every visit in @contested { 0 < visit < marks.visits.size }
+    and (every visit in @contested {
+      0 < visit < marks.visits.size and @is_contested_at(@node_at(visit))
+    })
+    and every node: Int {
+      if @is_contested_at(node) {
+        node != open_node
+          and @contested.has(@visit_at(node))
+          and not marks.is_owner_at(@visit_at(node))
+      }
+    }
+}
+
+// Only an owner's node or a contested one can have an edge besides marking's.
+spec fn Graph.is_entry(self, marks: Marks, node: Int) -> Bool {
+  node != open_node and (@is_contested_at(node) or marks.is_owner_at(@visit_at(node)))
 }
 
 // The object has a node, or needs none.
@@ -38,9 +66,76 @@ spec fn Graph.includes(self, marks: Marks, visit: Int) -> Bool {
   @stands_for(marks, @node_at(visit), visit)
 }
 
+// The nodes before the end have the edges by which marking came to them.
+spec fn Graph.has_marked_paths(self, marks: Marks, end: Int) -> Bool {
+  every node in 1..end {
+    holder = marks.via_at(@visit_at(node)).holder
+    @includes(marks, holder) and @has_edge(@node_at(holder), node)
+  }
+}
+
+spec fn Graph.is_whole(self, marks: Marks) -> Bool {
+  @is_of(marks) and @has_marked_paths(marks, @nodes.size)
+}
+
 spec fn Graph.continues(self, before: Graph) -> Bool {
   @nodes.size >= before.nodes.size
-    and every node in 0..before.nodes.size { @visit_at(node) == before.visit_at(node) }
+    and before.edges.is_prefix_of(@edges)
+    and before.contested.is_prefix_of(@contested)
+    and (every node in 0..before.nodes.size { @visit_at(node) == before.visit_at(node) })
+    and (every visit: Int {
+      before.node_at(visit) == open_node or @node_at(visit) == before.node_at(visit)
+    })
+    and every node: Int {
+      @crossed_from(node) == before.crossed_from(node)
+        and (@is_contested_at(node) or not before.is_contested_at(node))
+    }
+}
+
+// The reference is an edge, and its target is an owner or is contested.
+spec fn Graph.has_contested(self, marks: Marks, holder: Int, target: Int) -> Bool {
+  @includes(marks, holder)
+    and @is_entry(marks, @node_at(target))
+    and @has_edge(@node_at(holder), @node_at(target))
+}
+
+// Some edge stands for the crossings from a region to this node.
+spec fn Graph.is_entered_from(self, marks: Marks, region: Int, node: Int) -> Bool {
+  @is_entry(marks, node) and any edge in @edges {
+    edge.to == node and edge.from != open_node and marks.region_at(@visit_at(edge.from)) == region
+  }
+}
+
+spec fn Graph.has_crossings(self, marks: Marks, end: Int) -> Bool {
+  every at, crossing in marks.crossings {
+    if at < end {
+      @is_entered_from(marks, crossing.from, @node_at(crossing.target))
+    }
+  }
+}
+
+// The holder's cells before the end have been contested, but for those that lead to the open
+// region.
+spec fn Graph.has_scanned(self, marks: Marks, holder: Int, end: Int) -> Bool {
+  every index in 0..end {
+    target = marks.visit_of(marks.heap.target(marks.slot_at(holder), index))
+    marks.region_at(target) == open_region or @has_contested(marks, holder, target)
+  }
+}
+
+spec fn Graph.has_scanned_first(self, marks: Marks, count: Int) -> Bool {
+  every at, holder in @contested {
+    if at < count {
+      @has_scanned(marks, holder, marks.heap.size_of(marks.slot_at(holder)))
+    }
+  }
+}
+
+// It has every crossing, and every reference from a contested object.
+spec fn Graph.is_complete(self, marks: Marks) -> Bool {
+  @is_whole(marks)
+    and @has_crossings(marks, marks.crossings.size)
+    and @has_scanned_first(marks, @contested.size)
 }
 
 // A region's entrance is its owner's node, or else its parent's entrance.
