@@ -291,10 +291,9 @@ pub fn ObjectHeap.collect(edit self) -> Report {
       and every earlier in 0..at { result.failures[earlier].id.is_before(failure.id) }
   }
 
-  // An assertion fails exactly when it's false, except that a way around a live owner may be missed
-  // for all that's proved here.
+  // An assertion fails exactly when it's false.
   claim every id: AssertionId {
-    if (old self).assertion(id) is some(made) and not (old self).has_detour(made) {
+    if (old self).assertion(id) is some(made) {
       result.failures.any(failure => failure.id == id) == (old self).is_false(made)
     }
   }
@@ -391,9 +390,9 @@ fn settle(
 ) -> List<Slot> {
   proved require live.holds(slots.null) and asserted.is_in_order()
   proved require marks.is_complete() and asserted.owners == marks.asserted_owners
-  proved require owners.is_of(marks) and marks.watches_attached_owners()
+  proved require owners.has_all_of(marks) and marks.watches_attached_owners()
   claim asserted.is_pruned_from(old asserted, live) and asserted.is_in_order()
-  claim marks.is_complete() and owners.is_of(marks) and has_all_broken(marks, result)
+  claim marks.is_complete() and owners.has_all_of(marks) and has_all_broken(marks, result)
 
   asserted.prune(live)
   owners.broken_subjects(edit marks, asserted.owners) + marks.second_references.keys()
@@ -514,9 +513,4 @@ pub spec fn ObjectHeap.is_false(self, assertion: Assertion) -> Bool {
       of.number,
     ) > limit
   }
-}
-
-// It's an assertion of ownership that's false, though a root leads to the owner.
-pub spec fn ObjectHeap.has_detour(self, assertion: Assertion) -> Bool {
-  assertion is :owned(_, owner) and @can_reach(owner) and @is_false(assertion)
 }

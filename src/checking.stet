@@ -49,7 +49,7 @@ pub fn find_failures(
   take owners: Ownership,
   asserted: Assertions,
 ) -> List<Failure> {
-  proved require marks.is_complete() and is_swept_by(memory, marks) and owners.is_of(marks)
+  proved require marks.is_complete() and is_swept_by(memory, marks) and owners.has_all_of(marks)
   proved require asserted.is_in_order() and asserted.owners == marks.asserted_owners
   proved require every entry in asserted.listed {
     not entry.is_withdrawn and can_judge(memory, marks, entry.assertion)
@@ -63,7 +63,6 @@ pub fn find_failures(
   entries = asserted.listed[..]
   if entries.all(entry => is_kept_limit(memory, entry.assertion)) { return [] }
   instances = logged_instances(memory, edit marks, asserted.owners, entries)
-  proof ownership.outlasts_logging(owners, old marks, marks)
   has_many_paths = instances.map((_, visits) => visits.size).sum() > memory.slot_count() / 8
   trails = Trails.new(memory, marks, keeps_log: has_many_paths)
   var checker = Checker { memory, marks, owners, trails }
@@ -80,6 +79,7 @@ pub fn find_failures(
 inline fn Checker.refute_all(edit self, entries: [Entry]) -> List<Refuted> {
   proved require every at, entry in entries {
     can_judge(@memory, @marks, entry.assertion)
+      and is_searched(@owners, entry.assertion)
       and every earlier in 0..at { entries[earlier].number < entry.number }
   }
 
@@ -157,11 +157,8 @@ fn is_kept_limit(memory: Store, assertion: Assertion) -> Bool {
 }
 
 fn Checker.refute(edit self, assertion: Assertion) -> Evidence? {
-  proved require can_judge(@memory, @marks, assertion)
-  claim if verdict(@memory, @marks.heap, assertion) is some(is_false) {
-    (result is not none) == is_false
-  }
-
+  proved require can_judge(@memory, @marks, assertion) and is_searched(@owners, assertion)
+  claim (result is not none) == verdict(@memory, @marks.heap, assertion)
   claim @has_shown(old self, assertion, result)
 
   match assertion {
@@ -200,10 +197,8 @@ fn Checker.refute_unshared(edit self, object: Object) -> Evidence? {
 
 fn Checker.refute_owned(edit self, object: Object, owner: Object) -> Evidence? {
   proved require can_judge(@memory, @marks, :owned(object, owner))
-  claim if verdict(@memory, @marks.heap, :owned(object, owner)) is some(is_false) {
-    (result is not none) == is_false
-  }
-
+  proved require is_searched(@owners, :owned(object, owner))
+  claim (result is not none) == verdict(@memory, @marks.heap, :owned(object, owner))
   claim @has_shown(old self, :owned(object, owner), result)
 
   if not @memory.has(owner) {

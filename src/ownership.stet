@@ -49,13 +49,18 @@ pub type Ownership {
   regions: Ancestry? = none,
   // It's none if there are no crossings.
   detours: Detours? = none,
+  // The marks that it was made from.
+  pub readonly log: ProofOnly<Marks>,
 }
+  claim @log.is_complete()
+  claim if @detours is some(detours) { detours.is_of(@log) } else { @log.crossings.is_empty() }
+  claim if @regions is some(tree) { is_tree_of_regions(tree, @log) }
 
 pub fn Ownership.of(source: Source, edit marks: Marks) -> Ownership {
-  proved require marks.is_of(source)
-  claim marks.is_complete() == (old marks).is_complete() and result.is_of(marks)
+  proved require marks.is_complete() and marks.is_of(source)
+  claim marks.is_complete() and result.has_all_of(marks)
 
-  if marks.crossings.is_empty() { return Ownership {} }
+  if marks.crossings.is_empty() { return Ownership { log: proof_only(marks) } }
   marks.index_visits()
   graph = Graph.of(source, marks)
   [blue, red] = spanning_trees.independent_trees(graph.nodes.size, graph.edges)
@@ -70,7 +75,7 @@ pub fn Ownership.of(source: Source, edit marks: Marks) -> Ownership {
     entrances[region] = if node != open_node { node } else { entrances[parent] }
   }
 
-  Ownership { detours: Detours { graph, blue, red, entrances } }
+  Ownership { detours: Detours { graph, blue, red, entrances }, log: proof_only(marks) }
 }
 
 pub fn Ownership.rescanned_count(self) -> Size {
@@ -80,21 +85,17 @@ pub fn Ownership.rescanned_count(self) -> Size {
 // A route whose path to the object avoids the owner, or none if every path goes through the owner.
 // The owner has to have been watched as one.
 pub fn Ownership.route_around(edit self, marks: Marks, owner: VisitId, object: VisitId) -> Route? {
-  proved require @is_of(marks) and marks.is_complete() and can_compare(marks, owner, object)
-  claim @is_of(marks)
-
-  // It's never a false alarm. That none is missed is only proved if there are no crossings.
-  claim if result is not none { has_way_around(marks, owner, object) }
-  claim if result is none and marks.crossings.is_empty() {
-    not has_way_around(marks, owner, object)
-  }
+  proved require @is_of(marks) and can_compare(@log, owner, object)
+  claim (result is not none) == has_way_around(marks, owner, object)
 
   proof {
-    region = marks.region_at(owner)
-    if not marks.passes(region, marks.entered_from(object)) {
-      marking.marked_path_goes_around(marks, region, object)
-    } else if marks.crossings.is_empty() {
-      marking.passed_owner_owns(marks, region, object)
+    region = @log.region_at(owner)
+    if not @log.passes(region, @log.entered_from(object)) {
+      marking.marked_path_goes_around(@log, region, object)
+    } else if @detours is some(detours) {
+      detours_are_exact(detours, @log, owner, object)
+    } else {
+      marking.passed_owner_owns(@log, region, object)
     }
   }
 
@@ -103,17 +104,12 @@ pub fn Ownership.route_around(edit self, marks: Marks, owner: VisitId, object: V
 }
 
 fn Detours.route_around(self, marks: Marks, owner: VisitId, object: VisitId) -> Route? {
-  proved require @is_of(marks) and can_compare(marks, owner, object)
-  claim if result is not none { has_way_around(marks, owner, object) }
-
   // The path to anything contested is in the graph, so nothing below this owner is contested.
   owner_node = @graph.node_of(owner)
   if owner_node == open_node { return none }
 
   own_node = @graph.node_of(object)
   node = if own_node != open_node { own_node } else { @entrances[marks.region_of(object)] }
-  proof detour_is_real(self, @blue, marks, owner, object, node)
-  proof detour_is_real(self, @red, marks, owner, object, node)
   if not @blue.ancestry.is_on_path(owner_node, to: node) { return :blue }
   if not @red.ancestry.is_on_path(owner_node, to: node) { return :red }
   none
@@ -121,17 +117,17 @@ fn Detours.route_around(self, marks: Marks, owner: VisitId, object: VisitId) -> 
 
 // Whether marking went through a region to get to an object, which isn't that region's owner.
 fn Ownership.is_on_marked_path(edit self, marks: Marks, region: u32, object: VisitId) -> Bool {
-  proved require @is_of(marks) and region < marks.regions.size and 0 < object < marks.visits.size
-  claim @is_of(marks) and result == marks.passes(region, marks.entered_from(object))
+  proved require @is_of(marks) and region < marks.regions.size and 0 < object < @log.visits.size
+  claim result == @log.passes(region, @log.entered_from(object))
 
   last = marks.region_of(marks.via(object).holder)
-  proof if last < region { later_region_is_not_passed(marks, region, last) }
+  proof if last < region { later_region_is_not_passed(@log, region, last) }
   if last <= region { return last == region }
   if @regions is none {
     @regions = Ancestry.of(List.filled_by(marks.regions.size, at => marks.parent_of(u32(at))))
   }
 
-  proof if @regions is some(tree) { tree_agrees_with_marking(tree, marks, region, last) }
+  proof if @regions is some(tree) { tree_agrees_with_marking(tree, @log, region, last) }
   @regions is some(tree) and tree.is_on_path(region, to: last)
 }
 
@@ -142,11 +138,10 @@ pub fn Ownership.broken_subjects(
   asserted_owners: [Slot],
 ) -> List<Slot> {
   proved require marks.is_complete() and asserted_owners == marks.asserted_owners
-  proved require @is_of(marks) and marks.watches_attached_owners()
-  claim @is_of(marks)
+  proved require @has_all_of(marks) and marks.watches_attached_owners()
   claim marks.is_complete() and every slot in result { slot != null and marks.is_reached(slot) }
 
-  // It has each that has outlived its owner, and each that's false if there are no crossings.
+  // It has each that has outlived its owner, and each that can be reached around it.
   claim every slot: Slot {
     if marks.heap.reaches(slot) and marks.watches(slot, flags.owned) and not result.has(slot) {
       is_cleared(marks, slot)

@@ -15,19 +15,17 @@ pub spec fn can_judge(memory: Store, marks: Marks, assertion: Assertion) -> Bool
   }
 }
 
-// Whether an assertion about a survivor has to fail. It's none if there's a way around a live
-// owner, since only tests show that each of those is found.
-pub spec fn verdict(memory: Store, heap: Snapshot, assertion: Assertion) -> Bool? {
+// The search for ways around owners knows of its objects.
+spec fn is_searched(owners: Ownership, assertion: Assertion) -> Bool {
+  if assertion is :owned(object, _) { owners.log.is_reached(object.slot) } else { true }
+}
+
+// Whether an assertion about a survivor has to fail.
+pub spec fn verdict(memory: Store, heap: Snapshot, assertion: Assertion) -> Bool {
   match assertion {
     :dead(_) => true
     :unshared(object) => heap.is_shared(object.slot)
-    :owned(object, owner) => if not memory.holds(owner) {
-      true
-    } else if heap.reaches_around(object.slot, owner.slot) {
-      none
-    } else {
-      false
-    }
+    :owned(object, owner) => not memory.holds(owner) or heap.reaches_around(object.slot, owner.slot)
     :at_most(of, limit) => store.instances_in(memory.occupied, memory.headers, of.number) > limit
   }
 }
@@ -37,11 +35,11 @@ pub spec fn verdict(memory: Store, heap: Snapshot, assertion: Assertion) -> Bool
 pub spec fn are_judged(entries: [Entry], failed: [Entry], memory: Store, heap: Snapshot) -> Bool {
   (every at, entry in failed {
     entries.has(entry)
-      and verdict(memory, heap, entry.assertion) != false
+      and verdict(memory, heap, entry.assertion)
       and every earlier in 0..at { failed[earlier].number < entry.number }
   })
     and every entry in entries {
-      verdict(memory, heap, entry.assertion) != true or failed.has(entry)
+      not verdict(memory, heap, entry.assertion) or failed.has(entry)
     }
 }
 

@@ -5,7 +5,8 @@ spec fn has_all_broken(marks: Marks, broken: [Slot]) -> Bool {
   (every slot in broken { marks.is_reached(slot) }) and every slot: Slot {
     if marks.heap.reaches(slot) and not broken.has(slot) {
       not marks.second_references.has(slot)
-        and (not marks.watches(slot, flags.owned) or marks.has_live_owner(slot))
+        and (not marks.watches(slot, flags.owned)
+          or (marks.has_live_owner(slot) and marks.is_owned_as_asserted(slot)))
     }
   }
 }
@@ -67,7 +68,7 @@ spec fn is_right_report(failures: [Failure], before: ObjectHeap) -> Bool {
       and every earlier in 0..at { failures[earlier].id.is_before(failure.id) }
   })
     and every id: AssertionId {
-      if before.assertion(id) is some(made) and not before.has_detour(made) {
+      if before.assertion(id) is some(made) {
         failures.any(failure => failure.id == id) == before.is_false(made)
       }
     }
@@ -81,10 +82,13 @@ spec fn keeps_live_assertions(after: ObjectHeap, before: ObjectHeap) -> Bool {
   }
 }
 
-// No assertion of sharing that's still attached is false.
-spec fn attached_are_unshared(asserted: Assertions, heap: Snapshot) -> Bool {
+// No assertion that's still attached is false.
+spec fn attached_are_true(asserted: Assertions, heap: Snapshot) -> Bool {
   every slot: Slot {
     not (asserted.has_unshared_at(slot) and heap.is_shared(slot))
+      and if asserted.attached_owner(slot) is some(owner) {
+        not heap.reaches_around(slot, owner.slot)
+      }
   }
 }
 
@@ -103,8 +107,9 @@ proof fn false_ones_are_listed(
     swept.is_swept_from(before),
     pruned.is_pruned_from(prepared, live)
   require identical(marks.heap, before.snapshot()), prepared.are_watched_by(marks.watched, before)
+  require marks.asserted_owners == prepared.owners
   require has_all_broken(marks, broken), moved.has_moved(pruned, broken)
-  claim marking.is_swept_by(swept, marks) and attached_are_unshared(moved, marks.heap)
+  claim marking.is_swept_by(swept, marks) and attached_are_true(moved, marks.heap)
   claim every entry in moved.listed {
     not entry.is_withdrawn and checking.can_judge(swept, marks, entry.assertion)
   }
@@ -129,8 +134,7 @@ proof fn false_ones_are_listed(
 proof fn verdict_is_meaning(before: ObjectHeap, swept: Store, assertion: Assertion) {
   require swept.is_swept_from(before.memory)
   require if assertion.object() is some(object) { swept.holds(object) }
-  claim checking.verdict(swept, before.memory.snapshot(), assertion)
-    == if before.has_detour(assertion) { none } else { before.is_false(assertion) }
+  claim checking.verdict(swept, before.memory.snapshot(), assertion) == before.is_false(assertion)
 
   if assertion is :at_most(of, _) {
     count_same(
@@ -146,7 +150,8 @@ proof fn listed_verdicts_are_enough(before: ObjectHeap, after: ObjectHeap, failu
   spec failed = failures.map(failure => checking.entry_of(failure))
 
   require after.memory.is_swept_from(before.memory), keeps_live_assertions(after, before)
-  require attached_are_unshared(after.asserted, heap),
+  require after.asserted.have_owners_in(after.memory)
+  require attached_are_true(after.asserted, heap),
     every entry in after.asserted.listed { not entry.is_withdrawn }
   require checking.are_judged(after.asserted.listed, failed, after.memory, heap)
   require every failure in failures { failure.id == checking.entry_of(failure).id() }
@@ -158,7 +163,7 @@ proof fn listed_verdicts_are_enough(before: ObjectHeap, after: ObjectHeap, failu
   }
 
   prove every id: AssertionId {
-    if before.assertion(id) is some(made) and not before.has_detour(made) {
+    if before.assertion(id) is some(made) {
       failures.any(failure => failure.id == id) == before.is_false(made)
     }
   } by {

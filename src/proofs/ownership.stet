@@ -141,21 +141,46 @@ spec fn Graph.is_complete(self, marks: Marks) -> Bool {
 // A region's entrance is its owner's node, or else its parent's entrance.
 spec fn has_entrance(entrances: [u32], graph: Graph, marks: Marks, region: Int) -> Bool {
   node = graph.node_at(marks.owner_visit(region))
-  entrances.get(region)
-    == if region == open_region {
-      open_node
-    } else if node != open_node {
-      node
-    } else {
-      entrances.get(marks.parent_at(region))
-    }
+  entrances.get(region) is some(entrance)
+    and entrance < graph.nodes.size
+    and entrance
+      == if region == open_region {
+        open_node
+      } else if node != open_node {
+        node
+      } else {
+        entrances.get(marks.parent_at(region))
+      }
 }
 
 spec fn Detours.is_of(self, marks: Marks) -> Bool {
-  @graph.is_of(marks)
-    and @blue.enters_each_node(@graph.edges)
-    and @red.enters_each_node(@graph.edges)
+  @graph.is_complete(marks)
+    and @is_tree(@blue)
+    and @is_tree(@red)
+    and spanning_trees.are_independent(@blue, @red, @graph.edges)
     and every region in 0..marks.regions.size { has_entrance(@entrances, @graph, marks, region) }
+}
+
+spec fn Detours.is_tree(self, tree: Tree) -> Bool {
+  tree.enters_each_node(@graph.edges) and tree.entered_by.size == @graph.nodes.size
+}
+
+spec fn Detours.entrance_of(self, marks: Marks, visit: Int) -> Int {
+  @entrances.get(marks.region_at(visit)) else open_node
+}
+
+// The node that stands in for an object.
+spec fn Detours.node_for(self, marks: Marks, visit: Int) -> Int {
+  if @graph.node_at(visit) != open_node {
+    @graph.node_at(visit)
+  } else {
+    @entrance_of(marks, visit)
+  }
+}
+
+// Whether an owner's node is on both trees' paths to another.
+spec fn Detours.is_behind(self, owner: Int, node: Int) -> Bool {
+  spanning_trees.is_on_both(@blue, @red, @graph.node_at(owner), node)
 }
 
 spec fn is_tree_of_regions(tree: Ancestry, marks: Marks) -> Bool {
@@ -163,23 +188,17 @@ spec fn is_tree_of_regions(tree: Ancestry, marks: Marks) -> Bool {
     and every region in 1..marks.regions.size { tree.parents[region] == marks.parent_at(region) }
 }
 
-// Any detours and any tree of regions were found in this log.
+// The marks have its log, and perhaps the private trees too by now.
 pub spec fn Ownership.is_of(self, marks: Marks) -> Bool {
-  (@detours is not some(detours) or detours.is_of(marks))
-    and (@regions is not some(tree) or is_tree_of_regions(tree, marks))
+  @log.visits.is_prefix_of(marks.visits)
+    and @log.regions == marks.regions
+    and @log.watched == marks.watched
+    and identical(@log.heap, marks.heap)
 }
 
-// The log only grows, so that stays true.
-pub proof fn outlasts_logging(owners: Ownership, before: Marks, after: Marks) {
-  require owners.is_of(before),
-    before.visits.is_prefix_of(after.visits),
-    identical(before.heap, after.heap)
-  require before.regions == after.regions
-  claim owners.is_of(after)
-
-  prove every region in 1..before.regions.size {
-    after.parent_at(region) == before.parent_at(region)
-  }
+// Nothing has been logged since, so it can answer for any object in the log.
+pub spec fn Ownership.has_all_of(self, marks: Marks) -> Bool {
+  @is_of(marks) and @log.visits == marks.visits and @log.flags == marks.flags
 }
 
 // They're different objects in the log, and the owner has a region.
@@ -290,7 +309,181 @@ proof fn detour_is_real(
   }
 }
 
-// Its attached owner has survived, and owns it if there are no crossings.
+// Marking's path to any node is in the graph, so an owner that has no node is above none.
+proof fn owner_above_has_node(graph: Graph, marks: Marks, owner: Int, visit: Int) {
+  require graph.is_whole(marks), 0 < owner < marks.visits.size, marks.is_owner_at(owner)
+  require graph.includes(marks, visit), marks.passes(marks.region_at(owner), marks.region_at(visit))
+  claim graph.node_at(owner) != open_node
+  decreases visit
+
+  if visit != owner and visit > roots_visit {
+    owner_above_has_node(graph, marks, owner, marks.via_at(visit).holder)
+  }
+}
+
+// What marking first reached from a contested object is contested too, or is an owner.
+proof fn contest_spreads(graph: Graph, marks: Marks, visit: Int) {
+  require graph.is_complete(marks), 0 < visit < marks.visits.size
+  require graph.is_contested_at(graph.node_at(marks.via_at(visit).holder))
+  claim graph.is_entry(marks, graph.node_at(visit))
+
+  via = marks.via_at(visit)
+  prove graph.has_scanned(marks, via.holder, marks.heap.size_of(marks.slot_at(via.holder)))
+  prove marks.visit_of(marks.heap.target(marks.slot_at(via.holder), via.index)) == visit
+}
+
+// A tree comes to an uncontested object as marking did, from its region's entrance.
+proof fn uncontested_follows_entrance(
+  detours: Detours,
+  tree: Tree,
+  marks: Marks,
+  owner: Int,
+  visit: Int,
+) {
+  spec graph = detours.graph
+
+  require detours.is_of(marks),
+    detours.is_tree(tree),
+    graph.is_entry(marks, graph.node_at(owner)),
+    marks.is_owner_at(owner)
+  require 0 <= visit < marks.visits.size, not graph.is_contested_at(graph.node_at(visit))
+
+  claim tree.ancestry.has_on_path(graph.node_at(owner), detours.node_for(marks, visit))
+    == tree.ancestry.has_on_path(graph.node_at(owner), detours.entrance_of(marks, visit))
+
+  decreases visit
+
+  node = graph.node_at(visit)
+  if node != open_node and not marks.is_owner_at(visit) {
+    holder = marks.via_at(visit).holder
+    if graph.is_contested_at(graph.node_at(holder)) { contest_spreads(graph, marks, visit) }
+    prove tree.ancestry.parents[node] == graph.node_at(holder)
+      and graph.node_at(holder) != open_node
+    uncontested_follows_entrance(detours, tree, marks, owner, holder)
+  }
+}
+
+// If a node is behind an owner, so is its region's entrance.
+proof fn entrance_is_behind(detours: Detours, marks: Marks, owner: Int, visit: Int) {
+  spec graph = detours.graph
+
+  require detours.is_of(marks), graph.node_at(owner) != open_node, marks.is_owner_at(owner)
+  require 0 <= visit < marks.visits.size, detours.is_behind(owner, detours.node_for(marks, visit))
+
+  claim detours.is_behind(owner, detours.entrance_of(marks, visit))
+
+  decreases visit
+
+  if graph.node_at(visit) != open_node and not marks.is_owner_at(visit) {
+    holder = marks.via_at(visit).holder
+    prove detours.is_behind(owner, graph.node_at(holder))
+    entrance_is_behind(detours, marks, owner, holder)
+  }
+}
+
+// So is the entrance of the region from which marking came to it, unless it's that owner.
+proof fn first_region_is_behind(detours: Detours, marks: Marks, owner: Int, visit: Int) {
+  spec graph = detours.graph
+  spec holder = marks.via_at(visit).holder
+
+  require detours.is_of(marks), graph.node_at(owner) != open_node, marks.is_owner_at(owner)
+  require 0 < visit < marks.visits.size, visit != owner
+  require detours.is_behind(owner, detours.node_for(marks, visit))
+
+  claim detours.is_behind(owner, detours.entrance_of(marks, holder))
+
+  if graph.node_at(visit) != open_node {
+    prove detours.is_behind(owner, graph.node_at(holder))
+    entrance_is_behind(detours, marks, owner, holder)
+  }
+}
+
+// Whatever refers to an object behind an owner is behind it too.
+proof fn holder_is_behind(detours: Detours, marks: Marks, owner: Int, holder: Int, target: Int) {
+  spec graph = detours.graph
+
+  require detours.is_of(marks), graph.node_at(owner) != open_node, marks.is_owner_at(owner)
+  require 0 < target < marks.visits.size, target != owner, 0 <= holder < marks.visits.size
+  require detours.is_behind(owner, detours.node_for(marks, target)),
+    marks.has_followed(holder, target)
+
+  claim detours.is_behind(owner, detours.node_for(marks, holder))
+
+  region = marks.region_at(holder)
+  first_region_is_behind(detours, marks, owner, target)
+  if graph.is_contested_at(graph.node_at(holder)) {
+    prove graph.has_scanned(marks, holder, marks.heap.size_of(marks.slot_at(holder)))
+    prove marks.region_at(target) != open_region and graph.has_contested(marks, holder, target)
+    return
+  }
+
+  uncontested_follows_entrance(detours, detours.blue, marks, owner, holder)
+  uncontested_follows_entrance(detours, detours.red, marks, owner, holder)
+  if marks.has_crossing(region, target) {
+    prove graph.is_entered_from(marks, region, graph.node_at(target))
+    prove every edge in graph.edges {
+      if edge.to == graph.node_at(target) and edge.from != open_node {
+        detours.is_behind(owner, detours.entrance_of(marks, graph.visit_at(edge.from)))
+      }
+    } by {
+      entrance_is_behind(detours, marks, owner, graph.visit_at(edge.from))
+    }
+  }
+}
+
+// If marking went through the owner, there's a way around it exactly when a tree has one.
+proof fn detours_are_exact(detours: Detours, marks: Marks, owner: VisitId, object: VisitId) {
+  spec graph = detours.graph
+  spec node = detours.node_for(marks, object)
+
+  require marks.is_complete(), detours.is_of(marks), can_compare(marks, owner, object)
+  require marks.passes(marks.region_at(owner), marks.region_at(object))
+
+  claim has_way_around(marks, owner, object)
+    == (graph.node_at(owner) != open_node and not detours.is_behind(owner, node))
+
+  if graph.node_at(owner) == open_node {
+    prove every crossing in marks.crossings {
+      not marks.passes(marks.region_at(owner), marks.region_at(crossing.target))
+    } by {
+      if marks.passes(marks.region_at(owner), marks.region_at(crossing.target)) {
+        owner_above_has_node(graph, marks, owner, crossing.target)
+      }
+    }
+
+    marking.passed_owner_owns(marks, marks.region_at(owner), object)
+    return
+  }
+
+  detour_is_real(detours, detours.blue, marks, owner, object, u32(node))
+  detour_is_real(detours, detours.red, marks, owner, object, u32(node))
+  prove every target in 1..marks.visits.size {
+    if detours.is_behind(owner, detours.node_for(marks, target)) and target != owner {
+      marks.entered_from(target) != open_region and every holder in 0..marks.visits.size {
+        if marks.has_followed(holder, target) {
+          detours.is_behind(owner, detours.node_for(marks, holder))
+        }
+      }
+    }
+  } by {
+    first_region_is_behind(detours, marks, owner, target)
+    prove every holder in 0..marks.visits.size {
+      if marks.has_followed(holder, target) {
+        detours.is_behind(owner, detours.node_for(marks, holder))
+      }
+    } by {
+      holder_is_behind(detours, marks, owner, holder, target)
+    }
+  }
+
+  marking.guarded_visits_are_owned(
+    marks,
+    owner,
+    visit => detours.is_behind(owner, detours.node_for(marks, visit)),
+  )
+}
+
+// Its attached owner has survived, and owns it.
 spec fn is_cleared(marks: Marks, slot: Slot) -> Bool {
-  marks.has_live_owner(slot) and (marks.crossings.size > 0 or marks.is_owned_as_asserted(slot))
+  marks.has_live_owner(slot) and marks.is_owned_as_asserted(slot)
 }
