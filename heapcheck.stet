@@ -304,6 +304,15 @@ pub fn ObjectHeap.collect(edit self) -> Report {
       and every path in failure.paths { paths.can_follow(path.steps(), @memory) }
   }
 
+  // The path of an ownership failure never passes through the owner.
+  claim every failure in result.failures {
+    if failure.assertion is :owned(_, owner) {
+      every path in failure.paths {
+        every step in path.steps() { step.object != owner }
+      }
+    }
+  }
+
   // It stands until its object is freed.
   claim every id: AssertionId {
     @assertion(id)

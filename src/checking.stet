@@ -38,7 +38,7 @@ type Checker {
   claim @marks.is_indexed() and @marks.is_complete() and is_swept_by(@memory, @marks)
   claim @owners.is_of(@marks) and @trails.are_of(@marks) and identical(@trails.memory, @memory)
   claim every route: Route {
-    @known_by_route.get(Int(route)) is some(known) and known.are_in(@trails, @marks, route)
+    @known_by_route.get(Int(route)) is some(known) and known.are_in(@trails, @marks, @owners, route)
   }
 
 // The heap has to have been swept, and the assertions pruned, so that each is about a live object.
@@ -388,6 +388,13 @@ fn Checker.trail_to(edit self, slot: Slot) -> Trail {
 inline fn Checker.trail(edit self, route: Route, target: VisitId) -> Trail {
   proved require target < @marks.visits.size
   claim @trails.continues(old @trails) and @trails.leads_to(result, @marks, route, target)
+  claim @trails.goes_around(result, @owners, route, target)
+
+  prove every owner: Slot {
+    if @owners.avoids(:marked, owner, target) { not @marks.path_to(target).has(owner) }
+  } by {
+    ownership.marked_path_avoids(@owners, @marks, owner, target)
+  }
 
   if route is :marked and @trails.has_whole_log() { target } else { @add_trail(route, target) }
 }
@@ -395,6 +402,7 @@ inline fn Checker.trail(edit self, route: Route, target: VisitId) -> Trail {
 fn Checker.add_trail(edit self, route: Route, target: VisitId) -> Trail {
   proved require target < @marks.visits.size
   claim @trails.continues(old @trails) and @trails.leads_to(result, @marks, route, target)
+  claim @trails.goes_around(result, @owners, route, target)
 
   @trails.add_route(@memory, @marks, @owners, route, edit @known_by_route[Int(route)], target)
 }

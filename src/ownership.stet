@@ -87,6 +87,7 @@ pub fn Ownership.rescanned_count(self) -> Size {
 pub fn Ownership.route_around(edit self, marks: Marks, owner: VisitId, object: VisitId) -> Route? {
   proved require @is_of(marks) and can_compare(@log, owner, object)
   claim (result is not none) == has_way_around(marks, owner, object)
+  claim if result is some(route) { @avoids(route, marks.slot_at(owner), object) }
 
   proof {
     region = @log.region_at(owner)
@@ -175,6 +176,17 @@ pub fn Ownership.broken_subjects(
 pub inline fn Ownership.via(self, marks: Marks, route: Route, visit: VisitId) -> Reference {
   proved require @is_of(marks) and 0 < visit < marks.visits.size
   claim marks.leads_to(result, marks.slot_at(visit))
+  claim @keeps_clear(marks, route, visit, result.holder)
+
+  prove every owner: Slot {
+    if @avoids(route, owner, visit) {
+      marks.slot_at(visit) != owner
+        and @step_to(route, visit) is some(step)
+        and @avoids(route, owner, step.holder)
+    }
+  } by {
+    step_avoids(self, route, owner, visit)
+  }
 
   if route is :marked { return marks.via(visit) }
   some(detours) = @detours else panic("only a crossing leads to another route")

@@ -56,12 +56,15 @@ pub type Trails {
   headers: Headers = Headers.new(),
   types: Map<Text, List<Text>> = Map(),
   root_names: List<Text> = [],
-  // The heap as it was at the collection, and the object and the reference that each trail ends in.
+  // The heap as it was at the collection, the object and the reference that each trail ends in,
+  // and the objects on each.
   pub readonly memory: ProofOnly<Store>,
   ends: ProofOnly<List<Slot>>,
   last_references: ProofOnly<List<Place>>,
+  objects: ProofOnly<List<List<Slot>>>,
 }
   claim @first_link > start and @ends.size == @last_references.size == @first_link + @links.size
+  claim @objects.size == @ends.size and @objects_on(start).is_empty()
   claim every trail, slot in @ends { (slot == null) == (trail == start) }
   claim every at, link in @links { @ends_with(@first_link + at, link) }
 
@@ -76,6 +79,7 @@ pub fn Trails.new(memory: Store, marks: Marks, keeps_log: Bool) -> Trails {
     last_references: proof_only(
       range_list(0, first_link).map(visit => marks.first_reference(visit))
     ),
+    objects: proof_only(range_list(0, first_link).map(visit => marks.path_to(visit))),
   }
 }
 
@@ -88,6 +92,7 @@ pub fn Trails.finish(take self, memory: Store, take marks: Marks) -> Frozen<Trai
     and marking.is_swept_by(memory, marks)
   claim result.is_finished() and identical(result.memory, memory)
   claim result.ends == @ends and result.last_references == @last_references
+  claim result.objects == @objects
 
   (@types, @root_names) = (memory.types, memory.roots.keys())
   if @has_whole_log() { (@visits, @headers) = (marks.into_visits(), memory.headers) }
@@ -102,11 +107,13 @@ pub fn Trails.extend(edit self, memory: Store, previous: Trail, index: u32, targ
   claim @continues(old self)
     and @end_of(result) == target
     and @last_reference(result) == Place { holder, index }
+    and @objects_on(result) == (old self).objects_on(previous) + [target]
 
   type_number = memory.type_in(target).number
   @links.push(Link { previous, index, type_number, object: memory.object_in(target) })
   @ends = proof_only(@ends + [target])
   @last_references = proof_only(@last_references + [Place { holder, index }])
+  @objects = proof_only(@objects + [@objects[previous] + [target]])
   @first_link + @links.size - 1
 }
 
@@ -145,16 +152,17 @@ pub inline fn Trails.add_route(
   proved require identical(@memory, memory)
     and marking.is_swept_by(memory, marks)
     and owners.is_of(marks)
-  proved require known.are_in(self, marks, route) and target < marks.visits.size
+  proved require known.are_in(self, marks, owners, route) and target < marks.visits.size
   claim @continues(old self)
-    and known.are_in(self, marks, route)
+    and known.are_in(self, marks, owners, route)
     and @leads_to(result, marks, route, target)
+    and @goes_around(result, owners, route, target)
 
   known.by_visit.grow_to(marks.visits.size, start)
 
   var missing = List<Missing>(), visit = target
   while visit != roots_visit and known.by_visit[visit] == start {
-    invariant visit < marks.visits.size and is_climb(missing, visit, marks, route)
+    invariant visit < marks.visits.size and is_climb(missing, visit, marks, owners, route)
 
     via = owners.via(marks, route, visit)
     missing.push(Missing { visit, index: via.index })
@@ -164,6 +172,8 @@ pub inline fn Trails.add_route(
   var trail = known.by_visit[visit]
   for at, next in reverse missing {
     invariant @leads_to(trail, marks, route, missing.get(at)?.visit else visit)
+    invariant @goes_around(trail, owners, route, missing.get(at)?.visit else visit)
+    invariant @continues(old self) and known.are_in(self, marks, owners, route)
 
     trail = @extend(memory, trail, next.index, marks.slot_of(next.visit))
     known.by_visit[next.visit] = trail
@@ -187,6 +197,7 @@ internal spec fn Path.is_trail(self, trails: Trails, trail: Int) -> Bool {
   @is_in(trails.memory)
     and @end() == trails.end_of(trail)
     and @last_reference() == trails.last_reference(trail)
+    and @objects() == trails.objects_on(trail)
 }
 
 // Whether it was found in this heap.
@@ -196,6 +207,9 @@ internal spec fn Path.is_in(self, memory: Store) -> Bool { identical(@trails.mem
 internal spec fn Path.end(self) -> Slot { @trails.end_of(@trail) }
 
 internal spec fn Path.last_reference(self) -> Place? { @trails.last_reference(@trail) }
+
+// The slots that its steps lead to.
+internal spec fn Path.objects(self) -> [Slot] { @trails.objects_on(@trail) }
 
 // The object that the path ends at.
 pub fn Path.object(self) -> Object {
@@ -208,6 +222,7 @@ pub fn Path.object(self) -> Object {
 fn Path.links(self) -> List<Link> {
   claim every at, link in result { follows(link, holder_of(result, at), @trails.memory) }
   claim holder_of(result, result.size) == @end()
+  claim every link in result { @objects().has(link.object.slot) }
   claim if result.last() is some(link) {
     @last_reference() == Place { holder: holder_of(result, result.size - 1), index: link.index }
   }
@@ -218,6 +233,8 @@ fn Path.links(self) -> List<Link> {
       follows(link, links.get(at + 1)?.object.slot else @trails.end_of(trail), @trails.memory)
     }
 
+    invariant @trails.objects_on(trail).is_prefix_of(@objects())
+    invariant every link in links { @objects().has(link.object.slot) }
     invariant if links.first() is some(link) {
       link.object.slot == @end()
         and @last_reference() == Place {
@@ -241,6 +258,7 @@ fn Path.links(self) -> List<Link> {
 pub fn Path.steps(self) -> List<Step> {
   spec memory = @trails.memory
   claim can_follow(result, memory) and holder_before(result, result.size) == @end()
+  claim every step in result { @objects().has(step.object.slot) }
   claim if result.last() is some(step) {
     @last_reference() is some(place)
       and place.holder == holder_before(result, result.size - 1)

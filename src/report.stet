@@ -9,10 +9,13 @@ import ./store { Store }
 pub data Failure { id: AssertionId, assertion: Assertion, message: Text, paths: Frozen<List<Path>> }
 
 // Its paths are in this heap, and end at its object, or at each instance of its type, oldest
-// first. Those of sharing end in different references.
+// first. Those of sharing end in different references, and that of ownership avoids a live owner.
 pub spec fn is_shown_in(failure: Failure, memory: Store) -> Bool {
   (every path in failure.paths { path.is_in(memory) }) and match failure.assertion {
-    :dead(object) | :owned(object, _) => failure.paths is [only] and only.end() == object.slot
+    :dead(object) => failure.paths is [only] and only.end() == object.slot
+    :owned(object, owner) => failure.paths is [only]
+      and only.end() == object.slot
+      and not (memory.holds(owner) and only.objects().has(owner.slot))
     :unshared(object) => failure.paths is [first, second]
       and first.end() == object.slot
       and second.end() == object.slot

@@ -55,7 +55,10 @@ spec fn reports(failure: Failure, refuted: Refuted) -> Bool {
 // The trails are what a failure of this assertion should have.
 spec fn shows(evidence: [Trail], assertion: Assertion, trails: Trails) -> Bool {
   (every trail in evidence { trails.end_of(trail) != null }) and match assertion {
-    :dead(object) | :owned(object, _) => evidence is [only] and trails.end_of(only) == object.slot
+    :dead(object) => evidence is [only] and trails.end_of(only) == object.slot
+    :owned(object, owner) => evidence is [only]
+      and trails.end_of(only) == object.slot
+      and not (trails.memory.holds(owner) and trails.objects_on(only).has(owner.slot))
     :unshared(object) => evidence is [first, second]
       and trails.end_of(first) == object.slot
       and trails.end_of(second) == object.slot

@@ -483,6 +483,100 @@ proof fn detours_are_exact(detours: Detours, marks: Marks, owner: VisitId, objec
   )
 }
 
+// Whether a route's path to an object, and the object itself, are clear of this owner.
+pub spec fn Ownership.avoids(self, route: Route, owner: Slot, visit: Int) -> Bool {
+  at = @log.visit_of(owner)
+  at > 0
+    and @log.is_owner_at(at)
+    and 0 <= visit < @log.visits.size
+    and if route is :marked {
+      not @log.passes(@log.region_at(at), @log.region_at(visit))
+    } else {
+      @detours is some(detours) and detours.avoids(detours.tree_of(route), @log, at, visit)
+    }
+}
+
+// A step back along a route stays clear of each owner that the route avoids.
+pub spec fn Ownership.keeps_clear(
+  self,
+  marks: Marks,
+  route: Route,
+  visit: Int,
+  holder: Int,
+) -> Bool {
+  every owner: Slot {
+    if @avoids(route, owner, visit) {
+      marks.slot_at(visit) != owner and @avoids(route, owner, holder)
+    }
+  }
+}
+
+spec fn Detours.tree_of(self, route: Route) -> Tree {
+  if route is :blue { @blue } else { @red }
+}
+
+spec fn Detours.avoids(self, tree: Tree, marks: Marks, owner: Int, visit: Int) -> Bool {
+  @graph.node_at(owner) != open_node
+    and not tree.ancestry.has_on_path(@graph.node_at(owner), @node_for(marks, visit))
+}
+
+// A tree's path to an object without a node ends as marking's did.
+proof fn marked_step_avoids(detours: Detours, tree: Tree, marks: Marks, owner: Int, visit: Int) {
+  spec graph = detours.graph
+  spec holder = marks.via_at(visit).holder
+
+  require detours.is_of(marks), detours.is_tree(tree), marks.is_owner_at(owner)
+  require 0 < visit < marks.visits.size, graph.node_at(visit) == open_node
+  require detours.avoids(tree, marks, owner, visit)
+
+  claim detours.avoids(tree, marks, owner, holder)
+
+  if graph.is_contested_at(graph.node_at(holder)) { contest_spreads(graph, marks, visit) }
+  uncontested_follows_entrance(detours, tree, marks, owner, holder)
+}
+
+// The reference by which a route comes to an object.
+spec fn Ownership.step_to(self, route: Route, visit: Int) -> Reference? {
+  if route is not :marked
+      and @detours is some(detours)
+      and detours.graph.node_at(visit) != open_node {
+    detours.graph.references.get(
+      try detours.tree_of(route).entered_by.get(detours.graph.node_at(visit))
+    )
+  } else {
+    @log.via_at(visit)
+  }
+}
+
+proof fn step_avoids(owners: Ownership, route: Route, owner: Slot, visit: Int) {
+  require visit > 0, owners.avoids(route, owner, visit)
+  claim owners.log.slot_at(visit) != owner
+  claim owners.step_to(route, visit) is some(step) and owners.avoids(route, owner, step.holder)
+
+  if route is not :marked
+      and owners.detours is some(detours)
+      and detours.graph.node_at(visit) == open_node {
+    marked_step_avoids(
+      detours,
+      detours.tree_of(route),
+      owners.log,
+      owners.log.visit_of(owner),
+      visit,
+    )
+  }
+}
+
+pub proof fn marked_path_avoids(owners: Ownership, marks: Marks, owner: Slot, visit: Int) {
+  require owners.is_of(marks), owners.avoids(:marked, owner, visit)
+  claim not marks.path_to(visit).has(owner)
+  decreases visit
+
+  if visit > roots_visit {
+    step_avoids(owners, :marked, owner, visit)
+    marked_path_avoids(owners, marks, owner, marks.via_at(visit).holder)
+  }
+}
+
 // Its attached owner has survived, and owns it.
 spec fn is_cleared(marks: Marks, slot: Slot) -> Bool {
   marks.has_live_owner(slot) and marks.is_owned_as_asserted(slot)

@@ -5,16 +5,21 @@ pub spec fn Trails.end_of(self, trail: Int) -> Slot { @ends.get(trail) else null
 
 pub spec fn Trails.last_reference(self, trail: Int) -> Place? { @last_references.get(trail) }
 
+pub spec fn Trails.objects_on(self, trail: Int) -> [Slot] { @objects.get(trail) else [] }
+
 // The first trails stand for the first visits in this log.
 pub spec fn Trails.are_of(self, marks: Marks) -> Bool {
   (@first_link == start + 1 or @first_link == marks.visits.size) and every trail in 1..@first_link {
     @end_of(trail) == marks.slot_at(trail)
       and @last_reference(trail) == marks.first_reference(trail)
+      and @objects_on(trail) == marks.path_to(trail)
   }
 }
 
 pub spec fn Trails.continues(self, before: Trails) -> Bool {
-  before.ends.is_prefix_of(@ends) and before.last_references.is_prefix_of(@last_references)
+  before.ends.is_prefix_of(@ends)
+    and before.last_references.is_prefix_of(@last_references)
+    and before.objects.is_prefix_of(@objects)
 }
 
 // The trail leads to an object in the log. On marking's route, it ends as marking's path did.
@@ -26,18 +31,46 @@ pub spec fn Trails.leads_to(self, trail: Int, marks: Marks, route: Route, visit:
       or @last_reference(trail) == marks.first_reference(visit))
 }
 
-pub spec fn KnownTrails.are_in(self, trails: Trails, marks: Marks, route: Route) -> Bool {
+// The trail passes no owner that the route avoids on its way to the object.
+pub spec fn Trails.goes_around(
+  self,
+  trail: Int,
+  owners: Ownership,
+  route: Route,
+  visit: Int,
+) -> Bool {
+  every owner: Slot {
+    not (owners.avoids(route, owner, visit) and @objects_on(trail).has(owner))
+  }
+}
+
+pub spec fn KnownTrails.are_in(
+  self,
+  trails: Trails,
+  marks: Marks,
+  owners: Ownership,
+  route: Route,
+) -> Bool {
   every visit, trail in @by_visit {
-    trail == start or trails.leads_to(trail, marks, route, visit)
+    trail == start
+      or (trails.leads_to(trail, marks, route, visit)
+        and trails.goes_around(trail, owners, route, visit))
   }
 }
 
 // Each of these visits is reached by a cell of the next one, and the last by a cell of the top.
-spec fn is_climb(missing: [Missing], top: VisitId, marks: Marks, route: Route) -> Bool {
+spec fn is_climb(
+  missing: [Missing],
+  top: VisitId,
+  marks: Marks,
+  owners: Ownership,
+  route: Route,
+) -> Bool {
   every at, step in missing {
     reference = Reference { holder: missing.get(at + 1)?.visit else top, index: step.index }
     marks.leads_to(reference, marks.slot_at(step.visit))
       and (route is not :marked or reference == marks.via_at(step.visit))
+      and owners.keeps_clear(marks, route, step.visit, reference.holder)
   }
 }
 
@@ -48,6 +81,7 @@ spec fn Trails.ends_with(self, trail: Int, link: Link) -> Bool {
     and (link.previous == start) == (holder == null)
     and follows(link, holder, @memory)
     and link.object.slot == @end_of(trail)
+    and @objects_on(trail) == @objects_on(link.previous) + [link.object.slot]
     and @last_reference(trail) == Place { holder, index: link.index }
 }
 

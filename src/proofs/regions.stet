@@ -13,6 +13,14 @@ pub spec fn Marks.passes(self, region: Int, to: Int) -> Bool {
   to == region or (0 <= @parent_at(to) < to and @passes(region, @parent_at(to)))
 }
 
+// The objects on marking's path to this one.
+pub spec fn Marks.path_to(self, visit: Int) -> List<Slot> {
+  decreases visit
+
+  holder = @via_at(visit).holder
+  if holder < visit { @path_to(holder) + [@slot_at(visit)] } else { [] }
+}
+
 // If marking didn't go through a region, then its path avoids that region's owner.
 pub proof fn marked_path_goes_around(marks: Marks, region: Int, visit: Int) {
   require 0 < region < marks.regions.size, 0 <= visit < marks.visits.size
