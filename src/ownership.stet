@@ -279,7 +279,6 @@ fn Graph.include(edit self, marks: Marks, target: VisitId) -> u32 {
   while @node_by_visit[visit] == open_node and marks.region_of(visit) != open_region {
     // Each new node's holder has a node too, unless the climb is at that holder now.
     invariant @is_of(marks) and @continues(old self) and visit < marks.visits.size
-    invariant @has_marked_paths(marks, first_new)
     invariant visit == target or @includes(marks, target)
     invariant every node in first_new..@nodes.size {
       holder = marks.via_at(@visit_at(node)).holder

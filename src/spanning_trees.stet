@@ -60,7 +60,6 @@ pub fn independent_trees(node_count: Size, edges: [Edge]) -> [Tree; 2] {
   var blue = List.filled(node_count, nothing), red = List.filled(node_count, nothing)
   var is_blue = List.filled(node_count, false)
   for rank in 1..node_count {
-    invariant is_blue.size == blue.size == red.size == node_count
     invariant every earlier in 1..rank {
       is_blue[earlier] == walk.outline.is_blue(earlier)
         and walk.has_entry(blue, earlier, edges, in_blue: true)
@@ -111,15 +110,7 @@ fn depth_first(node_count: Size, edges: [Edge]) -> Walk {
   claim every rank, visit in result.visits { visit.semi == rank }
 
   var outgoing = Buckets.new(node_count, edges.size)
-  for at, edge in reverse edges {
-    invariant every node: Int {
-      every number: Int {
-        outgoing.holds(node, number) == (number >= at and edges.get(number)?.from == node)
-      }
-    }
-
-    outgoing.push(edge.from, u32(at))
-  }
+  for at, edge in reverse edges { outgoing.push(edge.from, u32(at)) }
 
   var visits: List<Visit> = [Visit { node: 0, parent: 0, tree_edge: nothing, semi: 0 }]
   var ranks = List.filled(node_count, nothing), rank: u32 = 0
@@ -127,7 +118,6 @@ fn depth_first(node_count: Size, edges: [Edge]) -> Walk {
   spec var tree = Outline { parents: [0], ends: [nothing], semis: [] }
   loop {
     invariant is_open_at(tree, rank) and are_walked(visits, ranks, tree, edges)
-    invariant ranks.size == node_count and every at, visit in visits { visit.semi == at }
     invariant every node: Int {
       every number: Int {
         if outgoing.holds(node, number) {
@@ -234,7 +224,6 @@ inline fn find_semidominator(
   }
 
   while incoming.pop(rank) is some(edge) {
-    invariant forest.climbed.is_empty()
     invariant every bucket: Int {
       every number: Int {
         if bucket != rank or incoming.holds(bucket, number) {
@@ -277,7 +266,6 @@ inline fn find_relatives(
 
   while by_semi.pop(parent) is some(below) {
     invariant forest.climbed.is_empty() and await_relatives(by_semi, visits, tree, first)
-    invariant differ_in_relatives(visits, old visits)
     invariant every semi: Int {
       every held: Int {
         if by_semi.holds(semi, held) { (old by_semi).holds(semi, held) }
@@ -340,8 +328,6 @@ fn Forest.best_above(edit self, rank: u32) -> Best {
 
   var at = rank
   while @links[at].above != nothing and @links[@links[at].above].above != nothing {
-    invariant @has_climbed(rank, at)
-
     @climbed.push(at)
     at = @links[at].above
   }

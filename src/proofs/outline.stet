@@ -84,6 +84,7 @@ proof fn parity_carries_over(tree: Outline, fork: Int, first: Int, second: Int, 
   }
 }
 
+// No three nodes go round in a circle.
 proof fn has_no_triangle(tree: Outline, a: Int, b: Int, c: Int) {
   require tree.is_valid(), 0 <= a < b < c, tree.has(c), tree.is_before(a, b) == tree.is_before(b, c)
   claim tree.is_before(a, c) == tree.is_before(a, b)
@@ -103,12 +104,12 @@ proof fn has_no_triangle(tree: Outline, a: Int, b: Int, c: Int) {
   low_splits(tree, upper, lower, b)
   low_splits(tree, upper, lower, c)
   shared = tree.low(upper, lower)
-  prove tree.low(a, c) == min(shared, y)
   if y <= upper { parity_carries_over(tree, upper, a, b, y) }
 
   if x < shared < y { parity_holds_between(tree, upper, lower, a, b, y) }
 }
 
+// The same, if the third node left the second's path below the upper fork, at the lower one.
 proof fn parity_holds_between(
   tree: Outline,
   upper: Int,
@@ -129,22 +130,17 @@ proof fn parity_holds_between(
   low_splits(tree, upper, lower, second)
   low_splits(tree, limit, lower, second)
   low_rises(tree, min(limit, upper), limit, lower)
-  low_splits(tree, min(limit, upper), upper, lower)
   if tree.low(limit, lower) < low {
-    prove limit < upper
     parity_carries_over(tree, upper, first, second, limit)
-    low_splits(tree, limit, upper, first)
     jumps_are_close(tree, low, limit, first)
     jumps_are_close(tree, shared, limit, first)
     low_rises(tree, shared, limit, first)
     jumps_are_close(tree, low, shared, first)
   } else {
     jumps_split(tree, low, upper, second)
-    prove tree.jumps(limit, second) == 1 + tree.jumps(low, upper)
     jumps_split(tree, low, upper, first)
     jumps_split(tree, shared, upper, first)
     low_rises(tree, low, shared, upper)
-    prove tree.low(upper, first) < tree.low(low, upper)
   }
 }
 
@@ -156,7 +152,6 @@ pub proof fn order_is_transitive(tree: Outline, a: Int, b: Int, c: Int) {
   first = min(a, min(b, c))
   last = max(a, max(b, c))
   middle = a + b + c - first - last
-  prove a != c
   if tree.is_before(first, middle) == tree.is_before(middle, last) {
     has_no_triangle(tree, first, middle, last)
   }
@@ -169,28 +164,22 @@ pub proof fn dominated_stay_together(tree: Outline, upper: Int, node: Int, other
   claim tree.is_before(node, other) == tree.is_before(upper, other)
 
   low = tree.low(upper, other)
-  if other < upper {
-    low_splits(tree, other, upper, node)
-  } else if node < other {
+  if other < upper { return }
+  if node < other {
     fork = tree.fork(node, other)
     if fork >= upper {
-      low_splits(tree, upper, fork, other)
       low_splits(tree, upper, fork, node)
     } else {
       prove tree.fork(upper, other) == fork
     }
 
-    prove tree.low(node, other) == low
     jumps_split(tree, low, upper, node)
   } else {
     fork = tree.fork(other, node)
     limit = tree.low(other, node)
-    prove tree.is_above(upper, fork) and tree.is_above(fork, other)
     low_splits(tree, upper, fork, node)
-    low_splits(tree, upper, fork, other)
     low_splits(tree, limit, fork, other)
     low_rises(tree, upper, limit, fork)
-    prove tree.low(limit, other) == low
     jumps_split(tree, low, upper, other)
   }
 }
@@ -202,9 +191,7 @@ pub proof fn edge_stays_dominated(tree: Outline, upper: Int, from: Int, to: Int)
   claim tree.dominates(upper, from)
 
   fork = tree.fork(to, from)
-  prove upper <= tree.semi(to) <= fork and tree.is_above(fork, to)
   low_splits(tree, upper, fork, to)
-  low_splits(tree, upper, fork, from)
 }
 
 pub proof fn parents_are_in_order(tree: Outline, from: Int, to: Int, in_blue: Bool) {

@@ -326,10 +326,6 @@ proof fn contest_spreads(graph: Graph, marks: Marks, visit: Int) {
   require graph.is_complete(marks), 0 < visit < marks.visits.size
   require graph.is_contested_at(graph.node_at(marks.via_at(visit).holder))
   claim graph.is_entry(marks, graph.node_at(visit))
-
-  via = marks.via_at(visit)
-  prove graph.has_scanned(marks, via.holder, marks.heap.size_of(marks.slot_at(via.holder)))
-  prove marks.visit_of(marks.heap.target(marks.slot_at(via.holder), via.index)) == visit
 }
 
 // A tree comes to an uncontested object as marking did, from its region's entrance.

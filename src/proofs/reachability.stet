@@ -94,7 +94,6 @@ pub proof fn guarded_set_is_owned(heap: Snapshot, owner: Slot, is_member: fn(Slo
   } by {
     if walk.slots.find_where(slot => is_member(slot)) is some(at) {
       walk_shows_the_way(heap, walk, at - 1, walk.slots[at])
-      prove heap.is_way_in(walk.slots[at - 1], walk.slots[at])
     }
   }
 }

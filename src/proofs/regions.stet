@@ -68,7 +68,6 @@ proof fn way_in_is_followed(marks: Marks, holder: Slot, slot: Slot) {
 
   claim marks.is_reached(holder) and marks.has_followed(marks.visit_of(holder), target)
 
-  reachability.roots_are_reached(marks.heap)
   first = marks.first_reference(target)
   prove every index: Int {
     if marks.heap.target(holder, index) == slot {

@@ -75,16 +75,7 @@ proof fn best_is_low(best: Best, tree: Outline, first: Int, limit: Int, node: In
   require tree.is_valid(), limit >= 0, is_best(best, tree, first, limit, node)
   claim tree.low(limit, node) == best.semi
 
-  low_is_least(tree, limit, node, best.rank)
   low_has_bound(tree, limit, node, best.semi)
-}
-
-proof fn low_is_least(tree: Outline, limit: Int, node: Int, upper: Int) {
-  require tree.is_valid(), 0 <= limit < upper, tree.is_above(upper, node)
-  claim tree.low(limit, node) <= tree.semi(upper)
-  decreases node
-
-  if upper < node { low_is_least(tree, limit, tree.parent(node), upper) }
 }
 
 proof fn low_has_bound(tree: Outline, limit: Int, node: Int, bound: Int) {
@@ -122,7 +113,6 @@ spec fn Forest.has_climbed(self, rank: Int, top: Int) -> Bool {
   }
 }
 
-// One node has been given its semidominator.
 spec fn with_semi(tree: Outline, rank: Int, semi: Int) -> Outline {
   Outline { ..tree, semis: tree.semis.with_item_at(rank, semi) }
 }
@@ -201,6 +191,7 @@ spec fn differ_in_relatives(visits: [Visit], before: [Visit]) -> Bool {
     and every rank, visit in visits { visit == Visit { ..before[rank], relative: visit.relative } }
 }
 
+// The rule that the code colors by gives the parity of the jumps.
 proof fn color_follows_relative(tree: Outline, visit: Visit, rank: Int) {
   spec low = tree.semi(visit.relative)
 
@@ -267,6 +258,7 @@ proof fn dominator_is_on_path(walk: Walk, tree: Tree, in_blue: Bool, node: Int, 
   }
 }
 
+// A node comes before all those on its red path.
 proof fn red_path_falls(walk: Walk, red: Tree, node: Int, to: Int) {
   require walk.has_colored(red, false), 0 <= node < walk.ranks.size, 0 <= to < walk.ranks.size
   require node != to, red.ancestry.has_on_path(node, to)
@@ -286,6 +278,7 @@ proof fn red_path_falls(walk: Walk, red: Tree, node: Int, to: Int) {
   }
 }
 
+// It comes after all those on its blue path, but for its dominators.
 proof fn blue_path_rises(walk: Walk, blue: Tree, node: Int, to: Int) {
   require walk.has_colored(blue, true), 0 <= node < walk.ranks.size, 0 <= to < walk.ranks.size
   require blue.ancestry.has_on_path(node, to), walk.is_before(to, node)
@@ -298,10 +291,13 @@ proof fn blue_path_rises(walk: Walk, blue: Tree, node: Int, to: Int) {
   outline.parents_are_in_order(tree, middle, lower, true)
   if parent == node { return }
   if walk.dominates(parent, to) {
+    // The parent can't dominate a node that's on its own path, so it's on the same side as its
+    // child.
     if walk.dominates(parent, node) { dominator_is_on_path(walk, blue, true, parent, node) }
-    prove not walk.dominates(parent, node)
     outline.dominated_stay_together(tree, middle, lower, upper)
     blue_path_rises(walk, blue, node, parent)
+
+    // What dominates a dominator is one too.
     outline.low_splits(tree, upper, middle, lower)
   } else {
     outline.order_is_transitive(tree, middle, lower, upper)
@@ -323,8 +319,6 @@ proof fn trees_are_independent(walk: Walk, blue: Tree, red: Tree, edges: [Edge])
 
   claim are_independent(blue, red, edges)
 
-  prove every node in 0..walk.ranks.size { walk.rank_of(node) != nothing }
-  prove walk.has_colored(blue, true) and walk.has_colored(red, false)
   prove every edge in edges {
     every node in 0..blue.entered_by.size {
       if node != edge.to and is_on_both(blue, red, node, edge.to) {
@@ -340,6 +334,8 @@ proof fn trees_are_independent(walk: Walk, blue: Tree, red: Tree, edges: [Edge])
       walk.rank_of(edge.from),
       walk.rank_of(edge.to),
     )
+
+    // So the node dominates the edge's start, and any tree's path to that has it.
     dominator_is_on_path(walk, blue, true, node, edge.from)
     dominator_is_on_path(walk, red, false, node, edge.from)
   }
