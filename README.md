@@ -87,23 +87,23 @@ An object's first assertion of sharing or ownership is the cheap one. Any others
 ## What's proved, and what's tested
 These are proved of every heap, for calls that return:
 - **Survival.** A collection keeps exactly the objects that a root leads to, and leaves their types, fields and items as they were, and the roots too. No other call frees an object. The calls that make or withdraw an assertion change no object, reference or root.
-- **Verdicts.** `assert_dead`, `assert_unshared` and `assert_at_most` fail exactly when they're false of the survivors. `assert_owned` never fails when it's true, and always fails when the object outlives its owner. Failures come in the order that their assertions were made.
+- **Verdicts.** Each kind of assertion fails exactly when it's false of the survivors. So `assert_owned` fails exactly when the object can be reached without passing through its owner, whatever the size of the objects on the way, or has outlived that owner. Failures come in the order that their assertions were made.
 - **Standing.** An assertion stands until it's withdrawn or its object is freed, and never passes to another object.
-- **Paths.** Each step's label leads to that step's object, in the heap that the collection left. A path ends at its failure's object, a broken limit has one to each instance, and a sharing failure's two end in different references.
+- **Paths.** Each step's label leads to that step's object, in the heap that the collection left. A path ends at its failure's object, a broken limit has one to each instance, and a sharing failure's two end in different references. No step of an ownership failure's path is the owner.
 - **Handles.** Once an object is freed, `has` stays false for it. Reading or writing its fields and items is refused, and so is storing a reference to it. `allocate` never repeats a handle, and `get`, `item` and `root` only give back objects that are there.
 - **Writes.** `set` and `set_item` change one field or item, which then reads back. A write that's refused changes nothing. No other call changes what an object holds, and only `set_root` changes a root. A new object has the type and the number of items that you asked for, and holds nothing.
-- **Refusals.** Reading, writing and asserting are refused only for an object, type, field or item that isn't there, or an object that would own itself.
+- **Refusals.** Reading, writing and asserting are refused only for an object, type, field or item that isn't there, or an object that would own itself. `field` is refused only for an unknown type or a name that the type lacks. `define_type` is refused only for a name that's used twice, or once there are 2^32 - 2 types, and the type has the names that you gave it. `allocate` is refused only for an unknown type, or if the heap would have over 2^32 - 2 fields and items, or if each of its 2^32 - 2 slots has an object or has had 2^32 - 1 of them. Garbage counts until it's collected.
 
-Those rest on claims about what the tuning takes for granted. A count of references is never too low, an object in a private tree is unshared and owned by that tree's owner, and no attached assertion or owner's flag is lost through withdrawing, freeing or reuse.
+Those rest on claims about what the tuning takes for granted. A count of references is never too low, an object in a private tree is unshared and owned by that tree's owner, and no attached assertion or owner's flag is lost through withdrawing, freeing or reuse. The search for a way around an owner is proved too, from the references that marking notes to the two spanning trees that give the paths.
 
 These are only tested:
-- **That every way around a live owner is found.** It's proved that an assertion is true if marking doesn't pass it on to the search, and that the search misses nothing if marking noted no reference from one owner's part into another. Neither is carried up to a claim on `collect`, and nothing is proved about what the search misses when there are such references.
-- **That an ownership failure's path avoids the owner.** The path is proved to be real, and it's proved that some path avoids the owner.
 - **That no object is scanned more than twice.** The tests count each object's scans, on all cores, through a port that a build leaves empty. `rescanned_count` isn't that count, and test/scale.stet checks it in large heaps.
-- That `define_type`, `field` and `allocate` accept all that they should, and that a type has the names that you gave it.
-- That a path's text reads back as its labels, and that one more failure takes about the same memory in a heap of any size.
-- Messages, a report's text, and that a call neither panics nor runs forever.
+- Which `Misuse` a refused call fails with.
+- That a path's text reads back as its labels. What's proved of a path, such as that it avoids the owner, is about its `steps()`.
+- That no name adds a line to a report or a refusal, or vanishes from it.
+- That one more failure takes about the same memory in a heap of any size.
+- Messages, a report's text, and that a call neither panics nor runs forever. The largest calls that are tried have 6,000,000 items and 70,000 fields.
 
-Indexes and sums are checked at run time. So are two facts that the proofs need of the search: each of its trees enters a node by an edge that leads there, and has every node below its root.
+Indexes and sums are checked at run time. So are three facts that the proofs need of the search: its graph has under 2^32 - 1 nodes and edges, its walk comes to every node, and each of its trees has every node below its root.
 
-The tests compare the package with a plain model that's written from the spec. It checks which objects survive and what they hold, that a freed one's handle stays stale, and exactly which assertions fail, and it follows every reported path by its labels. It sees small tangled heaps, forests of owners' trees with over 65,000 objects, 2,000 objects with hundreds of references between owners' parts, slots that are used over 256 times, and type numbers past 65,535. The search for a way around an owner is also tried on every graph of up to five nodes, and on larger random ones. The package has to give the same numbers, messages and paths as it did before tuning, in tests/plain, and test/soak.stet checks its reports against a checksum of that version's.
+The tests compare the package with a plain model that's written from the spec. It checks which objects survive and what they hold, that a freed one's handle stays stale, and exactly which assertions fail, and it follows every reported path by its labels. It sees small tangled heaps, forests of owners' trees with over 65,000 objects, 2,000 objects with hundreds of references between owners' parts, arrays of up to 2,048 items that refer to each other, slots that are used over 256 times, and type numbers past 65,535. The search for a way around an owner is also tried on every graph of up to five nodes, and on larger random ones. The package has to give the same numbers, messages and paths as it did before tuning, in tests/plain, and test/soak.stet checks its reports against a checksum of that version's.

@@ -159,8 +159,8 @@ test "a heap that's large enough to be split among cores agrees with the model" 
   }
 }
 
-// No proof says that a way around an owner is found once regions refer into each other, so this
-// makes hundreds of such references, and asks about each object and every owner above it.
+// This makes hundreds of references between regions, and asks about each object and every owner
+// above it.
 test "a large heap whose owners' parts refer into each other agrees with the model" (seed: u64) {
   set_time_limit(120s)
   var rng = random.new(seed), twins = Twins.new()
