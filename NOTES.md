@@ -2,7 +2,7 @@
 SPEC.md's claims about the heap are called assertions here, since `claim` is a word of Stet's.
 
 ## Open questions
-- **Should a quoted name escape Unicode's own line breaks?** A quoted name escapes ASCII's control characters, as JSON asks. U+0085, U+2028 and U+2029 stay as they are between the quotes, in a message as in a path, and a few viewers start a new line at those. Escaping them would change the text of paths too.
+- **Should failures from different collections share a group?** A `Report` is plain data, so I can join several reports' failures into one. Its summary groups each collection's failures apart, unless those collections recorded the very same paths, since a limit's instances and what's behind what can differ between them. So a leak that lasts through two collections may have two groups.
 
 ## Rules that must always hold
 1. A collection frees exactly the objects that I can't reach from a root, and leaves the others as they were. Making an assertion never changes which those are.
@@ -13,6 +13,10 @@ SPEC.md's claims about the heap are called assertions here, since `claim` is a w
 6. Checking takes little extra tracing: however many assertions I make, no object is scanned more than twice in a collection.
 7. No name that I choose adds a line to a report, or vanishes from it.
 8. A good call is accepted. `allocate`, `define_type` and `field` refuse only an unknown type, a name used twice, a field that the type lacks, or a heap that really is at its limit.
+9. A summary loses nothing: each failure is in exactly one group, and each instance of a broken limit is under exactly one shape.
+10. Paths of different shapes are never counted as alike, so one leak can't hide in another's count.
+11. A report's summary is the same whenever I ask, whatever the heap has done since.
+12. A summary costs nothing until I ask for it. A million failures in one linked list are summarized in seconds at most, and so are a thousand broken limits on a type with a million instances.
 
 ## Other rules
 - An assertion stands, and every collection checks it, until it's withdrawn or its object is freed.
@@ -25,3 +29,4 @@ SPEC.md's claims about the heap are called assertions here, since `claim` is a w
 - A path is one real way to the object, and may not be the shortest.
 - A report's text shows the first 20 failures, and the first 20 paths of each, and counts the rest. Its lists are whole.
 - The number in `Node#7` tells live objects apart, and may be given to another object once that one is freed.
+- If I take failures out of a report or reorder them, its summary goes by the list as I left it. Nothing is behind a failure that I took out.
