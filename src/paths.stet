@@ -5,7 +5,6 @@
 
 part proofs/paths
 
-import json
 import ./cells { Place }
 import ./headers { Headers }
 import ./marking { Marks, Reference, Visit, VisitId, roots_visit }
@@ -29,7 +28,7 @@ pub Label is Shown {
 
 // A name is quoted if it could be overlooked, or taken for more than one step of a path.
 fn spelled(name: Str) -> Text {
-  if name.is_empty() or name.bytes.any(needs_quotes) { json.quote(name) } else { name }
+  if name.is_empty() or name.bytes.any(needs_quotes) { store.quote(name) } else { name }
 }
 
 fn needs_quotes(byte: u8) -> Bool { byte is not '!'..='~' or `.[]()"`.has(byte) }

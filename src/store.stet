@@ -54,7 +54,15 @@ Misuse is Shown {
 
 // A name as a message or a refusal has it.
 fn spelled(name: Str) -> Text {
-  if needs_quotes(name) { json.quote(name) } else { name }
+  if needs_quotes(name) { quote(name) } else { name }
+}
+
+// A JSON string. JSON allows Unicode's own line breaks, but some viewers start a new line at them.
+pub fn quote(name: Str) -> Text {
+  json.quote(name)
+    .replace("\u{85}", `\u0085`)
+    .replace("\u{2028}", `\u2028`)
+    .replace("\u{2029}", `\u2029`)
 }
 
 // Whether a name could be overlooked, break its line, or pass for another name that's quoted.

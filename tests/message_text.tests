@@ -83,6 +83,7 @@ fn expect_to_read_back(name: Str) {
   spelling = "{Misuse.no_such_field(name)}".trim_prefix("the type has no field named ")
   expect texts_with(name) == texts_with("NAME").map(text => text.replace("NAME", spelling))
   expect not spelling.bytes.any(byte => byte < ' ')
+  expect not spelling.chars.any(c => Int(c) is 0x85 | 0x2028 | 0x2029)
 
   is_plain = name.chars.all(c => c is ' ' | '!' | '#'..='~') and name.trim() == name and name != ""
   expect if is_plain { spelling == name } else { json.decode<Text>(spelling) == name }
@@ -98,6 +99,12 @@ test "each character is noticed at either end of a name, and far inside it" {
 
 test "a name that's invisible, or looks quoted already, reads back" {
   expect_to_read_back(each("\u{feff}", "\u{200b}", "\u{a0}", "  ", `""`, `"A\nB"`, `A\nB`))
+}
+
+test "Unicode's own line breaks are escaped in a message and a refusal" {
+  (line_break, escape) = each(("\u{85}", `\u0085`), ("\u{2028}", `\u2028`), ("\u{2029}", `\u2029`))
+  expect refusal_of_field("A{line_break}B") == "the type has no field named \"A{escape}B\""
+  expect_to_read_back(each(line_break, "\\{line_break}{line_break}", escape))
 }
 
 test "a refusal holds the name as it was given" (name: Text) {

@@ -123,3 +123,8 @@ test "a name that can't be seen doesn't print as a blank line" {
   expect text_of_chain(name, []) == "\"{name}\""
   expect_to_read_back(name, [])
 }
+
+test "Unicode's own line breaks are escaped in a path" {
+  expect text_of_chain("\u{85}", ["a\u{2028}", "\u{2029}b"]) == `"\u0085"."a\u2028"."\u2029b"`
+  expect_to_read_back("\\\u{85}", ["\u{2028}\u{2029}", `\u2028`])
+}

@@ -3,7 +3,6 @@
 // A million failures in one linked list have paths of half a trillion steps in all. So the paths of
 // one collection share their beginnings, and each is only spelled out when it's asked for.
 
-import json
 import ./marking { Reference }
 import ./store { Object, Slot, Store, null }
 
@@ -22,7 +21,7 @@ pub Label is Shown {
 
 // A name is quoted if it could be overlooked, or taken for more than one step of a path.
 fn spelled(name: Str) -> Text {
-  if name.is_empty() or name.bytes.any(needs_quotes) { json.quote(name) } else { name }
+  if name.is_empty() or name.bytes.any(needs_quotes) { store.quote(name) } else { name }
 }
 
 fn needs_quotes(byte: u8) -> Bool { byte is not '!'..='~' or `.[]()"`.has(byte) }

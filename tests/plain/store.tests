@@ -65,7 +65,20 @@ pub fn spelled(name: Str) -> Text {
     and not name.starts_with(" ")
     and not name.ends_with(" ")
     and name.bytes.all(byte => byte is ' '..='~' and byte != '"')
-  if is_plain { name } else { json.quote(name) }
+  if is_plain { name } else { quote(name) }
+}
+
+pub fn quote(name: Str) -> Text {
+  var text = ""
+  for c in json.quote(name).chars {
+    if Int(c) is 0x85 | 0x2028 | 0x2029 {
+      text.add("\\u{Int(c).hex(4)}")
+    } else {
+      text.push_char(c)
+    }
+  }
+
+  text
 }
 
 // The generation counts the objects that have been freed from this slot.
