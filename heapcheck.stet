@@ -27,6 +27,7 @@ pub type Assertion = assertions.Assertion
 pub type AssertionId = assertions.AssertionId
 pub type Report = report.Report
 pub type Failure = report.Failure
+pub type Way = report.Way
 pub type Path = paths.Path
 pub type Step = paths.Step
 pub type Label = paths.Label
@@ -298,6 +299,11 @@ pub fn ObjectHeap.collect(edit self) -> Report {
     }
   }
 
+  // Each says which way it failed.
+  claim every failure in result.failures {
+    failure.way == report.way_of(failure.assertion, @memory)
+  }
+
   // Each path is real, and ends at its failure's object.
   claim every failure in result.failures {
     report.is_shown_in(failure, @memory)
@@ -332,6 +338,9 @@ fn ObjectHeap.collect_noting_scans(edit self) -> Report {
   claim @memory.is_swept_from(old @memory)
   claim is_right_report(result.failures, old self) and keeps_live_assertions(self, old self)
   claim every failure in result.failures { report.is_shown_in(failure, @memory) }
+  claim every failure in result.failures {
+    failure.way == report.way_of(failure.assertion, @memory)
+  }
 
   spec heap = @memory.snapshot()
   count_before = @object_count()

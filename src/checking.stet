@@ -10,12 +10,12 @@ import ./ownership { Ownership, Route }
 import ./paths { KnownTrails, Path, Trail, Trails }
 import ./private_trees { Source }
 import ./reachability { Snapshot }
-import ./report { Failure, is_shown_in }
+import ./report { Failure, Way, is_shown_in, way_of }
 import ./slots { Slot, batch_size, null }
 import ./store { Object, Store, Type }
 
 // Why an assertion is false. A limit has no trails here, since it shares those of its type.
-data Evidence { message: Text, trails: List<Trail> = [] }
+data Evidence { way: Way, message: Text, trails: List<Trail> = [] }
 
 data Refuted { entry: Entry, evidence: Evidence }
 
@@ -60,6 +60,8 @@ pub fn find_failures(
     failure.id == entry_of(failure).id() and is_shown_in(failure, memory)
   }
 
+  claim every failure in result { failure.way == way_of(failure.assertion, memory) }
+
   entries = asserted.listed[..]
   if entries.all(entry => is_kept_limit(memory, entry.assertion)) { return [] }
   instances = logged_instances(memory, edit marks, asserted.owners, entries)
@@ -86,6 +88,7 @@ inline fn Checker.refute_all(edit self, entries: [Entry]) -> List<Refuted> {
   claim are_judged(entries, result.map(found => found.entry), @memory, @marks.heap)
 
   claim every found in result { shows(found.evidence.trails, found.entry.assertion, @trails) }
+  claim every found in result { found.evidence.way == way_of(found.entry.assertion, @memory) }
 
   var refuted = List<Refuted>()
   for at, entry in entries {
@@ -120,6 +123,7 @@ inline fn failures_of(
     failures.push(Failure {
       id: entry.id(),
       assertion: entry.assertion,
+      way: evidence.way,
       message: evidence.message,
       paths: if entry.assertion is :at_most(of, _) {
         shared.get(of.number) else panic("each broken limit's instances were found")
@@ -174,6 +178,7 @@ fn Checker.refute_dead(edit self, object: Object) -> Evidence {
   claim @has_shown(old self, :dead(object), result)
 
   Evidence {
+    way: :not_dead,
     message: "{@memory.describe(object)} should be dead, but is still reachable",
     trails: [@trail_to(object.slot)],
   }
@@ -190,6 +195,7 @@ fn Checker.refute_unshared(edit self, object: Object) -> Evidence? {
   prove @marks.place_of(second) != @marks.first_reference(@marks.visit_of(object.slot))
   to_holder = @trail(:marked, second.holder)
   Evidence {
+    way: :shared,
     message: "{@memory.describe(object)} should have one reference to it, but has at least two",
     trails: [@trail_to(object.slot), @trails.extend(@memory, to_holder, second.index, object.slot)],
   }
@@ -203,6 +209,7 @@ fn Checker.refute_owned(edit self, object: Object, owner: Object) -> Evidence? {
 
   if not @memory.has(owner) {
     return Evidence {
+      way: :outlived_owner,
       message: "{@memory.describe(object)} has outlived its owner",
       trails: [@trail_to(object.slot)],
     }
@@ -212,6 +219,7 @@ fn Checker.refute_owned(edit self, object: Object, owner: Object) -> Evidence? {
   route = try @owners.route_around(@marks, @marks.visit_to(owner.slot), visit)
   owner_name = @memory.describe(owner)
   Evidence {
+    way: :reached_around_owner,
     message: "{@memory.describe(object)} can be reached without passing its owner, {owner_name}",
     trails: [@trail(route, visit)],
   }
@@ -222,7 +230,10 @@ fn refute_at_most(memory: Store, of: Type, limit: Size) -> Evidence? {
   if count <= limit { return none }
 
   allowed = limit.with_noun("instance", "instances")
-  Evidence { message: "{memory.spelled_name(of)} should have at most {allowed}, but has {count}" }
+  Evidence {
+    way: :over_limit,
+    message: "{memory.spelled_name(of)} should have at most {allowed}, but has {count}",
+  }
 }
 
 fn Checker.trails_to_instances(edit self, instances: Instances) -> InstanceTrails {

@@ -4,9 +4,28 @@ import ./assertions { Assertion, AssertionId }
 import ./paths { Path }
 import ./store { Store }
 
+// How an assertion failed. An ownership assertion can fail in two ways, and each other kind in one.
+pub type Way = not_dead | shared | reached_around_owner | outlived_owner | over_limit
+
 // An assertion that was false, with the paths that show it. The broken limits on one type share
 // their list, since it has a path to every instance.
-pub data Failure { id: AssertionId, assertion: Assertion, message: Text, paths: Frozen<List<Path>> }
+pub data Failure {
+  id: AssertionId,
+  assertion: Assertion,
+  way: Way,
+  message: Text,
+  paths: Frozen<List<Path>>,
+}
+
+// How an assertion fails, if it's false of the heap that a collection has left.
+pub spec fn way_of(assertion: Assertion, memory: Store) -> Way {
+  match assertion {
+    :dead(_) => :not_dead
+    :unshared(_) => :shared
+    :owned(_, owner) => if memory.holds(owner) { :reached_around_owner } else { :outlived_owner }
+    :at_most(_, _) => :over_limit
+  }
+}
 
 // Its paths are in this heap, and end at its object, or at each instance of its type, oldest
 // first. Those of sharing end in different references, and that of ownership avoids a live owner.

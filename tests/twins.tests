@@ -99,6 +99,14 @@ fn Twins.collect_with_few_scans(edit self) -> Report {
 fn Twins.expect_shown(self, statement: Statement, failure: Failure) {
   walks = failure.paths.map(path => @walk(path))
   ends = walks.map(walk => walk[walk.size - 1])
+  expect failure.way == match statement {
+    :dead(_) => :not_dead
+    :unshared(_) => :shared
+    :owned(_, owner) if @model.nodes[owner].is_freed => :outlived_owner
+    :owned(_, _) => :reached_around_owner
+    :at_most(_, _) => :over_limit
+  }
+
   match statement {
     :dead(n) => expect failure.assertion == :dead(@objects[n]) and ends == [n]
     :unshared(n) => {

@@ -49,7 +49,9 @@ pub spec fn entry_of(failure: Failure) -> Entry {
 }
 
 spec fn reports(failure: Failure, refuted: Refuted) -> Bool {
-  failure.id == refuted.entry.id() and failure.assertion == refuted.entry.assertion
+  failure.id == refuted.entry.id()
+    and failure.assertion == refuted.entry.assertion
+    and failure.way == refuted.evidence.way
 }
 
 // The trails are what a failure of this assertion should have.
@@ -99,7 +101,11 @@ spec fn are_paths_by_type(
 
 spec fn Checker.has_shown(self, before: Checker, assertion: Assertion, found: Evidence?) -> Bool {
   @trails.continues(before.trails)
-    and if found is some(evidence) { shows(evidence.trails, assertion, @trails) } else { true }
+    and if found is some(evidence) {
+      shows(evidence.trails, assertion, @trails) and evidence.way == way_of(assertion, @memory)
+    } else {
+      true
+    }
 }
 
 spec fn are_visits_to(visits: [VisitId], objects: [Slot], marks: Marks) -> Bool {
