@@ -7,7 +7,7 @@ import ./assertions { Assertion, Assertions, Entry }
 import ./flags
 import ./marking { Marks, VisitId, is_swept_by, roots_visit }
 import ./ownership { Ownership, Route }
-import ./paths { KnownTrails, Path, Trail, Trails }
+import ./paths { Forest, KnownTrails, Path, Trail, Trails }
 import ./private_trees { Source }
 import ./reachability { Snapshot }
 import ./report { Failure, Way, is_shown_in, way_of }
@@ -73,7 +73,8 @@ pub fn find_failures(
   by_type = checker.trails_to_instances(instances)
   unfinished = take checker.trails
   spec failed = refuted.map(found => found.entry)
-  failures = failures_of(refuted, by_type, unfinished.finish(memory, marks))
+  added: ProofOnly<Trails> = proof_only(unfinished)
+  failures = failures_of(refuted, by_type, unfinished.finish(memory, marks), added)
   prove failures.map(failure => entry_of(failure)) == failed
   failures
 }
@@ -104,9 +105,10 @@ inline fn Checker.refute_all(edit self, entries: [Entry]) -> List<Refuted> {
 inline fn failures_of(
   take refuted: List<Refuted>,
   by_type: InstanceTrails,
-  trails: Frozen<Trails>,
+  forest: Frozen<Forest>,
+  trails: ProofOnly<Trails>,
 ) -> List<Failure> {
-  proved require trails.is_finished() and lead_to_instances(by_type, trails)
+  proved require forest.is_made_from(trails) and lead_to_instances(by_type, trails)
   proved require every found in refuted {
     shows(found.evidence.trails, found.entry.assertion, trails)
   }
@@ -115,7 +117,7 @@ inline fn failures_of(
   claim result.size == refuted.size
     and every at, failure in result { reports(failure, refuted[at]) }
 
-  shared = paths_to_instances(by_type, trails)
+  shared = paths_to_instances(by_type, forest, trails)
   var failures = List<Failure>()
   for Refuted { entry, evidence } in take refuted {
     invariant every failure in failures { is_shown_in(failure, trails.memory) }
@@ -128,7 +130,7 @@ inline fn failures_of(
       paths: if entry.assertion is :at_most(of, _) {
         shared.get(of.number) else panic("each broken limit's instances were found")
       } else {
-        paths_of(evidence.trails, trails)
+        paths_of(evidence.trails, forest, trails)
       },
     })
   }
@@ -138,22 +140,28 @@ inline fn failures_of(
 
 fn paths_to_instances(
   by_type: InstanceTrails,
-  trails: Frozen<Trails>,
+  forest: Frozen<Forest>,
+  trails: ProofOnly<Trails>,
 ) -> Map<u32, Frozen<List<Path>>> {
-  proved require trails.is_finished() and lead_to_instances(by_type, trails)
+  proved require forest.is_made_from(trails) and lead_to_instances(by_type, trails)
   claim are_paths_by_type(result, by_type, trails)
 
   var shared = Map<u32, Frozen<List<Path>>>()
-  for number, found in by_type { shared[number] = paths_of(found, trails) }
+  for number, found in by_type { shared[number] = paths_of(found, forest, trails) }
 
   shared
 }
 
-inline fn paths_of(found: [Trail], trails: Frozen<Trails>) -> Frozen<List<Path>> {
-  proved require trails.is_finished() and every trail in found { trails.end_of(trail) != null }
+inline fn paths_of(
+  found: [Trail],
+  forest: Frozen<Forest>,
+  trails: ProofOnly<Trails>,
+) -> Frozen<List<Path>> {
+  proved require forest.is_made_from(trails)
+    and every trail in found { trails.end_of(trail) != null }
   claim are_paths_of(result, found, trails)
 
-  Frozen.of(found.map(trail => paths.path_of(trails, trail)))
+  Frozen.of(found.map(trail => paths.path_of(forest, trail, trails)))
 }
 
 fn is_kept_limit(memory: Store, assertion: Assertion) -> Bool {

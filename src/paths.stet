@@ -36,7 +36,7 @@ fn needs_quotes(byte: u8) -> Bool { byte is not '!'..='~' or `.[]()"`.has(byte) 
 // A reference, and the object that it leads to.
 pub data Step { label: Label, object: Object, type_name: Text }
 
-// A path that's stored in a Trails, as the position of its last link.
+// A path that's stored in a Trails or a Forest, as the position of its last link.
 pub type Trail = Size
 
 // The trail that has no steps, from which all the others start.
@@ -44,17 +44,25 @@ const start: Trail = roots_visit
 
 data Link { previous: Trail, index: u32, type_number: u32, object: Object }
 
-// It has its own copy of all that it needs, so that a path doesn't change when the heap does.
+// The paths of one collection. It has its own copy of all that they need, so that a path doesn't
+// change when the heap does. It has no `ProofOnly` field, so that two can be compared.
 //
 // If there are many paths, it's quicker to keep marking's whole log than to copy links out of it.
 // The first trails are then the visits, and the links are numbered after them.
+pub type Forest {
+  first_link: Trail,
+  links: List<Link>,
+  visits: List<Visit> = [],
+  headers: Headers = Headers.new(),
+  // Each type's name and the names of its fields.
+  pub readonly types: List<MapEntry<Text, List<Text>>>,
+  pub readonly root_names: List<Text>,
+}
+
+// A Forest whose paths are still being added.
 pub type Trails {
   first_link: Trail,
   links: List<Link> = [],
-  visits: List<Visit> = [],
-  headers: Headers = Headers.new(),
-  types: Map<Text, List<Text>> = Map(),
-  root_names: List<Text> = [],
   // The heap as it was at the collection, the object and the reference that each trail ends in,
   // and the objects on each.
   pub readonly memory: ProofOnly<Store>,
@@ -85,17 +93,25 @@ pub fn Trails.new(memory: Store, marks: Marks, keeps_log: Bool) -> Trails {
 pub fn Trails.has_whole_log(self) -> Bool { @first_link > start + 1 }
 
 // Takes what the paths will need from the collection, once they've all been added.
-pub fn Trails.finish(take self, memory: Store, take marks: Marks) -> Frozen<Trails> {
+pub fn Trails.finish(take self, memory: Store, take marks: Marks) -> Frozen<Forest> {
   proved require identical(@memory, memory)
     and @are_of(marks)
     and marking.is_swept_by(memory, marks)
-  claim result.is_finished() and identical(result.memory, memory)
-  claim result.ends == @ends and result.last_references == @last_references
-  claim result.objects == @objects
+  claim result.is_made_from(old self)
 
-  (@types, @root_names) = (memory.types, memory.roots.keys())
-  if @has_whole_log() { (@visits, @headers) = (marks.into_visits(), memory.headers) }
-  Frozen.of(self)
+  keeps_log = @has_whole_log()
+  var forest = Forest {
+    first_link: @first_link,
+    links: @links,
+    types: memory.types.entry_list(),
+    root_names: memory.roots.keys(),
+  }
+
+  if keeps_log {
+    (forest.visits, forest.headers) = (marks.into_visits(), memory.headers)
+  }
+
+  Frozen.of(forest)
 }
 
 // Adds a step to a trail. The index says which root it follows, or which cell of the last object.
@@ -116,9 +132,8 @@ pub fn Trails.extend(edit self, memory: Store, previous: Trail, index: u32, targ
   @first_link + @links.size - 1
 }
 
-inline fn Trails.last_link(self, trail: Trail) -> Link {
-  proved require @is_finished() and start < trail < @ends.size
-  claim @ends_with(trail, result)
+inline fn Forest.last_link(self, trail: Trail) -> Link {
+  claim @link_at(trail) == result
 
   if trail >= @first_link { return @links[trail - @first_link] }
   visit = @visits[trail]
@@ -182,14 +197,14 @@ pub inline fn Trails.add_route(
 }
 
 // A path from a root to an object, as it was at the collection that reported it.
-pub type Path { trails: Frozen<Trails>, trail: Trail }
-  claim @trails.is_finished() and @trails.end_of(@trail) != null
+pub type Path { forest: Frozen<Forest>, trail: Trail, trails: ProofOnly<Trails> }
+  claim @forest.is_made_from(@trails) and @trails.end_of(@trail) != null
 
-pub fn path_of(trails: Frozen<Trails>, trail: Trail) -> Path {
-  proved require trails.is_finished() and trails.end_of(trail) != null
+pub fn path_of(forest: Frozen<Forest>, trail: Trail, trails: ProofOnly<Trails>) -> Path {
+  proved require forest.is_made_from(trails) and trails.end_of(trail) != null
   claim result.is_trail(trails, trail)
 
-  Path { trails, trail }
+  Path { forest, trail, trails }
 }
 
 internal spec fn Path.is_trail(self, trails: Trails, trail: Int) -> Bool {
@@ -214,7 +229,7 @@ internal spec fn Path.objects(self) -> [Slot] { @trails.objects_on(@trail) }
 pub fn Path.object(self) -> Object {
   claim result.slot == @end() and @trails.memory.holds(result)
 
-  @trails.last_link(@trail).object
+  @forest.last_link(@trail).object
 }
 
 // From the first step to the last.
@@ -228,6 +243,7 @@ fn Path.links(self) -> List<Link> {
 
   var links = List<Link>(), trail = @trail
   while trail != start {
+    invariant trail < @trails.ends.size
     invariant every at, link in links {
       follows(link, links.get(at + 1)?.object.slot else @trails.end_of(trail), @trails.memory)
     }
@@ -244,7 +260,8 @@ fn Path.links(self) -> List<Link> {
       trail == @trail
     }
 
-    link = @trails.last_link(trail)
+    link = @forest.last_link(trail)
+    prove @trails.ends_with(trail, link)
     links.push(link)
     trail = link.previous
   }
@@ -268,9 +285,9 @@ pub fn Path.steps(self) -> List<Step> {
 
   links = @links()
   steps = List.filled_by(links.size, at => Step {
-    label: @trails.label(links, at),
+    label: @label(links, at),
     object: links[at].object,
-    type_name: @trails.types.key_at(links[at].type_number),
+    type_name: @forest.types[links[at].type_number].key,
   })
 
   prove every at, step in steps {
@@ -308,15 +325,15 @@ pub spec fn look_up(label: Label, memory: Store, holder: Slot) -> Object? {
   }
 }
 
-fn Trails.label(self, links: [Link], at: Size) -> Label {
-  claim if @is_finished()
-      and (every k, link in links { follows(link, holder_of(links, k), @memory) }) {
-    links.get(at) is some(link) and is_label_of(result, @memory, holder_of(links, at), link.index)
+fn Path.label(self, links: [Link], at: Size) -> Label {
+  spec memory = @trails.memory
+  claim if (every k, link in links { follows(link, holder_of(links, k), memory) }) {
+    links.get(at) is some(link) and is_label_of(result, memory, holder_of(links, at), link.index)
   }
 
   index = links[at].index
-  if at == 0 { return :root(@root_names[index]) }
-  fields = @types.value_at(links[at - 1].type_number)
+  if at == 0 { return :root(@forest.root_names[index]) }
+  fields = @forest.types[links[at - 1].type_number].value
   if index < fields.size { :field(fields[index]) } else { :item(index - fields.size) }
 }
 
@@ -337,9 +354,9 @@ pub Path is Shown {
     links = @links()
     var text = "", at = 0
     while at < links.size {
-      label = @trails.label(links, at)
+      label = @label(links, at)
       var end = at + 1
-      while end < links.size and (repeats_cell(links, end) or @trails.label(links, end) == label) {
+      while end < links.size and (repeats_cell(links, end) or @label(links, end) == label) {
         end += 1
       }
 
