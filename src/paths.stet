@@ -40,9 +40,10 @@ pub data Step { label: Label, object: Object, type_name: Text }
 pub type Trail = Size
 
 // The trail that has no steps, from which all the others start.
-const start: Trail = roots_visit
+pub const start: Trail = roots_visit
 
-data Link { previous: Trail, index: u32, type_number: u32, object: Object }
+// A trail's last step. The index says which root it follows, or which cell of the previous object.
+pub data Link { previous: Trail, index: u32, type_number: u32, object: Object }
 
 // The paths of one collection. It has its own copy of all that they need, so that a path doesn't
 // change when the heap does. It has no `ProofOnly` field, so that two can be compared.
@@ -132,7 +133,10 @@ pub fn Trails.extend(edit self, memory: Store, previous: Trail, index: u32, targ
   @first_link + @links.size - 1
 }
 
-inline fn Forest.last_link(self, trail: Trail) -> Link {
+// The trails are numbered from the start, and each comes after the one that it continues.
+pub fn Forest.trail_count(self) -> Size { @first_link + @links.size }
+
+pub inline fn Forest.last_link(self, trail: Trail) -> Link {
   claim @link_at(trail) == result
 
   if trail >= @first_link { return @links[trail - @first_link] }
@@ -197,7 +201,11 @@ pub inline fn Trails.add_route(
 }
 
 // A path from a root to an object, as it was at the collection that reported it.
-pub type Path { forest: Frozen<Forest>, trail: Trail, trails: ProofOnly<Trails> }
+pub type Path {
+  internal readonly forest: Frozen<Forest>,
+  internal readonly trail: Trail,
+  trails: ProofOnly<Trails>,
+}
   claim @forest.is_made_from(@trails) and @trails.end_of(@trail) != null
 
 pub fn path_of(forest: Frozen<Forest>, trail: Trail, trails: ProofOnly<Trails>) -> Path {
