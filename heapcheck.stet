@@ -18,6 +18,7 @@ import ./src/report
 import ./src/scans { Scans, Uncounted }
 import ./src/slots { Slot, SlotSet }
 import ./src/store { Store }
+import ./src/summary
 
 pub type Object = store.Object
 pub type Type = store.Type
@@ -28,6 +29,8 @@ pub type AssertionId = assertions.AssertionId
 pub type Report = report.Report
 pub type Failure = report.Failure
 pub type Way = report.Way
+pub type Summary = summary.Summary
+pub type Group = summary.Group
 pub type Path = paths.Path
 pub type Step = paths.Step
 pub type Label = paths.Label

@@ -3,6 +3,7 @@
 import ./assertions { Assertion, AssertionId }
 import ./paths { Path }
 import ./store { Store }
+import ./summary { Summary, summary_of }
 
 // How an assertion failed. An ownership assertion can fail in two ways, and each other kind in one.
 pub type Way = not_dead | shared | reached_around_owner | outlived_owner | over_limit
@@ -56,25 +57,34 @@ pub data Report {
   rescanned_count: Size,
 }
 
-// One leak can break a million assertions, so text shows only this many failures of a report, or
-// paths of a failure, and counts the rest. The lists themselves are always whole.
-const shown_count = 20
+// Groups the failures by what holds their objects, so that a large leak doesn't hide a small one.
+pub fn Report.summary(self) -> Summary uses nothing { summary_of(self) }
 
 pub Failure is Shown {
   fn text(self) -> Text {
-    var text = "{@message}:"
-    for path in @paths.first_items(shown_count) { text.add("\n  {path}") }
-    if @paths.size > shown_count { text.add("\n  and {@paths.size - shown_count} more") }
-    text
+    "{@message}:" + shown_lines(@paths, indent: "  ", path => "{path}")
   }
 }
 
 pub Report is Shown {
   fn text(self) -> Text {
-    failed = @failures.size.with_noun("assertion", "assertions")
-    var text = "{@live_count} live, {@freed_count} freed, {failed} failed"
-    for failure in @failures.first_items(shown_count) { text.add("\n{failure}") }
-    if @failures.size > shown_count { text.add("\nand {@failures.size - shown_count} more") }
-    text
+    heading_of(self) + shown_lines(@failures, indent: "", failure => "{failure}")
   }
+}
+
+pub fn heading_of(report: Report) -> Text {
+  failed = report.failures.size.with_noun("assertion", "assertions")
+  "{report.live_count} live, {report.freed_count} freed, {failed} failed"
+}
+
+// One leak can break a million assertions, so text shows only this many of a list's items, and
+// counts the rest. The lists themselves are always whole.
+const shown_count = 20
+
+// Each line comes after a line break.
+pub fn shown_lines<T>(items: [T], indent: Str, text_of: fn(T) -> Text) -> Text {
+  var text = ""
+  for item in items.first_items(shown_count) { text.add("\n{indent}{text_of(item)}") }
+  if items.size > shown_count { text.add("\n{indent}and {items.size - shown_count} more") }
+  text
 }
