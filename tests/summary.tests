@@ -69,6 +69,29 @@ test "the broken limits on one type are one group, which divides its instances b
     == [sessions[1..], sessions[..1]]
 }
 
+test "a failure is behind the first object on its path that should be dead" {
+  var heap = ObjectHeap.new()
+  session = make(edit heap, 1, "Session", ["buffer"])[0]
+  buffers = make(edit heap, 3, "Buffer", ["next"])
+  heap.set_root("current", session)
+  link(edit heap, session, "buffer", buffers[0])
+  link(edit heap, buffers[0], "next", buffers[1])
+  heap.set_root("spare", buffers[2])
+  ids = [buffers[2], buffers[2], buffers[1], buffers[0], session].map(o => heap.assert_dead(o))
+  summary = heap.collect().summary()
+  expect "{summary}" == """
+    4 live, 0 freed, 5 assertions failed
+    1x Session#1 should be dead, but is still reachable:
+      current
+      and 2 more reached through these
+    2x Buffer#4 should be dead, but is still reachable:
+      spare
+    """
+
+  expect summary.groups.map(group => ids_of(group.failures)) == [ids[4..], ids[..2]]
+  expect summary.groups.map(group => ids_of(group.behind)) == [ids[2..4], ids[..0]]
+}
+
 test "a step within one type only counts if it's the last" {
   var heap = ObjectHeap.new()
   nodes = make(edit heap, 3, "Node", ["left", "right", "value"])
