@@ -2,7 +2,7 @@
 SPEC.md's claims about the heap are called assertions here, since `claim` is a word of Stet's.
 
 ## Open questions
-- **Should failures from different collections share a group?** A `Report` is plain data, so I can join several reports' failures into one. Its summary groups each collection's failures apart, unless those collections recorded the very same paths, since a limit's instances and what's behind what can differ between them. So a leak that lasts through two collections may have two groups.
+- **Should one summary cover several collections, or several heaps?** A `Report` is plain data, so I can join other reports' failures to it. Its summary groups each collection's failures apart, since a limit's instances and what's behind what can differ between them. So a leak that lasts through two collections has two groups. Collections are told apart by their number in their heap, so failures from different heaps mustn't be joined: as with handles, one may be taken for another. Ruling that out would take a read-only `failures`, or more work in every collection.
 
 ## Rules that must always hold
 1. A collection frees exactly the objects that I can't reach from a root, and leaves the others as they were. Making an assertion never changes which those are.

@@ -35,7 +35,7 @@ pub type Path = paths.Path
 pub type Step = paths.Step
 pub type Label = paths.Label
 
-pub type ObjectHeap { memory: Store, asserted: Assertions }
+pub type ObjectHeap { memory: Store, asserted: Assertions, collection_count: Size = 0 }
   claim @asserted.is_in_order()
   // No assertion passes to the next object in its subject's slot, or in an attached owner's.
   claim @asserted.are_about(@memory) and @asserted.have_owners_in(@memory)
@@ -391,7 +391,8 @@ fn ObjectHeap.collect_noting_scans(edit self) -> Report {
     live,
     broken,
   )
-  failures = checking.find_failures(@memory, marks, owners, @asserted)
+  @collection_count += 1
+  failures = checking.find_failures(@memory, marks, owners, @asserted, @collection_count)
   proof listed_verdicts_are_enough(old self, self, failures)
   Report {
     failures,

@@ -7,7 +7,7 @@ import ./assertions { Assertion, Assertions, Entry }
 import ./flags
 import ./marking { Marks, VisitId, is_swept_by, roots_visit }
 import ./ownership { Ownership, Route }
-import ./paths { Forest, KnownTrails, Path, Trail, Trails }
+import ./paths { KnownTrails, Path, Trail, Trails }
 import ./private_trees { Source }
 import ./reachability { Snapshot }
 import ./report { Failure, Way, is_shown_in, way_of }
@@ -48,6 +48,7 @@ pub fn find_failures(
   take marks: Marks,
   take owners: Ownership,
   asserted: Assertions,
+  collection: Size,
 ) -> List<Failure> {
   proved require marks.is_complete() and is_swept_by(memory, marks) and owners.has_all_of(marks)
   proved require asserted.is_in_order() and asserted.owners == marks.asserted_owners
@@ -66,15 +67,14 @@ pub fn find_failures(
   if entries.all(entry => is_kept_limit(memory, entry.assertion)) { return [] }
   instances = logged_instances(memory, edit marks, asserted.owners, entries)
   has_many_paths = instances.map((_, visits) => visits.size).sum() > memory.slot_count() / 8
-  trails = Trails.new(memory, marks, keeps_log: has_many_paths)
+  trails = Trails.new(memory, marks, collection, keeps_log: has_many_paths)
   var checker = Checker { memory, marks, owners, trails }
   refuted = checker.refute_all(entries)
   if refuted.is_empty() { return [] }
   by_type = checker.trails_to_instances(instances)
   unfinished = take checker.trails
   spec failed = refuted.map(found => found.entry)
-  added: ProofOnly<Trails> = proof_only(unfinished)
-  failures = failures_of(refuted, by_type, unfinished.finish(memory, marks), added)
+  failures = failures_of(refuted, by_type, unfinished.finish(memory, marks))
   prove failures.map(failure => entry_of(failure)) == failed
   failures
 }
@@ -105,10 +105,9 @@ inline fn Checker.refute_all(edit self, entries: [Entry]) -> List<Refuted> {
 inline fn failures_of(
   take refuted: List<Refuted>,
   by_type: InstanceTrails,
-  forest: Frozen<Forest>,
-  trails: ProofOnly<Trails>,
+  trails: Frozen<Trails>,
 ) -> List<Failure> {
-  proved require forest.is_made_from(trails) and lead_to_instances(by_type, trails)
+  proved require trails.is_finished() and lead_to_instances(by_type, trails)
   proved require every found in refuted {
     shows(found.evidence.trails, found.entry.assertion, trails)
   }
@@ -117,7 +116,7 @@ inline fn failures_of(
   claim result.size == refuted.size
     and every at, failure in result { reports(failure, refuted[at]) }
 
-  shared = paths_to_instances(by_type, forest, trails)
+  shared = paths_to_instances(by_type, trails)
   var failures = List<Failure>()
   for Refuted { entry, evidence } in take refuted {
     invariant every failure in failures { is_shown_in(failure, trails.memory) }
@@ -130,7 +129,7 @@ inline fn failures_of(
       paths: if entry.assertion is :at_most(of, _) {
         shared.get(of.number) else panic("each broken limit's instances were found")
       } else {
-        paths_of(evidence.trails, forest, trails)
+        paths_of(evidence.trails, trails)
       },
     })
   }
@@ -140,28 +139,22 @@ inline fn failures_of(
 
 fn paths_to_instances(
   by_type: InstanceTrails,
-  forest: Frozen<Forest>,
-  trails: ProofOnly<Trails>,
+  trails: Frozen<Trails>,
 ) -> Map<u32, Frozen<List<Path>>> {
-  proved require forest.is_made_from(trails) and lead_to_instances(by_type, trails)
+  proved require trails.is_finished() and lead_to_instances(by_type, trails)
   claim are_paths_by_type(result, by_type, trails)
 
   var shared = Map<u32, Frozen<List<Path>>>()
-  for number, found in by_type { shared[number] = paths_of(found, forest, trails) }
+  for number, found in by_type { shared[number] = paths_of(found, trails) }
 
   shared
 }
 
-inline fn paths_of(
-  found: [Trail],
-  forest: Frozen<Forest>,
-  trails: ProofOnly<Trails>,
-) -> Frozen<List<Path>> {
-  proved require forest.is_made_from(trails)
-    and every trail in found { trails.end_of(trail) != null }
+inline fn paths_of(found: [Trail], trails: Frozen<Trails>) -> Frozen<List<Path>> {
+  proved require trails.is_finished() and every trail in found { trails.end_of(trail) != null }
   claim are_paths_of(result, found, trails)
 
-  Frozen.of(found.map(trail => paths.path_of(forest, trail, trails)))
+  Frozen.of(found.map(trail => paths.path_of(trails, trail)))
 }
 
 fn is_kept_limit(memory: Store, assertion: Assertion) -> Bool {

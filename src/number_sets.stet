@@ -22,6 +22,8 @@ pub fn NumberSets.new() -> NumberSets {
 
 // Returns the set that has this number too. The old set stays as it was.
 pub fn NumberSets.add(edit self, set: SetId, number: Size) -> SetId {
+  claim terminates
+
   var node = copy @nodes.key_at(set)
   if number < 64 {
     node.bits |= u64(1) << number

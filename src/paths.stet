@@ -36,7 +36,7 @@ fn needs_quotes(byte: u8) -> Bool { byte is not '!'..='~' or `.[]()"`.has(byte) 
 // A reference, and the object that it leads to.
 pub data Step { label: Label, object: Object, type_name: Text }
 
-// A path that's stored in a Trails or a Forest, as the position of its last link.
+// A path that's stored in a Trails, as the position of its last link.
 pub type Trail = Size
 
 // The trail that has no steps, from which all the others start.
@@ -45,25 +45,19 @@ pub const start: Trail = roots_visit
 // A trail's last step. The index says which root it follows, or which cell of the previous object.
 pub data Link { previous: Trail, index: u32, type_number: u32, object: Object }
 
-// The paths of one collection. It has its own copy of all that they need, so that a path doesn't
-// change when the heap does. It has no `ProofOnly` field, so that two can be compared.
+// It has its own copy of all that it needs, so that a path doesn't change when the heap does.
 //
 // If there are many paths, it's quicker to keep marking's whole log than to copy links out of it.
 // The first trails are then the visits, and the links are numbered after them.
-pub type Forest {
-  first_link: Trail,
-  links: List<Link>,
-  visits: List<Visit> = [],
-  headers: Headers = Headers.new(),
-  // Each type's name and the names of its fields.
-  pub readonly types: List<MapEntry<Text, List<Text>>>,
-  pub readonly root_names: List<Text>,
-}
-
-// A Forest whose paths are still being added.
 pub type Trails {
+  // Which of its heap's collections they're from.
+  pub readonly collection: Size,
   first_link: Trail,
   links: List<Link> = [],
+  visits: List<Visit> = [],
+  headers: Headers = Headers.new(),
+  pub readonly types: Map<Text, List<Text>> = Map(),
+  pub readonly root_names: List<Text> = [],
   // The heap as it was at the collection, the object and the reference that each trail ends in,
   // and the objects on each.
   pub readonly memory: ProofOnly<Store>,
@@ -76,11 +70,12 @@ pub type Trails {
   claim every trail, slot in @ends { (slot == null) == (trail == start) }
   claim every at, link in @links { @ends_with(@first_link + at, link) }
 
-pub fn Trails.new(memory: Store, marks: Marks, keeps_log: Bool) -> Trails {
+pub fn Trails.new(memory: Store, marks: Marks, collection: Size, keeps_log: Bool) -> Trails {
   claim identical(result.memory, memory) and result.are_of(marks)
 
   first_link = if keeps_log { marks.visits.size } else { start + 1 }
   Trails {
+    collection,
     first_link,
     memory: proof_only(memory),
     ends: proof_only(range_list(0, first_link).map(visit => marks.slot_at(visit))),
@@ -94,25 +89,17 @@ pub fn Trails.new(memory: Store, marks: Marks, keeps_log: Bool) -> Trails {
 pub fn Trails.has_whole_log(self) -> Bool { @first_link > start + 1 }
 
 // Takes what the paths will need from the collection, once they've all been added.
-pub fn Trails.finish(take self, memory: Store, take marks: Marks) -> Frozen<Forest> {
+pub fn Trails.finish(take self, memory: Store, take marks: Marks) -> Frozen<Trails> {
   proved require identical(@memory, memory)
     and @are_of(marks)
     and marking.is_swept_by(memory, marks)
-  claim result.is_made_from(old self)
+  claim result.is_finished() and identical(result.memory, memory)
+  claim result.ends == @ends and result.last_references == @last_references
+  claim result.objects == @objects
 
-  keeps_log = @has_whole_log()
-  var forest = Forest {
-    first_link: @first_link,
-    links: @links,
-    types: memory.types.entry_list(),
-    root_names: memory.roots.keys(),
-  }
-
-  if keeps_log {
-    (forest.visits, forest.headers) = (marks.into_visits(), memory.headers)
-  }
-
-  Frozen.of(forest)
+  (@types, @root_names) = (memory.types, memory.roots.keys())
+  if @has_whole_log() { (@visits, @headers) = (marks.into_visits(), memory.headers) }
+  Frozen.of(self)
 }
 
 // Adds a step to a trail. The index says which root it follows, or which cell of the last object.
@@ -134,10 +121,11 @@ pub fn Trails.extend(edit self, memory: Store, previous: Trail, index: u32, targ
 }
 
 // The trails are numbered from the start, and each comes after the one that it continues.
-pub fn Forest.trail_count(self) -> Size { @first_link + @links.size }
+pub fn Trails.count(self) -> Size { @first_link + @links.size }
 
-pub inline fn Forest.last_link(self, trail: Trail) -> Link {
-  claim @link_at(trail) == result
+pub inline fn Trails.last_link(self, trail: Trail) -> Link {
+  proved require @is_finished() and start < trail < @ends.size
+  claim @ends_with(trail, result)
 
   if trail >= @first_link { return @links[trail - @first_link] }
   visit = @visits[trail]
@@ -201,18 +189,14 @@ pub inline fn Trails.add_route(
 }
 
 // A path from a root to an object, as it was at the collection that reported it.
-pub type Path {
-  internal readonly forest: Frozen<Forest>,
-  internal readonly trail: Trail,
-  trails: ProofOnly<Trails>,
-}
-  claim @forest.is_made_from(@trails) and @trails.end_of(@trail) != null
+pub type Path { internal readonly trails: Frozen<Trails>, internal readonly trail: Trail }
+  claim @trails.is_finished() and @trails.end_of(@trail) != null
 
-pub fn path_of(forest: Frozen<Forest>, trail: Trail, trails: ProofOnly<Trails>) -> Path {
-  proved require forest.is_made_from(trails) and trails.end_of(trail) != null
+pub fn path_of(trails: Frozen<Trails>, trail: Trail) -> Path {
+  proved require trails.is_finished() and trails.end_of(trail) != null
   claim result.is_trail(trails, trail)
 
-  Path { forest, trail, trails }
+  Path { trails, trail }
 }
 
 internal spec fn Path.is_trail(self, trails: Trails, trail: Int) -> Bool {
@@ -237,7 +221,7 @@ internal spec fn Path.objects(self) -> [Slot] { @trails.objects_on(@trail) }
 pub fn Path.object(self) -> Object {
   claim result.slot == @end() and @trails.memory.holds(result)
 
-  @forest.last_link(@trail).object
+  @trails.last_link(@trail).object
 }
 
 // From the first step to the last.
@@ -251,7 +235,6 @@ fn Path.links(self) -> List<Link> {
 
   var links = List<Link>(), trail = @trail
   while trail != start {
-    invariant trail < @trails.ends.size
     invariant every at, link in links {
       follows(link, links.get(at + 1)?.object.slot else @trails.end_of(trail), @trails.memory)
     }
@@ -268,8 +251,7 @@ fn Path.links(self) -> List<Link> {
       trail == @trail
     }
 
-    link = @forest.last_link(trail)
-    prove @trails.ends_with(trail, link)
+    link = @trails.last_link(trail)
     links.push(link)
     trail = link.previous
   }
@@ -293,9 +275,9 @@ pub fn Path.steps(self) -> List<Step> {
 
   links = @links()
   steps = List.filled_by(links.size, at => Step {
-    label: @label(links, at),
+    label: @trails.label(links, at),
     object: links[at].object,
-    type_name: @forest.types[links[at].type_number].key,
+    type_name: @trails.types.key_at(links[at].type_number),
   })
 
   prove every at, step in steps {
@@ -333,15 +315,15 @@ pub spec fn look_up(label: Label, memory: Store, holder: Slot) -> Object? {
   }
 }
 
-fn Path.label(self, links: [Link], at: Size) -> Label {
-  spec memory = @trails.memory
-  claim if (every k, link in links { follows(link, holder_of(links, k), memory) }) {
-    links.get(at) is some(link) and is_label_of(result, memory, holder_of(links, at), link.index)
+fn Trails.label(self, links: [Link], at: Size) -> Label {
+  claim if @is_finished()
+      and (every k, link in links { follows(link, holder_of(links, k), @memory) }) {
+    links.get(at) is some(link) and is_label_of(result, @memory, holder_of(links, at), link.index)
   }
 
   index = links[at].index
-  if at == 0 { return :root(@forest.root_names[index]) }
-  fields = @forest.types[links[at - 1].type_number].value
+  if at == 0 { return :root(@root_names[index]) }
+  fields = @types.value_at(links[at - 1].type_number)
   if index < fields.size { :field(fields[index]) } else { :item(index - fields.size) }
 }
 
@@ -362,9 +344,9 @@ pub Path is Shown {
     links = @links()
     var text = "", at = 0
     while at < links.size {
-      label = @label(links, at)
+      label = @trails.label(links, at)
       var end = at + 1
-      while end < links.size and (repeats_cell(links, end) or @label(links, end) == label) {
+      while end < links.size and (repeats_cell(links, end) or @trails.label(links, end) == label) {
         end += 1
       }
 

@@ -2,9 +2,9 @@
 // numbered root that may be.
 
 import ./number_sets { NumberSets, SetId }
-import ./paths { Forest, Trail, start }
+import ./paths { Trail, Trails, start }
 
-// Two paths of one forest have the same shape exactly when these are equal.
+// Two paths of one collection have the same shape exactly when these are equal.
 pub type Shape { root: u32, between: SetId, last: u32 }
 
 Shape is Ordered
@@ -21,41 +21,39 @@ type Parts {
 
 // The shape of each trail, which comes from that of the trail that it continues. The start has no
 // steps, so its entry means nothing.
-pub fn shapes_of(forest: Forest) -> List<Shape> {
+pub fn shapes_of(trails: Trails) -> List<Shape> {
   var parts = Parts {}
   var shapes: List<Shape> = [Shape { root: 0, between: number_sets.empty, last: 0 }]
-  for trail in start + 1..forest.trail_count() {
-    shapes.push(parts.shape_of(forest, trail, shapes))
-  }
+  for trail in start + 1..trails.count() { shapes.push(parts.shape_of(trails, trail, shapes)) }
 
   shapes
 }
 
-fn Parts.shape_of(edit self, forest: Forest, trail: Trail, earlier: [Shape]) -> Shape {
-  link = forest.last_link(trail)
-  last = u32(@kinds.position_or_insert(last_kind(forest, trail), ()))
+fn Parts.shape_of(edit self, trails: Trails, trail: Trail, earlier: [Shape]) -> Shape {
+  link = trails.last_link(trail)
+  last = u32(@kinds.position_or_insert(last_kind(trails, trail), ()))
   if link.previous == start {
-    root = @roots.position_or_insert(without_numbers(forest.root_names[link.index]), ())
+    root = @roots.position_or_insert(without_numbers(trails.root_names[link.index]), ())
     return Shape { root: u32(root), between: number_sets.empty, last }
   }
 
   before = earlier[link.previous]
-  if not changes_type(forest, link.previous) { return Shape { ..before, last } }
+  if not changes_type(trails, link.previous) { return Shape { ..before, last } }
   Shape { root: before.root, between: @kind_sets.add(before.between, before.last), last }
 }
 
 // It's none if the trail is only a root.
-fn last_kind(forest: Forest, trail: Trail) -> Kind? {
-  link = forest.last_link(trail)
+fn last_kind(trails: Trails, trail: Trail) -> Kind? {
+  link = trails.last_link(trail)
   if link.previous == start { return none }
-  holder = forest.last_link(link.previous).type_number
-  Kind { holder, field: u32(min(Int(link.index), forest.types[holder].value.size)) }
+  holder = trails.last_link(link.previous).type_number
+  Kind { holder, field: u32(min(Int(link.index), trails.types.value_at(holder).size)) }
 }
 
 // Whether a trail's last step leads from an object to one of another type.
-fn changes_type(forest: Forest, trail: Trail) -> Bool {
-  link = forest.last_link(trail)
-  link.previous != start and forest.last_link(link.previous).type_number != link.type_number
+fn changes_type(trails: Trails, trail: Trail) -> Bool {
+  link = trails.last_link(trail)
+  link.previous != start and trails.last_link(link.previous).type_number != link.type_number
 }
 
 // Replaces each run of ASCII digits with 0.

@@ -23,7 +23,7 @@ fn are_alike(first: Str, second: Str) -> Bool {
   }
 
   [a, b] = heap.collect().failures.map(failure => failure.paths[0]) else panic("both are reachable")
-  shapes = shapes_of(a.forest)
+  shapes = shapes_of(a.trails)
   shapes[a.trail] == shapes[b.trail]
 }
 

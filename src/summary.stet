@@ -1,6 +1,6 @@
 // Groups a report's failures by what holds their objects. It goes only by the report's paths.
 
-import ./paths { Forest, Path, Trail, start }
+import ./paths { Path, Trail, Trails, start }
 import ./report { Failure, Report, Way, shown_lines }
 import ./shapes { Shape, shapes_of }
 
@@ -46,14 +46,9 @@ pub Group is Shown {
   }
 }
 
-// One collection's paths. A report has just one, unless its caller has added another's failures.
-data Collection {
-  forest: Frozen<Forest>,
-  // These two are by trail. A trail's leader goes as far as the first object on it that failed to
-  // be dead, and is the start if none did.
-  shapes: List<Shape>,
-  leaders: List<Trail>,
-}
+// What's known of each trail of one collection. A trail's leader goes as far as the first object on
+// it that failed to be dead, and is the start if none did.
+data Survey { shapes: List<Shape>, leaders: List<Trail> }
 
 // What the failures of one group have in common. A limit's has no shapes.
 data Cause { collection: Size, way: Way, type_number: u32, shapes: (Shape, Shape)? }
@@ -63,79 +58,61 @@ data Member { at: Size, cause: Cause, is_behind: Bool }
 
 pub fn summary_of(whole: Report) -> Summary {
   failures = whole.failures[..]
-  (forests, numbers) = forests_of(failures)
-  collections = collections_of(forests, numbers, failures)
+  surveys = surveys_of(failures)
   members = List.filled_by(failures.size, at => {
-    collections[numbers[at]].member(numbers[at], failures[at], at)
+    surveys[collection_of(failures[at])].member(failures[at], at)
   })
 
   var groups = members.group_by(member => member.cause).values()
   groups.sort_by(group => (-group.size, first_own(group).at))
   Summary {
     heading: report.heading_of(whole),
-    groups: groups.map(group => group_of(group, failures, collections)),
+    groups: groups.map(group => surveys[group[0].cause.collection].group(group, failures)),
   }
 }
 
-// Also returns the position of each failure's forest.
-fn forests_of(failures: [Failure]) -> (List<Frozen<Forest>>, List<Size>) {
-  var forests = List<Frozen<Forest>>(), numbers = List<Size>()
-  for at, failure in failures {
-    // Comparing a Frozen with itself takes no time, but comparing it with its equal may be slow.
-    forest = failure.paths[0].forest
-    if at > 0 and forest == failures[at - 1].paths[0].forest {
-      numbers.push(numbers[at - 1])
-    } else if forests.find(forest) is some(number) {
-      numbers.push(number)
-    } else {
-      numbers.push(forests.size)
-      forests.push(forest)
+// A report's failures are all from one collection, unless its caller has added others.
+fn collection_of(failure: Failure) -> Size { failure.paths[0].trails.collection }
+
+fn surveys_of(failures: [Failure]) -> Map<Size, Survey> {
+  var surveys = Map<Size, Survey>()
+  positions = List.filled_by(failures.size, at => at)
+  for collection, found in positions.group_by(at => collection_of(failures[at])) {
+    trails = failures[found[0]].paths[0].trails
+    not_dead =
+      found.filter(at => failures[at].way is :not_dead).map(at => failures[at].paths[0].trail)
+    surveys[collection] = Survey {
+      shapes: shapes_of(trails),
+      leaders: leaders_of(trails, not_dead),
     }
   }
 
-  (forests, numbers)
-}
-
-fn collections_of(
-  forests: [Frozen<Forest>],
-  numbers: [Size],
-  failures: [Failure],
-) -> List<Collection> {
-  var not_dead = List.filled(forests.size, List<Trail>())
-  for at, failure in failures {
-    if failure.way is :not_dead { not_dead[numbers[at]].push(failure.paths[0].trail) }
-  }
-
-  List.filled_by(forests.size, number => Collection {
-    forest: forests[number],
-    shapes: shapes_of(forests[number]),
-    leaders: leaders_of(forests[number], not_dead[number]),
-  })
+  surveys
 }
 
 // Every not-dead failure has the path that marking took. So if one passes through another's object,
 // it continues that one's trail.
-fn leaders_of(forest: Forest, not_dead: [Trail]) -> List<Trail> {
-  var leaders = List.filled(forest.trail_count(), start)
+fn leaders_of(trails: Trails, not_dead: [Trail]) -> List<Trail> {
+  var leaders = List.filled(trails.count(), start)
   for trail in not_dead { leaders[trail] = trail }
   for trail in start + 1..leaders.size {
-    earlier = leaders[forest.last_link(trail).previous]
+    earlier = leaders[trails.last_link(trail).previous]
     if earlier != start { leaders[trail] = earlier }
   }
 
   leaders
 }
 
-fn Collection.member(self, number: Size, failure: Failure, at: Size) -> Member {
-  first = trail_of(failure, failure.paths[0])
-  last = trail_of(failure, failure.paths[failure.paths.size - 1])
-  leader = @leaders[first]
-  is_behind = failure.way is :not_dead and leader != first
-  (one, other) = if is_behind { (leader, leader) } else { (first, last) }
+fn Survey.member(self, failure: Failure, at: Size) -> Member {
+  first = failure.paths[0]
+  last = failure.paths[failure.paths.size - 1]
+  leader = @leaders[first.trail]
+  is_behind = failure.way is :not_dead and leader != first.trail
+  (one, other) = if is_behind { (leader, leader) } else { (first.trail, last.trail) }
   cause = Cause {
-    collection: number,
+    collection: collection_of(failure),
     way: failure.way,
-    type_number: @forest.last_link(one).type_number,
+    type_number: first.trails.last_link(one).type_number,
     shapes: if failure.way is :over_limit { none } else { in_order(@shapes[one], @shapes[other]) },
   }
 
@@ -147,28 +124,22 @@ fn in_order(a: Shape, b: Shape) -> (Shape, Shape) {
   if a < b { (a, b) } else { (b, a) }
 }
 
-fn trail_of(failure: Failure, path: Path) -> Trail {
-  require path.forest == failure.paths[0].forest
-
-  path.trail
-}
-
 fn first_own(members: [Member]) -> Member {
   members.first_where(member => not member.is_behind) else panic("a leader is in its own group")
 }
 
-fn group_of(members: [Member], failures: [Failure], collections: [Collection]) -> Group {
-  first = first_own(members)
+fn Survey.group(self, members: [Member], failures: [Failure]) -> Group {
   Group {
     failures: members.filter(member => not member.is_behind).map(member => failures[member.at]),
     behind: members.filter(member => member.is_behind).map(member => failures[member.at]),
-    shapes: collections[first.cause.collection].instances_by_shape(failures[first.at]),
+    shapes: @instances_by_shape(failures[first_own(members).at]),
   }
 }
 
-fn Collection.instances_by_shape(self, failure: Failure) -> List<List<Path>> {
+// The broken limits on one type share their paths, so this is only done for the first of them.
+fn Survey.instances_by_shape(self, failure: Failure) -> List<List<Path>> {
   if failure.way is not :over_limit { return [] }
-  var by_shape = failure.paths.group_by(path => @shapes[trail_of(failure, path)]).values()
+  var by_shape = failure.paths.group_by(path => @shapes[path.trail]).values()
   by_shape.sort_by(alike => -alike.size)
   by_shape
 }

@@ -95,25 +95,20 @@ spec fn follows(link: Link, holder: Slot, memory: Store) -> Bool {
 
 spec fn holder_of(links: [Link], at: Int) -> Slot { links.get(at - 1)?.object.slot else null }
 
-// A trail's last link, whether that's among the links or in the log.
-spec fn Forest.link_at(self, trail: Int) -> Link? {
-  if trail >= @first_link { return @links.get(trail - @first_link) }
-  visit = try @visits.get(trail)
-  if not @headers.is_occupied(visit.slot) { return none }
-  Link {
-    previous: visit.via.holder,
-    index: visit.via.index,
-    type_number: u32(@headers.type_at(visit.slot)),
-    object: store.handle_in(@headers, visit.slot),
-  }
-}
-
-// It has each of these trails, and the names that they need.
-pub spec fn Forest.is_made_from(self, trails: Trails) -> Bool {
-  @types == trails.memory.types.entry_list()
-    and @root_names == trails.memory.roots.keys()
-    and every trail in 1..trails.ends.size {
-      @link_at(trail) is some(link) and trails.ends_with(trail, link)
+// It has all that its paths need, whether they're in the links or in the log.
+pub spec fn Trails.is_finished(self) -> Bool {
+  identical(@types, @memory.types)
+    and @root_names == @memory.roots.keys()
+    and every trail in 1..@first_link {
+      @visits.get(trail) is some(visit)
+        and identical(@headers, @memory.headers)
+        and @headers.is_occupied(visit.slot)
+        and @ends_with(trail, Link {
+          previous: visit.via.holder,
+          index: visit.via.index,
+          type_number: u32(@headers.type_at(visit.slot)),
+          object: store.handle_in(@headers, visit.slot),
+        })
     }
 }
 
