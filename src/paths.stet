@@ -123,9 +123,12 @@ pub fn Trails.extend(edit self, memory: Store, previous: Trail, index: u32, targ
 // The trails are numbered from the start, and each comes after the one that it continues.
 pub fn Trails.count(self) -> Size { @first_link + @links.size }
 
+// It's finished, and this is one of its trails other than the start.
+pub spec fn Trails.has(self, trail: Int) -> Bool { @is_finished() and start < trail < @ends.size }
+
 pub inline fn Trails.last_link(self, trail: Trail) -> Link {
-  proved require @is_finished() and start < trail < @ends.size
-  claim @ends_with(trail, result)
+  proved require @has(trail)
+  claim @ends_with(trail, result) and @link_at(trail) == result
 
   if trail >= @first_link { return @links[trail - @first_link] }
   visit = @visits[trail]
@@ -217,6 +220,9 @@ internal spec fn Path.last_reference(self) -> Place? { @trails.last_reference(@t
 // The slots that its steps lead to.
 internal spec fn Path.objects(self) -> [Slot] { @trails.objects_on(@trail) }
 
+// The same as `steps`.
+pub spec fn Path.step_list(self) -> [Step] { @trails.steps_to(@trail) }
+
 // The object that the path ends at.
 pub fn Path.object(self) -> Object {
   claim result.slot == @end() and @trails.memory.holds(result)
@@ -227,7 +233,7 @@ pub fn Path.object(self) -> Object {
 // From the first step to the last.
 fn Path.links(self) -> List<Link> {
   claim every at, link in result { follows(link, holder_of(result, at), @trails.memory) }
-  claim holder_of(result, result.size) == @end()
+  claim holder_of(result, result.size) == @end() and result == @trails.links_to(@trail)
   claim every link in result { @objects().has(link.object.slot) }
   claim if result.last() is some(link) {
     @last_reference() == Place { holder: holder_of(result, result.size - 1), index: link.index }
@@ -239,6 +245,7 @@ fn Path.links(self) -> List<Link> {
       follows(link, links.get(at + 1)?.object.slot else @trails.end_of(trail), @trails.memory)
     }
 
+    invariant @trails.links_to(@trail) == @trails.links_to(trail) + links.reversed()
     invariant @trails.objects_on(trail).is_prefix_of(@objects())
     invariant every link in links { @objects().has(link.object.slot) }
     invariant if links.first() is some(link) {
@@ -263,6 +270,7 @@ fn Path.links(self) -> List<Link> {
 // The first step follows a root, and each of the others follows a field or an item.
 pub fn Path.steps(self) -> List<Step> {
   spec memory = @trails.memory
+  claim result == @step_list()
   claim can_follow(result, memory) and holder_before(result, result.size) == @end()
   claim every step in result { @objects().has(step.object.slot) }
   claim if result.last() is some(step) {

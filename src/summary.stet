@@ -93,6 +93,8 @@ fn surveys_of(failures: [Failure]) -> Map<Size, Survey> {
 // Every not-dead failure has the path that marking took. So if one passes through another's object,
 // it continues that one's trail.
 fn leaders_of(trails: Trails, not_dead: [Trail]) -> List<Trail> {
+  proved require trails.is_finished()
+
   var leaders = List.filled(trails.count(), start)
   for trail in not_dead { leaders[trail] = trail }
   for trail in start + 1..leaders.size {
@@ -112,11 +114,18 @@ fn Survey.member(self, failure: Failure, at: Size) -> Member {
   cause = Cause {
     collection: collection_of(failure),
     way: failure.way,
-    type_number: first.trails.last_link(one).type_number,
+    type_number: type_at_end(first.trails, one),
     shapes: if failure.way is :over_limit { none } else { in_order(@shapes[one], @shapes[other]) },
   }
 
   Member { at, cause, is_behind }
+}
+
+fn type_at_end(trails: Trails, trail: Trail) -> u32 {
+  require start < trail < trails.count()
+  proved require trails.is_finished()
+
+  trails.last_link(trail).type_number
 }
 
 // A sharing failure's two shapes may match in either order.

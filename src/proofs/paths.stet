@@ -95,6 +95,54 @@ spec fn follows(link: Link, holder: Slot, memory: Store) -> Bool {
 
 spec fn holder_of(links: [Link], at: Int) -> Slot { links.get(at - 1)?.object.slot else null }
 
+// A trail's last link, whether that's among the links or in the log. The start has none.
+pub spec fn Trails.link_at(self, trail: Int) -> Link? {
+  if trail >= @first_link { return @links.get(trail - @first_link) }
+  visit = try @visits.get(trail)
+  if trail == start or not @headers.is_occupied(visit.slot) { return none }
+  Link {
+    previous: visit.via.holder,
+    index: visit.via.index,
+    type_number: u32(@headers.type_at(visit.slot)),
+    object: store.handle_in(@headers, visit.slot),
+  }
+}
+
+pub spec fn Trails.links_to(self, trail: Size) -> [Link] {
+  decreases trail
+
+  if @link_at(trail) is some(link) and link.previous < trail {
+    @links_to(link.previous) + [link]
+  } else {
+    []
+  }
+}
+
+// The step that a link takes, after the link to its holder.
+pub spec fn Trails.step_of(self, holder: Link?, link: Link) -> Step {
+  label: Label = if holder is some(before) {
+    fields = @types.entry_list().get(before.type_number)?.value else []
+    if link.index < fields.size {
+      :field(fields[link.index])
+    } else {
+      :item(link.index - fields.size)
+    }
+  } else {
+    :root(@root_names.get(link.index) else "")
+  }
+
+  Step {
+    label,
+    object: link.object,
+    type_name: @types.entry_list().get(link.type_number)?.key else "",
+  }
+}
+
+pub spec fn Trails.steps_to(self, trail: Size) -> [Step] {
+  links = @links_to(trail)
+  range_list(0, links.size).map(at => @step_of(links.get(at - 1), links[at]))
+}
+
 // It has all that its paths need, whether they're in the links or in the log.
 pub spec fn Trails.is_finished(self) -> Bool {
   identical(@types, @memory.types)
