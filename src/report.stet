@@ -58,7 +58,16 @@ pub data Report {
 }
 
 // Groups the failures by what holds their objects, so that a large leak doesn't hide a small one.
-pub fn Report.summary(self) -> Summary uses nothing { summary_of(self) }
+pub fn Report.summary(self) -> Summary uses nothing {
+  // Each failure is in exactly one group, and each instance of a limit under exactly one shape.
+  claim every failure: Failure {
+    result.groups.sum(group => group.count_of(failure)) == @failures.count_of(failure)
+  }
+
+  claim every group in result.groups { group.has_every_instance() }
+
+  summary_of(self)
+}
 
 pub Failure is Shown {
   fn text(self) -> Text {

@@ -1,5 +1,7 @@
 // Groups a report's failures by what holds their objects. It goes only by the report's paths.
 
+part proofs/summary
+
 import ./paths { Path, Trail, Trails, start }
 import ./report { Failure, Report, Way, shown_lines }
 import ./shapes { Shape, shapes_of }
@@ -21,6 +23,18 @@ pub data Group {
   // Only a limit's group has these: the paths of each shape, oldest instance first. The shape with
   // most comes first, and ties go to the one with the oldest instance.
   shapes: List<List<Path>>,
+}
+
+pub spec fn Group.count_of(self, failure: Failure) -> Int {
+  @failures.count_of(failure) + @behind.count_of(failure)
+}
+
+// It has a failure of its own. If that's a limit, each of its paths is under exactly one shape.
+pub spec fn Group.has_every_instance(self) -> Bool {
+  first = @failures.first() else return false
+  first.way is not :over_limit or every path: Path {
+    @shapes.sum(alike => alike.count_of(path)) == first.paths.count_of(path)
+  }
 }
 
 pub Summary is Shown {
@@ -57,18 +71,51 @@ data Cause { collection: Size, way: Way, type_number: u32, shapes: (Shape, Shape
 data Member { at: Size, cause: Cause, is_behind: Bool }
 
 pub fn summary_of(whole: Report) -> Summary {
+  claim every failure: Failure {
+    result.groups.sum(group => group.count_of(failure)) == whole.failures.count_of(failure)
+  }
+
+  claim every group in result.groups { group.has_every_instance() }
+
   failures = whole.failures[..]
   surveys = surveys_of(failures)
   members = List.filled_by(failures.size, at => {
     surveys[collection_of(failures[at])].member(failures[at], at)
   })
 
-  var groups = members.group_by(member => member.cause).values()
-  groups.sort_by(group => (-group.size, first_own(group).at))
-  Summary {
-    heading: report.heading_of(whole),
-    groups: groups.map(group => surveys[group[0].cause.collection].group(group, failures)),
+  by_cause = in_groups(members, proof_only(whole.failures))
+  groups = by_cause.map(alike => surveys[alike[0].cause.collection].group(alike, failures))
+  prove every failure: Failure {
+    groups.sum(group => group.count_of(failure)) == failures.count_of(failure)
+  } by {
+    none_is_lost(groups, by_cause, members, failures, failure)
   }
+
+  Summary { heading: report.heading_of(whole), groups }
+}
+
+fn in_groups(members: [Member], failures: ProofOnly<List<Failure>>) -> List<List<Member>> {
+  claim every failure: Failure {
+    result.sum(alike => count_among(alike, failures, failure))
+      == count_among(members, failures, failure)
+  }
+
+  by_cause = members.group_by(member => member.cause)
+  var groups = by_cause.values()
+  prove every failure: Failure {
+    groups.sum(alike => count_among(alike, failures, failure))
+      == count_among(members, failures, failure)
+  } by {
+    sum_by_groups(
+      members,
+      member => member.cause,
+      by_cause,
+      member => Int(is_at(failures, member.at, failure)),
+    )
+  }
+
+  groups.sort_by(group => (-group.size, first_own(group).at))
+  groups
 }
 
 // A report's failures are all from one collection, unless its caller has added others.
@@ -106,6 +153,8 @@ fn leaders_of(trails: Trails, not_dead: [Trail]) -> List<Trail> {
 }
 
 fn Survey.member(self, failure: Failure, at: Size) -> Member {
+  claim result.at == at
+
   first = failure.paths[0]
   last = failure.paths[failure.paths.size - 1]
   leader = @leaders[first.trail]
@@ -138,17 +187,46 @@ fn first_own(members: [Member]) -> Member {
 }
 
 fn Survey.group(self, members: [Member], failures: [Failure]) -> Group {
+  claim every failure: Failure {
+    result.count_of(failure) == count_among(members, failures, failure)
+  }
+
+  claim result.has_every_instance()
+
+  // The broken limits on one type share their paths, so only the first one's are divided.
+  first = failures[first_own(members).at]
   Group {
     failures: members.filter(member => not member.is_behind).map(member => failures[member.at]),
     behind: members.filter(member => member.is_behind).map(member => failures[member.at]),
-    shapes: @instances_by_shape(failures[first_own(members).at]),
+    shapes: if first.way is :over_limit { by_shape(first.paths, @shapes) } else { [] },
   }
 }
 
-// The broken limits on one type share their paths, so this is only done for the first of them.
-fn Survey.instances_by_shape(self, failure: Failure) -> List<List<Path>> {
-  if failure.way is not :over_limit { return [] }
-  var by_shape = failure.paths.group_by(path => @shapes[path.trail]).values()
-  by_shape.sort_by(alike => -alike.size)
-  by_shape
+fn by_shape(instances: [Path], shapes: [Shape]) -> List<List<Path>> {
+  require every path in instances { path.trail < shapes.size }
+  claim every path: Path {
+    result.sum(alike => alike.count_of(path)) == instances.count_of(path)
+  }
+
+  found = instances.group_by(path => shapes[path.trail])
+  var lists = found.values()
+  prove every path: Path {
+    lists.sum(alike => alike.count_of(path)) == instances.count_of(path)
+  } by {
+    sum_by_groups(
+      instances,
+      other => shapes[other.trail],
+      found,
+      other => Int(identical(other, path)),
+    )
+    count_is_sum(instances, path)
+    prove every alike in lists {
+      alike.count_of(path) == alike.sum(other => Int(identical(other, path)))
+    } by {
+      count_is_sum(alike, path)
+    }
+  }
+
+  lists.sort_by(alike => -alike.size)
+  lists
 }
