@@ -302,6 +302,9 @@ pub fn ObjectHeap.collect(edit self) -> Report {
     }
   }
 
+  // All the claims on `Report.summary` apply to it.
+  claim report.are_found_together(result.failures)
+
   // Each says which way it failed.
   claim every failure in result.failures {
     failure.way == report.way_of(failure.assertion, @memory)
@@ -341,6 +344,7 @@ fn ObjectHeap.collect_noting_scans(edit self) -> Report {
   claim @memory.is_swept_from(old @memory)
   claim is_right_report(result.failures, old self) and keeps_live_assertions(self, old self)
   claim every failure in result.failures { report.is_shown_in(failure, @memory) }
+  claim report.are_found_together(result.failures)
   claim every failure in result.failures {
     failure.way == report.way_of(failure.assertion, @memory)
   }

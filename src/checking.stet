@@ -61,6 +61,7 @@ pub fn find_failures(
     failure.id == entry_of(failure).id() and is_shown_in(failure, memory)
   }
 
+  claim report.are_found_together(result)
   claim every failure in result { failure.way == way_of(failure.assertion, memory) }
 
   entries = asserted.listed[..]
@@ -113,12 +114,14 @@ inline fn failures_of(
   }
 
   claim every failure in result { is_shown_in(failure, trails.memory) }
+  claim report.are_all_in(result, trails)
   claim result.size == refuted.size
     and every at, failure in result { reports(failure, refuted[at]) }
 
   shared = paths_to_instances(by_type, trails)
   var failures = List<Failure>()
   for Refuted { entry, evidence } in take refuted {
+    invariant report.are_all_in(failures, trails)
     invariant every failure in failures { is_shown_in(failure, trails.memory) }
 
     failures.push(Failure {

@@ -203,7 +203,8 @@ pub fn path_of(trails: Frozen<Trails>, trail: Trail) -> Path {
 }
 
 internal spec fn Path.is_trail(self, trails: Trails, trail: Int) -> Bool {
-  @is_in(trails.memory)
+  identical(@trails.value, trails)
+    and @is_in(trails.memory)
     and @end() == trails.end_of(trail)
     and @last_reference() == trails.last_reference(trail)
     and @objects() == trails.objects_on(trail)

@@ -1,7 +1,7 @@
 // What a collection tells its caller.
 
 import ./assertions { Assertion, AssertionId }
-import ./paths { Path }
+import ./paths { Path, Trails }
 import ./store { Store }
 import ./summary { Summary, summary_of }
 
@@ -48,6 +48,19 @@ pub spec fn is_shown_in(failure: Failure, memory: Store) -> Bool {
   }
 }
 
+// Their paths all came from one collection.
+pub spec fn are_found_together(failures: [Failure]) -> Bool {
+  every failure in failures {
+    every path in failure.paths { are_all_in(failures, path.trails) }
+  }
+}
+
+pub spec fn are_all_in(failures: [Failure], trails: Trails) -> Bool {
+  every failure in failures {
+    every path in failure.paths { identical(path.trails.value, trails) }
+  }
+}
+
 pub data Report {
   // In the order that their assertions were made.
   failures: List<Failure>,
@@ -65,6 +78,11 @@ pub fn Report.summary(self) -> Summary uses nothing {
   }
 
   claim every group in result.groups { group.has_every_instance() }
+
+  // Paths of different shapes are never counted as alike.
+  claim if are_found_together(@failures) {
+    every group in result.groups { group.is_uniform() }
+  }
 
   summary_of(self)
 }

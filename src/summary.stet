@@ -4,7 +4,7 @@ part proofs/summary
 
 import ./paths { Path, Trail, Trails, start }
 import ./report { Failure, Report, Way, shown_lines }
-import ./shapes { Shape, shapes_of }
+import ./shapes { Shape, have_same_shape, shapes_of, tell_apart }
 
 pub data Summary {
   // The first line of the report's text.
@@ -34,6 +34,35 @@ pub spec fn Group.has_every_instance(self) -> Bool {
   first = @failures.first() else return false
   first.way is not :over_limit or every path: Path {
     @shapes.sum(alike => alike.count_of(path)) == first.paths.count_of(path)
+  }
+}
+
+// Its own failures are all alike, and so are the paths under each shape.
+pub spec fn Group.is_uniform(self) -> Bool {
+  (every a in @failures {
+    every b in @failures { fail_alike(a, b) }
+  }) and every alike in @shapes { are_all_alike(alike) }
+}
+
+// They failed in the same way, about the same type. Unless they're limits, their paths have the
+// same shapes, in either order.
+pub spec fn fail_alike(a: Failure, b: Failure) -> Bool {
+  a.way == b.way
+    and a.paths.first() is some(a_first)
+    and a.paths.last() is some(a_last)
+    and b.paths.first() is some(b_first)
+    and b.paths.last() is some(b_last)
+    and a_first.step_list().last()?.type_name == b_first.step_list().last()?.type_name
+    and (a.way is :over_limit
+      or (are_alike(a_first, b_first) and are_alike(a_last, b_last))
+      or (are_alike(a_first, b_last) and are_alike(a_last, b_first)))
+}
+
+pub spec fn are_alike(a: Path, b: Path) -> Bool { have_same_shape(a.step_list(), b.step_list()) }
+
+pub spec fn are_all_alike(all: [Path]) -> Bool {
+  every a in all {
+    every b in all { are_alike(a, b) }
   }
 }
 
@@ -76,6 +105,9 @@ pub fn summary_of(whole: Report) -> Summary {
   }
 
   claim every group in result.groups { group.has_every_instance() }
+  claim if report.are_found_together(whole.failures) {
+    every group in result.groups { group.is_uniform() }
+  }
 
   failures = whole.failures[..]
   surveys = surveys_of(failures)
@@ -83,7 +115,17 @@ pub fn summary_of(whole: Report) -> Summary {
     surveys[collection_of(failures[at])].member(failures[at], at)
   })
 
+  prove every member in members {
+    surveys.get(member.cause.collection) is some(survey) and survey.has_placed(member, failures)
+  }
+
   by_cause = in_groups(members, proof_only(whole.failures))
+  prove every alike in by_cause {
+    alike.first() is some(first)
+      and surveys.get(first.cause.collection) is some(survey)
+      and survey.has_gathered(alike, failures)
+  }
+
   groups = by_cause.map(alike => surveys[alike[0].cause.collection].group(alike, failures))
   prove every failure: Failure {
     groups.sum(group => group.count_of(failure)) == failures.count_of(failure)
@@ -98,6 +140,11 @@ fn in_groups(members: [Member], failures: ProofOnly<List<Failure>>) -> List<List
   claim every failure: Failure {
     result.sum(alike => count_among(alike, failures, failure))
       == count_among(members, failures, failure)
+  }
+
+  claim every alike in result {
+    alike.first() is some(first)
+      and every member in alike { members.has(member) and member.cause == first.cause }
   }
 
   by_cause = members.group_by(member => member.cause)
@@ -122,9 +169,13 @@ fn in_groups(members: [Member], failures: ProofOnly<List<Failure>>) -> List<List
 fn collection_of(failure: Failure) -> Size { failure.paths[0].trails.collection }
 
 fn surveys_of(failures: [Failure]) -> Map<Size, Survey> {
+  claim every _, survey in result { survey.suits(failures) }
+
   var surveys = Map<Size, Survey>()
   positions = List.filled_by(failures.size, at => at)
   for collection, found in positions.group_by(at => collection_of(failures[at])) {
+    invariant every _, survey in surveys { survey.suits(failures) }
+
     trails = failures[found[0]].paths[0].trails
     not_dead =
       found.filter(at => failures[at].way is :not_dead).map(at => failures[at].paths[0].trail)
@@ -153,7 +204,8 @@ fn leaders_of(trails: Trails, not_dead: [Trail]) -> List<Trail> {
 }
 
 fn Survey.member(self, failure: Failure, at: Size) -> Member {
-  claim result.at == at
+  claim result.at == at and result.cause.collection == collection_of(failure)
+  claim result.is_behind or @is_cause_of(result.cause, failure)
 
   first = failure.paths[0]
   last = failure.paths[failure.paths.size - 1]
@@ -173,6 +225,7 @@ fn Survey.member(self, failure: Failure, at: Size) -> Member {
 fn type_at_end(trails: Trails, trail: Trail) -> u32 {
   require start < trail < trails.count()
   proved require trails.is_finished()
+  claim trails.link_at(trail)?.type_number == result
 
   trails.last_link(trail).type_number
 }
@@ -192,20 +245,51 @@ fn Survey.group(self, members: [Member], failures: [Failure]) -> Group {
   }
 
   claim result.has_every_instance()
-
-  // The broken limits on one type share their paths, so only the first one's are divided.
-  first = failures[first_own(members).at]
-  Group {
-    failures: members.filter(member => not member.is_behind).map(member => failures[member.at]),
-    behind: members.filter(member => member.is_behind).map(member => failures[member.at]),
-    shapes: if first.way is :over_limit { by_shape(first.paths, @shapes) } else { [] },
+  claim if report.are_found_together(failures)
+      and @suits(failures)
+      and @has_gathered(members, failures) {
+    result.is_uniform()
   }
+
+  proof gathered_are_alike(self, members, failures)
+
+  (own, behind) = own_and_behind(members, failures)
+  Group {
+    // The broken limits on one type share their paths, so only the first one's are divided.
+    shapes: if own[0].way is :over_limit { by_shape(own[0].paths, @shapes) } else { [] },
+    failures: own,
+    behind,
+  }
+}
+
+fn own_and_behind(members: [Member], failures: [Failure]) -> (List<Failure>, List<Failure>) {
+  claim every failure: Failure {
+    result.0.count_of(failure) + result.1.count_of(failure)
+      == count_among(members, failures, failure)
+  }
+
+  claim every failure in result.0 {
+    any member in members { not member.is_behind and is_at(failures, member.at, failure) }
+  }
+
+  var own = List<Failure>(), behind = List<Failure>()
+  for member in members {
+    if member.is_behind { behind.push(failures[member.at]) } else { own.push(failures[member.at]) }
+  }
+
+  (own, behind)
 }
 
 fn by_shape(instances: [Path], shapes: [Shape]) -> List<List<Path>> {
   require every path in instances { path.trail < shapes.size }
   claim every path: Path {
     result.sum(alike => alike.count_of(path)) == instances.count_of(path)
+  }
+
+  claim if every a in instances {
+    every b in instances { is_told_from(a, b, shapes) }
+  } {
+    every alike in result { are_all_alike(alike) }
   }
 
   found = instances.group_by(path => shapes[path.trail])

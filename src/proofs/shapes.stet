@@ -98,7 +98,7 @@ spec fn name_of(trails: Trails, numbered: Kind?) -> NamedKind? {
 }
 
 // A trail's steps are those of the trail that it continues, and one more.
-proof fn steps_continue(trails: Trails, trail: Trail) {
+pub proof fn steps_continue(trails: Trails, trail: Trail) {
   spec steps = trails.steps_to(trail)
 
   require trails.has(trail)
