@@ -76,6 +76,7 @@ pub fn shapes_of(trails: Trails) -> List<Shape> {
   var parts = Parts {}
   var shapes: List<Shape> = [Shape { root: 0, between: number_sets.empty, last: 0 }]
   for trail in start + 1..trails.count() {
+    // The numbers in each shape so far still stand for that trail's root and kinds.
     invariant shapes.size == trail and parts.describe_all(shapes, trails)
 
     spec before = parts

@@ -120,11 +120,6 @@ pub fn summary_of(whole: Report) -> Summary {
   }
 
   by_cause = in_groups(members, proof_only(whole.failures))
-  prove every alike in by_cause {
-    alike.first() is some(first)
-      and surveys.get(first.cause.collection) is some(survey)
-      and survey.has_gathered(alike, failures)
-  }
 
   groups = by_cause.map(alike => surveys[alike[0].cause.collection].group(alike, failures))
   prove every failure: Failure {

@@ -145,8 +145,6 @@ proof fn last_step_comes_between(steps: [Step], next: Step, kind: NamedKind) {
   claim has_between(steps + [next], kind)
     == (has_between(steps, kind)
       or (ends_in_another_type(steps) and kind_at(steps, steps.size - 1) == kind))
-
-  prove every at in 1..steps.size { kind_at(steps + [next], at) == kind_at(steps, at) }
 }
 
 proof fn kinds_between_are_named(trails: Trails, trail: Trail, named: NamedKind) {
@@ -166,13 +164,6 @@ proof fn kinds_between_are_named(trails: Trails, trail: Trail, named: NamedKind)
       trails.step_of(trails.link_at(link.previous), link),
       named,
     )
-    prove every kind: Kind? {
-      passes(trails, trail, kind) or not passes(trails, link.previous, kind)
-    }
-
-    prove if leaves_type(trails, link.previous) {
-      passes(trails, trail, kind_of(trails, link.previous))
-    }
   }
 }
 
@@ -184,16 +175,13 @@ proof fn one_shape_means_alike(parts: Parts, shape: Shape, trails: Trails, a: Tr
   claim have_same_shape(trails.steps_to(a), trails.steps_to(b))
 
   root_is_named(trails, a)
-  root_is_named(trails, b)
   last_kind_is_named(trails, a)
   last_kind_is_named(trails, b)
-  prove kind_of(trails, a) == kind_of(trails, b)
   prove every kind: Kind? { passes(trails, a, kind) == passes(trails, b, kind) }
   prove every kind: NamedKind {
     has_between(trails.steps_to(a), kind) == has_between(trails.steps_to(b), kind)
   } by {
     kinds_between_are_named(trails, a, kind)
-    kinds_between_are_named(trails, b, kind)
   }
 }
 
