@@ -58,6 +58,36 @@ A report's `failures` each have that `id`, the `assertion`, the `way` that it fa
 
 A message or a refusal has its own rule. There a name prints as a JSON string if it's empty, begins or ends with a space, or has a `"` or anything but visible ASCII and the space, so `Map<K, V>` stays bare. A step's `type_name`, and the name inside a `Misuse`, are as you gave them. In a message as in a path, a quoted name also escapes U+0085, U+2028 and U+2029, as in `\u2028`.
 
+## Summaries
+One large leak can fill a report's text and hide the others. `report.summary()` groups the failures by what holds their objects, and `"{report.summary()}"` reads like this:
+```text
+11 live, 0 freed, 7 assertions failed
+3x Session#5 should be dead, but is still reachable:
+  listeners.session
+  and 3 more reached through these
+1x Session should have at most 1 instance, but has 4:
+  3x listeners.session
+  1x pool[0]
+```
+A summary goes only by the report's paths. So two leaks of one shape share a group, and a holder that no path passes through isn't shown. It's the same whenever you ask, whatever the heap has done since.
+
+**Shapes.** After its root, each step of a path has a kind: its holder's type together with its field, where all of a type's items count as one field. Two paths have the same shape when:
+- their roots' names are equal once each run of ASCII digits is replaced by `0`, so `pool0` matches `pool17`, but not `pool`;
+- their last steps are of one kind, or both paths are only a root; and
+- the steps in between have the same kinds, ignoring order, repeats, and any step that leads to an object of its holder's own type.
+
+**Groups.** Failures share a group when they failed in the same `way`, about the same type, with paths of the same shape. The ways are `not_dead`, `shared`, `reached_around_owner`, `outlived_owner` and `over_limit`. Who the owner is doesn't matter, a sharing failure's two shapes may match in either order, and the broken limits on one type are one group. Each of a summary's `groups` has three lists, which are whole:
+
+| List | What it holds |
+|-|-|
+| `failures` | The group's own failures, in the report's order. |
+| `behind` | The failures behind those, in the report's order. If a not-dead failure's path passes through other objects that failed to be dead, it's behind the first of them, and starts no group. |
+| `shapes` | For a limit, the paths of each shape, oldest instance first. The shape with most instances comes first, and ties go to the one with the oldest. |
+
+The group with most failures comes first, counting those behind, and ties go to the one whose own first failure is earlier. The text has the report's first line, which is the summary's `heading`, and then each group's count and first failure. It shows 20 groups, and 20 shapes of each, and counts the rest.
+
+You can filter or reorder a report's `failures` before you ask. Failures that you add from another collection get groups of their own. Don't add another heap's, which may be taken for this one's.
+
 ## What it costs
 Marking scans each live object once, and takes one owner's part of the heap at a time. An object that one part shares with another, and that can't be reached without some owner, is scanned once more, along with what it leads to. The report's `rescanned_count` counts those. Paths share their beginnings, so a million failures in one linked list take linear time and memory. A failure's `paths` is a `Frozen` list, which all the broken limits on one type share.
 
@@ -84,15 +114,18 @@ A reference from one owner's part into another's, even one back to an outer owne
 
 An object's first assertion of sharing or ownership is the cheap one. Any others, and any that has failed, are judged one at a time. A report whose broken limits name over an eighth of the heap keeps a record of the whole collection, roughly 20 bytes an object, for as long as you keep one of its paths.
 
+A summary costs nothing until you ask for it, and is worked out anew each time, with its own copy of the failures. test/summaries.stet summarizes a million failures in one linked list in about 0.4 s, or 0.6 s if the list has 100,000 types. A thousand broken limits on a type with a million instances take under 0.1 s.
+
 ## What's proved, and what's tested
 These are proved of every heap, for calls that return:
 - **Survival.** A collection keeps exactly the objects that a root leads to, and leaves their types, fields and items as they were, and the roots too. No other call frees an object. The calls that make or withdraw an assertion change no object, reference or root.
-- **Verdicts.** Each kind of assertion fails exactly when it's false of the survivors. So `assert_owned` fails exactly when the object can be reached without passing through its owner, whatever the size of the objects on the way, or has outlived that owner. Failures come in the order that their assertions were made.
+- **Verdicts.** Each kind of assertion fails exactly when it's false of the survivors. So `assert_owned` fails exactly when the object can be reached without passing through its owner, whatever the size of the objects on the way, or has outlived that owner. Failures come in the order that their assertions were made, and each has the right `way`.
 - **Standing.** An assertion stands until it's withdrawn or its object is freed, and never passes to another object.
 - **Paths.** Each step's label leads to that step's object, in the heap that the collection left. A path ends at its failure's object, a broken limit has one to each instance, and a sharing failure's two end in different references. No step of an ownership failure's path is the owner.
 - **Handles.** Once an object is freed, `has` stays false for it. Reading or writing its fields and items is refused, and so is storing a reference to it. `allocate` never repeats a handle, and `get`, `item` and `root` only give back objects that are there.
 - **Writes.** `set` and `set_item` change one field or item, which then reads back. A write that's refused changes nothing. No other call changes what an object holds, and only `set_root` changes a root. A new object has the type and the number of items that you asked for, and holds nothing.
 - **Refusals.** Reading, writing and asserting are refused only for an object, type, field or item that isn't there, or an object that would own itself. `field` is refused only for an unknown type or a name that the type lacks. `define_type` is refused only for a name that's used twice, or once there are 2^32 - 2 types, and the type has the names that you gave it. `allocate` is refused only for an unknown type, or if the heap would have over 2^32 - 2 fields and items, or if each of its 2^32 - 2 slots has an object or has had 2^32 - 1 of them. Garbage counts until it's collected.
+- **Summaries.** Each failure is in exactly one group, as its own or behind. A limit's group has each instance of its first limit under exactly one shape. In a report as `collect` gave it, the paths under one shape all have that shape, and a group's own failures failed in the same way, about the same type, and, unless they're limits, with paths of the same shape. A summary depends on nothing but its report.
 
 Those rest on claims about what the tuning takes for granted. A count of references is never too low, an object in a private tree is unshared and owned by that tree's owner, and no attached assertion or owner's flag is lost through withdrawing, freeing or reuse. The search for a way around an owner is proved too, from the references that marking notes to the two spanning trees that give the paths.
 
@@ -100,10 +133,11 @@ These are only tested:
 - **That no object is scanned more than twice.** The tests count each object's scans, on all cores, through a port that a build leaves empty. `rescanned_count` isn't that count, and test/scale.stet checks it in large heaps.
 - Which `Misuse` a refused call fails with.
 - That a path's text reads back as its labels. What's proved of a path, such as that it avoids the owner, is about its `steps()`.
-- That no name adds a line to a report or a refusal, or vanishes from it.
+- That no name adds a line to a report, a summary or a refusal, or vanishes from it.
+- That paths and failures that are alike always come together in a summary, which failures are behind which, the order of its lists, its text, and how long it takes.
 - That one more failure takes about the same memory in a heap of any size.
 - Messages, a report's text, and that a call neither panics nor runs forever. The largest calls that are tried have 6,000,000 items and 70,000 fields.
 
-Indexes and sums are checked at run time. So are three facts that the proofs need of the search: its graph has under 2^32 - 1 nodes and edges, its walk comes to every node, and each of its trees has every node below its root.
+Indexes and sums are checked at run time. So are three facts that the proofs need of the search: its graph has under 2^32 - 1 nodes and edges, its walk comes to every node, and each of its trees has every node below its root. That each group of a summary has a failure of its own is checked on every call too.
 
-The tests compare the package with a plain model that's written from the spec. It checks which objects survive and what they hold, that a freed one's handle stays stale, and exactly which assertions fail, and it follows every reported path by its labels. It sees small tangled heaps, forests of owners' trees with over 65,000 objects, 2,000 objects with hundreds of references between owners' parts, arrays of up to 2,048 items that refer to each other, slots that are used over 256 times, and type numbers past 65,535. The search for a way around an owner is also tried on every graph of up to five nodes, and on larger random ones. The package has to give the same numbers, messages and paths as it did before tuning, in tests/plain, and test/soak.stet checks its reports against a checksum of that version's.
+The tests compare the package with a plain model that's written from the spec. It checks which objects survive and what they hold, that a freed one's handle stays stale, and exactly which assertions fail, and it follows every reported path by its labels. It sees small tangled heaps, forests of owners' trees with over 65,000 objects, 2,000 objects with hundreds of references between owners' parts, arrays of up to 2,048 items that refer to each other, slots that are used over 256 times, and type numbers past 65,535. The search for a way around an owner is also tried on every graph of up to five nodes, and on larger random ones. The package has to give the same numbers, messages and paths as it did before tuning, in tests/plain, and test/soak.stet checks its reports against a checksum of that version's. Summaries of random heaps are compared with a plain one that spells out every path.

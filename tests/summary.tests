@@ -208,3 +208,30 @@ test "a failure from another report isn't read as one of this report's" {
       b
     """
 }
+
+test "README.md's summary" {
+  var heap = ObjectHeap.new()
+  pool = make(edit heap, 1, "Pool", items: 1)[0]
+  listeners = make(edit heap, 3, "Listener", ["next", "session"])
+  sessions = make(edit heap, 4, "Session", ["buffer"])
+  heap.set_root("pool", pool)
+  heap.set_item(pool, 0, sessions[3])
+  heap.set_root("listeners", listeners[0])
+  for at, buffer in make(edit heap, 3, "Buffer") {
+    if at > 0 { link(edit heap, listeners[at - 1], "next", listeners[at]) }
+    link(edit heap, listeners[at], "session", sessions[at])
+    link(edit heap, sessions[at], "buffer", buffer)
+    for object in [sessions[at], buffer] { heap.assert_dead(object) }
+  }
+
+  heap.assert_at_most(1, of: heap.type_of(sessions[0]))
+  expect "{heap.collect().summary()}" == """
+    11 live, 0 freed, 7 assertions failed
+    3x Session#5 should be dead, but is still reachable:
+      listeners.session
+      and 3 more reached through these
+    1x Session should have at most 1 instance, but has 4:
+      3x listeners.session
+      1x pool[0]
+    """
+}
