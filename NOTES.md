@@ -2,7 +2,7 @@
 SPEC.md's claims about the heap are called assertions here, since `claim` is a word of Stet's.
 
 ## Open questions
-- **Should one summary cover several collections, or several heaps?** A `Report` is plain data, so I can join other reports' failures to it. Its summary groups each collection's failures apart, since a limit's instances and what's behind what can differ between them. So a leak that lasts through two collections has two groups. Collections are told apart by their number in their heap, so failures from different heaps mustn't be joined: as with handles, one may be taken for another. Ruling that out would take a read-only `failures`, or more work in every collection.
+- **Is a failure old if its message is the same, but its number has passed to another object?** Say that `Session#5` leaks and is then freed, and a new session takes its number and leaks too. By its message alone, as the ticket for `new_since` has it, the second leak is old, and I'd never see it. That would break rule 5, so it counts as new. The same goes for an owner that a message names.
 
 ## Rules that must always hold
 1. A collection frees exactly the objects that I can't reach from a root, and leaves the others as they were. Making an assertion never changes which those are.
@@ -17,6 +17,10 @@ SPEC.md's claims about the heap are called assertions here, since `claim` is a w
 10. Paths of different shapes are never counted as alike, so one leak can't hide in another's count.
 11. A report's summary is the same whenever I ask, whatever the heap has done since.
 12. A summary costs nothing until I ask for it. A million failures in one linked list are summarized in seconds at most, and so are a thousand broken limits on a type with a million instances.
+13. When I ask what's new since an earlier report, a failure is left out only if that report has one with the same message.
+14. Each failure that's kept as new is just as the later report had it, and they're in the same order. Neither report changes.
+15. What's new between two reports is the same whenever I ask, whatever the heap has done since.
+16. Comparing reports costs nothing until I ask. Two with a million failures each are compared in seconds at most.
 
 ## Other rules
 - An assertion stands, and every collection checks it, until it's withdrawn or its object is freed.
@@ -30,3 +34,6 @@ SPEC.md's claims about the heap are called assertions here, since `claim` is a w
 - A report's text shows the first 20 failures, and the first 20 paths of each, and counts the rest. Its lists are whole.
 - The number in `Node#7` tells live objects apart, and may be given to another object once that one is freed.
 - If I take failures out of a report or reorder them, its summary goes by the list as I left it. Nothing is behind a failure that I took out.
+- If I join several collections' failures in one report, its summary groups each collection's apart. I mustn't join another heap's, and a summary of those can panic.
+- A failure is old if the earlier report has one with the same message, which names the same objects. Its paths, which assertion failed and how many times don't matter. Any other is new.
+- I may compare any two reports of one heap, in either order, or one with itself. I mustn't compare different heaps' reports, which needn't be refused.
