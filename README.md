@@ -86,7 +86,7 @@ A summary goes only by the report's paths. So two leaks of one shape share a gro
 
 The group with most failures comes first, counting those behind, and ties go to the one whose own first failure is earlier. The text has the report's first line, which is the summary's `heading`, and then each group's count and first failure. It shows 20 groups, and 20 shapes of each, and counts the rest.
 
-You can filter or reorder a report's `failures` before you ask. Failures that you add from another collection get groups of their own. Don't add another heap's, which may be taken for this one's.
+You can filter or reorder a report's `failures` before you ask. Failures that you add from another collection get groups of their own. Don't add another heap's: they may be taken for this one's, and a summary of them can panic.
 
 ## What it costs
 Marking scans each live object once, and takes one owner's part of the heap at a time. An object that one part shares with another, and that can't be reached without some owner, is scanned once more, along with what it leads to. The report's `rescanned_count` counts those. Paths share their beginnings, so a million failures in one linked list take linear time and memory. A failure's `paths` is a `Frozen` list, which all the broken limits on one type share.
