@@ -1,24 +1,7 @@
 // Examples of a report's summary, as text and as data.
 
-import heapcheck { AssertionId, Failure, Object, ObjectHeap }
-
-// Defines a type, and makes this many objects of it.
-fn make(
-  edit heap: ObjectHeap,
-  count: Size,
-  name: Str,
-  fields: [Str] = [],
-  items: Size = 0,
-) -> List<Object> {
-  of = heap.define_type(name, fields)
-  List.filled_by(count, _ => heap.allocate(of, items))
-}
-
-fn link(edit heap: ObjectHeap, holder: Object, field: Str, target: Object) {
-  heap.set(holder, heap.field(heap.type_of(holder), field), target)
-}
-
-fn ids_of(failures: [Failure]) -> List<AssertionId> { failures.map(failure => failure.id) }
+import heapcheck { Object, ObjectHeap }
+import ./helpers { ids_of, link, make }
 
 test "the leak with most failures comes first, whatever the heap has done since" {
   var heap = ObjectHeap.new()
