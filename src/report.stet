@@ -2,7 +2,7 @@
 
 import ./assertions { Assertion, AssertionId }
 import ./paths { Path, Trails }
-import ./store { Store }
+import ./store { Object, Store }
 import ./summary { Summary, summary_of }
 
 // How an assertion failed. An ownership assertion can fail in two ways, and each other kind in one.
@@ -85,6 +85,31 @@ pub fn Report.summary(self) -> Summary uses nothing {
   }
 
   summary_of(self)
+}
+
+// This report without its old failures. One is old if the earlier report has a failure with the
+// same message, which names the same objects. The two reports have to be of one heap.
+pub fn Report.new_since(self, earlier: Report) -> Report uses nothing {
+  var known = Set<Finding>()
+  for failure in earlier.failures { known.add(finding_of(failure)) }
+  Report { ..self, failures: @failures.filter(failure => not known.has(finding_of(failure))) }
+}
+
+// A message, and the objects that it names. Their numbers in the message aren't enough, since a
+// freed object's number passes to the one that takes its place.
+data Finding { message: Str, object: Object? = none, owner: Object? = none }
+
+fn finding_of(failure: Failure) -> Finding {
+  message = failure.message[..]
+  match failure.assertion {
+    :owned(object, owner) if failure.way is :reached_around_owner => Finding {
+      message,
+      object,
+      owner,
+    }
+    :dead(object) | :unshared(object) | :owned(object, _) => Finding { message, object }
+    :at_most(_, _) => Finding { message }
+  }
 }
 
 pub Failure is Shown {
