@@ -1,3 +1,4 @@
+import heapcheck { Report }
 import random { Rng }
 import /src/slots
 import ./model { Kind }
@@ -61,6 +62,22 @@ test "a heap that grows, is rewired and is collected agrees with the model" (see
     for _ in 0..rng.below(10) { assert_something(edit twins, edit rng) }
     twins.collect()
   }
+}
+
+// The heap is small, and is often dropped whole, so that its numbers pass to other objects.
+pub fn reports_of_one_heap(edit rng: Rng) -> List<Report> {
+  var twins = Twins.new()
+  List.filled_by(8, _ => {
+    if rng.chance(0.4) {
+      for root in twins.model.roots.keys() { twins.set_root(root, none) }
+      twins.collect()
+    }
+
+    for _ in 0..rng.between(1, 4) { grow(edit twins, edit rng) }
+    for _ in 0..rng.below(4) { disturb(edit twins, edit rng) }
+    for _ in 0..rng.below(16) { assert_something(edit twins, edit rng) }
+    twins.collect()
+  })
 }
 
 test "a few objects or many are each said to own all the others" (seed: u64) {

@@ -63,7 +63,7 @@ pub fn Twins.assert(edit self, statement: Statement) {
 pub fn Twins.withdraw(edit self, position: Int) { @heap.withdraw(@standing.remove(position).0) }
 
 // Counting scans copies the list of all the test's scans so far, so a long test can't afford it.
-pub fn Twins.collect(edit self, counts_scans: Bool = true) {
+pub fn Twins.collect(edit self, counts_scans: Bool = true) -> ignorable Report {
   count_before = @model.unfreed().size
   @model.collect()
   report = if counts_scans { @collect_with_few_scans() } else { @heap.collect() }
@@ -82,6 +82,7 @@ pub fn Twins.collect(edit self, counts_scans: Bool = true) {
   untrue = @standing.filter(((_, statement)) => not census.is_true(statement))
   expect report.failures.map(failure => failure.id) == untrue.map(((id, _)) => id)
   for at, failure in report.failures { @expect_shown(untrue[at].1, failure) }
+  report
 }
 
 // No object is scanned more than twice, and garbage isn't scanned at all. Each live object that has
