@@ -90,9 +90,55 @@ pub fn Report.summary(self) -> Summary uses nothing {
 // This report without its old failures. One is old if the earlier report has a failure with the
 // same message, which names the same objects. The two reports have to be of one heap.
 pub fn Report.new_since(self, earlier: Report) -> Report uses nothing {
+  // It has exactly the new failures, whole and in order, and this report's counts.
+  claim identical(
+    result.failures,
+    @failures.filter(failure => not is_old(failure, earlier.failures)),
+  )
+  claim identical(result, Report { ..self, failures: result.failures })
+
+  // No failure is hidden by another message, or by a freed object that had its object's number.
+  claim every failure in @failures {
+    (any kept in result.failures { identical(kept, failure) }) or any seen in earlier.failures {
+      seen.message == failure.message and seen.assertion.object() == failure.assertion.object()
+    }
+  }
+
+  // All the claims on `Report.summary` still apply.
+  claim if are_found_together(@failures) { are_found_together(result.failures) }
+
   var known = Set<Finding>()
-  for failure in earlier.failures { known.add(finding_of(failure)) }
+  for at, failure in earlier.failures {
+    invariant every later in @failures {
+      known.has(finding_of(later)) == is_old(later, earlier.failures[..at])
+    }
+
+    known.add(finding_of(failure))
+  }
+
+  proof filter_same(
+    @failures,
+    failure => not known.has(finding_of(failure)),
+    failure => not is_old(failure, earlier.failures),
+  )
   Report { ..self, failures: @failures.filter(failure => not known.has(finding_of(failure))) }
+}
+
+pub spec fn is_old(failure: Failure, earlier: [Failure]) -> Bool {
+  any seen in earlier {
+    seen.message == failure.message
+      and seen.assertion.object() == failure.assertion.object()
+      and named_owner(seen) == named_owner(failure)
+  }
+}
+
+// The message of an object that has outlived its owner doesn't say which owner that was.
+pub spec fn named_owner(failure: Failure) -> Object? {
+  if failure.way is :reached_around_owner and failure.assertion is :owned(_, owner) {
+    owner
+  } else {
+    none
+  }
 }
 
 // A message, and the objects that it names. Their numbers in the message aren't enough, since a
@@ -100,6 +146,9 @@ pub fn Report.new_since(self, earlier: Report) -> Report uses nothing {
 data Finding { message: Str, object: Object? = none, owner: Object? = none }
 
 fn finding_of(failure: Failure) -> Finding {
+  claim result.message == failure.message
+  claim result.object == failure.assertion.object() and result.owner == named_owner(failure)
+
   message = failure.message[..]
   match failure.assertion {
     :owned(object, owner) if failure.way is :reached_around_owner => Finding {
