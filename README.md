@@ -88,6 +88,30 @@ The group with most failures comes first, counting those behind, and ties go to 
 
 You can filter or reorder a report's `failures` before you ask. Failures that you add from another collection get groups of their own. Don't add another heap's: they may be taken for this one's, and a summary of them can panic.
 
+## What's new since an earlier report
+Assertions stand, so each collection repeats the failures that you've already read. `report.new_since(earlier)` leaves those out:
+```stet
+heap.assert_dead(first_session)
+earlier = heap.collect()
+heap.assert_dead(second_session)
+report = heap.collect()  // Both sessions are still held, so this has two failures.
+Console.print("{report.new_since(earlier)}")
+```
+```text
+2 live, 0 freed, 1 assertion failed
+Session#2 should be dead, but is still reachable:
+  b
+```
+A failure is old if the earlier report has one with the same message, which names the same objects. Any other is new.
+- Paths don't matter, and nor does which assertion failed.
+- One earlier failure makes any number of later ones old. A new failure that's there twice is kept twice.
+- A limit's message has its count of instances, so it's new whenever that count differs.
+- Once `Session#2` is freed, another session may take its number. That one's failures are new, though they read the same. So is a failure whose message names another owner by the same number.
+
+The answer is an ordinary `Report`. It has the new failures, whole and in their order, with the later report's counts of live, freed and rescanned objects. Its text and its summary are what you'd get by taking the old failures out by hand. In a loop, keep the whole report as the next `earlier`, and not this answer, which lacks the old failures.
+
+Neither report changes, and the answer is the same whatever the heap has done since. You can give any two reports of one heap, in either order, or the same one twice. Don't compare reports of different heaps. That isn't refused, and one heap's failure may be taken for the other's.
+
 ## What it costs
 Marking scans each live object once, and takes one owner's part of the heap at a time. An object that one part shares with another, and that can't be reached without some owner, is scanned once more, along with what it leads to. The report's `rescanned_count` counts those. Paths share their beginnings, so a million failures in one linked list take linear time and memory. A failure's `paths` is a `Frozen` list, which all the broken limits on one type share.
 
@@ -116,6 +140,8 @@ An object's first assertion of sharing or ownership is the cheap one. Any others
 
 A summary costs nothing until you ask for it, and is worked out anew each time, with its own copy of the failures. test/summaries.stet summarizes a million failures in one linked list in about 0.4 s, or 0.6 s if the list has 100,000 types. A thousand broken limits on a type with a million instances take under 0.1 s.
 
+`new_since` adds nothing to a collection either. test/comparisons.stet compares two reports of a million failures each in about 0.4 s.
+
 ## What's proved, and what's tested
 These are proved of every heap, for calls that return:
 - **Survival.** A collection keeps exactly the objects that a root leads to, and leaves their types, fields and items as they were, and the roots too. No other call frees an object. The calls that make or withdraw an assertion change no object, reference or root.
@@ -126,6 +152,7 @@ These are proved of every heap, for calls that return:
 - **Writes.** `set` and `set_item` change one field or item, which then reads back. A write that's refused changes nothing. No other call changes what an object holds, and only `set_root` changes a root. A new object has the type and the number of items that you asked for, and holds nothing.
 - **Refusals.** Reading, writing and asserting are refused only for an object, type, field or item that isn't there, or an object that would own itself. `field` is refused only for an unknown type or a name that the type lacks. `define_type` is refused only for a name that's used twice, or once there are 2^32 - 2 types, and the type has the names that you gave it. `allocate` is refused only for an unknown type, or if the heap would have over 2^32 - 2 fields and items, or if each of its 2^32 - 2 slots has an object or has had 2^32 - 1 of them. Garbage counts until it's collected.
 - **Summaries.** Each failure is in exactly one group, as its own or behind. A limit's group has each instance of its first limit under exactly one shape. In a report as `collect` gave it, the paths under one shape all have that shape, and a group's own failures failed in the same way, about the same type, and, unless they're limits, with paths of the same shape. A summary depends on nothing but its report.
+- **What's new.** `new_since` leaves a failure out exactly when the earlier report has one with the same message, about the same object if it has one, and the same owner if it was reached around one. The others are just as the later report had them, in the same order, and so are its three counts. The answer depends on nothing but the two reports. What's proved of a summary of the later report holds for the answer's too.
 
 Those rest on claims about what the tuning takes for granted. A count of references is never too low, an object in a private tree is unshared and owned by that tree's owner, and no attached assertion or owner's flag is lost through withdrawing, freeing or reuse. The search for a way around an owner is proved too, from the references that marking notes to the two spanning trees that give the paths.
 
@@ -135,9 +162,10 @@ These are only tested:
 - That a path's text reads back as its labels. What's proved of a path, such as that it avoids the owner, is about its `steps()`.
 - That no name adds a line to a report, a summary or a refusal, or vanishes from it.
 - That paths and failures that are alike always come together in a summary, which failures are behind which, the order of its lists, its text, and how long it takes.
+- How long `new_since` takes.
 - That one more failure takes about the same memory in a heap of any size.
 - Messages, a report's text, and that a call neither panics nor runs forever. The largest calls that are tried have 6,000,000 items and 70,000 fields.
 
 Indexes and sums are checked at run time. So are three facts that the proofs need of the search: its graph has under 2^32 - 1 nodes and edges, its walk comes to every node, and each of its trees has every node below its root. That each group of a summary has a failure of its own is checked on every call too.
 
-The tests compare the package with a plain model that's written from the spec. It checks which objects survive and what they hold, that a freed one's handle stays stale, and exactly which assertions fail, and it follows every reported path by its labels. It sees small tangled heaps, forests of owners' trees with over 65,000 objects, 2,000 objects with hundreds of references between owners' parts, arrays of up to 2,048 items that refer to each other, slots that are used over 256 times, and type numbers past 65,535. The search for a way around an owner is also tried on every graph of up to five nodes, and on larger random ones. The package has to give the same numbers, messages and paths as it did before tuning, in tests/plain, and test/soak.stet checks its reports against a checksum of that version's. Summaries of random heaps are compared with a plain one that spells out every path.
+The tests compare the package with a plain model that's written from the spec. It checks which objects survive and what they hold, that a freed one's handle stays stale, and exactly which assertions fail, and it follows every reported path by its labels. It sees small tangled heaps, forests of owners' trees with over 65,000 objects, 2,000 objects with hundreds of references between owners' parts, arrays of up to 2,048 items that refer to each other, slots that are used over 256 times, and type numbers past 65,535. The search for a way around an owner is also tried on every graph of up to five nodes, and on larger random ones. The package has to give the same numbers, messages and paths as it did before tuning, in tests/plain, and test/soak.stet checks its reports against a checksum of that version's. Summaries of random heaps are compared with a plain one that spells out every path. What's new between a random heap's reports is compared with what's left when the old failures are taken out one by one.
