@@ -144,28 +144,37 @@ A summary costs nothing until you ask for it, and is worked out anew each time, 
 
 ## What's proved, and what's tested
 These are proved of every heap, for calls that return:
-- **Survival.** A collection keeps exactly the objects that a root leads to, and leaves their types, fields and items as they were, and the roots too. No other call frees an object. The calls that make or withdraw an assertion change no object, reference or root.
-- **Verdicts.** Each kind of assertion fails exactly when it's false of the survivors. So `assert_owned` fails exactly when the object can be reached without passing through its owner, whatever the size of the objects on the way, or has outlived that owner. Failures come in the order that their assertions were made, and each has the right `way`.
-- **Standing.** An assertion stands until it's withdrawn or its object is freed, and never passes to another object.
+- **Survival.** A collection keeps exactly the objects that a root leads to. It leaves their types, fields and items as they were, and the roots too. No other call frees an object. Making or withdrawing an assertion changes no object, reference or root.
+- **Verdicts.** Each kind of assertion fails exactly when it's false of the survivors. So `assert_owned` fails exactly when the object has outlived its owner, or can be reached without passing through it, however large the objects on the way. Failures come in the order that their assertions were made, and each has the right `way`.
+- **Standing.** An assertion stands until its id is withdrawn or its object is freed, and never passes to another object. No two standing assertions have the same id. Ids are never reused either, so withdrawing an old one does nothing, but that part isn't proved.
 - **Paths.** Each step's label leads to that step's object, in the heap that the collection left. A path ends at its failure's object, a broken limit has one to each instance, and a sharing failure's two end in different references. No step of an ownership failure's path is the owner.
 - **Handles.** Once an object is freed, `has` stays false for it. Reading or writing its fields and items is refused, and so is storing a reference to it. `allocate` never repeats a handle, and `get`, `item` and `root` only give back objects that are there.
-- **Writes.** `set` and `set_item` change one field or item, which then reads back. A write that's refused changes nothing. No other call changes what an object holds, and only `set_root` changes a root. A new object has the type and the number of items that you asked for, and holds nothing.
-- **Refusals.** Reading, writing and asserting are refused only for an object, type, field or item that isn't there, or an object that would own itself. `field` is refused only for an unknown type or a name that the type lacks. `define_type` is refused only for a name that's used twice, or once there are 2^32 - 2 types, and the type has the names that you gave it. `allocate` is refused only for an unknown type, or if the heap would have over 2^32 - 2 fields and items, or if each of its 2^32 - 2 slots has an object or has had 2^32 - 1 of them. Garbage counts until it's collected.
-- **Summaries.** Each failure is in exactly one group, as its own or behind. A limit's group has each instance of its first limit under exactly one shape. In a report as `collect` gave it, the paths under one shape all have that shape, and a group's own failures failed in the same way, about the same type, and, unless they're limits, with paths of the same shape. A summary depends on nothing but its report.
-- **What's new.** `new_since` leaves a failure out exactly when the earlier report has one with the same message, about the same object if it has one, and the same owner if it was reached around one. The others are just as the later report had them, in the same order, and so are its three counts. The answer depends on nothing but the two reports. What's proved of a summary of the later report holds for the answer's too.
+- **Writes.** `set` and `set_item` change one field or item, which then reads back. A write that's refused changes nothing. No other call changes what an object holds, and only `set_root` changes a root. A new object has the type and the number of items that you asked for, and holds nothing. A new type has the names that you gave it.
+- **Refusals.** A good call is accepted:
+  - Reading, writing and asserting are refused only for an object, type, field or item that isn't there, or an object that would own itself.
+  - `field` is refused only for an unknown type or a name that the type lacks.
+  - `define_type` is refused only for a name that's used twice, or once there are 2^32 - 2 types.
+  - `allocate` is refused only for an unknown type or a full heap. A heap has room for 2^32 - 2 fields and items. It has as many object numbers, and each can be used 2^32 - 1 times. Garbage counts until it's collected.
+- **Summaries.** A summary depends only on its report, and loses nothing. Each failure is in exactly one group, in its `failures` or its `behind`, and each instance of a limit group's first failure is under exactly one shape. In a report as `collect` gave it, or what's new in one:
+  - A group's `failures` all failed in the same way, about the same type. Unless they're limits, their paths have the same shape. This isn't proved of what's `behind`, so it's only tested that an unrelated leak can't hide there.
+  - The paths under each of a limit's `shapes` all have one shape.
+- **What's new.** `new_since` leaves a failure out exactly when the earlier report has one with the same message, about the same object. If that object was reached around an owner, the owner has to be the same too. A limit goes by its message alone. The other failures, their order and the three counts are just as the later report had them. The answer depends only on the two reports.
 
-Those rest on claims about what the tuning takes for granted. A count of references is never too low, an object in a private tree is unshared and owned by that tree's owner, and no attached assertion or owner's flag is lost through withdrawing, freeing or reuse. The search for a way around an owner is proved too, from the references that marking notes to the two spanning trees that give the paths.
+Nothing is proved about text. What's proved of a path is about its `steps()`, and a failure's `message` is only tested. So it's also only tested that `new_since` tells apart two limits, two counts of one limit, or two kinds of assertion about one object.
 
-These are only tested:
-- **That no object is scanned more than twice.** The tests count each object's scans, on all cores, through a port that a build leaves empty. `rescanned_count` isn't that count, and test/scale.stet checks it in large heaps.
+These are only tested too:
+- **That no object is scanned more than twice.** The tests count each object's scans, on all cores. `rescanned_count` is a different count, which test/scale.stet checks in large heaps.
 - Which `Misuse` a refused call fails with.
-- That a path's text reads back as its labels. What's proved of a path, such as that it avoids the owner, is about its `steps()`.
-- That no name adds a line to a report, a summary or a refusal, or vanishes from it.
-- That paths and failures that are alike always come together in a summary, which failures are behind which, the order of its lists, its text, and how long it takes.
-- How long `new_since` takes.
-- That one more failure takes about the same memory in a heap of any size.
-- Messages, a report's text, and that a call neither panics nor runs forever. The largest calls that are tried have 6,000,000 items and 70,000 fields.
+- The text of a path, a report, a summary or a refusal, and that no name adds a line to it or vanishes from it.
+- That a summary always puts like paths and failures together, which failures are behind which, and the order of its lists.
+- How long a summary or `new_since` takes, and that one more failure takes about the same memory in a heap of any size.
+- That a call neither panics nor runs forever. The largest calls that are tried have 6,000,000 items and 70,000 fields.
 
-Indexes and sums are checked at run time. So are three facts that the proofs need of the search: its graph has under 2^32 - 1 nodes and edges, its walk comes to every node, and each of its trees has every node below its root. That each group of a summary has a failure of its own is checked on every call too.
+These are checked on every call, which panics if one is wrong:
+- Indexes and sums are in range.
+- The search for a way around an owner has under 2^32 - 1 objects and references to look through, and finds a path from the roots to each of those objects.
+- Each group of a summary has a failure of its own.
 
-The tests compare the package with a plain model that's written from the spec. It checks which objects survive and what they hold, that a freed one's handle stays stale, and exactly which assertions fail, and it follows every reported path by its labels. It sees small tangled heaps, forests of owners' trees with over 65,000 objects, 2,000 objects with hundreds of references between owners' parts, arrays of up to 2,048 items that refer to each other, slots that are used over 256 times, and type numbers past 65,535. The search for a way around an owner is also tried on every graph of up to five nodes, and on larger random ones. The package has to give the same numbers, messages and paths as it did before tuning, in tests/plain, and test/soak.stet checks its reports against a checksum of that version's. Summaries of random heaps are compared with a plain one that spells out every path. What's new between a random heap's reports is compared with what's left when the old failures are taken out one by one.
+The tests compare the package with a plain model that's written from the spec. It checks which objects survive and what they hold, that a freed one's handle stays stale, and exactly which assertions fail, and it follows every reported path by its labels. It sees small tangled heaps, forests of owners' trees with over 65,000 objects, 2,000 objects with hundreds of references between owners' parts, arrays of up to 2,048 items that refer to each other, object numbers that are used over 256 times, and over 65,535 types. The search for a way around an owner is also tried on every graph of up to five nodes, and on larger random ones.
+
+The package has to give the same numbers, messages and paths as its untuned version, in tests/plain, and test/soak.stet checks its reports against a checksum of that version's. Summaries of random heaps are compared with a plain one that spells out every path. What's new between a random heap's reports is compared with what's left when the old failures are taken out one by one.
