@@ -19,3 +19,40 @@ I saw each of these. None breaks a stated rule, but each could hurt a user. The 
 
 ### A gap in the checks
 Nothing proves that an assertion's id is never given out again. In a scratch copy, I had `assert_dead` of a freed object return the id that a limit asserted next would get, so that withdrawing the first silently withdrew the limit. Every proof and all 95 tests still passed. I didn't run the scripts on it. The committed code gets this case right.
+
+## 2027-01-08, at 4b4be14
+**One bug found.** I looked where the review above didn't, and apart from what's listed below, all of this was right:
+- Using the package in a caller's own tests, and proving and releasing README.md's example.
+- Long-lived forests of owners, with up to 123,000 objects and a few faults at a time, against dominators that I worked out apart. That was 206,000 collections and 5.6 million failures, with every path followed. Old reports never changed, and the largest heaps gave the same text on one core as on four.
+- Over 2^32 assertions on one heap, and one object with all 2^32 - 2 fields and items, followed by one too many.
+- Copies of a heap collected at once, one report summarized on all cores, and 10,000 collections' failures in one summary.
+
+### Bug: a caller's test that finds a large leak hangs or is inconclusive, when it should fail
+```stet
+test "no leak" {
+  count = 5000
+  var heap = ObjectHeap.new()
+  session = heap.define_type("Session", [])
+  pool = heap.allocate(heap.define_type("Pool", []), items: count)
+  heap.set_root("pool", pool)
+  for at in 0..count { heap.set_item(pool, at, heap.allocate(session)) }
+  heap.assert_at_most(10, of: session)
+  expect heap.collect().failures.is_empty()
+}
+```
+`stet test` should fail at the `expect`, in under a second. SPEC.md means the package for tests, its own tests ask in this way, and README.md says that paths take linear time and memory. There's only one failure here. But time and memory grow with the square of the leak:
+
+| `count` | What happened |
+|-:|-|
+| 20 | It failed, and printed the package's private records, such as `Trails { collection: 1, first_link: 22, …` |
+| 1,000 | It failed, and printed nothing of the failure |
+| 5,000 | `INCONCLUSIVE`: the test "wasn't checked", as one message to stet was too large. No line or leak is named |
+| 30,000, with `set_time_limit(5m)` | The same, after 52 s and 8 GB |
+| 100,000 | `INCONCLUSIVE` at the 30 s limit, with 4.8 GB in use. The advice is to allow more time |
+
+With 30,000 and `--optimized`, `expect report.summary().groups.is_empty()` ran out of memory at 11 GB, after 87 s. A list of 10,000 objects that should each be dead is inconclusive too. Written as `failures.size == 0`, the test fails properly in 0.2 s, even with 100,000. The test never passed wrongly. Stet's test runner has a part in this, so the cure may not be the package's alone.
+
+### For the owner to decide
+Neither breaks a stated rule, and README.md warns of neither.
+1. **A collection's time goes by the most objects that the heap has ever held.** Allocate ten million objects, and collect them. Then keep one object alive, and collect 50,000 times, each with one piece of garbage. That takes 169 s, against 0.03 s without the burst. After a burst of a million, each collection is still some 400 times slower.
+2. **Each report that has a failure holds its own copy of all the heap's type, field and root names.** Define 10,000 types of ten fields each, and leak the heap's only object. A thousand collections take 3 s, and keeping their reports takes 5.1 GB. Without the failure, it's 2 ms and 13 MB. With 100,000 roots, a report is about 4 MB.
