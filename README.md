@@ -56,7 +56,7 @@ Every collection checks an assertion until its object is freed, or you pass the 
 
 A report's `failures` each have that `id`, the `assertion`, the `way` that it failed, a `message` and the `paths`. A path prints as `cache.buckets[3](.next x40).value`, and its `steps()` give each label, object and type name. A name that's empty, or has any of `.[]()"` or anything but visible ASCII, prints as a JSON string, so the root `"stack[0]"` isn't taken for an item of `stack`.
 
-A message or a refusal has its own rule. There a name prints as a JSON string if it's empty, begins or ends with a space, or has a `"` or anything but visible ASCII and the space, so `Map<K, V>` stays bare. A step's `type_name`, and the name inside a `Misuse`, are as you gave them. In a message as in a path, a quoted name also escapes U+0085, U+2028 and U+2029, as in `\u2028`.
+A message or a refusal has its own rule. There a name prints as a JSON string if it's empty, begins or ends with a space, or has a `"` or anything but visible ASCII and the space, so `Map<K, V>` stays bare. A step's `type_name`, and the name inside a `Misuse`, are as you gave them. In a message as in a path, a quoted name also escapes U+0085, U+2028 and U+2029, as in `\u2028`. Every number is written in plain digits, as in `2500 instances`.
 
 ## Summaries
 One large leak can fill a report's text and hide the others. `report.summary()` groups the failures by what holds their objects, and `"{report.summary()}"` reads like this:

@@ -6,6 +6,7 @@ import parallel
 import ./assertions { Assertion, Assertions, Entry }
 import ./flags
 import ./marking { Marks, VisitId, is_swept_by, roots_visit }
+import ./nouns { counted }
 import ./ownership { Ownership, Route }
 import ./paths { KnownTrails, Path, Trail, Trails }
 import ./private_trees { Source }
@@ -233,7 +234,7 @@ fn refute_at_most(memory: Store, of: Type, limit: Size) -> Evidence? {
   count = memory.instance_count(of)
   if count <= limit { return none }
 
-  allowed = limit.with_noun("instance", "instances")
+  allowed = counted(limit, "instance")
   Evidence {
     way: :over_limit,
     message: "{memory.spelled_name(of)} should have at most {allowed}, but has {count}",

@@ -1,6 +1,7 @@
 // What a collection tells its caller.
 
 import ./assertions { Assertion, AssertionId }
+import ./nouns { counted }
 import ./paths { Path, Trails }
 import ./store { Object, Store }
 import ./summary { Summary, summary_of }
@@ -174,7 +175,7 @@ pub Report is Shown {
 }
 
 pub fn heading_of(report: Report) -> Text {
-  failed = report.failures.size.with_noun("assertion", "assertions")
+  failed = counted(report.failures.size, "assertion")
   "{report.live_count} live, {report.freed_count} freed, {failed} failed"
 }
 

@@ -48,7 +48,7 @@ fn main() {
   for failure in third.failures { heap.withdraw(failure.id) }
   for limit in 0..million { heap.assert_at_most(limit, of: node_type) }
   measure("all are new", heap.collect(), second, [
-    "1000000 live, 0 freed, 1,000,000 assertions failed",
+    "1000000 live, 0 freed, 1000000 assertions failed",
     "Node should have at most 0 instances, but has 1000000:",
     "  list",
   ])

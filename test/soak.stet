@@ -119,10 +119,10 @@ fn Server.add_listener(edit self, session: Object) {
   @heap.set_root("listeners", listener)
 }
 
-// The checksum is of all that the package printed for the run before it was tuned.
+// The checksum is of all that the untuned package prints for the run.
 table Run | checksum: u32 {
   holding | 0x0400_b98d
-  leaking | 0x3f99_7a0c
+  leaking | 0x1a6e_aedc
 }
 
 data DifferentReports { run: Run }

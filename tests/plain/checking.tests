@@ -111,7 +111,7 @@ fn Checker.refute_at_most(edit self, of: Type, limit: Size) -> Evidence? {
   var trails = List<Trail>()
   for slot in copy @instances[of.number] { trails.push(@trail(:marked, slot)) }
   name = store.spelled(@memory.type_name(of))
-  allowed = limit.with_noun("instance", "instances")
+  allowed = if limit == 1 { "1 instance" } else { "{limit} instances" }
   Evidence { message: "{name} should have at most {allowed}, but has {count}", trails }
 }
 

@@ -30,7 +30,7 @@ pub Failure is Shown {
 
 pub Report is Shown {
   fn text(self) -> Text {
-    failed = @failures.size.with_noun("assertion", "assertions")
+    failed = if @failures.size == 1 { "1 assertion" } else { "{@failures.size} assertions" }
     var text = "{@live_count} live, {@freed_count} freed, {failed} failed"
     for failure in @failures.first_items(shown_count) { text.add("\n{failure}") }
     if @failures.size > shown_count { text.add("\nand {@failures.size - shown_count} more") }
