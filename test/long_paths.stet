@@ -1,0 +1,71 @@
+// Prints reports whose paths have millions of steps, checks each text, and says how long it took.
+import heapcheck { Object, ObjectHeap, Type }
+
+const million = 1_000_000
+
+data WrongAnswer { scene: Text }
+data TooLong { scene: Text, size: Size }
+data TooSlow { scene: Text }
+
+fn verify(is_right: Bool, scene: Str) {
+  if not is_right { fail WrongAnswer { scene } }
+}
+
+fn measure<T: Shown>(scene: Str, value: T, under: Size) -> Text {
+  start = Clock.monotonic()
+  text = "{value}"
+  time = Clock.monotonic() - start
+  Console.print("{scene}: {text.size} bytes in {time.ms()} ms")
+  if text.size >= under { fail TooLong { scene, size: text.size } }
+
+  // This leaves room for a busy machine. Spelling out each path would take over a minute.
+  if time > 20s { fail TooSlow { scene } }
+  text
+}
+
+// Pushes a million nodes on the front of a list, with a box between each two, and returns their
+// type.
+fn make_boxed_list(edit heap: ObjectHeap) -> Type {
+  node_type = heap.define_type("Node", ["next"])
+  box_type = heap.define_type("Box", ["value"])
+  next = heap.field(node_type, "next")
+  value = heap.field(box_type, "value")
+  var front: Object? = none
+  for _ in 0..million {
+    node = heap.allocate(node_type)
+    if front is some(older) {
+      box = heap.allocate(box_type)
+      heap.set(box, value, older)
+      heap.set(node, next, box)
+    }
+
+    front = node
+  }
+
+  heap.set_root("list", front)
+  node_type
+}
+
+fn main() {
+  var heap = ObjectHeap.new()
+  node_type = make_boxed_list(edit heap)
+  heap.assert_at_most(10, of: node_type)
+  report = heap.collect()
+  pairs = ".next.value".repeat(9)
+  beginning = """
+    1999999 live, 0 freed, 1 assertion failed
+    Node should have at most 10 instances, but has 1000000:
+      list{pairs}.next(1999959 more steps){pairs}.next.value
+
+    """
+
+  verify(measure("one limit", report, under: 10_000).starts_with(beginning), "one limit")
+  _ = measure("its summary", report.summary(), under: 1000)
+
+  path = report.failures[0].paths[0]
+  verify(path.steps().size == 1_999_999, "a path's steps")
+  verify("{path}" == "list" + ".next.value".repeat(million - 1), "a path by itself")
+
+  for _ in 1..20 { heap.assert_at_most(10, of: node_type) }
+  _ = measure("twenty limits", heap.collect(), under: 200_000)
+}
