@@ -1,6 +1,7 @@
 // In the text of a failure, a report, a group or a summary, a long path shows only its ends.
 
-import heapcheck { ObjectHeap, Report }
+import heapcheck { Failure, Object, ObjectHeap, Path, Report }
+import random { Rng }
 import ./helpers { link, make }
 
 // The last of a chain of nodes should be dead. Each letter is the field that leads to the next.
@@ -59,4 +60,103 @@ test "a run that's written out is a piece for each label" {
       + ".a.b.a.b.a.b.a.b.a.b.a.b.a.b.a.b.a.b.a.b",
     whole: "r.c.c.c" + ".a.b".repeat(19),
   )
+}
+
+// A piece's text, and how many steps it stands for.
+fn pieces_of(path: Path) -> List<(Text, Size)> {
+  var pieces = List<(Text, Size)>()
+  steps = path.steps()
+  for run in steps.chunks_by(step => step.label) {
+    if run.size >= 4 {
+      pieces.push(("({run[0].label} x{run.size})", run.size))
+    } else {
+      for step in run { pieces.push(("{step.label}", 1)) }
+    }
+  }
+
+  pieces
+}
+
+// What README.md says is shown of a path.
+fn shortened(path: Path) -> Text {
+  pieces = pieces_of(path)
+  texts = pieces.map(piece => piece.0)
+  expect "{path}" == texts.join("")
+  if pieces.size <= 40 { return texts.join("") }
+  left_out = pieces[20..pieces.size - 20].sum(piece => piece.1)
+  middle = if left_out == 1 { "(1 more step)" } else { "({left_out} more steps)" }
+  texts[..20].join("") + middle + texts.last_items(20).join("")
+}
+
+fn lines_of(failure: Failure) -> List<Text> {
+  var lines: List<Text> = ["{failure.message}:"]
+  for path in failure.paths.first_items(20) { lines.push("  {shortened(path)}") }
+  if failure.paths.size > 20 { lines.push("  and {failure.paths.size - 20} more") }
+  lines
+}
+
+// A chain of runs, with failures of every kind along it. Its types keep their fields in different
+// cells, and one field's name looks like the gap in a shortened path.
+fn random_report(edit rng: Rng) -> Report {
+  var heap = ObjectHeap.new()
+  names: List<Str> = ["a", "b", "(1 more step)"]
+  types = [heap.define_type("A", names), heap.define_type("B", names.reversed())]
+  garbage = heap.allocate(types[0])
+  var chain: List<Object> = [heap.allocate(types[0], items: 3)]
+  heap.set_root("r", chain[0])
+  for _ in 0..rng.between(10, 60) {
+    cell = rng.below(5)
+    for _ in 0..[1, 1, 1, 2, 3, 4, 5, 9][rng.below(8)] {
+      holder = chain[chain.size - 1]
+      next = heap.allocate(types[rng.below(2)], items: 3)
+      if names.get(cell) is some(name) {
+        link(edit heap, holder, name, next)
+      } else {
+        heap.set_item(holder, cell - names.size, next)
+      }
+
+      chain.push(next)
+    }
+  }
+
+  // A limit's paths go oldest first, so only a type with few instances shows any from far along.
+  rare = make(edit heap, 3, "Rare")
+  for object in rare { heap.set_item(chain[rng.below(chain.size)], 2, object) }
+  heap.set_item(chain[chain.size - 1], 0, rare[0])
+  heap.assert_at_most(0, of: heap.type_of(rare[0]))
+  heap.assert_unshared(rare[0])
+  for _ in 0..15 {
+    at = rng.below(chain.size - 1)
+    match rng.below(10) {
+      0 => heap.assert_at_most(0, of: types[rng.below(2)])
+      1..=3 => heap.assert_dead(chain[at])
+      4..=6 => heap.assert_owned(chain[at], owner: garbage)
+      else => heap.assert_owned(chain[at], owner: chain[at + 1])
+    }
+  }
+
+  heap.collect()
+}
+
+test "every text has each path's true ends, and counts the steps between them" (seed: u64) {
+  var rng = random.new(seed)
+  report = random_report(edit rng)
+  for failure in report.failures { expect "{failure}" == lines_of(failure).join("\n") }
+  expect "{report}".cut('\n').1 == report.failures.flat_map(lines_of).join("\n")
+
+  summary = report.summary()
+  for group in summary.groups {
+    first = group.failures[0]
+    expected = if first.way is :over_limit {
+      group.shapes.first_items(20).map(alike => "  {alike.size}x {shortened(alike[0])}")
+    } else {
+      lines_of(first)[1..]
+    }
+
+    text = "{group}"
+    paths = text.lines()[1..].filter(line => not line.starts_with("  and "))
+    expect paths.join("\n") == expected.join("\n")
+  }
+
+  expect "{summary}".cut('\n').1 == summary.groups.map(group => "{group}").join("\n")
 }
