@@ -8,10 +8,10 @@ SPEC.md's claims about the heap are called assertions here, since `claim` is a w
 1. A collection frees exactly the objects that I can't reach from a root, and leaves the others as they were. Making an assertion never changes which those are.
 2. An ownership assertion fails exactly when the object can be reached without passing through its owner, however owners nest or overlap, and however large the objects on the way.
 3. Any other assertion fails exactly when it's false of the objects that survive. Garbage never counts against me.
-4. Every path that I'm shown is real: I can follow its names from the root to the object. An ownership failure's path never passes through the owner, and a sharing failure's two paths end in different references.
+4. Every path that I'm shown is real: I can follow its names from the root to the object, apart from the middle of a shortened one. An ownership failure's path never passes through the owner, and a sharing failure's two paths end in different references.
 5. A freed object is never mistaken for the one that takes its place.
 6. Checking takes little extra tracing: however many assertions I make, no object is scanned more than twice in a collection.
-7. No name that I choose adds a line to a report or a summary, or vanishes from it.
+7. No name that I choose adds a line to a report or a summary, or vanishes from it, apart from those in the middle of a shortened path.
 8. A good call is accepted. `allocate`, `define_type` and `field` refuse only an unknown type, a name used twice, a field that the type lacks, or a heap that really is at its limit.
 9. A summary loses nothing: each failure is in exactly one group, and each instance of a broken limit is under exactly one shape.
 10. Paths of different shapes are never counted as alike, so one leak can't hide in another's count.
@@ -21,6 +21,7 @@ SPEC.md's claims about the heap are called assertions here, since `claim` is a w
 14. Each failure that's kept as new is just as the later report had it, and they're in the same order. Neither report changes.
 15. What's new between two reports is the same whenever I ask, whatever the heap has done since.
 16. Comparing reports costs nothing until I ask. Two with a million failures each are compared in seconds at most.
+17. A shortened path's pieces are the true first and last ones, and with its count they account for every step. A path that I print by itself is whole.
 
 ## Other rules
 - An assertion stands, and every collection checks it, until it's withdrawn or its object is freed.

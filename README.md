@@ -56,6 +56,8 @@ Every collection checks an assertion until its object is freed, or you pass the 
 
 A report's `failures` each have that `id`, the `assertion`, the `way` that it failed, a `message` and the `paths`. A path prints as `cache.buckets[3](.next x40).value`, and its `steps()` give each label, object and type name. A name that's empty, or has any of `.[]()"` or anything but visible ASCII, prints as a JSON string, so the root `"stack[0]"` isn't taken for an item of `stack`.
 
+A path's *pieces* are its root, each label that's written out, and each run of four or more that's written with a count, such as `(.next x40)`. In the text of a failure, a report, a group or a summary, a path of over 40 pieces shows only its first 20 and its last 20. Between them is `(1 more step)` or `(N more steps)`, which counts steps and not pieces. A path that you print by itself is whole, and so are its `steps()`.
+
 A message or a refusal has its own rule. There a name prints as a JSON string if it's empty, begins or ends with a space, or has a `"` or anything but visible ASCII and the space, so `Map<K, V>` stays bare. A step's `type_name`, and the name inside a `Misuse`, are as you gave them. In a message as in a path, a quoted name also escapes U+0085, U+2028 and U+2029, as in `\u2028`. Every number is written in plain digits, as in `2500 instances`.
 
 ## Summaries
@@ -140,6 +142,8 @@ An object's first assertion of sharing or ownership is the cheap one. Any others
 
 A summary costs nothing until you ask for it, and is worked out anew each time, with its own copy of the failures. test/summaries.stet summarizes a million failures in one linked list in about 0.4 s, or 0.6 s if the list has 100,000 types. A thousand broken limits on a type with a million instances take under 0.1 s.
 
+Printing a shortened path still takes a walk along all of it. In test/long_paths.stet, a report that shows 400 paths of two million steps each is 98 KB, and takes about 2 s.
+
 `new_since` adds nothing to a collection either. test/comparisons.stet compares two reports of a million failures each in about 0.4 s.
 
 ## What's proved, and what's tested
@@ -166,6 +170,7 @@ These are only tested too:
 - **That no object is scanned more than twice.** The tests count each object's scans, on all cores. `rescanned_count` is a different count, which test/scale.stet checks in large heaps.
 - Which `Misuse` a refused call fails with.
 - The text of a path, a report, a summary or a refusal, and that no name adds a line to it or vanishes from it.
+- That a shortened path has its true first and last pieces, and counts all the steps between them.
 - That a summary always puts like paths and failures together, which failures are behind which, and the order of its lists.
 - How long a summary or `new_since` takes, and that one more failure takes about the same memory in a heap of any size.
 - That a call neither panics nor runs forever. The largest calls that are tried have 6,000,000 items and 70,000 fields.

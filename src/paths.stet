@@ -8,6 +8,7 @@ part proofs/paths
 import ./cells { Place }
 import ./headers { Headers }
 import ./marking { Marks, Reference, Visit, VisitId, roots_visit }
+import ./nouns { counted }
 import ./ownership { Ownership, Route }
 import ./reachability
 import ./slots { Slot, null }
@@ -137,6 +138,18 @@ pub inline fn Trails.last_link(self, trail: Trail) -> Link {
     index: visit.via.index,
     type_number: @headers.type_number(visit.slot),
     object: store.object_in(@headers, visit.slot),
+  }
+}
+
+// The trail that this one continues.
+inline fn Trails.previous(self, trail: Trail) -> Trail {
+  proved require @has(trail)
+  claim result == @last_link(trail).previous
+
+  if trail >= @first_link {
+    @links[trail - @first_link].previous
+  } else {
+    @visits[trail].via.holder
   }
 }
 
@@ -330,40 +343,108 @@ fn Trails.label(self, links: [Link], at: Size) -> Label {
     links.get(at) is some(link) and is_label_of(result, @memory, holder_of(links, at), link.index)
   }
 
-  index = links[at].index
-  if at == 0 { return :root(@root_names[index]) }
-  fields = @types.value_at(links[at - 1].type_number)
+  @label_of(Cell { holder_type: links.get(at - 1)?.type_number, index: links[at].index })
+}
+
+// Which cell of which type a step follows, or which root if it has no holder.
+data Cell { holder_type: u32?, index: u32 }
+
+fn Trails.label_of(self, cell: Cell) -> Label {
+  index = cell.index
+  fields = @types.value_at(cell.holder_type else return :root(@root_names[index]))
   if index < fields.size { :field(fields[index]) } else { :item(index - fields.size) }
 }
 
-// Whether a step follows the same cell of the same type as the step before it, which is quicker to
-// tell than whether their labels are the same.
-fn repeats_cell(links: [Link], at: Size) -> Bool {
-  at >= 2
-    and links[at].index == links[at - 1].index
-    and links[at - 1].type_number == links[at - 2].type_number
+inline fn Trails.last_cell(self, trail: Trail) -> Cell {
+  proved require @has(trail)
+
+  link = @last_link(trail)
+  Cell {
+    holder_type: if link.previous == start { none } else { @last_link(link.previous).type_number },
+    index: link.index,
+  }
+}
+
+// The trail that ends at each step, from the last step to the first. It's much quicker than
+// `links`, which matters as one report's text can go through 400 paths of millions of steps.
+fn Path.steps_back(self) -> List<Trail> {
+  claim every trail in result { @trails.has(trail) }
+
+  var steps = List<Trail>(), trail = @trail
+  while trail != start {
+    steps.push(trail)
+    trail = @trails.previous(trail)
+  }
+
+  steps
 }
 
 // A label that's repeated this often is written once, with a count.
 const shortest_run = 4
 
+// Writes the piece that these steps begin with, which is a label or a run with its count, and
+// returns how many steps that covers. They may go either way along their path.
+fn Trails.write_piece(self, steps: [Trail], edit text: Text) -> Size {
+  proved require every trail in steps { @has(trail) }
+
+  var cell = @last_cell(steps[0]), run = 1
+  label = @label_of(cell)
+  while steps.get(run) is some(trail) {
+    // Cells are quicker to compare than labels.
+    next = @last_cell(trail)
+    if next != cell and @label_of(next) != label { break }
+    cell = next
+    run += 1
+  }
+
+  if run < shortest_run {
+    text.add("{label}")
+    return 1
+  }
+
+  text.add("({label} x{run})")
+  run
+}
+
+fn Trails.whole_text(self, take steps_back: List<Trail>) -> Text {
+  proved require every trail in steps_back { @has(trail) }
+
+  steps_back.reverse()
+  var text = "", at = 0
+  while at < steps_back.size { at += @write_piece(steps_back[at..], edit text) }
+  text
+}
+
 // Reads as an expression would, such as cache.buckets[3](.next x40).value.
 pub Path is Shown {
-  fn text(self) -> Text {
-    links = @links()
-    var text = "", at = 0
-    while at < links.size {
-      label = @trails.label(links, at)
-      var end = at + 1
-      while end < links.size and (repeats_cell(links, end) or @trails.label(links, end) == label) {
-        end += 1
-      }
+  fn text(self) -> Text { @trails.whole_text(@steps_back()) }
+}
 
-      run = end - at
-      text.add(if run >= shortest_run { "({label} x{run})" } else { "{label}".repeat(run) })
-      at = end
-    }
+// A shortened path has this many pieces at each end.
+const end_size = 20
 
-    text
+// The text of up to `end_size` pieces that these steps begin with, and how many steps they cover.
+fn Trails.first_pieces(self, steps: [Trail]) -> (List<Text>, Size) {
+  proved require every trail in steps { @has(trail) }
+
+  var pieces = List<Text>(), at = 0
+  while pieces.size < end_size and at < steps.size {
+    var piece = ""
+    at += @write_piece(steps[at..], edit piece)
+    pieces.push(piece)
   }
+
+  (pieces, at)
+}
+
+// The path as a report shows it, with a count of steps in place of the middle of a long one.
+internal fn Path.shortened(self) -> Text {
+  var steps = @steps_back()
+  if steps.size <= 2 * end_size { return @trails.whole_text(steps) }
+  (last, last_count) = @trails.first_pieces(steps)
+  steps.reverse()
+  (first, first_count) = @trails.first_pieces(steps[..steps.size - last_count])
+  left_out = steps.size - first_count - last_count
+  middle = if left_out == 0 { "" } else { "({counted(left_out, "more step")})" }
+  first.join("") + middle + last.reversed().join("")
 }

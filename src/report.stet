@@ -164,7 +164,7 @@ fn finding_of(failure: Failure) -> Finding {
 
 pub Failure is Shown {
   fn text(self) -> Text {
-    "{@message}:" + shown_lines(@paths, indent: "  ", path => "{path}")
+    "{@message}:" + shown_lines(@paths, indent: "  ", path => path.shortened())
   }
 }
 

@@ -76,7 +76,7 @@ pub Group is Shown {
   fn text(self) -> Text {
     first = @failures[0]
     if first.way is :over_limit {
-      lines = shown_lines(@shapes, indent: "  ", alike => "{alike.size}x {alike[0]}")
+      lines = shown_lines(@shapes, indent: "  ", alike => "{alike.size}x {alike[0].shortened()}")
       return "{@failures.size}x {first.message}:{lines}"
     }
 

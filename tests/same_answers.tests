@@ -208,6 +208,19 @@ test "a small, tangled heap gets the plain answers" (seed: u64) {
   }
 }
 
+test "a chain whose paths are too long to show gets the plain answers" (seed: u64) {
+  var both = Both.new(seed), last = both.allocate(2)
+  both.set_root("chain", last)
+  for _ in 0..100 {
+    next = both.allocate(both.rng.between(2, 4))
+    both.set(last, both.rng.below(2), next)
+    if both.rng.chance(0.1) { both.assert_dead(next) }
+    last = next
+  }
+
+  both.collect()
+}
+
 test "a heap that's large enough to be split among cores gets the plain answers" {
   set_time_limit(120s)
   var both = Both.new(1)

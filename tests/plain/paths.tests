@@ -119,18 +119,35 @@ fn Trails.label(self, link: Link) -> Label {
 // A label that's repeated this often is written once, with a count.
 const shortest_run = 4
 
+// Each piece's text, and how many steps it stands for.
+fn Path.pieces(self) -> List<(Text, Size)> {
+  var pieces = List<(Text, Size)>()
+  steps = @steps()
+  for run in steps.chunks_by(step => step.label) {
+    label = "{run[0].label}"
+    if run.size >= shortest_run {
+      pieces.push(("({label} x{run.size})", run.size))
+    } else {
+      pieces.grow_by(run.size, (label, 1))
+    }
+  }
+
+  pieces
+}
+
 // Reads as an expression would, such as cache.buckets[3](.next x40).value.
 pub Path is Shown {
-  fn text(self) -> Text {
-    steps = @steps()
-    var text = ""
-    for run in steps.chunks_by(step => step.label) {
-      label = "{run[0].label}"
-      text.add(
-        if run.size >= shortest_run { "({label} x{run.size})" } else { label.repeat(run.size) }
-      )
-    }
+  fn text(self) -> Text { @pieces().map(piece => piece.0).join("") }
+}
 
-    text
+// The path as a report shows it.
+pub fn Path.shortened(self) -> Text {
+  var pieces = @pieces()
+  if pieces.size > 40 {
+    count = pieces[20..pieces.size - 20].sum(piece => piece.1)
+    pieces.remove_range(20, pieces.size - 20)
+    pieces.insert(20, (if count == 1 { "(1 more step)" } else { "({count} more steps)" }, count))
   }
+
+  pieces.map(piece => piece.0).join("")
 }

@@ -22,7 +22,7 @@ const shown_count = 20
 pub Failure is Shown {
   fn text(self) -> Text {
     var text = "{@message}:"
-    for path in @paths.first_items(shown_count) { text.add("\n  {path}") }
+    for path in @paths.first_items(shown_count) { text.add("\n  {path.shortened()}") }
     if @paths.size > shown_count { text.add("\n  and {@paths.size - shown_count} more") }
     text
   }
