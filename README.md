@@ -60,6 +60,25 @@ A path's *pieces* are its root, each label that's written out, and each run of f
 
 A message or a refusal has its own rule. There a name prints as a JSON string if it's empty, begins or ends with a space, or has a `"` or anything but visible ASCII and the space, so `Map<K, V>` stays bare. A step's `type_name`, and the name inside a `Misuse`, are as you gave them. In a message as in a path, a quoted name also escapes U+0085, U+2028 and U+2029, as in `\u2028`. Every number is written in plain digits, as in `2500 instances`.
 
+## In a test
+`report.require_no_failures()` succeeds if the report has no failure. Otherwise it fails with `AssertionsFailed`, whose text is that of the report's summary.
+```stet
+import scope/heapcheck { ObjectHeap }
+
+test "a closed session is let go" {
+  var heap = ObjectHeap.new()
+  session = heap.allocate(heap.define_type("Session", []))
+  heap.set_root("current", session)
+
+  heap.set_root("current", none)  // Without this, the test fails at its last line.
+  heap.assert_dead(session)
+  heap.collect().require_no_failures()
+}
+```
+`stet test` shows the summary as a quoted string. If that's long, it names a file that has all of it.
+
+**Don't write `expect report.failures.is_empty()`,** or expect `is_empty()` of a failure's `paths`, a summary's `groups` or a group's lists. When that's false, `stet test` prints the list field by field, and repeats the collection's whole private record for each path. With a few thousand paths, the test is then inconclusive, and names neither your line nor the leak. The package can't change that, and the same goes for a failure of your own that holds a report, a summary or a path. Use the call above, or compare a size or a text, as in `expect report.failures.size == 0`.
+
 ## Summaries
 One large leak can fill a report's text and hide the others. `report.summary()` groups the failures by what holds their objects, and `"{report.summary()}"` reads like this:
 ```text
@@ -140,7 +159,7 @@ A reference from one owner's part into another's, even one back to an outer owne
 
 An object's first assertion of sharing or ownership is the cheap one. Any others, and any that has failed, are judged one at a time. A report whose broken limits name over an eighth of the heap keeps a record of the whole collection, roughly 20 bytes an object, for as long as you keep one of its paths.
 
-A summary costs nothing until you ask for it, and is worked out anew each time, with its own copy of the failures. test/summaries.stet summarizes a million failures in one linked list in about 0.4 s, or 0.6 s if the list has 100,000 types. A thousand broken limits on a type with a million instances take under 0.1 s.
+A summary costs nothing until you ask for it, and is worked out anew each time, with its own copy of the failures. test/summaries.stet summarizes a million failures in one linked list in about 0.4 s, or 0.6 s if the list has 100,000 types. A thousand broken limits on a type with a million instances take under 0.1 s. A `require_no_failures` that fails costs a summary and its text.
 
 Printing a shortened path still takes a walk along all of it. In test/long_paths.stet, a report that shows 400 paths of two million steps each is 98 KB, and takes about 2 s.
 
@@ -163,6 +182,7 @@ These are proved of every heap, for calls that return:
   - A group's `failures` all failed in the same way, about the same type. Unless they're limits, their paths have the same shape. This isn't proved of what's `behind`, so it's only tested that an unrelated leak can't hide there.
   - The paths under each of a limit's `shapes` all have one shape.
 - **What's new.** `new_since` leaves a failure out exactly when the earlier report has one with the same message, about the same object. If that object was reached around an owner, the owner has to be the same too. A limit goes by its message alone. The other failures, their order and the three counts are just as the later report had them. The answer depends only on the two reports.
+- **The call for tests.** `require_no_failures` succeeds exactly when the report has no failure. That it fails with the summary's text is only tested.
 
 Nothing is proved about text. What's proved of a path is about its `steps()`, and a failure's `message` is only tested. So it's also only tested that `new_since` tells apart two limits, two counts of one limit, or two kinds of assertion about one object.
 
@@ -172,7 +192,7 @@ These are only tested too:
 - The text of a path, a report, a summary or a refusal, and that no name adds a line to it or vanishes from it.
 - That a shortened path has its true first and last pieces, and counts all the steps between them.
 - That a summary always puts like paths and failures together, which failures are behind which, and the order of its lists.
-- How long a summary or `new_since` takes, and that one more failure takes about the same memory in a heap of any size.
+- How long a summary, a report's text, `new_since` or `require_no_failures` takes, and that one more failure takes about the same memory in a heap of any size.
 - That a call neither panics nor runs forever. The largest calls that are tried have 6,000,000 items and 70,000 fields.
 
 These are checked on every call, which panics if one is wrong:

@@ -28,6 +28,7 @@ pub type Assertion = assertions.Assertion
 pub type AssertionId = assertions.AssertionId
 pub type Report = report.Report
 pub type Failure = report.Failure
+pub type AssertionsFailed = report.AssertionsFailed
 pub type Way = report.Way
 pub type Summary = summary.Summary
 pub type Group = summary.Group

@@ -88,6 +88,20 @@ pub fn Report.summary(self) -> Summary uses nothing {
   summary_of(self)
 }
 
+// It holds only text, since a test that fails prints every field of its failure, even private ones.
+pub data AssertionsFailed { summary: Text }
+
+pub AssertionsFailed is Shown {
+  fn text(self) -> Text { @summary }
+}
+
+// For a test to call. If the report has any failure, this fails with the text of its summary.
+pub fn Report.require_no_failures(self) fails AssertionsFailed uses nothing {
+  claim succeeds == @failures.is_empty()
+
+  if not @failures.is_empty() { fail AssertionsFailed { summary: "{@summary()}" } }
+}
+
 // This report without its old failures. One is old if the earlier report has a failure with the
 // same message, which names the same objects. The two reports have to be of one heap.
 pub fn Report.new_since(self, earlier: Report) -> Report uses nothing {

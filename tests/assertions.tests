@@ -32,7 +32,8 @@ test "an object that should be dead is reported at each collection, until it's l
   }
 
   pairs.heap.set(holder, pairs.right, none)
-  expect pairs.heap.collect().failures.is_empty() and not pairs.heap.has(leak)
+  pairs.heap.collect().require_no_failures()
+  expect not pairs.heap.has(leak)
 }
 
 test "an assertion doesn't pass to the object that takes the slot" {
@@ -43,7 +44,7 @@ test "an assertion doesn't pass to the object that takes the slot" {
   expect pairs.add(root: "main").slot == gone.slot
 
   pairs.heap.assert_dead(gone)
-  expect pairs.heap.collect().failures.is_empty()
+  pairs.heap.collect().require_no_failures()
 }
 
 test "withdrawing an assertion, even twice, leaves the others alone" {
@@ -96,7 +97,7 @@ test "a reference from garbage isn't sharing" {
   object = pairs.add(root: "main")
   garbage = pairs.add(left: object)
   pairs.heap.assert_unshared(object)
-  expect pairs.heap.collect().failures.is_empty()
+  pairs.heap.collect().require_no_failures()
   expect pairs.heap.assert_unshared(garbage) fails :freed_object
 }
 
@@ -105,7 +106,7 @@ test "a limit counts only survivors, and stands for later collections" {
   pairs.heap.assert_at_most(10, of: pairs.pair)
   for n in 0..10 { _ = pairs.add(root: "pair{n}") }
   _ = pairs.add()
-  expect pairs.heap.collect().failures.is_empty()
+  pairs.heap.collect().require_no_failures()
 
   eleventh = pairs.add(root: "extra")
   [failure] = pairs.heap.collect().failures else panic("expected one failure")
@@ -120,7 +121,8 @@ test "an object in its container can be shared there, and can point back at it" 
   pairs.heap.set(entry, pairs.left, container)
   pairs.heap.assert_owned(entry, owner: container)
   report = pairs.heap.collect()
-  expect report.failures.is_empty() and report.rescanned_count == 0
+  report.require_no_failures()
+  expect report.rescanned_count == 0
 }
 
 test "a leak through another owner is found, whichever of them is marked first" {

@@ -55,7 +55,7 @@ test "an assertion that fails in another way is new" {
   third = heap.collect()
   outlived = "Buffer#2 has outlived its owner:\n  c"
   expect "{second.new_since(first)}" == "1 live, 1 freed, 1 assertion failed\n{outlived}"
-  expect third.new_since(second).failures.is_empty()
+  third.new_since(second).require_no_failures()
   expect "{third.new_since(first)}" == "1 live, 0 freed, 1 assertion failed\n{outlived}"
 }
 
@@ -66,7 +66,7 @@ test "a broken limit is new when its count differs" {
   heap.assert_at_most(1, of: session_type)
   first = heap.collect()
   second = heap.collect()
-  expect second.new_since(first).failures.is_empty()
+  second.new_since(first).require_no_failures()
 
   heap.set_root("c", heap.allocate(session_type))
   third = heap.collect()
@@ -82,7 +82,7 @@ test "a broken limit is new when its count differs" {
   heap.set_root("a", none)
   fourth = heap.collect()
   expect fourth.new_since(third).failures.size == 1
-  expect fourth.new_since(second).failures.is_empty()
+  fourth.new_since(second).require_no_failures()
 }
 
 test "a new failure that's there twice is kept twice, and isn't behind an old one" {
@@ -154,5 +154,5 @@ test "another owner with the same number only matters if the message names it" {
   heap.set_root("pool", none)
   third = heap.collect()
   expect third.failures.map(failure => failure.message) == ["Buffer#2 has outlived its owner"]
-  expect third.new_since(second).failures.is_empty()
+  third.new_since(second).require_no_failures()
 }

@@ -29,7 +29,7 @@ test "the leak with most failures comes first, whatever the heap has done since"
   _ = make(edit heap, 8, "Other")
   expect "{report.summary()}" == expected
   expect report.summary().groups.map(group => ids_of(group.failures)) == [ids[1..], ids[..1]]
-  expect second.summary().groups.is_empty()
+  expect second.summary().groups.size == 0
   expect "{second.summary()}" == "0 live, 8 freed, 0 assertions failed"
 }
 
