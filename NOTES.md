@@ -23,6 +23,7 @@ SPEC.md's claims about the heap are called assertions here, since `claim` is a w
 16. Comparing reports costs nothing until I ask. Two with a million failures each are compared in seconds at most.
 17. A shortened path's pieces are the true first and last ones, and with its count they account for every step. A path that I print by itself is whole.
 18. `require_no_failures` succeeds exactly when the report has no failure, and takes seconds at most with a million failures or instances. It never shows me the package's private records.
+19. One heap never gives out the same id twice, even one whose assertion was withdrawn or whose object was freed.
 
 ## Other rules
 - An assertion stands, and every collection checks it, until it's withdrawn or its object is freed.

@@ -169,7 +169,7 @@ Printing a shortened path still takes a walk along all of it. In test/long_paths
 These are proved of every heap, for calls that return:
 - **Survival.** A collection keeps exactly the objects that a root leads to. It leaves their types, fields and items as they were, and the roots too. No other call frees an object. Making or withdrawing an assertion changes no object, reference or root.
 - **Verdicts.** Each kind of assertion fails exactly when it's false of the survivors. So `assert_owned` fails exactly when the object has outlived its owner, or can be reached without passing through it, however large the objects on the way. Failures come in the order that their assertions were made, and each has the right `way`.
-- **Standing.** An assertion stands until its id is withdrawn or its object is freed, and never passes to another object. No two standing assertions have the same id. Ids are never reused either, so withdrawing an old one does nothing, but that part isn't proved.
+- **Standing.** An assertion stands until its id is withdrawn or its object is freed, and never passes to another object. One heap never gives out the same id twice, even once its assertion has been withdrawn or its object freed.
 - **Paths.** Each step's label leads to that step's object, in the heap that the collection left. A path ends at its failure's object, a broken limit has one to each instance, and a sharing failure's two end in different references. No step of an ownership failure's path is the owner.
 - **Handles.** Once an object is freed, `has` stays false for it. Reading or writing its fields and items is refused, and so is storing a reference to it. `allocate` never repeats a handle, and `get`, `item` and `root` only give back objects that are there.
 - **Writes.** `set` and `set_item` change one field or item, which then reads back. A write that's refused changes nothing. No other call changes what an object holds, and only `set_root` changes a root. A new object has the type and the number of items that you asked for, and holds nothing. A new type has the names that you gave it.

@@ -46,6 +46,12 @@ pub type ObjectHeap { memory: Store, asserted: Assertions, collection_count: Siz
       if (old self).has_freed(object) { @has_freed(object) and not @has(object) }
     }
   }
+  // An id that was given out stays so, and `has_added` says that each new one hadn't been.
+  claim every pub method {
+    every id: AssertionId {
+      if (old self).has_given(id) { @has_given(id) }
+    }
+  }
   // The calls that change objects leave the assertions alone.
   claim every pub method except [
     assert_dead,
@@ -514,16 +520,23 @@ pub proof fn reads_follow_labels(heap: ObjectHeap, object: Object, name: Text, i
 // The assertion that has this id, unless it has been withdrawn or its object has been freed.
 pub spec fn ObjectHeap.assertion(self, id: AssertionId) -> Assertion? { @asserted.get(id) }
 
-// The id is new, and stands for this assertion. The others stand as they did.
+// It's true of each id that the heap has given out, even if that assertion no longer stands.
+pub spec fn ObjectHeap.has_given(self, id: AssertionId) -> Bool { @asserted.has_given(id) }
+
+// The id has never been given out before, and stands for this assertion. The others stand as they
+// did.
 pub spec fn ObjectHeap.has_added(
   self,
   before: ObjectHeap,
   id: AssertionId,
   added: Assertion?,
 ) -> Bool {
-  before.assertion(id) is none and every other: AssertionId {
-    @assertion(other) == if other == id { added } else { before.assertion(other) }
-  }
+  not before.has_given(id)
+    and @has_given(id)
+    and before.assertion(id) is none
+    and every other: AssertionId {
+      @assertion(other) == if other == id { added } else { before.assertion(other) }
+    }
 }
 
 // What each kind of assertion means. Only what a root leads to counts.

@@ -77,6 +77,8 @@ pub spec fn Assertions.get(self, id: AssertionId) -> Assertion? {
   if subject_of(assertion) == id.slot { assertion } else { none }
 }
 
+pub spec fn Assertions.has_given(self, id: AssertionId) -> Bool { id.number < @made_count }
+
 // The assertion has been made, under the next number, and the others stand as they did.
 pub spec fn Assertions.has_added(
   self,
