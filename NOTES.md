@@ -28,7 +28,8 @@ SPEC.md's claims about the heap are called assertions here, since `claim` is a w
 ## Other rules
 - An assertion stands, and every collection checks it, until it's withdrawn or its object is freed.
 - References are counted, so an object that one referrer holds twice is shared. A root is a reference, and so is an object's reference to itself.
-- A handle is only for the heap that it came from, and another heap needn't refuse it.
+- A handle is only for the heap that it came from, and another heap needn't refuse it. The same goes for an id, and another heap's may withdraw one of this heap's assertions.
+- A copy of a heap is another heap. Handles, ids and reports from before the copy are good in both, and later ones are only for the heap that gave them.
 - An object that outlives its owner breaks its ownership assertion, at each collection until that's withdrawn.
 - Asserting that an object owns itself is refused, and so is asserting sharing or ownership of a freed object or owner. Asserting that a freed object is dead is accepted, and holds.
 - Two types can't have the same name, and nor can two fields of one type.

@@ -44,6 +44,8 @@ demo/main.stet is a longer example, with all four kinds of assertion.
 
 An `Object` is a handle that keeps nothing alive, and can be a Map's key if you want to attach data to it. Once its object is freed, a call that needs that object fails with `Misuse`. Use a handle only with the heap that it came from, since another heap may take it for one of its own. A heap holds about 2^32 objects, and at least as many references.
 
+**A copy of a heap is another heap.** That includes one that you save, as in `saved = heap`, and go back to later. Handles, ids and reports from before the copy are good in both. Later ones are only for the heap that gave them, and the package doesn't tell them apart. So if you compare or join a later report of each, one heap's leak can hide the other's.
+
 ## Assertions
 | Call | It fails if | The failure's paths |
 |-|-|-|
@@ -52,7 +54,7 @@ An `Object` is a handle that keeps nothing alive, and can be a Map's key if you 
 | `assert_owned(object, owner)` | It can be reached without passing through the owner | One that avoids the owner |
 | `assert_at_most(limit, of: type)` | More than that many survive | One to each instance |
 
-Every collection checks an assertion until its object is freed, or you pass the id that it returned to `withdraw`. Owners can nest and overlap in any way.
+Every collection checks an assertion until its object is freed, or you pass the id that it returned to `withdraw`. Owners can nest and overlap in any way. Give `withdraw` only this heap's ids. **Another heap's id may silently withdraw one of this heap's assertions,** and a copy counts as another heap.
 
 A report's `failures` each have that `id`, the `assertion`, the `way` that it failed, a `message` and the `paths`. A path prints as `cache.buckets[3](.next x40).value`, and its `steps()` give each label, object and type name. A name that's empty, or has any of `.[]()"` or anything but visible ASCII, prints as a JSON string, so the root `"stack[0]"` isn't taken for an item of `stack`.
 
@@ -188,6 +190,7 @@ Nothing is proved about text. What's proved of a path is about its `steps()`, an
 
 These are only tested too:
 - **That no object is scanned more than twice.** The tests count each object's scans, on all cores. `rescanned_count` is a different count, which test/scale.stet checks in large heaps.
+- That handles, ids and reports from before a copy are good in both heaps.
 - Which `Misuse` a refused call fails with.
 - The text of a path, a report, a summary or a refusal, and that no name adds a line to it or vanishes from it.
 - That a shortened path has its true first and last pieces, and counts all the steps between them.

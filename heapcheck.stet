@@ -36,6 +36,7 @@ pub type Path = paths.Path
 pub type Step = paths.Step
 pub type Label = paths.Label
 
+// A copy is another heap. Only the handles, ids and reports from before the copy are good in both.
 pub type ObjectHeap { memory: Store, asserted: Assertions, collection_count: Size = 0 }
   claim @asserted.is_in_order()
   // No assertion passes to the next object in its subject's slot, or in an attached owner's.
@@ -267,7 +268,8 @@ pub fn ObjectHeap.assert_at_most(edit self, limit: Size, of: Type) -> ignorable 
   @asserted.add_listed(:at_most(of, limit))
 }
 
-// Stops checking an assertion. If it's already gone, this does nothing.
+// Stops checking an assertion. If it's already gone, this does nothing. The id has to be this
+// heap's, since another heap's may be taken for one of its own.
 pub fn ObjectHeap.withdraw(edit self, id: AssertionId) {
   claim identical(@memory, old @memory)
   claim every other: AssertionId {

@@ -64,6 +64,20 @@ test "a heap that grows, is rewired and is collected agrees with the model" (see
   }
 }
 
+test "a heap and its copies each agree with their own model as they part ways" (seed: u64) {
+  var rng = random.new(seed), heaps: List<Twins> = [Twins.new()]
+  for _ in 0..10 {
+    if rng.chance(0.3) { heaps.push(pick(edit rng, heaps)) }
+    edit twins = heaps[rng.below(heaps.size)]
+    for _ in 0..rng.between(1, 8) { grow(edit twins, edit rng) }
+    for _ in 0..rng.below(4) { disturb(edit twins, edit rng) }
+    for _ in 0..rng.below(8) { assert_something(edit twins, edit rng) }
+    if rng.chance(0.6) { twins.collect() }
+  }
+
+  for edit twins in heaps { twins.collect() }
+}
+
 // The heap is small, and is often dropped whole, so that its numbers pass to other objects.
 pub fn reports_of_one_heap(edit rng: Rng) -> List<Report> {
   var twins = Twins.new()
