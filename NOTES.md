@@ -2,7 +2,7 @@
 SPEC.md's claims about the heap are called assertions here, since `claim` is a word of Stet's.
 
 ## Open questions
-- **Is a failure old if its message is the same, but its number has passed to another object?** Say that `Session#5` leaks and is then freed, and a new session takes its number and leaks too. By its message alone, as the ticket for `new_since` has it, the second leak is old, and I'd never see it. That would break rule 5, so it counts as new. The same goes for an owner that a message names.
+None.
 
 ## Rules that must always hold
 1. A collection frees exactly the objects that I can't reach from a root, and leaves the others as they were. Making an assertion never changes which those are.
@@ -39,5 +39,5 @@ SPEC.md's claims about the heap are called assertions here, since `claim` is a w
 - The number in `Node#7` tells live objects apart, and may be given to another object once that one is freed.
 - If I take failures out of a report or reorder them, its summary goes by the list as I left it. Nothing is behind a failure that I took out.
 - If I join several collections' failures in one report, its summary groups each collection's apart. I mustn't join another heap's, and a summary of those can panic.
-- A failure is old if the earlier report has one with the same message, which names the same objects. Its paths, which assertion failed and how many times don't matter. Any other is new.
+- A failure is old if the earlier report has one with the same message, which names the same objects. Its paths, which assertion failed and how many times don't matter. Any other is new, even one that reads the same because a number has passed to another object or owner.
 - I may compare any two reports of one heap, in either order, or one with itself. I mustn't compare different heaps' reports, which needn't be refused.
