@@ -11,7 +11,7 @@ None.
 4. Every path that I'm shown is real: I can follow its names from the root to the object, apart from the middle of a shortened one. An ownership failure's path never passes through the owner, and a sharing failure's two paths end in different references.
 5. A freed object is never mistaken for the one that takes its place.
 6. Checking takes little extra tracing: however many assertions I make, no object is scanned more than twice in a collection.
-7. No name that I choose adds a line to a report or a summary, or vanishes from it, apart from those in the middle of a shortened path.
+7. No name that I choose adds a line to a report or a summary. None vanishes from it, apart from those in the middle of a shortened path.
 8. A good call is accepted. `allocate`, `define_type` and `field` refuse only an unknown type, a name used twice, a field that the type lacks, or a heap that really is at its limit.
 9. A summary loses nothing: each failure is in exactly one group, and each instance of a broken limit is under exactly one shape.
 10. Paths of different shapes are never counted as alike, so one leak can't hide in another's count.

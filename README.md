@@ -58,7 +58,7 @@ Every collection checks an assertion until its object is freed, or you pass the 
 
 A report's `failures` each have that `id`, the `assertion`, the `way` that it failed, a `message` and the `paths`. A path prints as `cache.buckets[3](.next x40).value`, and its `steps()` give each label, object and type name. A name that's empty, or has any of `.[]()"` or anything but visible ASCII, prints as a JSON string, so the root `"stack[0]"` isn't taken for an item of `stack`.
 
-A path's *pieces* are its root, each label that's written out, and each run of four or more that's written with a count, such as `(.next x40)`. In the text of a failure, a report, a group or a summary, a path of over 40 pieces shows only its first 20 and its last 20. Between them is `(1 more step)` or `(N more steps)`, which counts steps and not pieces. A path that you print by itself is whole, and so are its `steps()`.
+A path's *pieces* are its root, each label that's written out, and each run of four or more that's written with a count, such as `(.next x40)`. In the text of a failure, a report, a group or a summary, a path of over 40 pieces shows only its first 20 and its last 20. Between them is `(1 more step)` or `(N more steps)`, which counts steps and not pieces. So two paths that differ only in their middles can read the same. A path that you print by itself is whole, and so are its `steps()`.
 
 A message or a refusal has its own rule. There a name prints as a JSON string if it's empty, begins or ends with a space, or has a `"` or anything but visible ASCII and the space, so `Map<K, V>` stays bare. A step's `type_name`, and the name inside a `Misuse`, are as you gave them. In a message as in a path, a quoted name also escapes U+0085, U+2028 and U+2029, as in `\u2028`. Every number is written in plain digits, as in `2500 instances`.
 
@@ -192,7 +192,7 @@ These are only tested too:
 - **That no object is scanned more than twice.** The tests count each object's scans, on all cores. `rescanned_count` is a different count, which test/scale.stet checks in large heaps.
 - That handles, ids and reports from before a copy are good in both heaps.
 - Which `Misuse` a refused call fails with.
-- The text of a path, a report, a summary or a refusal, and that no name adds a line to it or vanishes from it.
+- The text of a path, a report, a summary or a refusal, and that no name adds a line to it, or vanishes from it outside a shortened path's middle.
 - That a shortened path has its true first and last pieces, and counts all the steps between them.
 - That a summary always puts like paths and failures together, which failures are behind which, and the order of its lists.
 - How long a summary, a report's text, `new_since` or `require_no_failures` takes, and that one more failure takes about the same memory in a heap of any size.
