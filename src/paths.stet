@@ -355,6 +355,18 @@ fn Trails.label_of(self, cell: Cell) -> Label {
   if index < fields.size { :field(fields[index]) } else { :item(index - fields.size) }
 }
 
+// It copies no name, since a run through several types asks at each step.
+inline fn Trails.has_label(self, cell: Cell, label: Label) -> Bool {
+  claim result == (@label_of(cell) == label)
+
+  if label is :field(name) and cell.holder_type is some(holder) {
+    fields = @types.value_at(holder)
+    return cell.index < fields.size and fields[cell.index] == name
+  }
+
+  @label_of(cell) == label
+}
+
 inline fn Trails.last_cell(self, trail: Trail) -> Cell {
   proved require @has(trail)
 
@@ -390,9 +402,8 @@ fn Trails.write_piece(self, steps: [Trail], edit text: Text) -> Size {
   var cell = @last_cell(steps[0]), run = 1
   label = @label_of(cell)
   while steps.get(run) is some(trail) {
-    // Cells are quicker to compare than labels.
     next = @last_cell(trail)
-    if next != cell and @label_of(next) != label { break }
+    if next != cell and not @has_label(next, label) { break }
     cell = next
     run += 1
   }

@@ -46,7 +46,7 @@ fn make_boxed_list(edit heap: ObjectHeap) -> Type {
   node_type
 }
 
-fn main() {
+fn limits_on_a_boxed_list() {
   var heap = ObjectHeap.new()
   node_type = make_boxed_list(edit heap)
   heap.assert_at_most(10, of: node_type)
@@ -68,4 +68,36 @@ fn main() {
 
   for _ in 1..20 { heap.assert_at_most(10, of: node_type) }
   _ = measure("twenty limits", heap.collect(), under: 200_000)
+}
+
+// A summary shows as many paths as it can, and each has a run of a million steps through two types.
+fn shapes_after_a_run() {
+  var heap = ObjectHeap.new()
+  types = ["A", "B"].map(name => heap.define_type(name, ["next"]))
+  names = List.filled_by(400, number => "f{number}")
+  hub_type = heap.define_type("Hub", names.map(name => name[..]))
+  hub = heap.allocate(hub_type)
+  var front = hub
+  for at in 0..million {
+    node = heap.allocate(types[at % 2])
+    heap.set(node, heap.field(types[at % 2], "next"), front)
+    front = node
+  }
+
+  heap.set_root("list", front)
+  for number in 0..20 {
+    leaked = heap.define_type("T{number}", [])
+    heap.assert_at_most(0, of: leaked)
+    for name in names[20 * number..][..20] {
+      heap.set(hub, heap.field(hub_type, name), heap.allocate(leaked))
+    }
+  }
+
+  text = measure("400 shapes", heap.collect().summary(), under: 20_000)
+  verify(text.count("1x list(.next x1000000).f") == 400, "400 shapes")
+}
+
+fn main() {
+  limits_on_a_boxed_list()
+  shapes_after_a_run()
 }
