@@ -2,6 +2,7 @@
 
 import heapcheck { Misuse, ObjectHeap, Report }
 import json
+import ./helpers { link_chain, make }
 
 // One instance of the type is rooted, though it should be dead and the type should have none.
 fn report_on_one_instance(type_name: Str) -> Report {
@@ -14,11 +15,15 @@ fn report_on_one_instance(type_name: Str) -> Report {
   heap.collect()
 }
 
+fn refusal_of(call: fn() fails Misuse) -> Text {
+  call() catch refusal { return "{refusal}" }
+  panic("the call should have been refused")
+}
+
 fn refusal_of_field(name: Str) -> Text {
   var heap = ObjectHeap.new()
   leaf = heap.define_type("Leaf", [])
-  _ = heap.field(leaf, name) catch refusal { return "{refusal}" }
-  panic("a leaf has no fields")
+  refusal_of(() => { _ = heap.field(leaf, name) })
 }
 
 test "a line break in a type's name doesn't add a line to the report" {
@@ -112,4 +117,37 @@ test "a refusal holds the name as it was given" (name: Text) {
   expect heap.define_type(name, [name, name]) fails :duplicate_name(name)
   expect heap.field(heap.define_type(name, []), name) fails :no_such_field(name)
   expect heap.define_type(name, []) fails :duplicate_name(name)
+}
+
+test "a name with a dot is quoted in a path, and not in a message or a refusal" {
+  var heap = ObjectHeap.new()
+  objects = make(edit heap, 2, "a.b", ["a.b"])
+  link_chain(edit heap, [:root("a.b"), :field("a.b")], objects)
+  heap.assert_dead(objects[1])
+  expect "{heap.collect()}" == """
+    2 live, 0 freed, 1 assertion failed
+    a.b#2 should be dead, but is still reachable:
+      "a.b"."a.b"
+    """
+
+  expect refusal_of(() => { _ = heap.define_type("a.b", ["a.b"]) }) == "the name a.b is used twice"
+}
+
+test "each refusal says what was wrong, and changes nothing" {
+  var heap = ObjectHeap.new()
+  array = make(edit heap, 1, "Array", items: 2)[0]
+  heap.set_root("r", array)
+  node = make(edit heap, 1, "Node", ["next"])[0]
+  next = heap.field(heap.type_of(node), "next")
+  _ = heap.collect()
+  expect refusal_of(() => heap.set_item(array, 0, node))
+    == "the object has been freed, or is from another heap"
+  expect refusal_of(() => { _ = heap.item(array, -1) }) == "the object has no item -1"
+  expect refusal_of(() => { _ = heap.get(array, next) })
+    == "the field belongs to a type other than the object's"
+  expect refusal_of(() => { heap.assert_owned(array, owner: array) })
+    == "an object can't be its own owner"
+  expect refusal_of(() => { _ = heap.allocate(heap.type_of(array), items: 4_294_967_295) })
+    == "a heap holds at most 4294967294 objects, and as many references"
+  expect "{heap.collect()}" == "1 live, 0 freed, 0 assertions failed"
 }

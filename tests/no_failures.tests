@@ -36,3 +36,53 @@ test "the call fails with the summary's text exactly when there's a failure" (se
     expect complaint(report) == if report.failures is [] { none } else { "{report.summary()}" }
   }
 }
+
+test "the call goes by the failures that are left in the report's list" {
+  var heap = ObjectHeap.new()
+  session_type = heap.type_of(make(edit heap, 3, "Session")[0])
+  _ = heap.collect()
+  pool = make(edit heap, 1, "Pool", items: 2)[0]
+  heap.set_root("pool", pool)
+  for index in [1, 0] {
+    session = heap.allocate(session_type)
+    heap.set_item(pool, index, session)
+    heap.assert_owned(session, owner: pool)
+  }
+
+  buffer = make(edit heap, 1, "Buffer")[0]
+  heap.set_root("b", buffer)
+  heap.assert_at_most(2, of: session_type)
+  heap.assert_at_most(0, of: heap.type_of(buffer))
+  heap.assert_at_most(1, of: session_type)
+  heap.withdraw(heap.assert_at_most(0, of: heap.type_of(pool)))
+  var report = heap.collect()
+  expect "{report}" == """
+    4 live, 0 freed, 2 assertions failed
+    Buffer should have at most 0 instances, but has 1:
+      b
+    Session should have at most 1 instance, but has 2:
+      pool[1]
+      pool[0]
+    """
+
+  _ = report.failures.remove(0)
+  expect complaint(report) == """
+    4 live, 0 freed, 1 assertion failed
+    1x Session should have at most 1 instance, but has 2:
+      2x pool[1]
+    """
+
+  _ = report.failures.remove(0)
+  report.require_no_failures()
+}
+
+test "a limit of 0 holds in a heap that has never had an object" {
+  var heap = ObjectHeap.new()
+  heap.assert_at_most(0, of: heap.define_type("Session", []))
+  report = heap.collect()
+  for text in ["{report}", "{report.summary()}", "{report.new_since(report)}"] {
+    expect text == "0 live, 0 freed, 0 assertions failed"
+  }
+
+  report.require_no_failures()
+}

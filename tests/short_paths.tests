@@ -2,23 +2,10 @@
 
 import heapcheck { Failure, Object, ObjectHeap, Path, Report }
 import random { Rng }
-import ./helpers { link, make }
-
-// The last of a chain of nodes should be dead. Each letter is the field that leads to the next.
-fn report_on_chain(letters: Str) -> Report {
-  var heap = ObjectHeap.new()
-  nodes = make(edit heap, letters.size + 1, "Node", ["a", "b", "c"])
-  heap.set_root("r", nodes[0])
-  for at in 0..letters.size {
-    link(edit heap, nodes[at], letters[at..at + 1], nodes[at + 1])
-  }
-
-  heap.assert_dead(nodes[letters.size])
-  heap.collect()
-}
+import ./helpers { labels_from, link, link_chain, make, report_on_chain }
 
 fn expect_lines(letters: Str, shown: Str, whole: Str) {
-  report = report_on_chain(letters)
+  report = report_on_chain(labels_from(letters))
   expect "{report}".lines()[2..] == ["  {shown}"]
   expect "{report.summary()}".lines()[2..] == ["  {shown}"]
   expect "{report.failures[0].paths[0]}" == whole
@@ -60,6 +47,51 @@ test "a run that's written out is a piece for each label" {
       + ".a.b.a.b.a.b.a.b.a.b.a.b.a.b.a.b.a.b.a.b",
     whole: "r.c.c.c" + ".a.b".repeat(19),
   )
+}
+
+test "a run with a count can be among the last pieces" {
+  expect_lines(
+    "ab".repeat(20) + "ccccaaa",
+    shown: "r.a.b.a.b.a.b.a.b.a.b.a.b.a.b.a.b.a.b.a(5 more steps)"
+      + ".a.b.a.b.a.b.a.b.a.b.a.b.a.b.a.b(.c x4).a.a.a",
+    whole: "r" + ".a.b".repeat(20) + "(.c x4).a.a.a",
+  )
+}
+
+test "a run that's written out can lose its middle" {
+  expect_lines(
+    "ab".repeat(9) + "ccc" + "ab".repeat(9) + "a",
+    shown: "r.a.b.a.b.a.b.a.b.a.b.a.b.a.b.a.b.a.b.c(1 more step)"
+      + ".c.a.b.a.b.a.b.a.b.a.b.a.b.a.b.a.b.a.b.a",
+    whole: "r" + ".a.b".repeat(9) + ".c.c.c" + ".a.b".repeat(9) + ".a",
+  )
+}
+
+test "a run of items has to be of one index" {
+  report = report_on_chain(labels_from("000010c"), items: 2)
+  expect "{report}".lines()[2..] == ["  r([0] x4)[1][0].c"]
+}
+
+test "two paths that differ only in their middles read the same in a report" {
+  var heap = ObjectHeap.new()
+  nodes = make(edit heap, 61, "Node", ["a", "b", "c"])
+  (shared, trunk) = (nodes[0], nodes[1..21])
+  for fork, branch in Map.of_pairs([("b", copy nodes[21..41]), ("c", copy nodes[41..])]) {
+    labels = labels_from("ab".repeat(9) + "a" + fork + "ab".repeat(10))
+    link_chain(edit heap, labels, trunk + branch + [shared])
+  }
+
+  heap.assert_unshared(shared)
+  report = heap.collect()
+  expect "{report}" == """
+    61 live, 0 freed, 1 assertion failed
+    Node#1 should have one reference to it, but has at least two:
+      r.a.b.a.b.a.b.a.b.a.b.a.b.a.b.a.b.a.b.a(1 more step).a.b.a.b.a.b.a.b.a.b.a.b.a.b.a.b.a.b.a.b
+      r.a.b.a.b.a.b.a.b.a.b.a.b.a.b.a.b.a.b.a(1 more step).a.b.a.b.a.b.a.b.a.b.a.b.a.b.a.b.a.b.a.b
+    """
+
+  expect report.failures[0].paths.map(path => "{path}")
+    == [".b", ".c"].map(fork => "r" + ".a.b".repeat(9) + ".a" + fork + ".a.b".repeat(10))
 }
 
 // A piece's text, and how many steps it stands for.
