@@ -10,6 +10,8 @@ import ./src/cells { Cells }
 import ./src/checking
 import ./src/flags
 import ./src/marking { Marks }
+import ./src/messages { QuotedNames }
+import ./src/misuse
 import ./src/ownership { Ownership }
 import ./src/paths
 import ./src/private_trees { Source }
@@ -23,7 +25,7 @@ import ./src/summary
 pub type Object = store.Object
 pub type Type = store.Type
 pub type Field = store.Field
-pub type Misuse = store.Misuse
+pub type Misuse = misuse.Misuse
 pub type Assertion = assertions.Assertion
 pub type AssertionId = assertions.AssertionId
 pub type Report = report.Report
@@ -37,7 +39,12 @@ pub type Step = paths.Step
 pub type Label = paths.Label
 
 // A copy is another heap. Only the handles, ids and reports from before the copy are good in both.
-pub type ObjectHeap { memory: Store, asserted: Assertions, collection_count: Size = 0 }
+pub type ObjectHeap {
+  memory: Store,
+  asserted: Assertions,
+  quoted_names: QuotedNames = QuotedNames.new(),
+  collection_count: Size = 0,
+}
   claim @asserted.is_in_order()
   // No assertion passes to the next object in its subject's slot, or in an attached owner's.
   claim @asserted.are_about(@memory) and @asserted.have_owners_in(@memory)
@@ -97,7 +104,9 @@ pub fn ObjectHeap.define_type(edit self, name: Str, field_names: [Str]) -> Type 
     identical(self, old self)
   }
 
-  @memory.define_type(name, field_names)
+  defined = @memory.define_type(name, field_names)
+  @quoted_names.note(defined, name)
+  defined
 }
 
 // Looks a field up by its name, for use with get and set.
@@ -405,7 +414,8 @@ fn ObjectHeap.collect_noting_scans(edit self) -> Report {
     broken,
   )
   @collection_count += 1
-  failures = checking.find_failures(@memory, marks, owners, @asserted, @collection_count)
+  failures =
+    checking.find_failures(@memory, marks, owners, @asserted, @quoted_names, @collection_count)
   proof listed_verdicts_are_enough(old self, self, failures)
   Report {
     failures,

@@ -6,7 +6,7 @@ import parallel
 import ./assertions { Assertion, Assertions, Entry }
 import ./flags
 import ./marking { Marks, VisitId, is_swept_by, roots_visit }
-import ./nouns { counted }
+import ./messages { Messages, QuotedNames }
 import ./ownership { Ownership, Route }
 import ./paths { KnownTrails, Path, Trail, Trails }
 import ./private_trees { Source }
@@ -16,7 +16,7 @@ import ./slots { Slot, batch_size, null }
 import ./store { Object, Store, Type }
 
 // Why an assertion is false. A limit has no trails here, since it shares those of its type.
-data Evidence { way: Way, message: Text, trails: List<Trail> = [] }
+data Evidence { way: Way, trails: List<Trail> = [] }
 
 data Refuted { entry: Entry, evidence: Evidence }
 
@@ -49,6 +49,7 @@ pub fn find_failures(
   take marks: Marks,
   take owners: Ownership,
   asserted: Assertions,
+  quoted_names: QuotedNames,
   collection: Size,
 ) -> List<Failure> {
   proved require marks.is_complete() and is_swept_by(memory, marks) and owners.has_all_of(marks)
@@ -76,7 +77,8 @@ pub fn find_failures(
   by_type = checker.trails_to_instances(instances)
   unfinished = take checker.trails
   spec failed = refuted.map(found => found.entry)
-  failures = failures_of(refuted, by_type, unfinished.finish(memory, marks))
+  finished = unfinished.finish(memory, marks)
+  failures = failures_of(refuted, by_type, finished, Messages { memory, quoted_names })
   prove failures.map(failure => entry_of(failure)) == failed
   failures
 }
@@ -108,6 +110,7 @@ inline fn failures_of(
   take refuted: List<Refuted>,
   by_type: InstanceTrails,
   trails: Frozen<Trails>,
+  messages: Messages,
 ) -> List<Failure> {
   proved require trails.is_finished() and lead_to_instances(by_type, trails)
   proved require every found in refuted {
@@ -129,7 +132,7 @@ inline fn failures_of(
       id: entry.id(),
       assertion: entry.assertion,
       way: evidence.way,
-      message: evidence.message,
+      message: messages.of_failure(entry.assertion, evidence.way),
       paths: if entry.assertion is :at_most(of, _) {
         shared.get(of.number) else panic("each broken limit's instances were found")
       } else {
@@ -182,11 +185,7 @@ fn Checker.refute_dead(edit self, object: Object) -> Evidence {
   proved require can_judge(@memory, @marks, :dead(object))
   claim @has_shown(old self, :dead(object), result)
 
-  Evidence {
-    way: :not_dead,
-    message: "{@memory.describe(object)} should be dead, but is still reachable",
-    trails: [@trail_to(object.slot)],
-  }
+  Evidence { way: :not_dead, trails: [@trail_to(object.slot)] }
 }
 
 fn Checker.refute_unshared(edit self, object: Object) -> Evidence? {
@@ -201,7 +200,6 @@ fn Checker.refute_unshared(edit self, object: Object) -> Evidence? {
   to_holder = @trail(:marked, second.holder)
   Evidence {
     way: :shared,
-    message: "{@memory.describe(object)} should have one reference to it, but has at least two",
     trails: [@trail_to(object.slot), @trails.extend(@memory, to_holder, second.index, object.slot)],
   }
 }
@@ -213,32 +211,16 @@ fn Checker.refute_owned(edit self, object: Object, owner: Object) -> Evidence? {
   claim @has_shown(old self, :owned(object, owner), result)
 
   if not @memory.has(owner) {
-    return Evidence {
-      way: :outlived_owner,
-      message: "{@memory.describe(object)} has outlived its owner",
-      trails: [@trail_to(object.slot)],
-    }
+    return Evidence { way: :outlived_owner, trails: [@trail_to(object.slot)] }
   }
 
   visit = @marks.visit_to(object.slot)
   route = try @owners.route_around(@marks, @marks.visit_to(owner.slot), visit)
-  owner_name = @memory.describe(owner)
-  Evidence {
-    way: :reached_around_owner,
-    message: "{@memory.describe(object)} can be reached without passing its owner, {owner_name}",
-    trails: [@trail(route, visit)],
-  }
+  Evidence { way: :reached_around_owner, trails: [@trail(route, visit)] }
 }
 
 fn refute_at_most(memory: Store, of: Type, limit: Size) -> Evidence? {
-  count = memory.instance_count(of)
-  if count <= limit { return none }
-
-  allowed = counted(limit, "instance")
-  Evidence {
-    way: :over_limit,
-    message: "{memory.spelled_name(of)} should have at most {allowed}, but has {count}",
-  }
+  if memory.instance_count(of) <= limit { none } else { Evidence { way: :over_limit } }
 }
 
 fn Checker.trails_to_instances(edit self, instances: Instances) -> InstanceTrails {

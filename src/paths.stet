@@ -8,7 +8,7 @@ part proofs/paths
 import ./cells { Place }
 import ./headers { Headers }
 import ./marking { Marks, Reference, Visit, VisitId, roots_visit }
-import ./nouns { counted }
+import ./wording { counted, name_in_path }
 import ./ownership { Ownership, Route }
 import ./reachability
 import ./slots { Slot, null }
@@ -20,19 +20,12 @@ pub type Label = root(Text) | field(Text) | item(Size)
 pub Label is Shown {
   fn text(self) -> Text {
     match self {
-      :root(name) => spelled(name)
-      :field(name) => ".{spelled(name)}"
+      :root(name) => name_in_path(name)
+      :field(name) => ".{name_in_path(name)}"
       :item(index) => "[{index}]"
     }
   }
 }
-
-// A name is quoted if it could be overlooked, or taken for more than one step of a path.
-fn spelled(name: Str) -> Text {
-  if name.is_empty() or name.bytes.any(needs_quotes) { store.quote(name) } else { name }
-}
-
-fn needs_quotes(byte: u8) -> Bool { byte is not '!'..='~' or `.[]()"`.has(byte) }
 
 // A reference, and the object that it leads to.
 pub data Step { label: Label, object: Object, type_name: Text }

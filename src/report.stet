@@ -1,7 +1,7 @@
 // What a collection tells its caller.
 
 import ./assertions { Assertion, AssertionId }
-import ./nouns { counted }
+import ./wording { counted, shown_lines }
 import ./paths { Path, Trails }
 import ./store { Object, Store }
 import ./summary { Summary, summary_of }
@@ -191,16 +191,4 @@ pub Report is Shown {
 pub fn heading_of(report: Report) -> Text {
   failed = counted(report.failures.size, "assertion")
   "{report.live_count} live, {report.freed_count} freed, {failed} failed"
-}
-
-// One leak can break a million assertions, so text shows only this many of a list's items, and
-// counts the rest. The lists themselves are always whole.
-const shown_count = 20
-
-// Each line comes after a line break.
-pub fn shown_lines<T>(items: [T], indent: Str, text_of: fn(T) -> Text) -> Text {
-  var text = ""
-  for item in items.first_items(shown_count) { text.add("\n{indent}{text_of(item)}") }
-  if items.size > shown_count { text.add("\n{indent}and {items.size - shown_count} more") }
-  text
 }

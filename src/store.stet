@@ -2,10 +2,10 @@
 
 part proofs/store
 
-import json
 import parallel
 import ./cells { Cells }
 import ./headers { Headers }
+import ./misuse { Misuse }
 import ./reachability { Snapshot }
 import ./slots { Slot, SlotSet, batch_size, capacity, null }
 
@@ -26,53 +26,6 @@ pub spec fn cell_of(field: Field) -> Int { field.index }
 
 pub spec fn type_number_of(field: Field) -> Int { field.type_number }
 
-// Why a call was refused. A refused call changes nothing.
-pub type Misuse =
-  | freed_object
-  | unknown_type
-  | duplicate_name(Text)
-  | no_such_field(Text)
-  | field_of_another_type
-  | no_such_item(Int)
-  | owns_itself
-  | heap_full
-
-Misuse is Shown {
-  fn text(self) -> Text {
-    match self {
-      :freed_object => "the object has been freed, or is from another heap"
-      :unknown_type => "the type is from another heap"
-      :duplicate_name(name) => "the name {spelled(name)} is used twice"
-      :no_such_field(name) => "the type has no field named {spelled(name)}"
-      :field_of_another_type => "the field belongs to a type other than the object's"
-      :no_such_item(index) => "the object has no item {index}"
-      :owns_itself => "an object can't be its own owner"
-      :heap_full => "a heap holds at most {capacity} objects, and as many references"
-    }
-  }
-}
-
-// A name as a message or a refusal has it.
-fn spelled(name: Str) -> Text {
-  if needs_quotes(name) { quote(name) } else { name }
-}
-
-// A JSON string. JSON allows Unicode's own line breaks, but some viewers start a new line at them.
-pub fn quote(name: Str) -> Text {
-  json.quote(name)
-    .replace("\u{85}", `\u0085`)
-    .replace("\u{2028}", `\u2028`)
-    .replace("\u{2029}", `\u2029`)
-}
-
-// Whether a name could be overlooked, break its line, or pass for another name that's quoted.
-fn needs_quotes(name: Str) -> Bool {
-  name.is_empty()
-    or name.starts_with(" ")
-    or name.ends_with(" ")
-    or name.bytes.any(byte => byte is not ' '..='~' or byte == '"')
-}
-
 data Counts { fields: Size, instances: Size = 0 }
 
 pub type Store {
@@ -83,8 +36,6 @@ pub type Store {
   pub readonly occupied: List<Slot> = [],
   pub readonly cells: Cells = Cells.new(),
   counts_by_type: List<Counts> = [],
-  // The types' names that need quotes, by number, so that a million failures don't each test one.
-  quoted_names: Map<u32, Text> = Map(),
   pub readonly headers: Headers = Headers.new(),
   free_slots: List<Slot> = [],
 }
@@ -212,7 +163,6 @@ pub fn Store.define_type(edit self, name: Str, field_names: [Str]) -> Type fails
 
   number = u32(@types.size)
   @types[name] = names.keys()
-  if needs_quotes(name) { @quoted_names[number] = spelled(name) }
   @counts_by_type.push(Counts { fields: field_names.size })
   Type { number }
 }
@@ -323,20 +273,10 @@ pub inline fn Store.type_in(self, slot: Slot) -> Type {
   Type { number: @headers.type_number(slot) }
 }
 
-// A type's name in a message.
-pub fn Store.spelled_name(self, of: Type) -> Str {
-  if @quoted_names.get(of.number) is some(quoted) { quoted } else { @types.key_at(of.number) }
-}
-
 pub fn Store.instance_count(self, of: Type) -> Size {
   claim result == instances_in(@occupied, @headers, of.number)
 
   @counts_by_type[of.number].instances
-}
-
-// A live object's name in a message, such as Node#7.
-pub fn Store.describe(self, object: Object) -> Text {
-  "{@spelled_name(@type_in(object.slot))}#{object.slot}"
 }
 
 pub inline fn Store.item_count(self, object: Object) -> Size fails Misuse {

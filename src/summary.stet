@@ -3,8 +3,9 @@
 part proofs/summary
 
 import ./paths { Path, Trail, Trails, start }
-import ./report { Failure, Report, Way, shown_lines }
+import ./report { Failure, Report, Way }
 import ./shapes { Shape, have_same_shape, shapes_of, tell_apart }
+import ./wording { shown_lines }
 
 pub data Summary {
   // The first line of the report's text.
