@@ -8,12 +8,13 @@ import ./flags
 import ./marking { Marks, VisitId, is_swept_by, roots_visit }
 import ./messages { Messages, QuotedNames }
 import ./ownership { Ownership, Route }
-import ./paths { KnownTrails, Path, Trail, Trails }
+import ./paths { Path }
 import ./private_trees { Source }
 import ./reachability { Snapshot }
 import ./report { Failure, Way, is_shown_in, way_of }
 import ./slots { Slot, batch_size, null }
 import ./store { Object, Store, Type }
+import ./trails { KnownTrails, Trail, Trails }
 
 // Why an assertion is false. A limit has no trails here, since it shares those of its type.
 data Evidence { way: Way, trails: List<Trail> = [] }

@@ -2,9 +2,10 @@
 
 import ./assertions { Assertion, AssertionId }
 import ./wording { counted, shown_lines }
-import ./paths { Path, Trails }
+import ./paths { Path }
 import ./store { Object, Store }
 import ./summary { Summary, summary_of }
+import ./trails { Trails }
 
 // How an assertion failed. An ownership assertion can fail in two ways, and each other kind in one.
 pub type Way = not_dead | shared | reached_around_owner | outlived_owner | over_limit

@@ -4,7 +4,8 @@
 part proofs/shapes
 
 import ./number_sets { NumberSets, SetId }
-import ./paths { Step, Trail, Trails, start }
+import ./paths { Step, step_of, steps_to }
+import ./trails { Trail, Trails, start }
 
 // What it means for two paths to have the same shape.
 pub spec fn have_same_shape(a: [Step], b: [Step]) -> Bool {
@@ -61,7 +62,7 @@ pub spec fn tell_apart(shapes: [Shape], trails: Trails) -> Bool {
   every a: Trail {
     every b: Trail {
       if trails.has(a) and trails.has(b) and shapes.get(a) == shapes.get(b) {
-        have_same_shape(trails.steps_to(a), trails.steps_to(b))
+        have_same_shape(steps_to(trails, a), steps_to(trails, b))
       }
     }
   }

@@ -2,9 +2,10 @@
 
 part proofs/summary
 
-import ./paths { Path, Trail, Trails, start }
+import ./paths { Path }
 import ./report { Failure, Report, Way }
 import ./shapes { Shape, have_same_shape, shapes_of, tell_apart }
+import ./trails { Trail, Trails, start }
 import ./wording { shown_lines }
 
 pub data Summary {

@@ -99,14 +99,14 @@ spec fn name_of(trails: Trails, numbered: Kind?) -> NamedKind? {
 
 // A trail's steps are those of the trail that it continues, and one more.
 pub proof fn steps_continue(trails: Trails, trail: Trail) {
-  spec steps = trails.steps_to(trail)
+  spec steps = steps_to(trails, trail)
 
   require trails.has(trail)
 
   claim trails.link_at(trail) is some(link)
     and link.previous < trail
     and steps
-      == trails.steps_to(link.previous) + [trails.step_of(trails.link_at(link.previous), link)]
+      == steps_to(trails, link.previous) + [step_of(trails, trails.link_at(link.previous), link)]
     and (link.previous == start) == (steps.size == 1)
     and link.type_number < trails.types.size
     and (link.previous != start or link.index < trails.root_names.size)
@@ -114,7 +114,7 @@ pub proof fn steps_continue(trails: Trails, trail: Trail) {
 
 proof fn root_is_named(trails: Trails, trail: Trail) {
   require trails.has(trail)
-  claim root_pattern(trails.steps_to(trail)) == root_of(trails, trail)
+  claim root_pattern(steps_to(trails, trail)) == root_of(trails, trail)
   decreases trail
 
   steps_continue(trails, trail)
@@ -124,7 +124,7 @@ proof fn root_is_named(trails: Trails, trail: Trail) {
 }
 
 proof fn last_kind_is_named(trails: Trails, trail: Trail) {
-  spec steps = trails.steps_to(trail)
+  spec steps = steps_to(trails, trail)
 
   require trails.has(trail)
 
@@ -149,7 +149,7 @@ proof fn last_step_comes_between(steps: [Step], next: Step, kind: NamedKind) {
 
 proof fn kinds_between_are_named(trails: Trails, trail: Trail, named: NamedKind) {
   require trails.has(trail)
-  claim has_between(trails.steps_to(trail), named) == any kind: Kind? {
+  claim has_between(steps_to(trails, trail), named) == any kind: Kind? {
     passes(trails, trail, kind) and name_of(trails, kind) == named
   }
 
@@ -160,8 +160,8 @@ proof fn kinds_between_are_named(trails: Trails, trail: Trail, named: NamedKind)
     kinds_between_are_named(trails, link.previous, named)
     last_kind_is_named(trails, link.previous)
     last_step_comes_between(
-      trails.steps_to(link.previous),
-      trails.step_of(trails.link_at(link.previous), link),
+      steps_to(trails, link.previous),
+      step_of(trails, trails.link_at(link.previous), link),
       named,
     )
   }
@@ -172,14 +172,14 @@ proof fn one_shape_means_alike(parts: Parts, shape: Shape, trails: Trails, a: Tr
     trails.has(b),
     parts.describe(shape, trails, a),
     parts.describe(shape, trails, b)
-  claim have_same_shape(trails.steps_to(a), trails.steps_to(b))
+  claim have_same_shape(steps_to(trails, a), steps_to(trails, b))
 
   root_is_named(trails, a)
   last_kind_is_named(trails, a)
   last_kind_is_named(trails, b)
   prove every kind: Kind? { passes(trails, a, kind) == passes(trails, b, kind) }
   prove every kind: NamedKind {
-    has_between(trails.steps_to(a), kind) == has_between(trails.steps_to(b), kind)
+    has_between(steps_to(trails, a), kind) == has_between(steps_to(trails, b), kind)
   } by {
     kinds_between_are_named(trails, a, kind)
   }
@@ -193,7 +193,7 @@ proof fn described_are_told_apart(parts: Parts, shapes: [Shape], trails: Trails)
   prove every a: Trail {
     every b: Trail {
       if trails.has(a) and trails.has(b) and shapes.get(a) == shapes.get(b) {
-        have_same_shape(trails.steps_to(a), trails.steps_to(b))
+        have_same_shape(steps_to(trails, a), steps_to(trails, b))
       }
     }
   } by {
