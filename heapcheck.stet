@@ -9,6 +9,7 @@ import ./src/assertions { Assertions }
 import ./src/cells { Cells }
 import ./src/checking
 import ./src/flags
+import ./src/labels
 import ./src/marking { Marks }
 import ./src/messages { QuotedNames }
 import ./src/misuse
@@ -36,7 +37,7 @@ pub type Summary = summary.Summary
 pub type Group = summary.Group
 pub type Path = paths.Path
 pub type Step = paths.Step
-pub type Label = paths.Label
+pub type Label = labels.Label
 
 // A copy is another heap. Only the handles, ids and reports from before the copy are good in both.
 pub type ObjectHeap {

@@ -1,26 +1,14 @@
-// Paths from a root to an object, and the labels of their steps. A path is only a place among its
-// collection's trails, and is spelled out when it's asked for.
+// Paths from a root to an object. A path is only a place among its collection's trails, and its
+// steps are read when they're asked for.
 
 part proofs/paths
 
 import ./cells { Place }
+import ./labels { Label, RawLabel }
+import ./path_text
 import ./slots { Slot, null }
 import ./store { Object, Store }
 import ./trails { Link, Trail, Trails, follows, start }
-import ./wording { counted, name_in_path }
-
-// Which reference a step follows.
-pub type Label = root(Text) | field(Text) | item(Size)
-
-pub Label is Shown {
-  fn text(self) -> Text {
-    match self {
-      :root(name) => name_in_path(name)
-      :field(name) => ".{name_in_path(name)}"
-      :item(index) => "[{index}]"
-    }
-  }
-}
 
 // A reference, and the object that it leads to.
 pub data Step { label: Label, object: Object, type_name: Text }
@@ -165,123 +153,9 @@ fn label_at(trails: Trails, links: [Link], at: Size) -> Label {
       and is_label_of(result, trails.memory, holder_of(links, at), link.index)
   }
 
-  label_of(trails, Cell { holder_type: links.get(at - 1)?.type_number, index: links[at].index })
+  RawLabel { holder_type: links.get(at - 1)?.type_number, index: links[at].index }.named(trails)
 }
 
-// Which cell of which type a step follows, or which root if it has no holder.
-data Cell { holder_type: u32?, index: u32 }
-
-fn label_of(trails: Trails, cell: Cell) -> Label {
-  index = cell.index
-  fields = trails.types.value_at(cell.holder_type else return :root(trails.root_names[index]))
-  if index < fields.size { :field(fields[index]) } else { :item(index - fields.size) }
-}
-
-// It copies no name, since a run through several types asks at each step.
-inline fn has_label(trails: Trails, cell: Cell, label: Label) -> Bool {
-  claim result == (label_of(trails, cell) == label)
-
-  if label is :field(name) and cell.holder_type is some(holder) {
-    fields = trails.types.value_at(holder)
-    return cell.index < fields.size and fields[cell.index] == name
-  }
-
-  label_of(trails, cell) == label
-}
-
-inline fn last_cell(trails: Trails, trail: Trail) -> Cell {
-  proved require trails.has(trail)
-
-  link = trails.last_link(trail)
-  Cell {
-    holder_type: if link.previous == start {
-      none
-    } else {
-      trails.last_link(link.previous).type_number
-    },
-    index: link.index,
-  }
-}
-
-// The trail that ends at each step, from the last step to the first. It's much quicker than
-// `links`, which matters as one report's text can go through 400 paths of millions of steps.
-fn Path.steps_back(self) -> List<Trail> {
-  claim every trail in result { @trails.has(trail) }
-
-  var steps = List<Trail>(), trail = @trail
-  while trail != start {
-    steps.push(trail)
-    trail = @trails.previous(trail)
-  }
-
-  steps
-}
-
-// A label that's repeated this often is written once, with a count.
-const shortest_run = 4
-
-// Writes the piece that these steps begin with, which is a label or a run with its count, and
-// returns how many steps that covers. They may go either way along their path.
-fn write_piece(trails: Trails, steps: [Trail], edit text: Text) -> Size {
-  proved require every trail in steps { trails.has(trail) }
-
-  var cell = last_cell(trails, steps[0]), run = 1
-  label = label_of(trails, cell)
-  while steps.get(run) is some(trail) {
-    next = last_cell(trails, trail)
-    if next != cell and not has_label(trails, next, label) { break }
-    cell = next
-    run += 1
-  }
-
-  if run < shortest_run {
-    text.add("{label}")
-    return 1
-  }
-
-  text.add("({label} x{run})")
-  run
-}
-
-fn whole_text(trails: Trails, take steps_back: List<Trail>) -> Text {
-  proved require every trail in steps_back { trails.has(trail) }
-
-  steps_back.reverse()
-  var text = "", at = 0
-  while at < steps_back.size { at += write_piece(trails, steps_back[at..], edit text) }
-  text
-}
-
-// Reads as an expression would, such as cache.buckets[3](.next x40).value.
 pub Path is Shown {
-  fn text(self) -> Text { whole_text(@trails, @steps_back()) }
-}
-
-// A shortened path has this many pieces at each end.
-const end_size = 20
-
-// The text of up to `end_size` pieces that these steps begin with, and how many steps they cover.
-fn first_pieces(trails: Trails, steps: [Trail]) -> (List<Text>, Size) {
-  proved require every trail in steps { trails.has(trail) }
-
-  var pieces = List<Text>(), at = 0
-  while pieces.size < end_size and at < steps.size {
-    var piece = ""
-    at += write_piece(trails, steps[at..], edit piece)
-    pieces.push(piece)
-  }
-
-  (pieces, at)
-}
-
-// The path as a report shows it, with a count of steps in place of the middle of a long one.
-internal fn Path.shortened(self) -> Text {
-  var steps = @steps_back()
-  if steps.size <= 2 * end_size { return whole_text(@trails, steps) }
-  (last, last_count) = first_pieces(@trails, steps)
-  steps.reverse()
-  (first, first_count) = first_pieces(@trails, steps[..steps.size - last_count])
-  left_out = steps.size - first_count - last_count
-  middle = if left_out == 0 { "" } else { "({counted(left_out, "more step")})" }
-  first.join("") + middle + last.reversed().join("")
+  fn text(self) -> Text { path_text.whole(self) }
 }

@@ -2,6 +2,7 @@
 
 import ./assertions { Assertion, AssertionId }
 import ./wording { counted, shown_lines }
+import ./path_text
 import ./paths { Path }
 import ./store { Object, Store }
 import ./summary { Summary, summary_of }
@@ -179,7 +180,7 @@ fn finding_of(failure: Failure) -> Finding {
 
 pub Failure is Shown {
   fn text(self) -> Text {
-    "{@message}:" + shown_lines(@paths, indent: "  ", path => path.shortened())
+    "{@message}:" + shown_lines(@paths, indent: "  ", path_text.shortened)
   }
 }
 

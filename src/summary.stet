@@ -2,6 +2,7 @@
 
 part proofs/summary
 
+import ./path_text
 import ./paths { Path }
 import ./report { Failure, Report, Way }
 import ./shapes { Shape, have_same_shape, shapes_of, tell_apart }
@@ -78,7 +79,10 @@ pub Group is Shown {
   fn text(self) -> Text {
     first = @failures[0]
     if first.way is :over_limit {
-      lines = shown_lines(@shapes, indent: "  ", alike => "{alike.size}x {alike[0].shortened()}")
+      lines = shown_lines(@shapes, indent: "  ", alike => {
+        "{alike.size}x {path_text.shortened(alike[0])}"
+      })
+
       return "{@failures.size}x {first.message}:{lines}"
     }
 
