@@ -23,6 +23,9 @@ pub type VisitId = u32
 // The first visit stands for the roots.
 pub const roots_visit: VisitId = 0
 
+// What `visit_to` gives for an object that isn't in the log. No object has the first visit.
+pub const not_logged = roots_visit
+
 // One cell of the holder, or one of the roots.
 pub data Reference { holder: VisitId, index: u32 }
 
@@ -421,7 +424,7 @@ fn Marks.revisit(edit self, reference: Reference, slot: Slot, from: u32) {
 pub fn Marks.index_visits(edit self) {
   claim @is_indexed() and @is_complete() == (old self).is_complete()
 
-  @visit_by_slot.grow_to(@flags.size, roots_visit)
+  @visit_by_slot.grow_to(@flags.size, not_logged)
   for visit in @indexed_count..@visits.size {
     invariant every slot: Slot {
       (@visit_by_slot.get(slot) else 0) == if @visit_of(slot) < visit { @visit_of(slot) } else { 0 }
@@ -434,7 +437,7 @@ pub fn Marks.index_visits(edit self) {
   @indexed_count = @visits.size
 }
 
-// It's roots_visit if the object isn't in the log.
+// It's `not_logged` for garbage, and for an object of a private tree that hasn't been logged.
 pub fn Marks.visit_to(self, slot: Slot) -> VisitId {
   proved require @is_indexed()
   claim result == @visit_of(slot)

@@ -9,7 +9,7 @@ part proofs/ownership
 
 import ./ancestry { Ancestry }
 import ./flags
-import ./marking { Marks, Reference, VisitId, open_region, roots_visit }
+import ./marking { Marks, Reference, VisitId, not_logged, open_region, roots_visit }
 import ./private_trees { Source }
 import ./reachability
 import ./slots { Slot, null }
@@ -164,7 +164,7 @@ pub fn Ownership.broken_subjects(
     }
 
     prove owners[at] == marks.visit_of(asserted_owners[marks.slot_at(suspect)])
-    if owners[at] == roots_visit or @route_around(marks, owners[at], suspect) is not none {
+    if owners[at] == not_logged or @route_around(marks, owners[at], suspect) is not none {
       broken.push(marks.slot_of(suspect))
     }
   }
