@@ -2,7 +2,7 @@
 
 pub module
 
-part src/proofs/heapcheck
+part src/collector, src/proofs/heapcheck
 
 import parallel
 import ./src/assertions { Assertions }
@@ -355,93 +355,9 @@ pub fn ObjectHeap.collect(edit self) -> Report {
   }
 
   proof reachability.reachable_set_is_closed(@memory.snapshot())
-  with Scans = Uncounted {} { @collect_noting_scans() }
-}
 
-fn ObjectHeap.collect_noting_scans(edit self) -> Report {
-  claim result.live_count == @object_count() == (old self).object_count() - result.freed_count
-  claim @memory.is_swept_from(old @memory)
-  claim is_right_report(result.failures, old self) and keeps_live_assertions(self, old self)
-  claim every failure in result.failures { report.is_shown_in(failure, @memory) }
-  claim report.are_found_together(result.failures)
-  claim every failure in result.failures {
-    failure.way == report.way_of(failure.assertion, @memory)
-  }
-
-  spec heap = @memory.snapshot()
-  count_before = @object_count()
-  watched = @asserted.prepare(@memory)
-  spec prepared = @asserted
-  source = Source { cells: @memory.cells, asserted_owners: @asserted.owners }
-  var marks = Marks.of(source, @memory.roots.values(), watched)
-  prove marks.watches_attached_owners() by { attached_owners_are_watched(prepared, @memory, marks) }
-  var owners = Ownership.of(source, edit marks)
-  rescanned_count = owners.rescanned_count()
-  live = marks.live()
-  proof reachability.reachable_set_is_closed(heap)
-
-  // Starting another core would cost a small heap more than it saves.
-  broken = if count_before > slots.batch_size {
-    parallel.both_complete(
-      () => @memory.sweep(live),
-      () => settle(edit @asserted, edit marks, edit owners, live),
-    ).1
-  } else {
-    @memory.sweep(live)
-    settle(edit @asserted, edit marks, edit owners, live)
-  }
-
-  spec pruned = @asserted
-  proof pruned_fit_the_swept_heap(prepared, pruned, old @memory, @memory, live)
-  @asserted.move_to_list(@memory, broken)
-  proof attached_owners_survive(
-    prepared,
-    pruned,
-    @asserted,
-    old @memory,
-    @memory,
-    marks,
-    live,
-    broken,
-  )
-  proof false_ones_are_listed(
-    prepared,
-    pruned,
-    @asserted,
-    old @memory,
-    @memory,
-    marks,
-    live,
-    broken,
-  )
-  @collection_count += 1
-  failures =
-    checking.find_failures(@memory, marks, owners, @asserted, @quoted_names, @collection_count)
-  proof listed_verdicts_are_enough(old self, self, failures)
-  Report {
-    failures,
-    live_count: @object_count(),
-    freed_count: count_before - @object_count(),
-    rescanned_count,
-  }
-}
-
-// Forgets the assertions about dead objects, and returns the objects whose attached ones may be
-// false.
-fn settle(
-  edit asserted: Assertions,
-  edit marks: Marks,
-  edit owners: Ownership,
-  live: SlotSet,
-) -> List<Slot> {
-  proved require live.holds(slots.null) and asserted.is_in_order()
-  proved require marks.is_complete() and asserted.owners == marks.asserted_owners
-  proved require owners.has_all_of(marks) and marks.watches_attached_owners()
-  claim asserted.is_pruned_from(old asserted, live) and asserted.is_in_order()
-  claim marks.is_complete() and owners.has_all_of(marks) and has_all_broken(marks, result)
-
-  asserted.prune(live)
-  owners.broken_subjects(edit marks, asserted.owners) + marks.second_references.keys()
+  // The work is in src/collector.stet. Only tests count its scans.
+  with Scans = Uncounted {} { @mark_sweep_and_check() }
 }
 
 pub spec fn ObjectHeap.has_type(self, of: Type) -> Bool { of.number < @memory.types.size }

@@ -1,7 +1,7 @@
 // Collects, and says how often the object in each slot was scanned.
 pub fn collect_and_count_scans(edit heap: ObjectHeap) -> (Report, Map<Slot, Int>) {
   noted_before = Scans.note.calls.size
-  report = with Scans = Uncounted {} { heap.collect_noting_scans() }
+  report = with Scans = Uncounted {} { heap.mark_sweep_and_check() }
   var counts = Map<Slot, Int>()
   for call in Scans.note.calls[noted_before..] { counts.increment(call.args.slot) }
   (report, counts)

@@ -1,5 +1,45 @@
 part of heapcheck
 
+// Marking has been through this heap, and has looked out for all that these assertions need.
+spec fn is_marked(memory: Store, asserted: Assertions, marks: Marks, ownership: Ownership) -> Bool {
+  asserted.is_in_order()
+    and asserted.are_about(memory)
+    and asserted.have_owners_in(memory)
+    and asserted.are_watched_by(marks.watched, memory)
+    and identical(marks.heap, memory.snapshot())
+    and marks.asserted_owners == asserted.owners
+    and marks.is_complete()
+    and ownership.has_all_of(marks)
+}
+
+// The assertions about freed objects have gone, and the others stand as they did.
+spec fn keeps_only_survivors(after: Assertions, before: Assertions, swept: Store) -> Bool {
+  every number: Int {
+    was = before.standing.get(number)
+    after.standing.get(number)
+      == if was?.object() is some(object) and not swept.holds(object) { none } else { was }
+  }
+}
+
+// The heap has been swept, each false assertion is listed, and each listed one can be judged.
+spec fn is_ready_to_check(
+  swept: Store,
+  asserted: Assertions,
+  marks: Marks,
+  ownership: Ownership,
+) -> Bool {
+  marks.is_complete()
+    and marking.is_swept_by(swept, marks)
+    and ownership.has_all_of(marks)
+    and marks.asserted_owners == asserted.owners
+    and asserted.are_about(swept)
+    and asserted.have_owners_in(swept)
+    and attached_are_true(asserted, marks.heap)
+    and every entry in asserted.listed {
+      not entry.is_withdrawn and checking.can_judge(swept, marks, entry.assertion)
+    }
+}
+
 // The list has each object whose attached assertion may be false. Those are all in the log.
 spec fn has_all_broken(marks: Marks, broken: [Slot]) -> Bool {
   (every slot in broken { marks.is_reached(slot) }) and every slot: Slot {
