@@ -53,7 +53,7 @@ pub type Assertions {
   // These three are by slot, and stop short of slots that they've had no use for. The flags say
   // which kind of assertion is attached, and whether the object is the owner in an attached one.
   flags: List<u8> = [],
-  pub readonly owners: List<Slot> = [],
+  pub readonly owner_by_slot: List<Slot> = [],
   // An attached assertion's number is first_number and its offset.
   offsets: List<u32> = [],
   first_number: Size = 0,
@@ -143,7 +143,7 @@ pub inline fn Assertions.add_owned(edit self, object: Object, owner: Object) -> 
   id = @new_id(object.slot)
   @flags[object.slot] = with_attached(@flags[object.slot], flags.owned)
   @offsets[object.slot] = offset
-  @owners[object.slot] = owner.slot
+  @owner_by_slot[object.slot] = owner.slot
   @standing = proof_only(@standing.with_entry(id.number, :owned(object, owner)))
   id
 }
@@ -179,7 +179,7 @@ inline fn Assertions.flag_owner(edit self, owner: Slot) {
 
 pub inline fn Assertions.prefetch(self, slot: Slot) {
   @flags.prefetch(slot)
-  @owners.prefetch(slot)
+  @owner_by_slot.prefetch(slot)
   @offsets.prefetch(slot)
 }
 
@@ -188,7 +188,7 @@ fn Assertions.make_room(edit self, slot: Slot) {
 
   size = (Int(slot) + 1).round_up(64)
   @flags.grow_to(size, 0)
-  @owners.grow_to(size, null)
+  @owner_by_slot.grow_to(size, null)
   @offsets.grow_to(size, 0)
 }
 
@@ -232,7 +232,7 @@ inline fn Assertions.detach(edit self, slot: Slot) {
     and every other: Slot { other == slot or @has_same_at(old self, other) }
   claim @knows_owners_of(old self)
 
-  if @flags[slot] & flags.owned != 0 { @doubt(@owners[slot]) }
+  if @flags[slot] & flags.owned != 0 { @doubt(@owner_by_slot[slot]) }
   @standing = proof_only(@standing.without(@number_at(slot)))
   @flags[slot] = with_attached(@flags[slot], 0)
 }
@@ -269,7 +269,7 @@ inline fn Assertions.move_one(edit self, memory: Store, slot: Slot) {
   number = @attached_number(slot) else return
   object = memory.object_in(slot)
   assertion: Assertion = if @flags[slot] & flags.owned != 0 {
-    :owned(object, memory.last_object_in(@owners[slot]))
+    :owned(object, memory.last_object_in(@owner_by_slot[slot]))
   } else {
     :unshared(object)
   }
@@ -299,7 +299,7 @@ pub fn Assertions.prepare(edit self, memory: Store) -> List<u8> {
     @first_number = @made_count
   }
 
-  @settle_doubts()
+  @reflag_doubted_owners()
   @flags_to_watch(memory)
 }
 
@@ -337,8 +337,9 @@ inline fn Assertions.flags_to_watch(self, memory: Store) -> List<u8> {
   by_slot
 }
 
-// A container that's in use has usually been named in a new assertion since it was doubted.
-fn Assertions.settle_doubts(edit self) {
+// Flags each owner that an attached assertion still names. That pass is seldom needed, since a
+// container that's in use has usually been named in a new assertion since it was doubted.
+fn Assertions.reflag_doubted_owners(edit self) {
   proved require every slot: Slot {
     if @has_owned_at(slot) { @knows_owner(@owner_at(slot)) }
   }
@@ -349,13 +350,13 @@ fn Assertions.settle_doubts(edit self) {
   }
 
   if @doubted_owners.any(owner => @flags[owner] & flags.owner == 0) {
-    for at in 0..@owners.size {
+    for at in 0..@owner_by_slot.size {
       invariant @has_only_flagged_more(old self)
       invariant every slot: Slot {
         if slot < at and @has_owned_at(slot) { @is_flagged_owner(@owner_at(slot)) }
       }
 
-      if @flags[at] & flags.owned != 0 { @flag_owner(@owners[at]) }
+      if @flags[at] & flags.owned != 0 { @flag_owner(@owner_by_slot[at]) }
     }
   }
 
@@ -387,8 +388,11 @@ pub fn Assertions.prune(edit self, live: SlotSet) {
         or (not @standing.has(number) and if_live(listing.standing.get(number), live) is none)
     }
 
-    if dead_slots.get(at + 64) is some(later) { @owners.prefetch(later) }
-    if @flags[slot] & flags.owned != 0 and live.has(@owners[slot]) { @doubt(@owners[slot]) }
+    if dead_slots.get(at + 64) is some(later) { @owner_by_slot.prefetch(later) }
+    if @flags[slot] & flags.owned != 0 and live.has(@owner_by_slot[slot]) {
+      @doubt(@owner_by_slot[slot])
+    }
+
     @forget(slot)
   }
 }

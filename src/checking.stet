@@ -7,7 +7,7 @@ import ./flags
 import ./limits { Instances }
 import ./marking { Marks, VisitId, is_swept_by }
 import ./messages { Messages, QuotedNames }
-import ./ownership { Ownership, Route }
+import ./ownership { Ownership, Route, marked_path_avoids }
 import ./paths { Path }
 import ./reachability { Snapshot }
 import ./report { Failure, Way, is_shown_in, way_of }
@@ -26,14 +26,15 @@ type InstanceTrails = Map<u32, List<Trail>>
 type Checker {
   memory: read Store,
   marks: read Marks,
-  owners: Ownership,
+  ownership: Ownership,
   trails: Trails,
   known_by_route: List<KnownTrails> = List.filled(Route.all.size, KnownTrails.new()),
 }
   claim @marks.is_indexed() and @marks.is_complete() and is_swept_by(@memory, @marks)
-  claim @owners.is_of(@marks) and @trails.are_of(@marks) and identical(@trails.memory, @memory)
+  claim @ownership.is_of(@marks) and @trails.are_of(@marks) and identical(@trails.memory, @memory)
   claim every route: Route {
-    @known_by_route.get(Int(route)) is some(known) and known.are_in(@trails, @marks, @owners, route)
+    @known_by_route.get(Int(route)) is some(known)
+      and known.are_in(@trails, @marks, @ownership, route)
   }
 
 // The heap has to have been swept, and the assertions pruned, so that each is about a live object.
@@ -41,13 +42,13 @@ type Checker {
 pub fn find_failures(
   memory: Store,
   take marks: Marks,
-  take owners: Ownership,
+  take ownership: Ownership,
   asserted: Assertions,
   quoted_names: QuotedNames,
   collection: Size,
 ) -> List<Failure> {
-  proved require marks.is_complete() and is_swept_by(memory, marks) and owners.has_all_of(marks)
-  proved require asserted.is_in_order() and asserted.owners == marks.asserted_owners
+  proved require marks.is_complete() and is_swept_by(memory, marks) and ownership.has_all_of(marks)
+  proved require asserted.is_in_order() and asserted.owner_by_slot == marks.asserted_owners
   proved require every entry in asserted.listed {
     not entry.is_withdrawn and can_judge(memory, marks, entry.assertion)
   }
@@ -62,9 +63,9 @@ pub fn find_failures(
 
   entries = asserted.listed[..]
   if entries.all(entry => is_kept_limit(memory, entry.assertion)) { return [] }
-  instances = limits.logged_instances(memory, edit marks, asserted.owners, entries)
+  instances = limits.logged_instances(memory, edit marks, asserted.owner_by_slot, entries)
   trails = Trails.new(memory, marks, collection, keeps_log: is_worth_keeping_log(memory, instances))
-  var checker = Checker { memory, marks, owners, trails }
+  var checker = Checker { memory, marks, ownership, trails }
   refuted = checker.refute_all(entries)
   if refuted.is_empty() { return [] }
   by_type = checker.trails_by_type(instances)
@@ -88,7 +89,7 @@ fn is_worth_keeping_log(memory: Store, instances: Instances) -> Bool {
 inline fn Checker.refute_all(edit self, entries: [Entry]) -> List<Refuted> {
   proved require every at, entry in entries {
     can_judge(@memory, @marks, entry.assertion)
-      and is_searched(@owners, entry.assertion)
+      and is_searched(@ownership, entry.assertion)
       and every earlier in 0..at { entries[earlier].number < entry.number }
   }
 
@@ -171,7 +172,7 @@ fn is_kept_limit(memory: Store, assertion: Assertion) -> Bool {
 }
 
 fn Checker.refute(edit self, assertion: Assertion) -> Evidence? {
-  proved require can_judge(@memory, @marks, assertion) and is_searched(@owners, assertion)
+  proved require can_judge(@memory, @marks, assertion) and is_searched(@ownership, assertion)
   claim (result is not none) == verdict(@memory, @marks.heap, assertion)
   claim @has_shown(old self, assertion, result)
 
@@ -215,7 +216,7 @@ fn Checker.refute_unshared(edit self, object: Object) -> Evidence? {
 
 fn Checker.refute_owned(edit self, object: Object, owner: Object) -> Evidence? {
   proved require can_judge(@memory, @marks, :owned(object, owner))
-  proved require is_searched(@owners, :owned(object, owner))
+  proved require is_searched(@ownership, :owned(object, owner))
   claim (result is not none) == verdict(@memory, @marks.heap, :owned(object, owner))
   claim @has_shown(old self, :owned(object, owner), result)
 
@@ -224,7 +225,7 @@ fn Checker.refute_owned(edit self, object: Object, owner: Object) -> Evidence? {
   }
 
   visit = @marks.visit_to(object.slot)
-  route = try @owners.route_around(@marks, @marks.visit_to(owner.slot), visit)
+  route = try @ownership.route_around(@marks, @marks.visit_to(owner.slot), visit)
   Evidence { way: :reached_around_owner, trails: [@trail_along(route, visit)] }
 }
 
@@ -265,12 +266,12 @@ fn Checker.marked_trail(edit self, slot: Slot) -> Trail {
 inline fn Checker.trail_along(edit self, route: Route, target: VisitId) -> Trail {
   proved require target < @marks.visits.size
   claim @trails.continues(old @trails) and @trails.leads_to(result, @marks, route, target)
-  claim @trails.goes_around(result, @owners, route, target)
+  claim @trails.goes_around(result, @ownership, route, target)
 
   prove every owner: Slot {
-    if @owners.avoids(:marked, owner, target) { not @marks.path_to(target).has(owner) }
+    if @ownership.avoids(:marked, owner, target) { not @marks.path_to(target).has(owner) }
   } by {
-    ownership.marked_path_avoids(@owners, @marks, owner, target)
+    marked_path_avoids(@ownership, @marks, owner, target)
   }
 
   if route is :marked and @trails.has_whole_log() { target } else { @store_links(route, target) }
@@ -280,7 +281,7 @@ inline fn Checker.trail_along(edit self, route: Route, target: VisitId) -> Trail
 fn Checker.store_links(edit self, route: Route, target: VisitId) -> Trail {
   proved require target < @marks.visits.size
   claim @trails.continues(old @trails) and @trails.leads_to(result, @marks, route, target)
-  claim @trails.goes_around(result, @owners, route, target)
+  claim @trails.goes_around(result, @ownership, route, target)
 
-  @trails.add_route(@memory, @marks, @owners, route, edit @known_by_route[Int(route)], target)
+  @trails.add_route(@memory, @marks, @ownership, route, edit @known_by_route[Int(route)], target)
 }

@@ -39,7 +39,7 @@ fn mark(memory: Store, edit asserted: Assertions) -> (Marks, Ownership) {
   claim asserted.stands_as(old asserted) and is_marked(memory, asserted, result.0, result.1)
 
   watched = asserted.prepare(memory)
-  source = Source { cells: memory.cells, asserted_owners: asserted.owners }
+  source = Source { cells: memory.cells, asserted_owners: asserted.owner_by_slot }
   var marks = Marks.of(source, memory.roots.values(), watched)
   ownership = Ownership.of(source, edit marks)
   (marks, ownership)
@@ -63,7 +63,7 @@ fn sweep(
   live = marks.live()
 
   // Starting another core would cost a small heap more than it saves.
-  broken = if memory.occupied.size > slots.batch_size {
+  broken = if memory.occupied.size > slots.objects_per_batch {
     parallel.both_complete(
       () => memory.sweep(live),
       () => prune_and_find_broken(edit asserted, edit marks, edit ownership, live),
@@ -91,11 +91,11 @@ fn prune_and_find_broken(
   live: SlotSet,
 ) -> List<Slot> {
   proved require live.holds(slots.null) and asserted.is_in_order()
-  proved require marks.is_complete() and asserted.owners == marks.asserted_owners
+  proved require marks.is_complete() and asserted.owner_by_slot == marks.asserted_owners
   proved require ownership.has_all_of(marks) and marks.watches_attached_owners()
   claim asserted.is_pruned_from(old asserted, live) and asserted.is_in_order()
   claim marks.is_complete() and ownership.has_all_of(marks) and has_all_broken(marks, result)
 
   asserted.prune(live)
-  ownership.broken_subjects(edit marks, asserted.owners) + marks.second_references.keys()
+  ownership.broken_subjects(edit marks, asserted.owner_by_slot) + marks.second_references.keys()
 }

@@ -1,11 +1,11 @@
 // The bits of the byte that marking keeps for each slot.
 
 import masks
-import ./cells { Cells }
+import ./cells { Cells, form_bits, low_counts_mean_one_holder, may_be_shared }
 import ./slots { Slot, SlotSet }
 
 // A copy of the object's form, which is 0 if it has no cells.
-pub const form = cells.form_bits
+pub const form = form_bits
 
 // Marking is to remember a second reference to the object, and hasn't met one yet.
 pub const wants_second_reference: u8 = 4
@@ -25,7 +25,7 @@ pub const reached: u8 = 64
 pub const open: u8 = 128
 
 // Whether there's nothing to learn from another reference to the object.
-pub inline fn is_settled(flags: u8) -> Bool {
+pub inline fn is_fully_known(flags: u8) -> Bool {
   claim result == (flags & open != 0 and flags & wants_second_reference == 0)
 
   flags & (open | wants_second_reference) == open
@@ -49,9 +49,9 @@ pub spec fn have_same_nature(a: u8, b: u8) -> Bool {
 }
 
 // Marking can start from these flags.
-pub spec fn are_fresh(by_slot: [u8], memory: Cells) -> Bool {
+pub spec fn are_fresh(by_slot: [u8], cells: Cells) -> Bool {
   by_slot.size % 64 == 0
-    and describe(by_slot, memory)
+    and describe(by_slot, cells)
     and by_slot.get(slots.null) == reached | open
     and every slot: Slot {
       slot == slots.null or not (is_set(by_slot, slot, reached) or is_set(by_slot, slot, open))
@@ -59,22 +59,22 @@ pub spec fn are_fresh(by_slot: [u8], memory: Cells) -> Bool {
 }
 
 // Each object's flags have its form, and say that it needs a visit if two cells refer to it.
-pub spec fn describe(by_slot: [u8], memory: Cells) -> Bool {
+pub spec fn describe(by_slot: [u8], cells: Cells) -> Bool {
   every slot: Slot {
-    if memory.has(slot) {
+    if cells.has(slot) {
       by_slot.get(slot) is some(found)
-        and found & form == memory.form_of(slot)
-        and (found & needs_visit != 0 or memory.is_held_once(slot))
+        and found & form == cells.form_of(slot)
+        and (found & needs_visit != 0 or cells.is_held_once(slot))
     }
   }
 }
 
 // The flags that marking starts with, given those of the first slots' assertions. They're padded
 // to a whole number of a SlotSet's words.
-pub simd fn initial(memory: Cells, asserted: [u8]) -> List<u8> {
+pub simd fn initial(cells: Cells, asserted: [u8]) -> List<u8> {
   proved require asserted.size % 64 == 0
     and every slot: Slot { is_of_assertions(asserted.get(slot) else 0) }
-  claim are_fresh(result, memory)
+  claim are_fresh(result, cells)
   claim every slot: Slot {
     if slot != slots.null {
       has_assertions_of(result.get(slot) else 0, asserted.get(slot) else 0)
@@ -82,19 +82,19 @@ pub simd fn initial(memory: Cells, asserted: [u8]) -> List<u8> {
   }
 
   var by_slot = List<u8>()
-  by_slot.reserve_exact(memory.tags.size.round_up(64))
+  by_slot.reserve_exact(cells.tags.size.round_up(64))
   by_slot.extend(asserted)
-  by_slot.grow_to(memory.tags.size.round_up(64), 0)
+  by_slot.grow_to(cells.tags.size.round_up(64), 0)
   spec padded = by_slot
-  for slot, edit found in by_slot[..memory.tags.size] {
+  for slot, edit found in by_slot[..cells.tags.size] {
     invariant every at in 0..by_slot.size {
-      by_slot[at] == if at < slot { with_tag(padded[at], memory.tags[at]) } else { padded[at] }
+      by_slot[at] == if at < slot { with_tag(padded[at], cells.tags[at]) } else { padded[at] }
     }
 
-    found = with_tag(found, memory.tags[slot])
+    found = with_tag(found, cells.tags[slot])
   }
 
-  proof cells.low_counts_mean_one_holder(memory)
+  proof low_counts_mean_one_holder(cells)
 
   // With null marked, an empty cell needs no test of its own.
   by_slot[slots.null] = reached | open
@@ -106,11 +106,11 @@ inline fn with_tag(flags: u8, tag: u8) -> u8 {
     result & form == tag % 4
       and result & reached == 0
       and result & open == 0
-      and (result & needs_visit != 0) == cells.may_be_shared(tag)
+      and (result & needs_visit != 0) == may_be_shared(tag)
       and has_assertions_of(result, flags)
   }
 
-  flags | (tag & form) | (if cells.may_be_shared(tag) { needs_visit } else { 0 })
+  flags | (tag & form) | (if may_be_shared(tag) { needs_visit } else { 0 })
 }
 
 pub spec fn has_assertions_of(flags: u8, asserted: u8) -> Bool {

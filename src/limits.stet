@@ -7,7 +7,7 @@ import ./assertions { Entry }
 import ./marking { Marks, VisitId, is_swept_by, not_logged }
 import ./private_trees { Source }
 import ./reachability
-import ./slots { Slot, batch_size }
+import ./slots { Slot, objects_per_batch }
 import ./store { Store, Type }
 
 // The visits to the objects of each type that's over a limit, oldest first, by the type's number.
@@ -75,7 +75,7 @@ fn instances_of(memory: Store, marks: Marks, numbers: [u32]) -> Instances {
   }
 
   objects = memory.occupied[..]
-  batches = parallel.filled_by(objects.size.ceil_div(batch_size), at => {
+  batches = parallel.filled_by(objects.size.ceil_div(objects_per_batch), at => {
     instances_in_batch(memory, marks, batch_of(objects, at), numbers, places)
   })
 
@@ -83,13 +83,13 @@ fn instances_of(memory: Store, marks: Marks, numbers: [u32]) -> Instances {
   for at, batch in batches {
     invariant are_visits_by_place(
       by_place,
-      objects[..min(at * batch_size, objects.size)],
+      objects[..min(at * objects_per_batch, objects.size)],
       numbers,
       memory,
       marks,
     )
 
-    spec done = objects[..at * batch_size]
+    spec done = objects[..at * objects_per_batch]
     spec before = by_place
     add_instances(edit by_place, batch)
     proof joined_visits(
@@ -102,7 +102,7 @@ fn instances_of(memory: Store, marks: Marks, numbers: [u32]) -> Instances {
       memory,
       marks,
     )
-    prove objects[..min((at + 1) * batch_size, objects.size)] == done + batch_of(objects, at)
+    prove objects[..min((at + 1) * objects_per_batch, objects.size)] == done + batch_of(objects, at)
   }
 
   var instances = Instances()
@@ -124,7 +124,7 @@ inline fn add_instances(edit by_place: [List<VisitId>], batch: [Instance]) {
 }
 
 inline fn batch_of(objects: [Slot], at: Int) -> [Slot] {
-  objects[at * batch_size..min((at + 1) * batch_size, objects.size)]
+  objects[at * objects_per_batch..min((at + 1) * objects_per_batch, objects.size)]
 }
 
 // Finds the objects of these types. `places` gives a type's position among them.

@@ -151,7 +151,7 @@ fn Marks.mark_private_trees(edit self, source: Source) -> SlotSet {
           or ((old @waiting_owners).holds(slot) and not result.holds(slot)))
   }
 
-  var owners = replace(edit @waiting_owners, SlotSet.new(@flags.size))
+  var owner_set = replace(edit @waiting_owners, SlotSet.new(@flags.size))
   view = View {
     cells: source.cells,
     asserted_owners: source.asserted_owners,
@@ -161,7 +161,7 @@ fn Marks.mark_private_trees(edit self, source: Source) -> SlotSet {
 
   prove identical(view.heap(), @heap)
   prove every at, slot in @heap.roots { @has_noted(roots_visit, at) and @is_reached(slot) }
-  marked = private_trees.mark(view, owners)
+  marked = private_trees.mark(view, owner_set)
   @private_objects.add_all(marked.objects)
   var refused = SlotSet.new(@flags.size)
   for at, owner in marked.refused {
@@ -170,8 +170,8 @@ fn Marks.mark_private_trees(edit self, source: Source) -> SlotSet {
     refused.add(owner)
   }
 
-  owners.remove_all(refused)
-  @private_owners.add_all(owners)
+  owner_set.remove_all(refused)
+  @private_owners.add_all(owner_set)
   @members =
     proof_only(@members.union(marked.members.filter(member => not refused.holds(member.owner))))
   prove every member: Member {
@@ -219,30 +219,30 @@ pub fn Marks.log_private_trees(edit self, source: Source) {
 }
 
 // Scans the regions in this range that have one of these owners.
-fn Marks.scan_regions_of(edit self, source: Source, owners: SlotSet, first: Size, end: Size) {
+fn Marks.scan_regions_of(edit self, source: Source, owner_set: SlotSet, first: Size, end: Size) {
   spec before = old self
   proved require @is_of(source) and @queue.is_empty() and 1 <= first and end <= @regions.size
   proved require every region in first..end {
-    if owners.holds(@owner_at(region)) { @progress(region) == 0 }
+    if owner_set.holds(@owner_at(region)) { @progress(region) == 0 }
   }
 
   claim @has_scanned(
     before,
-    region => first <= region < end and owners.holds(before.owner_at(region)),
+    region => first <= region < end and owner_set.holds(before.owner_at(region)),
   )
 
-  if owners.is_empty() { return }
+  if owner_set.is_empty() { return }
   var chosen = List<u32>()
   for region in u32(first)..u32(end) {
     invariant every other: Int {
-      chosen.has(other) == (first <= other < region and owners.holds(@owner_at(other)))
+      chosen.has(other) == (first <= other < region and owner_set.holds(@owner_at(other)))
     }
 
     invariant every later in 0..chosen.size {
       every earlier in 0..later { chosen[earlier] < chosen[later] }
     }
 
-    if owners.has(@owner_of(region)) { chosen.push(region) }
+    if owner_set.has(@owner_of(region)) { chosen.push(region) }
   }
 
   for at, region in chosen {
@@ -339,7 +339,7 @@ inline fn Marks.scan(edit self, source: Source, holder: VisitId, targets: [Slot]
     if targets.get(index + 32) is some(later) { @prefetch_target(source, later) }
     via = Reference { holder, index: u32(index) }
     found = @flags[target]
-    if flags.is_settled(found) {
+    if flags.is_fully_known(found) {
       @count_as_followed(via)
     } else if found & flags.reached != 0 {
       @revisit(via, target, region)

@@ -1,7 +1,7 @@
 // Decides whether an object can be reached without passing through its owner, and finds the way.
 //
 // If no reference crosses into a region, then the only way into each is through its owner, and the
-// paths that marking took settle every question. Otherwise the objects that a crossing leads to are
+// paths that marking took answer every question. Otherwise the objects that a crossing leads to are
 // contested. Those are scanned once more, and are put in a graph with the crossings and the paths
 // that marking took to them. Any way around an owner shows in that graph's independent trees.
 
@@ -155,7 +155,7 @@ pub fn Ownership.broken_subjects(
 
   // Each step is a loop of its own, so that its waits for memory overlap.
   owner_slots = suspects.map(visit => asserted_owners[marks.slot_of(visit)])
-  owners = owner_slots.map(slot => marks.visit_to(slot))
+  owner_visits = owner_slots.map(slot => marks.visit_to(slot))
   var broken = List<Slot>()
   for at, suspect in suspects {
     invariant every earlier in 0..at {
@@ -163,8 +163,9 @@ pub fn Ownership.broken_subjects(
         or broken.has(marks.slot_at(suspects[earlier]))
     }
 
-    prove owners[at] == marks.visit_of(asserted_owners[marks.slot_at(suspect)])
-    if owners[at] == not_logged or @route_around(marks, owners[at], suspect) is not none {
+    prove owner_visits[at] == marks.visit_of(asserted_owners[marks.slot_at(suspect)])
+    if owner_visits[at] == not_logged
+        or @route_around(marks, owner_visits[at], suspect) is not none {
       broken.push(marks.slot_of(suspect))
     }
   }

@@ -1,10 +1,10 @@
 // Marks the simplest regions on all cores, and checks their assertions as it goes.
 //
 // A region is a private tree if each object below its owner is held by just one cell in the whole
-// heap, and its other references lead only to its owner and to settled objects. No other region
-// can reach into one. So such trees can be marked in any order, and their objects are all unshared
-// and owned by the tree's owner. They needn't be logged, unless a broken limit asks for their
-// paths.
+// heap, and its other references lead only to its owner and to objects that are fully known
+// (`flags.is_fully_known`). No other region can reach into one. So such trees can be marked in any
+// order, and their objects are all unshared and owned by the tree's owner. They needn't be logged,
+// unless a broken limit asks for their paths.
 
 part proofs/private_trees
 
@@ -19,7 +19,7 @@ const most_parts = 8
 const fewest_words_in_part = 512
 
 // This many trees are marked together, a level at a time, so that their waits for memory overlap.
-const batch_size = 64
+const trees_per_batch = 64
 
 const not_private = flags.reached | flags.owner | flags.needs_visit
 
@@ -42,7 +42,7 @@ pub spec fn View.flags_of(self, slot: Slot) -> u8 { @flags.get(slot) else 0 }
 pub spec fn View.is_ready(self) -> Bool {
   @heap().is_whole()
     and flags.describe(@flags, @cells)
-    and flags.is_settled(@flags_of(null))
+    and flags.is_fully_known(@flags_of(null))
     and every slot in @roots { @flags_of(slot) & flags.reached != 0 }
 }
 
@@ -104,7 +104,7 @@ spec fn Marked.has_scanned(self, view: View, member: Member) -> Bool {
 pub spec fn Marked.has_followed(self, view: View, owner: Slot, target: Slot) -> Bool {
   found = view.flags_of(target)
   @refused.has(owner)
-    or flags.is_settled(found)
+    or flags.is_fully_known(found)
     or if target == owner {
       found & flags.wants_second_reference == 0
     } else {
@@ -124,28 +124,28 @@ pub spec fn Marked.has_tree_of(self, owner: Slot) -> Bool {
 
 // Marks what's below each of these owners. A region that's refused may have been marked in part,
 // but only where no other region can reach, so no such object is scanned again for ownership.
-pub fn mark(view: View, owners: SlotSet, part_size: Size = fewest_words_in_part) -> Marked {
-  require part_size > 0, view.flags.size == owners.words.size * 64
+pub fn mark(view: View, owner_set: SlotSet, part_size: Size = fewest_words_in_part) -> Marked {
+  require part_size > 0, view.flags.size == owner_set.words.size * 64
   proved require view.is_ready() and every slot: Slot {
-    if owners.holds(slot) { view.is_owner(slot) }
+    if owner_set.holds(slot) { view.is_owner(slot) }
   }
 
   claim result.is_finished(view)
   claim every slot: Slot {
-    if owners.holds(slot) { result.has_tree_of(slot) }
+    if owner_set.holds(slot) { result.has_tree_of(slot) }
   }
 
-  word_count = owners.words.size
+  word_count = owner_set.words.size
   size = max(part_size, word_count.ceil_div(most_parts))
   parts = parallel.filled_by(word_count.ceil_div(size), part => {
-    mark_part(view, owners, part * size, min((part + 1) * size, word_count))
+    mark_part(view, owner_set, part * size, min((part + 1) * size, word_count))
   })
 
   var marked = Marked { objects: SlotSet.new(0) }
   for at, part in parts {
     invariant marked.is_finished(view)
     invariant every slot: Slot {
-      if owners.holds(slot) and slot / 64 < at * size { marked.has_tree_of(slot) }
+      if owner_set.holds(slot) and slot / 64 < at * size { marked.has_tree_of(slot) }
     }
 
     marked.objects.add_all(part.objects)
@@ -157,14 +157,14 @@ pub fn mark(view: View, owners: SlotSet, part_size: Size = fewest_words_in_part)
 }
 
 // Takes the owners in this range of words in order, since that's the order of their cells.
-fn mark_part(view: View, owners: SlotSet, first_word: Size, end_word: Size) -> Marked {
+fn mark_part(view: View, owner_set: SlotSet, first_word: Size, end_word: Size) -> Marked {
   proved require view.is_ready() and every slot: Slot {
-    if owners.holds(slot) { view.is_owner(slot) }
+    if owner_set.holds(slot) { view.is_owner(slot) }
   }
 
   claim result.is_finished(view)
   claim every slot: Slot {
-    if owners.holds(slot) and first_word <= slot / 64 < end_word { result.has_tree_of(slot) }
+    if owner_set.holds(slot) and first_word <= slot / 64 < end_word { result.has_tree_of(slot) }
   }
 
   var marked = Marked { objects: SlotSet.new(view.flags.size) }
@@ -173,17 +173,17 @@ fn mark_part(view: View, owners: SlotSet, first_word: Size, end_word: Size) -> M
     // No batch is left over after the last word.
     invariant marked.is_finished(view) and (at < end_word or batch.is_empty())
     invariant every slot: Slot {
-      if batch.has(slot) { owners.holds(slot) }
+      if batch.has(slot) { owner_set.holds(slot) }
     }
 
     invariant every slot: Slot {
-      if owners.holds(slot) and first_word <= slot / 64 < at {
+      if owner_set.holds(slot) and first_word <= slot / 64 < at {
         marked.has_tree_of(slot) or batch.has(slot)
       }
     }
 
-    owners.list_word(at, edit batch, owner => view.cells.prefetch_run(owner, view.flags[owner]))
-    if batch.size >= batch_size or at == end_word - 1 {
+    owner_set.list_word(at, edit batch, owner => view.cells.prefetch_run(owner, view.flags[owner]))
+    if batch.size >= trees_per_batch or at == end_word - 1 {
       mark_batch(view, batch, edit queue, edit marked)
       batch.clear()
     }
@@ -192,17 +192,17 @@ fn mark_part(view: View, owners: SlotSet, first_word: Size, end_word: Size) -> M
   marked
 }
 
-inline fn mark_batch(view: View, owners: [Slot], edit queue: List<Member>, edit marked: Marked) {
+inline fn mark_batch(view: View, batch: [Slot], edit queue: List<Member>, edit marked: Marked) {
   proved require view.is_ready() and marked.is_finished(view)
-  proved require every owner in owners { view.is_owner(owner) }
+  proved require every owner in batch { view.is_owner(owner) }
   claim marked.is_finished(view) and has_all_of(marked, old marked)
-  claim every owner in owners { marked.has_tree_of(owner) }
+  claim every owner in batch { marked.has_tree_of(owner) }
 
   queue.clear()
-  for at, owner in owners {
+  for at, owner in batch {
     invariant marked.is_right(view) and has_all_of(marked, old marked)
     invariant is_underway(view, marked, queue, 0)
-    invariant every earlier in 0..at { marked.has_tree_of(owners[earlier]) }
+    invariant every earlier in 0..at { marked.has_tree_of(batch[earlier]) }
 
     marked.members = proof_only(marked.members.with_key(Member { slot: owner, owner }))
     scan(view, Member { slot: owner, owner }, edit queue, edit marked)
@@ -256,7 +256,7 @@ inline fn follow(
   claim marked.has_followed(view, holder.owner, target)
 
   found = view.flags[target]
-  if flags.is_settled(found) { return }
+  if flags.is_fully_known(found) { return }
   if found & not_private != 0 {
     if target != holder.owner or found & flags.wants_second_reference != 0 {
       marked.refused.push(holder.owner)

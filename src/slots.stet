@@ -12,7 +12,7 @@ pub const null: Slot = 0
 pub const capacity = 0xffff_fffe
 
 // How many objects one core looks through at a time.
-pub const batch_size = 16_384
+pub const objects_per_batch = 16_384
 
 // Slot n is bit n % 64 of word n / 64. A million slots fit in a core's own cache.
 pub data SlotSet { words: List<u64> }

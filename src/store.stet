@@ -7,7 +7,7 @@ import ./cells { Cells }
 import ./headers { Headers }
 import ./misuse { Misuse }
 import ./reachability { Snapshot }
-import ./slots { Slot, SlotSet, batch_size, capacity, null }
+import ./slots { Slot, SlotSet, objects_per_batch, capacity, null }
 
 // Refers to an object, and doesn't keep it alive. Use it only with the heap that it came from.
 pub type Object { pub readonly slot: Slot, generation: u32 }
@@ -216,12 +216,12 @@ pub inline fn Store.allocate(edit self, of: Type, item_count: Size) -> Object fa
 }
 
 // It takes the store's parts, since the store isn't in order until the new slot has its object.
-fn add_slot(edit headers: Headers, edit memory: Cells) -> Slot fails Misuse {
-  proved require memory.tags.size == headers.slot_count()
+fn add_slot(edit headers: Headers, edit cells: Cells) -> Slot fails Misuse {
+  proved require cells.tags.size == headers.slot_count()
 
   if headers.slot_count() > capacity { fail :heap_full }
   headers.add_slot()
-  memory.add_slot()
+  cells.add_slot()
   Slot(headers.slot_count() - 1)
 }
 
@@ -230,10 +230,10 @@ pub inline fn Store.upcoming_slot(self) -> Slot? { @free_slots.get(@free_slots.s
 
 pub inline fn Store.prefetch(self, slot: Slot) { prefetch_slot(@headers, @cells, slot) }
 
-inline fn prefetch_slot(headers: Headers, memory: Cells, slot: Slot) {
+inline fn prefetch_slot(headers: Headers, cells: Cells, slot: Slot) {
   headers.prefetch(slot)
-  memory.prefetch_tag(slot)
-  memory.prefetch_pair(slot)
+  cells.prefetch_tag(slot)
+  cells.prefetch_pair(slot)
 }
 
 fn Store.field_count(self, type_number: u32) -> Size { @counts_by_type[type_number].fields }
@@ -382,28 +382,28 @@ inline fn Store.keep_only(edit self, live: SlotSet) {
 inline fn free(
   freed: [Slot],
   edit headers: Headers,
-  edit memory: Cells,
+  edit cells: Cells,
   edit counts_by_type: List<Counts>,
   edit free_slots: List<Slot>,
 ) {
   proved require are_vacant(free_slots, headers) and not headers.is_occupied(null)
   proved require every slot: Slot { freed.count_of(slot) <= Int(headers.is_occupied(slot)) }
-  proved require has_all_usable(free_slots, headers) and memory.counts_its_runs()
+  proved require has_all_usable(free_slots, headers) and cells.counts_its_runs()
   claim are_vacant(free_slots, headers) and has_all_usable(free_slots, headers)
-  claim are_freed(freed, headers, old headers, memory, old memory) and memory.counts_its_runs()
+  claim are_freed(freed, headers, old headers, cells, old cells) and cells.counts_its_runs()
   claim are_discounted(freed, old headers, counts_by_type, old counts_by_type)
 
   for at, slot in freed {
-    invariant are_freed(freed[..at], headers, old headers, memory, old memory)
+    invariant are_freed(freed[..at], headers, old headers, cells, old cells)
     invariant are_discounted(freed[..at], old headers, counts_by_type, old counts_by_type)
 
-    if freed.get(at + 48) is some(later) { prefetch_slot(headers, memory, later) }
+    if freed.get(at + 48) is some(later) { prefetch_slot(headers, cells, later) }
     counts_by_type[headers.type_number(slot)].instances -= 1
-    memory.free(slot)
+    cells.free(slot)
     if headers.vacate(slot) { free_slots.push(slot) }
   }
 
-  memory.tidy()
+  cells.tidy()
 }
 
 pub spec fn is_vacated(headers: Headers, before: Headers, slot: Slot) -> Bool {
@@ -414,8 +414,8 @@ pub spec fn is_vacated(headers: Headers, before: Headers, slot: Slot) -> Bool {
 fn remove_dead(edit objects: List<Slot>, live: SlotSet) -> List<Slot> {
   claim objects == survivors(old objects, live) and result == dead(old objects, live)
 
-  bounds = List.filled_by(objects.size.ceil_div(batch_size) + 1, at => {
-    min(at * batch_size, objects.size)
+  bounds = List.filled_by(objects.size.ceil_div(objects_per_batch) + 1, at => {
+    min(at * objects_per_batch, objects.size)
   })
 
   spec all = objects

@@ -141,27 +141,27 @@ pub inline fn Trails.add_route(
   edit self,
   memory: Store,
   marks: Marks,
-  owners: Ownership,
+  ownership: Ownership,
   route: Route,
   edit known: KnownTrails,
   target: VisitId,
 ) -> Trail {
   proved require identical(@memory, memory)
     and marking.is_swept_by(memory, marks)
-    and owners.is_of(marks)
-  proved require known.are_in(self, marks, owners, route) and target < marks.visits.size
+    and ownership.is_of(marks)
+  proved require known.are_in(self, marks, ownership, route) and target < marks.visits.size
   claim @continues(old self)
-    and known.are_in(self, marks, owners, route)
+    and known.are_in(self, marks, ownership, route)
     and @leads_to(result, marks, route, target)
-    and @goes_around(result, owners, route, target)
+    and @goes_around(result, ownership, route, target)
 
   known.by_visit.grow_to(marks.visits.size, start)
 
   var missing = List<Missing>(), visit = target
   while visit != roots_visit and known.by_visit[visit] == start {
-    invariant visit < marks.visits.size and is_climb(missing, visit, marks, owners, route)
+    invariant visit < marks.visits.size and is_climb(missing, visit, marks, ownership, route)
 
-    via = owners.via(marks, route, visit)
+    via = ownership.via(marks, route, visit)
     missing.push(Missing { visit, index: via.index })
     visit = via.holder
   }
@@ -169,8 +169,8 @@ pub inline fn Trails.add_route(
   var trail = known.by_visit[visit]
   for at, next in reverse missing {
     invariant @leads_to(trail, marks, route, missing.get(at)?.visit else visit)
-    invariant @goes_around(trail, owners, route, missing.get(at)?.visit else visit)
-    invariant @continues(old self) and known.are_in(self, marks, owners, route)
+    invariant @goes_around(trail, ownership, route, missing.get(at)?.visit else visit)
+    invariant @continues(old self) and known.are_in(self, marks, ownership, route)
 
     trail = @extend(memory, trail, next.index, marks.slot_of(next.visit))
     known.by_visit[next.visit] = trail

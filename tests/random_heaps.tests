@@ -186,7 +186,7 @@ test "a heap that's large enough to be split among cores agrees with the model" 
     for _ in 0..round * 20 { forest.meddle() }
     if round == 3 { forest.twins.assert(:at_most(:leaf, 0)) }
     forest.twins.collect(counts_scans: round is 0 | 3)
-    expect forest.twins.model.unfreed().size > 4 * slots.batch_size
+    expect forest.twins.model.unfreed().size > 4 * slots.objects_per_batch
   }
 }
 

@@ -237,7 +237,7 @@ test "a heap that's large enough to be split among cores gets the plain answers"
 
     for _ in 0..20 { both.disturb() }
     both.assert_at_most(0, fields: round)
-    expect both.unfreed.size > 2 * slots.batch_size
+    expect both.unfreed.size > 2 * slots.objects_per_batch
     both.collect()
   }
 }

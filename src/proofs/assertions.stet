@@ -19,7 +19,7 @@ pub spec fn Assertions.number_at(self, slot: Slot) -> Int {
   @first_number + (@offsets.get(slot) else 0)
 }
 
-pub spec fn Assertions.owner_at(self, slot: Slot) -> Slot { @owners.get(slot) else null }
+pub spec fn Assertions.owner_at(self, slot: Slot) -> Slot { @owner_by_slot.get(slot) else null }
 
 pub spec fn subject_of(assertion: Assertion) -> Slot { assertion.subject() else null }
 
@@ -39,7 +39,7 @@ spec fn Assertions.knows_owner(self, slot: Slot) -> Bool {
 // These are the parts of the claims on Assertions.
 
 spec fn Assertions.has_right_tables(self) -> Bool {
-  @flags.size == @owners.size == @offsets.size
+  @flags.size == @owner_by_slot.size == @offsets.size
     and @flags.size % 64 == 0
     and @first_number <= @made_count
     and not @is_attached(null)

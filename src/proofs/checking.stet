@@ -16,8 +16,8 @@ pub spec fn can_judge(memory: Store, marks: Marks, assertion: Assertion) -> Bool
 }
 
 // The search for ways around owners knows of its objects.
-spec fn is_searched(owners: Ownership, assertion: Assertion) -> Bool {
-  if assertion is :owned(object, _) { owners.log.is_reached(object.slot) } else { true }
+spec fn is_searched(ownership: Ownership, assertion: Assertion) -> Bool {
+  if assertion is :owned(object, _) { ownership.log.is_reached(object.slot) } else { true }
 }
 
 // Whether an assertion about a survivor has to fail.

@@ -7,7 +7,7 @@ spec fn is_marked(memory: Store, asserted: Assertions, marks: Marks, ownership: 
     and asserted.have_owners_in(memory)
     and asserted.are_watched_by(marks.watched, memory)
     and identical(marks.heap, memory.snapshot())
-    and marks.asserted_owners == asserted.owners
+    and marks.asserted_owners == asserted.owner_by_slot
     and marks.is_complete()
     and ownership.has_all_of(marks)
 }
@@ -31,7 +31,7 @@ spec fn is_ready_to_check(
   marks.is_complete()
     and marking.is_swept_by(swept, marks)
     and ownership.has_all_of(marks)
-    and marks.asserted_owners == asserted.owners
+    and marks.asserted_owners == asserted.owner_by_slot
     and asserted.are_about(swept)
     and asserted.have_owners_in(swept)
     and attached_are_true(asserted, marks.heap)
@@ -86,7 +86,7 @@ proof fn attached_owners_survive(
   require is_live_set(live, before),
     swept.is_swept_from(before),
     pruned.is_pruned_from(prepared, live)
-  require identical(marks.heap, before.snapshot()), marks.asserted_owners == prepared.owners
+  require identical(marks.heap, before.snapshot()), marks.asserted_owners == prepared.owner_by_slot
   require prepared.are_watched_by(marks.watched, before)
   require has_all_broken(marks, broken), moved.has_moved(pruned, broken)
   claim moved.are_about(swept) and moved.have_owners_in(swept)
@@ -147,7 +147,7 @@ proof fn false_ones_are_listed(
     swept.is_swept_from(before),
     pruned.is_pruned_from(prepared, live)
   require identical(marks.heap, before.snapshot()), prepared.are_watched_by(marks.watched, before)
-  require marks.asserted_owners == prepared.owners
+  require marks.asserted_owners == prepared.owner_by_slot
   require has_all_broken(marks, broken), moved.has_moved(pruned, broken)
   claim marking.is_swept_by(swept, marks) and attached_are_true(moved, marks.heap)
   claim every entry in moved.listed {
@@ -224,6 +224,7 @@ proof fn listed_verdicts_are_enough(before: ObjectHeap, after: ObjectHeap, failu
 }
 
 proof fn attached_owners_are_watched(prepared: Assertions, memory: Store, marks: Marks) {
-  require prepared.are_watched_by(marks.watched, memory), marks.asserted_owners == prepared.owners
+  require prepared.are_watched_by(marks.watched, memory),
+    marks.asserted_owners == prepared.owner_by_slot
   claim marks.watches_attached_owners()
 }

@@ -544,32 +544,33 @@ spec fn Ownership.step_to(self, route: Route, visit: Int) -> Reference? {
   }
 }
 
-proof fn step_avoids(owners: Ownership, route: Route, owner: Slot, visit: Int) {
-  require visit > 0, owners.avoids(route, owner, visit)
-  claim owners.log.slot_at(visit) != owner
-  claim owners.step_to(route, visit) is some(step) and owners.avoids(route, owner, step.holder)
+proof fn step_avoids(ownership: Ownership, route: Route, owner: Slot, visit: Int) {
+  require visit > 0, ownership.avoids(route, owner, visit)
+  claim ownership.log.slot_at(visit) != owner
+  claim ownership.step_to(route, visit) is some(step)
+    and ownership.avoids(route, owner, step.holder)
 
   if route is not :marked
-      and owners.detours is some(detours)
+      and ownership.detours is some(detours)
       and detours.graph.node_at(visit) == open_node {
     marked_step_avoids(
       detours,
       detours.tree_of(route),
-      owners.log,
-      owners.log.visit_of(owner),
+      ownership.log,
+      ownership.log.visit_of(owner),
       visit,
     )
   }
 }
 
-pub proof fn marked_path_avoids(owners: Ownership, marks: Marks, owner: Slot, visit: Int) {
-  require owners.is_of(marks), owners.avoids(:marked, owner, visit)
+pub proof fn marked_path_avoids(ownership: Ownership, marks: Marks, owner: Slot, visit: Int) {
+  require ownership.is_of(marks), ownership.avoids(:marked, owner, visit)
   claim not marks.path_to(visit).has(owner)
   decreases visit
 
   if visit > roots_visit {
-    step_avoids(owners, :marked, owner, visit)
-    marked_path_avoids(owners, marks, owner, marks.via_at(visit).holder)
+    step_avoids(ownership, :marked, owner, visit)
+    marked_path_avoids(ownership, marks, owner, marks.via_at(visit).holder)
   }
 }
 

@@ -5,16 +5,16 @@ spec fn are_freed(
   freed: [Slot],
   headers: Headers,
   old_headers: Headers,
-  memory: Cells,
-  old_memory: Cells,
+  cells: Cells,
+  old_cells: Cells,
 ) -> Bool {
   headers.slot_count() == old_headers.slot_count()
-    and memory.tags.size == old_memory.tags.size
+    and cells.tags.size == old_cells.tags.size
     and every slot: Slot {
       if freed.has(slot) {
-        is_vacated(headers, old_headers, slot) and not memory.has(slot)
+        is_vacated(headers, old_headers, slot) and not cells.has(slot)
       } else {
-        headers.is_same_at(old_headers, slot) and memory.is_same_at(old_memory, slot)
+        headers.is_same_at(old_headers, slot) and cells.is_same_at(old_cells, slot)
       }
     }
 }

@@ -35,12 +35,12 @@ pub spec fn Trails.leads_to(self, trail: Int, marks: Marks, route: Route, visit:
 pub spec fn Trails.goes_around(
   self,
   trail: Int,
-  owners: Ownership,
+  ownership: Ownership,
   route: Route,
   visit: Int,
 ) -> Bool {
   every owner: Slot {
-    not (owners.avoids(route, owner, visit) and @objects_on(trail).has(owner))
+    not (ownership.avoids(route, owner, visit) and @objects_on(trail).has(owner))
   }
 }
 
@@ -48,13 +48,13 @@ pub spec fn KnownTrails.are_in(
   self,
   trails: Trails,
   marks: Marks,
-  owners: Ownership,
+  ownership: Ownership,
   route: Route,
 ) -> Bool {
   every visit, trail in @by_visit {
     trail == start
       or (trails.leads_to(trail, marks, route, visit)
-        and trails.goes_around(trail, owners, route, visit))
+        and trails.goes_around(trail, ownership, route, visit))
   }
 }
 
@@ -63,14 +63,14 @@ spec fn is_climb(
   missing: [Missing],
   top: VisitId,
   marks: Marks,
-  owners: Ownership,
+  ownership: Ownership,
   route: Route,
 ) -> Bool {
   every at, step in missing {
     reference = Reference { holder: missing.get(at + 1)?.visit else top, index: step.index }
     marks.leads_to(reference, marks.slot_at(step.visit))
       and (route is not :marked or reference == marks.via_at(step.visit))
-      and owners.keeps_clear(marks, route, step.visit, reference.holder)
+      and ownership.keeps_clear(marks, route, step.visit, reference.holder)
   }
 }
 
