@@ -7,6 +7,7 @@
 part proofs/assertions
 
 import ./flags
+import ./lookahead
 import ./slots { Slot, SlotSet, null }
 import ./store { Object, Store, Type }
 
@@ -388,7 +389,10 @@ pub fn Assertions.prune(edit self, live: SlotSet) {
         or (not @standing.has(number) and if_live(listing.standing.get(number), live) is none)
     }
 
-    if dead_slots.get(at + 64) is some(later) { @owner_by_slot.prefetch(later) }
+    if dead_slots.get(at + lookahead.pruned_objects) is some(later) {
+      @owner_by_slot.prefetch(later)
+    }
+
     if @flags[slot] & flags.owned != 0 and live.has(@owner_by_slot[slot]) {
       @doubt(@owner_by_slot[slot])
     }

@@ -5,6 +5,7 @@
 
 part proofs/cells
 
+import ./lookahead
 import ./scans { Scans }
 import ./slots { Slot, capacity, null }
 
@@ -232,7 +233,7 @@ fn Cells.take_run(edit self, count: Size) -> u32 {
   }
 
   if edit @free_runs.get(count) is some(starts) and starts.pop() is some(start) {
-    if starts.get(starts.size - 4) is some(later) { @spilled.prefetch(later) }
+    if starts.get(starts.size - lookahead.free_runs) is some(later) { @spilled.prefetch(later) }
     @unused_count -= count
     @spilled[start..start + count].fill(null)
     return start
@@ -336,7 +337,9 @@ pub inline fn Cells.scan(self, slot: Slot) -> [Slot] {
 }
 
 // The first few, to prefetch what they refer to. Following them would be a scan.
-pub inline fn Cells.peek(self, slot: Slot) -> [Slot] { @of(slot).first_items(4) }
+pub inline fn Cells.peek(self, slot: Slot) -> [Slot] {
+  @of(slot).first_items(lookahead.first_cells)
+}
 
 inline fn Cells.run_of(self, slot: Slot) -> [Slot] {
   proved require @form_of(slot) == spilled_form

@@ -5,6 +5,7 @@ part proofs/checking
 import ./assertions { Assertion, Assertions, Entry }
 import ./flags
 import ./limits { Instances }
+import ./lookahead
 import ./marking { Marks, VisitId, is_swept_by }
 import ./messages { Messages, QuotedNames }
 import ./ownership { Ownership, Route, marked_path_avoids }
@@ -102,7 +103,10 @@ inline fn Checker.refute_all(edit self, entries: [Entry]) -> List<Refuted> {
   for at, entry in entries {
     invariant are_judged(entries[..at], refuted.map(found => found.entry), @memory, @marks.heap)
 
-    if entries.get(at + 16)?.assertion.subject() is some(slot) { @marks.prefetch_visit_to(slot) }
+    if entries.get(at + lookahead.judged_assertions)?.assertion.subject() is some(slot) {
+      @marks.prefetch_visit_to(slot)
+    }
+
     if @refute(entry.assertion) is some(evidence) { refuted.push(Refuted { entry, evidence }) }
   }
 

@@ -4,6 +4,7 @@ part proofs/limits
 
 import parallel
 import ./assertions { Entry }
+import ./lookahead
 import ./marking { Marks, VisitId, is_swept_by, not_logged }
 import ./private_trees { Source }
 import ./reachability
@@ -148,7 +149,7 @@ inline fn instances_in_batch(
       marks,
     )
 
-    if batch.get(at + 64) is some(later) { memory.headers.prefetch(later) }
+    if batch.get(at + lookahead.searched_objects) is some(later) { memory.headers.prefetch(later) }
     if places[memory.type_in(slot).number] is some(place) { found.push((place, slot)) }
   }
 

@@ -12,6 +12,7 @@ part proofs/marking, proofs/regions
 
 import ./cells { Place }
 import ./flags
+import ./lookahead
 import ./private_trees { Member, Source, View }
 import ./reachability { Snapshot, Walk }
 import ./slots { Slot, SlotSet, null }
@@ -299,17 +300,16 @@ inline fn Marks.scan_queue(edit self, source: Source, region: u32) {
   @queue.clear()
 }
 
-// Scanning an object waits for its slot, then any spilled cells, and then its targets' flags. So
-// this asks for each of those some objects ahead, when the one before it should have arrived.
+// Asks for what the next scans will read. `upcoming` gives the visit that's so many scans ahead.
 pub inline fn Marks.prefetch(self, source: Source, upcoming: fn(Int) -> VisitId?) {
-  soon = upcoming(8) else return
+  soon = upcoming(lookahead.scanned_targets) else return
   cells = source.cells
   for target in cells.peek(@slot_of(soon)) { @prefetch_target(source, target) }
-  if upcoming(16).map(visit => @slot_of(visit)) is some(slot) {
+  if upcoming(lookahead.scanned_runs).map(visit => @slot_of(visit)) is some(slot) {
     cells.prefetch_run(slot, cells.tags[slot])
   }
 
-  if upcoming(32).map(visit => @slot_of(visit)) is some(slot) {
+  if upcoming(lookahead.scanned_slots).map(visit => @slot_of(visit)) is some(slot) {
     cells.prefetch_tag(slot)
     cells.prefetch_pair(slot)
   }
@@ -336,7 +336,7 @@ inline fn Marks.scan(edit self, source: Source, holder: VisitId, targets: [Slot]
       and @followed_in(holder) == index
       and @may_scan(region)
 
-    if targets.get(index + 32) is some(later) { @prefetch_target(source, later) }
+    if targets.get(index + lookahead.later_cells) is some(later) { @prefetch_target(source, later) }
     via = Reference { holder, index: u32(index) }
     found = @flags[target]
     if flags.is_fully_known(found) {
@@ -430,7 +430,10 @@ pub fn Marks.index_visits(edit self) {
       (@visit_by_slot.get(slot) else 0) == if @visit_of(slot) < visit { @visit_of(slot) } else { 0 }
     }
 
-    if @visits.get(visit + 32) is some(later) { @visit_by_slot.prefetch(later.slot) }
+    if @visits.get(visit + lookahead.indexed_visits) is some(later) {
+      @visit_by_slot.prefetch(later.slot)
+    }
+
     @visit_by_slot[@visits[visit].slot] = VisitId(visit)
   }
 

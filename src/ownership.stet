@@ -9,6 +9,7 @@ part proofs/ownership
 
 import ./ancestry { Ancestry }
 import ./flags
+import ./lookahead
 import ./marking { Marks, Reference, VisitId, not_logged, open_region, roots_visit }
 import ./private_trees { Source }
 import ./reachability
@@ -224,7 +225,7 @@ fn Graph.of(source: Source, marks: Marks) -> Graph {
     invariant 0 <= next <= graph.contested.size and graph.has_scanned_first(marks, next)
 
     marks.prefetch(source, ahead => graph.contested.get(next + ahead))
-    if graph.contested.get(next + 4) is some(soon) {
+    if graph.contested.get(next + lookahead.contested_targets) is some(soon) {
       for slot in source.cells.peek(marks.slot_of(soon)) { marks.prefetch_visit_to(slot) }
     }
 

@@ -5,6 +5,7 @@ part proofs/store
 import parallel
 import ./cells { Cells }
 import ./headers { Headers }
+import ./lookahead
 import ./misuse { Misuse }
 import ./reachability { Snapshot }
 import ./slots { Slot, SlotSet, objects_per_batch, capacity, null }
@@ -226,7 +227,9 @@ fn add_slot(edit headers: Headers, edit cells: Cells) -> Slot fails Misuse {
 }
 
 // A slot that's due to be used again a few allocations from now.
-pub inline fn Store.upcoming_slot(self) -> Slot? { @free_slots.get(@free_slots.size - 16) }
+pub inline fn Store.upcoming_slot(self) -> Slot? {
+  @free_slots.get(@free_slots.size - lookahead.free_slots)
+}
 
 pub inline fn Store.prefetch(self, slot: Slot) { prefetch_slot(@headers, @cells, slot) }
 
@@ -397,7 +400,10 @@ inline fn free(
     invariant are_freed(freed[..at], headers, old headers, cells, old cells)
     invariant are_discounted(freed[..at], old headers, counts_by_type, old counts_by_type)
 
-    if freed.get(at + 48) is some(later) { prefetch_slot(headers, cells, later) }
+    if freed.get(at + lookahead.freed_objects) is some(later) {
+      prefetch_slot(headers, cells, later)
+    }
+
     counts_by_type[headers.type_number(slot)].instances -= 1
     cells.free(slot)
     if headers.vacate(slot) { free_slots.push(slot) }
