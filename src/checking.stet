@@ -19,7 +19,7 @@ import ./trails { KnownTrails, Trail, Trails }
 // Why an assertion is false. A limit has no trails here, since it shares those of its type.
 data Evidence { way: Way, trails: List<Trail> = [] }
 
-data Refuted { entry: Entry, evidence: Evidence }
+data Refuted { entry: Entry, evidence: Evidence, message: Text }
 
 // The trails to the objects of each type that's over a limit, oldest first, by the type's number.
 type InstanceTrails = Map<u32, List<Trail>>
@@ -67,13 +67,12 @@ pub fn find_failures(
   instances = limits.logged_instances(memory, edit marks, asserted.owner_by_slot, entries)
   trails = Trails.new(memory, marks, collection, keeps_log: is_worth_keeping_log(memory, instances))
   var checker = Checker { memory, marks, ownership, trails }
-  refuted = checker.refute_all(entries)
+  refuted = checker.refute_all(entries, Messages { memory, quoted_names })
   if refuted.is_empty() { return [] }
   by_type = checker.trails_by_type(instances)
   unfinished = take checker.trails
   spec failed = refuted.map(found => found.entry)
-  finished = unfinished.finish(memory, marks)
-  failures = failures_of(refuted, by_type, finished, Messages { memory, quoted_names })
+  failures = failures_of(refuted, by_type, unfinished.finish(memory, marks))
   prove failures.map(failure => entry_of(failure)) == failed
   failures
 }
@@ -87,7 +86,7 @@ fn is_worth_keeping_log(memory: Store, instances: Instances) -> Bool {
   path_count > memory.slot_count() / slots_per_path_to_keep_log
 }
 
-inline fn Checker.refute_all(edit self, entries: [Entry]) -> List<Refuted> {
+inline fn Checker.refute_all(edit self, entries: [Entry], messages: Messages) -> List<Refuted> {
   proved require every at, entry in entries {
     can_judge(@memory, @marks, entry.assertion)
       and is_searched(@ownership, entry.assertion)
@@ -107,7 +106,11 @@ inline fn Checker.refute_all(edit self, entries: [Entry]) -> List<Refuted> {
       @marks.prefetch_visit_to(slot)
     }
 
-    if @refute(entry.assertion) is some(evidence) { refuted.push(Refuted { entry, evidence }) }
+    evidence = @refute(entry.assertion) else continue
+
+    // It's written now, while its objects' headers are still in the cache.
+    message = messages.of_failure(entry.assertion, evidence.way)
+    refuted.push(Refuted { entry, evidence, message })
   }
 
   refuted
@@ -117,7 +120,6 @@ inline fn failures_of(
   take refuted: List<Refuted>,
   by_type: InstanceTrails,
   trails: Frozen<Trails>,
-  messages: Messages,
 ) -> List<Failure> {
   proved require trails.is_finished() and lead_to_instances(by_type, trails)
   proved require every found in refuted {
@@ -131,7 +133,7 @@ inline fn failures_of(
 
   shared = paths_to_instances(by_type, trails)
   var failures = List<Failure>()
-  for Refuted { entry, evidence } in take refuted {
+  for Refuted { entry, evidence, message } in take refuted {
     invariant report.are_all_in(failures, trails)
     invariant every failure in failures { is_shown_in(failure, trails.memory) }
 
@@ -139,7 +141,7 @@ inline fn failures_of(
       id: entry.id(),
       assertion: entry.assertion,
       way: evidence.way,
-      message: messages.of_failure(entry.assertion, evidence.way),
+      message,
       paths: if entry.assertion is :at_most(of, _) {
         shared.get(of.number) else panic("each broken limit's instances were found")
       } else {
