@@ -1,5 +1,6 @@
-// Shorthand for the examples.
+// Shorthand for tests that build a heap by hand.
 
+import arrays
 import heapcheck { AssertionId, Failure, Label, Object, ObjectHeap, Report }
 
 // Defines a type, and makes this many objects of it.
@@ -14,7 +15,13 @@ pub fn make(
   List.filled_by(count, _ => heap.allocate(of, items))
 }
 
-pub fn link(edit heap: ObjectHeap, holder: Object, field: Str, target: Object) {
+// The same, for a test that gives each object a name.
+pub fn make_each<n>(edit heap: ObjectHeap, name: Str, fields: [Str] = []) -> [Object; n] {
+  of = heap.define_type(name, fields)
+  arrays.filled_by(_ => heap.allocate(of))
+}
+
+pub fn link(edit heap: ObjectHeap, holder: Object, field: Str, target: Object?) {
   heap.set(holder, heap.field(heap.type_of(holder), field), target)
 }
 
@@ -30,6 +37,11 @@ pub fn link_chain(edit heap: ObjectHeap, labels: [Label], objects: [Object]) {
       :item(index) => heap.set_item(objects[at - 1], index, objects[at])
     }
   }
+}
+
+// Each of these objects leads to the one after it by its field `next`.
+pub fn link_list(edit heap: ObjectHeap, objects: [Object]) {
+  for at in 1..objects.size { link(edit heap, objects[at - 1], "next", objects[at]) }
 }
 
 // The labels of a path from the root r. Each letter is a field, and each digit is an item.

@@ -1,13 +1,13 @@
 // A search of the log has to find a number, so each is written in plain digits.
 
 import heapcheck { Misuse, ObjectHeap, Report }
-import ./helpers { link, make }
+import ./helpers { link, link_list, make }
 
 test "a summary writes its thousands without commas" {
   var heap = ObjectHeap.new()
   nodes = make(edit heap, 5000, "Node", ["next"])[2500..]
   heap.set_root("list", nodes[0])
-  for at in 1..nodes.size { link(edit heap, nodes[at - 1], "next", nodes[at]) }
+  link_list(edit heap, nodes)
   for node in nodes { heap.assert_dead(node) }
   heap.assert_at_most(2000, of: heap.type_of(nodes[0]))
   expect "{heap.collect().summary()}" == """
@@ -29,7 +29,7 @@ fn report_of_size(size: Size) -> Report {
   nodes = make(edit heap, size + 1, "Node", ["next"])
   heap.set_root("pool", pool)
   heap.set_item(pool, size, nodes[0])
-  for at in 0..size { link(edit heap, nodes[at], "next", nodes[at + 1]) }
+  link_list(edit heap, nodes)
   link(edit heap, nodes[size], "next", nodes[size])
 
   heap.assert_at_most(size, of: heap.type_of(nodes[0]))

@@ -1,30 +1,45 @@
-// Whatever its names are, a path's text has to say which references it follows. So this reads the
-// text back by README.md's rules, and expects the labels that the heap was built with.
+// Whatever its names are, a path's text has to say which references it follows. So after a few
+// examples, this reads the text back by NOTES.md's rules, and expects the labels that the heap was
+// built with.
 
 import heapcheck { Label, ObjectHeap }
 import json
+import ./helpers { link_chain, make, report_on_chain }
 
-// Builds a chain of objects with these labels, and returns the text of the path to its end. A field
-// is given by its name, and none stands for an item.
-fn text_of_chain(root: Str, fields: [Text?]) -> Text {
+// The text of the path that has these labels. No item may be past the first.
+fn text_of(labels: [Label]) -> Text {
+  names = Set.of(labels.filter_map(label => if label is :field(name) { name } else { none })).keys()
+  report = report_on_chain(labels, fields: names.map(name => name[..]), items: 1)
+  "{report.failures[0].paths[0]}"
+}
+
+test "a long run of one field is written with a count" {
+  (length, expected) = each((3, "list.left.left.left.right"), (4, "list(.left x4).right"))
+  var labels: List<Label> = [:root("list")]
+  labels.grow_by(length, :field("left"))
+  labels.push(:field("right"))
+  expect text_of(labels) == expected
+}
+
+test "a run of one name is counted across types, and a cell's position alone doesn't make one" {
   var heap = ObjectHeap.new()
-  names = Set.of(fields.filter_map(field => field)).keys()
-  node = heap.define_type("Node", names.map(name => name[..]))
-  var last = heap.allocate(node, items: 1)
-  heap.set_root(root, last)
-  for field in fields {
-    next = heap.allocate(node, items: 1)
-    if field is some(name) {
-      heap.set(last, heap.field(node, name), next)
-    } else {
-      heap.set_item(last, 0, next)
-    }
+  (name, expected) = each(("left", "list(.left x5)"), ("right", "list.left.left.right.left.left"))
+  var objects = make(edit heap, 5, "Pair", ["left", "right"])
+  objects.insert(2, make(edit heap, 1, "Flipped", ["right", "left"])[0])
+  left: Label = :field("left")
+  link_chain(edit heap, [:root("list"), left, left, :field(name), left, left], objects)
+  heap.assert_dead(objects[5])
+  expect "{heap.collect().failures[0].paths[0]}" == expected
+}
 
-    last = next
-  }
-
-  heap.assert_dead(last)
-  "{heap.collect().failures[0].paths[0]}"
+test "a sharing failure's text has two different paths, even if a root is named like an item" {
+  var heap = ObjectHeap.new()
+  entry = make(edit heap, 1, "Pair", ["left", "right"])[0]
+  stack = heap.allocate(heap.type_of(entry), items: 1)
+  heap.set_root("stack[0]", entry)
+  link_chain(edit heap, [:root("stack"), :item(0)], [stack, entry])
+  heap.assert_unshared(entry)
+  expect heap.collect().failures[0].paths.map(path => "{path}") == [`"stack[0]"`, "stack[0]"]
 }
 
 data Unreadable { text: Text }
@@ -79,13 +94,14 @@ fn labels_in(text: Str) -> List<Label> {
   labels
 }
 
+// A field is given by its name, and none stands for an item.
 fn expect_to_read_back(root: Str, fields: [Text?]) {
   var labels: List<Label> = [:root(root)]
   for field in fields {
     labels.push(if field is some(name) { :field(name) } else { :item(0) })
   }
 
-  text = text_of_chain(root, fields)
+  text = text_of(labels)
   expect labels_in(text) == labels and text.lines().size == 1
 }
 
@@ -120,11 +136,12 @@ test "no name passes for the punctuation of a path" {
 
 test "a name that can't be seen doesn't print as a blank line" {
   name = each("\u{feff}", "\u{200b}", "\u{a0}")
-  expect text_of_chain(name, []) == "\"{name}\""
+  expect text_of([:root(name)]) == "\"{name}\""
   expect_to_read_back(name, [])
 }
 
 test "Unicode's own line breaks are escaped in a path" {
-  expect text_of_chain("\u{85}", ["a\u{2028}", "\u{2029}b"]) == `"\u0085"."a\u2028"."\u2029b"`
+  expect text_of([:root("\u{85}"), :field("a\u{2028}"), :field("\u{2029}b")])
+    == `"\u0085"."a\u2028"."\u2029b"`
   expect_to_read_back("\\\u{85}", ["\u{2028}\u{2029}", `\u2028`])
 }

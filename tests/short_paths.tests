@@ -1,8 +1,9 @@
-// In the text of a failure, a report, a group or a summary, a long path shows only its ends.
+// In the text of a failure, a report, a group or a summary, a long path shows only its ends, and a
+// long list only its beginning.
 
-import heapcheck { Failure, Object, ObjectHeap, Path, Report }
+import heapcheck { Failure, Label, ObjectHeap, Path, Report }
 import random { Rng }
-import ./helpers { labels_from, link, link_chain, make, report_on_chain }
+import ./helpers { labels_from, link_chain, make, report_on_chain }
 
 fn expect_lines(letters: Str, shown: Str, whole: Str) {
   report = report_on_chain(labels_from(letters))
@@ -10,6 +11,21 @@ fn expect_lines(letters: Str, shown: Str, whole: Str) {
   expect "{report.summary()}".lines()[2..] == ["  {shown}"]
   expect "{report.failures[0].paths[0]}" == whole
   expect report.failures[0].paths[0].steps().size == 1 + letters.size
+}
+
+test "text counts the failures and the paths that it leaves out" {
+  var heap = ObjectHeap.new()
+  pairs = make(edit heap, 23, "Pair", ["left", "right"])
+  heap.assert_at_most(0, of: heap.type_of(pairs[0]))
+  for n, pair in pairs {
+    heap.set_root("pair{n}", pair)
+    heap.assert_dead(pair)
+  }
+
+  text = "{heap.collect()}"
+  expect text.starts_with("23 live, 0 freed, 24 assertions failed\n")
+  expect text.contains("\n  pair19\n  and 3 more\nPair#1 should be dead")
+  expect text.ends_with("\n  pair18\nand 4 more")
 }
 
 test "a path of 40 pieces is whole" {
@@ -134,22 +150,20 @@ fn random_report(edit rng: Rng) -> Report {
   names: List<Str> = ["a", "b", "(1 more step)"]
   types = [heap.define_type("A", names), heap.define_type("B", names.reversed())]
   garbage = heap.allocate(types[0])
-  var chain: List<Object> = [heap.allocate(types[0], items: 3)]
-  heap.set_root("r", chain[0])
+  var labels: List<Label> = [:root("r")]
   for _ in 0..rng.between(10, 60) {
     cell = rng.below(5)
-    for _ in 0..[1, 1, 1, 2, 3, 4, 5, 9][rng.below(8)] {
-      holder = chain[chain.size - 1]
-      next = heap.allocate(types[rng.below(2)], items: 3)
-      if names.get(cell) is some(name) {
-        link(edit heap, holder, name, next)
-      } else {
-        heap.set_item(holder, cell - names.size, next)
-      }
-
-      chain.push(next)
+    label: Label = if names.get(cell) is some(name) {
+      :field(name)
+    } else {
+      :item(cell - names.size)
     }
+
+    labels.grow_by([1, 1, 1, 2, 3, 4, 5, 9][rng.below(8)], label)
   }
+
+  chain = labels.map(_ => heap.allocate(types[rng.below(2)], items: 3))
+  link_chain(edit heap, labels, chain)
 
   // A limit's paths go oldest first, so only a type with few instances shows any from far along.
   rare = make(edit heap, 3, "Rare")

@@ -1,7 +1,7 @@
 // Examples of a report's summary, as text and as data.
 
 import heapcheck { Object, ObjectHeap }
-import ./helpers { ids_of, link, make }
+import ./helpers { ids_of, link, link_list, make }
 
 test "the leak with most failures comes first, whatever the heap has done since" {
   var heap = ObjectHeap.new()
@@ -9,7 +9,7 @@ test "the leak with most failures comes first, whatever the heap has done since"
   sessions = make(edit heap, 4, "Session")
   history = make(edit heap, 1, "Array", items: 2)[0]
   heap.set_root("listeners", listeners[0])
-  for at in 1..3 { link(edit heap, listeners[at - 1], "next", listeners[at]) }
+  link_list(edit heap, listeners)
   for at in 0..3 { link(edit heap, listeners[at], "session", sessions[at]) }
   heap.set_root("history", history)
   heap.set_item(history, 1, sessions[3])
@@ -200,8 +200,8 @@ test "README.md's summary" {
   heap.set_root("pool", pool)
   heap.set_item(pool, 0, sessions[3])
   heap.set_root("listeners", listeners[0])
+  link_list(edit heap, listeners)
   for at, buffer in make(edit heap, 3, "Buffer") {
-    if at > 0 { link(edit heap, listeners[at - 1], "next", listeners[at]) }
     link(edit heap, listeners[at], "session", sessions[at])
     link(edit heap, sessions[at], "buffer", buffer)
     for object in [sessions[at], buffer] { heap.assert_dead(object) }
