@@ -1,7 +1,10 @@
-// Shorthand for tests that build a heap by hand.
+// Shorthand for tests that build a heap.
 
 import arrays
 import heapcheck { AssertionId, Failure, Label, Object, ObjectHeap, Report }
+import random { Rng }
+
+pub fn pick<T: Copy>(edit rng: Rng, choices: [T]) -> T { choices[rng.below(choices.size)] }
 
 // Defines a type, and makes this many objects of it.
 pub fn make(

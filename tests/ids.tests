@@ -2,7 +2,7 @@
 
 import heapcheck { AssertionId, Object, ObjectHeap }
 import random
-import ./helpers { make }
+import ./helpers { make, pick }
 
 test "the id of an assertion about a freed object isn't the next one's" {
   var heap = ObjectHeap.new()
@@ -28,8 +28,8 @@ test "no id is given out twice, whatever has been withdrawn or freed" (seed: u64
   var objects: List<Object> = [heap.allocate(node_type)]
   for _ in 0..60 {
     recent = objects.last_items(3)
-    object = recent[rng.below(recent.size)]
-    owner = recent[rng.below(recent.size)]
+    object = pick(edit rng, recent)
+    owner = pick(edit rng, recent)
     match rng.below(10) {
       0 => objects.push(heap.allocate(node_type))
       1 => heap.set_root("root{rng.below(2)}", if heap.has(object) { object } else { none })

@@ -2,7 +2,7 @@
 
 import heapcheck { Failure, Object, Report }
 import random
-import ./random_heaps { reports_of_one_heap }
+import ./random_changes { reports_of_one_heap }
 
 // No type here has a # in its name, so a message has one for each object that it names.
 fn named_in(failure: Failure) -> List<Object> {

@@ -3,7 +3,7 @@
 import heapcheck { ObjectHeap, Report }
 import random
 import ./helpers { make }
-import ./random_heaps { reports_of_one_heap }
+import ./random_changes { reports_of_one_heap }
 
 // The text that the call fails with, if it does.
 fn complaint(report: Report) -> Text? {

@@ -3,7 +3,7 @@
 
 import heapcheck { Failure, Label, ObjectHeap, Path, Report }
 import random { Rng }
-import ./helpers { labels_from, link_chain, make, report_on_chain }
+import ./helpers { labels_from, link_chain, make, pick, report_on_chain }
 
 fn expect_lines(letters: Str, shown: Str, whole: Str) {
   report = report_on_chain(labels_from(letters))
@@ -159,7 +159,7 @@ fn random_report(edit rng: Rng) -> Report {
       :item(cell - names.size)
     }
 
-    labels.grow_by([1, 1, 1, 2, 3, 4, 5, 9][rng.below(8)], label)
+    labels.grow_by(pick(edit rng, [1, 1, 1, 2, 3, 4, 5, 9]), label)
   }
 
   chain = labels.map(_ => heap.allocate(types[rng.below(2)], items: 3))

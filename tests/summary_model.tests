@@ -3,6 +3,7 @@
 
 import heapcheck { Failure, Group, Object, ObjectHeap, Path, Report, Step }
 import random { Rng }
+import ./helpers { pick }
 
 // A holder's type, and its field, or none for an item.
 type Kind = (Text, Text?)
@@ -102,8 +103,6 @@ fn expect_plain_groups(report: Report) {
 fn instances_in(group: Group) -> List<List<(Object, Text)>> {
   group.shapes.map(alike => alike.map(path => (path.object(), "{path}")))
 }
-
-fn pick<T: Copy>(edit rng: Rng, choices: [T]) -> T { choices[rng.below(choices.size)] }
 
 // Has a root or one of these objects refer to the target, if the place that it picks is empty.
 fn hold(edit heap: ObjectHeap, edit rng: Rng, holders: [Object], target: Object) -> ignorable Bool {
