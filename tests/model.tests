@@ -5,10 +5,12 @@ pub table Kind | fields: Int {
   leaf         | 0
   link         | 1
   pair         | 2
+  triple       | 3
+  quad         | 4
 }
 
 // A kind has the first few of these.
-pub const field_names: List<Text> = ["left", "right"]
+pub const field_names: List<Text> = ["left", "right", "up", "down"]
 
 pub data Node { kind: Kind, cells: List<Int?>, is_freed: Bool = false }
 

@@ -6,6 +6,17 @@ import ./helpers { pick }
 import ./model { Kind }
 import ./twins { Twins }
 
+pub fn any_kind(edit rng: Rng) -> Kind {
+  if rng.chance(0.2) { return pick(edit rng, [Kind.triple, :quad]) }
+  pick(edit rng, [Kind.leaf, :link, :pair, :pair])
+}
+
+// Most have no items, and so keep their cells in their slots.
+pub fn allocate_any(edit twins: Twins, edit rng: Rng) -> Int {
+  items = if rng.chance(0.7) { 0 } else { rng.below(pick(edit rng, [4, 4, 12])) }
+  twins.allocate(any_kind(edit rng), items)
+}
+
 // Points one of the holder's cells at the target, if it has any.
 pub fn set_any_cell(edit twins: Twins, edit rng: Rng, holder: Int, target: Int?) {
   cell_count = twins.model.nodes[holder].cells.size
@@ -15,7 +26,7 @@ pub fn set_any_cell(edit twins: Twins, edit rng: Rng, holder: Int, target: Int?)
 // Adds an object, and hangs it from one of the newest few, so that the heap gets deep.
 pub fn grow(edit twins: Twins, edit rng: Rng) {
   holders = twins.model.unfreed().filter(n => twins.model.nodes[n].cells.has(none))
-  newest = twins.allocate(pick(edit rng, Kind.all), items: rng.below(4))
+  newest = twins.allocate(any_kind(edit rng), items: rng.below(4))
   if holders.is_empty() { return twins.set_root("main", newest) }
 
   holder = pick(edit rng, holders.last_items(4))
@@ -23,6 +34,7 @@ pub fn grow(edit twins: Twins, edit rng: Rng) {
   twins.set(holder, cell, newest)
 }
 
+// Changes a root or a cell, which may cut something off.
 pub fn disturb(edit twins: Twins, edit rng: Rng) {
   objects = twins.model.unfreed()
   target: Int? = if rng.chance(0.1) { none } else { pick(edit rng, objects) }
@@ -44,14 +56,28 @@ pub fn add_reference(edit twins: Twins, edit rng: Rng) {
 pub fn assert_something(edit twins: Twins, edit rng: Rng) {
   n = pick(edit rng, twins.model.unfreed())
   other = pick(edit rng, twins.model.unfreed())
-  twins.assert(match rng.below(8) {
+  twins.assert(match rng.below(9) {
     0 => :dead(n)
-    1 => :at_most(pick(edit rng, Kind.all), rng.below(12))
+    1 => :at_most(any_kind(edit rng), rng.below(pick(edit rng, [6, 12, 30])))
     2..=5 if n != other => :owned(max(n, other), min(n, other))
+    6 if n != other => :owned(n, other)
     else => :unshared(n)
   })
 
   if rng.chance(0.2) { twins.withdraw(rng.below(twins.standing.size)) }
+}
+
+// Does one thing at random, which may well break an assertion.
+pub fn meddle(edit twins: Twins, edit rng: Rng) {
+  match rng.below(7) {
+    0 | 1 => assert_something(edit twins, edit rng)
+    2 => disturb(edit twins, edit rng)
+    3 | 4 => add_reference(edit twins, edit rng)
+    5 => if not twins.standing.is_empty() { twins.withdraw(rng.below(twins.standing.size)) }
+    else => if not twins.withdrawn.is_empty() {
+      twins.withdraw_again(rng.below(twins.withdrawn.size))
+    }
+  }
 }
 
 // The heap is small, and is often dropped whole, so that its numbers pass to other objects.
@@ -70,11 +96,24 @@ pub fn reports_of_one_heap(edit rng: Rng) -> List<Report> {
   })
 }
 
-// Pools of trees, as in a server. An object's assertions hold when it's made.
-pub type Forest { pub twins: Twins, pub rng: Rng, common: List<Int> = [], pools: List<Int> = [] }
+// Pools of trees, as in a server. An object's assertions hold when it's made, unless they're rash.
+pub type Forest {
+  pub twins: Twins,
+  pub rng: Rng,
+  // The share of new objects that are said to be unshared even if their trees point back at them.
+  rash_share: F64,
+  common: List<Int> = [],
+  pools: List<Int> = [],
+}
 
-pub fn Forest.new(seed: u64, pool_count: Size, pool_size: Size) -> Forest {
-  var forest = Forest { twins: Twins.new(), rng: random.new(seed) }
+pub fn Forest.new(
+  take twins: Twins,
+  seed: u64,
+  pool_count: Size,
+  pool_size: Size,
+  rash_share: F64 = 0.0,
+) -> Forest {
+  var forest = Forest { twins, rng: random.new(seed), rash_share }
   for number in 0..pool_count {
     forest.common.push(forest.twins.allocate(:link))
     forest.twins.set_root("common{number}", forest.common[number])
@@ -88,17 +127,17 @@ pub fn Forest.new(seed: u64, pool_count: Size, pool_size: Size) -> Forest {
 // Builds a tree that may have owners within it, and may point back at its owner or at what's
 // common.
 fn Forest.add_tree(edit self, owner: Int, depth: Int) -> Int {
-  kind = pick(edit @rng, [Kind.leaf, :link, :pair, :pair])
-  top = @twins.allocate(kind, items: if @rng.chance(0.7) { 0 } else { @rng.below(4) })
+  top = allocate_any(edit @twins, edit @rng)
   inner_owner = if @rng.chance(if depth == 0 { 0.9 } else { 0.1 }) { top } else { owner }
 
   // Only an object's first assertion is attached to it, so each kind gets to be first.
   if inner_owner != top and @rng.chance(0.15) { @twins.assert(:unshared(top)) }
   if @rng.chance(0.6) { @twins.assert(:owned(top, owner)) }
+  if @rng.chance(@rash_share) { @twins.assert(:unshared(top)) }
   for cell in 0..@twins.model.nodes[top].cells.size {
     match @rng.below(8) {
-      0..=4 if depth < 3 => @twins.set(top, cell, @add_tree(inner_owner, depth + 1))
-      5 => @twins.set(top, cell, pick(edit @rng, @common))
+      0..=3 if depth < 3 => @twins.set(top, cell, @add_tree(inner_owner, depth + 1))
+      4 | 5 => @twins.set(top, cell, pick(edit @rng, @common))
       6 => @twins.set(top, cell, inner_owner)
       else => {}
     }
@@ -116,12 +155,4 @@ pub fn Forest.replant(edit self, share: F64) {
   }
 }
 
-// Does one thing at random, which may well break an assertion.
-pub fn Forest.meddle(edit self) {
-  match @rng.below(6) {
-    0 | 1 => assert_something(edit @twins, edit @rng)
-    2 => disturb(edit @twins, edit @rng)
-    3 | 4 => add_reference(edit @twins, edit @rng)
-    else => if not @twins.standing.is_empty() { @twins.withdraw(@rng.below(@twins.standing.size)) }
-  }
-}
+pub fn Forest.meddle(edit self) { meddle(edit @twins, edit @rng) }

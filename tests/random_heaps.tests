@@ -3,8 +3,9 @@
 import random { Rng }
 import /src/slots
 import ./helpers { pick }
-import ./model { Kind }
-import ./random_changes { Forest, add_reference, assert_something, disturb, grow, set_any_cell }
+import ./random_changes {
+  Forest, add_reference, any_kind, assert_something, disturb, grow, set_any_cell,
+}
 import ./twins { Twins }
 
 test "a heap that grows, is rewired and is collected agrees with the model" (seed: u64) {
@@ -49,22 +50,22 @@ test "a few objects or many are each said to own all the others" (seed: u64) {
 }
 
 test "pools of trees that are replaced and disturbed agree with the model" (seed: u64) {
-  var forest = Forest.new(seed, pool_count: 3, pool_size: 8)
+  var forest = Forest.new(Twins.new(), seed, pool_count: 3, pool_size: 8)
   for round in 0..6 {
     forest.replant(if round == 0 { 1.0 } else { 0.25 })
-    for _ in 0..forest.rng.below(8) { forest.meddle() }
+    for _ in 0..forest.rng.below(10) { forest.meddle() }
     forest.twins.collect()
   }
 }
 
 test "a heap that's large enough to be split among cores agrees with the model" {
   set_time_limit(120s)
-  var forest = Forest.new(1, pool_count: 40, pool_size: 400)
+  var forest = Forest.new(Twins.new(), 1, pool_count: 40, pool_size: 300)
   for round in 0..4 {
     forest.replant(if round == 0 { 1.0 } else { 0.3 })
 
     // The first round has nothing wrong, and the last needs a path to every leaf.
-    for _ in 0..round * 20 { forest.meddle() }
+    for _ in 0..round * 24 { forest.meddle() }
     if round == 3 { forest.twins.assert(:at_most(:leaf, 0)) }
     forest.twins.collect(counts_scans: round is 0 | 3)
     expect forest.twins.model.unfreed().size > 4 * slots.objects_per_batch
@@ -84,7 +85,7 @@ test "a large heap whose owners' parts refer into each other agrees with the mod
   while owners_above.size < 2000 {
     holder = rng.below(owners_above.size)
     cell = any_empty_cell(twins, edit rng, holder) else continue
-    n = twins.allocate(pick(edit rng, Kind.all), items: pick(edit rng, [0, 0, 1, 2, 2, 12]))
+    n = twins.allocate(any_kind(edit rng), items: pick(edit rng, [0, 0, 1, 2, 2, 12]))
     twins.set(holder, cell, n)
     for owner in owners_above[holder] { twins.assert(:owned(n, owner)) }
     owners_above.push(copy owners_above[holder])
@@ -106,7 +107,7 @@ test "long arrays that refer to each other, at any index, agree with the model" 
   var rng = random.new(seed), twins = Twins.new()
   count = rng.between(3, 24)
   for n in 0..count {
-    twins.allocate(pick(edit rng, Kind.all), items: 1 << rng.below(12))
+    twins.allocate(any_kind(edit rng), items: 1 << rng.below(12))
     if n == 0 {
       twins.set_root("main", n)
     } else {

@@ -2,6 +2,7 @@
 
 import heapcheck { AssertionId, Failure, Field, Label, Object, ObjectHeap, Path, Report, Type }
 import ./model { Census, Kind, Model, Node, Statement, field_names }
+import ./plain_twin { PlainTwin }
 
 // Up to this many live objects, each statement is also judged by the model's plainest search.
 const small_heap = 150
@@ -13,6 +14,8 @@ pub type Twins {
   // The real object for each of the model's numbers.
   objects: List<Object> = [],
   pub readonly standing: List<(AssertionId, Statement)> = [],
+  pub readonly withdrawn: List<AssertionId> = [],
+  plain: PlainTwin? = none,
 }
 
 // The model's kinds get the type numbers from this one up.
@@ -27,9 +30,14 @@ pub fn Twins.new(first_type_number: Size = 0) -> Twins {
   Twins { heap, types }
 }
 
+// These also make each call on the plain version, and expect its answers.
+pub fn Twins.with_plain() -> Twins { Twins { ..Twins.new(), plain: PlainTwin.new() } }
+
 // Returns the new object's number.
 pub fn Twins.allocate(edit self, kind: Kind, items: Size = 0) -> ignorable Int {
-  @objects.push(@heap.allocate(@types[Int(kind)], items))
+  object = @heap.allocate(@types[Int(kind)], items)
+  if edit @plain is some(plain) { plain.allocate(kind, items, object) }
+  @objects.push(object)
   @model.nodes.push(Node { kind, cells: List<Int?>.filled(kind.fields + items, none) })
   @objects.size - 1
 }
@@ -37,6 +45,7 @@ pub fn Twins.allocate(edit self, kind: Kind, items: Size = 0) -> ignorable Int {
 pub fn Twins.set(edit self, holder: Int, cell: Int, target: Int?) {
   @model.nodes[holder].cells[cell] = target
   kind = @model.nodes[holder].kind
+  if edit @plain is some(plain) { plain.set(kind, holder, cell, target) }
   if cell < kind.fields {
     @heap.set(@objects[holder], @field(kind, cell), @object(target))
   } else {
@@ -47,6 +56,7 @@ pub fn Twins.set(edit self, holder: Int, cell: Int, target: Int?) {
 pub fn Twins.set_root(edit self, name: Str, target: Int?) {
   if target is some(n) { @model.roots[name] = n } else { @model.roots.swap_remove(name) }
   @heap.set_root(name, @object(target))
+  if edit @plain is some(plain) { plain.set_root(name, target) }
 }
 
 pub fn Twins.assert(edit self, statement: Statement) {
@@ -57,10 +67,22 @@ pub fn Twins.assert(edit self, statement: Statement) {
     :at_most(kind, limit) => @heap.assert_at_most(limit, @types[Int(kind)])
   }
 
+  if edit @plain is some(plain) { plain.assert(statement, id) }
   @standing.push((id, statement))
 }
 
-pub fn Twins.withdraw(edit self, position: Int) { @heap.withdraw(@standing.remove(position).0) }
+pub fn Twins.withdraw(edit self, position: Int) {
+  @withdrawn.push(@standing.remove(position).0)
+  @withdraw_id(@withdrawn[@withdrawn.size - 1])
+}
+
+// This should do nothing.
+pub fn Twins.withdraw_again(edit self, position: Int) { @withdraw_id(@withdrawn[position]) }
+
+fn Twins.withdraw_id(edit self, id: AssertionId) {
+  @heap.withdraw(id)
+  if edit @plain is some(plain) { plain.withdraw(id) }
+}
 
 // Counting scans copies the list of all the test's scans so far, so a long test can't afford it.
 pub fn Twins.collect(edit self, counts_scans: Bool = true) -> ignorable Report {
@@ -82,6 +104,7 @@ pub fn Twins.collect(edit self, counts_scans: Bool = true) -> ignorable Report {
   untrue = @standing.filter(((_, statement)) => not census.is_true(statement))
   expect report.failures.map(failure => failure.id) == untrue.map(((id, _)) => id)
   for at, failure in report.failures { @expect_shown(untrue[at].1, failure) }
+  if edit @plain is some(plain) { plain.collect(report, @model) }
   report
 }
 
