@@ -1,31 +1,17 @@
 // Asks what's new between very large reports, checks each answer, and prints how long it took.
 import heapcheck { ObjectHeap, Report }
-
-const million = 1_000_000
-
-data WrongAnswer { scene: Text, shown: Text }
-data TooSlow { scene: Text }
+import ./shared/helpers { make_list, million, timed, verify_lines }
 
 // The lines are the first three of the answer's text.
 fn measure(scene: Str, later: Report, earlier: Report, lines: [Str]) {
-  start = Clock.monotonic()
-  news = later.new_since(earlier)
-  time = Clock.monotonic() - start
-  Console.print("{scene}: {time.ms()} ms")
-
-  // This leaves room for a busy machine. Quadratic time would be minutes or hours.
-  if time > 20s { fail TooSlow { scene } }
-  shown = "{news}".lines().first_items(3).join("\n")
-  if shown != lines.join("\n") { fail WrongAnswer { scene, shown } }
+  news = timed(scene, () => later.new_since(earlier))
+  verify_lines("{news}".lines().first_items(3), lines, scene)
 }
 
 fn main() {
   var heap = ObjectHeap.new()
   node_type = heap.define_type("Node", ["next"])
-  next = heap.field(node_type, "next")
-  nodes = List.filled_by(million, _ => heap.allocate(node_type))
-  heap.set_root("list", nodes[0])
-  for at in 1..million { heap.set(nodes[at - 1], next, nodes[at]) }
+  nodes = make_list(edit heap, List.filled(million, node_type))
 
   for node in nodes[..million - 1] { heap.assert_dead(node) }
   first = heap.collect()

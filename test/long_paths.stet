@@ -1,25 +1,12 @@
 // Prints reports whose paths have millions of steps, checks each text, and says how long it took.
 import heapcheck { Object, ObjectHeap, Type }
+import ./shared/helpers { million, timed, verify }
 
-const million = 1_000_000
-
-data WrongAnswer { scene: Text }
 data TooLong { scene: Text, size: Size }
-data TooSlow { scene: Text }
-
-fn verify(is_right: Bool, scene: Str) {
-  if not is_right { fail WrongAnswer { scene } }
-}
 
 fn measure<T: Shown>(scene: Str, value: T, under: Size) -> Text {
-  start = Clock.monotonic()
-  text = "{value}"
-  time = Clock.monotonic() - start
-  Console.print("{scene}: {text.size} bytes in {time.ms()} ms")
+  text = timed(scene, () => "{value}")
   if text.size >= under { fail TooLong { scene, size: text.size } }
-
-  // This leaves room for a busy machine. Spelling out each path would take over a minute.
-  if time > 20s { fail TooSlow { scene } }
   text
 }
 

@@ -2,6 +2,7 @@
 // collection takes with its assertions and without. An argument sets the number of objects.
 import heapcheck { AssertionId, Field, Misuse, Object, ObjectHeap, Report, Type }
 import random
+import ./shared/helpers { million, verify }
 
 data Scene {
   heap: ObjectHeap,
@@ -116,12 +117,6 @@ fn measure(name: Str, size: Size, build: fn(edit Scene) fails Misuse) -> Report 
   checked
 }
 
-data WrongAnswer { shape: Text }
-
-fn verify(is_right: Bool, shape: Str) {
-  if not is_right { fail WrongAnswer { shape } }
-}
-
 fn measure_passing(name: Str, size: Size, rescanned: Size, build: fn(edit Scene) fails Misuse) {
   report = measure(name, size, build)
   verify(report.failures.is_empty() and report.rescanned_count == rescanned, name)
@@ -130,7 +125,7 @@ fn measure_passing(name: Str, size: Size, rescanned: Size, build: fn(edit Scene)
 data BadSize {}
 
 fn main() {
-  size = if Env.args() is [arg] { Size.of(arg.to_int() else fail BadSize {}) } else { 1_000_000 }
+  size = if Env.args() is [arg] { Size.of(arg.to_int() else fail BadSize {}) } else { million }
   count = size else fail BadSize {}
   measure_passing("unshared tree", count, rescanned: 0, unshared_tree)
   measure_passing("nested owners", count, rescanned: 0, nested_owners)

@@ -4,6 +4,7 @@
 import crc
 import heapcheck { Field, Object, ObjectHeap, Type }
 import random { Rng }
+import ./shared/helpers { verify }
 
 const pool_count = 200
 const pool_size = 1000
@@ -126,7 +127,6 @@ table Run | checksum: u32 {
 }
 
 data DifferentReports { run: Run }
-data WrongAnswer { round: Int }
 
 fn soak(run: Run) {
   var server = Server.new(), places = List.filled_by(session_count, place => u32(place))
@@ -153,9 +153,8 @@ fn soak(run: Run) {
 
     // A leaked session is neither dead nor owned, and any leak breaks the limit.
     live = 1 + string_count + pool_count + (session_count + leaked) * (2 + history_size) + leaked
-    if report.live_count != live or report.failures.size != 2 * leaked + min(leaked, 1) {
-      fail WrongAnswer { round }
-    }
+    failed = 2 * leaked + min(leaked, 1)
+    verify(report.live_count == live and report.failures.size == failed, "round {round}")
   }
 
   Log.line("{run}: {(Clock.monotonic() - start).ms()} ms, of which {collecting.ms()} collecting")

@@ -1,43 +1,22 @@
 // Summarizes very large reports, checks each summary, and prints how long it took.
-import heapcheck { Object, ObjectHeap, Summary, Type }
-
-const million = 1_000_000
-
-data WrongAnswer { scene: Text }
-data TooSlow { scene: Text }
-
-fn verify(is_right: Bool, scene: Str) {
-  if not is_right { fail WrongAnswer { scene } }
-}
+import heapcheck { ObjectHeap, Summary }
+import ./shared/helpers { make_list, million, timed, verify, verify_lines }
 
 // The lines are those that should follow the summary's first.
 fn measure(scene: Str, edit heap: ObjectHeap, group_count: Size, lines: [Str]) -> Summary {
   report = heap.collect()
-  start = Clock.monotonic()
-  summary = report.summary()
-  text = "{summary}"
-  time = Clock.monotonic() - start
-  Console.print("{scene}: {time.ms()} ms")
+  (summary, text) = timed(scene, () => {
+    grouped = report.summary()
+    written = "{grouped}"
+    (grouped, written)
+  })
 
-  // This leaves room for a busy machine. Quadratic time would be minutes or hours.
-  if time > 20s { fail TooSlow { scene } }
   shown = text.lines()[1..]
-  verify(lines == if group_count == 1 { shown } else { shown.first_items(lines.size) }, scene)
+  verify_lines(if group_count == 1 { shown } else { shown.first_items(lines.size) }, lines, scene)
   verify(summary.groups.size == group_count, scene)
   total = summary.groups.sum(group => group.failures.size + group.behind.size)
   verify(total == report.failures.size, scene)
   summary
-}
-
-// Links new objects of these types in order, from the root `list`.
-fn make_list(edit heap: ObjectHeap, types: [Type]) -> List<Object> {
-  nodes = types.map(of => heap.allocate(of))
-  heap.set_root("list", nodes[0])
-  for at in 1..nodes.size {
-    heap.set(nodes[at - 1], heap.field(types[at - 1], "next"), nodes[at])
-  }
-
-  nodes
 }
 
 fn items_in_a_list() {
