@@ -120,7 +120,8 @@ fn Server.add_listener(edit self, session: Object) {
   @heap.set_root("listeners", listener)
 }
 
-// The checksum is of all that the untuned package prints for the run.
+// The checksum is of all the reports that the run prints. It notices any change to an answer, so
+// one that's meant needs a new checksum.
 table Run | checksum: u32 {
   holding | 0x0400_b98d
   leaking | 0x1a6e_aedc

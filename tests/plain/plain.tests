@@ -1,5 +1,6 @@
-// The package as it was before it was tuned, less its claims and prefetches. The tuned one has to
-// give the same answers, down to each object's number and the choice of each path.
+// A plain version of the package, with the same method and none of its tuning or claims. The two
+// have to give the same answers, down to each object's number and the choice of each path. So to
+// change an answer, change both.
 
 import ./assertions { Assertions }
 import ./checking
