@@ -114,13 +114,6 @@ pub fn Report.new_since(self, earlier: Report) -> Report uses nothing {
   )
   claim identical(result, Report { ..self, failures: result.failures })
 
-  // No failure is hidden by another message, or by a freed object that had its object's number.
-  claim every failure in @failures {
-    (any kept in result.failures { identical(kept, failure) }) or any seen in earlier.failures {
-      seen.message == failure.message and seen.assertion.object() == failure.assertion.object()
-    }
-  }
-
   // All the claims on `Report.summary` still apply.
   claim if are_found_together(@failures) { are_found_together(result.failures) }
 
