@@ -59,7 +59,6 @@ fn sweep(
   claim is_ready_to_check(memory, asserted, marks, ownership)
 
   proof attached_owners_are_watched(asserted, memory, marks)
-  proof reachability.reachable_set_is_closed(memory.snapshot())
   live = marks.live()
 
   // Starting another core would cost a small heap more than it saves.

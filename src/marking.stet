@@ -14,7 +14,7 @@ import ./cells { Place }
 import ./flags
 import ./lookahead
 import ./private_trees { Member, Source, View }
-import ./reachability { Snapshot, Walk }
+import ./reachability { Snapshot }
 import ./slots { Slot, SlotSet, null }
 import ./store { Store }
 

@@ -294,7 +294,6 @@ proof fn blue_path_rises(walk: Walk, blue: Tree, node: Int, to: Int) {
     // The parent can't dominate a node that's on its own path, so it's on the same side as its
     // child.
     if walk.dominates(parent, node) { dominator_is_on_path(walk, blue, true, parent, node) }
-    outline.dominated_stay_together(tree, middle, lower, upper)
     blue_path_rises(walk, blue, node, parent)
 
     // What dominates a dominator is one too.
