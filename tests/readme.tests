@@ -23,3 +23,18 @@ test "a job can be reached around its queue" {
       worker.next
     """
 }
+
+test "a closed session is let go, though an older one has leaked" {
+  var heap = ObjectHeap.new()
+  session_type = heap.define_type("Session", [])
+  leaked = heap.allocate(session_type)
+  heap.set_root("cache", leaked)
+  heap.assert_dead(leaked)
+  earlier = heap.collect()
+
+  session = heap.allocate(session_type)
+  heap.set_root("current", session)
+  heap.set_root("current", none)
+  heap.assert_dead(session)
+  heap.collect().new_since(earlier).require_no_failures()
+}

@@ -125,7 +125,7 @@ fn pieces_of(path: Path) -> List<(Text, Size)> {
   pieces
 }
 
-// What README.md says is shown of a path.
+// What NOTES.md says is shown of a path.
 fn shortened(path: Path) -> Text {
   pieces = pieces_of(path)
   texts = pieces.map(piece => piece.0)

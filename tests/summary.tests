@@ -192,7 +192,7 @@ test "a failure from another report isn't read as one of this report's" {
     """
 }
 
-test "README.md's summary" {
+test "one summary has a leak, what's behind it and the limit that it breaks" {
   var heap = ObjectHeap.new()
   pool = make(edit heap, 1, "Pool", items: 1)[0]
   listeners = make(edit heap, 3, "Listener", ["next", "session"])

@@ -1,4 +1,4 @@
-// Compares a summary with a slow, plain one, which is written from README.md's words. That spells
+// Compares a summary with a slow, plain one, which is written from NOTES.md's words. That spells
 // out each path's steps, and compares failures two at a time.
 
 import heapcheck { Failure, Group, Object, ObjectHeap, Path, Report, Step }
