@@ -1,6 +1,5 @@
 // Shorthand for tests that build a heap.
 
-import arrays
 import heapcheck { AssertionId, Failure, Label, Object, ObjectHeap, Report }
 import random { Rng }
 
@@ -20,8 +19,10 @@ pub fn make(
 
 // The same, for a test that gives each object a name.
 pub fn make_each<n>(edit heap: ObjectHeap, name: Str, fields: [Str] = []) -> [Object; n] {
-  of = heap.define_type(name, fields)
-  arrays.filled_by(_ => heap.allocate(of))
+  made = make(edit heap, n, name, fields)
+  var objects = [made[0]; n]
+  for at, object in made { objects[at] = object }
+  objects
 }
 
 pub fn link(edit heap: ObjectHeap, holder: Object, field: Str, target: Object?) {
